@@ -1,0 +1,96 @@
+// The rule that says which way a stretch of hose flows. A stretch is a row of parcels, each of them
+// one unit of water or air. Parcel i lies between heights[i] and heights[i + 1].
+import ./dye { Tint }
+import ./units { Ticks }
+
+pub type Parcel = air | water(Tint)
+
+pub fn Parcel.is_air(self) -> Bool { self is :air }
+pub fn Parcel.is_water(self) -> Bool { self is :water(_) }
+
+// What one end of a stretch opens on. `depth` is how far it is under water, and `air_pressure` is
+// how far the air over that water is above the room's pressure. `stiffness` is how much one more
+// unit would raise that.
+pub data Mouth { depth: Ticks = 0, air_pressure: Ticks = 0, stiffness: Ticks = 0 }
+  where depth >= 0 and stiffness >= 0
+
+pub fn Mouth.is_under_water(self) -> Bool { @depth > 0 }
+fn Mouth.pressure(self) -> Int { @depth + @air_pressure }
+
+// A stretch stands still under a smaller push than this. Otherwise the last unit would overshoot
+// the balance, and go back and forth for ever.
+pub const water_slack = 7
+const bubble_slack = 25
+
+// How hard a stretch is driven: above 0 from `start` to `end`, below 0 the other way, and 0 at
+// rest.
+pub fn drive(parcels: [Parcel], heights: [Ticks], start: Mouth, end: Mouth) -> Int {
+  require heights.size == parcels.size + 1
+
+  spec start_level = heights[0] + start.depth
+  spec end_level = heights[parcels.size] + end.depth
+  spec is_unbroken = parcels.all(parcel => parcel.is_water())
+  spec is_even = start.air_pressure == end.air_pressure
+  spec is_open = is_even and start.stiffness == 0 and end.stiffness == 0
+
+  // An unbroken column runs only toward the lower level, however high it climbs on the way.
+  claim if is_unbroken and is_even and result > 0 { end_level < start_level }
+  claim if is_unbroken and is_even and result < 0 { start_level < end_level }
+
+  // Between open tanks, it rests exactly when they're level.
+  claim if is_unbroken and is_open {
+    (result == 0) == (-water_slack <= start_level - end_level <= water_slack)
+  }
+
+  // Pressure passes through it undiminished.
+  claim if is_unbroken and result != 0 {
+    result == (start_level + start.air_pressure) - (end_level + end.air_pressure)
+  }
+
+  // No water is drawn in while the first bubble on its way is as high as the source's surface.
+  claim if result > 0 and start.depth > 0 and start.air_pressure <= end.air_pressure {
+    if parcels.find_where(parcel => parcel.is_air()) is some(gap) { heights[gap] < start_level }
+  }
+
+  claim if result < 0 and end.depth > 0 and end.air_pressure <= start.air_pressure {
+    if parcels.find_last_where(parcel => parcel.is_air()) is some(gap) {
+      heights[gap + 1] < end_level
+    }
+  }
+
+  push = start.pressure() - end.pressure() + weight(parcels, heights)
+  var forward = push, backward = -push
+  var slack = water_slack + (start.stiffness + end.stiffness) / 2
+  if parcels.find_where(parcel => parcel.is_air()) is some(gap) {
+    forward = past_bubble(forward, start, end, climb: heights[gap] - heights[0])
+    slack += bubble_slack
+  }
+
+  if parcels.find_last_where(parcel => parcel.is_air()) is some(gap) {
+    backward = past_bubble(backward, end, start, climb: heights[gap + 1] - heights[parcels.size])
+  }
+
+  if forward > slack { forward } else if backward > slack { -backward } else { 0 }
+}
+
+// A bubble can push, but it can't pull. So the water behind it has to make its `climb` with no help
+// from whatever hangs beyond it.
+fn past_bubble(push: Int, source: Mouth, outlet: Mouth, climb: Int = 0) -> Int {
+  if not source.is_under_water() { return push }
+  min(push, source.pressure() - climb - min(source.air_pressure, outlet.air_pressure))
+}
+
+// How hard the water's own weight pushes it toward the end.
+fn weight(parcels: [Parcel], heights: [Ticks]) -> Int {
+  require heights.size == parcels.size + 1
+  claim if parcels.all(parcel => parcel.is_water()) { result == heights[0] - heights[parcels.size] }
+
+  var total = 0
+  for i, parcel in parcels {
+    invariant if parcels[..i].all(seen => seen.is_water()) { total == heights[0] - heights[i] }
+
+    if parcel.is_water() { total += heights[i] - heights[i + 1] }
+  }
+
+  total
+}
