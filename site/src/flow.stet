@@ -1,7 +1,7 @@
 // The rule that says which way a stretch of hose flows. A stretch is a row of parcels, each of them
 // one unit of water or air. Parcel i lies between heights[i] and heights[i + 1].
 import ./dye { Tint }
-import ./units { Ticks }
+import ./units { Height, Ticks }
 
 pub type Parcel = air | water(Tint)
 
@@ -24,7 +24,7 @@ const bubble_slack = 25
 
 // How hard a stretch is driven: above 0 from `start` to `end`, below 0 the other way, and 0 at
 // rest.
-pub fn drive(parcels: [Parcel], heights: [Ticks], start: Mouth, end: Mouth) -> Int {
+pub fn drive(parcels: [Parcel], heights: [Height], start: Mouth, end: Mouth) -> Int {
   require heights.size == parcels.size + 1
 
   spec start_level = heights[0] + start.depth
@@ -81,7 +81,7 @@ fn past_bubble(push: Int, source: Mouth, outlet: Mouth, climb: Int = 0) -> Int {
 }
 
 // How hard the water's own weight pushes it toward the end.
-fn weight(parcels: [Parcel], heights: [Ticks]) -> Int {
+fn weight(parcels: [Parcel], heights: [Height]) -> Int {
   require heights.size == parcels.size + 1
   claim if parcels.all(parcel => parcel.is_water()) { result == heights[0] - heights[parcels.size] }
 

@@ -1,7 +1,7 @@
 import ./dye { Dye }
 
 // A hose that climbs from 10 cells up, over a rim at 30, and down to the bench.
-const arch: List<Ticks> = [1000, 2000, 3000, 2000, 1000, 0]
+const arch: List<Height> = [1000, 2000, 3000, 2000, 1000, 0]
 const in_air = Mouth {}
 
 // In a picture of a hose, `~` is water and `.` is air.
@@ -43,7 +43,7 @@ test "air can't get out under more water than its pressure holds up" {
 
 test "a hose has no favorite direction" (joints: List<(Bool, u16)>, start: Mouth, end: Mouth) {
   parcels = hose(joints.map(joint => if joint.0 { "~" } else { "." }).join(""))
-  var heights: List<Ticks> = [0]
+  var heights: List<Height> = [0]
   for joint in joints { heights.push(joint.1) }
   expect drive(parcels, heights, start, end)
     == -drive(parcels.reversed(), heights.reversed(), end, start)

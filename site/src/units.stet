@@ -10,11 +10,14 @@ pub const units_per_cell = 4
 // Real air would hold up 1,000 cells of water. This air is softer, so that you can see it squeeze.
 pub const atmosphere = 400 * ticks_per_cell
 
-// A height or a pressure. The limits are far beyond anything on the bench.
+// A depth or a pressure. The limits are far beyond anything on the bench.
 pub type Ticks = Int where -1_000_000 <= it <= 1_000_000
 
-pub fn to_ticks(cells: F32) -> Ticks {
-  (cells * ticks_per_cell).round().to_int_clamped(-100_000, 100_000)
+// A height above the bench top.
+pub type Height = Int where 0 <= it <= 100_000
+
+pub fn to_height(cells: F32) -> Height {
+  (cells * ticks_per_cell).round().to_int_clamped(0, 100_000)
 }
 
 pub fn to_cells(ticks: Int) -> F32 { F32(ticks) / ticks_per_cell }

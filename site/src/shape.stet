@@ -1,0 +1,107 @@
+// The shape of a glass tank, as a stack of rows that are each one cell high. Places here are
+// measured from the middle of the tank's floor.
+import shading { mix }
+import ./units { ticks_per_cell, units_per_cell }
+
+pub const min_width = 4
+pub const max_width = 200
+pub const min_height = 4
+pub const max_height = 160
+
+// How many units of water fill one row.
+pub type RowSize = Int where min_width * units_per_cell <= it <= max_width * units_per_cell
+
+// Where the two walls are at some height.
+pub data Span { left: F32, right: F32 }
+
+pub fn Span.width(self) -> F32 { @right - @left }
+pub fn Span.middle(self) -> F32 { (@left + @right) / 2 }
+
+// Row r lies between spans[r] and spans[r + 1].
+pub type Shape { pub readonly spans: List<Span>, pub readonly rows: List<RowSize> }
+  where spans.size == rows.size + 1 and 1 <= rows.size <= max_height
+
+// `spans` go from the floor to the rim. Any that are too narrow are widened.
+pub fn Shape.new(spans: [Span]) -> Shape {
+  require 2 <= spans.size <= max_height + 1
+
+  widened = spans.map(span => {
+    half = span.width().clamp(min_width, max_width) / 2
+    Span { left: span.middle() - half, right: span.middle() + half }
+  })
+
+  rows = List.filled_by(spans.size - 1, row => row_size(widened[row], widened[row + 1]))
+  Shape { spans: widened, rows }
+}
+
+fn row_size(below: Span, above: Span) -> RowSize {
+  units = (below.width() + above.width()) / 2 * units_per_cell
+  units.round().to_int_clamped(min_width * units_per_cell, max_width * units_per_cell)
+}
+
+pub fn Shape.box(width: F32, height: Size) -> Shape {
+  Shape(List.filled(height + 1, Span { left: -width / 2, right: width / 2 }))
+}
+
+// A shape as if turned on a lathe. `profile` gives its width at several heights, from 0 to the rim.
+pub fn Shape.turned(profile: [(Size, F32)]) -> Shape {
+  var widths: List<F32> = [profile[0].1]
+  for k in 1..profile.size {
+    ((from, from_width), (to, to_width)) = (profile[k - 1], profile[k])
+    for row in from + 1..=to {
+      widths.push(mix(from_width, to_width, F32(row - from) / F32(to - from)))
+    }
+  }
+
+  Shape(smoothed(widths.map(width => Span { left: -width / 2, right: width / 2 })))
+}
+
+// Rounds off the corners in the walls, and leaves the floor and the rim as they are.
+fn smoothed(take spans: List<Span>) -> List<Span> {
+  for _ in 0..4 {
+    rough = copy spans
+    for k in 1..rough.size - 1 {
+      spans[k] = Span {
+        left: (rough[k - 1].left + 2 * rough[k].left + rough[k + 1].left) / 4,
+        right: (rough[k - 1].right + 2 * rough[k].right + rough[k + 1].right) / 4,
+      }
+    }
+  }
+
+  spans
+}
+
+pub fn Shape.height(self) -> F32 { F32(@rows.size) }
+pub fn Shape.capacity(self) -> Int { @rows.sum() }
+
+// Below the floor or above the rim, this is the floor's span or the rim's.
+pub fn Shape.span_at(self, y: F32) -> Span {
+  row = y.to_int_clamped(0, @rows.size - 1)
+  (below, above, along) = (@spans[row], @spans[row + 1], (y - F32(row)).clamp(0, 1))
+  Span { left: mix(below.left, above.left, along), right: mix(below.right, above.right, along) }
+}
+
+// How many ticks deep this much water stands. It's never deeper than the rim.
+pub fn Shape.depth_of(self, water: Size) -> Int {
+  claim 0 <= result <= @rows.size * ticks_per_cell
+  claim (result == 0) == (water == 0)
+
+  // The surface is above a row's floor exactly when there's more water than fills the rows below.
+  claim every row in 0..@rows.size {
+    (result > row * ticks_per_cell) == (water > @rows[..row].sum())
+  }
+
+  var left = water
+  for row, size in @rows {
+    if left <= size {
+      return row * ticks_per_cell + (left * ticks_per_cell).ceil_div(size)
+    }
+
+    left -= size
+  }
+
+  @rows.size * ticks_per_cell
+}
+
+// How much water stands this many rows deep.
+pub fn Shape.volume_to(self, depth: Size) -> Size { @rows[..min(depth, @rows.size)].sum() }

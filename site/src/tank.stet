@@ -1,0 +1,73 @@
+// A glass tank, with the water in it, and the air too if it has a lid.
+import shading { Vec2, black, vec2 }
+import ./dye { Tint }
+import ./flow { Mouth }
+import ./shape { Shape, Span }
+import ./units { Height, Ticks, atmosphere, to_cells }
+
+// A lid's gauge holds this many units, so a jar that's full to the top still has some air to
+// squeeze.
+const gauge_room = 240
+
+const most_pressure = 500_000
+
+// `air` is none while the tank is open to the room.
+pub data Tank {
+  id: Int = 0,
+  shape: Shape,
+  x: F32,
+  floor: Height,
+  water: Size = 0,
+  tint: Tint = black,
+  air: Size? = none,
+}
+
+// ## Where it is
+
+pub fn Tank.origin(self) -> Vec2 { vec2(@x, to_cells(@floor)) }
+pub fn Tank.bottom(self) -> F32 { to_cells(@floor) }
+pub fn Tank.top(self) -> F32 { @bottom() + @shape.height() }
+
+pub fn Tank.span_at(self, y: F32) -> Span {
+  span = @shape.span_at(y - @bottom())
+  Span { left: @x + span.left, right: @x + span.right }
+}
+
+// With a `margin`, this also counts places that are that near to the glass.
+pub fn Tank.contains(self, at: Vec2, margin: F32 = 0) -> Bool {
+  if at.y < @bottom() - margin or at.y >= @top() + margin { return false }
+  span = @span_at(at.y)
+  span.left - margin <= at.x <= span.right + margin
+}
+
+// ## What it holds
+
+pub fn Tank.is_sealed(self) -> Bool { @air is not none }
+pub fn Tank.sealed_air(self) -> Size { @air else 0 }
+pub fn Tank.surface(self) -> Ticks { @floor + @shape.depth_of(@water) }
+
+// The space that's left for air under a lid.
+pub fn Tank.air_room(self) -> Size { max(@shape.capacity() + gauge_room - @water, 1) }
+
+// Boyle's law: the same air in half the room presses twice as hard.
+pub fn Tank.air_pressure(self) -> Ticks {
+  claim -atmosphere <= result <= most_pressure
+  claim if not @is_sealed() { result == 0 }
+  claim if @is_sealed() and @sealed_air() <= @air_room() { result <= 0 }
+  claim if @is_sealed() and @sealed_air() >= @air_room() { result >= 0 }
+
+  air = @air else return 0
+  min(air * atmosphere / @air_room() - atmosphere, most_pressure)
+}
+
+// What a hose finds here if it opens at this height.
+pub fn Tank.mouth_at(self, height: Height) -> Mouth {
+  air_pressure = @air_pressure()
+  stiffness = if @is_sealed() { (atmosphere + air_pressure) / @air_room() } else { 0 }
+  Mouth { depth: max(@surface() - height, 0), air_pressure, stiffness }
+}
+
+pub fn Tank.add_water(edit self, tint: Tint) {
+  @water += 1
+  @tint = @tint.mix(tint, 1 / F32(@water))
+}
