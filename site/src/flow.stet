@@ -8,6 +8,14 @@ pub type Parcel = air | water(Tint)
 pub fn Parcel.is_air(self) -> Bool { self is :air }
 pub fn Parcel.is_water(self) -> Bool { self is :water(_) }
 
+pub fn Parcel.water_units(self) -> Size {
+  if @is_water() { 1 } else { 0 }
+}
+
+pub fn Parcel.air_units(self) -> Size {
+  if @is_air() { 1 } else { 0 }
+}
+
 // What one end of a stretch opens on. `depth` is how far it is under water, and `air_pressure` is
 // how far the air over that water is above the room's pressure. `stiffness` is how much one more
 // unit would raise that.

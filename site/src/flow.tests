@@ -5,44 +5,44 @@ const arch: List<Height> = [1000, 2000, 3000, 2000, 1000, 0]
 const in_air = Mouth {}
 
 // In a picture of a hose, `~` is water and `.` is air.
-fn hose(picture: Str) -> List<Parcel> {
+pub fn pictured(picture: Str) -> List<Parcel> {
   picture.bytes.map(mark => if mark == '~' { Parcel.water(Dye.blue.tint()) } else { Parcel.air })
 }
 
 test "a full hose carries water over the rim" {
-  expect drive(hose("~~~~~"), arch, Mouth { depth: 500 }, in_air) == 1500
-  expect drive(hose("~~~~~"), arch.reversed(), in_air, Mouth { depth: 500 }) == -1500
+  expect drive(pictured("~~~~~"), arch, Mouth { depth: 500 }, in_air) == 1500
+  expect drive(pictured("~~~~~"), arch.reversed(), in_air, Mouth { depth: 500 }) == -1500
 }
 
 test "it runs backward when the bucket's surface is the higher" {
-  expect drive(hose("~~~~~"), arch, Mouth { depth: 500 }, Mouth { depth: 1800 }) == -300
-  expect drive(hose("~~~~~"), arch, Mouth { depth: 500 }, Mouth { depth: 1500 }) == 0
+  expect drive(pictured("~~~~~"), arch, Mouth { depth: 500 }, Mouth { depth: 1800 }) == -300
+  expect drive(pictured("~~~~~"), arch, Mouth { depth: 500 }, Mouth { depth: 1500 }) == 0
 }
 
 test "a bubble above the surface stops it, on either side of the rim" {
-  expect drive(hose("~.~~~"), arch, Mouth { depth: 500 }, in_air) == 0
-  expect drive(hose("~~.~~"), arch, Mouth { depth: 500 }, in_air) == 0
-  expect drive(hose("~~.~~"), arch.reversed(), in_air, Mouth { depth: 500 }) == 0
+  expect drive(pictured("~.~~~"), arch, Mouth { depth: 500 }, in_air) == 0
+  expect drive(pictured("~~.~~"), arch, Mouth { depth: 500 }, in_air) == 0
+  expect drive(pictured("~~.~~"), arch.reversed(), in_air, Mouth { depth: 500 }) == 0
 }
 
 test "a column that reaches below the surface runs on, and one that falls short slides back" {
-  expect drive(hose("~~~~."), arch, Mouth { depth: 500 }, in_air) == 500
-  expect drive(hose("~~~.."), arch, Mouth { depth: 500 }, in_air) == -500
+  expect drive(pictured("~~~~."), arch, Mouth { depth: 500 }, in_air) == 500
+  expect drive(pictured("~~~.."), arch, Mouth { depth: 500 }, in_air) == -500
 }
 
 test "squeezed air lifts water, and thin air sucks it up" {
-  expect drive(hose("~...."), arch, Mouth { depth: 500, air_pressure: 900 }, in_air) == 400
-  expect drive(hose("~...."), arch, Mouth { depth: 500 }, Mouth { air_pressure: -900 }) == 400
+  expect drive(pictured("~...."), arch, Mouth { depth: 500, air_pressure: 900 }, in_air) == 400
+  expect drive(pictured("~...."), arch, Mouth { depth: 500 }, Mouth { air_pressure: -900 }) == 400
 }
 
 test "air can't get out under more water than its pressure holds up" {
   squeezed = Mouth { air_pressure: 900 }
-  expect drive(hose("....."), arch, squeezed, Mouth { depth: 400 }) == 500
-  expect drive(hose("....."), arch, squeezed, Mouth { depth: 900 }) == 0
+  expect drive(pictured("....."), arch, squeezed, Mouth { depth: 400 }) == 500
+  expect drive(pictured("....."), arch, squeezed, Mouth { depth: 900 }) == 0
 }
 
 test "a hose has no favorite direction" (joints: List<(Bool, u16)>, start: Mouth, end: Mouth) {
-  parcels = hose(joints.map(joint => if joint.0 { "~" } else { "." }).join(""))
+  parcels = pictured(joints.map(joint => if joint.0 { "~" } else { "." }).join(""))
   var heights: List<Height> = [0]
   for joint in joints { heights.push(joint.1) }
   expect drive(parcels, heights, start, end)

@@ -1,0 +1,132 @@
+// A rubber hose, and the row of parcels inside it. It has a joint at each end of every parcel.
+import shading { Vec2 }
+import ./flow { Mouth, Parcel }
+import ./route
+import ./units { Height, to_height }
+
+// `ease` is how freely it flows. A pinhole is a very short hose through a tank's wall.
+pub table Bore | ease: F32 | radius: F32 {
+  hose         | 1.0       | 1.05
+  straw        | 0.36      | 0.7
+  pinhole      | 0.22      | 0.4
+}
+
+pub type Side = start | end
+
+pub fn Side.opposite(self) -> Side {
+  if self == :start { :end } else { :start }
+}
+
+// A joint at which the hose is open, and the index of the tank that it's in, if any.
+pub data Opening { joint: Size, tank: Size? = none }
+
+// The part of a hose between two openings. A hose is one stretch until it's pricked. `progress` is
+// how near it is to moving the next parcel, and `traveled` counts those moves, less the backward
+// ones.
+pub data Stretch { start: Opening, end: Opening, progress: F32 = 0, traveled: Int = 0 }
+
+pub fn Stretch.opening(self, side: Side) -> Opening {
+  if side == :start { @start } else { @end }
+}
+
+// `clamps` are the joints at which it's pinched.
+pub data Hose {
+  bore: Bore,
+  path: List<Vec2>,
+  heights: List<Height>,
+  parcels: List<Parcel>,
+  stretches: List<Stretch>,
+  clamps: List<Size> = [],
+} where path.size == parcels.size + 1 and heights.size == path.size
+
+// A new hose is full of air.
+pub fn Hose.new(take path: List<Vec2>, bore: Bore = :hose) -> Hose {
+  require path.size >= 2
+
+  last = path.size - 1
+  Hose {
+    bore,
+    heights: path.map(at => to_height(at.y)),
+    path,
+    parcels: List.filled(last, Parcel.air),
+    stretches: [Stretch { start: Opening { joint: 0 }, end: Opening { joint: last } }],
+  }
+}
+
+pub fn Hose.water(self) -> Size { @parcels.count(parcel => parcel.is_water()) }
+pub fn Hose.air(self) -> Size { @parcels.count(parcel => parcel.is_air()) }
+
+pub fn Hose.is_pinched(self, stretch: Stretch) -> Bool {
+  @clamps.any(joint => stretch.start.joint <= joint <= stretch.end.joint)
+}
+
+pub fn Hose.parcels_in(self, stretch: Stretch) -> [Parcel] {
+  @parcels[stretch.start.joint..stretch.end.joint]
+}
+
+pub fn Hose.heights_in(self, stretch: Stretch) -> [Height] {
+  @heights[stretch.start.joint..stretch.end.joint + 1]
+}
+
+// The way that water squirts from an opening: straight on at an end, and sideways at a prick.
+pub fn Hose.aim(self, joint: Size) -> Vec2 {
+  heading = route.heading(@path, joint)
+  if joint == 0 { return -heading }
+  if joint == @parcels.size { return heading }
+  sideways = heading.perpendicular()
+  if sideways.y < -0.2 { -sideways } else { sideways }
+}
+
+// Pushes a parcel in at one side of a stretch, and returns the one that comes out of the other.
+pub fn Hose.push(edit self, stretch: Stretch, inlet: Side, incoming: Parcel) -> Parcel {
+  claim @water() + result.water_units() == old @water() + incoming.water_units()
+  claim @air() + result.air_units() == old @air() + incoming.air_units()
+
+  (first, last) = (stretch.start.joint, stretch.end.joint - 1)
+  outgoing = @parcels.remove(if inlet == :start { last } else { first })
+  @parcels.insert(if inlet == :start { first } else { last }, incoming)
+  outgoing
+}
+
+// ## Slugs
+// A slug is water with air at both ends. Nothing holds one up for long, since air slips past it.
+
+// A slug moves on by taking the parcel at its `tail` and putting it at its `nose`. If that would be
+// outside the stretch, the parcel drips from the opening on that side.
+pub type Slide = along(tail: Size, nose: Size) | out(tail: Size, side: Side)
+
+// A slug stays put unless its tail is this many ticks above its nose.
+const stickiness = 40
+
+// How the slugs in a stretch would slide. Water that's joined to a tank's isn't a slug.
+pub fn Hose.slides(self, stretch: Stretch, start: Mouth, end: Mouth) -> List<Slide> {
+  var slides = List<Slide>(), from = stretch.start.joint
+  while from < stretch.end.joint {
+    length = @parcels[from..stretch.end.joint].find_where(parcel => parcel.is_air())
+      else stretch.end.joint - from
+    to = from + length
+    is_held = (from == stretch.start.joint and start.is_under_water())
+      or (to == stretch.end.joint and end.is_under_water())
+    if length > 0 and not is_held and @slide_of(stretch, from, to) is some(slide) {
+      slides.push(slide)
+    }
+
+    from = to + 1
+  }
+
+  slides
+}
+
+// Air can't slip past a nose that points up, which is why a U-bend traps it.
+fn Hose.slide_of(self, stretch: Stretch, from: Size, to: Size) -> Slide? {
+  fall = @heights[from] - @heights[to]
+  if fall > stickiness and @heights[to] <= @heights[to - 1] {
+    return if to == stretch.end.joint { :out(from, :end) } else { :along(from, to) }
+  }
+
+  if -fall > stickiness and @heights[from] <= @heights[from + 1] {
+    return if from == stretch.start.joint { :out(to - 1, :start) } else { :along(to - 1, from - 1) }
+  }
+
+  none
+}
