@@ -1,5 +1,6 @@
 // A rubber hose, and the row of parcels inside it. It has a joint at each end of every parcel.
 import shading { Vec2 }
+import ./dye { Tint }
 import ./flow { Mouth, Parcel }
 import ./route
 import ./units { Height, to_height }
@@ -86,6 +87,15 @@ pub fn Hose.push(edit self, stretch: Stretch, inlet: Side, incoming: Parcel) -> 
   outgoing = @parcels.remove(if inlet == :start { last } else { first })
   @parcels.insert(if inlet == :start { first } else { last }, incoming)
   outgoing
+}
+
+// Puts water in place of all the air.
+pub fn Hose.fill(edit self, tint: Tint) {
+  claim @air() == 0 and @water() == old @water() + old @air()
+
+  for edit parcel in @parcels {
+    if parcel.is_air() { parcel = :water(tint) }
+  }
 }
 
 // ## Slugs

@@ -21,3 +21,6 @@ pub fn to_height(cells: F32) -> Height {
 }
 
 pub fn to_cells(ticks: Int) -> F32 { F32(ticks) / ticks_per_cell }
+
+// The world moves in steps of this length.
+pub const step_seconds = 1.0 / 60.0

@@ -1,0 +1,65 @@
+// Water in flight. Each drop is one unit.
+import shading { Vec2, vec2 }
+import ./dye { Tint }
+import ./tank { Tank }
+import ./units { step_seconds }
+
+// In cells per second, each second. It's gentler than the real thing, so that a jet can be watched.
+pub const gravity: F32 = 170
+
+pub data Drop { at: Vec2, velocity: Vec2, tint: Tint }
+
+// A landing names the tank by its index.
+pub type Fate = flying | landed(Size) | drained
+
+// Moves a drop on by one step. It runs down any glass that it meets.
+pub fn Drop.fly(edit self, tanks: [Tank]) -> Fate {
+  // No water gets through a lid.
+  claim if result is :landed(index) { index < tanks.size and not tanks[index].is_sealed() }
+
+  from = @at
+  @fall()
+  for index, tank in tanks {
+    is_over_mouth = from.y >= tank.top() and tank.contains(@at)
+    if not tank.is_sealed() and (tank.contains(from) or is_over_mouth) {
+      @keep_inside(tank)
+      if @has_reached_water(tank) { return :landed(index) }
+    } else if tank.contains(@at, margin: 0.3) {
+      @keep_outside(tank, from)
+    }
+  }
+
+  if @at.y <= 0 { :drained } else { :flying }
+}
+
+pub fn Drop.fall(edit self) {
+  @velocity.y -= gravity * step_seconds
+  @at += @velocity * step_seconds
+}
+
+pub fn Drop.has_reached_water(self, tank: Tank) -> Bool { @at.y <= units.to_cells(tank.surface()) }
+
+pub fn Drop.keep_inside(edit self, tank: Tank) {
+  span = tank.span_at(@at.y)
+  inside = @at.x.clamp(span.left + 0.3, span.right - 0.3)
+  if @at.y < tank.top() and inside != @at.x {
+    @at.x = inside
+    @velocity = vec2(@velocity.x * -0.1, @velocity.y * 0.96)
+  }
+}
+
+fn Drop.keep_outside(edit self, tank: Tank, from: Vec2) {
+  span = tank.span_at(@at.y)
+  outward: F32 = if @at.x < span.middle() { -1 } else { 1 }
+  if from.y >= tank.top() and span.left <= @at.x <= span.right {
+    // It runs off a lid toward the nearer edge. Over an open mouth, there's nothing to hit.
+    if tank.is_sealed() {
+      (@at.y, @velocity) = (tank.top() + 0.3, vec2(outward * 22, 0))
+    }
+  } else if from.y < tank.bottom() {
+    (@at.y, @velocity.y) = (min(@at.y, tank.bottom() - 0.31), min(@velocity.y, 0))
+  } else {
+    @at.x = if outward < 0 { span.left - 0.31 } else { span.right + 0.31 }
+    @velocity = vec2(outward * 1.5, @velocity.y * 0.96)
+  }
+}

@@ -1,0 +1,97 @@
+// The apparatus: its tanks and hoses, and the room round them.
+import shading { Vec2 }
+import ./drop { Drop }
+import ./dye { Tint }
+import ./hose { Hose }
+import ./tank { Tank }
+
+// All that's outside the tanks and hoses. `air` is how much the room has gained from them, so it's
+// below 0 when they've taken some in.
+pub data Room { drops: List<Drop> = [], drained: Size = 0, air: Int = 0 }
+
+pub data Rig {
+  tanks: List<Tank> = [],
+  hoses: List<Hose> = [],
+  room: Room = Room {},
+  next_id: Int = 0,
+}
+
+// ## Totals
+
+pub fn water_in(tanks: [Tank]) -> Int { tanks.sum(tank => tank.water) }
+pub fn air_in(tanks: [Tank]) -> Int { tanks.sum(tank => tank.sealed_air()) }
+
+// The water that's in tanks, in hoses and in flight.
+pub fn Rig.water_in_play(self) -> Int {
+  water_in(@tanks) + @hoses.sum(hose => hose.water()) + @room.drops.size
+}
+
+// The air that's under lids and in hoses.
+pub fn Rig.enclosed_air(self) -> Int { air_in(@tanks) + @hoses.sum(hose => hose.air()) }
+
+pub fn Rig.water(self) -> Int { @water_in_play() + @room.drained }
+pub fn Rig.air(self) -> Int { @enclosed_air() + @room.air }
+
+// No unit of water or air has been made or lost since `before`.
+pub spec fn Rig.conserves(self, before: Rig) -> Bool { @gains(before, 0) }
+
+// The same, but for some water that has been poured in.
+pub spec fn Rig.gains(self, before: Rig, poured: Int) -> Bool {
+  @water() == before.water() + poured and @air() == before.air()
+}
+
+// ## Building
+
+// The index of the tank that a place is in.
+pub fn tank_at(tanks: [Tank], at: Vec2, margin: F32 = 0) -> Size? {
+  tanks.find_where(tank => tank.contains(at, margin: margin))
+}
+
+pub fn Rig.add_tank(edit self, tank: Tank) {
+  claim @gains(old self, tank.water)
+
+  @tanks.push(Tank { ..tank, id: @next_id })
+  @next_id += 1
+  @room.air -= tank.sealed_air()
+  @reconnect()
+}
+
+pub fn Rig.add_hose(edit self, hose: Hose) {
+  claim @gains(old self, hose.water())
+
+  @hoses.push(hose)
+  @room.air -= hose.air()
+  @reconnect()
+}
+
+// Finds which tank each opening is in. This has to follow any change to where things are.
+pub fn Rig.reconnect(edit self) {
+  claim @conserves(old self) and identical(self, Rig { ..old self, hoses: @hoses })
+
+  for edit hose in @hoses {
+    for edit stretch in hose.stretches {
+      stretch.start.tank = tank_at(@tanks, hose.path[stretch.start.joint])
+      stretch.end.tank = tank_at(@tanks, hose.path[stretch.end.joint])
+    }
+  }
+}
+
+// A lid traps just the air that's under it, and lets it all go when it's lifted.
+pub fn Rig.set_lid(edit self, index: Size, is_sealed: Bool) {
+  claim @conserves(old self) and @tanks[index].is_sealed() == is_sealed
+  claim if not (old @tanks[index]).is_sealed() { @tanks[index].air_pressure() == 0 }
+
+  edit tank = @tanks[index]
+  if tank.is_sealed() == is_sealed { return }
+  @room.air += tank.sealed_air()
+  tank.air = if is_sealed { tank.air_room() } else { none }
+  @room.air -= tank.sealed_air()
+}
+
+// Fills a hose from the jug, as you would to start a siphon.
+pub fn Rig.prime(edit self, index: Size, tint: Tint) {
+  claim @gains(old self, (old @hoses[index]).air()) and @hoses[index].air() == 0
+
+  @room.air += @hoses[index].air()
+  @hoses[index].fill(tint)
+}
