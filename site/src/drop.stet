@@ -1,5 +1,5 @@
 // Water in flight. Each drop is one unit.
-import shading { Vec2, vec2 }
+import shading { Vec2, random, vec2 }
 import ./dye { Tint }
 import ./tank { Tank }
 import ./units { step_seconds }
@@ -8,6 +8,17 @@ import ./units { step_seconds }
 pub const gravity: F32 = 170
 
 pub data Drop { at: Vec2, velocity: Vec2, tint: Tint }
+
+// Drops that leave together are spread out along their way, and a little to each side.
+pub fn Drop.scattered(self, seed: Int) -> Drop {
+  wobble = vec2(random(seed *% 2), random(seed *% 2 +% 1)) - 0.5
+  head_start = F32(seed.floor_mod(8) * 3 % 8) / 8 * step_seconds
+  Drop {
+    ..self,
+    at: @at + @velocity * head_start,
+    velocity: @velocity + wobble * (0.5 + @velocity.length() * 0.015),
+  }
+}
 
 // A landing names the tank by its index.
 pub type Fate = flying | landed(Size) | drained

@@ -6,8 +6,14 @@ import ./hose { Hose }
 import ./tank { Tank }
 
 // All that's outside the tanks and hoses. `air` is how much the room has gained from them, so it's
-// below 0 when they've taken some in.
-pub data Room { drops: List<Drop> = [], drained: Size = 0, air: Int = 0 }
+// below 0 when they've taken some in. `released` counts drops, so that each can fly a little
+// differently.
+pub data Room { drops: List<Drop> = [], drained: Size = 0, air: Int = 0, released: Int = 0 }
+
+pub fn Room.release(edit self, drop: Drop) {
+  @drops.push(drop.scattered(@released))
+  @released += 1
+}
 
 pub data Rig {
   tanks: List<Tank> = [],
@@ -18,19 +24,27 @@ pub data Rig {
 
 // ## Totals
 
-pub fn water_in(tanks: [Tank]) -> Int { tanks.sum(tank => tank.water) }
-pub fn air_in(tanks: [Tank]) -> Int { tanks.sum(tank => tank.sealed_air()) }
-
 // The water that's in tanks, in hoses and in flight.
 pub fn Rig.water_in_play(self) -> Int {
-  water_in(@tanks) + @hoses.sum(hose => hose.water()) + @room.drops.size
+  @tanks.sum(tank => tank.water) + @hoses.sum(hose => hose.water()) + @room.drops.size
 }
 
 // The air that's under lids and in hoses.
-pub fn Rig.enclosed_air(self) -> Int { air_in(@tanks) + @hoses.sum(hose => hose.air()) }
+pub fn Rig.enclosed_air(self) -> Int {
+  @tanks.sum(tank => tank.sealed_air()) + @hoses.sum(hose => hose.air())
+}
 
-pub fn Rig.water(self) -> Int { @water_in_play() + @room.drained }
-pub fn Rig.air(self) -> Int { @enclosed_air() + @room.air }
+// The same totals for proofs, with what has left the apparatus added back.
+pub spec fn Rig.water(self) -> Int {
+  @tanks.sum(tank => tank.water)
+    + @hoses.sum(hose => hose.water())
+    + @room.drops.size
+    + @room.drained
+}
+
+pub spec fn Rig.air(self) -> Int {
+  @tanks.sum(tank => tank.sealed_air()) + @hoses.sum(hose => hose.air()) + @room.air
+}
 
 // No unit of water or air has been made or lost since `before`.
 pub spec fn Rig.conserves(self, before: Rig) -> Bool { @gains(before, 0) }

@@ -35,5 +35,5 @@ test "priming pours just what the hose lacked" {
   rig.add_hose(hose_through([(0, 15), (40, 15)]))
   rig.prime(0, Dye.pink.tint())
   rig.prime(0, Dye.pink.tint())
-  expect rig.water() == 160 and rig.hoses[0].water() == 160
+  expect rig.water_in_play() == 160 and rig.hoses[0].water() == 160
 }

@@ -1,0 +1,164 @@
+// Moves water and air through the hoses, one parcel at a time.
+import shading { Vec2, sqrt }
+import ./drop { Drop, gravity }
+import ./flow { Mouth, Parcel }
+import ./hose { Hose, Opening, Side, Slide, Stretch }
+import ./rig { Rig, Room }
+import ./tank { Tank }
+import ./units { Height, to_cells }
+
+// A parcel that has just come to a tank, or to the bench top if `tank` is none. The scenery makes
+// its splashes and bubbles from these.
+pub data Arrival { parcel: Parcel, at: Vec2, velocity: Vec2, tank: Size? }
+
+// Which stretch of which hose.
+pub data Place { hose: Size, stretch: Size }
+
+pub fn run(edit rig: Rig, place: Place, edit arrivals: List<Arrival>) {
+  claim rig.conserves(old rig)
+
+  hose = rig.hoses[place.hose]
+  stretch = hose.stretches[place.stretch]
+  if hose.is_pinched(stretch) { return }
+  drive = drive_in(rig.tanks, hose, stretch)
+  if drive == 0 {
+    for _ in 0..2 {
+      invariant rig.conserves(old rig)
+
+      slip(edit rig, place, edit arrivals)
+    }
+
+    return
+  }
+
+  progress = stretch.progress + pace(hose, stretch, drive.abs())
+  moves = progress.to_int_clamped(0, 16)
+  rig.hoses[place.hose].stretches[place.stretch].progress = shading.fract(progress)
+  for _ in 0..moves {
+    invariant rig.conserves(old rig)
+
+    move_parcel(edit rig, place, edit arrivals)
+  }
+}
+
+// Parcels a step. As Torricelli found, the flow goes with the square root of the drive.
+fn pace(hose: Hose, stretch: Stretch, drive: Int) -> F32 {
+  parcels = hose.parcels_in(stretch)
+  thinness: F32 = if parcels.all(parcel => parcel.is_air()) { 5 } else { 1 }
+  hose.bore.ease * thinness * 0.55 * sqrt(to_cells(drive) / (1 + F32(parcels.size) / 400))
+}
+
+pub fn drive_in(tanks: [Tank], hose: Hose, stretch: Stretch) -> Int {
+  (start, end) = (mouth(tanks, hose, stretch.start), mouth(tanks, hose, stretch.end))
+  flow.drive(hose.parcels_in(stretch), hose.heights_in(stretch), start, end)
+}
+
+fn mouth(tanks: [Tank], hose: Hose, opening: Opening) -> Mouth {
+  index = opening.tank else return Mouth {}
+  tanks[index].mouth_at(hose.heights[opening.joint])
+}
+
+// Each parcel changes the levels and pressures, so the drive is worked out afresh for the next.
+fn move_parcel(edit rig: Rig, place: Place, edit arrivals: List<Arrival>) {
+  claim rig.conserves(old rig)
+
+  edit hose = rig.hoses[place.hose]
+  stretch = hose.stretches[place.stretch]
+  drive = drive_in(rig.tanks, hose, stretch)
+  if drive == 0 { return }
+  inlet: Side = if drive > 0 { :start } else { :end }
+  (source, outlet) = (stretch.opening(inlet), stretch.opening(inlet.opposite()))
+  incoming =
+    draw(edit rig.tanks, edit rig.room, source.tank, hose.heights[source.joint]) else return
+  outgoing = hose.push(stretch, inlet, incoming)
+  hose.stretches[place.stretch].traveled += if drive > 0 { 1 } else { -1 }
+  speed = sqrt(1.6 * gravity * to_cells(drive.abs()))
+  deliver(edit rig.tanks, edit rig.room, hose, outlet, outgoing, speed, edit arrivals)
+}
+
+// While a stretch stands still, its slugs slide downhill and air takes their place.
+fn slip(edit rig: Rig, place: Place, edit arrivals: List<Arrival>) {
+  claim rig.conserves(old rig)
+
+  hose = rig.hoses[place.hose]
+  stretch = hose.stretches[place.stretch]
+  (start, end) = (mouth(rig.tanks, hose, stretch.start), mouth(rig.tanks, hose, stretch.end))
+  slides = hose.slides(stretch, start, end)
+  for slide in slides {
+    invariant rig.conserves(old rig)
+
+    apply_slide(edit rig, place, slide, edit arrivals)
+  }
+}
+
+fn apply_slide(edit rig: Rig, place: Place, slide: Slide, edit arrivals: List<Arrival>) {
+  claim rig.conserves(old rig)
+
+  edit hose = rig.hoses[place.hose]
+  match slide {
+    :along(tail, nose) => hose.parcels.swap(tail, nose)
+    :out(tail, side) => {
+      opening = hose.stretches[place.stretch].opening(side)
+      bubble = draw_air(edit rig.tanks, edit rig.room, opening.tank) else return
+      drip = replace(edit hose.parcels[tail], bubble)
+      deliver(edit rig.tanks, edit rig.room, hose, opening, drip, 20, edit arrivals)
+    }
+  }
+}
+
+// Takes a unit of whatever is at this height in a tank, or of the room's air.
+fn draw(edit tanks: List<Tank>, edit room: Room, source: Size?, height: Height) -> Parcel? {
+  if source is some(index) and tanks[index].surface() > height {
+    if tanks[index].water == 0 { return none }
+    tanks[index].water -= 1
+    return :water(tanks[index].tint)
+  }
+
+  draw_air(edit tanks, edit room, source)
+}
+
+fn draw_air(edit tanks: List<Tank>, edit room: Room, source: Size?) -> Parcel? {
+  if source is some(index) and tanks[index].air is some(air) {
+    if air == 0 { return none }
+    tanks[index].air = air - 1
+  } else {
+    room.air -= 1
+  }
+
+  :air
+}
+
+// Water that comes out under a surface or a lid joins that tank at once. Elsewhere it flies.
+fn deliver(
+  edit tanks: List<Tank>,
+  edit room: Room,
+  hose: Hose,
+  outlet: Opening,
+  parcel: Parcel,
+  speed: F32,
+  edit arrivals: List<Arrival>,
+) {
+  (at, velocity) = (hose.path[outlet.joint], hose.aim(outlet.joint) * speed)
+  is_under_water = mouth(tanks, hose, outlet).is_under_water()
+  match parcel {
+    :water(tint) => {
+      if outlet.tank is some(index) and (is_under_water or tanks[index].is_sealed()) {
+        tanks[index].add_water(tint)
+      } else {
+        room.release(Drop { at, velocity, tint })
+        return
+      }
+    }
+    :air => {
+      if outlet.tank is some(index) and tanks[index].air is some(air) {
+        tanks[index].air = air + 1
+      } else {
+        room.air += 1
+      }
+
+      if not is_under_water { return }
+    }
+  }
+
+  arrivals.push(Arrival { parcel, at, velocity, tank: outlet.tank })
+}

@@ -1,0 +1,71 @@
+// One step of the whole rig.
+import shading { vec2 }
+import ./current { Arrival, Place }
+import ./drop { Drop }
+import ./rig { Rig }
+
+pub fn step(edit rig: Rig, edit arrivals: List<Arrival>) {
+  claim rig.conserves(old rig)
+
+  for hose in 0..rig.hoses.size {
+    invariant rig.conserves(old rig)
+
+    for stretch in 0..rig.hoses[hose].stretches.size {
+      invariant rig.conserves(old rig)
+
+      current.run(edit rig, Place { hose, stretch }, edit arrivals)
+    }
+  }
+
+  for index in 0..rig.tanks.size {
+    invariant rig.conserves(old rig)
+
+    overflow(edit rig, index)
+  }
+
+  fly_drops(edit rig, edit arrivals)
+}
+
+// What an open tank can't hold goes over its rim, on each side in turn.
+fn overflow(edit rig: Rig, index: Size) {
+  claim rig.conserves(old rig)
+
+  tank = rig.tanks[index]
+  if tank.is_sealed() { return }
+  (rim, top, tint) = (tank.span_at(tank.top()), tank.top(), tank.tint)
+  for _ in 0..tank.water - tank.shape.capacity() {
+    invariant rig.conserves(old rig)
+
+    is_left = rig.room.released % 2 == 0
+    at = vec2(if is_left { rim.left - 0.7 } else { rim.right + 0.7 }, top)
+    rig.tanks[index].water -= 1
+    rig.room.release(Drop { at, velocity: vec2(if is_left { -1 } else { 1 }, -6), tint })
+  }
+}
+
+fn fly_drops(edit rig: Rig, edit arrivals: List<Arrival>) {
+  claim rig.conserves(old rig)
+
+  drops = replace(edit rig.room.drops, [])
+  for done, before in drops {
+    invariant rig.gains(old rig, done - drops.size)
+
+    var drop = copy before
+    fate = drop.fly(rig.tanks)
+    match fate {
+      :flying => rig.room.drops.push(drop)
+      :landed(index) => {
+        rig.tanks[index].add_water(drop.tint)
+        arrivals.push(arrival_of(drop, index))
+      }
+      :drained => {
+        rig.room.drained += 1
+        arrivals.push(arrival_of(drop, none))
+      }
+    }
+  }
+}
+
+fn arrival_of(drop: Drop, tank: Size?) -> Arrival {
+  Arrival { parcel: :water(drop.tint), at: drop.at, velocity: drop.velocity, tank }
+}
