@@ -3,6 +3,7 @@ import shading { Vec2, sqrt }
 import ./drop { Drop, gravity }
 import ./flow { Mouth, Parcel }
 import ./hose { Hose, Opening, Side, Slide, Stretch }
+import ./laws { keeps_to_itself, lids_on, may_siphon, step_between }
 import ./rig { Rig, Room }
 import ./tank { Tank }
 import ./units { Height, to_cells }
@@ -20,7 +21,7 @@ pub fn run(edit rig: Rig, place: Place, edit arrivals: List<Arrival>) {
   hose = rig.hoses[place.hose]
   stretch = hose.stretches[place.stretch]
   if hose.is_pinched(stretch) { return }
-  drive = drive_in(rig.tanks, hose, stretch)
+  drive = drive_in(rig, place)
   if drive == 0 {
     for _ in 0..2 {
       invariant rig.conserves(old rig)
@@ -48,8 +49,16 @@ fn pace(hose: Hose, stretch: Stretch, drive: Int) -> F32 {
   hose.bore.ease * thinness * 0.55 * sqrt(to_cells(drive) / (1 + F32(parcels.size) / 400))
 }
 
-pub fn drive_in(tanks: [Tank], hose: Hose, stretch: Stretch) -> Int {
-  (start, end) = (mouth(tanks, hose, stretch.start), mouth(tanks, hose, stretch.end))
+pub fn drive_in(rig: Rig, place: Place) -> Int {
+  // Two open tanks that are joined by water are at rest exactly when they're level.
+  claim if step_between(rig, place) is some(step) {
+    (result == 0) == (-flow.water_slack <= step <= flow.water_slack)
+  }
+
+  hose = rig.hoses[place.hose]
+  stretch = hose.stretches[place.stretch]
+  if hose.is_pinched(stretch) { return 0 }
+  (start, end) = (mouth(rig.tanks, hose, stretch.start), mouth(rig.tanks, hose, stretch.end))
   flow.drive(hose.parcels_in(stretch), hose.heights_in(stretch), start, end)
 }
 
@@ -60,12 +69,19 @@ fn mouth(tanks: [Tank], hose: Hose, opening: Opening) -> Mouth {
 
 // Each parcel changes the levels and pressures, so the drive is worked out afresh for the next.
 fn move_parcel(edit rig: Rig, place: Place, edit arrivals: List<Arrival>) {
-  claim rig.conserves(old rig)
+  claim rig.conserves(old rig) and keeps_to_itself(rig, old rig, place)
 
+  // With no lids to help, only a working siphon takes water from a tank.
+  claim every index in 0..rig.tanks.size {
+    if lids_on(old rig, place) == 0 and rig.tanks[index].water < (old rig).tanks[index].water {
+      may_siphon(old rig, place, :start, index) or may_siphon(old rig, place, :end, index)
+    }
+  }
+
+  drive = drive_in(rig, place)
+  if drive == 0 { return }
   edit hose = rig.hoses[place.hose]
   stretch = hose.stretches[place.stretch]
-  drive = drive_in(rig.tanks, hose, stretch)
-  if drive == 0 { return }
   inlet: Side = if drive > 0 { :start } else { :end }
   (source, outlet) = (stretch.opening(inlet), stretch.opening(inlet.opposite()))
   incoming =
@@ -92,13 +108,15 @@ fn slip(edit rig: Rig, place: Place, edit arrivals: List<Arrival>) {
 }
 
 fn apply_slide(edit rig: Rig, place: Place, slide: Slide, edit arrivals: List<Arrival>) {
-  claim rig.conserves(old rig)
+  claim rig.conserves(old rig) and keeps_to_itself(rig, old rig, place)
+  claim every index in 0..rig.tanks.size { rig.tanks[index].water >= (old rig).tanks[index].water }
 
   edit hose = rig.hoses[place.hose]
+  stretch = hose.stretches[place.stretch]
   match slide {
     :along(tail, nose) => hose.parcels.swap(tail, nose)
     :out(tail, side) => {
-      opening = hose.stretches[place.stretch].opening(side)
+      opening = stretch.opening(side)
       bubble = draw_air(edit rig.tanks, edit rig.room, opening.tank) else return
       drip = replace(edit hose.parcels[tail], bubble)
       deliver(edit rig.tanks, edit rig.room, hose, opening, drip, 20, edit arrivals)

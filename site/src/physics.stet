@@ -2,6 +2,7 @@
 import shading { vec2 }
 import ./current { Arrival, Place }
 import ./drop { Drop }
+import ./laws { spares_lids }
 import ./rig { Rig }
 
 pub fn step(edit rig: Rig, edit arrivals: List<Arrival>) {
@@ -28,13 +29,13 @@ pub fn step(edit rig: Rig, edit arrivals: List<Arrival>) {
 
 // What an open tank can't hold goes over its rim, on each side in turn.
 fn overflow(edit rig: Rig, index: Size) {
-  claim rig.conserves(old rig)
+  claim rig.conserves(old rig) and spares_lids(rig, old rig)
 
   tank = rig.tanks[index]
   if tank.is_sealed() { return }
   (rim, top, tint) = (tank.span_at(tank.top()), tank.top(), tank.tint)
   for _ in 0..tank.water - tank.shape.capacity() {
-    invariant rig.conserves(old rig)
+    invariant rig.conserves(old rig) and spares_lids(rig, old rig)
 
     is_left = rig.room.released % 2 == 0
     at = vec2(if is_left { rim.left - 0.7 } else { rim.right + 0.7 }, top)
@@ -44,11 +45,11 @@ fn overflow(edit rig: Rig, index: Size) {
 }
 
 fn fly_drops(edit rig: Rig, edit arrivals: List<Arrival>) {
-  claim rig.conserves(old rig)
+  claim rig.conserves(old rig) and spares_lids(rig, old rig)
 
   drops = replace(edit rig.room.drops, [])
   for done, before in drops {
-    invariant rig.gains(old rig, done - drops.size)
+    invariant rig.gains(old rig, done - drops.size) and spares_lids(rig, old rig)
 
     var drop = copy before
     fate = drop.fly(rig.tanks)

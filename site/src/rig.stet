@@ -5,6 +5,9 @@ import ./dye { Tint }
 import ./hose { Hose }
 import ./tank { Tank }
 
+// With more tanks than this in a chain, its two ends could rest more than a cell apart.
+pub const max_tanks = 15
+
 // All that's outside the tanks and hoses. `air` is how much the room has gained from them, so it's
 // below 0 when they've taken some in. `released` counts drops, so that each can fly a little
 // differently.

@@ -1,0 +1,87 @@
+// The brief's rules, worded in terms of what a person can see on the bench. They're only for
+// claims, and share nothing with the code in flow.stet that they judge.
+import ./current { Place }
+import ./flow { water_slack }
+import ./hose { Opening, Side }
+import ./rig { Rig, max_tanks }
+import ./units { ticks_per_cell }
+
+spec fn is_under_lid(rig: Rig, opening: Opening) -> Bool {
+  opening.tank is some(index) and index < rig.tanks.size and rig.tanks[index].is_sealed()
+}
+
+// How many of a stretch's two openings are under lids.
+pub spec fn lids_on(rig: Rig, place: Place) -> Int {
+  stretch = rig.hoses[place.hose].stretches[place.stretch]
+  (if is_under_lid(rig, stretch.start) { 1 } else { 0 })
+    + (if is_under_lid(rig, stretch.end) { 1 } else { 0 })
+}
+
+spec fn opens_into(rig: Rig, place: Place, tank: Int) -> Bool {
+  stretch = rig.hoses[place.hose].stretches[place.stretch]
+  stretch.start.tank == some(tank) or stretch.end.tank == some(tank)
+}
+
+// A stretch has touched no tank but those that it opens into. If both of them have lids, it has let
+// nothing in from the room, and nothing out.
+pub spec fn keeps_to_itself(rig: Rig, before: Rig, place: Place) -> Bool {
+  rig.tanks.size == before.tanks.size
+    and (every index in 0..rig.tanks.size {
+      opens_into(before, place, index) or identical(rig.tanks[index], before.tanks[index])
+    })
+    and (lids_on(before, place) < 2 or identical(rig.room, before.room))
+}
+
+// Nothing that has a lid has changed, and the room has the same air.
+pub spec fn spares_lids(rig: Rig, before: Rig) -> Bool {
+  rig.tanks.size == before.tanks.size
+    and rig.room.air == before.room.air
+    and every index in 0..rig.tanks.size {
+      not before.tanks[index].is_sealed() or identical(rig.tanks[index], before.tanks[index])
+    }
+}
+
+// Whether a stretch may take water from this tank at `inlet`. The unbroken column that starts there
+// has to end below the tank's surface, whether that's at a bubble or at the outlet. If the outlet
+// is under water, that surface has to be lower too.
+pub spec fn may_siphon(rig: Rig, place: Place, inlet: Side, tank: Int) -> Bool {
+  hose = rig.hoses[place.hose]
+  stretch = hose.stretches[place.stretch]
+  (parcels, heights) = (hose.parcels_in(stretch), hose.heights_in(stretch))
+  (surface, outlet) = (rig.tanks[tank].surface(), stretch.opening(inlet.opposite()))
+  if stretch.opening(inlet).tank != some(tank) or hose.is_pinched(stretch) { return false }
+  if inlet == :start and parcels.find_where(parcel => parcel.is_air()) is some(gap) {
+    return heights[gap] < surface
+  }
+
+  if inlet == :end and parcels.find_last_where(parcel => parcel.is_air()) is some(gap) {
+    return heights[gap + 1] < surface
+  }
+
+  hose.heights[outlet.joint] < surface
+    and (if outlet.tank is some(other) { rig.tanks[other].surface() < surface } else { true })
+}
+
+// If a full, open stretch has both ends under water in open tanks, this is how much higher the
+// surface is at its start than at its end.
+pub spec fn step_between(rig: Rig, place: Place) -> Int? {
+  hose = rig.hoses[place.hose]
+  stretch = hose.stretches[place.stretch]
+  if hose.is_pinched(stretch) { return none }
+  (first, second) = (rig.tanks[try stretch.start.tank], rig.tanks[try stretch.end.tank])
+  is_joined = hose.parcels_in(stretch).all(parcel => parcel.is_water())
+    and first.surface() > hose.heights[stretch.start.joint]
+    and second.surface() > hose.heights[stretch.end.joint]
+  if is_joined and lids_on(rig, place) == 0 { first.surface() - second.surface() } else { none }
+}
+
+// The slack in each hose adds up along a chain of tanks. With as many as the bench allows, it still
+// comes to less than one cell.
+pub proof fn a_chain_is_level(surfaces: [Int]) {
+  require 1 <= surfaces.size <= max_tanks
+  require every k in 1..surfaces.size { (surfaces[k] - surfaces[k - 1]).abs() <= water_slack }
+  claim (surfaces[surfaces.size - 1] - surfaces[0]).abs() <= water_slack * (surfaces.size - 1)
+  claim (surfaces[surfaces.size - 1] - surfaces[0]).abs() < ticks_per_cell
+
+  if surfaces.size > 1 { a_chain_is_level(surfaces[..surfaces.size - 1]) }
+}
