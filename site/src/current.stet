@@ -46,7 +46,7 @@ pub fn run(edit rig: Rig, place: Place, edit arrivals: List<Arrival>) {
 fn pace(hose: Hose, stretch: Stretch, drive: Int) -> F32 {
   parcels = hose.parcels_in(stretch)
   thinness: F32 = if parcels.all(parcel => parcel.is_air()) { 5 } else { 1 }
-  hose.bore.ease * thinness * 0.55 * sqrt(to_cells(drive) / (1 + F32(parcels.size) / 400))
+  hose.bore.ease * thinness * 0.45 * sqrt(to_cells(drive) / (1 + F32(parcels.size) / 400))
 }
 
 pub fn drive_in(rig: Rig, place: Place) -> Int {

@@ -1,9 +1,10 @@
-// The apparatus: its tanks and hoses, and the room round them.
+// The apparatus: its tanks, hoses and taps, and the room round them.
 import shading { Vec2 }
 import ./drop { Drop }
 import ./dye { Tint }
 import ./hose { Hose }
 import ./tank { Tank }
+import ./tap { Tap }
 
 // With more tanks than this in a chain, its two ends could rest more than a cell apart.
 pub const max_tanks = 15
@@ -21,6 +22,7 @@ pub fn Room.release(edit self, drop: Drop) {
 pub data Rig {
   tanks: List<Tank> = [],
   hoses: List<Hose> = [],
+  taps: List<Tap> = [],
   room: Room = Room {},
   next_id: Int = 0,
 }

@@ -1,0 +1,39 @@
+// The rig, and the books that account for it. The page can only change a rig through a Bench, so
+// these two claims hold whatever anyone does.
+import ./current { Arrival }
+import ./drop { Drop }
+import ./physics
+import ./rig { Rig }
+
+pub type Bench { pub readonly rig: Rig, pub readonly poured: Int }
+  // Each unit of water that was ever poured is in a tank, in a hose, in flight or down the drain.
+  claim @rig.water() == @poured
+  // Each unit of air under a lid or in a hose is one that the room has lost.
+  claim @rig.air() == 0
+
+// Opens the books on a rig, counting all that it has now as poured in or taken from the room.
+pub fn Bench.new(take rig: Rig) -> Bench {
+  rig.room.air = -rig.enclosed_air()
+  Bench { poured: rig.water_in_play() + rig.room.drained, rig }
+}
+
+pub fn Bench.step(edit self, edit arrivals: List<Arrival>) {
+  // With the taps off, no water is added.
+  claim if (old @rig).taps.all(tap => not tap.is_on) { @poured == old @poured }
+
+  for index in 0..@rig.taps.size {
+    count = @rig.taps[index].run()
+    @pour(@rig.taps[index].drop(), count)
+  }
+
+  physics.step(edit @rig, edit arrivals)
+}
+
+pub fn Bench.pour(edit self, drop: Drop, count: Size) {
+  claim @poured == old @poured + count and identical(@rig.taps, (old @rig).taps)
+
+  for _ in 0..count {
+    @rig.room.release(drop)
+    @poured += 1
+  }
+}

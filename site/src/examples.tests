@@ -1,0 +1,44 @@
+import ./bench { Bench }
+import ./current { Arrival }
+
+pub fn run_for(edit bench: Bench, seconds: Size) {
+  for _ in 0..seconds * 60 {
+    var arrivals = List<Arrival>()
+    bench.step(edit arrivals)
+  }
+}
+
+// The water in one tank, after each second.
+fn history(example: Example, tank: Size, seconds: Size) -> List<Int> {
+  var bench = Bench(example.rig()), amounts = List<Int>()
+  for _ in 0..seconds {
+    run_for(edit bench, 1)
+    amounts.push(bench.rig.tanks[tank].water)
+  }
+
+  amounts
+}
+
+// How many times the amounts go from above `high` to below `low`.
+fn flushes(amounts: [Int], high: Int, low: Int) -> Int {
+  var count = 0, is_full = false
+  for amount in amounts {
+    if amount > high { is_full = true }
+    if is_full and amount < low { (count, is_full) = (count + 1, false) }
+  }
+
+  count
+}
+
+test "the fish tank's siphon keeps pace with its tap, and nothing spills" {
+  var bench = Bench(Example.fish_tank.rig())
+  run_for(edit bench, 240)
+  expect bench.rig.hoses[0].air() == 0 and bench.rig.hoses[0].stretches[0].traveled > 18_000
+  expect 5500 < bench.rig.tanks[0].surface() < 7100 and bench.rig.tanks[1].surface() < 3950
+}
+
+test "the greedy cup fills and empties over and over, and never reaches its rim" {
+  amounts = history(:greedy_cup, 0, 240)
+  expect flushes(amounts, high: 1800, low: 200) >= 3
+  expect amounts.all(amount => amount < 2300)
+}
