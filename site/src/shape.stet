@@ -17,6 +17,10 @@ pub data Span { left: F32, right: F32 }
 pub fn Span.width(self) -> F32 { @right - @left }
 pub fn Span.middle(self) -> F32 { (@left + @right) / 2 }
 
+pub fn Span.mix(self, other: Span, along: F32) -> Span {
+  Span { left: mix(@left, other.left, along), right: mix(@right, other.right, along) }
+}
+
 // Row r lies between spans[r] and spans[r + 1].
 pub type Shape { pub readonly spans: List<Span>, pub readonly rows: List<RowSize> }
   where spans.size == rows.size + 1 and 1 <= rows.size <= max_height
@@ -77,8 +81,17 @@ pub fn Shape.capacity(self) -> Int { @rows.sum() }
 // Below the floor or above the rim, this is the floor's span or the rim's.
 pub fn Shape.span_at(self, y: F32) -> Span {
   row = y.to_int_clamped(0, @rows.size - 1)
-  (below, above, along) = (@spans[row], @spans[row + 1], (y - F32(row)).clamp(0, 1))
-  Span { left: mix(below.left, above.left, along), right: mix(below.right, above.right, along) }
+  @spans[row].mix(@spans[row + 1], (y - F32(row)).clamp(0, 1))
+}
+
+// The farthest that it reaches to each side.
+pub fn Shape.bounds(self) -> Span {
+  var bounds = @spans[0]
+  for span in @spans {
+    bounds = Span { left: min(bounds.left, span.left), right: max(bounds.right, span.right) }
+  }
+
+  bounds
 }
 
 // How many ticks deep this much water stands. It's never deeper than the rim.

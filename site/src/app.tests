@@ -1,0 +1,64 @@
+import shading { vec2 }
+import test_tabs { BrowserTab, css, open_blank_tab, open_tab, wait }
+import ./look/paint { View }
+
+with test_tabs
+
+// The page in a tab that has a GPU. Places are given in the bench's cells.
+type Visit { tab: BrowserTab, example: Example }
+
+fn visit(example: Example) -> Visit {
+  tab = open_blank_tab()
+  tab.add_gpu()
+  tab.resize(900, 600)
+  tab.set_frame_rate(10)
+  tab.set_gpu_drawing(false)
+  tab.visit("/")
+  tab.click(example.title)
+  Visit { tab, example }
+}
+
+fn Visit.pixel_of(self, x: F32, y: F32) -> (F64, F64) {
+  box = @tab.bounding_box(css("canvas"))
+  uv = View(F32(box.width), F32(box.height), @example.half_width).uv_of(vec2(x, y))
+  (F64(uv.x) * box.width, F64(uv.y) * box.height)
+}
+
+// Drawing in software is slow, so it's only done just before a look at the picture.
+fn Visit.draw(self) {
+  @tab.set_gpu_drawing(true)
+  wait(200ms)
+  @tab.set_gpu_drawing(false)
+}
+
+type Hue = pale | dark | blue | green | gold | orange | pink
+
+fn Visit.hue_at(self, x: F32, y: F32) -> Hue {
+  (left, top) = @pixel_of(x, y)
+  color = @tab.color_at(css("canvas"), left, top)
+  (r, g, b) = (Int(color.r), Int(color.g), Int(color.b))
+  (most, least) = (max(r, max(g, b)), min(r, min(g, b)))
+  if most < 110 { return :dark }
+  if most - least < 60 { return :pale }
+  if most == b { return :blue }
+  if most == g { return :green }
+  if b > g { return :pink }
+  if g * 4 > r * 3 { :gold } else { :orange }
+}
+
+test "tanks are drawn with their water up to its level, in its color" {
+  set_time_limit(120s)
+  page = visit(:fish_tank)
+  page.draw()
+  expect [page.hue_at(-25, 65), page.hue_at(-25, 69), page.hue_at(-65, 60)] == [:blue, :pale, :pale]
+  expect [page.hue_at(34, 22), page.hue_at(34, 27)] == [:gold, :pale]
+}
+
+test "choosing an example tells its story" {
+  page = visit(:greedy_cup)
+  expect page.tab.has_text(css(".story"), "drains to the last drop")
+}
+
+test "a browser with no GPU is told so" {
+  expect open_tab("/").is_visible("This page needs WebGPU.")
+}

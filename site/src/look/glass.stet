@@ -1,0 +1,145 @@
+// Tanks: their glass, and the water and air inside.
+import gpu
+import graphics as g
+import shading {
+  Quad, Rgb, Rgba, Vec2, exp, noise, rgb, saturate, smoothstep, sqrt, transparent, vec2, white,
+}
+import ../dye { Tint, color_of }
+import ../shape { Span }
+import ../tank { Tank }
+import ../units { to_cells }
+import ./paint { View, band, layer, over, to_segment }
+import ./wall
+
+pub const thickness: F32 = 0.75
+
+// What a shader needs to know of a tank. Its spans start at `first_span` in a list of them all, and
+// `depth` is in cells.
+data Vessel { origin: Vec2, bounds: Span, rows: Int, first_span: Int, depth: F32, tint: Tint }
+
+pub type Glassware { vessels: gpu.Buffer<Vessel>, spans: gpu.Buffer<Span> }
+
+pub fn Glassware.new(tanks: [Tank]) -> Glassware {
+  var vessels = List<Vessel>(), spans = List<Span>()
+  for tank in tanks {
+    vessels.push(Vessel {
+      origin: tank.origin(),
+      bounds: tank.shape.bounds(),
+      rows: tank.shape.rows.size,
+      first_span: spans.size,
+      depth: to_cells(tank.surface() - tank.floor),
+      tint: tank.tint,
+    })
+
+    spans.extend(tank.shape.spans)
+  }
+
+  Glassware { vessels: gpu.Buffer.of(vessels), spans: gpu.Buffer.of(spans) }
+}
+
+// The back of each tank and its contents, which go behind the hoses.
+pub fn Glassware.draw_insides(self, edit pass: g.RenderPass, view: View) {
+  pass.draw_quads(
+    @vessels,
+    :premultiplied,
+    vessel => vessel.quad(),
+    (pixel, vessel) => {
+      spot = vessel.spot(pixel.position_2d(), @spans)
+      if spot.is_inside { inside_color(vessel, spot, view) } else { transparent }
+    },
+  )
+}
+
+// The walls and the shine on the front, which go over them.
+pub fn Glassware.draw_fronts(self, edit pass: g.RenderPass, view: View) {
+  pass.draw_quads(
+    @vessels,
+    :premultiplied,
+    vessel => vessel.quad(),
+    (pixel, vessel) => {
+      spot = vessel.spot(pixel.position_2d(), @spans)
+      over(wall_color(spot, view), shine(vessel, spot))
+    },
+  )
+}
+
+fn Vessel.quad(self) -> Quad {
+  size = vec2(@bounds.width(), F32(@rows))
+  Quad.rectangle(@origin + vec2(@bounds.middle(), size.y / 2), size + 3, 0)
+}
+
+// A place in or near a tank. `at` is measured from its origin, and `across` runs from -1 at the
+// left wall to 1 at the right.
+data Spot { at: Vec2, span: Span, across: F32, to_glass: F32, is_inside: Bool }
+
+fn Vessel.spot(self, place: Vec2, spans: gpu.Buffer<Span>) -> Spot {
+  at = place - @origin
+  row = at.y.to_int_clamped(0, 1000)
+  floor = @span(0, spans)
+  var to_glass = to_segment(at, vec2(floor.left, 0), vec2(floor.right, 0))
+  for offset in -1..=1 {
+    near = (row + offset).clamp(0, max(@rows - 1, 0))
+    (below, above, y) = (@span(near, spans), @span(near + 1, spans), F32(near))
+    to_glass = min(to_glass, to_segment(at, vec2(below.left, y), vec2(above.left, y + 1)))
+    to_glass = min(to_glass, to_segment(at, vec2(below.right, y), vec2(above.right, y + 1)))
+  }
+
+  span = @span(row, spans).mix(@span(row + 1, spans), saturate(at.y - F32(row)))
+  across = (at.x - span.middle()) * 2 / span.width()
+  Spot { at, span, across, to_glass, is_inside: across.abs() < 1 and 0 < at.y < F32(@rows) }
+}
+
+fn Vessel.span(self, row: Int, spans: gpu.Buffer<Span>) -> Span {
+  spans.items()[@first_span + min(row, @rows)]
+}
+
+fn inside_color(vessel: Vessel, spot: Spot, view: View) -> Rgba {
+  empty = layer(rgb(0.62, 0.8, 0.84), 0.16 + 0.3 * spot.across.powi(8))
+  if vessel.depth == 0 { return empty }
+  meniscus = 0.35 * exp(-(1 - spot.across.abs()) * spot.span.width())
+  depth = vessel.depth + meniscus - spot.at.y
+  over(view.fill(-depth, water_color(vessel, spot, depth, view)), empty)
+}
+
+// The water is a lens, so the tiles behind it swell in the middle and crowd together at the sides.
+fn water_color(vessel: Vessel, spot: Spot, depth: F32, view: View) -> Rgb {
+  at = vessel.origin + spot.at
+  bulge = sqrt(saturate(1 - spot.across * spot.across))
+  sway = noise(at * 0.16 + vec2(view.time * 0.35, view.time * -0.5)) - 0.5
+  seen = at + vec2(-spot.across * bulge * min(spot.span.width() * 0.16, 5), 0.9) + sway * 0.7
+  path = 0.5 + bulge * 0.3 + smoothstep(0, 36, depth) * 0.55
+  color = color_of(vessel.tint)
+  through = wall.color_at(seen, view) * color.map(light => light.pow(path)) * 1.05
+
+  glow = color.mix(white, 0.35) * (caustics(at, view.time) * 0.2 * exp(-depth * 0.07))
+  skin = smoothstep(1.1, 0.5, depth) * 0.2 + band(depth, 0.22, 0.25) * 0.55
+  (through + glow).mix(white, skin) * (1 - 0.3 * smoothstep(1.4, 0, spot.to_glass))
+}
+
+// The net of bright lines that ripples focus the light into.
+fn caustics(at: Vec2, time: F32) -> F32 {
+  slanted = vec2(at.x + at.y * 0.35, at.y * 0.5) * 0.22
+  drift = vec2(0.22, 0.13) * time
+  (1 - (noise(slanted + drift) - noise(slanted * 1.3 + 9 - drift)).abs()).powi(12)
+}
+
+// Glass seen edge on is green, with a dark line on each face and a bright one between.
+fn wall_color(spot: Spot, view: View) -> Rgba {
+  out = if spot.is_inside { -spot.to_glass } else { spot.to_glass }
+  through = saturate(out / thickness)
+  color = rgb(0.07, 0.2, 0.22).mix(rgb(0.72, 0.95, 0.92), band(through, 0.48, 0.5))
+  view.fill(max(out - thickness, -out - 0.08), color) * 0.92
+}
+
+fn shine(vessel: Vessel, spot: Spot) -> Rgba {
+  if not spot.is_inside { return transparent }
+  half = spot.span.width() / 2
+  (from_left, from_right, scale) =
+    ((1 + spot.across) * half, (1 - spot.across) * half, min(half / 9, 1))
+  streaks = smoothstep(0.75, 0.5, (from_left / scale - 2.2).abs()) * 0.34
+    + band(from_left / scale, 3.9, 0.4) * 0.24
+    + band(from_right / scale, 1.6, 0.8) * 0.16
+  ends = smoothstep(1, 5, spot.at.y) * smoothstep(0.8, 3, F32(vessel.rows) - spot.at.y)
+  rim = band(F32(vessel.rows) - spot.at.y, 0.1, 0.3) * 0.4
+  over(layer(rgb(0.2, 0.4, 0.42), rim), layer(white, streaks * ends))
+}
