@@ -54,6 +54,17 @@ test "tanks are drawn with their water up to its level, in its color" {
   expect [page.hue_at(34, 22), page.hue_at(34, 27)] == [:gold, :pale]
 }
 
+test "a hose shows water where it has some, and a tap's stream falls below it" {
+  set_time_limit(120s)
+  page = visit(:greedy_cup)
+  wait(1s)
+  page.draw()
+  expect [page.hue_at(3, 35), page.hue_at(-9, 72), page.hue_at(-12, 72)] == [:pale, :pink, :pale]
+  wait(14s)
+  page.draw()
+  expect [page.hue_at(3, 35), page.hue_at(3, 22), page.hue_at(6, 35)] == [:pink, :pink, :pale]
+}
+
 test "choosing an example tells its story" {
   page = visit(:greedy_cup)
   expect page.tab.has_text(css(".story"), "drains to the last drop")

@@ -32,9 +32,9 @@ fn fish_tank() -> Rig {
 }
 
 fn greedy_cup() -> Rig {
-  var rig = Rig { taps: [Tap { at: vec2(-9, 81), dye: :pink, rate: 0.65 }] }
+  var rig = Rig { taps: [Tap { at: vec2(-9, 81), dye: :pink, rate: 0.75 }] }
   cup = Shape.turned([(0, 12), (3, 19), (9, 25), (22, 27), (28, 30)])
-  rig.add_tank(tank(cup, 0, 46, depth: 16, dye: :pink))
+  rig.add_tank(tank(cup, 0, 46, depth: 19, dye: :pink))
   rig.add_tank(tank(Shape.turned([(0, 30), (5, 48), (15, 56)]), 0, 5, depth: 4, dye: :yellow))
   rig.add_hose(hose([(-3, 47.5), (-3, 67), (3, 67), (3, 26)], rounding: 8))
   rig

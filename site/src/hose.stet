@@ -7,8 +7,8 @@ import ./units { Height, to_height }
 
 // `ease` is how freely it flows. A pinhole is a very short hose through a tank's wall.
 pub table Bore | ease: F32 | radius: F32 {
-  hose         | 1.0       | 1.05
-  straw        | 0.36      | 0.7
+  hose         | 1.0       | 1.2
+  straw        | 0.36      | 0.8
   pinhole      | 0.22      | 0.4
 }
 

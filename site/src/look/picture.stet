@@ -5,13 +5,16 @@ import shading { Rgb, Vec2, black, direction, rgb, sqrt, transparent, vec2, whit
 import ../rig { Rig }
 import ./glass { Glassware }
 import ./paint { View }
+import ./streams { Blob }
+import ./tubing
 import ./wall
 
 pub fn draw(canvas: HTMLCanvasElement, rig: Rig, view: View) {
   var frame = g.Frame.new(canvas)
+  blobs = streams.gather(edit frame, rig.room.drops.map(drop => Blob { drop }), view)
   apparatus = frame.render_to_texture(frame.width, frame.height, transparent, (edit pass) => {
     pass.camera = view.camera
-    draw_apparatus(edit pass, rig, view)
+    draw_apparatus(edit pass, rig, blobs, view)
   })
 
   light = frame.render_to_texture(
@@ -34,9 +37,11 @@ pub fn draw(canvas: HTMLCanvasElement, rig: Rig, view: View) {
   })
 }
 
-fn draw_apparatus(edit pass: g.RenderPass, rig: Rig, view: View) {
+fn draw_apparatus(edit pass: g.RenderPass, rig: Rig, blobs: g.Texture, view: View) {
   glassware = Glassware(rig.tanks)
   glassware.draw_insides(edit pass, view)
+  pass.fill_with_alpha(:premultiplied, pixel => streams.color_at(pixel.position_2d(), blobs, view))
+  tubing.draw(edit pass, rig.hoses, view)
   glassware.draw_fronts(edit pass, view)
 }
 
