@@ -65,6 +65,15 @@ test "a hose shows water where it has some, and a tap's stream falls below it" {
   expect [page.hue_at(3, 35), page.hue_at(3, 22), page.hue_at(6, 35)] == [:pink, :pink, :pale]
 }
 
+test "taps, shelves and seals are drawn where they belong" {
+  set_time_limit(120s)
+  page = visit(:greedy_cup)
+  page.draw()
+  expect [page.hue_at(-11, 84.4), page.hue_at(-13.5, 87.5), page.hue_at(-5, 85)]
+    == [:gold, :pink, :pale]
+  expect [page.hue_at(-4, 44.5), page.hue_at(3, 45.6)] == [:orange, :orange]
+}
+
 test "choosing an example tells its story" {
   page = visit(:greedy_cup)
   expect page.tab.has_text(css(".story"), "drains to the last drop")

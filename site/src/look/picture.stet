@@ -3,6 +3,7 @@ import browser
 import graphics as g
 import shading { Rgb, Vec2, black, direction, rgb, sqrt, transparent, vec2, white }
 import ../rig { Rig }
+import ./fittings
 import ./glass { Glassware }
 import ./paint { View }
 import ./streams { Blob }
@@ -39,10 +40,12 @@ pub fn draw(canvas: HTMLCanvasElement, rig: Rig, view: View) {
 
 fn draw_apparatus(edit pass: g.RenderPass, rig: Rig, blobs: g.Texture, view: View) {
   glassware = Glassware(rig.tanks)
+  fittings.draw(edit pass, fittings.behind(rig), view)
   glassware.draw_insides(edit pass, view)
   pass.fill_with_alpha(:premultiplied, pixel => streams.color_at(pixel.position_2d(), blobs, view))
   tubing.draw(edit pass, rig.hoses, view)
   glassware.draw_fronts(edit pass, view)
+  fittings.draw(edit pass, fittings.in_front(rig), view)
 }
 
 const toward_sun = vec2(-3.4, 2.6)

@@ -1,0 +1,67 @@
+// The shader for each kind of fitting. `at` is always measured from the fitting's own origin.
+import shading { Rgb, Rgba, Vec2, mix, rgb, smoothstep, vec2, white }
+import ./fittings { Fitting }
+import ./paint { View, band, over, to_box, to_segment }
+import ./wall
+
+const iron = rgb(0.035, 0.045, 0.05)
+
+pub fn color_at(at: Vec2, fitting: Fitting, view: View) -> Rgba {
+  match fitting.kind {
+    :shelf => shelf(at, fitting.size, view)
+    :tap => tap(at, fitting, view)
+    :collar =>
+      brass_part(to_box(at, vec2(0.55, fitting.size + 0.22), 0.2), at.y / fitting.size, view)
+    :grommet => grommet(at, fitting.size, view)
+  }
+}
+
+// Polished brass, where `across` runs from -1 on the shaded side of a rod to 1 on the lit side.
+fn brass(across: F32) -> Rgb {
+  rgb(0.24, 0.12, 0.02).mix(rgb(0.8, 0.52, 0.13), smoothstep(-1.1, 0.4, across))
+    + rgb(0.3, 0.4, 0.42) * band(across, 0.45, 0.35)
+}
+
+fn brass_part(distance: F32, across: F32, view: View) -> Rgba {
+  view.fill(distance, brass(across) * mix(0.35, 1, view.cover(distance + 0.14)))
+}
+
+fn shelf(at: Vec2, half_width: F32, view: View) -> Rgba {
+  board = to_box(at, vec2(half_width, 0.7), 0.3)
+  wood = wall.oak(at * vec2(2, 1) + half_width) * (1.05 + at.y * 0.5)
+
+  // Each bracket is a quarter circle under the board.
+  corner = vec2(at.x.abs() - (half_width - 2.4), at.y + 0.7)
+  post = to_segment(corner, vec2(0, 0), vec2(0, -3.2))
+  brace =
+    max(((corner - vec2(-2.8, -2.8)).length() - 2.7).abs(), max(-2.8 - corner.x, -2.8 - corner.y))
+  over(view.fill(board, wood), view.fill(min(post - 0.28, brace - 0.16), iron * 2))
+}
+
+// The pipe comes out of the wall on the left, and bends down to the spout at the origin.
+fn tap(at: Vec2, fitting: Fitting, view: View) -> Rgba {
+  bend = at - vec2(-2.2, 1.2)
+  from_axis = bend.max(Vec2.zero()).length() + min(max(bend.x, bend.y), 0) - 2.2
+  pipe = max(from_axis.abs() - 1.05, max(-at.y, -6.4 - at.x))
+  plate = at - vec2(-6.4, 3.4)
+  stem = to_box(at - vec2(-3.2, 5.2), vec2(0.5, 1.2), 0.1)
+
+  var color = brass_part(plate.length() - 2.1, (plate.y - plate.x) * 0.3, view)
+  color = over(brass_part(stem, -3.2 - at.x, view), color)
+  color = over(brass_part(min(pipe, plate.length() - 1.05), from_axis, view), color)
+  color =
+    over(brass_part(to_box(at - vec2(0, 0.3), vec2(1.35, 0.5), 0.2), -at.x / 1.35, view), color)
+  over(handle(at - vec2(-3.2, 6.7), fitting, view), color)
+}
+
+// It's enameled in the water's color, and is seen end on when the tap is off.
+fn handle(at: Vec2, fitting: Fitting, view: View) -> Rgba {
+  edge = to_box(at, vec2(mix(0.85, 2.7, fitting.setting), 0.75), 0.75)
+  enamel = (fitting.color * (0.7 + at.y * 0.3)).mix(white, band(at.y, 0.35, 0.22) * 0.6)
+  view.fill(edge, enamel * mix(0.3, 1, view.cover(edge + 0.14)))
+}
+
+fn grommet(at: Vec2, radius: F32, view: View) -> Rgba {
+  rubber = rgb(0.36, 0.06, 0.035) * (0.8 + band(at.y / radius, 0.45, 0.8) * 0.9)
+  view.fill(to_box(at, vec2(0.8, radius + 0.5), 0.45), rubber)
+}

@@ -1,0 +1,104 @@
+// The brass and wood that go with the glass: which pieces there are, and where. brass.stet colors
+// them.
+import gpu
+import graphics as g
+import shading { Quad, Rgb, Vec2, black, vec2 }
+import ../dye { color_of }
+import ../hose { Hose }
+import ../rig { Rig, tank_at }
+import ../route
+import ../tank { Tank }
+import ../tap { Tap }
+import ./brass
+import ./paint { View }
+
+pub type Kind = shelf | tap | collar | grommet
+
+// A fitting is drawn about its own origin, which is put `at` a place with its x axis along
+// `facing`. Its kind says what `size` and `setting` mean.
+pub data Fitting {
+  kind: Kind,
+  at: Vec2,
+  facing: Vec2 = vec2(1, 0),
+  size: F32 = 1,
+  setting: F32 = 0,
+  color: Rgb = black,
+}
+
+pub fn draw(edit pass: g.RenderPass, fittings: [Fitting], view: View) {
+  pass.draw_quads(
+    gpu.Buffer.of(fittings),
+    :premultiplied,
+    fitting => fitting.quad(),
+    (pixel, fitting) => {
+      offset = pixel.position_2d() - fitting.at
+      at = vec2(offset.dot(fitting.facing), offset.dot(fitting.facing.perpendicular()))
+      brass.color_at(at, fitting, view)
+    },
+  )
+}
+
+fn Fitting.quad(self) -> Quad {
+  reach = if @kind == :shelf { vec2(@size + 1, 7) } else { vec2(@size + 2, @size + 2) }
+  Quad { center: @at, across: @facing * reach.x, down: @facing.perpendicular() * reach.y }
+}
+
+// Those that are fixed to the wall, behind everything else.
+pub fn behind(rig: Rig) -> List<Fitting> { rig.tanks.map(shelf_under) }
+
+pub fn in_front(rig: Rig) -> List<Fitting> {
+  var fittings = rig.taps.map(faucet)
+  for hose in rig.hoses {
+    add_collars(edit fittings, hose)
+    add_grommets(edit fittings, hose, rig.tanks)
+  }
+
+  fittings
+}
+
+fn shelf_under(tank: Tank) -> Fitting {
+  floor = tank.span_at(tank.bottom())
+  Fitting {
+    kind: :shelf,
+    at: vec2(floor.middle(), tank.bottom() - 1.45),
+    size: floor.width() / 2 + 2.5,
+  }
+}
+
+fn faucet(tap: Tap) -> Fitting {
+  Fitting {
+    kind: :tap,
+    at: tap.at,
+    size: 8,
+    setting: if tap.is_on { 1 } else { 0 },
+    color: color_of(tap.dye.tint()),
+  }
+}
+
+fn on_hose(kind: Kind, hose: Hose, joint: Size) -> Fitting {
+  Fitting {
+    kind,
+    at: hose.path[joint],
+    facing: route.heading(hose.path, joint),
+    size: hose.bore.radius,
+  }
+}
+
+fn add_collars(edit fittings: List<Fitting>, hose: Hose) {
+  fittings.push(on_hose(:collar, hose, 0))
+  fittings.push(on_hose(:collar, hose, hose.parcels.size))
+}
+
+// A hose can go straight through glass or a lid, in a rubber seal.
+fn add_grommets(edit fittings: List<Fitting>, hose: Hose, tanks: [Tank]) {
+  var was_in = tank_at(tanks, hose.path[0], margin: 0.4)
+  for joint in 2..hose.path.size by 2 {
+    is_in = tank_at(tanks, hose.path[joint], margin: 0.4)
+    if is_in != was_in and (is_in else was_in) is some(index) {
+      is_over_rim = hose.path[joint].y > tanks[index].top() - 0.3 and not tanks[index].is_sealed()
+      if not is_over_rim { fittings.push(on_hose(:grommet, hose, joint - 1)) }
+    }
+
+    was_in = is_in
+  }
+}
