@@ -10,7 +10,13 @@ import ./units { Height, to_cells }
 
 // A parcel that has just come to a tank, or to the bench top if `tank` is none. The scenery makes
 // its splashes and bubbles from these.
-pub data Arrival { parcel: Parcel, at: Vec2, velocity: Vec2, tank: Size? }
+pub data Arrival {
+  parcel: Parcel,
+  at: Vec2,
+  velocity: Vec2,
+  tank: Size?,
+  is_from_hose: Bool = false,
+}
 
 // Which stretch of which hose.
 pub data Place { hose: Size, stretch: Size }
@@ -178,5 +184,5 @@ fn deliver(
     }
   }
 
-  arrivals.push(Arrival { parcel, at, velocity, tank: outlet.tank })
+  arrivals.push(Arrival { parcel, at, velocity, tank: outlet.tank, is_from_hose: true })
 }

@@ -66,6 +66,8 @@ pub fn tank_at(tanks: [Tank], at: Vec2, margin: F32 = 0) -> Size? {
   tanks.find_where(tank => tank.contains(at, margin: margin))
 }
 
+pub fn Rig.tank_with(self, id: Int) -> read Tank? { @tanks.first_where(tank => tank.id == id) }
+
 pub fn Rig.add_tank(edit self, tank: Tank) {
   claim @gains(old self, tank.water)
 

@@ -40,6 +40,13 @@ pub fn Tank.contains(self, at: Vec2, margin: F32 = 0) -> Bool {
   span.left - margin <= at.x <= span.right + margin
 }
 
+// The nearest place that's no closer than `margin` to the floor or the walls.
+pub fn Tank.nearest_inside(self, at: Vec2, margin: F32 = 0) -> Vec2 {
+  span = @span_at(at.y)
+  reach = max(span.width() / 2 - margin, 0)
+  vec2(at.x.clamp(span.middle() - reach, span.middle() + reach), max(at.y, @bottom() + margin))
+}
+
 // ## What it holds
 
 pub fn Tank.is_sealed(self) -> Bool { @air is not none }

@@ -2,50 +2,68 @@
 import gpu
 import graphics as g
 import shading {
-  Quad, Rgb, Rgba, Vec2, exp, noise, rgb, saturate, smoothstep, sqrt, transparent, vec2, white,
+  Quad, Rgb, Rgba, Vec2, exp, mix, noise, rgb, saturate, smoothstep, sqrt, transparent, vec2, white,
 }
 import ../dye { Tint, color_of }
+import ../scenery/ripples
+import ../scenery/scenery { Scenery }
 import ../shape { Span }
 import ../tank { Tank }
 import ../units { to_cells }
 import ./paint { View, band, layer, over, to_segment }
+import ./swirls
 import ./wall
 
 pub const thickness: F32 = 0.75
 
-// What a shader needs to know of a tank. Its spans start at `first_span` in a list of them all, and
+// What a shader needs to know of a tank. Its spans and ripples are in lists of them all, and
 // `depth` is in cells.
-data Vessel { origin: Vec2, bounds: Span, rows: Int, first_span: Int, depth: F32, tint: Tint }
+data Vessel {
+  origin: Vec2,
+  bounds: Span,
+  rows: Int,
+  first_span: Int,
+  first_ripple: Int,
+  depth: F32,
+  tint: Tint,
+}
 
-pub type Glassware { vessels: gpu.Buffer<Vessel>, spans: gpu.Buffer<Span> }
+pub type Glassware { vessels: gpu.Buffer<Vessel>, spans: gpu.Buffer<Span>, waves: gpu.Buffer<F32> }
 
-pub fn Glassware.new(tanks: [Tank]) -> Glassware {
-  var vessels = List<Vessel>(), spans = List<Span>()
+pub fn Glassware.new(tanks: [Tank], scenery: Scenery) -> Glassware {
+  var vessels = List<Vessel>(), spans = List<Span>(), waves = List<F32>()
   for tank in tanks {
     vessels.push(Vessel {
       origin: tank.origin(),
       bounds: tank.shape.bounds(),
       rows: tank.shape.rows.size,
       first_span: spans.size,
+      first_ripple: waves.size,
       depth: to_cells(tank.surface() - tank.floor),
       tint: tank.tint,
     })
 
     spans.extend(tank.shape.spans)
+    waves.extend(scenery.ripples.get(tank.id)?.heights else ripples.Ripples().heights)
   }
 
-  Glassware { vessels: gpu.Buffer.of(vessels), spans: gpu.Buffer.of(spans) }
+  Glassware {
+    vessels: gpu.Buffer.of(vessels),
+    spans: gpu.Buffer.of(spans),
+    waves: gpu.Buffer.of(waves),
+  }
 }
 
 // The back of each tank and its contents, which go behind the hoses.
-pub fn Glassware.draw_insides(self, edit pass: g.RenderPass, view: View) {
+pub fn Glassware.draw_insides(self, edit pass: g.RenderPass, clouds: g.Texture, view: View) {
   pass.draw_quads(
     @vessels,
     :premultiplied,
     vessel => vessel.quad(),
     (pixel, vessel) => {
       spot = vessel.spot(pixel.position_2d(), @spans)
-      if spot.is_inside { inside_color(vessel, spot, view) } else { transparent }
+      if not spot.is_inside { return transparent }
+      inside_color(vessel, spot, vessel.depth_at(spot, @waves), clouds, view)
     },
   )
 }
@@ -93,22 +111,29 @@ fn Vessel.span(self, row: Int, spans: gpu.Buffer<Span>) -> Span {
   spans.items()[@first_span + min(row, @rows)]
 }
 
-fn inside_color(vessel: Vessel, spot: Spot, view: View) -> Rgba {
-  empty = layer(rgb(0.62, 0.8, 0.84), 0.16 + 0.3 * spot.across.powi(8))
-  if vessel.depth == 0 { return empty }
+// How far a spot is below the surface, with its ripples and its curve up to the glass.
+fn Vessel.depth_at(self, spot: Spot, waves: gpu.Buffer<F32>) -> F32 {
+  along = (spot.at.x - @bounds.left) / @bounds.width() * (ripples.count - 1)
+  k = along.to_int_clamped(0, ripples.count - 2)
+  wave = mix(waves.items()[@first_ripple + k], waves.items()[@first_ripple + k + 1], along - F32(k))
   meniscus = 0.35 * exp(-(1 - spot.across.abs()) * spot.span.width())
-  depth = vessel.depth + meniscus - spot.at.y
-  over(view.fill(-depth, water_color(vessel, spot, depth, view)), empty)
+  @depth + (wave + meniscus) * saturate(@depth) - spot.at.y
+}
+
+fn inside_color(vessel: Vessel, spot: Spot, depth: F32, clouds: g.Texture, view: View) -> Rgba {
+  empty = layer(rgb(0.62, 0.8, 0.84), 0.16 + 0.3 * spot.across.powi(8))
+  if vessel.depth == 0 or depth < -view.pixel { return empty }
+  at = vessel.origin + spot.at
+  color = color_of(swirls.tint_at(at, vessel.tint, clouds, view))
+  over(view.fill(-depth, water_color(color, at, spot, depth, view)), empty)
 }
 
 // The water is a lens, so the tiles behind it swell in the middle and crowd together at the sides.
-fn water_color(vessel: Vessel, spot: Spot, depth: F32, view: View) -> Rgb {
-  at = vessel.origin + spot.at
+fn water_color(color: Rgb, at: Vec2, spot: Spot, depth: F32, view: View) -> Rgb {
   bulge = sqrt(saturate(1 - spot.across * spot.across))
   sway = noise(at * 0.16 + vec2(view.time * 0.35, view.time * -0.5)) - 0.5
   seen = at + vec2(-spot.across * bulge * min(spot.span.width() * 0.16, 5), 0.9) + sway * 0.7
   path = 0.5 + bulge * 0.3 + smoothstep(0, 36, depth) * 0.55
-  color = color_of(vessel.tint)
   through = wall.color_at(seen, view) * color.map(light => light.pow(path)) * 1.05
 
   glow = color.mix(white, 0.35) * (caustics(at, view.time) * 0.2 * exp(-depth * 0.07))

@@ -3,19 +3,22 @@ import browser
 import graphics as g
 import shading { Rgb, Vec2, black, direction, rgb, sqrt, transparent, vec2, white }
 import ../rig { Rig }
+import ../scenery/scenery { Scenery }
 import ./fittings
 import ./glass { Glassware }
 import ./paint { View }
 import ./streams { Blob }
+import ./swirls
 import ./tubing
 import ./wall
 
-pub fn draw(canvas: HTMLCanvasElement, rig: Rig, view: View) {
+pub fn draw(canvas: HTMLCanvasElement, rig: Rig, scenery: Scenery, view: View) {
   var frame = g.Frame.new(canvas)
-  blobs = streams.gather(edit frame, rig.room.drops.map(drop => Blob { drop }), view)
+  blobs = streams.gather(edit frame, flying_water(rig, scenery), view)
+  clouds = swirls.gather_clouds(edit frame, scenery.puffs, view)
   apparatus = frame.render_to_texture(frame.width, frame.height, transparent, (edit pass) => {
     pass.camera = view.camera
-    draw_apparatus(edit pass, rig, blobs, view)
+    draw_apparatus(edit pass, rig, scenery, blobs, clouds, view)
   })
 
   light = frame.render_to_texture(
@@ -38,14 +41,28 @@ pub fn draw(canvas: HTMLCanvasElement, rig: Rig, view: View) {
   })
 }
 
-fn draw_apparatus(edit pass: g.RenderPass, rig: Rig, blobs: g.Texture, view: View) {
-  glassware = Glassware(rig.tanks)
+fn draw_apparatus(
+  edit pass: g.RenderPass,
+  rig: Rig,
+  scenery: Scenery,
+  blobs: g.Texture,
+  clouds: g.Texture,
+  view: View,
+) {
+  glassware = Glassware(rig.tanks, scenery)
   fittings.draw(edit pass, fittings.behind(rig), view)
-  glassware.draw_insides(edit pass, view)
+  glassware.draw_insides(edit pass, clouds, view)
+  swirls.draw_bubbles(edit pass, scenery.bubbles, view)
   pass.fill_with_alpha(:premultiplied, pixel => streams.color_at(pixel.position_2d(), blobs, view))
   tubing.draw(edit pass, rig.hoses, view)
   glassware.draw_fronts(edit pass, view)
   fittings.draw(edit pass, fittings.in_front(rig), view)
+}
+
+fn flying_water(rig: Rig, scenery: Scenery) -> List<Blob> {
+  rig.room.drops.map(drop => Blob { drop })
+    + scenery.sprays.map(spray => Blob { drop: spray.drop })
+    + scenery.flecks.map(fleck => Blob { drop: fleck.drop, size: 0.42 })
 }
 
 const toward_sun = vec2(-3.4, 2.6)
