@@ -46,6 +46,13 @@ fn Visit.hue_at(self, x: F32, y: F32) -> Hue {
   if g * 4 > r * 3 { :gold } else { :orange }
 }
 
+// How much redder than blue the picture is.
+fn Visit.warmth_at(self, x: F32, y: F32) -> Int {
+  (left, top) = @pixel_of(x, y)
+  color = @tab.color_at(css("canvas"), left, top)
+  Int(color.r) - Int(color.b)
+}
+
 test "tanks are drawn with their water up to its level, in its color" {
   set_time_limit(120s)
   page = visit(:fish_tank)
@@ -72,6 +79,19 @@ test "taps, shelves and seals are drawn where they belong" {
   expect [page.hue_at(-11, 84.4), page.hue_at(-13.5, 87.5), page.hue_at(-5, 85)]
     == [:gold, :pink, :pale]
   expect [page.hue_at(-4, 44.5), page.hue_at(3, 45.6)] == [:orange, :orange]
+}
+
+test "Heron's fountain shows its jet, its lids and gauges, and its squeezed air" {
+  set_time_limit(120s)
+  page = visit(:heron)
+  page.draw()
+  (calm, needle_at_rest) = (page.warmth_at(-25, 20), page.hue_at(-10.85, 30.2))
+  wait(12s)
+  page.draw()
+  expect [page.hue_at(2.3, 65), page.hue_at(25, 45.2)] == [:pink, :gold]
+  expect page.warmth_at(-25, 20) > calm + 12
+  expect needle_at_rest == :dark
+  expect [page.hue_at(-10.85, 30.2), page.hue_at(-10, 28.9)] == [:pale, :dark]
 }
 
 test "choosing an example tells its story" {

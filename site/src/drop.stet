@@ -9,14 +9,16 @@ pub const gravity: F32 = 170
 
 pub data Drop { at: Vec2, velocity: Vec2, tint: Tint }
 
-// Drops that leave together are spread out along their way, and a little to each side.
+// Drops that leave together are spread out along their way, and a little to each side. A jet that
+// climbs breaks up more than one that falls.
 pub fn Drop.scattered(self, seed: Int) -> Drop {
   wobble = vec2(random(seed *% 2), random(seed *% 2 +% 1)) - 0.5
   head_start = F32(seed.floor_mod(8) * 3 % 8) / 8 * step_seconds
   Drop {
     ..self,
     at: @at + @velocity * head_start,
-    velocity: @velocity + wobble * (0.5 + @velocity.length() * 0.015),
+    velocity: @velocity
+      + wobble * (0.5 + @velocity.length() * (if @velocity.y > 0 { 0.07 } else { 0.015 })),
   }
 }
 

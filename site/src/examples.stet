@@ -9,15 +9,23 @@ import ./tank { Tank }
 import ./tap { Tap }
 import ./units { to_height }
 
-pub table Example | title: Str   | half_width: F32 | story: Str {
-  fish_tank       | "Fish tank"  | 68              | "The water going down the long leg pulls more up over the rim. Prick the top of the hose, or lift the bucket above the tank."
-  greedy_cup      | "Greedy cup" | 40              | "It holds a modest drink. Fill it past the bend inside, and it drains to the last drop."
+pub table Example | title: Str         | half_width: F32 | story: Str {
+  fish_tank       | "Fish tank"        | 68              | "The water going down the long leg pulls more up over the rim. Prick the top of the hose, or lift the bucket above the tank."
+  greedy_cup      | "Greedy cup"       | 40              | "It holds a modest drink. Fill it past the bend inside, and it drains to the last drop."
+  heron           | "Heron's fountain" | 58              | "Water falling into the low jar squeezes its air, and that air throws the other jar's water higher than it all began. Try lifting a lid."
+  flask           | "Flask fountain"   | 58              | "Water leaving the flask stretches the air inside, which sucks up a jet. Prick the flask to let the room in."
+  levels          | "One level"        | 72              | "Whatever their shapes, joined tanks settle to one level. Lift one, pour into one, or put a lid on one."
+  mill            | "Color mill"       | 80              | "Six greedy cups tip their colors into three greedy bowls, each in its own time."
 }
 
 pub fn Example.rig(self) -> Rig {
   match self {
     :fish_tank => fish_tank()
     :greedy_cup => greedy_cup()
+    :heron => herons_fountain()
+    :flask => flask_fountain()
+    :levels => one_level()
+    :mill => color_mill()
   }
 }
 
@@ -40,7 +48,86 @@ fn greedy_cup() -> Rig {
   rig
 }
 
+fn herons_fountain() -> Rig {
+  var rig = Rig {}
+  rig.add_tank(tank(Shape.turned([(0, 30), (4, 48), (10, 54)]), -4, 52, depth: 8, dye: :yellow))
+  rig.add_tank(tank(jar(44, 18), 19, 27, depth: 15, dye: :pink))
+  rig.add_tank(tank(jar(48, 21), -29, 3, depth: 3, dye: :yellow))
+  rig.set_lid(1, true)
+  rig.set_lid(2, true)
+  rig.add_hose(hose([(-13, 54), (-13, 42), (-38, 38), (-38, 4.5)], rounding: 60))
+  rig.prime(0, Dye.yellow.tint())
+  rig.add_hose(hose([(-12, 20), (22, 18), (50, 18), (50, 43), (33, 43)], rounding: 60))
+  rig.add_hose(hose([(3, 28), (3, 52), (2.4, 63)], bore: :straw))
+  rig
+}
+
+fn flask_fountain() -> Rig {
+  var rig = Rig { taps: [Tap { at: vec2(-43, 66), dye: :violet, rate: 0.6 }] }
+  flask = Shape.turned([(0, 14), (4, 15), (10, 30), (19, 37), (27, 32), (33, 15)])
+  rig.add_tank(tank(flask, 0, 48, depth: 12, dye: :green))
+  rig.add_tank(tank(Shape.box(24, 26), -38, 32, depth: 19, dye: :violet))
+  rig.add_tank(tank(Shape.turned([(0, 26), (13, 34)]), 32, 3, depth: 2, dye: :green))
+  rig.set_lid(0, true)
+  rig.add_hose(hose([(3, 49.5), (3, 30), (30, 30), (30, 18)], rounding: 90))
+  rig.prime(0, Dye.green.tint())
+  rig.add_hose(
+    hose([(-34, 34), (-34, 20), (-2, 20), (-2, 54), (-1.2, 60)], rounding: 60, bore: :straw)
+  )
+  rig
+}
+
+fn one_level() -> Rig {
+  var rig = Rig {}
+  bulbs = Shape.turned([(0, 8), (8, 16), (16, 5), (25, 16), (34, 5), (43, 16), (52, 6), (56, 9)])
+  rig.add_tank(tank(Shape.box(24, 62), -55, 18, depth: 58, dye: :blue))
+  rig.add_tank(
+    tank(Shape.turned([(0, 22), (4, 24), (36, 6), (54, 6)]), -24, 18, depth: 6, dye: :green)
+  )
+  rig.add_tank(tank(bulbs, 2, 18, depth: 8, dye: :yellow))
+  rig.add_tank(tank(Shape.turned([(0, 8), (16, 8), (50, 26)]), 27, 18, depth: 5, dye: :orange))
+  rig.add_tank(
+    tank(
+      Shape.turned([(0, 10), (10, 22), (22, 20), (36, 9), (60, 12)]),
+      56,
+      18,
+      depth: 52,
+      dye: :pink,
+    )
+  )
+  for (left, right) in [(-49, -30), (-18, 0), (4, 25), (29, 54)] {
+    (from, to) = (F32(left), F32(right))
+    rig.add_hose(hose([(from, 19.5), (from, 7), (to, 7), (to, 19.5)], rounding: 40))
+  }
+
+  rig
+}
+
+fn color_mill() -> Rig {
+  var rig = Rig {}
+  for k, (left, right) in [(Dye.pink, Dye.yellow), (Dye.yellow, Dye.blue), (Dye.blue, Dye.pink)] {
+    x = F32(k - 1) * 52
+    add_small_cup(edit rig, x - 10, left, depth: 11 - k * 3, rate: 0.3 + F32(k) * 0.03)
+    add_small_cup(edit rig, x + 10, right, depth: 4 + k * 3, rate: 0.36 - F32(k) * 0.04)
+    bowl = Shape.turned([(0, 12), (6, 20), (14, 24), (22, 35)])
+    rig.add_tank(tank(bowl, x, 23, depth: 6 + k * 2, dye: right))
+    rig.add_hose(hose([(x - 2.5, 24.5), (x - 2.5, 38), (x + 2.5, 38), (x + 2.5, 7)], rounding: 6))
+  }
+
+  rig
+}
+
 // ## Parts
+
+fn add_small_cup(edit rig: Rig, x: F32, dye: Dye, depth: Size = 0, rate: F32 = 0.3) {
+  rig.taps.push(Tap { at: vec2(x - 4, 82), dye, rate })
+  rig.add_tank(tank(Shape.turned([(0, 10), (4, 13), (18, 15)]), x, 61, depth: depth, dye: dye))
+  rig.add_hose(hose([(x - 1.5, 62.5), (x - 1.5, 74), (x + 2.5, 74), (x + 2.5, 49)], rounding: 4))
+}
+
+fn jar(width: F32, height: Size) -> Shape {
+  Shape.turned([(0, width - 3), (2, width), (height - 4, width), (height, width - 7)])
+}
 
 fn tank(shape: Shape, x: F32, floor: F32, depth: Size = 0, dye: Dye = :blue) -> Tank {
   Tank { shape, x, floor: to_height(floor), water: shape.volume_to(depth), tint: dye.tint() }

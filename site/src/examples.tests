@@ -42,3 +42,36 @@ test "the greedy cup fills and empties over and over, and never reaches its rim"
   expect flushes(amounts, high: 1800, low: 200) >= 3
   expect amounts.all(amount => amount < 2300)
 }
+
+test "Heron's fountain throws water above its own basin, with the same air all along" {
+  var bench = Bench(Example.heron.rig())
+  run_for(edit bench, 10)
+  air = bench.rig.enclosed_air()
+  for _ in 0..30 {
+    run_for(edit bench, 1)
+    expect bench.rig.room.drops.any(drop => drop.at.y > 70)
+    expect bench.rig.enclosed_air() == air and bench.rig.room.drained == 0
+  }
+}
+
+test "the flask's thin air keeps sucking up a jet" {
+  var bench = Bench(Example.flask.rig())
+  run_for(edit bench, 180)
+  (flask, beaker) = (bench.rig.tanks[0], bench.rig.tanks[1])
+  expect flask.air_pressure() < -2500 and 4950 < flask.surface() < 6000
+  expect bench.rig.hoses[1].air() == 0 and 3400 < beaker.surface() < 5800
+}
+
+test "tanks of five shapes settle to one level" {
+  var bench = Bench(Example.levels.rig())
+  run_for(edit bench, 90)
+  first = bench.rig.tanks[0].surface()
+  expect bench.rig.tanks.all(tank => (tank.surface() - first).abs() < 100)
+  expect bench.rig.room.drained == 0
+}
+
+test "every cup and bowl in the mill keeps flushing" {
+  tank = each(0..9)
+  capacity = Example.mill.rig().tanks[tank].shape.capacity()
+  expect flushes(history(:mill, tank, 200), high: capacity * 45 / 100, low: capacity / 4) >= 2
+}

@@ -1,6 +1,8 @@
 // The shader for each kind of fitting. `at` is always measured from the fitting's own origin.
-import shading { Rgb, Rgba, Vec2, mix, rgb, smoothstep, vec2, white }
+import math { pi }
+import shading { Rgb, Rgba, Vec2, direction, mix, rgb, smoothstep, vec2, white }
 import ./fittings { Fitting }
+import ./glass { thick_air, thin_air }
 import ./paint { View, band, over, to_box, to_segment }
 import ./wall
 
@@ -9,6 +11,8 @@ const iron = rgb(0.035, 0.045, 0.05)
 pub fn color_at(at: Vec2, fitting: Fitting, view: View) -> Rgba {
   match fitting.kind {
     :shelf => shelf(at, fitting.size, view)
+    :lid => lid(at, fitting.size, view)
+    :gauge => gauge(at, fitting.size, fitting.setting, view)
     :tap => tap(at, fitting, view)
     :collar =>
       brass_part(to_box(at, vec2(0.55, fitting.size + 0.22), 0.2), at.y / fitting.size, view)
@@ -36,6 +40,25 @@ fn shelf(at: Vec2, half_width: F32, view: View) -> Rgba {
   brace =
     max(((corner - vec2(-2.8, -2.8)).length() - 2.7).abs(), max(-2.8 - corner.x, -2.8 - corner.y))
   over(view.fill(board, wood), view.fill(min(post - 0.28, brace - 0.16), iron * 2))
+}
+
+fn lid(at: Vec2, half_width: F32, view: View) -> Rgba {
+  knurling = (at.x * 5).sin() * 0.12
+  brass_part(to_box(at, vec2(half_width, 0.95), 0.4), at.y + knurling, view)
+}
+
+// The needle stands straight up at the room's pressure, and swings right as the air is squeezed.
+fn gauge(at: Vec2, radius: F32, squeeze: F32, view: View) -> Rgba {
+  angle = at.x.atan2(at.y)
+  scale = max((at.length() - radius * 0.62).abs() - 0.26, (angle.abs() - 2.3) * 2)
+  zone = (if angle < 0 { thin_air } else { thick_air }) * (0.6 + (angle * 12).cos() * 0.3)
+  needle = to_segment(at, Vec2.zero(), direction(pi / 2 - squeeze * 2.3) * radius * 0.72)
+
+  var color = brass_part(to_box(at + vec2(0, radius), vec2(0.55, 1.2), 0), -at.x * 2, view)
+  color = over(brass_part(at.length() - radius, (at.y - at.x) / radius * 0.7, view), color)
+  color = over(view.fill(at.length() - radius + 0.5, rgb(0.93, 0.9, 0.82)), color)
+  color = over(view.fill(scale, zone), color)
+  over(view.fill(min(needle - 0.22, at.length() - 0.38), iron), color)
 }
 
 // The pipe comes out of the wall on the left, and bends down to the spout at the origin.

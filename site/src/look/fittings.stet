@@ -10,9 +10,10 @@ import ../route
 import ../tank { Tank }
 import ../tap { Tap }
 import ./brass
+import ./glass { squeeze_of }
 import ./paint { View }
 
-pub type Kind = shelf | tap | collar | grommet
+pub type Kind = shelf | lid | gauge | tap | collar | grommet
 
 // A fitting is drawn about its own origin, which is put `at` a place with its x axis along
 // `facing`. Its kind says what `size` and `setting` mean.
@@ -31,6 +32,7 @@ pub fn draw(edit pass: g.RenderPass, fittings: [Fitting], view: View) {
     :premultiplied,
     fitting => fitting.quad(),
     (pixel, fitting) => {
+      if pixel.position_2d().y < 0 { return none }
       offset = pixel.position_2d() - fitting.at
       at = vec2(offset.dot(fitting.facing), offset.dot(fitting.facing.perpendicular()))
       brass.color_at(at, fitting, view)
@@ -39,15 +41,17 @@ pub fn draw(edit pass: g.RenderPass, fittings: [Fitting], view: View) {
 }
 
 fn Fitting.quad(self) -> Quad {
-  reach = if @kind == :shelf { vec2(@size + 1, 7) } else { vec2(@size + 2, @size + 2) }
+  reach = vec2(@size + 2, if @kind is :shelf | :lid { 6 } else { @size + 2 })
   Quad { center: @at, across: @facing * reach.x, down: @facing.perpendicular() * reach.y }
 }
 
-// Those that are fixed to the wall, behind everything else.
-pub fn behind(rig: Rig) -> List<Fitting> { rig.tanks.map(shelf_under) }
+// Those that go behind the glass and the hoses.
+pub fn behind(rig: Rig) -> List<Fitting> {
+  rig.tanks.map(shelf_under) + rig.tanks.filter(tank => tank.is_sealed()).map(gauge_on)
+}
 
 pub fn in_front(rig: Rig) -> List<Fitting> {
-  var fittings = rig.taps.map(faucet)
+  var fittings = rig.tanks.filter(tank => tank.is_sealed()).map(lid_on) + rig.taps.map(faucet)
   for hose in rig.hoses {
     add_collars(edit fittings, hose)
     add_grommets(edit fittings, hose, rig.tanks)
@@ -63,6 +67,17 @@ fn shelf_under(tank: Tank) -> Fitting {
     at: vec2(floor.middle(), tank.bottom() - 1.45),
     size: floor.width() / 2 + 2.5,
   }
+}
+
+fn lid_on(tank: Tank) -> Fitting {
+  rim = tank.span_at(tank.top())
+  Fitting { kind: :lid, at: vec2(rim.middle(), tank.top() + 0.3), size: rim.width() / 2 + 1.2 }
+}
+
+fn gauge_on(tank: Tank) -> Fitting {
+  rim = tank.span_at(tank.top())
+  at = vec2(max(rim.right - 2.5, rim.middle()), tank.top() + 4.9)
+  Fitting { kind: :gauge, at, size: 3, setting: squeeze_of(tank) }
 }
 
 fn faucet(tap: Tap) -> Fitting {

@@ -2,7 +2,8 @@
 import gpu
 import graphics as g
 import shading {
-  Quad, Rgb, Rgba, Vec2, exp, mix, noise, rgb, saturate, smoothstep, sqrt, transparent, vec2, white,
+  Quad, Rgb, Rgba, Vec2, exp, floor, mix, noise, rgb, saturate, sin, smoothstep, sqrt, tanh,
+  transparent, vec2, white,
 }
 import ../dye { Tint, color_of }
 import ../scenery/ripples
@@ -14,7 +15,14 @@ import ./paint { View, band, layer, over, to_segment }
 import ./swirls
 import ./wall
 
-pub const thickness: F32 = 0.75
+const thickness: F32 = 0.75
+
+// Trapped air is shown warm when it's squeezed, and cool when it's stretched.
+pub const thick_air = rgb(1, 0.3, 0.05)
+pub const thin_air = rgb(0.16, 0.25, 1)
+
+// A tank's air pressure, on a scale from -1 to 1.
+pub fn squeeze_of(tank: Tank) -> F32 { tanh(to_cells(tank.air_pressure()) / 55) }
 
 // What a shader needs to know of a tank. Its spans and ripples are in lists of them all, and
 // `depth` is in cells.
@@ -26,6 +34,8 @@ data Vessel {
   first_ripple: Int,
   depth: F32,
   tint: Tint,
+  is_sealed: Bool,
+  squeeze: F32,
 }
 
 pub type Glassware { vessels: gpu.Buffer<Vessel>, spans: gpu.Buffer<Span>, waves: gpu.Buffer<F32> }
@@ -41,6 +51,8 @@ pub fn Glassware.new(tanks: [Tank], scenery: Scenery) -> Glassware {
       first_ripple: waves.size,
       depth: to_cells(tank.surface() - tank.floor),
       tint: tank.tint,
+      is_sealed: tank.is_sealed(),
+      squeeze: squeeze_of(tank),
     })
 
     spans.extend(tank.shape.spans)
@@ -93,8 +105,8 @@ data Spot { at: Vec2, span: Span, across: F32, to_glass: F32, is_inside: Bool }
 fn Vessel.spot(self, place: Vec2, spans: gpu.Buffer<Span>) -> Spot {
   at = place - @origin
   row = at.y.to_int_clamped(0, 1000)
-  floor = @span(0, spans)
-  var to_glass = to_segment(at, vec2(floor.left, 0), vec2(floor.right, 0))
+  base = @span(0, spans)
+  var to_glass = to_segment(at, vec2(base.left, 0), vec2(base.right, 0))
   for offset in -1..=1 {
     near = (row + offset).clamp(0, max(@rows - 1, 0))
     (below, above, y) = (@span(near, spans), @span(near + 1, spans), F32(near))
@@ -121,11 +133,26 @@ fn Vessel.depth_at(self, spot: Spot, waves: gpu.Buffer<F32>) -> F32 {
 }
 
 fn inside_color(vessel: Vessel, spot: Spot, depth: F32, clouds: g.Texture, view: View) -> Rgba {
-  empty = layer(rgb(0.62, 0.8, 0.84), 0.16 + 0.3 * spot.across.powi(8))
+  glass = layer(rgb(0.62, 0.8, 0.84), 0.16 + 0.3 * spot.across.powi(8))
+  empty = if vessel.is_sealed { over(trapped_air(vessel, spot, view), glass) } else { glass }
   if vessel.depth == 0 or depth < -view.pixel { return empty }
   at = vessel.origin + spot.at
   color = color_of(swirls.tint_at(at, vessel.tint, clouds, view))
   over(view.fill(-depth, water_color(color, at, spot, depth, view)), empty)
+}
+
+// Trapped air is a swarm of dancing motes, which crowd together as it's squeezed.
+fn trapped_air(vessel: Vessel, spot: Spot, view: View) -> Rgba {
+  spacing = 3 * exp(-vessel.squeeze * 0.55)
+  place = vec2(spot.at.x, spot.at.y - F32(vessel.rows)) / spacing
+  square = place.map(floor)
+  phase = vec2(noise(square * 7.3), noise(square * 5.9 + 40))
+  dance = (phase * 60 + (phase + 0.6) * view.time * 2.2).map(sin) * 0.34
+  mote = view.cover((place - square - 0.5 - dance).length() * spacing - 0.21)
+
+  hue = if vessel.squeeze > 0 { thick_air } else { thin_air }
+  strength = vessel.squeeze.abs()
+  over(layer(rgb(0.2, 0.25, 0.27).mix(hue * 0.7, strength), mote * 0.7), layer(hue, strength * 0.3))
 }
 
 // The water is a lens, so the tiles behind it swell in the middle and crowd together at the sides.

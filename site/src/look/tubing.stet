@@ -1,7 +1,9 @@
 // Hoses, each drawn as one ribbon along its path, with the water showing through.
 import gpu
 import graphics as g
-import shading { Rgba, Vec2, black, noise, rgb, saturate, smoothstep, sqrt, vec2, white }
+import shading {
+  Rgba, Vec2, black, floor, fract, noise, rgb, saturate, sin, smoothstep, sqrt, vec2, white,
+}
 import ../dye { Tint, color_of }
 import ../hose { Hose, Stretch }
 import ../route
@@ -71,10 +73,17 @@ fn radius_at(hose: Hose, joint: Size) -> F32 {
 
 fn Section.color(self, view: View) -> Rgba {
   side = @across / @radius
-  rubber = layer(rgb(0.9, 0.96, 0.95), 0.5)
+  rubber = over(@motes(view), layer(rgb(0.9, 0.96, 0.95), 0.5))
   outline = layer(rgb(0.04, 0.13, 0.16), view.cover(@radius - 0.17 - @across.abs()) * 0.88)
   shine = layer(white, band(side, 0.42, 0.22) * 0.45)
   over(shine, over(outline, over(@water(view), rubber))) * view.cover(@across.abs() - @radius)
+}
+
+// Specks in the air show when it's moving.
+fn Section.motes(self, view: View) -> Rgba {
+  along = @mark / 14
+  offset = vec2((fract(along) - 0.5) * 3.5, @across - sin(floor(along) * 2.4) * @radius * 0.45)
+  view.fill(offset.length() - 0.19, rgb(0.2, 0.25, 0.27)) * 0.6
 }
 
 fn Section.water(self, view: View) -> Rgba {
