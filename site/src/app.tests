@@ -58,7 +58,7 @@ test "tanks are drawn with their water up to its level, in its color" {
   page = visit(:fish_tank)
   page.draw()
   expect [page.hue_at(-25, 65), page.hue_at(-25, 69), page.hue_at(-65, 60)] == [:blue, :pale, :pale]
-  expect [page.hue_at(34, 22), page.hue_at(34, 27)] == [:gold, :pale]
+  expect [page.hue_at(36, 21), page.hue_at(36, 26)] == [:gold, :pale]
 }
 
 test "a hose shows water where it has some, and a tap's stream falls below it" {

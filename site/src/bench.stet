@@ -1,5 +1,6 @@
 // The rig, and the books that account for it. The page can only change a rig through a Bench, so
 // these two claims hold whatever anyone does.
+import ./change { Change }
 import ./current { Arrival }
 import ./drop { Drop }
 import ./physics
@@ -27,6 +28,11 @@ pub fn Bench.step(edit self, edit arrivals: List<Arrival>) {
   }
 
   physics.step(edit @rig, edit arrivals)
+}
+
+pub fn Bench.apply(edit self, change: Change) {
+  @poured += change.water_needed(@rig)
+  change.apply(edit @rig)
 }
 
 pub fn Bench.pour(edit self, drop: Drop, count: Size) {

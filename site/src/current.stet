@@ -2,9 +2,10 @@
 import shading { Vec2, sqrt }
 import ./drop { Drop, gravity }
 import ./flow { Mouth, Parcel }
-import ./hose { Hose, Opening, Side, Slide, Stretch }
+import ./hose { Hose, Opening, Side, Stretch }
 import ./laws { keeps_to_itself, lids_on, may_siphon, step_between }
 import ./rig { Rig, Room }
+import ./slugs { Slide, slides_in }
 import ./tank { Tank }
 import ./units { Height, to_cells }
 
@@ -28,16 +29,6 @@ pub fn run(edit rig: Rig, place: Place, edit arrivals: List<Arrival>) {
   stretch = hose.stretches[place.stretch]
   if hose.is_pinched(stretch) { return }
   drive = drive_in(rig, place)
-  if drive == 0 {
-    for _ in 0..2 {
-      invariant rig.conserves(old rig)
-
-      slip(edit rig, place, edit arrivals)
-    }
-
-    return
-  }
-
   progress = stretch.progress + pace(hose, stretch, drive.abs())
   moves = progress.to_int_clamped(0, 16)
   rig.hoses[place.hose].stretches[place.stretch].progress = shading.fract(progress)
@@ -46,6 +37,9 @@ pub fn run(edit rig: Rig, place: Place, edit arrivals: List<Arrival>) {
 
     move_parcel(edit rig, place, edit arrivals)
   }
+
+  slip(edit rig, place, drive == 0, edit arrivals)
+  slip(edit rig, place, drive == 0, edit arrivals)
 }
 
 // Parcels a step. As Torricelli found, the flow goes with the square root of the drive.
@@ -98,14 +92,14 @@ fn move_parcel(edit rig: Rig, place: Place, edit arrivals: List<Arrival>) {
   deliver(edit rig.tanks, edit rig.room, hose, outlet, outgoing, speed, edit arrivals)
 }
 
-// While a stretch stands still, its slugs slide downhill and air takes their place.
-fn slip(edit rig: Rig, place: Place, edit arrivals: List<Arrival>) {
+// Slugs slide downhill by one parcel, and air takes their place.
+fn slip(edit rig: Rig, place: Place, is_still: Bool, edit arrivals: List<Arrival>) {
   claim rig.conserves(old rig)
 
   hose = rig.hoses[place.hose]
   stretch = hose.stretches[place.stretch]
   (start, end) = (mouth(rig.tanks, hose, stretch.start), mouth(rig.tanks, hose, stretch.end))
-  slides = hose.slides(stretch, start, end)
+  slides = slides_in(hose, stretch, start, end, is_still)
   for slide in slides {
     invariant rig.conserves(old rig)
 

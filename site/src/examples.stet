@@ -15,6 +15,7 @@ pub table Example | title: Str         | half_width: F32 | story: Str {
   heron           | "Heron's fountain" | 58              | "Water falling into the low jar squeezes its air, and that air throws the other jar's water higher than it all began. Try lifting a lid."
   flask           | "Flask fountain"   | 58              | "Water leaving the flask stretches the air inside, which sucks up a jet. Prick the flask to let the room in."
   levels          | "One level"        | 72              | "Whatever their shapes, joined tanks settle to one level. Lift one, pour into one, or put a lid on one."
+  bottles         | "Leaky bottles"    | 70              | "Deeper holes squirt harder. The sealed bottle has a hole too, but can't leak until you lift its lid or prick it again."
   mill            | "Color mill"       | 80              | "Six greedy cups tip their colors into three greedy bowls, each in its own time."
 }
 
@@ -25,17 +26,18 @@ pub fn Example.rig(self) -> Rig {
     :heron => herons_fountain()
     :flask => flask_fountain()
     :levels => one_level()
+    :bottles => leaky_bottles()
     :mill => color_mill()
   }
 }
 
 fn fish_tank() -> Rig {
-  var rig = Rig { taps: [Tap { at: vec2(-52, 80), dye: :blue, rate: 1.5 }] }
+  var rig = Rig { taps: [Tap { at: vec2(-52, 80), dye: :blue, rate: 1.35 }] }
   rig.add_tank(tank(Shape.box(60, 33), -32, 39, depth: 28, dye: :blue))
-  rig.add_tank(tank(Shape.turned([(0, 22), (23, 30)]), 30, 17, depth: 7, dye: :yellow))
-  rig.add_hose(hose([(-13, 47), (-13, 84), (12, 84), (27, 52), (27, 22)], rounding: 150))
+  rig.add_tank(tank(Shape.turned([(0, 22), (23, 30)]), 30, 15, depth: 9, dye: :yellow))
+  rig.add_hose(hose([(-13, 47), (-13, 84), (12, 84), (27, 58), (27, 44)], rounding: 150))
   rig.prime(0, Dye.blue.tint())
-  rig.add_hose(hose([(39, 31), (53, 31), (54, 22)]))
+  rig.add_hose(hose([(38, 29), (53, 29), (54, 19)]))
   rig
 }
 
@@ -100,6 +102,25 @@ fn one_level() -> Rig {
     rig.add_hose(hose([(from, 19.5), (from, 7), (to, 7), (to, 19.5)], rounding: 40))
   }
 
+  rig
+}
+
+fn leaky_bottles() -> Rig {
+  var rig = Rig { taps: [Tap { at: vec2(-50, 82), dye: :blue, rate: 1.25 }] }
+  open = tank(Shape.box(18, 54), -50, 22, depth: 46, dye: :blue)
+  rig.add_tank(open)
+  for y in [28, 42, 56] { rig.add_hose(Hose.pinhole(open, vec2(0, F32(y)))) }
+  sealed = tank(
+    Shape.turned([(0, 20), (2, 22), (28, 22), (38, 8), (47, 8)]),
+    52,
+    26,
+    depth: 33,
+    dye: :orange,
+  )
+  rig.add_tank(sealed)
+  rig.set_lid(1, true)
+  rig.add_hose(Hose.pinhole(sealed, vec2(0, 31)))
+  rig.add_tank(tank(Shape.turned([(0, 40), (8, 54)]), 3, 3, depth: 2, dye: :yellow))
   rig
 }
 

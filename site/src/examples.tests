@@ -75,3 +75,11 @@ test "every cup and bowl in the mill keeps flushing" {
   capacity = Example.mill.rig().tanks[tank].shape.capacity()
   expect flushes(history(:mill, tank, 200), high: capacity * 45 / 100, low: capacity / 4) >= 2
 }
+
+test "the open bottle keeps squirting, and the sealed one soon stops" {
+  var bench = Bench(Example.bottles.rig())
+  run_for(edit bench, 20)
+  held = bench.rig.tanks[1].water
+  run_for(edit bench, 100)
+  expect bench.rig.tanks[1].water == held and 6000 < bench.rig.tanks[0].surface() < 7600
+}

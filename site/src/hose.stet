@@ -1,8 +1,9 @@
 // A rubber hose, and the row of parcels inside it. It has a joint at each end of every parcel.
-import shading { Vec2 }
+import shading { Vec2, vec2 }
 import ./dye { Tint }
-import ./flow { Mouth, Parcel }
+import ./flow { Parcel }
 import ./route
+import ./tank { Tank }
 import ./units { Height, to_height }
 
 // `ease` is how freely it flows. A pinhole is a very short hose through a tank's wall.
@@ -54,6 +55,17 @@ pub fn Hose.new(take path: List<Vec2>, bore: Bore = :hose) -> Hose {
   }
 }
 
+// A hole straight through the side of a tank that's nearer to this place.
+pub fn Hose.pinhole(tank: Tank, near: Vec2) -> Hose {
+  y = near.y.clamp(tank.bottom() + 1, tank.top() - 1)
+  span = tank.span_at(y)
+  (wall, outward) = if near.x < span.middle() { (span.left, F32(-1)) } else { (span.right, F32(1)) }
+  Hose(
+    route.through([vec2(wall - outward * 0.5, y), vec2(wall + outward * 1.3, y)]),
+    bore: :pinhole,
+  )
+}
+
 pub fn Hose.water(self) -> Size { @parcels.count(parcel => parcel.is_water()) }
 pub fn Hose.air(self) -> Size { @parcels.count(parcel => parcel.is_air()) }
 
@@ -98,45 +110,20 @@ pub fn Hose.fill(edit self, tint: Tint) {
   }
 }
 
-// ## Slugs
-// A slug is water with air at both ends. Nothing holds one up for long, since air slips past it.
+// ## Pricks
 
-// A slug moves on by taking the parcel at its `tail` and putting it at its `nose`. If that would be
-// outside the stretch, the parcel drips from the opening on that side.
-pub type Slide = along(tail: Size, nose: Size) | out(tail: Size, side: Side)
+pub fn Hose.pricks(self) -> List<Size> { @stretches[1..].map(stretch => stretch.start.joint) }
 
-// A slug stays put unless its tail is this many ticks above its nose.
-const stickiness = 40
-
-// How the slugs in a stretch would slide. Water that's joined to a tank's isn't a slug.
-pub fn Hose.slides(self, stretch: Stretch, start: Mouth, end: Mouth) -> List<Slide> {
-  var slides = List<Slide>(), from = stretch.start.joint
-  while from < stretch.end.joint {
-    length = @parcels[from..stretch.end.joint].find_where(parcel => parcel.is_air())
-      else stretch.end.joint - from
-    to = from + length
-    is_held = (from == stretch.start.joint and start.is_under_water())
-      or (to == stretch.end.joint and end.is_under_water())
-    if length > 0 and not is_held and @slide_of(stretch, from, to) is some(slide) {
-      slides.push(slide)
-    }
-
-    from = to + 1
-  }
-
-  slides
+// Cuts a stretch in two, unless the hose is already open at this joint.
+pub fn Hose.prick(edit self, joint: Size) {
+  index = @stretches.find_where(it => it.start.joint < joint < it.end.joint) else return
+  whole = @stretches[index]
+  @stretches[index].end = Opening { joint }
+  @stretches.insert(index + 1, Stretch { ..whole, start: Opening { joint } })
 }
 
-// Air can't slip past a nose that points up, which is why a U-bend traps it.
-fn Hose.slide_of(self, stretch: Stretch, from: Size, to: Size) -> Slide? {
-  fall = @heights[from] - @heights[to]
-  if fall > stickiness and @heights[to] <= @heights[to - 1] {
-    return if to == stretch.end.joint { :out(from, :end) } else { :along(from, to) }
-  }
-
-  if -fall > stickiness and @heights[from] <= @heights[from + 1] {
-    return if from == stretch.start.joint { :out(to - 1, :start) } else { :along(to - 1, from - 1) }
-  }
-
-  none
+pub fn Hose.patch(edit self, joint: Size) {
+  index = @pricks().find(joint) else return
+  after = @stretches.remove(index + 1)
+  @stretches[index].end = after.end
 }

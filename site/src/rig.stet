@@ -109,6 +109,41 @@ pub fn Rig.set_lid(edit self, index: Size, is_sealed: Bool) {
   @room.air -= tank.sealed_air()
 }
 
+// A bubble is this many parcels long.
+const bubble_size = 14
+
+// Swaps some of a hose's water for air, as a syringe would, and tips that water down the drain.
+pub fn Rig.blow_bubble(edit self, index: Size, joint: Size) {
+  claim @conserves(old self)
+
+  for slot in max(joint - bubble_size / 2, 0)..min(
+    joint + bubble_size / 2,
+    @hoses[index].parcels.size,
+  ) {
+    invariant @conserves(old self)
+
+    if replace(edit @hoses[index].parcels[slot], :air).is_water() {
+      @room.drained += 1
+      @room.air -= 1
+    }
+  }
+}
+
+// Its water falls from where it was.
+pub fn Rig.remove_hose(edit self, index: Size) {
+  claim @conserves(old self)
+
+  hose = @hoses.remove(index)
+  @room.air += hose.air()
+  for slot, parcel in hose.parcels {
+    invariant @gains(old self, -hose.parcels[slot..].count(it => it.is_water()))
+
+    if parcel is :water(tint) {
+      @room.release(Drop { at: hose.path[slot], velocity: Vec2.zero(), tint })
+    }
+  }
+}
+
 // Fills a hose from the jug, as you would to start a siphon.
 pub fn Rig.prime(edit self, index: Size, tint: Tint) {
   claim @gains(old self, (old @hoses[index]).air()) and @hoses[index].air() == 0

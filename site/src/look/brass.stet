@@ -16,6 +16,8 @@ pub fn color_at(at: Vec2, fitting: Fitting, view: View) -> Rgba {
     :tap => tap(at, fitting, view)
     :collar =>
       brass_part(to_box(at, vec2(0.55, fitting.size + 0.22), 0.2), at.y / fitting.size, view)
+    :clamp => clothespin(at, view)
+    :prick => prick(at, view)
     :grommet => grommet(at, fitting.size, view)
   }
 }
@@ -82,6 +84,24 @@ fn handle(at: Vec2, fitting: Fitting, view: View) -> Rgba {
   edge = to_box(at, vec2(mix(0.85, 2.7, fitting.setting), 0.75), 0.75)
   enamel = (fitting.color * (0.7 + at.y * 0.3)).mix(white, band(at.y, 0.35, 0.22) * 0.6)
   view.fill(edge, enamel * mix(0.3, 1, view.cover(edge + 0.14)))
+}
+
+// The hose runs along x, through the pin's jaws.
+fn clothespin(at: Vec2, view: View) -> Rgba {
+  half = vec2(at.x.abs(), at.y)
+  leg = min(
+    to_segment(half, vec2(0.5, -1.7), vec2(0.55, 1.8)),
+    to_segment(half, vec2(0.55, 1.8), vec2(1.4, 5.2)),
+  ) - 0.55
+  wood = rgb(0.85, 0.6, 0.3) * mix(0.25, 1, view.cover(leg + 0.16))
+  spring = ((at - vec2(0, 2)).length() - 0.55).abs() - 0.2
+  over(view.fill(spring, rgb(0.14, 0.16, 0.18)), view.fill(leg, wood))
+}
+
+// A hole is too small to notice, so it has a red ring round it.
+fn prick(at: Vec2, view: View) -> Rgba {
+  ring = view.fill((at.length() - 1.5).abs() - 0.2, rgb(0.75, 0.03, 0.02))
+  over(view.fill(at.length() - 0.5, iron), ring)
 }
 
 fn grommet(at: Vec2, radius: F32, view: View) -> Rgba {

@@ -13,7 +13,7 @@ import ./brass
 import ./glass { squeeze_of }
 import ./paint { View }
 
-pub type Kind = shelf | lid | gauge | tap | collar | grommet
+pub type Kind = shelf | lid | gauge | tap | collar | grommet | clamp | prick
 
 // A fitting is drawn about its own origin, which is put `at` a place with its x axis along
 // `facing`. Its kind says what `size` and `setting` mean.
@@ -53,8 +53,18 @@ pub fn behind(rig: Rig) -> List<Fitting> {
 pub fn in_front(rig: Rig) -> List<Fitting> {
   var fittings = rig.tanks.filter(tank => tank.is_sealed()).map(lid_on) + rig.taps.map(faucet)
   for hose in rig.hoses {
+    if hose.bore == :pinhole {
+      fittings.push(Fitting { ..on_hose(:prick, hose, hose.parcels.size / 2), size: 1 })
+      continue
+    }
+
     add_collars(edit fittings, hose)
     add_grommets(edit fittings, hose, rig.tanks)
+    for joint in hose.clamps {
+      fittings.push(Fitting { ..on_hose(:clamp, hose, joint), size: 4 })
+    }
+
+    for joint in hose.pricks() { fittings.push(on_hose(:prick, hose, joint)) }
   }
 
   fittings

@@ -1,0 +1,51 @@
+// Everything that a tinkerer can do to a rig. Tanks, hoses and taps are named by their indexes.
+import ./dye { Dye }
+import ./hose { Hose }
+import ./rig { Rig }
+import ./tank { Tank }
+import ./tap { Tap }
+
+pub type Change =
+  | add_tank(Tank)
+  | add_hose(Hose)
+  | add_tap(Tap)
+  | set_tap(index: Size, tap: Tap)
+  | set_lid(tank: Size, is_sealed: Bool)
+  | prime(hose: Size, dye: Dye)
+  | bubble(hose: Size, joint: Size)
+  | prick(hose: Size, joint: Size)
+  | patch(hose: Size, joint: Size)
+  | pinch(hose: Size, joint: Size)
+  | unpinch(hose: Size, joint: Size)
+  | remove_hose(Size)
+
+// How much new water it takes to make this change.
+pub fn Change.water_needed(self, rig: Rig) -> Size {
+  match self {
+    :add_tank(tank) => tank.water
+    :add_hose(hose) => hose.water()
+    :prime(index, _) => rig.hoses[index].air()
+    else => 0
+  }
+}
+
+pub fn Change.apply(self, edit rig: Rig) {
+  claim rig.gains(old rig, @water_needed(old rig))
+
+  match self {
+    :add_tank(tank) => rig.add_tank(tank)
+    :add_hose(hose) => rig.add_hose(hose)
+    :add_tap(tap) => rig.taps.push(tap)
+    :set_tap(index, tap) => rig.taps[index] = tap
+    :set_lid(index, is_sealed) => rig.set_lid(index, is_sealed)
+    :prime(index, dye) => rig.prime(index, dye.tint())
+    :bubble(index, joint) => rig.blow_bubble(index, joint)
+    :prick(index, joint) => rig.hoses[index].prick(joint)
+    :patch(index, joint) => rig.hoses[index].patch(joint)
+    :pinch(index, joint) => rig.hoses[index].clamps.push(joint)
+    :unpinch(index, joint) => rig.hoses[index].clamps.retain(clamp => clamp != joint)
+    :remove_hose(index) => rig.remove_hose(index)
+  }
+
+  rig.reconnect()
+}

@@ -1,0 +1,103 @@
+import shading { vec2 }
+import ./physics { rig_of, run_for, siphon }
+import ./rig { box }
+
+// In this siphon, the hose leaves the tank's water at joint 72, and is at its highest at joint 215.
+const crest = 215
+
+// A siphon that has been running for a second.
+fn running() -> Rig {
+  var rig = siphon()
+  run_for(edit rig, 1)
+  rig
+}
+
+test "a prick at the top lets air in, and both legs fall" {
+  var rig = running()
+  Change.prick(0, crest).apply(edit rig)
+  run_for(edit rig, 10)
+  stopped = rig.tanks[0].water
+  run_for(edit rig, 5)
+  expect rig.tanks[0].water == stopped and stopped > 1400
+  expect rig.hoses[0].parcels[100..500].all(parcel => parcel.is_air())
+}
+
+test "a patched hose needs priming again, and then runs" {
+  var rig = running()
+  Change.prick(0, crest).apply(edit rig)
+  run_for(edit rig, 10)
+  Change.patch(0, crest).apply(edit rig)
+  run_for(edit rig, 5)
+  expect rig.tanks[0].water > 1400 and rig.hoses[0].stretches.size == 1
+  Change.prime(0, :pink).apply(edit rig)
+  run_for(edit rig, 5)
+  expect rig.tanks[0].water < 1200
+}
+
+test "a prick below the source's surface leaks" {
+  var rig = running()
+  Change.prick(0, 420).apply(edit rig)
+  run_for(edit rig, 5)
+  expect rig.tanks[0].water < 1300 and rig.room.drained > 50
+}
+
+test "a bubble above the surface breaks the siphon, and an open leg runs dry" {
+  var rig = running()
+  rig.tanks[1].x = 80
+  Change.bubble(0, each(110, crest, 320)).apply(edit rig)
+  least = rig.tanks[0].water
+  for _ in 0..15 {
+    run_for(edit rig, 1)
+    expect rig.tanks[0].water >= least
+  }
+
+  expect rig.hoses[0].parcels[100..500].all(parcel => parcel.is_air())
+}
+
+test "with both ends under water, a bubble rises to the top and locks the siphon" {
+  var rig = running()
+  run_for(edit rig, 3)
+  Change.bubble(0, each(110, 320)).apply(edit rig)
+  held = rig.tanks.map(tank => tank.water)
+  run_for(edit rig, 10)
+  expect rig.tanks.map(tank => tank.water) == held
+  expect rig.hoses[0].parcels[130..300].count(parcel => parcel.is_air()) == 14
+}
+
+test "a bubble that's already below the surface on the way down is swept out" {
+  var rig = running()
+  Change.bubble(0, 480).apply(edit rig)
+  run_for(edit rig, 4)
+  expect rig.hoses[0].air() == 0 and rig.tanks[0].water < 1300
+}
+
+test "a siphon waits while it's pinched, and goes on when it's let go" {
+  var rig = running()
+  Change.pinch(0, crest).apply(edit rig)
+  held = rig.tanks[0].water
+  run_for(edit rig, 5)
+  expect rig.tanks[0].water == held
+  Change.unpinch(0, crest).apply(edit rig)
+  run_for(edit rig, 2)
+  expect rig.tanks[0].water < held - 100
+}
+
+test "a sealed bottle holds its water behind one pinhole, but not two" {
+  var rig = rig_of([box(0, 10, depth: 25)], [])
+  Change.set_lid(0, true).apply(edit rig)
+  Change.add_hose(Hose.pinhole(rig.tanks[0], vec2(8, 13))).apply(edit rig)
+  run_for(edit rig, 10)
+  held = rig.tanks[0].water
+  run_for(edit rig, 5)
+  expect rig.tanks[0].water == held and 1950 < held < 2000
+  Change.add_hose(Hose.pinhole(rig.tanks[0], vec2(-8, 24))).apply(edit rig)
+  run_for(edit rig, 10)
+  expect rig.tanks[0].water < held - 100 and rig.tanks[0].sealed_air() > 740
+}
+
+test "a hose that's taken away spills its water" {
+  var rig = siphon()
+  (water, inside) = (rig.water_in_play(), rig.hoses[0].water())
+  Change.remove_hose(0).apply(edit rig)
+  expect rig.room.drops.size == inside and rig.water_in_play() == water and rig.room.air == 0
+}

@@ -1,0 +1,74 @@
+// How water and air slip past each other in a hose. A slug is water with air
+// at both ends, and nothing holds one up for long.
+import ./flow { Mouth }
+import ./hose { Hose, Side, Stretch }
+
+// Water moves on by taking the parcel at its `tail` and putting it at its `nose`. If that would be
+// outside the stretch, the parcel drips from the opening on that side.
+pub type Slide = along(tail: Size, nose: Size) | out(tail: Size, side: Side)
+
+// Water stays put unless it can fall by more than this many ticks. That's less than one parcel, so
+// even a single drop runs down a slope.
+const stickiness = 4
+
+// Slugs always slide, but bubbles rise only while the stretch `is_still`.
+pub fn slides_in(
+  hose: Hose,
+  stretch: Stretch,
+  start: Mouth,
+  end: Mouth,
+  is_still: Bool,
+) -> List<Slide> {
+  var slides = List<Slide>(), from = stretch.start.joint
+  while from < stretch.end.joint {
+    length = hose.parcels[from..stretch.end.joint].find_where(parcel => parcel.is_air())
+      else stretch.end.joint - from
+    to = from + length
+    slide = if length == 0 {
+      none
+    } else if from == stretch.start.joint and start.is_under_water() {
+      if is_still { fall_forward(hose, stretch, to) } else { none }
+    } else if to == stretch.end.joint and end.is_under_water() {
+      if is_still { fall_backward(hose, stretch, from) } else { none }
+    } else {
+      slide_slug(hose, stretch, from, to)
+    }
+
+    if slide is some(found) { slides.push(found) }
+    from = to + 1
+  }
+
+  slides
+}
+
+// Air can't slip past a nose that points up, which is why a U-bend traps it.
+fn slide_slug(hose: Hose, stretch: Stretch, from: Size, to: Size) -> Slide? {
+  fall = hose.heights[from] - hose.heights[to]
+  if fall > stickiness and hose.heights[to] <= hose.heights[to - 1] {
+    return if to == stretch.end.joint { :out(from, :end) } else { :along(from, to) }
+  }
+
+  if -fall > stickiness and hose.heights[from] <= hose.heights[from + 1] {
+    return if from == stretch.start.joint { :out(to - 1, :start) } else { :along(to - 1, from - 1) }
+  }
+
+  none
+}
+
+// Water that's joined to a tank's can't slide. But if it ends at the top of a bubble, its last
+// parcel falls to the bottom, and so the bubble rises.
+fn fall_forward(hose: Hose, stretch: Stretch, top: Size) -> Slide? {
+  bottom = top + try hose.parcels[top..stretch.end.joint].find_where(parcel => parcel.is_water())
+  if can_fall(hose, top, top - 1, bottom) { :along(top - 1, bottom - 1) } else { none }
+}
+
+fn fall_backward(hose: Hose, stretch: Stretch, top: Size) -> Slide? {
+  first = stretch.start.joint
+  bottom = first + 1 + try hose.parcels[first..top].find_last_where(parcel => parcel.is_water())
+  if can_fall(hose, top, top + 1, bottom) { :along(top, bottom) } else { none }
+}
+
+fn can_fall(hose: Hose, top: Size, behind: Size, bottom: Size) -> Bool {
+  hose.heights[behind] >= hose.heights[top]
+    and hose.heights[top] - hose.heights[bottom] > stickiness
+}

@@ -1,0 +1,31 @@
+import ./hose { hose_of }
+
+const in_air = Mouth {}
+const under_water = Mouth { depth: 300 }
+
+fn slides(hose: Hose, start: Mouth = in_air, end: Mouth = in_air) -> List<Slide> {
+  slides_in(hose, hose.stretches[0], start, end, true)
+}
+
+test "a slug slides downhill, and drips from the end" {
+  expect slides(hose_of([9, 8, 7, 6, 5], ".~~.")) == [:along(1, 3)]
+  expect slides(hose_of([5, 6, 7, 8, 9], ".~~.")) == [:along(2, 0)]
+  expect slides(hose_of([9, 8, 7, 6, 5], "~.~~")) == [:along(0, 1), :out(2, :end)]
+  expect slides(hose_of([5, 6, 7, 8, 9], "~~..")) == [:out(1, :start)]
+}
+
+test "water that's joined to a tank's doesn't slide" {
+  expect slides(hose_of([9, 8, 7, 6, 5], "~~.."), start: under_water) == []
+  expect slides(hose_of([9, 8, 7, 6, 5], "~.~~"), end: under_water) == [:along(0, 1)]
+}
+
+test "a U-bend holds a slug, even if one side is higher" {
+  expect slides(hose_of([9, 8, 6, 4, 5, 6], ".~~~.")) == []
+}
+
+test "a bubble rises through water that's joined to a tank's" {
+  expect slides(hose_of([9, 8, 7, 6, 5], "~..~"), start: under_water, end: under_water)
+    == [:along(0, 2)]
+  expect slides(hose_of([5, 6, 7, 8, 9], "~..~"), start: under_water, end: under_water)
+    == [:along(3, 1)]
+}
