@@ -19,3 +19,22 @@ h1 { margin: 0; font-size: 1.2rem; white-space: nowrap; }
 .story { margin: 0; padding: 0.45rem 1rem; font: italic 1rem/1.3 var(--font-heading); text-align: center; background: #efeadd; }
 .stage .alert { position: absolute; inset: 40% auto auto 50%; translate: -50%; }
 canvas { display: block; width: 100%; height: 100%; margin: 0; touch-action: none; }
+
+.toolbox { grid-area: tools; display: flex; flex-direction: column; gap: 0.9rem; padding: 0.6rem; overflow: auto; border-right: 1px solid var(--border); }
+.tools { display: grid; grid-template-columns: 1fr 1fr; gap: 2px; }
+.tools button { flex-direction: column; gap: 3px; width: 3.9rem; height: auto; padding: 0.5rem 0 0.4rem; font-size: 0.78rem; }
+.tools svg { width: 22px; height: 22px; }
+.tools [aria-pressed=true] { color: var(--primary-foreground); background: var(--primary); }
+
+.dyes { display: grid; grid-template-columns: repeat(3, auto); gap: 0.6rem; place-content: center; }
+.dye { width: 1.8rem; height: 1.8rem; min-height: 0; border-radius: 50%; box-shadow: inset 0 -3px 5px #0003; }
+.dye[aria-pressed=true] { outline: 2px solid var(--foreground); outline-offset: 2px; }
+.dye-blue { background: #1aa7ec; }
+.dye-green { background: #2fd08a; }
+.dye-yellow { background: #ffd21f; }
+.dye-orange { background: #ff7a29; }
+.dye-pink { background: #ff3d8b; }
+.dye-violet { background: #9161ff; }
+
+.workshop > footer { grid-area: foot; display: flex; justify-content: space-between; gap: 0.2rem 2rem; padding: 0.45rem 1rem; white-space: nowrap; border-top: 1px solid var(--border); }
+.workshop > footer p { margin: 0; }

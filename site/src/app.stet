@@ -1,8 +1,10 @@
-// The page: a row of examples, and the bench.
+// The page: a row of examples, the toolbox and the bench.
 import browser
 import widgets/tabs
+import widgets/tooltips { Tooltips }
 import ./examples { Example }
 import ./session
+import ./toolbox { Toolbox }
 
 view Page() {
   <div class="workshop light">
@@ -18,14 +20,24 @@ view Page() {
         view label(example) { {example.title} }
       </tabs.Tabs>
     </header>
+    <Toolbox/>
     <tabs.Panel id="examples" class="stage">
       <p class="story">{session.example.story}</p>
       <canvas
         role="img"
         aria-label="Glass tanks and hoses of colored water, on a tiled wall"
         on.mount={session.show_on(element)}
+        on.pointerdown={session.press(event)}
+        on.pointermove={session.move(event)}
+        on.pointerup={session.release()}
+        on.pointercancel={session.leave()}
+        on.pointerleave={session.leave()}
       ></canvas>
       if session.has_gpu == false { <p class="alert warning">"This page needs WebGPU."</p> }
     </tabs.Panel>
+    <footer>
+      <p class="hint">{session.tool.hint}</p>
+    </footer>
+    <Tooltips/>
   </div>
 }

@@ -31,6 +31,18 @@ fn Visit.draw(self) {
   @tab.set_gpu_drawing(false)
 }
 
+fn Visit.point_at(self, x: F32, y: F32) {
+  (left, top) = @pixel_of(x, y)
+  @tab.point_at(css("canvas"), left, top)
+}
+
+fn Visit.click_with(self, tool: Str, x: F32, y: F32) {
+  @tab.click(tool)
+  @point_at(x, y)
+  @tab.pointer_down()
+  @tab.pointer_up()
+}
+
 type Hue = pale | dark | blue | green | gold | orange | pink
 
 fn Visit.hue_at(self, x: F32, y: F32) -> Hue {
@@ -44,6 +56,12 @@ fn Visit.hue_at(self, x: F32, y: F32) -> Hue {
   if most == g { return :green }
   if b > g { return :pink }
   if g * 4 > r * 3 { :gold } else { :orange }
+}
+
+// A thing that's two pixels thick may fall between them, so this looks at the rows on each side
+// too.
+fn Visit.has_speck(self, hue: Hue, x: F32, y: F32) -> Bool {
+  [y, y - 0.2, y + 0.2].any(near => @hue_at(x, near) == hue)
 }
 
 // How much redder than blue the picture is.
@@ -91,7 +109,34 @@ test "Heron's fountain shows its jet, its lids and gauges, and its squeezed air"
   expect [page.hue_at(2.3, 65), page.hue_at(25, 45.2)] == [:pink, :gold]
   expect page.warmth_at(-25, 20) > calm + 12
   expect needle_at_rest == :dark
-  expect [page.hue_at(-10.85, 30.2), page.hue_at(-10, 28.9)] == [:pale, :dark]
+  expect page.hue_at(-10.85, 30.2) == :pale and page.has_speck(:dark, -10, 28.9)
+}
+
+test "a pricked siphon shows its hole and runs dry, and a pinched one shows its pin" {
+  set_time_limit(120s)
+  page = visit(:fish_tank)
+  page.click_with("Pinch", 27, 50)
+  page.draw()
+  expect [page.hue_at(-13, 74), page.hue_at(27, 41)] == [:blue, :pale]
+  expect page.has_speck(:orange, 30.5, 51.2) and not page.has_speck(:dark, 0, 83.7)
+  page.click_with("Prick", 0, 84)
+  wait(3s)
+  page.draw()
+  expect [page.hue_at(-13, 74), page.hue_at(-13, 60)] == [:pale, :blue]
+  expect page.has_speck(:dark, 0, 83.7)
+}
+
+test "the jug pours the chosen color, which clouds the water" {
+  set_time_limit(120s)
+  page = visit(:greedy_cup)
+  page.tab.click("Pour")
+  page.tab.click("Green")
+  page.point_at(-18, 36)
+  page.tab.pointer_down()
+  wait(2s)
+  page.draw()
+  expect [page.hue_at(-18.5, 28), page.hue_at(-12, 37), page.hue_at(-17, 8)]
+    == [:green, :green, :green]
 }
 
 test "choosing an example tells its story" {

@@ -69,6 +69,8 @@ pub fn Hose.pinhole(tank: Tank, near: Vec2) -> Hose {
 pub fn Hose.water(self) -> Size { @parcels.count(parcel => parcel.is_water()) }
 pub fn Hose.air(self) -> Size { @parcels.count(parcel => parcel.is_air()) }
 
+pub fn Hose.middle(self) -> Vec2 { @path[@path.size / 2] }
+
 pub fn Hose.is_pinched(self, stretch: Stretch) -> Bool {
   @clamps.any(joint => stretch.start.joint <= joint <= stretch.end.joint)
 }

@@ -8,6 +8,8 @@ import ./tap { Tap }
 
 // With more tanks than this in a chain, its two ends could rest more than a cell apart.
 pub const max_tanks = 15
+pub const max_hoses = 40
+pub const max_taps = 12
 
 // All that's outside the tanks and hoses. `air` is how much the room has gained from them, so it's
 // below 0 when they've taken some in. `released` counts drops, so that each can fly a little

@@ -1,11 +1,13 @@
 // The bench, and all that's needed to show it.
 import browser
 import ./bench { Bench }
+import ./change { Change }
 import ./current { Arrival }
 import ./examples { Example }
 import ./look/paint { View }
 import ./look/picture
 import ./scenery/scenery { Scenery }
+import ./tools/hand { Hand }
 import ./units { step_seconds }
 
 pub type World {
@@ -17,7 +19,15 @@ pub type World {
 
 pub fn World.new(example: Example) -> World { World { example, bench: Bench(example.rig()) } }
 
-pub fn World.step(edit self) {
+// The jug pours this many units in each step.
+const jug_rate = 4
+
+pub fn World.apply(edit self, changes: [Change]) {
+  for change in changes { @bench.apply(change) }
+}
+
+pub fn World.step(edit self, hand: Hand) {
+  if hand.stream() is some(drop) { @bench.pour(drop, jug_rate) }
   var arrivals = List<Arrival>()
   @bench.step(edit arrivals)
   @scenery.step(@bench.rig, arrivals, @time)
@@ -31,6 +41,6 @@ pub fn World.view(self, width: F32, height: F32) -> View {
   View { ..View(width, height, @example.half_width), time: @time }
 }
 
-pub fn World.draw(self, canvas: HTMLCanvasElement) {
-  picture.draw(canvas, @bench.rig, @scenery, @view(F32(canvas.width), F32(canvas.height)))
+pub fn World.draw(self, canvas: HTMLCanvasElement, hand: Hand) {
+  picture.draw(canvas, @bench.rig, @scenery, hand, @view(F32(canvas.width), F32(canvas.height)))
 }

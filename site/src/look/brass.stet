@@ -18,6 +18,8 @@ pub fn color_at(at: Vec2, fitting: Fitting, view: View) -> Rgba {
       brass_part(to_box(at, vec2(0.55, fitting.size + 0.22), 0.2), at.y / fitting.size, view)
     :clamp => clothespin(at, view)
     :prick => prick(at, view)
+    :jug => jug(at, fitting.color, view)
+    :ring => ring(at, fitting.size, view)
     :grommet => grommet(at, fitting.size, view)
   }
 }
@@ -93,15 +95,32 @@ fn clothespin(at: Vec2, view: View) -> Rgba {
     to_segment(half, vec2(0.5, -1.7), vec2(0.55, 1.8)),
     to_segment(half, vec2(0.55, 1.8), vec2(1.4, 5.2)),
   ) - 0.55
-  wood = rgb(0.85, 0.6, 0.3) * mix(0.25, 1, view.cover(leg + 0.16))
+  wood = rgb(0.85, 0.42, 0.1) * mix(0.25, 1, view.cover(leg + 0.16))
   spring = ((at - vec2(0, 2)).length() - 0.55).abs() - 0.2
   over(view.fill(spring, rgb(0.14, 0.16, 0.18)), view.fill(leg, wood))
 }
 
 // A hole is too small to notice, so it has a red ring round it.
 fn prick(at: Vec2, view: View) -> Rgba {
-  ring = view.fill((at.length() - 1.5).abs() - 0.2, rgb(0.75, 0.03, 0.02))
-  over(view.fill(at.length() - 0.5, iron), ring)
+  mark = view.fill((at.length() - 1.5).abs() - 0.2, rgb(0.75, 0.03, 0.02))
+  over(view.fill(at.length() - 0.5, iron), mark)
+}
+
+// An enamel jug, with its lip at the origin and a stripe in the color of its water.
+fn jug(at: Vec2, stripe: Rgb, view: View) -> Rgba {
+  flare = smoothstep(-1, -7, at.y) * 0.7
+  belly = to_box(at - vec2(4.4, -4.2), vec2(2.7 + flare, 4.2), 0.9)
+  lip = max(at.y, max((-at.x - at.y) * 0.707, at.x - 3))
+  body = min(belly, lip)
+  loop_handle = ((at - vec2(7.4, -3.6)).length() - 2.2).abs() - 0.4
+  enamel = rgb(0.92, 0.9, 0.84).mix(stripe, view.cover((at.y + 4.8).abs() - 1.5))
+  lit = enamel * (0.65 + band(at.x, 3.2, 4.5) * 0.4)
+  over(view.fill(body, iron.mix(lit, view.cover(body + 0.2))), view.fill(loop_handle, iron))
+}
+
+fn ring(at: Vec2, radius: F32, view: View) -> Rgba {
+  edge = (at.length() - radius - (view.time * 5).sin() * 0.15).abs()
+  over(view.fill(edge - 0.16, white), view.fill(edge - 0.36, iron) * 0.7)
 }
 
 fn grommet(at: Vec2, radius: F32, view: View) -> Rgba {

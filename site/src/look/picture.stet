@@ -4,6 +4,8 @@ import graphics as g
 import shading { Rgb, Vec2, black, direction, rgb, sqrt, transparent, vec2, white }
 import ../rig { Rig }
 import ../scenery/scenery { Scenery }
+import ../tools/hand { Hand }
+import ./cursor
 import ./fittings
 import ./glass { Glassware }
 import ./paint { View }
@@ -12,13 +14,14 @@ import ./swirls
 import ./tubing
 import ./wall
 
-pub fn draw(canvas: HTMLCanvasElement, rig: Rig, scenery: Scenery, view: View) {
+pub fn draw(canvas: HTMLCanvasElement, rig: Rig, scenery: Scenery, hand: Hand, view: View) {
   var frame = g.Frame.new(canvas)
   blobs = streams.gather(edit frame, flying_water(rig, scenery), view)
   clouds = swirls.gather_clouds(edit frame, scenery.puffs, view)
   apparatus = frame.render_to_texture(frame.width, frame.height, transparent, (edit pass) => {
     pass.camera = view.camera
     draw_apparatus(edit pass, rig, scenery, blobs, clouds, view)
+    fittings.draw(edit pass, cursor.fittings_for(hand, rig), view)
   })
 
   light = frame.render_to_texture(

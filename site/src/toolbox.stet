@@ -1,0 +1,44 @@
+// The buttons for the tools and the dyes.
+import icons { Icon }
+import ./dye { Dye }
+import ./session
+import ./tools/tool { Tool }
+
+table icon_of(tool: Tool) -> icons.Drawing {
+  :pour   => icons.droplets
+  :tap    => icons.shower_head
+  :prime  => icons.syringe
+  :bubble => icons.bubbles
+  :prick  => icons.pin
+  :pinch  => icons.paperclip
+  :lid    => icons.gauge
+}
+
+pub view Toolbox() {
+  <aside class="toolbox">
+    <div class="tools" role="group" aria-label="Tools">
+      for tool in Tool.all {
+        <button
+          class="ghost"
+          aria-pressed={tool == session.tool}
+          data-tip={tool.label}
+          data-tip-keys={tool.key.upper_ascii()}
+          on.click={session.pick_up(tool)}
+        >
+          <Icon name={icon_of(tool)}/>
+          {tool.label}
+        </button>
+      }
+    </div>
+    <div class="dyes" role="group" aria-label="Colors">
+      for dye in Dye.all {
+        <button
+          class="plain dye dye-{dye.name}"
+          aria-label={dye.label}
+          aria-pressed={dye == session.dye}
+          on.click={session.choose(dye)}
+        ></button>
+      }
+    </div>
+  </aside>
+}

@@ -1,0 +1,123 @@
+// The tinkerer's tools, and what a click with each one would do.
+import shading { Vec2, vec2 }
+import ../change { Change }
+import ../dye { Dye }
+import ../hose { Hose }
+import ../rig { Rig, max_hoses, max_taps, tank_at }
+import ../route
+import ../tap { Tap }
+
+pub table Tool | label: Str | key: Str | hint: Str {
+  pour         | "Pour"     | "p"      | "Hold to pour water of the chosen color."
+  tap          | "Tap"      | "t"      | "Click the wall to fit a tap. Click a tap to change its flow and color."
+  prime        | "Prime"    | "f"      | "Click a hose to fill it with water, which starts a siphon."
+  bubble       | "Bubble"   | "b"      | "Click a hose to put a bubble in it."
+  prick        | "Prick"    | "k"      | "Click a hose or a tank to make a hole. Click the hole to patch it."
+  pinch        | "Pinch"    | "n"      | "Click a hose to pin it shut. Click the pin to take it off."
+  lid          | "Lid"      | "l"      | "Click a tank to trap its air under a lid, or to lift the lid."
+}
+
+// A place on the bench, and how near to it something has to be to count as pointed at.
+pub data Aim { at: Vec2, reach: F32 = 2.5 }
+
+// A change that a click would make, and the spot to mark while it's on offer.
+pub data Offer { change: Change, at: Vec2 }
+
+pub fn Tool.offer(self, rig: Rig, aim: Aim, dye: Dye) -> Offer? {
+  match self {
+    :pour => none
+    :tap => offer_tap(rig, aim, dye)
+    :prime => on_hose(rig, aim, (index, _) => :prime(index, dye))
+    :bubble => on_hose(rig, aim, (index, joint) => :bubble(index, joint))
+    :prick => offer_patch(rig, aim) else offer_prick(rig, aim)
+    :pinch => offer_unpinch(rig, aim) else on_hose(rig, aim, (index, joint) => :pinch(index, joint))
+    :lid => offer_lid(rig, aim)
+  }
+}
+
+// ## What's under the pointer
+
+fn Aim.is_on(self, place: Vec2) -> Bool { (place - @at).length() <= @reach }
+
+pub fn Aim.tap(self, rig: Rig) -> Size? {
+  rig.taps.find_last_where(tap => (tap.grip() - @at).length() <= @reach + 2.5)
+}
+
+// The nearest hose and its nearest joint. Pinholes don't count.
+pub fn Aim.hose(self, rig: Rig) -> (Size, Size)? {
+  var found: (Size, Size)? = none, nearest = @reach
+  for index, hose in rig.hoses {
+    (joint, distance) = route.nearest(hose.path, @at)
+    if hose.bore != :pinhole and distance <= nearest {
+      (found, nearest) = ((index, joint), distance)
+    }
+  }
+
+  found
+}
+
+// A tank that's round the pointer comes before one that's only near it.
+pub fn Aim.tank(self, rig: Rig) -> Size? {
+  if tank_at(rig.tanks, @at) is some(index) { return index }
+  tank_at(rig.tanks, @at, margin: @reach)
+}
+
+// ## Offers
+
+fn on_hose(rig: Rig, aim: Aim, change: fn(Size, Size) -> Change) -> Offer? {
+  (index, joint) = try aim.hose(rig)
+  Offer { change: change(index, joint), at: rig.hoses[index].path[joint] }
+}
+
+const tap_rates: [F32; 3] = [0.3, 0.7, 1.5]
+
+fn offer_tap(rig: Rig, aim: Aim, dye: Dye) -> Offer? {
+  if aim.tap(rig) is some(index) {
+    tap = rig.taps[index]
+    next_rate = tap_rates.first_where(rate => rate > tap.rate) else tap_rates[0]
+    rate = if tap.dye == dye and tap.is_on { next_rate } else { tap.rate }
+    return Offer { change: :set_tap(index, Tap { ..tap, dye, rate, is_on: true }), at: tap.grip() }
+  }
+
+  if rig.taps.size >= max_taps or aim.at.y < 2 { return none }
+  Offer { change: :add_tap(Tap { at: aim.at, dye }), at: aim.at }
+}
+
+fn offer_patch(rig: Rig, aim: Aim) -> Offer? {
+  for index, hose in rig.hoses {
+    if hose.bore == :pinhole and aim.is_on(hose.middle()) {
+      return Offer { change: :remove_hose(index), at: hose.middle() }
+    }
+
+    if hose.pricks().first_where(joint => aim.is_on(hose.path[joint])) is some(joint) {
+      return Offer { change: :patch(index, joint), at: hose.path[joint] }
+    }
+  }
+
+  none
+}
+
+fn offer_prick(rig: Rig, aim: Aim) -> Offer? {
+  if on_hose(rig, aim, (index, joint) => :prick(index, joint)) is some(offer) { return offer }
+  if rig.hoses.size >= max_hoses { return none }
+  hole = Hose.pinhole(rig.tanks[try aim.tank(rig)], aim.at)
+  Offer { at: hole.middle(), change: :add_hose(hole) }
+}
+
+fn offer_unpinch(rig: Rig, aim: Aim) -> Offer? {
+  pin = Aim { ..aim, reach: aim.reach + 2 }
+  for index, hose in rig.hoses {
+    if hose.clamps.first_where(joint => pin.is_on(hose.path[joint])) is some(joint) {
+      return Offer { change: :unpinch(index, joint), at: hose.path[joint] }
+    }
+  }
+
+  none
+}
+
+fn offer_lid(rig: Rig, aim: Aim) -> Offer? {
+  index = try aim.tank(rig)
+  tank = rig.tanks[index]
+  at = vec2(tank.span_at(tank.top()).middle(), tank.top())
+  Offer { change: :set_lid(index, not tank.is_sealed()), at }
+}
