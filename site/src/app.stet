@@ -1,6 +1,7 @@
 // The page: a row of examples, the toolbox and the bench.
 import browser
 import widgets/tabs
+import widgets/toasts { ToastList }
 import widgets/tooltips { Tooltips }
 import ./examples { Example }
 import ./session
@@ -39,5 +40,6 @@ view Page() {
       <p class="hint">{session.tool.hint}</p>
     </footer>
     <Tooltips/>
+    <ToastList/>
   </div>
 }

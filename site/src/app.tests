@@ -36,10 +36,13 @@ fn Visit.point_at(self, x: F32, y: F32) {
   @tab.point_at(css("canvas"), left, top)
 }
 
-fn Visit.click_with(self, tool: Str, x: F32, y: F32) {
+fn Visit.click_with(self, tool: Str, x: F32, y: F32) { @drag_with(tool, [(x, y)]) }
+
+fn Visit.drag_with(self, tool: Str, points: [(F32, F32)]) {
   @tab.click(tool)
-  @point_at(x, y)
+  @point_at(points[0].0, points[0].1)
   @tab.pointer_down()
+  for (x, y) in points[1..] { @point_at(x, y) }
   @tab.pointer_up()
 }
 
@@ -137,6 +140,29 @@ test "the jug pours the chosen color, which clouds the water" {
   page.draw()
   expect [page.hue_at(-18.5, 28), page.hue_at(-12, 37), page.hue_at(-17, 8)]
     == [:green, :green, :green]
+}
+
+test "a siphon can be built from nothing" {
+  set_time_limit(120s)
+  page = visit(:blank)
+  page.drag_with("Tank", [(-30, 70), (-10, 50)])
+  page.drag_with("Flask", [(5, 40), (8, 10), (22, 10), (25, 40)])
+  page.drag_with("Hose", [(-15, 52), (-15, 78), (15, 78), (15, 13)])
+  page.click_with("Tap", -25, 76)
+  wait(6s)
+  page.draw()
+  expect [page.hue_at(-20, 51.5), page.hue_at(0, 77.8), page.hue_at(12, 12)]
+    == [:pink, :pale, :pale]
+  page.click_with("Prime", 0, 78)
+  wait(2s)
+  page.draw()
+  expect [page.hue_at(0, 77.8), page.hue_at(12, 12)] == [:pink, :pink]
+}
+
+test "a tank that's drawn over another is refused, with a reason" {
+  page = visit(:fish_tank)
+  page.drag_with("Tank", [(-30, 80), (-10, 50)])
+  expect page.tab.is_visible("Glass can't go through glass. Leave a gap between tanks.")
 }
 
 test "choosing an example tells its story" {

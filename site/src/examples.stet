@@ -17,6 +17,7 @@ pub table Example | title: Str         | half_width: F32 | story: Str {
   levels          | "One level"        | 72              | "Whatever their shapes, joined tanks settle to one level. Lift one, pour into one, or put a lid on one."
   bottles         | "Leaky bottles"    | 70              | "Deeper holes squirt harder. The sealed bottle has a hole too, but can't leak until you lift its lid or prick it again."
   mill            | "Color mill"       | 80              | "Six greedy cups tip their colors into three greedy bowls, each in its own time."
+  blank           | "Bare wall"        | 60              | "Draw a tank or two, run a hose between them, pour in some water and prime the hose."
 }
 
 pub fn Example.rig(self) -> Rig {
@@ -28,6 +29,7 @@ pub fn Example.rig(self) -> Rig {
     :levels => one_level()
     :bottles => leaky_bottles()
     :mill => color_mill()
+    :blank => Rig {}
   }
 }
 

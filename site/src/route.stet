@@ -37,7 +37,7 @@ pub fn nearest(points: [Vec2], at: Vec2) -> (Size, F32) {
 }
 
 // The same line with the same ends, and with its points about `spacing` apart.
-fn evenly_spaced(points: [Vec2], spacing: F32) -> List<Vec2> {
+pub fn evenly_spaced(points: [Vec2], spacing: F32) -> List<Vec2> {
   total = length(points)
   count = (total / spacing).round().to_int_clamped(1, 100_000)
   var spaced: List<Vec2> = [points[0]], passed: F32 = 0

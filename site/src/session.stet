@@ -3,6 +3,7 @@ import browser
 import gpu
 import graphics
 import shading { vec2 }
+import widgets/toasts
 import ./dye { Dye }
 import ./examples { Example }
 import ./tools/hand { Hand }
@@ -37,7 +38,16 @@ pub fn press(event: PointerEvent) {
 }
 
 pub fn move(event: PointerEvent) { @hand.move(aim_of(event)) }
-pub fn release() { @hand.release() }
+
+pub fn release() {
+  changes = @hand.release(@world.bench.rig) catch refusal {
+    toasts.show(refusal.reason)
+    return
+  }
+
+  @world.apply(changes)
+}
+
 pub fn leave() { @hand.withdraw() }
 
 // A finger is less exact than a mouse, so it reaches farther.

@@ -57,11 +57,11 @@ pub fn Shape.turned(profile: [(Size, F32)]) -> Shape {
     }
   }
 
-  Shape(smoothed(widths.map(width => Span { left: -width / 2, right: width / 2 })))
+  Shape.rounded(widths.map(width => Span { left: -width / 2, right: width / 2 }))
 }
 
 // Rounds off the corners in the walls, and leaves the floor and the rim as they are.
-fn smoothed(take spans: List<Span>) -> List<Span> {
+pub fn Shape.rounded(take spans: List<Span>) -> Shape {
   for _ in 0..4 {
     rough = copy spans
     for k in 1..rough.size - 1 {
@@ -72,7 +72,7 @@ fn smoothed(take spans: List<Span>) -> List<Span> {
     }
   }
 
-  spans
+  Shape(spans)
 }
 
 pub fn Shape.height(self) -> F32 { F32(@rows.size) }

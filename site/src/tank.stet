@@ -9,6 +9,9 @@ import ./units { Height, Ticks, atmosphere, to_cells }
 // squeeze.
 const gauge_room = 240
 
+// A tank can't stand any lower, since its shelf is then on the bench.
+pub const lowest_floor: F32 = 2.2
+
 const most_pressure = 500_000
 
 // `air` is none while the tank is open to the room.
@@ -38,6 +41,17 @@ pub fn Tank.contains(self, at: Vec2, margin: F32 = 0) -> Bool {
   if at.y < @bottom() - margin or at.y >= @top() + margin { return false }
   span = @span_at(at.y)
   span.left - margin <= at.x <= span.right + margin
+}
+
+// Whether there's too little room between two tanks for their glass, a shelf and a lid.
+pub fn Tank.touches(self, other: Tank) -> Bool {
+  (low, high) = (max(@bottom(), other.bottom()) - 1.7, min(@top(), other.top()) + 1.7)
+  for row in 0..(high - low).ceil().to_int_clamped(0, 1000) {
+    (mine, theirs) = (@span_at(low + F32(row)), other.span_at(low + F32(row)))
+    if mine.left < theirs.right + 2 and theirs.left < mine.right + 2 { return true }
+  }
+
+  false
 }
 
 // The nearest place that's no closer than `margin` to the floor or the walls.

@@ -5,6 +5,10 @@ import ./session
 import ./tools/tool { Tool }
 
 table icon_of(tool: Tool) -> icons.Drawing {
+  :tank   => icons.square
+  :flask  => icons.flask_conical
+  :hose   => icons.cable
+  :straw  => icons.spline
   :pour   => icons.droplets
   :tap    => icons.shower_head
   :prime  => icons.syringe

@@ -42,5 +42,6 @@ pub fn World.view(self, width: F32, height: F32) -> View {
 }
 
 pub fn World.draw(self, canvas: HTMLCanvasElement, hand: Hand) {
-  picture.draw(canvas, @bench.rig, @scenery, hand, @view(F32(canvas.width), F32(canvas.height)))
+  rig = hand.preview(@bench.rig) else @bench.rig
+  picture.draw(canvas, rig, @scenery, hand, @view(F32(canvas.width), F32(canvas.height)))
 }

@@ -20,6 +20,7 @@ pub fn color_at(at: Vec2, fitting: Fitting, view: View) -> Rgba {
     :prick => prick(at, view)
     :jug => jug(at, fitting.color, view)
     :ring => ring(at, fitting.size, view)
+    :dot => view.fill(at.length() - fitting.size, iron)
     :grommet => grommet(at, fitting.size, view)
   }
 }

@@ -13,7 +13,7 @@ import ./brass
 import ./glass { squeeze_of }
 import ./paint { View }
 
-pub type Kind = shelf | lid | gauge | tap | collar | grommet | clamp | prick | jug | ring
+pub type Kind = shelf | lid | gauge | tap | collar | grommet | clamp | prick | jug | ring | dot
 
 // A fitting is drawn about its own origin, which is put `at` a place with its x axis along
 // `facing`. Its kind says what `size` and `setting` mean.

@@ -1,12 +1,13 @@
 // The tinkerer's hand, which turns presses and drags into changes to the rig.
-import shading { vec2 }
+import shading { Vec2, vec2 }
 import ../change { Change }
 import ../drop { Drop }
 import ../dye { Dye }
 import ../rig { Rig }
+import ./sketch
 import ./tool { Aim, Offer, Tool }
 
-pub type Gesture = idle | pouring
+pub type Gesture = idle | pouring | sketching(List<Vec2>)
 
 // `aim` is none while the pointer is off the bench.
 pub type Hand {
@@ -33,12 +34,34 @@ pub fn Hand.press(edit self, rig: Rig, aim: Aim) -> List<Change> {
   (@aim, @gesture) = (aim, :idle)
   if @offer(rig) is some(offer) { return [offer.change] }
   if @tool == :pour { @gesture = :pouring }
+  if @tool.sketches() { @gesture = :sketching([aim.at]) }
   []
 }
 
-pub fn Hand.move(edit self, aim: Aim) { @aim = aim }
+pub fn Hand.move(edit self, aim: Aim) {
+  @aim = aim
+  if edit @gesture is :sketching(stroke) and (aim.at - stroke[stroke.size - 1]).length() > 0.5 {
+    stroke.push(aim.at)
+  }
+}
 
-pub fn Hand.release(edit self) { @gesture = :idle }
+// It fails with a `sketch.Refusal` if what was drawn can't be made.
+pub fn Hand.release(edit self, rig: Rig) -> List<Change> {
+  :sketching(stroke) = replace(edit @gesture, :idle) else return []
+  change = sketch.design(@tool, stroke)
+  sketch.check_room(change, rig)
+  [change]
+}
+
+// The rig as it would be with what's being drawn.
+pub fn Hand.preview(self, rig: Rig) -> Rig? {
+  :sketching(stroke) = @gesture else return none
+  change = sketch.design(@tool, stroke) catch _ { return none }
+  sketch.check_room(change, rig) catch _ { return none }
+  var sketched = rig
+  change.apply(edit sketched)
+  sketched
+}
 
 // What's coming out of the jug, if it's tipped.
 pub fn Hand.stream(self) -> Drop? {

@@ -8,6 +8,10 @@ import ../route
 import ../tap { Tap }
 
 pub table Tool | label: Str | key: Str | hint: Str {
+  tank         | "Tank"     | "r"      | "Drag from corner to corner to make a glass tank."
+  flask        | "Flask"    | "g"      | "Draw a U of any shape, and it turns to glass."
+  hose         | "Hose"     | "h"      | "Draw a hose from one place to another. It can go over a rim, or straight through glass."
+  straw        | "Straw"    | "s"      | "Draw a thin hose. It runs slowly, so it suits a fountain."
   pour         | "Pour"     | "p"      | "Hold to pour water of the chosen color."
   tap          | "Tap"      | "t"      | "Click the wall to fit a tap. Click a tap to change its flow and color."
   prime        | "Prime"    | "f"      | "Click a hose to fill it with water, which starts a siphon."
@@ -17,6 +21,8 @@ pub table Tool | label: Str | key: Str | hint: Str {
   lid          | "Lid"      | "l"      | "Click a tank to trap its air under a lid, or to lift the lid."
 }
 
+pub fn Tool.sketches(self) -> Bool { self is :tank | :flask | :hose | :straw }
+
 // A place on the bench, and how near to it something has to be to count as pointed at.
 pub data Aim { at: Vec2, reach: F32 = 2.5 }
 
@@ -25,7 +31,7 @@ pub data Offer { change: Change, at: Vec2 }
 
 pub fn Tool.offer(self, rig: Rig, aim: Aim, dye: Dye) -> Offer? {
   match self {
-    :pour => none
+    :tank | :flask | :hose | :straw | :pour => none
     :tap => offer_tap(rig, aim, dye)
     :prime => on_hose(rig, aim, (index, _) => :prime(index, dye))
     :bubble => on_hose(rig, aim, (index, joint) => :bubble(index, joint))
