@@ -38,3 +38,8 @@ canvas { display: block; width: 100%; height: 100%; margin: 0; touch-action: non
 
 .workshop > footer { grid-area: foot; display: flex; justify-content: space-between; gap: 0.2rem 2rem; padding: 0.45rem 1rem; white-space: nowrap; border-top: 1px solid var(--border); }
 .workshop > footer p { margin: 0; }
+
+canvas { cursor: crosshair; }
+canvas.holding-move { cursor: grab; }
+canvas.holding-move:active { cursor: grabbing; }
+canvas.holding-pour { cursor: none; }

@@ -25,6 +25,7 @@ view Page() {
     <tabs.Panel id="examples" class="stage">
       <p class="story">{session.example.story}</p>
       <canvas
+        class="holding-{session.tool.name}"
         role="img"
         aria-label="Glass tanks and hoses of colored water, on a tiled wall"
         on.mount={session.show_on(element)}

@@ -159,6 +159,15 @@ test "a siphon can be built from nothing" {
   expect [page.hue_at(0, 77.8), page.hue_at(12, 12)] == [:pink, :pink]
 }
 
+test "a tank that's dragged takes its water and its hose along" {
+  set_time_limit(120s)
+  page = visit(:greedy_cup)
+  page.drag_with("Move", [(9, 58), (30, 58), (39, 58)])
+  page.draw()
+  expect [page.hue_at(9, 58), page.hue_at(38, 58)] == [:pale, :pink]
+  expect page.has_speck(:gold, 33.5, 26) and not page.has_speck(:gold, 3.5, 26)
+}
+
 test "a tank that's drawn over another is refused, with a reason" {
   page = visit(:fish_tank)
   page.drag_with("Tank", [(-30, 80), (-10, 50)])

@@ -1,14 +1,18 @@
 // Everything that a tinkerer can do to a rig. Tanks, hoses and taps are named by their indexes.
+import shading { Vec2 }
 import ./dye { Dye }
 import ./hose { Hose }
 import ./rig { Rig }
 import ./tank { Tank }
 import ./tap { Tap }
+import ./units { Height }
 
 pub type Change =
   | add_tank(Tank)
   | add_hose(Hose)
   | add_tap(Tap)
+  | move_tank(index: Size, x: F32, floor: Height)
+  | lay_hose(index: Size, path: List<Vec2>)
   | set_tap(index: Size, tap: Tap)
   | set_lid(tank: Size, is_sealed: Bool)
   | prime(hose: Size, dye: Dye)
@@ -36,6 +40,8 @@ pub fn Change.apply(self, edit rig: Rig) {
     :add_tank(tank) => rig.add_tank(tank)
     :add_hose(hose) => rig.add_hose(hose)
     :add_tap(tap) => rig.taps.push(tap)
+    :move_tank(index, x, floor) => (rig.tanks[index].x, rig.tanks[index].floor) = (x, floor)
+    :lay_hose(index, path) => rig.hoses[index].lay(path)
     :set_tap(index, tap) => rig.taps[index] = tap
     :set_lid(index, is_sealed) => rig.set_lid(index, is_sealed)
     :prime(index, dye) => rig.prime(index, dye.tint())

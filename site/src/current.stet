@@ -59,7 +59,7 @@ pub fn drive_in(rig: Rig, place: Place) -> Int {
   stretch = hose.stretches[place.stretch]
   if hose.is_pinched(stretch) { return 0 }
   (start, end) = (mouth(rig.tanks, hose, stretch.start), mouth(rig.tanks, hose, stretch.end))
-  flow.drive(hose.parcels_in(stretch), hose.heights_in(stretch), start, end)
+  flow.drive(hose.parcels_in(stretch), hose.heights_in(stretch), start, end, grain: hose.grain)
 }
 
 fn mouth(tanks: [Tank], hose: Hose, opening: Opening) -> Mouth {

@@ -28,11 +28,17 @@ fn Mouth.pressure(self) -> Int { @depth + @air_pressure }
 // A stretch stands still under a smaller push than this. Otherwise the last unit would overshoot
 // the balance, and go back and forth for ever.
 pub const water_slack = 7
-const bubble_slack = 25
 
 // How hard a stretch is driven: above 0 from `start` to `end`, below 0 the other way, and 0 at
-// rest.
-pub fn drive(parcels: [Parcel], heights: [Height], start: Mouth, end: Mouth) -> Int {
+// rest. `grain` is the farthest that the end of a column rises or falls when it moves by one
+// parcel.
+pub fn drive(
+  parcels: [Parcel],
+  heights: [Height],
+  start: Mouth,
+  end: Mouth,
+  grain: Size = 25,
+) -> Int {
   require heights.size == parcels.size + 1
 
   spec start_level = heights[0] + start.depth
@@ -71,7 +77,7 @@ pub fn drive(parcels: [Parcel], heights: [Height], start: Mouth, end: Mouth) -> 
   var slack = water_slack + (start.stiffness + end.stiffness) / 2
   if parcels.find_where(parcel => parcel.is_air()) is some(gap) {
     forward = past_bubble(forward, start, end, climb: heights[gap] - heights[0])
-    slack += bubble_slack
+    slack += grain
   }
 
   if parcels.find_last_where(parcel => parcel.is_air()) is some(gap) {

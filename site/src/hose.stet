@@ -31,7 +31,7 @@ pub fn Stretch.opening(self, side: Side) -> Opening {
   if side == :start { @start } else { @end }
 }
 
-// `clamps` are the joints at which it's pinched.
+// `clamps` are the joints at which it's pinched, and `grain` is the height of its tallest parcel.
 pub data Hose {
   bore: Bore,
   path: List<Vec2>,
@@ -39,6 +39,7 @@ pub data Hose {
   parcels: List<Parcel>,
   stretches: List<Stretch>,
   clamps: List<Size> = [],
+  grain: Size = 25,
 } where path.size == parcels.size + 1 and heights.size == path.size
 
 // A new hose is full of air.
@@ -64,6 +65,15 @@ pub fn Hose.pinhole(tank: Tank, near: Vec2) -> Hose {
     route.through([vec2(wall - outward * 0.5, y), vec2(wall + outward * 1.3, y)]),
     bore: :pinhole,
   )
+}
+
+// Moves each joint to a new place. The parcels go with them.
+pub fn Hose.lay(edit self, path: [Vec2]) {
+  require path.size == @path.size
+  claim identical(@parcels, old @parcels)
+
+  (@path, @heights, @grain) = (path, path.map(at => to_height(at.y)), 25)
+  for k in 1..@heights.size { @grain = max(@grain, (@heights[k] - @heights[k - 1]).abs()) }
 }
 
 pub fn Hose.water(self) -> Size { @parcels.count(parcel => parcel.is_water()) }

@@ -38,8 +38,12 @@ pub fn nearest(points: [Vec2], at: Vec2) -> (Size, F32) {
 
 // The same line with the same ends, and with its points about `spacing` apart.
 pub fn evenly_spaced(points: [Vec2], spacing: F32) -> List<Vec2> {
+  divided(points, (length(points) / spacing).round().to_int_clamped(1, 100_000))
+}
+
+// The same line in `count` equal parts.
+pub fn divided(points: [Vec2], count: Size) -> List<Vec2> {
   total = length(points)
-  count = (total / spacing).round().to_int_clamped(1, 100_000)
   var spaced: List<Vec2> = [points[0]], passed: F32 = 0
   for k in 1..points.size {
     leg = (points[k] - points[k - 1]).length()
@@ -52,7 +56,7 @@ pub fn evenly_spaced(points: [Vec2], spacing: F32) -> List<Vec2> {
     passed += leg
   }
 
-  spaced.push(points[points.size - 1])
+  spaced.grow_by(count + 1 - spaced.size, points[points.size - 1])
   spaced
 }
 

@@ -37,7 +37,7 @@ pub fn press(event: PointerEvent) {
   @world.apply(@hand.press(@world.bench.rig, aim_of(event)))
 }
 
-pub fn move(event: PointerEvent) { @hand.move(aim_of(event)) }
+pub fn move(event: PointerEvent) { @world.apply(@hand.move(@world.bench.rig, aim_of(event))) }
 
 pub fn release() {
   changes = @hand.release(@world.bench.rig) catch refusal {

@@ -5,6 +5,7 @@ import ./session
 import ./tools/tool { Tool }
 
 table icon_of(tool: Tool) -> icons.Drawing {
+  :move   => icons.hand
   :tank   => icons.square
   :flask  => icons.flask_conical
   :hose   => icons.cable

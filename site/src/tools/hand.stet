@@ -4,14 +4,15 @@ import ../change { Change }
 import ../drop { Drop }
 import ../dye { Dye }
 import ../rig { Rig }
+import ./carry { Carry }
 import ./sketch
 import ./tool { Aim, Offer, Tool }
 
-pub type Gesture = idle | pouring | sketching(List<Vec2>)
+pub type Gesture = idle | pouring | sketching(List<Vec2>) | carrying(Carry)
 
 // `aim` is none while the pointer is off the bench.
 pub type Hand {
-  pub readonly tool: Tool = :pour,
+  pub readonly tool: Tool = :move,
   pub dye: Dye = :pink,
   pub readonly aim: Aim? = none,
   pub readonly gesture: Gesture = :idle,
@@ -34,20 +35,26 @@ pub fn Hand.press(edit self, rig: Rig, aim: Aim) -> List<Change> {
   (@aim, @gesture) = (aim, :idle)
   if @offer(rig) is some(offer) { return [offer.change] }
   if @tool == :pour { @gesture = :pouring }
+  if @tool == :move and Carry.pick_up(rig, aim) is some(carry) { @gesture = :carrying(carry) }
   if @tool.sketches() { @gesture = :sketching([aim.at]) }
   []
 }
 
-pub fn Hand.move(edit self, aim: Aim) {
+pub fn Hand.move(edit self, rig: Rig, aim: Aim) -> List<Change> {
   @aim = aim
+  if edit @gesture is :carrying(carry) { return carry.move_to(aim.at, rig) }
   if edit @gesture is :sketching(stroke) and (aim.at - stroke[stroke.size - 1]).length() > 0.5 {
     stroke.push(aim.at)
   }
+
+  []
 }
 
 // It fails with a `sketch.Refusal` if what was drawn can't be made.
 pub fn Hand.release(edit self, rig: Rig) -> List<Change> {
-  :sketching(stroke) = replace(edit @gesture, :idle) else return []
+  gesture = replace(edit @gesture, :idle)
+  if gesture is :carrying(carry) { return carry.put_down(rig) }
+  :sketching(stroke) = gesture else return []
   change = sketch.design(@tool, stroke)
   sketch.check_room(change, rig)
   [change]

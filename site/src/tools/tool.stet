@@ -8,6 +8,7 @@ import ../route
 import ../tap { Tap }
 
 pub table Tool | label: Str | key: Str | hint: Str {
+  move         | "Move"     | "m"      | "Drag a tank, a hose or a tap. Click a tap to turn it on or off."
   tank         | "Tank"     | "r"      | "Drag from corner to corner to make a glass tank."
   flask        | "Flask"    | "g"      | "Draw a U of any shape, and it turns to glass."
   hose         | "Hose"     | "h"      | "Draw a hose from one place to another. It can go over a rim, or straight through glass."
@@ -31,7 +32,7 @@ pub data Offer { change: Change, at: Vec2 }
 
 pub fn Tool.offer(self, rig: Rig, aim: Aim, dye: Dye) -> Offer? {
   match self {
-    :tank | :flask | :hose | :straw | :pour => none
+    :move | :tank | :flask | :hose | :straw | :pour => none
     :tap => offer_tap(rig, aim, dye)
     :prime => on_hose(rig, aim, (index, _) => :prime(index, dye))
     :bubble => on_hose(rig, aim, (index, joint) => :bubble(index, joint))

@@ -1,0 +1,54 @@
+import ../physics { run_for, siphon }
+
+fn drag(edit rig: Rig, from: Vec2, to: Vec2) {
+  var carry = Carry.pick_up(rig, Aim { at: from }) else panic("there's nothing there")
+  for change in carry.move_to(to, rig) { change.apply(edit rig) }
+  for change in carry.put_down(rig) { change.apply(edit rig) }
+}
+
+test "lifting the bucket above the tank turns the siphon round" {
+  var rig = siphon()
+  run_for(edit rig, 6)
+  drag(edit rig, vec2(34, 10), vec2(34, 72))
+  expect rig.tanks[1].floor == 6200 and rig.hoses[0].stretches[0].end.tank == 1
+  expect rig.hoses[0].path[0] == vec2(0, 42)
+  before = rig.tanks[0].water
+  run_for(edit rig, 3)
+  expect rig.tanks[0].water > before + 100
+}
+
+test "a tank can't be pushed into another, or under the bench" {
+  var rig = siphon()
+  drag(edit rig, vec2(34, 10), vec2(-6, 50))
+  expect not rig.tanks[1].touches(rig.tanks[0])
+  drag(edit rig, vec2(-6, 50), vec2(-46, -30))
+  expect rig.tanks[0].origin() == vec2(-40, 2.2)
+}
+
+test "a hose's end can be lifted out of its tank, and the other end stays" {
+  var rig = siphon()
+  drag(edit rig, vec2(40, 2), vec2(70, 30))
+  stretch = rig.hoses[0].stretches[0]
+  expect (stretch.start.tank, stretch.end.tank) == (0, none)
+  expect rig.hoses[0].path.last() == vec2(70, 30) and rig.hoses[0].air() == 0
+}
+
+test "a stretched hose still comes to rest" {
+  var rig = siphon()
+  rig.blow_bubble(0, 215)
+  drag(edit rig, vec2(40, 2), vec2(400, 30))
+  run_for(edit rig, 40)
+  for _ in 0..7 {
+    traveled = rig.hoses[0].stretches[0].traveled
+    run_for(edit rig, 1)
+    expect rig.hoses[0].stretches[0].traveled == traveled
+  }
+}
+
+test "a click turns a tap off, and a drag only moves it" {
+  var rig = Rig { taps: [Tap { at: vec2(0, 50), dye: :blue }] }
+  drag(edit rig, vec2(-2, 53), vec2(8, 53))
+  expect rig.taps[0].at == vec2(10, 50) and rig.taps[0].is_on
+  drag(edit rig, vec2(8, 53), vec2(8.2, 53))
+  expect rig.taps[0].at == vec2(10, 50) and not rig.taps[0].is_on
+}
