@@ -21,7 +21,9 @@ pub type Change =
   | patch(hose: Size, joint: Size)
   | pinch(hose: Size, joint: Size)
   | unpinch(hose: Size, joint: Size)
+  | remove_tank(Size)
   | remove_hose(Size)
+  | remove_tap(Size)
 
 // How much new water it takes to make this change.
 pub fn Change.water_needed(self, rig: Rig) -> Size {
@@ -51,7 +53,22 @@ pub fn Change.apply(self, edit rig: Rig) {
     :pinch(index, joint) => rig.hoses[index].clamps.push(joint)
     :unpinch(index, joint) => rig.hoses[index].clamps.retain(clamp => clamp != joint)
     :remove_hose(index) => rig.remove_hose(index)
+    :remove_tank(index) => remove_with_pinholes(edit rig, index)
+    :remove_tap(index) => _ = rig.taps.remove(index)
   }
 
   rig.reconnect()
+}
+
+fn remove_with_pinholes(edit rig: Rig, tank: Size) {
+  claim rig.conserves(old rig)
+
+  for index in reverse 0..rig.hoses.size {
+    invariant rig.conserves(old rig)
+
+    hose = rig.hoses[index]
+    if hose.bore == :pinhole and hose.stretches[0].start.tank == tank { rig.remove_hose(index) }
+  }
+
+  rig.remove_tank(tank)
 }

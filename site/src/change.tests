@@ -101,3 +101,12 @@ test "a hose that's taken away spills its water" {
   Change.remove_hose(0).apply(edit rig)
   expect rig.room.drops.size == inside and rig.water_in_play() == water and rig.room.air == 0
 }
+
+test "a tank that's taken away drops its water, and takes its pinholes along" {
+  var rig = siphon()
+  Change.add_hose(Hose.pinhole(rig.tanks[0], vec2(-8, 45))).apply(edit rig)
+  Change.remove_tank(0).apply(edit rig)
+  expect rig.room.drops.size == 1600 and rig.room.drops.all(drop => 39.9 < drop.at.y < 60)
+  expect rig.hoses.size == 1
+  expect (rig.hoses[0].stretches[0].start.tank, rig.hoses[0].stretches[0].end.tank) == (none, 0)
+}

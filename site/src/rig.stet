@@ -146,6 +146,29 @@ pub fn Rig.remove_hose(edit self, index: Size) {
   }
 }
 
+// Of a large tank's water, only this much is seen to fall. The rest goes straight down the drain.
+const largest_spill = 4000
+
+pub fn Rig.remove_tank(edit self, index: Size) {
+  claim @conserves(old self)
+
+  tank = @tanks.remove(index)
+  falling = min(tank.water, largest_spill)
+  @room.air += tank.sealed_air()
+  @room.drained += tank.water - falling
+  for count in 0..falling {
+    invariant @gains(old self, count - falling)
+
+    @room.release(Drop {
+      at: tank.spot_in_water(count, falling),
+      velocity: Vec2.zero(),
+      tint: tank.tint,
+    })
+  }
+
+  @reconnect()
+}
+
 // Fills a hose from the jug, as you would to start a siphon.
 pub fn Rig.prime(edit self, index: Size, tint: Tint) {
   claim @gains(old self, (old @hoses[index]).air()) and @hoses[index].air() == 0

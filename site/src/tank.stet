@@ -1,5 +1,5 @@
 // A glass tank, with the water in it, and the air too if it has a lid.
-import shading { Vec2, black, vec2 }
+import shading { Vec2, black, random, vec2 }
 import ./dye { Tint }
 import ./flow { Mouth }
 import ./shape { Shape, Span }
@@ -66,6 +66,13 @@ pub fn Tank.nearest_inside(self, at: Vec2, margin: F32 = 0) -> Vec2 {
 pub fn Tank.is_sealed(self) -> Bool { @air is not none }
 pub fn Tank.sealed_air(self) -> Size { @air else 0 }
 pub fn Tank.surface(self) -> Ticks { @floor + @shape.depth_of(@water) }
+
+// One of `count` places that are spread through the water.
+pub fn Tank.spot_in_water(self, number: Size, count: Size) -> Vec2 {
+  y = to_cells(@floor + @shape.depth_of(@water * number / count))
+  span = @span_at(y)
+  vec2(span.left + span.width() * random(number), y)
+}
 
 // The space that's left for air under a lid.
 pub fn Tank.air_room(self) -> Size { max(@shape.capacity() + gauge_room - @water, 1) }

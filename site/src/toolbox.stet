@@ -17,6 +17,7 @@ table icon_of(tool: Tool) -> icons.Drawing {
   :prick  => icons.pin
   :pinch  => icons.paperclip
   :lid    => icons.gauge
+  :erase  => icons.eraser
 }
 
 pub view Toolbox() {

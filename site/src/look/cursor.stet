@@ -20,7 +20,7 @@ fn pencil_marks(tool: Tool, stroke: [Vec2]) -> List<Fitting> {
   (a, b) = (stroke[0], stroke[stroke.size - 1])
   line: List<Vec2> = match tool {
     :tank => [a, vec2(a.x, b.y), b, vec2(b.x, a.y), a]
-    :flask => stroke
+    :flask => copy stroke
     else => [a]
   }
 

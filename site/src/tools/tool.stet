@@ -20,6 +20,7 @@ pub table Tool | label: Str | key: Str | hint: Str {
   prick        | "Prick"    | "k"      | "Click a hose or a tank to make a hole. Click the hole to patch it."
   pinch        | "Pinch"    | "n"      | "Click a hose to pin it shut. Click the pin to take it off."
   lid          | "Lid"      | "l"      | "Click a tank to trap its air under a lid, or to lift the lid."
+  erase        | "Erase"    | "e"      | "Click a tank, a hose or a tap to take it away."
 }
 
 pub fn Tool.sketches(self) -> Bool { self is :tank | :flask | :hose | :straw }
@@ -39,6 +40,7 @@ pub fn Tool.offer(self, rig: Rig, aim: Aim, dye: Dye) -> Offer? {
     :prick => offer_patch(rig, aim) else offer_prick(rig, aim)
     :pinch => offer_unpinch(rig, aim) else on_hose(rig, aim, (index, joint) => :pinch(index, joint))
     :lid => offer_lid(rig, aim)
+    :erase => offer_removal(rig, aim)
   }
 }
 
@@ -127,4 +129,13 @@ fn offer_lid(rig: Rig, aim: Aim) -> Offer? {
   tank = rig.tanks[index]
   at = vec2(tank.span_at(tank.top()).middle(), tank.top())
   Offer { change: :set_lid(index, not tank.is_sealed()), at }
+}
+
+fn offer_removal(rig: Rig, aim: Aim) -> Offer? {
+  if aim.tap(rig) is some(index) {
+    return Offer { change: :remove_tap(index), at: rig.taps[index].grip() }
+  }
+
+  if on_hose(rig, aim, (index, _) => :remove_hose(index)) is some(offer) { return offer }
+  Offer { change: :remove_tank(try aim.tank(rig)), at: aim.at }
 }

@@ -1,0 +1,45 @@
+import ../bench { Bench }
+import ../current { Arrival }
+import ../examples { Example }
+
+// A press, two drags and a release, and then a short wait.
+data Stroke { tool: Tool, points: [(i8, u8); 3], steps: u8 }
+
+fn aim_at(point: (i8, u8)) -> Aim {
+  Aim { at: vec2(F32(point.0) * 0.6, F32(point.1) * 0.4 - 5), reach: 6 }
+}
+
+fn make(edit bench: Bench, changes: [Change]) {
+  for change in changes { bench.apply(change) }
+}
+
+fn tinker(edit bench: Bench, stroke: Stroke) {
+  var hand = Hand(), arrivals = List<Arrival>()
+  hand.pick_up(stroke.tool)
+  make(edit bench, hand.press(bench.rig, aim_at(stroke.points[0])))
+  for point in stroke.points[1..] {
+    make(edit bench, hand.move(bench.rig, aim_at(point)))
+    if hand.stream() is some(drop) { bench.pour(drop, 40) }
+    bench.step(edit arrivals)
+  }
+
+  changes = hand.release(bench.rig) catch _ { [] }
+  make(edit bench, changes)
+  for _ in 0..stroke.steps / 8 { bench.step(edit arrivals) }
+}
+
+test "no tinkering breaks the rig" (example: Example, strokes: [Stroke; 10]) {
+  set_time_limit(120s)
+  var bench = Bench(example.rig())
+  for stroke in strokes {
+    tinker(edit bench, stroke)
+    rig = bench.rig
+    expect rig.water_in_play() + rig.room.drained == bench.poured
+    expect rig.enclosed_air() == -rig.room.air
+    expect rig.room.drops.all(drop => drop.at.is_finite())
+    expect rig.hoses.all(hose => hose.path.all(at => at.is_finite()))
+    for tank in rig.tanks {
+      expect rig.tanks.all(other => other.id == tank.id or not other.touches(tank))
+    }
+  }
+}
