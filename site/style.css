@@ -43,3 +43,28 @@ canvas { cursor: crosshair; }
 canvas.holding-move { cursor: grab; }
 canvas.holding-move:active { cursor: grabbing; }
 canvas.holding-pour { cursor: none; }
+
+.controls { display: flex; gap: 2px; }
+.controls [aria-pressed=true] { color: var(--primary-foreground); background: var(--primary); }
+.hint { overflow: hidden; text-overflow: ellipsis; }
+.books { display: flex; gap: 1.2rem; color: var(--muted-foreground); font-size: 0.85rem; font-variant-numeric: tabular-nums; }
+.toasts { --toasts-inset: auto 1rem 3rem auto; }
+
+@media (max-width: 1250px) {
+  .workshop > header { flex-wrap: wrap; gap: 0 1rem; justify-content: space-between; }
+  [role=tablist] { order: 1; flex-basis: 100%; }
+  .workshop > footer { flex-direction: column; }
+}
+
+@media (max-width: 700px) {
+  .workshop { grid-template: "head" auto "stage" minmax(0, 1fr) "tools" auto "foot" auto / minmax(0, 1fr); }
+  .workshop > header { gap: 0; padding: 0.2rem 0.5rem 0; }
+  h1 { font-size: 0.95rem; }
+  .story { font-size: 0.9rem; }
+  .toolbox { gap: 0.4rem; padding: 0.4rem; border: 0; }
+  .tools { grid-template-columns: repeat(7, 1fr); }
+  .tools button { width: auto; padding: 0.3rem 0; }
+  .dyes { grid-template-columns: repeat(6, auto); }
+  .hint { height: 2.8em; line-height: 1.4; white-space: normal; }
+  .books { flex-direction: column; gap: 0; font-size: 0.75rem; }
+}

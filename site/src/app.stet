@@ -3,12 +3,13 @@ import browser
 import widgets/tabs
 import widgets/toasts { ToastList }
 import widgets/tooltips { Tooltips }
+import ./controls { Books, Controls }
 import ./examples { Example }
 import ./session
 import ./toolbox { Toolbox }
 
 view Page() {
-  <div class="workshop light">
+  <div class="workshop light" on.keydown={controls.press_key(event)}>
     <header>
       <h1>"Water That Climbs Hoses"</h1>
       <tabs.Tabs
@@ -20,6 +21,7 @@ view Page() {
       >
         view label(example) { {example.title} }
       </tabs.Tabs>
+      <Controls/>
     </header>
     <Toolbox/>
     <tabs.Panel id="examples" class="stage">
@@ -39,6 +41,7 @@ view Page() {
     </tabs.Panel>
     <footer>
       <p class="hint">{session.tool.hint}</p>
+      <Books/>
     </footer>
     <Tooltips/>
     <ToastList/>

@@ -174,6 +174,71 @@ test "a tank that's drawn over another is refused, with a reason" {
   expect page.tab.is_visible("Glass can't go through glass. Leave a gap between tanks.")
 }
 
+fn Visit.books(self) -> List<Text> { @tab.texts(css(".books span")) }
+
+test "the books count what's poured, trapped and drained" {
+  page = visit(:blank)
+  page.tab.click("Pause")
+  page.drag_with("Tank", [(0, 20), (10, 40)])
+  page.click_with("Lid", 5, 30)
+  page.drag_with("Hose", [(-30, 50), (-20, 50), (-5, 50)])
+  expect page.books()[1] == "Air under lids and in hoses: 1,140"
+  page.click_with("Prime", -20, 50)
+  expect page.books()
+    == ["Water: 100 poured = 100 here + 0 drained", "Air under lids and in hoses: 1,040"]
+  page.click_with("Erase", -20, 50)
+  page.tab.click("Pause")
+  wait(2s)
+  expect page.books()[0] == "Water: 100 poured = 0 here + 100 drained"
+}
+
+test "the clock can be stopped and hurried" {
+  page = visit(:blank)
+  page.click_with("Tap", 0, 50)
+  for (button, per_second) in [("Pause", 0), ("Pause", 42), ("Fast forward", 168)] {
+    page.tab.click(button)
+    wait(200ms)
+    before = page.poured()
+    wait(1s)
+    expect (page.poured() - before - per_second).abs() <= 1
+  }
+}
+
+fn Visit.poured(self) -> Int {
+  @books()[0].words().list()[1].to_int() else panic("it isn't a number")
+}
+
+test "Undo takes back a change or a new example, and Redo and Start again work too" {
+  page = visit(:blank)
+  page.tab.click("Pause")
+  page.drag_with("Hose", [(-30, 50), (-5, 50)])
+  page.click_with("Prime", -20, 50)
+  page.tab.click("Undo")
+  expect page.books()
+    == ["Water: 0 poured = 0 here + 0 drained", "Air under lids and in hoses: 100"]
+  page.tab.click("Redo")
+  expect page.poured() == 100
+  page.tab.click("Start again")
+  expect page.poured() == 0
+  page.tab.press("ctrl+z")
+  expect page.poured() == 100
+}
+
+test "a key picks up a tool, and the page says how to use it" {
+  tab = open_tab("/")
+  tab.press("n")
+  expect tab.attribute("Pinch", "aria-pressed") == "true"
+  expect tab.texts(css(".hint")) == ["Click a hose to pin it shut. Click the pin to take it off."]
+}
+
+test "the page fits a phone" {
+  page = visit(:heron)
+  page.tab.resize(390, 800)
+  canvas = page.tab.bounding_box(css("canvas"))
+  expect canvas.width == 390 and canvas.height > 400
+  expect not page.tab.overflows_horizontally(css(".workshop"))
+}
+
 test "choosing an example tells its story" {
   page = visit(:greedy_cup)
   expect page.tab.has_text(css(".story"), "drains to the last drop")

@@ -18,6 +18,20 @@ pub fn Bench.new(take rig: Rig) -> Bench {
   Bench { poured: rig.water_in_play() + rig.room.drained, rig }
 }
 
+// `air` is all that's under lids and in hoses.
+pub data Books { poured: Int, in_play: Int, drained: Int, air: Int }
+
+pub fn Bench.books(self) -> Books {
+  claim result.poured == result.in_play + result.drained
+
+  Books {
+    poured: @poured,
+    in_play: @rig.water_in_play(),
+    drained: @rig.room.drained,
+    air: @rig.enclosed_air(),
+  }
+}
+
 pub fn Bench.step(edit self, edit arrivals: List<Arrival>) {
   // With the taps off, no water is added.
   claim if (old @rig).taps.all(tap => not tap.is_on) { @poured == old @poured }

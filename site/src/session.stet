@@ -3,6 +3,7 @@ import browser
 import gpu
 import graphics
 import shading { vec2 }
+import extra/undo { History }
 import widgets/toasts
 import ./dye { Dye }
 import ./examples { Example }
@@ -11,12 +12,23 @@ import ./tools/tool { Aim, Tool }
 import ./units { step_seconds }
 import ./world { World }
 
+pub table Pace | speed: F64 {
+  paused       | 0.0
+  steady       | 1.0
+  fast         | 4.0
+}
+
 var world = World(:fish_tank)
 var hand = Hand()
+var history = History<World>.new(max_steps: 50)
+pub var pace = Pace.steady
 var screen: HTMLCanvasElement? = none
 pub var has_gpu: Bool? = none
 
 pub live example = @world.example
+pub live books = @world.bench.books()
+pub live can_undo = @history.can_undo()
+pub live can_redo = @history.can_redo()
 pub live tool = @hand.tool
 pub live dye = @hand.dye
 
@@ -24,7 +36,22 @@ pub fn show_on(canvas: HTMLCanvasElement) { @screen = canvas }
 
 pub fn open(chosen: Example) {
   @hand.withdraw()
-  @world = World(chosen)
+  @history.record(replace(edit @world, World(chosen)))
+}
+
+// Undo goes back to the moment before a change, so it puts the water back too.
+pub fn undo() {
+  @hand.withdraw()
+  @history.undo(edit @world)
+}
+
+pub fn redo() {
+  @hand.withdraw()
+  @history.redo(edit @world)
+}
+
+pub fn toggle(chosen: Pace) {
+  @pace = if @pace == chosen { :steady } else { chosen }
 }
 
 pub fn pick_up(chosen: Tool) { @hand.pick_up(chosen) }
@@ -34,17 +61,21 @@ pub fn choose(chosen: Dye) { @hand.dye = chosen }
 
 pub fn press(event: PointerEvent) {
   if event.button != 0 { return }
-  @world.apply(@hand.press(@world.bench.rig, aim_of(event)))
+  changes = @hand.press(@world.bench.rig, aim_of(event))
+  if not changes.is_empty() or @hand.gesture is :pouring | :carrying(_) { @history.record(@world) }
+  @world.apply(changes)
 }
 
 pub fn move(event: PointerEvent) { @world.apply(@hand.move(@world.bench.rig, aim_of(event))) }
 
 pub fn release() {
+  was_sketching = @hand.gesture is :sketching(_)
   changes = @hand.release(@world.bench.rig) catch refusal {
     toasts.show(refusal.reason)
     return
   }
 
+  if was_sketching { @history.record(@world) }
   @world.apply(changes)
 }
 
@@ -82,7 +113,7 @@ task play {
     now = await Window.next_frame()
 
     // Steps are all the same length. A hidden tab gets no frames, so the gap is limited.
-    unspent = min(unspent + (now - last_frame) / 1000.0, 6.25 * step_seconds)
+    unspent += min((now - last_frame) / 1000.0, 0.1) * @pace.speed
     last_frame = now
     while unspent >= step_seconds {
       @world.step(@hand)
