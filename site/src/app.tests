@@ -159,6 +159,27 @@ test "a siphon can be built from nothing" {
   expect [page.hue_at(0, 77.8), page.hue_at(12, 12)] == [:pink, :pink]
 }
 
+test "fish, weeds, pebbles and the duck are drawn where the scenery has them" {
+  set_time_limit(120s)
+  page = visit(:fish_tank)
+  page.tab.click("Pause")
+  page.tab.click("Start again")
+  page.draw()
+  rig = Example.fish_tank.rig()
+  creatures = Example.fish_tank.creatures(rig)
+  for creature in creatures.filter(it => it.kind == :fish) {
+    at = rig.tanks[0].origin() + creature.at
+    expect page.hue_at(at.x, at.y) is :orange | :gold
+  }
+
+  pebble = rig.tanks[0].origin() + creatures.filter(it => it.kind == :pebble)[45].at
+  expect [page.hue_at(-39, 43), page.hue_at(pebble.x, pebble.y), page.hue_at(-30, 43)]
+    == [:green, :pale, :blue]
+  page.tab.click("One level")
+  page.draw()
+  expect [page.hue_at(-61, 76.8), page.hue_at(-52, 76.8)] == [:gold, :pale]
+}
+
 test "a tank that's dragged takes its water and its hose along" {
   set_time_limit(120s)
   page = visit(:greedy_cup)
@@ -241,7 +262,7 @@ test "the page fits a phone" {
 
 test "choosing an example tells its story" {
   page = visit(:greedy_cup)
-  expect page.tab.has_text(css(".story"), "drains to the last drop")
+  expect page.tab.has_text(css(".story"), "it drains itself")
 }
 
 test "a browser with no GPU is told so" {

@@ -4,15 +4,16 @@ import ./dye { Dye }
 import ./hose { Bore, Hose }
 import ./rig { Rig }
 import ./route
+import ./scenery/life { Creature }
 import ./shape { Shape }
 import ./tank { Tank }
 import ./tap { Tap }
 import ./units { to_height }
 
 pub table Example | title: Str         | half_width: F32 | story: Str {
-  fish_tank       | "Fish tank"        | 68              | "The water going down the long leg pulls more up over the rim. Prick the top of the hose, or lift the bucket above the tank."
-  greedy_cup      | "Greedy cup"       | 40              | "It holds a modest drink. Fill it past the bend inside, and it drains to the last drop."
-  heron           | "Heron's fountain" | 58              | "Water falling into the low jar squeezes its air, and that air throws the other jar's water higher than it all began. Try lifting a lid."
+  fish_tank       | "Fish tank"        | 68              | "The water going down the long leg pulls more up over the rim. Prick the top of the hose, or drag its end higher than the tank."
+  greedy_cup      | "Greedy cup"       | 40              | "It holds a modest drink. Fill it past the bend inside, and it drains itself. Turn the taps off, and try it with the jug."
+  heron           | "Heron's fountain" | 58              | "Water falling into the low jar squeezes its air, and that air throws the other jar's water higher than it all began, for about a minute."
   flask           | "Flask fountain"   | 58              | "Water leaving the flask stretches the air inside, which sucks up a jet. Prick the flask to let the room in."
   levels          | "One level"        | 72              | "Whatever their shapes, joined tanks settle to one level. Lift one, pour into one, or put a lid on one."
   bottles         | "Leaky bottles"    | 70              | "Deeper holes squirt harder. The sealed bottle has a hole too, but can't leak until you lift its lid or prick it again."
@@ -33,18 +34,30 @@ pub fn Example.rig(self) -> Rig {
   }
 }
 
+pub fn Example.creatures(self, rig: Rig) -> List<Creature> {
+  match self {
+    :fish_tank => life.aquarium(rig.tanks[0])
+    :greedy_cup => [life.duck(rig.tanks[1])]
+    :flask | :bottles => [life.duck(rig.tanks[2])]
+    :levels => [life.duck(rig.tanks[0])]
+    :heron | :mill | :blank => []
+  }
+}
+
 fn fish_tank() -> Rig {
   var rig = Rig { taps: [Tap { at: vec2(-52, 80), dye: :blue, rate: 1.35 }] }
+  rig.taps.push(Tap { at: vec2(40, 50), dye: :yellow, rate: 0.3 })
   rig.add_tank(tank(Shape.box(60, 33), -32, 39, depth: 28, dye: :blue))
   rig.add_tank(tank(Shape.turned([(0, 22), (23, 30)]), 30, 15, depth: 9, dye: :yellow))
   rig.add_hose(hose([(-13, 47), (-13, 84), (12, 84), (27, 58), (27, 44)], rounding: 150))
   rig.prime(0, Dye.blue.tint())
-  rig.add_hose(hose([(38, 29), (53, 29), (54, 19)]))
+  rig.add_hose(hose([(38, 29), (53, 29), (54, 15)]))
   rig
 }
 
 fn greedy_cup() -> Rig {
-  var rig = Rig { taps: [Tap { at: vec2(-9, 81), dye: :pink, rate: 0.75 }] }
+  var rig = Rig { taps: [Tap { at: vec2(-9, 81), dye: :pink, rate: 0.4 }] }
+  rig.taps.push(Tap { at: vec2(9, 81), dye: :blue, rate: 0.35 })
   cup = Shape.turned([(0, 12), (3, 19), (9, 25), (22, 27), (28, 30)])
   rig.add_tank(tank(cup, 0, 46, depth: 19, dye: :pink))
   rig.add_tank(tank(Shape.turned([(0, 30), (5, 48), (15, 56)]), 0, 5, depth: 4, dye: :yellow))

@@ -10,8 +10,8 @@ table icon_of(tool: Tool) -> icons.Drawing {
   :flask  => icons.flask_conical
   :hose   => icons.cable
   :straw  => icons.spline
-  :pour   => icons.droplets
-  :tap    => icons.shower_head
+  :pour   => icons.milk
+  :tap    => icons.droplets
   :prime  => icons.syringe
   :bubble => icons.bubbles
   :prick  => icons.pin

@@ -13,11 +13,14 @@ import ./units { step_seconds }
 pub type World {
   pub readonly example: Example,
   pub readonly bench: Bench,
-  scenery: Scenery = Scenery(),
+  scenery: Scenery,
   time: F32 = 0,
 }
 
-pub fn World.new(example: Example) -> World { World { example, bench: Bench(example.rig()) } }
+pub fn World.new(example: Example) -> World {
+  rig = example.rig()
+  World { example, scenery: Scenery(creatures: example.creatures(rig)), bench: Bench(rig) }
+}
 
 // The jug pours this many units in each step.
 const jug_rate = 4

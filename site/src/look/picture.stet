@@ -5,6 +5,7 @@ import shading { Rgb, Vec2, black, direction, rgb, sqrt, transparent, vec2, whit
 import ../rig { Rig }
 import ../scenery/scenery { Scenery }
 import ../tools/hand { Hand }
+import ./creatures
 import ./cursor
 import ./fittings
 import ./glass { Glassware }
@@ -55,6 +56,7 @@ fn draw_apparatus(
   glassware = Glassware(rig.tanks, scenery)
   fittings.draw(edit pass, fittings.behind(rig), view)
   glassware.draw_insides(edit pass, clouds, view)
+  creatures.draw(edit pass, scenery.creatures, rig, view)
   swirls.draw_bubbles(edit pass, scenery.bubbles, view)
   pass.fill_with_alpha(:premultiplied, pixel => streams.color_at(pixel.position_2d(), blobs, view))
   tubing.draw(edit pass, rig.hoses, view)

@@ -9,7 +9,12 @@ pub type Ripples {
 
 pub fn Ripples.new() -> Ripples { Ripples {} }
 
-// `across` runs from 0 to 1. A `push` above 0 lifts the water.
+// `across` runs from 0 to 1, here and below.
+pub fn Ripples.height_at(self, across: F32) -> F32 {
+  @heights[(across * (count - 1)).round().to_int_clamped(0, count - 1)]
+}
+
+// A `push` above 0 lifts the water.
 pub fn Ripples.disturb(edit self, across: F32, push: F32) {
   middle = (across * (count - 1)).round().to_int_clamped(1, count - 2)
   @speeds[middle - 1] += push / 2

@@ -8,6 +8,7 @@ import ../dye { Tint }
 import ../rig { Rig }
 import ../tank { Tank }
 import ../units { step_seconds, to_cells }
+import ./life { Creature }
 import ./ripples { Ripples }
 
 // A cloud of dye that hasn't yet mixed in. Its `life` runs down from 1. `tank` is an id, here and
@@ -23,6 +24,7 @@ pub data Fleck { drop: Drop, floor: F32 }
 pub data Spray { drop: Drop, tank: Int }
 
 pub type Scenery {
+  pub readonly creatures: List<Creature>,
   pub readonly ripples: Map<Int, Ripples> = Map(),
   pub readonly puffs: List<Puff> = [],
   pub readonly bubbles: List<Bubble> = [],
@@ -34,12 +36,17 @@ pub type Scenery {
 // A flood makes no more puffs, bubbles or flecks than this.
 const most_of_each = 700
 
-pub fn Scenery.new() -> Scenery { Scenery {} }
+pub fn Scenery.new(creatures: [Creature] = []) -> Scenery { Scenery { creatures } }
 
 pub fn Scenery.step(edit self, rig: Rig, arrivals: [Arrival], time: F32) {
   for arrival in arrivals { @greet(arrival, rig) }
   @ripples.retain((id, _) => rig.tank_with(id) is not none)
   for tank in rig.tanks { @ripples.get_or_insert(tank.id, Ripples()).step() }
+  for edit creature in @creatures {
+    tank = rig.tank_with(creature.tank) else continue
+    creature.step(tank, @ripples.get_or_insert(tank.id, Ripples()), time)
+  }
+
   for edit puff in @puffs {
     if rig.tank_with(puff.tank) is some(tank) { puff.drift(tank, time) } else { puff.life = 0 }
   }
