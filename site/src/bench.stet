@@ -45,6 +45,8 @@ pub fn Bench.step(edit self, edit arrivals: List<Arrival>) {
 }
 
 pub fn Bench.apply(edit self, change: Change) {
+  claim @poured == old @poured or change is :prime(..) | :add_tank(_) | :add_hose(_)
+
   @poured += change.water_needed(@rig)
   change.apply(edit @rig)
 }

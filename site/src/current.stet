@@ -22,6 +22,7 @@ pub data Arrival {
 // Which stretch of which hose.
 pub data Place { hose: Size, stretch: Size }
 
+// Moves one stretch on by one step.
 pub fn run(edit rig: Rig, place: Place, edit arrivals: List<Arrival>) {
   claim rig.conserves(old rig)
 
@@ -38,18 +39,20 @@ pub fn run(edit rig: Rig, place: Place, edit arrivals: List<Arrival>) {
     move_parcel(edit rig, place, edit arrivals)
   }
 
+  // Slugs slide at two parcels a step, whether or not the rest is moving.
   slip(edit rig, place, drive == 0, edit arrivals)
   slip(edit rig, place, drive == 0, edit arrivals)
 }
 
-// Parcels a step. As Torricelli found, the flow goes with the square root of the drive.
+// How many parcels move in a step. As Torricelli found, that goes with the square root of the
+// drive. A long hose is slower, and one with only air in it is quicker.
 fn pace(hose: Hose, stretch: Stretch, drive: Int) -> F32 {
   parcels = hose.parcels_in(stretch)
   thinness: F32 = if parcels.all(parcel => parcel.is_air()) { 5 } else { 1 }
   hose.bore.ease * thinness * 0.45 * sqrt(to_cells(drive) / (1 + F32(parcels.size) / 400))
 }
 
-pub fn drive_in(rig: Rig, place: Place) -> Int {
+fn drive_in(rig: Rig, place: Place) -> Int {
   // Two open tanks that are joined by water are at rest exactly when they're level.
   claim if step_between(rig, place) is some(step) {
     (result == 0) == (-flow.water_slack <= step <= flow.water_slack)
@@ -88,6 +91,8 @@ fn move_parcel(edit rig: Rig, place: Place, edit arrivals: List<Arrival>) {
     draw(edit rig.tanks, edit rig.room, source.tank, hose.heights[source.joint]) else return
   outgoing = hose.push(stretch, inlet, incoming)
   hose.stretches[place.stretch].traveled += if drive > 0 { 1 } else { -1 }
+
+  // A jet is fast enough to rise four fifths as high as the water that drives it.
   speed = sqrt(1.6 * gravity * to_cells(drive.abs()))
   deliver(edit rig.tanks, edit rig.room, hose, outlet, outgoing, speed, edit arrivals)
 }

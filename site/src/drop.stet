@@ -30,6 +30,9 @@ pub fn Drop.fly(edit self, tanks: [Tank]) -> Fate {
   // No water gets through a lid.
   claim if result is :landed(index) { index < tanks.size and not tanks[index].is_sealed() }
 
+  // Nor does any go down the drain before it has fallen to the bench.
+  claim if result is :drained { @at.y <= 0 }
+
   from = @at
   @fall()
   for index, tank in tanks {

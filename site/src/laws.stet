@@ -1,5 +1,5 @@
 // The brief's rules, worded in terms of what a person can see on the bench. They're only for
-// claims, and share nothing with the code in flow.stet that they judge.
+// claims, and don't call the code in flow.stet that they judge.
 import ./current { Place }
 import ./flow { water_slack }
 import ./hose { Opening, Side }
@@ -22,10 +22,11 @@ spec fn opens_into(rig: Rig, place: Place, tank: Int) -> Bool {
   stretch.start.tank == some(tank) or stretch.end.tank == some(tank)
 }
 
-// A stretch has touched no tank but those that it opens into. If both of them have lids, it has let
-// nothing in from the room, and nothing out.
+// A stretch has touched no tank but those that it opens into, and has drained nothing. If both of
+// them have lids, it has let nothing in from the room, and nothing out.
 pub spec fn keeps_to_itself(rig: Rig, before: Rig, place: Place) -> Bool {
   rig.tanks.size == before.tanks.size
+    and rig.room.drained == before.room.drained
     and (every index in 0..rig.tanks.size {
       opens_into(before, place, index) or identical(rig.tanks[index], before.tanks[index])
     })

@@ -118,10 +118,8 @@ const bubble_size = 14
 pub fn Rig.blow_bubble(edit self, index: Size, joint: Size) {
   claim @conserves(old self)
 
-  for slot in max(joint - bubble_size / 2, 0)..min(
-    joint + bubble_size / 2,
-    @hoses[index].parcels.size,
-  ) {
+  first = max(joint - bubble_size / 2, 0)
+  for slot in first..min(first + bubble_size, @hoses[index].parcels.size) {
     invariant @conserves(old self)
 
     if replace(edit @hoses[index].parcels[slot], :air).is_water() {
