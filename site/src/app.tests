@@ -1,78 +1,7 @@
-import shading { vec2 }
-import test_tabs { BrowserTab, css, open_blank_tab, open_tab, wait }
-import ./look/paint { View }
+import test_tabs { css, open_tab, wait }
+import ./visits { visit }
 
 with test_tabs
-
-// The page in a tab that has a GPU. Places are given in the bench's cells.
-type Visit { tab: BrowserTab, example: Example }
-
-fn visit(example: Example) -> Visit {
-  tab = open_blank_tab()
-  tab.add_gpu()
-  tab.resize(900, 600)
-  tab.set_frame_rate(10)
-  tab.set_gpu_drawing(false)
-  tab.visit("/")
-  tab.click(example.title)
-  Visit { tab, example }
-}
-
-fn Visit.pixel_of(self, x: F32, y: F32) -> (F64, F64) {
-  box = @tab.bounding_box(css("canvas"))
-  uv = View(F32(box.width), F32(box.height), @example.half_width).uv_of(vec2(x, y))
-  (F64(uv.x) * box.width, F64(uv.y) * box.height)
-}
-
-// Drawing in software is slow, so it's only done just before a look at the picture.
-fn Visit.draw(self) {
-  @tab.set_gpu_drawing(true)
-  wait(200ms)
-  @tab.set_gpu_drawing(false)
-}
-
-fn Visit.point_at(self, x: F32, y: F32) {
-  (left, top) = @pixel_of(x, y)
-  @tab.point_at(css("canvas"), left, top)
-}
-
-fn Visit.click_with(self, tool: Str, x: F32, y: F32) { @drag_with(tool, [(x, y)]) }
-
-fn Visit.drag_with(self, tool: Str, points: [(F32, F32)]) {
-  @tab.click(tool)
-  @point_at(points[0].0, points[0].1)
-  @tab.pointer_down()
-  for (x, y) in points[1..] { @point_at(x, y) }
-  @tab.pointer_up()
-}
-
-type Hue = pale | dark | blue | green | gold | orange | pink
-
-fn Visit.hue_at(self, x: F32, y: F32) -> Hue {
-  (left, top) = @pixel_of(x, y)
-  color = @tab.color_at(css("canvas"), left, top)
-  (r, g, b) = (Int(color.r), Int(color.g), Int(color.b))
-  (most, least) = (max(r, max(g, b)), min(r, min(g, b)))
-  if most < 110 { return :dark }
-  if most - least < 60 { return :pale }
-  if most == b { return :blue }
-  if most == g { return :green }
-  if b > g { return :pink }
-  if g * 4 > r * 3 { :gold } else { :orange }
-}
-
-// A thing that's two pixels thick may fall between them, so this looks at the rows on each side
-// too.
-fn Visit.has_speck(self, hue: Hue, x: F32, y: F32) -> Bool {
-  [y, y - 0.2, y + 0.2].any(near => @hue_at(x, near) == hue)
-}
-
-// How much redder than blue the picture is.
-fn Visit.warmth_at(self, x: F32, y: F32) -> Int {
-  (left, top) = @pixel_of(x, y)
-  color = @tab.color_at(css("canvas"), left, top)
-  Int(color.r) - Int(color.b)
-}
 
 test "tanks are drawn with their water up to its level, in its color" {
   set_time_limit(120s)
@@ -129,7 +58,7 @@ test "a pricked siphon shows its hole and runs dry, and a pinched one shows its 
   expect page.has_speck(:dark, 0, 83.7)
 }
 
-test "the jug pours the chosen color, which clouds the water" {
+test "the jug pours the chosen color" {
   set_time_limit(120s)
   page = visit(:greedy_cup)
   page.tab.click("Pour")
@@ -190,14 +119,77 @@ test "a tank that's dragged takes its water and its hose along" {
 }
 
 test "a tank that's drawn over another is refused, with a reason" {
+  set_time_limit(120s)
   page = visit(:fish_tank)
   page.drag_with("Tank", [(-30, 80), (-10, 50)])
   expect page.tab.is_visible("Glass can't go through glass. Leave a gap between tanks.")
 }
 
-fn Visit.books(self) -> List<Text> { @tab.texts(css(".books span")) }
+test "the flask shows its thin air and its jet" {
+  set_time_limit(120s)
+  page = visit(:flask)
+  page.draw()
+  calm = page.warmth_at(-8, 74)
+  wait(7s)
+  page.draw()
+  expect page.warmth_at(-8, 74) < calm - 15
+  expect page.hues_along(64, [-1.1, -0.7, -0.3]).has(:blue) and page.hue_at(-6, 64) == :pale
+}
+
+test "air that's blown into water rises as bubbles" {
+  set_time_limit(120s)
+  page = visit(:bottles)
+  page.draw()
+  column: List<F32> = [42.2, 42.6, 43, 43.4]
+  clear = column.map(x => page.warmth_at(x, 47))
+  page.click_with("Prick", 41, 44)
+  page.point_at(0, 80)
+  wait(2s)
+  page.draw()
+  expect List.filled_by(4, k => clear[k] - page.warmth_at(column[k], 47)).any(paler => paler > 60)
+}
+
+test "dye hangs in a cloud before it mixes in" {
+  set_time_limit(120s)
+  page = visit(:fish_tank)
+  page.tab.click("Pour")
+  page.point_at(-30, 80)
+  page.tab.pointer_down()
+  wait(2s)
+  page.draw()
+  expect page.hues_along(61, [-30, -7]) == [:pink, :blue]
+}
+
+test "water casts a colored shadow" {
+  set_time_limit(120s)
+  page = visit(:levels)
+  page.draw()
+  expect page.warmth_at(-41, 60) < page.warmth_at(-34, 60) - 15
+}
+
+test "a tank shows while it's being drawn" {
+  set_time_limit(120s)
+  page = visit(:blank)
+  page.tab.click("Tank")
+  page.point_at(-20, 60)
+  page.tab.pointer_down()
+  page.point_at(20, 30)
+  page.draw()
+  expect page.hues_along(28.2, [0, 30]) == [:orange, :pale]
+}
+
+test "the world carries on after the GPU is lost" {
+  set_time_limit(120s)
+  page = visit(:blank)
+  page.click_with("Tap", 0, 50)
+  page.tab.lose_gpu(missing_for: 1s)
+  wait(4s)
+  page.draw()
+  expect page.hue_at(0, 47) == :pink
+}
 
 test "the books count what's poured, trapped and drained" {
+  set_time_limit(120s)
   page = visit(:blank)
   page.tab.click("Pause")
   page.drag_with("Tank", [(0, 20), (10, 40)])
@@ -214,6 +206,7 @@ test "the books count what's poured, trapped and drained" {
 }
 
 test "the clock can be stopped and hurried" {
+  set_time_limit(120s)
   page = visit(:blank)
   page.click_with("Tap", 0, 50)
   for (button, per_second) in [("Pause", 0), ("Pause", 42), ("Fast forward", 168)] {
@@ -225,11 +218,8 @@ test "the clock can be stopped and hurried" {
   }
 }
 
-fn Visit.poured(self) -> Int {
-  @books()[0].words().list()[1].to_int() else panic("it isn't a number")
-}
-
 test "Undo takes back a change or a new example, and Redo and Start again work too" {
+  set_time_limit(120s)
   page = visit(:blank)
   page.tab.click("Pause")
   page.drag_with("Hose", [(-30, 50), (-5, 50)])
@@ -253,6 +243,7 @@ test "a key picks up a tool, and the page says how to use it" {
 }
 
 test "the page fits a phone" {
+  set_time_limit(120s)
   page = visit(:heron)
   page.tab.resize(390, 800)
   canvas = page.tab.bounding_box(css("canvas"))
@@ -261,6 +252,7 @@ test "the page fits a phone" {
 }
 
 test "choosing an example tells its story" {
+  set_time_limit(120s)
   page = visit(:greedy_cup)
   expect page.tab.has_text(css(".story"), "it drains itself")
 }

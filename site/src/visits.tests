@@ -1,0 +1,84 @@
+// Helpers for the page's tests, which work it with the pointer and look at its picture.
+import shading { vec2 }
+import test_tabs { BrowserTab, css, open_blank_tab, wait }
+import ./examples { Example }
+import ./look/paint { View }
+
+// The page in a tab that has a GPU. Places are given in the bench's cells.
+pub data Visit { tab: BrowserTab, example: Example }
+
+pub fn visit(example: Example) -> Visit {
+  tab = open_blank_tab()
+  tab.add_gpu()
+  tab.resize(900, 600)
+  tab.set_frame_rate(10)
+  tab.set_gpu_drawing(false)
+  tab.visit("/")
+  tab.click(example.title)
+  Visit { tab, example }
+}
+
+fn Visit.pixel_of(self, x: F32, y: F32) -> (F64, F64) {
+  box = @tab.bounding_box(css("canvas"))
+  uv = View(F32(box.width), F32(box.height), @example.half_width).uv_of(vec2(x, y))
+  (F64(uv.x) * box.width, F64(uv.y) * box.height)
+}
+
+// Drawing in software is slow, so it's only done just before a look at the picture.
+pub fn Visit.draw(self) {
+  @tab.set_gpu_drawing(true)
+  wait(200ms)
+  @tab.set_gpu_drawing(false)
+}
+
+pub fn Visit.point_at(self, x: F32, y: F32) {
+  (left, top) = @pixel_of(x, y)
+  @tab.point_at(css("canvas"), left, top)
+}
+
+pub fn Visit.click_with(self, tool: Str, x: F32, y: F32) { @drag_with(tool, [(x, y)]) }
+
+pub fn Visit.drag_with(self, tool: Str, points: [(F32, F32)]) {
+  @tab.click(tool)
+  @point_at(points[0].0, points[0].1)
+  @tab.pointer_down()
+  for (x, y) in points[1..] { @point_at(x, y) }
+  @tab.pointer_up()
+}
+
+pub type Hue = pale | dark | blue | green | gold | orange | pink
+
+pub fn Visit.hue_at(self, x: F32, y: F32) -> Hue {
+  (left, top) = @pixel_of(x, y)
+  color = @tab.color_at(css("canvas"), left, top)
+  (r, g, b) = (Int(color.r), Int(color.g), Int(color.b))
+  (most, least) = (max(r, max(g, b)), min(r, min(g, b)))
+  if most < 110 { return :dark }
+  if most - least < 60 { return :pale }
+  if most == b { return :blue }
+  if most == g { return :green }
+  if b > g { return :pink }
+  if g * 4 > r * 3 { :gold } else { :orange }
+}
+
+// A thing that's two pixels thick may fall between them, so this looks at the rows on each side
+// too.
+pub fn Visit.has_speck(self, hue: Hue, x: F32, y: F32) -> Bool {
+  [y, y - 0.2, y + 0.2].any(near => @hue_at(x, near) == hue)
+}
+
+// The hues at points along a level line.
+pub fn Visit.hues_along(self, y: F32, xs: [F32]) -> List<Hue> { xs.map(x => @hue_at(x, y)) }
+
+// How much redder than blue the picture is.
+pub fn Visit.warmth_at(self, x: F32, y: F32) -> Int {
+  (left, top) = @pixel_of(x, y)
+  color = @tab.color_at(css("canvas"), left, top)
+  Int(color.r) - Int(color.b)
+}
+
+pub fn Visit.books(self) -> List<Text> { @tab.texts(css(".books span")) }
+
+pub fn Visit.poured(self) -> Int {
+  @books()[0].words().list()[1].to_int() else panic("it isn't a number")
+}
