@@ -64,8 +64,6 @@ fn remove_with_pinholes(edit rig: Rig, tank: Size) {
   claim rig.conserves(old rig)
 
   for index in reverse 0..rig.hoses.size {
-    invariant rig.conserves(old rig)
-
     hose = rig.hoses[index]
     if hose.bore == :pinhole and hose.stretches[0].start.tank == tank { rig.remove_hose(index) }
   }

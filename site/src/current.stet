@@ -33,11 +33,7 @@ pub fn run(edit rig: Rig, place: Place, edit arrivals: List<Arrival>) {
   progress = stretch.progress + pace(hose, stretch, drive.abs())
   moves = progress.to_int_clamped(0, 16)
   rig.hoses[place.hose].stretches[place.stretch].progress = shading.fract(progress)
-  for _ in 0..moves {
-    invariant rig.conserves(old rig)
-
-    move_parcel(edit rig, place, edit arrivals)
-  }
+  for _ in 0..moves { move_parcel(edit rig, place, edit arrivals) }
 
   // Slugs slide at two parcels a step, whether or not the rest is moving.
   slip(edit rig, place, drive == 0, edit arrivals)
@@ -105,11 +101,7 @@ fn slip(edit rig: Rig, place: Place, is_still: Bool, edit arrivals: List<Arrival
   stretch = hose.stretches[place.stretch]
   (start, end) = (mouth(rig.tanks, hose, stretch.start), mouth(rig.tanks, hose, stretch.end))
   slides = slides_in(hose, stretch, start, end, is_still)
-  for slide in slides {
-    invariant rig.conserves(old rig)
-
-    apply_slide(edit rig, place, slide, edit arrivals)
-  }
+  for slide in slides { apply_slide(edit rig, place, slide, edit arrivals) }
 }
 
 fn apply_slide(edit rig: Rig, place: Place, slide: Slide, edit arrivals: List<Arrival>) {

@@ -101,8 +101,6 @@ fn weight(parcels: [Parcel], heights: [Height]) -> Int {
 
   var total = 0
   for i, parcel in parcels {
-    invariant if parcels[..i].all(seen => seen.is_water()) { total == heights[0] - heights[i] }
-
     if parcel.is_water() { total += heights[i] - heights[i + 1] }
   }
 

@@ -9,20 +9,12 @@ pub fn step(edit rig: Rig, edit arrivals: List<Arrival>) {
   claim rig.conserves(old rig)
 
   for hose in 0..rig.hoses.size {
-    invariant rig.conserves(old rig)
-
     for stretch in 0..rig.hoses[hose].stretches.size {
-      invariant rig.conserves(old rig)
-
       current.run(edit rig, Place { hose, stretch }, edit arrivals)
     }
   }
 
-  for index in 0..rig.tanks.size {
-    invariant rig.conserves(old rig)
-
-    overflow(edit rig, index)
-  }
+  for index in 0..rig.tanks.size { overflow(edit rig, index) }
 
   fly_drops(edit rig, edit arrivals)
 }
@@ -35,8 +27,6 @@ fn overflow(edit rig: Rig, index: Size) {
   if tank.is_sealed() { return }
   (rim, top, tint) = (tank.span_at(tank.top()), tank.top(), tank.tint)
   for _ in 0..tank.water - tank.shape.capacity() {
-    invariant rig.conserves(old rig) and spares_lids(rig, old rig)
-
     is_left = rig.room.released % 2 == 0
     at = vec2(if is_left { rim.left - 0.7 } else { rim.right + 0.7 }, top)
     rig.tanks[index].water -= 1

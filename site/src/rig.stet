@@ -155,6 +155,7 @@ pub fn Rig.remove_tank(edit self, index: Size) {
   @room.air += tank.sealed_air()
   @room.drained += tank.water - falling
   for count in 0..falling {
+    // The rig is short by just the drops that are still to be let go.
     invariant @gains(old self, count - falling)
 
     @room.release(Drop {
