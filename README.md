@@ -38,8 +38,10 @@ once, so its jet is only for show, as are splashes, rising bubbles, clouds of dy
 
 ## What's proved
 
+Each of these holds for any call that doesn't panic.
+
 - No step and no tool makes or loses a unit of water or air, counting the drain and the room's air.
-  While the taps are off, a step pours nothing in. A step drains only drops that have reached the
+  While the taps are off, a step pours nothing in. A drop's flight ends in the drain only at the
   bench top. (bench.stet, physics.stet, drop.stet)
 - When a parcel moves, no tank changes but those that its stretch of hose opens into. If both have
   lids, nothing passes to or from the room. Falling drops and overflows never change a lidded tank.
