@@ -235,6 +235,19 @@ test "Undo takes back a change or a new example, and Redo and Start again work t
   expect page.poured() == 100
 }
 
+test "Undo takes back what the jug poured" {
+  set_time_limit(120s)
+  page = visit(:blank)
+  page.tab.click("Pour")
+  page.point_at(0, 50)
+  page.tab.pointer_down()
+  wait(1s)
+  page.tab.pointer_up()
+  expect 200 < page.poured() < 280
+  page.tab.click("Undo")
+  expect page.poured() == 0 and page.tab.has_text(css(".story"), "Draw a tank")
+}
+
 test "a key picks up a tool, and the page says how to use it" {
   tab = open_tab("/")
   tab.press("n")

@@ -9,6 +9,18 @@ pub fn run_for(edit rig: Rig, seconds: Size) {
   for _ in 0..seconds * 60 { step(edit rig, edit arrivals) }
 }
 
+// Whether nothing moves in any step of the next two seconds.
+pub fn is_at_rest(edit rig: Rig) -> Bool {
+  var arrivals = List<Arrival>()
+  before = rig.tanks.map(tank => tank.water)
+  for _ in 0..120 {
+    step(edit rig, edit arrivals)
+    if rig.tanks.map(tank => tank.water) != before { return false }
+  }
+
+  true
+}
+
 pub fn rig_of(tanks: [Tank], hoses: [Hose]) -> Rig {
   var rig = Rig {}
   for tank in tanks { rig.add_tank(tank) }
@@ -85,6 +97,17 @@ test "trapped air pushes back on water that's forced in" {
   (source, jar) = (rig.tanks[0], rig.tanks[1])
   expect jar.air == 2240 and 700 < jar.water < 780
   expect (jar.surface() + jar.air_pressure() - source.surface()).abs() < 25
+}
+
+test "a jar with very little air comes to rest, and doesn't chatter" {
+  var rig = rig_of(
+    [box(0, 50, depth: each(20, 21, 22)), box(40, 10, depth: 30)],
+    [hose_through([(0, 51), (0, 12), (40, 12)])],
+  )
+  rig.prime(0, Dye.blue.tint())
+  rig.set_lid(1, true)
+  run_for(edit rig, 10)
+  expect is_at_rest(edit rig)
 }
 
 test "a row of open tanks comes to rest, level within one cell" (depths: [u8; 4], floors: [u8; 4]) {

@@ -1,4 +1,5 @@
-import ../physics { run_for, siphon }
+import ../physics { is_at_rest, rig_of, run_for, siphon }
+import ../rig { box, hose_through }
 
 fn drag(edit rig: Rig, from: Vec2, to: Vec2) {
   var carry = Carry.pick_up(rig, Aim { at: from }) else panic("there's nothing there")
@@ -31,6 +32,13 @@ test "a hose's end can be lifted out of its tank, and the other end stays" {
   stretch = rig.hoses[0].stretches[0]
   expect (stretch.start.tank, stretch.end.tank) == (0, none)
   expect rig.hoses[0].path.last() == vec2(70, 30) and rig.hoses[0].air() == 0
+}
+
+test "a hose that's stretched upright still comes to rest" {
+  var rig = rig_of([box(0, 10, depth: each(17, 18, 19))], [hose_through([(0, 12), (0, 35)])])
+  drag(edit rig, vec2(0, 35), vec2(0, 150))
+  run_for(edit rig, 10)
+  expect is_at_rest(edit rig)
 }
 
 test "a stretched hose still comes to rest" {

@@ -16,6 +16,12 @@ test "a U becomes a tank as high as its shorter arm" {
   expect tank.contains(vec2(27, 48)) and not tank.contains(vec2(27, 30))
 }
 
+test "the straw tool makes a thinner hose" {
+  line = stroke_of([(0, 10), (20, 60)])
+  expect design(:straw, line) is :add_hose(thin) and thin.bore == :straw
+  expect design(:hose, line) is :add_hose(wide) and wide.bore == :hose
+}
+
 test "a click or a single line is too small to hold anything" {
   expect design(each(Tool.tank, :flask, :hose), stroke_of([(5, 5)])) fails Refusal.too_small
   expect design(:flask, stroke_of([(0, 10), (20, 60)])) fails Refusal.too_small
