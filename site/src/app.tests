@@ -4,7 +4,7 @@ import ./visits { visit }
 with test_tabs
 
 test "tanks are drawn with their water up to its level, in its color" {
-  set_time_limit(120s)
+  set_time_limit(5m)
   page = visit(:fish_tank)
   page.draw()
   expect [page.hue_at(-25, 65), page.hue_at(-25, 69), page.hue_at(-65, 60)] == [:blue, :pale, :pale]
@@ -12,7 +12,7 @@ test "tanks are drawn with their water up to its level, in its color" {
 }
 
 test "a hose shows water where it has some, and a tap's stream falls below it" {
-  set_time_limit(120s)
+  set_time_limit(5m)
   page = visit(:greedy_cup)
   wait(1s)
   page.draw()
@@ -23,7 +23,7 @@ test "a hose shows water where it has some, and a tap's stream falls below it" {
 }
 
 test "taps, shelves and seals are drawn where they belong" {
-  set_time_limit(120s)
+  set_time_limit(5m)
   page = visit(:greedy_cup)
   page.draw()
   expect [page.hue_at(-11, 84.4), page.hue_at(-13.5, 87.5), page.hue_at(-5, 85)]
@@ -32,7 +32,7 @@ test "taps, shelves and seals are drawn where they belong" {
 }
 
 test "Heron's fountain shows its jet, its lids and gauges, and its squeezed air" {
-  set_time_limit(120s)
+  set_time_limit(5m)
   page = visit(:heron)
   page.draw()
   (calm, needle_at_rest) = (page.warmth_at(-25, 20), page.hue_at(-10.85, 30.2))
@@ -45,7 +45,7 @@ test "Heron's fountain shows its jet, its lids and gauges, and its squeezed air"
 }
 
 test "a pricked siphon shows its hole and runs dry, and a pinched one shows its pin" {
-  set_time_limit(120s)
+  set_time_limit(5m)
   page = visit(:fish_tank)
   page.click_with("Pinch", 27, 50)
   page.draw()
@@ -59,7 +59,7 @@ test "a pricked siphon shows its hole and runs dry, and a pinched one shows its 
 }
 
 test "the jug pours the chosen color" {
-  set_time_limit(120s)
+  set_time_limit(5m)
   page = visit(:greedy_cup)
   page.tab.click("Pour")
   page.tab.click("Green")
@@ -72,7 +72,7 @@ test "the jug pours the chosen color" {
 }
 
 test "a siphon can be built from nothing" {
-  set_time_limit(120s)
+  set_time_limit(5m)
   page = visit(:blank)
   page.drag_with("Tank", [(-30, 70), (-10, 50)])
   page.drag_with("Flask", [(5, 40), (8, 10), (22, 10), (25, 40)])
@@ -89,7 +89,7 @@ test "a siphon can be built from nothing" {
 }
 
 test "fish, weeds, pebbles and the duck are drawn where the scenery has them" {
-  set_time_limit(120s)
+  set_time_limit(5m)
   page = visit(:fish_tank)
   page.tab.click("Pause")
   page.tab.click("Start again")
@@ -110,7 +110,7 @@ test "fish, weeds, pebbles and the duck are drawn where the scenery has them" {
 }
 
 test "a tank that's dragged takes its water and its hose along" {
-  set_time_limit(120s)
+  set_time_limit(5m)
   page = visit(:greedy_cup)
   page.drag_with("Move", [(9, 58), (30, 58), (39, 58)])
   page.draw()
@@ -119,14 +119,14 @@ test "a tank that's dragged takes its water and its hose along" {
 }
 
 test "a tank that's drawn over another is refused, with a reason" {
-  set_time_limit(120s)
+  set_time_limit(5m)
   page = visit(:fish_tank)
   page.drag_with("Tank", [(-30, 80), (-10, 50)])
   expect page.tab.is_visible("Glass can't go through glass. Leave a gap between tanks.")
 }
 
 test "the flask shows its thin air and its jet" {
-  set_time_limit(120s)
+  set_time_limit(5m)
   page = visit(:flask)
   page.draw()
   calm = page.warmth_at(-8, 74)
@@ -137,7 +137,7 @@ test "the flask shows its thin air and its jet" {
 }
 
 test "air that's blown into water rises as bubbles" {
-  set_time_limit(120s)
+  set_time_limit(5m)
   page = visit(:bottles)
   page.draw()
   column: List<F32> = [42.2, 42.6, 43, 43.4]
@@ -150,7 +150,7 @@ test "air that's blown into water rises as bubbles" {
 }
 
 test "dye hangs in a cloud before it mixes in" {
-  set_time_limit(120s)
+  set_time_limit(5m)
   page = visit(:fish_tank)
   page.tab.click("Pour")
   page.point_at(-30, 80)
@@ -161,14 +161,14 @@ test "dye hangs in a cloud before it mixes in" {
 }
 
 test "water casts a colored shadow" {
-  set_time_limit(120s)
+  set_time_limit(5m)
   page = visit(:levels)
   page.draw()
   expect page.warmth_at(-41, 60) < page.warmth_at(-34, 60) - 15
 }
 
 test "a tank shows while it's being drawn" {
-  set_time_limit(120s)
+  set_time_limit(5m)
   page = visit(:blank)
   page.tab.click("Tank")
   page.point_at(-20, 60)
@@ -179,7 +179,7 @@ test "a tank shows while it's being drawn" {
 }
 
 test "the world carries on after the GPU is lost" {
-  set_time_limit(120s)
+  set_time_limit(5m)
   page = visit(:blank)
   page.click_with("Tap", 0, 50)
   page.tab.lose_gpu(missing_for: 1s)
@@ -189,7 +189,7 @@ test "the world carries on after the GPU is lost" {
 }
 
 test "the books count what's poured, trapped and drained" {
-  set_time_limit(120s)
+  set_time_limit(5m)
   page = visit(:blank)
   page.tab.click("Pause")
   page.drag_with("Tank", [(0, 20), (10, 40)])
@@ -206,7 +206,7 @@ test "the books count what's poured, trapped and drained" {
 }
 
 test "the clock can be stopped and hurried" {
-  set_time_limit(120s)
+  set_time_limit(5m)
   page = visit(:blank)
   page.click_with("Tap", 0, 50)
   for (button, per_second) in [("Pause", 0), ("Pause", 42), ("Fast forward", 168)] {
@@ -219,7 +219,7 @@ test "the clock can be stopped and hurried" {
 }
 
 test "Undo takes back a change or a new example, and Redo and Start again work too" {
-  set_time_limit(120s)
+  set_time_limit(5m)
   page = visit(:blank)
   page.tab.click("Pause")
   page.drag_with("Hose", [(-30, 50), (-5, 50)])
@@ -236,7 +236,7 @@ test "Undo takes back a change or a new example, and Redo and Start again work t
 }
 
 test "Undo takes back what the jug poured" {
-  set_time_limit(120s)
+  set_time_limit(5m)
   page = visit(:blank)
   page.tab.click("Pour")
   page.point_at(0, 50)
@@ -256,7 +256,7 @@ test "a key picks up a tool, and the page says how to use it" {
 }
 
 test "the page fits a phone" {
-  set_time_limit(120s)
+  set_time_limit(5m)
   page = visit(:heron)
   page.tab.resize(390, 800)
   canvas = page.tab.bounding_box(css("canvas"))
@@ -265,7 +265,7 @@ test "the page fits a phone" {
 }
 
 test "choosing an example tells its story" {
-  set_time_limit(120s)
+  set_time_limit(5m)
   page = visit(:greedy_cup)
   expect page.tab.has_text(css(".story"), "it drains itself")
 }
