@@ -1,6 +1,7 @@
 // When air may lock a hose, and when it has to come out.
 import ./change { Change }
 import ./current { Arrival }
+import ./dye { Dye }
 import ./examples { Example }
 import ./hose { Hose }
 import ./physics { rig_of, run_for }
@@ -100,4 +101,84 @@ test "a dry hose over both rims stays locked until it's primed" {
   Change.prime(0, :blue).apply(edit rig)
   run_for(edit rig, 10)
   expect spread(rig) < 10 and rig.tanks[1].surface() > 4440
+}
+
+// ## Any tanks, any hoses and any air
+
+// A tall box with its floor at 20. Its hoses end at 21 + `mouth`.
+data Vessel { width: Size, mouth: Size, depth: Size }
+  where 4 <= width <= 24 and mouth <= 8 and depth <= 24
+
+// A hose goes straight down from each end by one of its `sags`, or up if that's below 0, and
+// straight between those two bends. From its start, `runs` gives the lengths of air and of water by
+// turns, and the rest is air.
+data Link { sags: [Sag; 2], is_straw: Bool, runs: List<u8> } where runs.size <= 8
+type Sag = Int where -20 <= it <= 20
+
+fn Link.without_high_point(self) -> Link { Link { ..self, sags: [@sags[0].abs(), @sags[1].abs()] } }
+
+fn Link.hose(self, from: (F32, F32), to: (F32, F32)) -> Hose {
+  bends = [(from.0, from.1 - F32(@sags[0])), (to.0, to.1 - F32(@sags[1]))]
+  var hose = hose_through([from, bends[0], bends[1], to]), slot = 0
+  if @is_straw { hose.bore = :straw }
+  for turn, length in @runs {
+    next = min(slot + length, hose.parcels.size)
+    if turn % 2 == 1 { hose.parcels[slot..next].fill(:water(Dye.pink.tint())) }
+    slot = next
+  }
+
+  hose
+}
+
+// Each tank is joined to the next. Beyond its `depth`, it has enough water to cover the highest
+// mouth and to fill its hoses by itself.
+fn row_of(vessels: [Vessel], links: [Link]) -> Rig {
+  var rig = Rig {}
+  ends = List.filled_by(vessels.size, k => (F32(k) * 30, F32(21 + vessels[k].mouth)))
+  for k, vessel in vessels {
+    shape = Shape.box(F32(vessel.width), 100)
+    water = shape.volume_to(9 + vessel.depth) + 600
+    rig.add_tank(Tank { ..box(ends[k].0, 20), shape, water })
+  }
+
+  for k, link in links { rig.add_hose(link.hose(ends[k], ends[k + 1])) }
+  rig
+}
+
+// Runs until nothing moves, which has to be within ten minutes.
+fn settle(edit rig: Rig) {
+  var rounds = 0
+  while not is_still(edit rig) {
+    run_for(edit rig, 3)
+    rounds += 1
+    expect rounds < 200
+  }
+}
+
+test "open tanks joined by hoses with no high point come to rest level" (
+  vessels: [Vessel; 3],
+  links: [Link; 2],
+) {
+  set_time_limit(120s)
+  var rig = row_of(vessels, links.map(link => link.without_high_point()))
+  settle(edit rig)
+  expect spread(rig) < 100 and rig.enclosed_air() == 0
+}
+
+// Whether air in this parcel would have to go downhill to reach either end.
+fn is_caught(hose: Hose, slot: Size) -> Bool {
+  not hose.heights[..slot + 2].reversed().is_sorted() and not hose.heights[slot..].is_sorted()
+}
+
+test "at rest, a hose of any shape holds only air that would have to go downhill to get out" (
+  vessels: [Vessel; 2],
+  link: Link,
+  lids: [Bool; 2],
+) {
+  set_time_limit(120s)
+  var rig = row_of(vessels, [link])
+  for index, is_sealed in lids { rig.set_lid(index, is_sealed) }
+  settle(edit rig)
+  hose = rig.hoses[0]
+  for slot, parcel in hose.parcels { expect parcel.is_water() or is_caught(hose, slot) }
 }
