@@ -29,7 +29,13 @@ row of one-unit parcels. The wall is about 90 cells high.
    The column is the water from the source up to the first bubble, prick or outlet. So a bubble or
    a prick above the source's surface stops it. Lower down, a bubble is swept out and a prick leaks.
 4. **Water at rest in open, connected tanks stands level within one cell.** Connected means by
-   water. A hose with air in it can be locked, as a real one can, and Prime clears it.
+   a hose that isn't pinched or locked, with both ends under water.
+5. **Such a hose can lock only if it has a high point, with the hose lower on both sides.** Air that
+   would have to go downhill to reach either end is caught, and can hold two levels apart until Prime
+   clears it or enough pressure drives it out. Any other air leaves by an end that it can reach, even
+   along a level hose or a straw, and water takes its place. It bubbles up, and joins the room or the
+   air under that tank's lid. That needs no priming and no difference in level. While water runs
+   through a hose, though, it carries the air along with it.
 
 Some things are simpler than life. Water in a hose has no momentum, and air is squeezed only in tanks.
 That air is 2.5 times softer than the real thing, so that you can see it give. A hose holds the same
@@ -52,6 +58,8 @@ Each of these holds for any call that doesn't panic.
 - A full hose that isn't pinched, with both ends under water in open tanks, has no drive exactly when
   the two surfaces are within 0.07 of a cell. Along a chain of up to 15 tanks, that comes to less than
   one cell. (`step_between` and `a_chain_is_level`)
+- Air is picked to leave by an end only if it can get there without going downhill. With both ends
+  under water, all such air is picked. (vents.stet)
 - A full hose passes on the whole difference in pressure, if it moves at all. (flow.stet)
 - A tank's surface is in the row that its water fills up to. (shape.stet)
 
@@ -59,6 +67,8 @@ Each of these holds for any call that doesn't panic.
 
 - That a hose with a drive does flow, so that tanks come to rest, and that the wall takes no more
   than 15 tanks.
+- That the air which is picked does leave, and no other, so that a hose with no high point fills and
+  its tanks come level. That's tried on random tanks, hoses and bubbles. (locks.tests)
 - Which tank a hose's end is in, the sizes of a tank's rows, and Boyle's law for its air.
 - Where drops fly and land, how bubbles and loose water slide in a hose, and how dyes mix.
 - The tools, including random tinkering with every example, and that each example does what it says.
@@ -67,10 +77,10 @@ Each of these holds for any call that doesn't panic.
 
 ## The code
 
-It's all in site/src. Start with flow.stet, which says which way a hose flows, and laws.stet, which
-words the rules above for the prover. current.stet and physics.stet move a `Rig` on by a step, and
-`Bench` keeps its books. tools/ turns the pointer into changes, scenery/ has what's only for show, and
-look/ draws it all. session.stet is the page's state.
+It's all in site/src. Start with flow.stet, which says which way a hose flows, vents.stet, which says
+which air gets out, and laws.stet, which words the rules above for the prover. current.stet and
+physics.stet move a `Rig` on by a step, and `Bench` keeps its books. tools/ turns the pointer into
+changes, scenery/ has what's only for show, and look/ draws it all. session.stet is the page's state.
 
 The page uses Stet's look, tabs, tooltips, toasts, shortcuts, icons and undo. It leaves out
 extra/zoomable and extra/gestures, since the whole bench is fitted to the window and every drag

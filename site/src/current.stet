@@ -8,6 +8,7 @@ import ./rig { Rig, Room }
 import ./slugs { Slide, slides_in }
 import ./tank { Tank }
 import ./units { Height, to_cells }
+import ./vents { vents_of }
 
 // A parcel that has just come to a tank, or to the bench top if `tank` is none. The scenery makes
 // its splashes and bubbles from these.
@@ -38,6 +39,9 @@ pub fn run(edit rig: Rig, place: Place, edit arrivals: List<Arrival>) {
   // Slugs slide at two parcels a step, whether or not the rest is moving.
   slip(edit rig, place, drive == 0, edit arrivals)
   slip(edit rig, place, drive == 0, edit arrivals)
+
+  // Running water carries its air along, but still water lets it find its own way out.
+  if drive == 0 { vent(edit rig, place, edit arrivals) }
 }
 
 // How many parcels move in a step. As Torricelli found, that goes with the square root of the
@@ -119,6 +123,41 @@ fn apply_slide(edit rig: Rig, place: Place, slide: Slide, edit arrivals: List<Ar
       deliver(edit rig.tanks, edit rig.room, hose, opening, drip, 20, edit arrivals)
     }
   }
+}
+
+// Air that can get out comes one parcel nearer to its opening, or leaves if it's there already.
+fn vent(edit rig: Rig, place: Place, edit arrivals: List<Arrival>) {
+  claim rig.conserves(old rig)
+
+  hose = rig.hoses[place.hose]
+  stretch = hose.stretches[place.stretch]
+  if hose.parcels_in(stretch).all(parcel => parcel.is_water()) { return }
+  (start, end) = (mouth(rig.tanks, hose, stretch.start), mouth(rig.tanks, hose, stretch.end))
+  vents = vents_of(hose.heights_in(stretch), start, end)
+  for (side, count) in [(Side.start, vents.start), (Side.end, vents.end)] {
+    if count == 0 { continue }
+    let_out(edit rig, place, side, edit arrivals)
+    rig.hoses[place.hose].lift_air(stretch, side, count)
+  }
+}
+
+// Air that's right at an opening bubbles up through the tank there, and its water takes the place.
+fn let_out(edit rig: Rig, place: Place, side: Side, edit arrivals: List<Arrival>) {
+  claim rig.conserves(old rig) and keeps_to_itself(rig, old rig, place)
+  claim every index in 0..rig.tanks.size {
+    if rig.tanks[index].water < (old rig).tanks[index].water {
+      may_siphon(old rig, place, side, index)
+    }
+  }
+
+  edit hose = rig.hoses[place.hose]
+  stretch = hose.stretches[place.stretch]
+  (opening, slot) = (stretch.opening(side), stretch.slot(side, 0))
+  if hose.is_pinched(stretch) or hose.parcels[slot].is_water() { return }
+  incoming =
+    draw(edit rig.tanks, edit rig.room, opening.tank, hose.heights[opening.joint]) else return
+  bubble = replace(edit hose.parcels[slot], incoming)
+  deliver(edit rig.tanks, edit rig.room, hose, opening, bubble, 20, edit arrivals)
 }
 
 // Takes a unit of whatever is at this height in a tank, or of the room's air.

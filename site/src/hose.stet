@@ -31,6 +31,13 @@ pub fn Stretch.opening(self, side: Side) -> Opening {
   if side == :start { @start } else { @end }
 }
 
+// The index of the parcel that has `count` others between it and the opening on this side.
+pub fn Stretch.slot(self, side: Side, count: Size) -> Size {
+  require count < @end.joint - @start.joint
+
+  if side == :start { @start.joint + count } else { @end.joint - 1 - count }
+}
+
 // `clamps` are the joints at which it's pinched, and `grain` is the height of its tallest parcel.
 pub data Hose {
   bore: Bore,
@@ -111,6 +118,16 @@ pub fn Hose.push(edit self, stretch: Stretch, inlet: Side, incoming: Parcel) -> 
   outgoing = @parcels.remove(if inlet == :start { last } else { first })
   @parcels.insert(if inlet == :start { first } else { last }, incoming)
   outgoing
+}
+
+// Among the `count` parcels nearest to one side, each bubble comes one parcel nearer to it.
+pub fn Hose.lift_air(edit self, stretch: Stretch, side: Side, count: Size) {
+  claim @water() == old @water() and @air() == old @air()
+
+  for k in 1..count {
+    slot = stretch.slot(side, k)
+    if @parcels[slot].is_air() { @parcels.swap(stretch.slot(side, k - 1), slot) }
+  }
 }
 
 // Puts water in place of all the air.

@@ -4,7 +4,7 @@ import ./current { Place }
 import ./flow { water_slack }
 import ./hose { Opening, Side }
 import ./rig { Rig, max_tanks }
-import ./units { ticks_per_cell }
+import ./units { Height, ticks_per_cell }
 
 spec fn is_under_lid(rig: Rig, opening: Opening) -> Bool {
   opening.tank is some(index) and index < rig.tanks.size and rig.tanks[index].is_sealed()
@@ -61,6 +61,15 @@ pub spec fn may_siphon(rig: Rig, place: Place, inlet: Side, tank: Int) -> Bool {
 
   hose.heights[outlet.joint] < surface
     and (if outlet.tank is some(other) { rig.tanks[other].surface() < surface } else { true })
+}
+
+// Whether air in this parcel of a stretch can reach its start without going downhill.
+pub spec fn rises_to_start(heights: [Height], slot: Int) -> Bool {
+  every k in 0..=slot { heights[k] >= heights[k + 1] }
+}
+
+pub spec fn rises_to_end(heights: [Height], slot: Int) -> Bool {
+  every k in slot..heights.size - 1 { heights[k] <= heights[k + 1] }
 }
 
 // If a full, open stretch has both ends under water in open tanks, this is how much higher the

@@ -103,6 +103,14 @@ test "a dry hose over both rims stays locked until it's primed" {
   expect spread(rig) < 10 and rig.tanks[1].surface() > 4440
 }
 
+test "a pinched hose keeps its air until it's let go" {
+  var rig = pair(45, shallow_u)
+  Change.pinch(0, 122).apply(edit rig)
+  expect is_still(edit rig)
+  Change.unpinch(0, 122).apply(edit rig)
+  expect_fills(rig, 244, 4348)
+}
+
 // ## Any tanks, any hoses and any air
 
 // A tall box with its floor at 20. Its hoses end at 21 + `mouth`.

@@ -1,0 +1,16 @@
+const under_water = Mouth { depth: 300 }
+
+fn submerged(heights: [Height]) -> (Size, Size) {
+  vents = vents_of(heights, under_water, under_water)
+  (vents.start, vents.end)
+}
+
+test "air leaves by the end that it can rise to, or by the nearer if it's level" {
+  expect submerged([9, 8, 7, 6, 5]) == (4, 0) and submerged([5, 6, 7, 8, 9]) == (0, 4)
+  expect submerged([9, 5, 6, 7, 8]) == (1, 3) and submerged([5, 5, 5, 5, 5]) == (2, 2)
+  expect submerged([5, 5, 6, 7, 8]) == (1, 3)
+}
+
+test "air on the way up to a high point stays, however low that is" {
+  expect submerged([5, 9, 9, 9, 5]) == (0, 0) and submerged([9, 5, 6, 5, 5, 9]) == (1, 2)
+}
