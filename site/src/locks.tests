@@ -111,6 +111,22 @@ test "a pinched hose keeps its air until it's let go" {
   expect_fills(rig, 244, 4348)
 }
 
+test "tanks come level even if filling the hose uncovers one of its ends" {
+  hose = hose_through([(0, 23), (0, 5), (40, 26), (40, 29)])
+  var rig = rig_of([open_box(0, 4, 20, 32), open_box(40, 17, 20, 36)], [hose])
+  run_for(edit rig, 120)
+  expect spread(rig) < 100 and rig.enclosed_air() == 0
+}
+
+test "a bubble in a U doesn't keep a tank from draining down to its spout" {
+  var rig =
+    rig_of([open_box(0, 20, 20, 45)], [hose_through([(0, 22), (0, 10), (40, 10), (40, 43)])])
+  Change.prime(0, :blue).apply(edit rig)
+  Change.bubble(0, 20).apply(edit rig)
+  run_for(edit rig, 120)
+  expect 4300 <= rig.tanks[0].surface() <= 4335
+}
+
 // ## Any tanks, any hoses and any air
 
 // A tall box with its floor at 20. Its hoses end at 21 + `mouth`.
