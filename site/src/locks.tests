@@ -154,19 +154,22 @@ fn Link.hose(self, from: (F32, F32), to: (F32, F32)) -> Hose {
   hose
 }
 
-// Each tank is joined to the next. Beyond its `depth`, it has enough water to cover the highest
-// mouth and to fill its hoses by itself.
+// Each tank is joined to the next.
 fn row_of(vessels: [Vessel], links: [Link]) -> Rig {
   var rig = Rig {}
   ends = List.filled_by(vessels.size, k => (F32(k) * 30, F32(21 + vessels[k].mouth)))
   for k, vessel in vessels {
     shape = Shape.box(F32(vessel.width), 100)
-    water = shape.volume_to(9 + vessel.depth) + 600
-    rig.add_tank(Tank { ..box(ends[k].0, 20), shape, water })
+    rig.add_tank(Tank { ..box(ends[k].0, 20), shape, water: shape.volume_to(vessel.depth) })
   }
 
   for k, link in links { rig.add_hose(link.hose(ends[k], ends[k + 1])) }
   rig
+}
+
+// Gives each tank enough more water to cover the highest mouth, and to fill its hoses by itself.
+fn top_up(edit rig: Rig) {
+  for edit tank in rig.tanks { tank.water += tank.shape.volume_to(9) + 600 }
 }
 
 // Runs until nothing moves, which has to be within ten minutes.
@@ -185,8 +188,24 @@ test "open tanks joined by hoses with no high point come to rest level" (
 ) {
   set_time_limit(120s)
   var rig = row_of(vessels, links.map(link => link.without_high_point()))
+  top_up(edit rig)
   settle(edit rig)
   expect spread(rig) < 100 and rig.enclosed_air() == 0
+}
+
+test "however little water there is, a hose with no high point holds none back" (
+  vessels: [Vessel; 3],
+  links: [Link; 2],
+) {
+  set_time_limit(120s)
+  var rig = row_of(vessels, links.map(link => link.without_high_point()))
+  settle(edit rig)
+  for k, hose in rig.hoses {
+    // Water below the higher end has no way across.
+    sill = max(hose.heights[0], hose.heights[hose.parcels.size])
+    (left, right) = (max(rig.tanks[k].surface(), sill), max(rig.tanks[k + 1].surface(), sill))
+    expect (left - right).abs() < 100
+  }
 }
 
 // Whether air in this parcel would have to go downhill to reach either end.
@@ -201,6 +220,7 @@ test "at rest, a hose of any shape holds only air that would have to go downhill
 ) {
   set_time_limit(120s)
   var rig = row_of(vessels, [link])
+  top_up(edit rig)
   for index, is_sealed in lids { rig.set_lid(index, is_sealed) }
   settle(edit rig)
   hose = rig.hoses[0]
