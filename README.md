@@ -30,12 +30,15 @@ row of one-unit parcels. The wall is about 90 cells high.
    a prick above the source's surface stops it. Lower down, a bubble is swept out and a prick leaks.
 4. **Water at rest in open, connected tanks stands level within one cell.** Connected means by
    a hose that isn't pinched or locked, with both ends under water.
-5. **Such a hose can lock only if it has a high point, with the hose lower on both sides.** Air that
-   would have to go downhill to reach either end is caught, and can hold two levels apart until Prime
-   clears it or enough pressure drives it out. Any other air leaves by an end that it can reach, even
-   along a level hose or a straw, and water takes its place. It bubbles up, and joins the room or the
-   air under that tank's lid. That needs no priming and no difference in level. While water runs
-   through a hose, though, it carries the air along with it.
+5. **A hose can lock only if it has a high point, with the hose lower on both sides.** Air that would
+   have to go downhill to reach either end is caught. However slight the rise, it can hold two levels
+   apart until Prime clears it, or enough pressure drives it out.
+6. **Any other air leaves a hose that isn't pinched and has both ends under water,** even a level hose
+   or a straw. It goes to an end that it can reach without going downhill, and water takes its place.
+   It bubbles up, and joins the room or the air under that tank's lid. That needs no priming and no
+   difference in level, though water that's running through the hose carries the air along with it.
+   If just one end is under water, a bubble leaves by that end in the same way. Air that's open to the
+   other end isn't a bubble, so a lid can still hold water up over it. A prick counts as an end.
 
 Some things are simpler than life. Water in a hose has no momentum, and air is squeezed only in tanks.
 That air is 2.5 times softer than the real thing, so that you can see it give. A hose holds the same
@@ -58,8 +61,8 @@ Each of these holds for any call that doesn't panic.
 - A full hose that isn't pinched, with both ends under water in open tanks, has no drive exactly when
   the two surfaces are within 0.07 of a cell. Along a chain of up to 15 tanks, that comes to less than
   one cell. (`step_between` and `a_chain_is_level`)
-- Air is picked to leave by an end only if it can get there without going downhill. With both ends
-  under water, all such air is picked. (vents.stet)
+- The air that's picked to leave by an end is just that which has water behind it, and can get to an
+  end that's under water without going downhill. (vents.stet)
 - A full hose passes on the whole difference in pressure, if it moves at all. (flow.stet)
 - A tank's surface is in the row that its water fills up to. (shape.stet)
 

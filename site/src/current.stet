@@ -133,7 +133,7 @@ fn vent(edit rig: Rig, place: Place, edit arrivals: List<Arrival>) {
   stretch = hose.stretches[place.stretch]
   if hose.parcels_in(stretch).all(parcel => parcel.is_water()) { return }
   (start, end) = (mouth(rig.tanks, hose, stretch.start), mouth(rig.tanks, hose, stretch.end))
-  vents = vents_of(hose.heights_in(stretch), start, end)
+  vents = vents_of(hose.parcels_in(stretch), hose.heights_in(stretch), start, end)
   for (side, count) in [(Side.start, vents.start), (Side.end, vents.end)] {
     if count == 0 { continue }
     let_out(edit rig, place, side, edit arrivals)

@@ -1,7 +1,7 @@
 // The brief's rules, worded in terms of what a person can see on the bench. They're only for
 // claims, and don't call the code in flow.stet that they judge.
 import ./current { Place }
-import ./flow { water_slack }
+import ./flow { Mouth, Parcel, water_slack }
 import ./hose { Opening, Side }
 import ./rig { Rig, max_tanks }
 import ./units { Height, ticks_per_cell }
@@ -63,13 +63,30 @@ pub spec fn may_siphon(rig: Rig, place: Place, inlet: Side, tank: Int) -> Bool {
     and (if outlet.tank is some(other) { rig.tanks[other].surface() < surface } else { true })
 }
 
-// Whether air in this parcel of a stretch can reach its start without going downhill.
-pub spec fn rises_to_start(heights: [Height], slot: Int) -> Bool {
-  every k in 0..=slot { heights[k] >= heights[k + 1] }
+// Whether air in this parcel of a stretch can bubble out of its start. That has to be under water,
+// the way there can't go downhill, and the air has to be shut in by water on its other side too.
+pub spec fn can_reach_start(
+  parcels: [Parcel],
+  heights: [Height],
+  start: Mouth,
+  end: Mouth,
+  slot: Int,
+) -> Bool {
+  start.depth > 0
+    and (every k in 0..=slot { heights[k] >= heights[k + 1] })
+    and (end.depth > 0 or parcels[slot + 1..].any(parcel => parcel.is_water()))
 }
 
-pub spec fn rises_to_end(heights: [Height], slot: Int) -> Bool {
-  every k in slot..heights.size - 1 { heights[k] <= heights[k + 1] }
+pub spec fn can_reach_end(
+  parcels: [Parcel],
+  heights: [Height],
+  start: Mouth,
+  end: Mouth,
+  slot: Int,
+) -> Bool {
+  end.depth > 0
+    and (every k in slot..parcels.size { heights[k] <= heights[k + 1] })
+    and (start.depth > 0 or parcels[..slot].any(parcel => parcel.is_water()))
 }
 
 // If a full, open stretch has both ends under water in open tanks, this is how much higher the

@@ -127,6 +127,14 @@ test "a bubble in a U doesn't keep a tank from draining down to its spout" {
   expect 4300 <= rig.tanks[0].surface() <= 4335
 }
 
+test "a lid still holds water up in a hose that hangs open" {
+  var rig = rig_of([open_box(0, 20, 50, 78)], [hose_through([(0, 52), (0, 5)])])
+  rig.set_lid(0, true)
+  run_for(edit rig, 120)
+  expect rig.tanks[0].air == 400 and rig.hoses[0].air() > 100 and rig.room.drained == 0
+  expect is_still(edit rig)
+}
+
 // ## Any tanks, any hoses and any air
 
 // A tall box with its floor at 20. Its hoses end at 21 + `mouth`.

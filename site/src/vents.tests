@@ -1,7 +1,10 @@
+import ./flow { pictured }
+
+const in_air = Mouth {}
 const under_water = Mouth { depth: 300 }
 
 fn submerged(heights: [Height]) -> (Size, Size) {
-  vents = vents_of(heights, under_water, under_water)
+  vents = vents_of(pictured(".".repeat(heights.size - 1)), heights, under_water, under_water)
   (vents.start, vents.end)
 }
 
@@ -13,4 +16,12 @@ test "air leaves by the end that it can rise to, or by the nearer if it's level"
 
 test "air on the way up to a high point stays, however low that is" {
   expect submerged([5, 9, 9, 9, 5]) == (0, 0) and submerged([9, 5, 6, 5, 5, 9]) == (1, 2)
+}
+
+test "with one end in the air, only what has water behind it leaves by the other" {
+  level: List<Height> = [5, 5, 5, 5, 5, 5]
+  expect vents_of(pictured("~..~."), level, under_water, in_air) == Vents { start: 3, end: 0 }
+  expect vents_of(pictured(".~..~"), level, in_air, under_water) == Vents { start: 0, end: 3 }
+  expect vents_of(pictured("~...."), level, under_water, in_air) == Vents { start: 0, end: 0 }
+  expect vents_of(pictured("~..~."), level, in_air, in_air) == Vents { start: 0, end: 0 }
 }
