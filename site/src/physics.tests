@@ -1,6 +1,7 @@
 import ./dye { Dye }
 import ./hose { Hose }
 import ./rig { box, hose_through }
+import ./shape { Shape }
 import ./tank { Tank }
 import ./flow
 
@@ -106,6 +107,17 @@ test "a jar with very little air comes to rest, and doesn't chatter" {
   )
   rig.prime(0, Dye.blue.tint())
   rig.set_lid(1, true)
+  run_for(edit rig, 10)
+  expect is_at_rest(edit rig)
+}
+
+test "two narrow jars with lids come to rest, and don't chatter" {
+  jar = Tank { ..box(0, 20), shape: Shape.box(4, 100) }
+  var rig = rig_of(
+    [Tank { ..jar, water: 713, air: 1125 }, Tank { ..jar, x: 30, water: 684, air: 1158 }],
+    [hose_through([(0, 22), (30, 22)])],
+  )
+  rig.prime(0, Dye.blue.tint())
   run_for(edit rig, 10)
   expect is_at_rest(edit rig)
 }
