@@ -90,6 +90,11 @@ pub fn Tank.air_pressure(self) -> Ticks {
 
 // What a hose finds here if it opens at this height.
 pub fn Tank.mouth_at(self, height: Height) -> Mouth {
+  // A hose's slack is set from the stiffness, so if that fell short, the last unit could overshoot.
+  claim if Size.of(@water + 1) is some(water) {
+    Tank { ..self, water }.air_pressure() - @air_pressure() <= result.stiffness
+  }
+
   air_pressure = @air_pressure()
   stiffness = if @is_sealed() { (atmosphere + air_pressure) / @air_room() } else { 0 }
   Mouth { depth: max(@surface() - height, 0), air_pressure, stiffness }
