@@ -17,8 +17,8 @@ pub fn Parcel.air_units(self) -> Size {
 }
 
 // What one end of a stretch opens on. `depth` is how far it is under water, and `air_pressure` is
-// how far the air over that water is above the room's pressure. `stiffness` is how much one more
-// unit would raise that.
+// how far the air over that water is above the room's pressure. `stiffness` is the most that one
+// more unit of water would raise that.
 pub data Mouth { depth: Ticks = 0, air_pressure: Ticks = 0, stiffness: Ticks = 0 }
   where depth >= 0 and stiffness >= 0
 

@@ -96,7 +96,8 @@ pub fn Tank.mouth_at(self, height: Height) -> Mouth {
   }
 
   air_pressure = @air_pressure()
-  stiffness = if @is_sealed() { (atmosphere + air_pressure) / @air_room() } else { 0 }
+  room_left = max(@air_room() - 1, 1)
+  stiffness = if @is_sealed() { (atmosphere + air_pressure + 1).ceil_div(room_left) } else { 0 }
   Mouth { depth: max(@surface() - height, 0), air_pressure, stiffness }
 }
 
