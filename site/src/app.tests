@@ -149,6 +149,22 @@ test "air that's blown into water rises as bubbles" {
   expect List.filled_by(4, k => clear[k] - page.warmth_at(column[k], 47)).any(paler => paler > 60)
 }
 
+test "a bubble that's put in One level shows in its hose, and then comes out" {
+  set_time_limit(5m)
+  page = visit(:levels)
+  page.tab.click("Fast forward")
+  wait(15s)
+  page.tab.click("Pause")
+  page.click_with("Bubble", 35, 7)
+  page.point_at(0, 85)
+  page.draw()
+  expect page.hue_at(35, 6.8) == :pale and page.books()[1] == "Air under lids and in hoses: 14"
+  page.tab.click("Pause")
+  wait(5s)
+  page.draw()
+  expect page.hue_at(35, 6.8) != :pale and page.books()[1] == "Air under lids and in hoses: 0"
+}
+
 test "dye hangs in a cloud before it mixes in" {
   set_time_limit(5m)
   page = visit(:fish_tank)

@@ -5,7 +5,7 @@ import ./dye { Dye }
 import ./examples { Example }
 import ./hose { Hose }
 import ./physics { rig_of, run_for }
-import ./rig { Rig, box, hose_through }
+import ./rig { Rig, box, hose_through, max_tanks }
 import ./shape { Shape }
 import ./tank { Tank }
 
@@ -196,6 +196,16 @@ test "open tanks joined by hoses with no high point come to rest level" (
 ) {
   set_time_limit(120s)
   var rig = row_of(vessels, links.map(link => link.without_high_point()))
+  top_up(edit rig)
+  settle(edit rig)
+  expect spread(rig) < 100 and rig.enclosed_air() == 0
+}
+
+test "as many tanks as the wall takes come level through dry hoses" {
+  set_time_limit(120s)
+  vessels = List.filled_by(max_tanks, k => Vessel { width: 4 + k % 3, mouth: k % 5, depth: 24 - k })
+  link = Link { sags: [12, 12], is_straw: false, runs: [] }
+  var rig = row_of(vessels, List.filled(max_tanks - 1, link))
   top_up(edit rig)
   settle(edit rig)
   expect spread(rig) < 100 and rig.enclosed_air() == 0
