@@ -70,8 +70,8 @@ Each of these holds for any call that doesn't panic.
 
 - That a hose with a drive does flow, so that tanks come to rest, and that the wall takes no more
   than 15 tanks.
-- That the air which is picked does leave, and no other, so that a hose with no high point fills and
-  its tanks come level. That's tried on random tanks, hoses and bubbles. (locks.tests)
+- That the air which is picked does leave, so that a hose with no high point fills and its tanks come
+  level. That's tried on random tanks, hoses and bubbles. Also that caught air stays. (locks.tests)
 - Which tank a hose's end is in, the sizes of a tank's rows, and Boyle's law for its air.
 - Where drops fly and land, how bubbles and loose water slide in a hose, and how dyes mix.
 - The tools, including random tinkering with every example, and that each example does what it says.
