@@ -1,4 +1,5 @@
 // When air may lock a hose, and when it has to come out.
+import shading { vec2 }
 import ./change { Change }
 import ./current { Arrival }
 import ./dye { Dye }
@@ -6,8 +7,9 @@ import ./examples { Example }
 import ./hose { Hose }
 import ./physics { rig_of, run_for }
 import ./rig { Rig, box, hose_through, max_tanks }
-import ./shape { Shape }
+import ./shape { Shape, Span }
 import ./tank { Tank }
+import ./tools/carry { drag }
 
 // An open box that's 30 cells high.
 fn open_box(x: F32, width: Size, floor: Size, surface: Size) -> Tank {
@@ -211,6 +213,16 @@ test "as many tanks as the wall takes come level through dry hoses" {
   expect spread(rig) < 100 and rig.enclosed_air() == 0
 }
 
+// Each hose joins a tank to the next.
+fn expect_level_above_sills(rig: Rig) {
+  for k, hose in rig.hoses {
+    // Water below the higher end has no way across.
+    sill = max(hose.heights[0], hose.heights[hose.parcels.size])
+    (left, right) = (max(rig.tanks[k].surface(), sill), max(rig.tanks[k + 1].surface(), sill))
+    expect (left - right).abs() < 100
+  }
+}
+
 test "however little water there is, a hose with no high point holds none back" (
   vessels: [Vessel; 3],
   links: [Link; 2],
@@ -218,12 +230,7 @@ test "however little water there is, a hose with no high point holds none back" 
   set_time_limit(120s)
   var rig = row_of(vessels, links.map(link => link.without_high_point()))
   settle(edit rig)
-  for k, hose in rig.hoses {
-    // Water below the higher end has no way across.
-    sill = max(hose.heights[0], hose.heights[hose.parcels.size])
-    (left, right) = (max(rig.tanks[k].surface(), sill), max(rig.tanks[k + 1].surface(), sill))
-    expect (left - right).abs() < 100
-  }
+  expect_level_above_sills(rig)
 }
 
 // Whether air in this parcel would have to go downhill to reach either end.
@@ -243,4 +250,119 @@ test "at rest, a hose of any shape holds only air that would have to go downhill
   settle(edit rig)
   hose = rig.hoses[0]
   for slot, parcel in hose.parcels { expect parcel.is_water() or is_caught(hose, slot) }
+}
+
+// ## Flasks of any shape, at any heights
+
+// `widths` are at its floor, at its rim and at two heights between, and its rim is `lean` cells to
+// the right of its floor. Its hoses end 1 + `mouth` above its floor, and it's filled to `tenths` of
+// its height.
+data Flask { widths: [Width; 4], lean: Lean, floor: Size, height: Size, mouth: Size, tenths: Size }
+  where 3 <= floor <= 50 and 12 <= height <= 60 and mouth <= 8 and tenths <= 10
+
+type Width = Int where 4 <= it <= 24
+type Lean = Int where -18 <= it <= 18
+
+fn Flask.tank(self, x: F32, rows: Size) -> Tank {
+  upright = Shape.turned(List.filled_by(4, k => (rows * k / 3, F32(@widths[k]))))
+  spans = List.filled_by(rows + 1, row => {
+    (span, shift) = (upright.spans[row], F32(row * @lean) / F32(rows))
+    Span { left: span.left + shift, right: span.right + shift }
+  })
+
+  shape = Shape(spans)
+  Tank { ..box(x, @floor), shape, water: shape.volume_to(@height * @tenths / 10) }
+}
+
+// Each flask is joined to the next. With `is_deep`, they all reach up to 150, and each has enough
+// more water to cover the highest mouth, and to fill its hoses by itself.
+fn shelves_of(flasks: [Flask], links: [Link], is_deep: Bool = false) -> Rig {
+  var rig = Rig {}, ends = List<(F32, F32)>()
+  for k, flask in flasks {
+    var tank = flask.tank(F32(k) * 64, if is_deep { 150 - flask.floor } else { flask.height })
+    if is_deep {
+      tank.water = tank.shape.volume_to(60 - flask.floor + flask.tenths * 4) + 700
+    }
+
+    y = F32(flask.floor + 1 + flask.mouth)
+    ends.push((tank.span_at(y).middle(), y))
+    rig.add_tank(tank)
+  }
+
+  for k, link in links { rig.add_hose(link.hose(ends[k], ends[k + 1])) }
+  rig
+}
+
+// How many units there's room for below this height, measured between the walls as they're drawn,
+// in slices a tenth of a cell thick. It doesn't use the sizes of the rows, as the tanks do.
+fn room_below(tanks: [Tank], ticks: Int) -> F32 {
+  var area: F32 = 0
+  for tank in tanks {
+    for y in tank.floor + 5..ticks by 10 { area += tank.span_at(F32(y) / 100).width() / 10 }
+  }
+
+  area * 4
+}
+
+test "flasks at any heights come to the level that their walls and their water call for" (
+  flasks: [Flask; 3],
+  links: [Link; 2],
+) {
+  set_time_limit(120s)
+  var rig = shelves_of(flasks, links.map(link => link.without_high_point()), is_deep: true)
+  left_for_tanks = F32(rig.water_in_play() - rig.hoses.sum(hose => hose.parcels.size))
+  settle(edit rig)
+  expect spread(rig) < 100 and rig.enclosed_air() == 0 and rig.room.drained == 0
+  level = rig.tanks[0].surface()
+  expect room_below(rig.tanks, level - 100) < left_for_tanks < room_below(rig.tanks, level + 100)
+}
+
+test "flasks at any heights come as level as they can, even if some overflow or run dry" (
+  flasks: [Flask; 3],
+  links: [Link; 2],
+) {
+  set_time_limit(120s)
+  var rig = shelves_of(flasks, links.map(link => link.without_high_point()))
+  settle(edit rig)
+  expect_level_above_sills(rig)
+}
+
+test "a primed hose levels two flasks, however high it climbs between them" (
+  flasks: [Flask; 2],
+  climb: u8,
+) {
+  set_time_limit(120s)
+  var rig = shelves_of(flasks, [Link { sags: [0, 0], is_straw: false, runs: [] }], is_deep: true)
+  (path, crest) = (copy rig.hoses[0].path, 152 + F32(climb % 40))
+  (from, to) = (path[0], path[path.size - 1])
+  rig.remove_hose(0)
+  rig.add_hose(hose_through([(from.x, from.y), (from.x, crest), (to.x, crest), (to.x, to.y)]))
+  rig.prime(0, Dye.blue.tint())
+  settle(edit rig)
+  expect spread(rig) < 10 and rig.enclosed_air() == 0
+}
+
+test "between flasks at any heights, with or without lids, only caught air stays in a hose" (
+  flasks: [Flask; 2],
+  link: Link,
+  lids: [Bool; 2],
+) {
+  set_time_limit(120s)
+  var rig = shelves_of(flasks, [link], is_deep: true)
+  for index, is_sealed in lids { rig.set_lid(index, is_sealed) }
+  settle(edit rig)
+  hose = rig.hoses[0]
+  for slot, parcel in hose.parcels { expect parcel.is_water() or is_caught(hose, slot) }
+}
+
+test "One level comes level again after any of its tanks is lifted or lowered" {
+  set_time_limit(120s)
+  var rig = Example.levels.rig()
+  settle(edit rig)
+  (index, lift) = (each(0..5), each(-9, 12))
+  grip = rig.tanks[index].origin() + vec2(0, 12)
+  drag(edit rig, grip, grip + vec2(0, F32(lift)))
+  expect rig.tanks[index].floor == 1800 + lift * 100
+  settle(edit rig)
+  expect spread(rig) < 100
 }

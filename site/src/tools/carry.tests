@@ -1,7 +1,7 @@
 import ../physics { is_at_rest, rig_of, run_for, siphon }
 import ../rig { box, hose_through }
 
-fn drag(edit rig: Rig, from: Vec2, to: Vec2) {
+pub fn drag(edit rig: Rig, from: Vec2, to: Vec2) {
   var carry = Carry.pick_up(rig, Aim { at: from }) else panic("there's nothing there")
   for change in carry.move_to(to, rig) { change.apply(edit rig) }
   for change in carry.put_down(rig) { change.apply(edit rig) }
