@@ -104,6 +104,14 @@ pub fn Shape.depth_of(self, water: Size) -> Int {
     (result > row * ticks_per_cell) == (water > @rows[..row].sum())
   }
 
+  // Within that row, it's the first tick that has room for all the water beneath it.
+  claim every row, size in @rows {
+    if row * ticks_per_cell < result and water <= @rows[..row].sum() + size {
+      ticks = result - row * ticks_per_cell
+      (ticks - 1) * size < (water - @rows[..row].sum()) * ticks_per_cell <= ticks * size
+    }
+  }
+
   var left = water
   for row, size in @rows {
     if left <= size {

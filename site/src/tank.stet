@@ -75,7 +75,13 @@ pub fn Tank.spot_in_water(self, number: Size, count: Size) -> Vec2 {
 }
 
 // The space that's left for air under a lid.
-pub fn Tank.air_room(self) -> Size { max(@shape.capacity() + gauge_room - @water, 1) }
+pub fn Tank.air_room(self) -> Size {
+  // Each unit of water takes the room of one unit of air, until there's just one left.
+  claim if result > 1 { result + @water == @shape.rows.sum() + gauge_room }
+  claim (result == 1) == (@water + 1 >= @shape.rows.sum() + gauge_room)
+
+  max(@shape.capacity() + gauge_room - @water, 1)
+}
 
 // Boyle's law: the same air in half the room presses twice as hard.
 pub fn Tank.air_pressure(self) -> Ticks {
@@ -84,8 +90,22 @@ pub fn Tank.air_pressure(self) -> Ticks {
   claim if @is_sealed() and @sealed_air() <= @air_room() { result <= 0 }
   claim if @is_sealed() and @sealed_air() >= @air_room() { result >= 0 }
 
+  // Pressure times room is the amount of air, to the tick, until the pressure is at its limit.
+  spec absolute = atmosphere + result
+  claim if @air is some(air) { absolute * @air_room() <= air * atmosphere }
+  claim if @air is some(air) and result < most_pressure {
+    air * atmosphere < (absolute + 1) * @air_room()
+  }
+
   air = @air else return 0
   min(air * atmosphere / @air_room() - atmosphere, most_pressure)
+}
+
+// Trapped air always pushes back: more water or more air under a lid never lowers its pressure.
+pub proof fn squeezed_air_pushes_back(tank: Tank, fuller: Tank) {
+  require tank.is_sealed() and fuller.is_sealed() and identical(fuller.shape, tank.shape)
+  require fuller.water >= tank.water and fuller.sealed_air() >= tank.sealed_air()
+  claim fuller.air_pressure() >= tank.air_pressure()
 }
 
 // What a hose finds here if it opens at this height.

@@ -28,6 +28,11 @@ test "air in half the room presses twice as hard" {
   expect Tank { ..jar, air: 520 }.air_pressure() == -atmosphere / 2
 }
 
+test "air that has almost no room left presses as hard as air can, and no air pulls hardest" {
+  expect Tank { ..beaker(each(1039, 1040, 5000)), air: 1040 }.air_pressure() == most_pressure
+  expect Tank { ..beaker(each(0, 1040)), air: 0 }.air_pressure() == -atmosphere
+}
+
 test "a mouth feels the water over it" {
   expect beaker(400).mouth_at(1200) == Mouth { depth: 800 }
   expect beaker(400).mouth_at(2500) == Mouth {}
