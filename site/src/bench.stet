@@ -3,6 +3,7 @@
 import ./change { Change }
 import ./current { Arrival }
 import ./drop { Drop }
+import ./laws { loses_only_to_siphons_and_rims, may_siphon }
 import ./physics
 import ./rig { Rig }
 
@@ -35,6 +36,11 @@ pub fn Bench.books(self) -> Books {
 pub fn Bench.step(edit self, edit arrivals: List<Arrival>) {
   // With the taps off, no water is added.
   claim if (old @rig).taps.all(tap => not tap.is_on) { @poured == old @poured }
+
+  // A tank loses only what's siphoned from it or goes over its rim. Each unit changes the levels,
+  // so each is judged by the rig as it is at that moment.
+  claim loses_only_to_siphons_and_rims(@rig, old @rig)
+  claim before current.siphon_from(now, place, inlet, tank) { may_siphon(now, place, inlet, tank) }
 
   for index in 0..@rig.taps.size {
     count = @rig.taps[index].run()

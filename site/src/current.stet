@@ -3,7 +3,7 @@ import shading { Vec2, sqrt }
 import ./drop { Drop, gravity }
 import ./flow { Mouth, Parcel }
 import ./hose { Hose, Opening, Side, Stretch }
-import ./laws { keeps_to_itself, lids_on, may_siphon, step_between }
+import ./laws { keeps_to_itself, loses_only_to_siphons, may_siphon, step_between }
 import ./rig { Rig, Room }
 import ./slugs { Slide, slides_in }
 import ./tank { Tank }
@@ -26,6 +26,7 @@ pub data Place { hose: Size, stretch: Size }
 // Moves one stretch on by one step.
 pub fn run(edit rig: Rig, place: Place, edit arrivals: List<Arrival>) {
   claim rig.conserves(old rig)
+  claim loses_only_to_siphons(rig, old rig)
 
   hose = rig.hoses[place.hose]
   stretch = hose.stretches[place.stretch]
@@ -34,7 +35,11 @@ pub fn run(edit rig: Rig, place: Place, edit arrivals: List<Arrival>) {
   progress = stretch.progress + pace(hose, stretch, drive.abs())
   moves = progress.to_int_clamped(0, 16)
   rig.hoses[place.hose].stretches[place.stretch].progress = shading.fract(progress)
-  for _ in 0..moves { move_parcel(edit rig, place, edit arrivals) }
+  for _ in 0..moves {
+    invariant loses_only_to_siphons(rig, old rig)
+
+    move_parcel(edit rig, place, edit arrivals)
+  }
 
   // Slugs slide at two parcels a step, whether or not the rest is moving.
   slip(edit rig, place, drive == 0, edit arrivals)
@@ -73,22 +78,20 @@ fn mouth(tanks: [Tank], hose: Hose, opening: Opening) -> Mouth {
 // Each parcel changes the levels and pressures, so the drive is worked out afresh for the next.
 fn move_parcel(edit rig: Rig, place: Place, edit arrivals: List<Arrival>) {
   claim rig.conserves(old rig) and keeps_to_itself(rig, old rig, place)
-
-  // With no lids to help, only a working siphon takes water from a tank.
+  claim loses_only_to_siphons(rig, old rig)
   claim every index in 0..rig.tanks.size {
-    if lids_on(old rig, place) == 0 and rig.tanks[index].water < (old rig).tanks[index].water {
+    if rig.tanks[index].water < (old rig).tanks[index].water {
       may_siphon(old rig, place, :start, index) or may_siphon(old rig, place, :end, index)
     }
   }
 
   drive = drive_in(rig, place)
   if drive == 0 { return }
+  inlet: Side = if drive > 0 { :start } else { :end }
+  incoming = draw(edit rig, place, inlet) else return
   edit hose = rig.hoses[place.hose]
   stretch = hose.stretches[place.stretch]
-  inlet: Side = if drive > 0 { :start } else { :end }
-  (source, outlet) = (stretch.opening(inlet), stretch.opening(inlet.opposite()))
-  incoming =
-    draw(edit rig.tanks, edit rig.room, source.tank, hose.heights[source.joint]) else return
+  outlet = stretch.opening(inlet.opposite())
   outgoing = hose.push(stretch, inlet, incoming)
   hose.stretches[place.stretch].traveled += if drive > 0 { 1 } else { -1 }
 
@@ -100,6 +103,7 @@ fn move_parcel(edit rig: Rig, place: Place, edit arrivals: List<Arrival>) {
 // Slugs slide downhill by one parcel, and air takes their place.
 fn slip(edit rig: Rig, place: Place, is_still: Bool, edit arrivals: List<Arrival>) {
   claim rig.conserves(old rig)
+  claim loses_only_to_siphons(rig, old rig)
 
   hose = rig.hoses[place.hose]
   stretch = hose.stretches[place.stretch]
@@ -128,6 +132,7 @@ fn apply_slide(edit rig: Rig, place: Place, slide: Slide, edit arrivals: List<Ar
 // Air that can get out comes one parcel nearer to its opening, or leaves if it's there already.
 fn vent(edit rig: Rig, place: Place, edit arrivals: List<Arrival>) {
   claim rig.conserves(old rig)
+  claim loses_only_to_siphons(rig, old rig)
 
   hose = rig.hoses[place.hose]
   stretch = hose.stretches[place.stretch]
@@ -144,31 +149,42 @@ fn vent(edit rig: Rig, place: Place, edit arrivals: List<Arrival>) {
 // Air that's right at an opening bubbles up through the tank there, and its water takes the place.
 fn let_out(edit rig: Rig, place: Place, side: Side, edit arrivals: List<Arrival>) {
   claim rig.conserves(old rig) and keeps_to_itself(rig, old rig, place)
+  claim loses_only_to_siphons(rig, old rig)
   claim every index in 0..rig.tanks.size {
     if rig.tanks[index].water < (old rig).tanks[index].water {
       may_siphon(old rig, place, side, index)
     }
   }
 
-  edit hose = rig.hoses[place.hose]
-  stretch = hose.stretches[place.stretch]
+  stretch = rig.hoses[place.hose].stretches[place.stretch]
   (opening, slot) = (stretch.opening(side), stretch.slot(side, 0))
-  if hose.is_pinched(stretch) or hose.parcels[slot].is_water() { return }
-  incoming =
-    draw(edit rig.tanks, edit rig.room, opening.tank, hose.heights[opening.joint]) else return
+  if rig.hoses[place.hose].is_pinched(stretch) { return }
+  if rig.hoses[place.hose].parcels[slot].is_water() { return }
+  incoming = draw(edit rig, place, side) else return
+  edit hose = rig.hoses[place.hose]
   bubble = replace(edit hose.parcels[slot], incoming)
   deliver(edit rig.tanks, edit rig.room, hose, opening, bubble, 20, edit arrivals)
 }
 
-// Takes a unit of whatever is at this height in a tank, or of the room's air.
-fn draw(edit tanks: List<Tank>, edit room: Room, source: Size?, height: Height) -> Parcel? {
-  if source is some(index) and tanks[index].surface() > height {
-    if tanks[index].water == 0 { return none }
-    tanks[index].water -= 1
-    return :water(tanks[index].tint)
+// Takes a unit of whatever is at this side's opening: a tank's water or air, or the room's air.
+fn draw(edit rig: Rig, place: Place, inlet: Side) -> Parcel? {
+  hose = rig.hoses[place.hose]
+  source = hose.stretches[place.stretch].opening(inlet)
+  if source.tank is some(index) and rig.tanks[index].surface() > hose.heights[source.joint] {
+    if rig.tanks[index].water == 0 { return none }
+    return siphon_from(edit rig, place, inlet, index)
   }
 
-  draw_air(edit tanks, edit room, source)
+  draw_air(edit rig.tanks, edit rig.room, source.tank)
+}
+
+// Water gets from a tank into a hose only here. A step's claims count these calls, so any other way
+// would break them.
+fn siphon_from(edit rig: Rig, place: Place, inlet: Side, tank: Size) -> Parcel {
+  require rig.hoses[place.hose].stretches[place.stretch].opening(inlet).tank == tank
+
+  rig.tanks[tank].water -= 1
+  :water(rig.tanks[tank].tint)
 }
 
 fn draw_air(edit tanks: List<Tank>, edit room: Room, source: Size?) -> Parcel? {

@@ -61,14 +61,18 @@ pub fn drive(
     result == (start_level + start.air_pressure) - (end_level + end.air_pressure)
   }
 
-  // No water is drawn in while the first bubble on its way is as high as the source's surface.
-  claim if result > 0 and start.depth > 0 and start.air_pressure <= end.air_pressure {
-    if parcels.find_where(parcel => parcel.is_air()) is some(gap) { heights[gap] < start_level }
+  // No water is drawn in while the first bubble on its way is as high as the source's surface, or
+  // as high as trapped air can lift it beyond that.
+  spec lift = start.air_pressure - end.air_pressure
+  claim if result > 0 and start.depth > 0 {
+    if parcels.find_where(parcel => parcel.is_air()) is some(gap) {
+      heights[gap] < start_level + max(lift, 0)
+    }
   }
 
-  claim if result < 0 and end.depth > 0 and end.air_pressure <= start.air_pressure {
+  claim if result < 0 and end.depth > 0 {
     if parcels.find_last_where(parcel => parcel.is_air()) is some(gap) {
-      heights[gap + 1] < end_level
+      heights[gap + 1] < end_level + max(-lift, 0)
     }
   }
 

@@ -4,6 +4,7 @@ import ./current { Place }
 import ./flow { Mouth, Parcel, water_slack }
 import ./hose { Opening, Side }
 import ./rig { Rig, max_tanks }
+import ./tank { Tank }
 import ./units { Height, ticks_per_cell }
 
 spec fn is_under_lid(rig: Rig, opening: Opening) -> Bool {
@@ -42,25 +43,81 @@ pub spec fn spares_lids(rig: Rig, before: Rig) -> Bool {
     }
 }
 
+// How far the air at an opening is above the room's pressure. That's 0 unless it's under a lid.
+spec fn air_pressure_at(rig: Rig, opening: Opening) -> Int {
+  if opening.tank is some(index) and index < rig.tanks.size {
+    rig.tanks[index].air_pressure()
+  } else {
+    0
+  }
+}
+
+// The tank whose water covers the opening on this side, if any does.
+pub spec fn water_at(rig: Rig, place: Place, side: Side) -> Size? {
+  hose = rig.hoses[place.hose]
+  opening = hose.stretches[place.stretch].opening(side)
+  index = try opening.tank
+  if rig.tanks[index].surface() > hose.heights[opening.joint] { index } else { none }
+}
+
 // Whether a stretch may take water from this tank at `inlet`. The unbroken column that starts there
 // has to end below the tank's surface, whether that's at a bubble or at the outlet. If the outlet
-// is under water, that surface has to be lower too.
+// is under water, that surface has to be lower too. Trapped air can `lift` it higher, by just as
+// much as the air at the inlet presses harder than the air at the outlet.
 pub spec fn may_siphon(rig: Rig, place: Place, inlet: Side, tank: Int) -> Bool {
   hose = rig.hoses[place.hose]
   stretch = hose.stretches[place.stretch]
   (parcels, heights) = (hose.parcels_in(stretch), hose.heights_in(stretch))
-  (surface, outlet) = (rig.tanks[tank].surface(), stretch.opening(inlet.opposite()))
-  if stretch.opening(inlet).tank != some(tank) or hose.is_pinched(stretch) { return false }
+  (source, outlet) = (stretch.opening(inlet), stretch.opening(inlet.opposite()))
+  if water_at(rig, place, inlet) != some(tank) or hose.is_pinched(stretch) { return false }
+  surface = rig.tanks[tank].surface()
+  lift = air_pressure_at(rig, source) - air_pressure_at(rig, outlet)
   if inlet == :start and parcels.find_where(parcel => parcel.is_air()) is some(gap) {
-    return heights[gap] < surface
+    return heights[gap] < surface + max(lift, 0)
   }
 
   if inlet == :end and parcels.find_last_where(parcel => parcel.is_air()) is some(gap) {
-    return heights[gap + 1] < surface
+    return heights[gap + 1] < surface + max(lift, 0)
   }
 
-  hose.heights[outlet.joint] < surface
-    and (if outlet.tank is some(other) { rig.tanks[other].surface() < surface } else { true })
+  hose.heights[outlet.joint] < surface + lift
+    and (if outlet.tank is some(other) {
+      rig.tanks[other].surface() < surface + lift
+    } else {
+      true
+    })
+}
+
+// How much water would be left in a tank, if it had lost only what hoses have taken since `before`.
+// Each of those units was taken by `siphon_from`, which can't be called unless `may_siphon`.
+spec fn left_by_siphons(before: Rig, index: Size) -> Int {
+  before.tanks[index].water - current.siphon_from(tank: index).calls.size
+}
+
+// No tank has lost water but to a working siphon.
+pub spec fn loses_only_to_siphons(rig: Rig, before: Rig) -> Bool {
+  rig.tanks.size == before.tanks.size and every index in 0..rig.tanks.size {
+    rig.tanks[index].water >= left_by_siphons(before, index)
+  }
+}
+
+// The same, except that an open tank may have overflowed, and then it's still full to the rim.
+pub spec fn loses_only_to_siphons_and_rims(rig: Rig, before: Rig) -> Bool {
+  rig.tanks.size == before.tanks.size and every index in 0..rig.tanks.size {
+    rig.tanks[index].water >= left_by_siphons(before, index) or is_brimming(rig.tanks[index])
+  }
+}
+
+// A tank has lost water only if it's still full to the rim.
+pub spec fn only_overflows(rig: Rig, before: Rig) -> Bool {
+  rig.tanks.size == before.tanks.size and every index, tank in rig.tanks {
+    was = before.tanks[index]
+    is_brimming(tank) or (tank.water >= was.water and not is_brimming(was))
+  }
+}
+
+spec fn is_brimming(tank: Tank) -> Bool {
+  not tank.is_sealed() and tank.water >= tank.shape.rows.sum()
 }
 
 // Whether air in this parcel of a stretch can bubble out of its start. That has to be under water,
