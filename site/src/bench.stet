@@ -3,9 +3,10 @@
 import ./change { Change }
 import ./current { Arrival }
 import ./drop { Drop }
-import ./laws { loses_only_to_siphons_and_rims, may_siphon }
+import ./laws { loses_only_to_siphons_and_rims, may_siphon, spares_lids }
 import ./physics
 import ./rig { Rig }
+import ./seals { keeps_seals }
 
 pub type Bench { pub readonly rig: Rig, pub readonly poured: Int }
   // Each unit of water that was ever poured is in a tank, in a hose, in flight or down the drain.
@@ -42,11 +43,15 @@ pub fn Bench.step(edit self, edit arrivals: List<Arrival>) {
   claim loses_only_to_siphons_and_rims(@rig, old @rig)
   claim before current.siphon_from(now, place, inlet, tank) { may_siphon(now, place, inlet, tank) }
 
+  // Whatever is sealed off from the room keeps its own air and water, to the unit.
+  claim keeps_seals(@rig, old @rig)
+
   for index in 0..@rig.taps.size {
     count = @rig.taps[index].run()
     @pour(@rig.taps[index].drop(), count)
   }
 
+  prove keeps_seals(@rig, old @rig)
   physics.step(edit @rig, edit arrivals)
 }
 
@@ -59,6 +64,7 @@ pub fn Bench.apply(edit self, change: Change) {
 
 pub fn Bench.pour(edit self, drop: Drop, count: Size) {
   claim @poured == old @poured + count and identical(@rig.taps, (old @rig).taps)
+  claim spares_lids(@rig, old @rig) and identical(@rig.tanks, (old @rig).tanks)
 
   for _ in 0..count {
     @rig.room.release(drop)

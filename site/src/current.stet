@@ -3,8 +3,9 @@ import shading { Vec2, sqrt }
 import ./drop { Drop, gravity }
 import ./flow { Mouth, Parcel }
 import ./hose { Hose, Opening, Side, Stretch }
-import ./laws { keeps_to_itself, loses_only_to_siphons, may_siphon, step_between }
-import ./rig { Rig, Room }
+import ./laws { keeps_to_itself, loses_only_to_siphons, may_siphon, step_between, water_at }
+import ./rig { Rig }
+import ./seals { keeps_seals }
 import ./slugs { Slide, slides_in }
 import ./tank { Tank }
 import ./units { Height, to_cells }
@@ -25,8 +26,8 @@ pub data Place { hose: Size, stretch: Size }
 
 // Moves one stretch on by one step.
 pub fn run(edit rig: Rig, place: Place, edit arrivals: List<Arrival>) {
-  claim rig.conserves(old rig)
-  claim loses_only_to_siphons(rig, old rig)
+  claim rig.conserves(old rig) and keeps_to_itself(rig, old rig, place)
+  claim loses_only_to_siphons(rig, old rig) and keeps_seals(rig, old rig)
 
   hose = rig.hoses[place.hose]
   stretch = hose.stretches[place.stretch]
@@ -36,7 +37,7 @@ pub fn run(edit rig: Rig, place: Place, edit arrivals: List<Arrival>) {
   moves = progress.to_int_clamped(0, 16)
   rig.hoses[place.hose].stretches[place.stretch].progress = shading.fract(progress)
   for _ in 0..moves {
-    invariant loses_only_to_siphons(rig, old rig)
+    invariant loses_only_to_siphons(rig, old rig) and keeps_to_itself(rig, old rig, place)
 
     move_parcel(edit rig, place, edit arrivals)
   }
@@ -47,6 +48,7 @@ pub fn run(edit rig: Rig, place: Place, edit arrivals: List<Arrival>) {
 
   // Running water carries its air along, but still water lets it find its own way out.
   if drive == 0 { vent(edit rig, place, edit arrivals) }
+  proof seals.a_stretch_keeps_seals(rig, old rig, place)
 }
 
 // How many parcels move in a step. As Torricelli found, that goes with the square root of the
@@ -91,18 +93,17 @@ fn move_parcel(edit rig: Rig, place: Place, edit arrivals: List<Arrival>) {
   incoming = draw(edit rig, place, inlet) else return
   edit hose = rig.hoses[place.hose]
   stretch = hose.stretches[place.stretch]
-  outlet = stretch.opening(inlet.opposite())
   outgoing = hose.push(stretch, inlet, incoming)
   hose.stretches[place.stretch].traveled += if drive > 0 { 1 } else { -1 }
 
   // A jet is fast enough to rise four fifths as high as the water that drives it.
   speed = sqrt(1.6 * gravity * to_cells(drive.abs()))
-  deliver(edit rig.tanks, edit rig.room, hose, outlet, outgoing, speed, edit arrivals)
+  deliver(edit rig, place, inlet.opposite(), outgoing, speed, edit arrivals)
 }
 
 // Slugs slide downhill by one parcel, and air takes their place.
 fn slip(edit rig: Rig, place: Place, is_still: Bool, edit arrivals: List<Arrival>) {
-  claim rig.conserves(old rig)
+  claim rig.conserves(old rig) and keeps_to_itself(rig, old rig, place)
   claim loses_only_to_siphons(rig, old rig)
 
   hose = rig.hoses[place.hose]
@@ -113,25 +114,23 @@ fn slip(edit rig: Rig, place: Place, is_still: Bool, edit arrivals: List<Arrival
 }
 
 fn apply_slide(edit rig: Rig, place: Place, slide: Slide, edit arrivals: List<Arrival>) {
+  require place.stretch < rig.hoses[place.hose].stretches.size
   claim rig.conserves(old rig) and keeps_to_itself(rig, old rig, place)
   claim every index in 0..rig.tanks.size { rig.tanks[index].water >= (old rig).tanks[index].water }
 
-  edit hose = rig.hoses[place.hose]
-  stretch = hose.stretches[place.stretch]
   match slide {
-    :along(tail, nose) => hose.parcels.swap(tail, nose)
+    :along(tail, nose) => rig.hoses[place.hose].parcels.swap(tail, nose)
     :out(tail, side) => {
-      opening = stretch.opening(side)
-      bubble = draw_air(edit rig.tanks, edit rig.room, opening.tank) else return
-      drip = replace(edit hose.parcels[tail], bubble)
-      deliver(edit rig.tanks, edit rig.room, hose, opening, drip, 20, edit arrivals)
+      bubble = draw_air(edit rig, place, side) else return
+      drip = replace(edit rig.hoses[place.hose].parcels[tail], bubble)
+      deliver(edit rig, place, side, drip, 20, edit arrivals)
     }
   }
 }
 
 // Air that can get out comes one parcel nearer to its opening, or leaves if it's there already.
 fn vent(edit rig: Rig, place: Place, edit arrivals: List<Arrival>) {
-  claim rig.conserves(old rig)
+  claim rig.conserves(old rig) and keeps_to_itself(rig, old rig, place)
   claim loses_only_to_siphons(rig, old rig)
 
   hose = rig.hoses[place.hose]
@@ -157,17 +156,29 @@ fn let_out(edit rig: Rig, place: Place, side: Side, edit arrivals: List<Arrival>
   }
 
   stretch = rig.hoses[place.hose].stretches[place.stretch]
-  (opening, slot) = (stretch.opening(side), stretch.slot(side, 0))
+  slot = stretch.slot(side, 0)
   if rig.hoses[place.hose].is_pinched(stretch) { return }
   if rig.hoses[place.hose].parcels[slot].is_water() { return }
   incoming = draw(edit rig, place, side) else return
-  edit hose = rig.hoses[place.hose]
-  bubble = replace(edit hose.parcels[slot], incoming)
-  deliver(edit rig.tanks, edit rig.room, hose, opening, bubble, 20, edit arrivals)
+  bubble = replace(edit rig.hoses[place.hose].parcels[slot], incoming)
+  deliver(edit rig, place, side, bubble, 20, edit arrivals)
 }
 
 // Takes a unit of whatever is at this side's opening: a tank's water or air, or the room's air.
 fn draw(edit rig: Rig, place: Place, inlet: Side) -> Parcel? {
+  claim if result is some(parcel) {
+    rig.water() == (old rig).water() - parcel.water_units()
+      and rig.air() == (old rig).air() - parcel.air_units()
+  } else {
+    identical(rig, old rig)
+  }
+
+  claim keeps_to_itself(rig, old rig, place) and identical(rig.hoses, (old rig).hoses)
+  claim loses_only_to_siphons(rig, old rig)
+  claim every index, tank in rig.tanks {
+    tank.water == (old rig).tanks[index].water or water_at(old rig, place, inlet) == some(index)
+  }
+
   hose = rig.hoses[place.hose]
   source = hose.stretches[place.stretch].opening(inlet)
   if source.tank is some(index) and rig.tanks[index].surface() > hose.heights[source.joint] {
@@ -175,7 +186,7 @@ fn draw(edit rig: Rig, place: Place, inlet: Side) -> Parcel? {
     return siphon_from(edit rig, place, inlet, index)
   }
 
-  draw_air(edit rig.tanks, edit rig.room, source.tank)
+  draw_air(edit rig, place, inlet)
 }
 
 // Water gets from a tank into a hose only here. A step's claims count these calls, so any other way
@@ -187,12 +198,13 @@ fn siphon_from(edit rig: Rig, place: Place, inlet: Side, tank: Size) -> Parcel {
   :water(rig.tanks[tank].tint)
 }
 
-fn draw_air(edit tanks: List<Tank>, edit room: Room, source: Size?) -> Parcel? {
-  if source is some(index) and tanks[index].air is some(air) {
+fn draw_air(edit rig: Rig, place: Place, inlet: Side) -> Parcel? {
+  source = rig.hoses[place.hose].stretches[place.stretch].opening(inlet)
+  if source.tank is some(index) and rig.tanks[index].air is some(air) {
     if air == 0 { return none }
-    tanks[index].air = air - 1
+    rig.tanks[index].air = air - 1
   } else {
-    room.air -= 1
+    rig.room.air -= 1
   }
 
   :air
@@ -200,30 +212,36 @@ fn draw_air(edit tanks: List<Tank>, edit room: Room, source: Size?) -> Parcel? {
 
 // Water that comes out under a surface or a lid joins that tank at once. Elsewhere it flies.
 fn deliver(
-  edit tanks: List<Tank>,
-  edit room: Room,
-  hose: Hose,
-  outlet: Opening,
+  edit rig: Rig,
+  place: Place,
+  side: Side,
   parcel: Parcel,
   speed: F32,
   edit arrivals: List<Arrival>,
 ) {
+  claim rig.water() == (old rig).water() + parcel.water_units()
+  claim rig.air() == (old rig).air() + parcel.air_units()
+  claim keeps_to_itself(rig, old rig, place) and identical(rig.hoses, (old rig).hoses)
+  claim every index, tank in rig.tanks { tank.water >= (old rig).tanks[index].water }
+
+  hose = rig.hoses[place.hose]
+  outlet = hose.stretches[place.stretch].opening(side)
   (at, velocity) = (hose.path[outlet.joint], hose.aim(outlet.joint) * speed)
-  is_under_water = mouth(tanks, hose, outlet).is_under_water()
+  is_under_water = mouth(rig.tanks, hose, outlet).is_under_water()
   match parcel {
     :water(tint) => {
-      if outlet.tank is some(index) and (is_under_water or tanks[index].is_sealed()) {
-        tanks[index].add_water(tint)
+      if outlet.tank is some(index) and (is_under_water or rig.tanks[index].is_sealed()) {
+        rig.tanks[index].add_water(tint)
       } else {
-        room.release(Drop { at, velocity, tint })
+        rig.room.release(Drop { at, velocity, tint })
         return
       }
     }
     :air => {
-      if outlet.tank is some(index) and tanks[index].air is some(air) {
-        tanks[index].air = air + 1
+      if outlet.tank is some(index) and rig.tanks[index].air is some(air) {
+        rig.tanks[index].air = air + 1
       } else {
-        room.air += 1
+        rig.room.air += 1
       }
 
       if not is_under_water { return }

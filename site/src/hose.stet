@@ -113,6 +113,7 @@ pub fn Hose.aim(self, joint: Size) -> Vec2 {
 pub fn Hose.push(edit self, stretch: Stretch, inlet: Side, incoming: Parcel) -> Parcel {
   claim @water() + result.water_units() == old @water() + incoming.water_units()
   claim @air() + result.air_units() == old @air() + incoming.air_units()
+  claim identical(self, Hose { ..old self, parcels: @parcels })
 
   (first, last) = (stretch.start.joint, stretch.end.joint - 1)
   outgoing = @parcels.remove(if inlet == :start { last } else { first })
@@ -123,6 +124,7 @@ pub fn Hose.push(edit self, stretch: Stretch, inlet: Side, incoming: Parcel) -> 
 // Among the `count` parcels nearest to one side, each bubble comes one parcel nearer to it.
 pub fn Hose.lift_air(edit self, stretch: Stretch, side: Side, count: Size) {
   claim @water() == old @water() and @air() == old @air()
+  claim identical(self, Hose { ..old self, parcels: @parcels })
 
   for k in 1..count {
     slot = stretch.slot(side, k)

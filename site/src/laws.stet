@@ -2,7 +2,7 @@
 // claims, and don't call the code in flow.stet that they judge.
 import ./current { Place }
 import ./flow { Mouth, Parcel, water_slack }
-import ./hose { Opening, Side }
+import ./hose { Hose, Opening, Side }
 import ./rig { Rig, max_tanks }
 import ./tank { Tank }
 import ./units { Height, ticks_per_cell }
@@ -23,10 +23,36 @@ spec fn opens_into(rig: Rig, place: Place, tank: Int) -> Bool {
   stretch.start.tank == some(tank) or stretch.end.tank == some(tank)
 }
 
-// A stretch has touched no tank but those that it opens into, and has drained nothing. If both of
-// them have lids, it has let nothing in from the room, and nothing out.
-pub spec fn keeps_to_itself(rig: Rig, before: Rig, place: Place) -> Bool {
+// Only what's in the tanks and hoses may differ. Nothing has been moved, opened or shut.
+pub spec fn same_apparatus(rig: Rig, before: Rig) -> Bool {
   rig.tanks.size == before.tanks.size
+    and rig.hoses.size == before.hoses.size
+    and (every index, tank in rig.tanks { same_glass(tank, before.tanks[index]) })
+    and (every index, hose in rig.hoses { same_rubber(hose, before.hoses[index]) })
+}
+
+spec fn same_glass(tank: Tank, was: Tank) -> Bool {
+  tank.is_sealed() == was.is_sealed()
+    and identical(tank, Tank { ..was, water: tank.water, tint: tank.tint, air: tank.air })
+}
+
+spec fn same_rubber(hose: Hose, was: Hose) -> Bool {
+  identical(hose.path, was.path)
+    and hose.heights == was.heights
+    and hose.clamps == was.clamps
+    and hose.stretches.size == was.stretches.size
+    and every index, stretch in hose.stretches {
+      stretch.start == was.stretches[index].start and stretch.end == was.stretches[index].end
+    }
+}
+
+// A stretch has touched no other hose, and no tank but those that it opens into, and has drained
+// nothing. If both of them have lids, it has let nothing in from the room, and nothing out.
+pub spec fn keeps_to_itself(rig: Rig, before: Rig, place: Place) -> Bool {
+  same_apparatus(rig, before)
+    and (every index, hose in rig.hoses {
+      index == place.hose or identical(hose, before.hoses[index])
+    })
     and rig.room.drained == before.room.drained
     and (every index in 0..rig.tanks.size {
       opens_into(before, place, index) or identical(rig.tanks[index], before.tanks[index])
@@ -34,9 +60,10 @@ pub spec fn keeps_to_itself(rig: Rig, before: Rig, place: Place) -> Bool {
     and (lids_on(before, place) < 2 or identical(rig.room, before.room))
 }
 
-// Nothing that has a lid has changed, and the room has the same air.
+// No hose has changed, nor anything that has a lid, and the room has the same air.
 pub spec fn spares_lids(rig: Rig, before: Rig) -> Bool {
-  rig.tanks.size == before.tanks.size
+  same_apparatus(rig, before)
+    and identical(rig.hoses, before.hoses)
     and rig.room.air == before.room.air
     and every index in 0..rig.tanks.size {
       not before.tanks[index].is_sealed() or identical(rig.tanks[index], before.tanks[index])

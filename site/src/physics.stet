@@ -4,23 +4,24 @@ import ./current { Arrival, Place }
 import ./drop { Drop }
 import ./laws { only_overflows, loses_only_to_siphons, loses_only_to_siphons_and_rims, spares_lids }
 import ./rig { Rig }
+import ./seals { keeps_seals }
 
 pub fn step(edit rig: Rig, edit arrivals: List<Arrival>) {
   claim rig.conserves(old rig)
-  claim loses_only_to_siphons_and_rims(rig, old rig)
+  claim loses_only_to_siphons_and_rims(rig, old rig) and keeps_seals(rig, old rig)
 
   for hose in 0..rig.hoses.size {
-    invariant loses_only_to_siphons(rig, old rig)
+    invariant loses_only_to_siphons(rig, old rig) and keeps_seals(rig, old rig)
 
     for stretch in 0..rig.hoses[hose].stretches.size {
-      invariant loses_only_to_siphons(rig, old rig)
+      invariant loses_only_to_siphons(rig, old rig) and keeps_seals(rig, old rig)
 
       current.run(edit rig, Place { hose, stretch }, edit arrivals)
     }
   }
 
   for index in 0..rig.tanks.size {
-    invariant loses_only_to_siphons_and_rims(rig, old rig)
+    invariant loses_only_to_siphons_and_rims(rig, old rig) and keeps_seals(rig, old rig)
 
     overflow(edit rig, index)
   }
@@ -30,7 +31,8 @@ pub fn step(edit rig: Rig, edit arrivals: List<Arrival>) {
 
 // What an open tank can't hold goes over its rim, on each side in turn.
 fn overflow(edit rig: Rig, index: Size) {
-  claim rig.conserves(old rig) and spares_lids(rig, old rig) and only_overflows(rig, old rig)
+  claim rig.conserves(old rig) and spares_lids(rig, old rig)
+  claim only_overflows(rig, old rig) and keeps_seals(rig, old rig)
 
   tank = rig.tanks[index]
   if tank.is_sealed() { return }
@@ -44,7 +46,8 @@ fn overflow(edit rig: Rig, index: Size) {
 }
 
 fn fly_drops(edit rig: Rig, edit arrivals: List<Arrival>) {
-  claim rig.conserves(old rig) and spares_lids(rig, old rig) and only_overflows(rig, old rig)
+  claim rig.conserves(old rig) and spares_lids(rig, old rig)
+  claim only_overflows(rig, old rig) and keeps_seals(rig, old rig)
 
   drops = replace(edit rig.room.drops, [])
   for done, before in drops {
