@@ -3,7 +3,7 @@ import shading { Vec2, sqrt }
 import ./drop { Drop, gravity }
 import ./flow { Mouth, Parcel }
 import ./hose { Hose, Opening, Side, Stretch }
-import ./laws { keeps_to_itself, loses_only_to_siphons, may_siphon, step_between, water_at }
+import ./laws { keeps_to_itself, loses_only_to_hoses, is_shut, may_siphon, step_between, water_at }
 import ./rig { Rig }
 import ./seals { keeps_seals }
 import ./slugs { Slide, slides_in }
@@ -27,7 +27,7 @@ pub data Place { hose: Size, stretch: Size }
 // Moves one stretch on by one step.
 pub fn run(edit rig: Rig, place: Place, edit arrivals: List<Arrival>) {
   claim rig.conserves(old rig) and keeps_to_itself(rig, old rig, place)
-  claim loses_only_to_siphons(rig, old rig) and keeps_seals(rig, old rig)
+  claim loses_only_to_hoses(rig, old rig) and keeps_seals(rig, old rig)
 
   hose = rig.hoses[place.hose]
   stretch = hose.stretches[place.stretch]
@@ -37,7 +37,7 @@ pub fn run(edit rig: Rig, place: Place, edit arrivals: List<Arrival>) {
   moves = progress.to_int_clamped(0, 16)
   rig.hoses[place.hose].stretches[place.stretch].progress = shading.fract(progress)
   for _ in 0..moves {
-    invariant loses_only_to_siphons(rig, old rig) and keeps_to_itself(rig, old rig, place)
+    invariant loses_only_to_hoses(rig, old rig) and keeps_to_itself(rig, old rig, place)
 
     move_parcel(edit rig, place, edit arrivals)
   }
@@ -80,7 +80,7 @@ fn mouth(tanks: [Tank], hose: Hose, opening: Opening) -> Mouth {
 // Each parcel changes the levels and pressures, so the drive is worked out afresh for the next.
 fn move_parcel(edit rig: Rig, place: Place, edit arrivals: List<Arrival>) {
   claim rig.conserves(old rig) and keeps_to_itself(rig, old rig, place)
-  claim loses_only_to_siphons(rig, old rig)
+  claim loses_only_to_hoses(rig, old rig)
   claim every index in 0..rig.tanks.size {
     if rig.tanks[index].water < (old rig).tanks[index].water {
       may_siphon(old rig, place, :start, index) or may_siphon(old rig, place, :end, index)
@@ -103,8 +103,9 @@ fn move_parcel(edit rig: Rig, place: Place, edit arrivals: List<Arrival>) {
 
 // Slugs slide downhill by one parcel, and air takes their place.
 fn slip(edit rig: Rig, place: Place, is_still: Bool, edit arrivals: List<Arrival>) {
+  proved require not is_shut(rig, place)
   claim rig.conserves(old rig) and keeps_to_itself(rig, old rig, place)
-  claim loses_only_to_siphons(rig, old rig)
+  claim loses_only_to_hoses(rig, old rig)
 
   hose = rig.hoses[place.hose]
   stretch = hose.stretches[place.stretch]
@@ -114,8 +115,10 @@ fn slip(edit rig: Rig, place: Place, is_still: Bool, edit arrivals: List<Arrival
 }
 
 fn apply_slide(edit rig: Rig, place: Place, slide: Slide, edit arrivals: List<Arrival>) {
+  proved require not is_shut(rig, place)
   require place.stretch < rig.hoses[place.hose].stretches.size
   claim rig.conserves(old rig) and keeps_to_itself(rig, old rig, place)
+  claim loses_only_to_hoses(rig, old rig)
   claim every index in 0..rig.tanks.size { rig.tanks[index].water >= (old rig).tanks[index].water }
 
   match slide {
@@ -131,7 +134,7 @@ fn apply_slide(edit rig: Rig, place: Place, slide: Slide, edit arrivals: List<Ar
 // Air that can get out comes one parcel nearer to its opening, or leaves if it's there already.
 fn vent(edit rig: Rig, place: Place, edit arrivals: List<Arrival>) {
   claim rig.conserves(old rig) and keeps_to_itself(rig, old rig, place)
-  claim loses_only_to_siphons(rig, old rig)
+  claim loses_only_to_hoses(rig, old rig)
 
   hose = rig.hoses[place.hose]
   stretch = hose.stretches[place.stretch]
@@ -148,7 +151,7 @@ fn vent(edit rig: Rig, place: Place, edit arrivals: List<Arrival>) {
 // Air that's right at an opening bubbles up through the tank there, and its water takes the place.
 fn let_out(edit rig: Rig, place: Place, side: Side, edit arrivals: List<Arrival>) {
   claim rig.conserves(old rig) and keeps_to_itself(rig, old rig, place)
-  claim loses_only_to_siphons(rig, old rig)
+  claim loses_only_to_hoses(rig, old rig)
   claim every index in 0..rig.tanks.size {
     if rig.tanks[index].water < (old rig).tanks[index].water {
       may_siphon(old rig, place, side, index)
@@ -166,6 +169,7 @@ fn let_out(edit rig: Rig, place: Place, side: Side, edit arrivals: List<Arrival>
 
 // Takes a unit of whatever is at this side's opening: a tank's water or air, or the room's air.
 fn draw(edit rig: Rig, place: Place, inlet: Side) -> Parcel? {
+  proved require not is_shut(rig, place)
   claim if result is some(parcel) {
     rig.water() == (old rig).water() - parcel.water_units()
       and rig.air() == (old rig).air() - parcel.air_units()
@@ -174,7 +178,7 @@ fn draw(edit rig: Rig, place: Place, inlet: Side) -> Parcel? {
   }
 
   claim keeps_to_itself(rig, old rig, place) and identical(rig.hoses, (old rig).hoses)
-  claim loses_only_to_siphons(rig, old rig)
+  claim loses_only_to_hoses(rig, old rig)
   claim every index, tank in rig.tanks {
     tank.water == (old rig).tanks[index].water or water_at(old rig, place, inlet) == some(index)
   }
@@ -199,15 +203,25 @@ fn siphon_from(edit rig: Rig, place: Place, inlet: Side, tank: Size) -> Parcel {
 }
 
 fn draw_air(edit rig: Rig, place: Place, inlet: Side) -> Parcel? {
+  proved require not is_shut(rig, place)
+
   source = rig.hoses[place.hose].stretches[place.stretch].opening(inlet)
   if source.tank is some(index) and rig.tanks[index].air is some(air) {
     if air == 0 { return none }
-    rig.tanks[index].air = air - 1
+    draw_from_lid(edit rig, place, inlet, index)
   } else {
     rig.room.air -= 1
   }
 
   :air
+}
+
+// Likewise, air gets out from under a lid only here.
+fn draw_from_lid(edit rig: Rig, place: Place, inlet: Side, tank: Size) {
+  proved require not is_shut(rig, place)
+  require rig.hoses[place.hose].stretches[place.stretch].opening(inlet).tank == tank
+
+  rig.tanks[tank].air = rig.tanks[tank].sealed_air() - 1
 }
 
 // Water that comes out under a surface or a lid joins that tank at once. Elsewhere it flies.
@@ -222,7 +236,10 @@ fn deliver(
   claim rig.water() == (old rig).water() + parcel.water_units()
   claim rig.air() == (old rig).air() + parcel.air_units()
   claim keeps_to_itself(rig, old rig, place) and identical(rig.hoses, (old rig).hoses)
-  claim every index, tank in rig.tanks { tank.water >= (old rig).tanks[index].water }
+  claim every index, tank in rig.tanks {
+    was = (old rig).tanks[index]
+    tank.water >= was.water and tank.sealed_air() >= was.sealed_air()
+  }
 
   hose = rig.hoses[place.hose]
   outlet = hose.stretches[place.stretch].opening(side)

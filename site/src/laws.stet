@@ -115,23 +115,35 @@ pub spec fn may_siphon(rig: Rig, place: Place, inlet: Side, tank: Int) -> Bool {
     })
 }
 
-// How much water would be left in a tank, if it had lost only what hoses have taken since `before`.
-// Each of those units was taken by `siphon_from`, which can't be called unless `may_siphon`.
-spec fn left_by_siphons(before: Rig, index: Size) -> Int {
-  before.tanks[index].water - current.siphon_from(tank: index).calls.size
+// Nothing may pass through a stretch that's pinched.
+pub spec fn is_shut(rig: Rig, place: Place) -> Bool {
+  rig.hoses.get(place.hose) is some(hose)
+    and hose.stretches.get(place.stretch) is some(stretch)
+    and hose.is_pinched(stretch)
 }
 
-// No tank has lost water but to a working siphon.
-pub spec fn loses_only_to_siphons(rig: Rig, before: Rig) -> Bool {
+// Whether a tank still has all the water that it had `before`, but for the units that hoses have
+// drawn since then. `Bench.step` claims that each of those was a working siphon's.
+spec fn has_its_water(rig: Rig, before: Rig, index: Size) -> Bool {
+  rig.tanks[index].water + current.siphon_from(tank: index).calls.size >= before.tanks[index].water
+}
+
+spec fn has_its_air(rig: Rig, before: Rig, index: Size) -> Bool {
+  drawn = current.draw_from_lid(tank: index).calls.size
+  rig.tanks[index].sealed_air() + drawn >= before.tanks[index].sealed_air()
+}
+
+pub spec fn loses_only_to_hoses(rig: Rig, before: Rig) -> Bool {
   rig.tanks.size == before.tanks.size and every index in 0..rig.tanks.size {
-    rig.tanks[index].water >= left_by_siphons(before, index)
+    has_its_air(rig, before, index) and has_its_water(rig, before, index)
   }
 }
 
 // The same, except that an open tank may have overflowed, and then it's still full to the rim.
-pub spec fn loses_only_to_siphons_and_rims(rig: Rig, before: Rig) -> Bool {
+pub spec fn loses_only_to_hoses_and_rims(rig: Rig, before: Rig) -> Bool {
   rig.tanks.size == before.tanks.size and every index in 0..rig.tanks.size {
-    rig.tanks[index].water >= left_by_siphons(before, index) or is_brimming(rig.tanks[index])
+    has_its_air(rig, before, index)
+      and (has_its_water(rig, before, index) or is_brimming(rig.tanks[index]))
   }
 }
 

@@ -2,26 +2,26 @@
 import shading { vec2 }
 import ./current { Arrival, Place }
 import ./drop { Drop }
-import ./laws { only_overflows, loses_only_to_siphons, loses_only_to_siphons_and_rims, spares_lids }
+import ./laws { only_overflows, loses_only_to_hoses, loses_only_to_hoses_and_rims, spares_lids }
 import ./rig { Rig }
 import ./seals { keeps_seals }
 
 pub fn step(edit rig: Rig, edit arrivals: List<Arrival>) {
   claim rig.conserves(old rig)
-  claim loses_only_to_siphons_and_rims(rig, old rig) and keeps_seals(rig, old rig)
+  claim loses_only_to_hoses_and_rims(rig, old rig) and keeps_seals(rig, old rig)
 
   for hose in 0..rig.hoses.size {
-    invariant loses_only_to_siphons(rig, old rig) and keeps_seals(rig, old rig)
+    invariant loses_only_to_hoses(rig, old rig) and keeps_seals(rig, old rig)
 
     for stretch in 0..rig.hoses[hose].stretches.size {
-      invariant loses_only_to_siphons(rig, old rig) and keeps_seals(rig, old rig)
+      invariant loses_only_to_hoses(rig, old rig) and keeps_seals(rig, old rig)
 
       current.run(edit rig, Place { hose, stretch }, edit arrivals)
     }
   }
 
   for index in 0..rig.tanks.size {
-    invariant loses_only_to_siphons_and_rims(rig, old rig) and keeps_seals(rig, old rig)
+    invariant loses_only_to_hoses_and_rims(rig, old rig) and keeps_seals(rig, old rig)
 
     overflow(edit rig, index)
   }
