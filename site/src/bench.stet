@@ -1,5 +1,5 @@
 // The rig, and the books that account for it. The page can only change a rig through a Bench, so
-// these two claims hold whatever anyone does.
+// these claims hold whatever anyone does.
 import ./change { Change }
 import ./current { Arrival }
 import ./drop { Drop }
@@ -13,6 +13,10 @@ pub type Bench { pub readonly rig: Rig, pub readonly poured: Int }
   claim @rig.water() == @poured
   // Each unit of air under a lid or in a hose is one that the room has lost.
   claim @rig.air() == 0
+  // What's in the tanks and hoses changes only in a step or by a tool, and those two say how.
+  claim every method except [step, apply] {
+    identical(@rig.tanks, (old @rig).tanks) and identical(@rig.hoses, (old @rig).hoses)
+  }
 
 // Opens the books on a rig, counting all that it has now as poured in or taken from the room.
 pub fn Bench.new(take rig: Rig) -> Bench {
@@ -57,6 +61,7 @@ pub fn Bench.step(edit self, edit arrivals: List<Arrival>) {
 
 pub fn Bench.apply(edit self, change: Change) {
   claim @poured == old @poured or change is :prime(..) | :add_tank(_) | :add_hose(_)
+  claim change.spares_tanks(@rig, old @rig) and change.spares_hoses(@rig, old @rig)
 
   @poured += change.water_needed(@rig)
   change.apply(edit @rig)

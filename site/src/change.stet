@@ -35,8 +35,45 @@ pub fn Change.water_needed(self, rig: Rig) -> Size {
   }
 }
 
+// Each tank keeps its water and its air, unless it's erased. Its air may also change if its own lid
+// is put on or lifted.
+pub spec fn Change.spares_tanks(self, rig: Rig, before: Rig) -> Bool {
+  if self is :remove_tank(index) and index >= before.tanks.size { return false }
+  kept = if self is :remove_tank(index) { before.tanks.without(index) } else { before.tanks }
+  rig.tanks.size == kept.size + (if self is :add_tank(_) { 1 } else { 0 })
+    and every index, was in kept {
+      moves_lid =
+        self is :set_lid(tank, is_sealed) and tank == index and is_sealed != was.is_sealed()
+      rig.tanks[index].water == was.water and (moves_lid or rig.tanks[index].air == was.air)
+    }
+}
+
+// Each hose keeps its parcels, unless it's the one that's primed, given a bubble or erased. A tank
+// that's erased takes just its own pinholes along.
+pub spec fn Change.spares_hoses(self, rig: Rig, before: Rig) -> Bool {
+  if self is :remove_hose(index) and index >= before.hoses.size { return false }
+  kept = match self {
+    :remove_hose(index) => before.hoses.without(index)
+    :remove_tank(tank) => before.hoses.filter(hose => not is_pinhole_of(hose, tank))
+    else => before.hoses
+  }
+
+  rig.hoses.size == kept.size + (if self is :add_hose(_) { 1 } else { 0 })
+    and every index, was in kept {
+      is_refilled = self is :prime(hose, _) | :bubble(hose, _) and hose == index
+      is_refilled or identical(rig.hoses[index].parcels, was.parcels)
+    }
+}
+
+spec fn is_pinhole_of(hose: Hose, tank: Size) -> Bool {
+  hose.bore == :pinhole
+    and hose.stretches.first() is some(stretch)
+    and stretch.start.tank == some(tank)
+}
+
 pub fn Change.apply(self, edit rig: Rig) {
   claim rig.gains(old rig, @water_needed(old rig))
+  claim @spares_tanks(rig, old rig) and @spares_hoses(rig, old rig)
 
   match self {
     :add_tank(tank) => rig.add_tank(tank)
@@ -62,8 +99,17 @@ pub fn Change.apply(self, edit rig: Rig) {
 
 fn remove_with_pinholes(edit rig: Rig, tank: Size) {
   claim rig.conserves(old rig)
+  claim Change.remove_tank(tank).spares_tanks(rig, old rig)
+  claim Change.remove_tank(tank).spares_hoses(rig, old rig)
 
   for index in reverse 0..rig.hoses.size {
+    invariant identical(rig.tanks, (old rig).tanks)
+    invariant identical(
+      rig.hoses,
+      (old rig).hoses[..index]
+        + (old rig).hoses[index..].filter(hose => not is_pinhole_of(hose, tank)),
+    )
+
     hose = rig.hoses[index]
     if hose.bore == :pinhole and hose.stretches[0].start.tank == tank { rig.remove_hose(index) }
   }

@@ -61,6 +61,11 @@ pub spec fn Rig.gains(self, before: Rig, poured: Int) -> Bool {
   @water() == before.water() + poured and @air() == before.air()
 }
 
+pub spec fn same_parcels(hoses: [Hose], before: [Hose]) -> Bool {
+  hoses.size == before.size
+    and every index, hose in hoses { identical(hose.parcels, before[index].parcels) }
+}
+
 // ## Building
 
 // The index of the tank that a place is in.
@@ -90,6 +95,7 @@ pub fn Rig.add_hose(edit self, hose: Hose) {
 // Finds which tank each opening is in. This has to follow any change to where things are.
 pub fn Rig.reconnect(edit self) {
   claim @conserves(old self) and identical(self, Rig { ..old self, hoses: @hoses })
+  claim same_parcels(@hoses, old @hoses)
 
   for edit hose in @hoses {
     for edit stretch in hose.stretches {
@@ -116,7 +122,8 @@ const bubble_size = 14
 
 // Swaps some of a hose's water for air, as a syringe would, and tips that water down the drain.
 pub fn Rig.blow_bubble(edit self, index: Size, joint: Size) {
-  claim @conserves(old self)
+  claim @conserves(old self) and identical(@tanks, old @tanks)
+  claim identical(@hoses, (old @hoses).with_item_at(index, @hoses[index]))
 
   first = max(joint - bubble_size / 2, 0)
   for slot in first..min(first + bubble_size, @hoses[index].parcels.size) {
@@ -132,6 +139,8 @@ pub fn Rig.blow_bubble(edit self, index: Size, joint: Size) {
 // Its water falls from where it was.
 pub fn Rig.remove_hose(edit self, index: Size) {
   claim @conserves(old self)
+  claim index < old @hoses.size
+  claim identical(@tanks, old @tanks) and identical(@hoses, (old @hoses).without(index))
 
   hose = @hoses.remove(index)
   @room.air += hose.air()
@@ -149,6 +158,8 @@ const largest_spill = 4000
 
 pub fn Rig.remove_tank(edit self, index: Size) {
   claim @conserves(old self)
+  claim index < old @tanks.size
+  claim identical(@tanks, (old @tanks).without(index)) and same_parcels(@hoses, old @hoses)
 
   tank = @tanks.remove(index)
   falling = min(tank.water, largest_spill)
