@@ -5,7 +5,7 @@ import ./current { Arrival }
 import ./drop { Drop }
 import ./laws { loses_only_to_hoses_and_rims, may_siphon, spares_lids }
 import ./physics
-import ./rig { Rig }
+import ./rig { Rig, max_tanks }
 import ./seals { keeps_seals }
 
 pub type Bench { pub readonly rig: Rig, pub readonly poured: Int }
@@ -13,6 +13,8 @@ pub type Bench { pub readonly rig: Rig, pub readonly poured: Int }
   claim @rig.water() == @poured
   // Each unit of air under a lid or in a hose is one that the room has lost.
   claim @rig.air() == 0
+  // A longer chain of tanks could rest more than a cell out of level.
+  claim @rig.tanks.size <= max_tanks
   // What's in the tanks and hoses changes only in a step or by a tool, and those two say how.
   claim every method except [step, apply] {
     identical(@rig.tanks, (old @rig).tanks) and identical(@rig.hoses, (old @rig).hoses)
@@ -20,6 +22,8 @@ pub type Bench { pub readonly rig: Rig, pub readonly poured: Int }
 
 // Opens the books on a rig, counting all that it has now as poured in or taken from the room.
 pub fn Bench.new(take rig: Rig) -> Bench {
+  require rig.tanks.size <= max_tanks
+
   rig.room.air = -rig.enclosed_air()
   Bench { poured: rig.water_in_play() + rig.room.drained, rig }
 }
@@ -60,6 +64,7 @@ pub fn Bench.step(edit self, edit arrivals: List<Arrival>) {
 }
 
 pub fn Bench.apply(edit self, change: Change) {
+  require change is not :add_tank(_) or @rig.tanks.size < max_tanks
   claim @poured == old @poured or change is :prime(..) | :add_tank(_) | :add_hose(_)
   claim change.spares_tanks(@rig, old @rig) and change.spares_hoses(@rig, old @rig)
 

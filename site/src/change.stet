@@ -2,7 +2,7 @@
 import shading { Vec2 }
 import ./dye { Dye }
 import ./hose { Hose }
-import ./rig { Rig }
+import ./rig { Rig, max_tanks }
 import ./tank { Tank }
 import ./tap { Tap }
 import ./units { Height }
@@ -33,6 +33,12 @@ pub fn Change.water_needed(self, rig: Rig) -> Size {
     :prime(index, _) => rig.hoses[index].air()
     else => 0
   }
+}
+
+// Whether the wall has room for all the tanks that these changes add.
+pub spec fn have_room(changes: [Change], rig: Rig) -> Bool {
+  added = changes.count(change => change is :add_tank(_))
+  added == 0 or rig.tanks.size + added <= max_tanks
 }
 
 // Each tank keeps its water and its air, unless it's erased. Its air may also change if its own lid

@@ -42,6 +42,8 @@ pub fn Carry.pick_up(rig: Rig, aim: Aim) -> Carry? {
 }
 
 pub fn Carry.move_to(edit self, at: Vec2, rig: Rig) -> List<Change> {
+  claim result.all(change => change is not :add_tank(_))
+
   var shift = at - @start, changes = List<Change>()
   @has_moved = @has_moved or shift.length() > 1
   if not @has_moved { return [] }

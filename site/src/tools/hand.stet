@@ -1,6 +1,6 @@
 // The tinkerer's hand, which turns presses and drags into changes to the rig.
 import shading { Vec2, vec2 }
-import ../change { Change }
+import ../change { Change, have_room }
 import ../drop { Drop }
 import ../dye { Dye }
 import ../rig { Rig }
@@ -32,6 +32,8 @@ pub fn Hand.offer(self, rig: Rig) -> Offer? {
 }
 
 pub fn Hand.press(edit self, rig: Rig, aim: Aim) -> List<Change> {
+  claim have_room(result, rig)
+
   (@aim, @gesture) = (aim, :idle)
   if @offer(rig) is some(offer) { return [offer.change] }
   if @tool == :pour { @gesture = :pouring }
@@ -41,6 +43,8 @@ pub fn Hand.press(edit self, rig: Rig, aim: Aim) -> List<Change> {
 }
 
 pub fn Hand.move(edit self, rig: Rig, aim: Aim) -> List<Change> {
+  claim have_room(result, rig)
+
   @aim = aim
   if edit @gesture is :carrying(carry) { return carry.move_to(aim.at, rig) }
   if edit @gesture is :sketching(stroke) and (aim.at - stroke[stroke.size - 1]).length() > 0.5 {
@@ -52,6 +56,8 @@ pub fn Hand.move(edit self, rig: Rig, aim: Aim) -> List<Change> {
 
 // It fails with a `sketch.Refusal` if what was drawn can't be made.
 pub fn Hand.release(edit self, rig: Rig) -> List<Change> {
+  claim if succeeds { have_room(result, rig) }
+
   gesture = replace(edit @gesture, :idle)
   if gesture is :carrying(carry) { return carry.put_down(rig) }
   :sketching(stroke) = gesture else return []

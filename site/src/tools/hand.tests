@@ -43,3 +43,13 @@ test "no tinkering breaks the rig" (example: Example, strokes: [Stroke; 10]) {
     }
   }
 }
+
+test "a fifteenth tank can be drawn, but not a sixteenth" {
+  tool = each(Tool.tank, :flask)
+  var bench = Bench(Example.blank.rig())
+  for count in 1..=17 {
+    x = i8(count * 14 - 127)
+    tinker(edit bench, Stroke { tool, points: [(x, 150), (x + 2, 50), (x + 8, 130)], steps: 0 })
+    expect bench.rig.tanks.size == min(count, 15)
+  }
+}

@@ -32,6 +32,8 @@ pub data Aim { at: Vec2, reach: F32 = 2.5 }
 pub data Offer { change: Change, at: Vec2 }
 
 pub fn Tool.offer(self, rig: Rig, aim: Aim, dye: Dye) -> Offer? {
+  claim if result is some(offer) { offer.change is not :add_tank(_) }
+
   match self {
     :move | :tank | :flask | :hose | :straw | :pour => none
     :tap => offer_tap(rig, aim, dye)
