@@ -59,7 +59,7 @@ fn pace(hose: Hose, stretch: Stretch, drive: Int) -> F32 {
   hose.bore.ease * thinness * 0.45 * sqrt(to_cells(drive) / (1 + F32(parcels.size) / 400))
 }
 
-fn drive_in(rig: Rig, place: Place) -> Int {
+pub fn drive_in(rig: Rig, place: Place) -> Int {
   // Two open tanks that are joined by water are at rest exactly when they're level.
   claim if step_between(rig, place) is some(step) {
     (result == 0) == (-flow.water_slack <= step <= flow.water_slack)

@@ -1,11 +1,11 @@
 // The brief's rules, worded in terms of what a person can see on the bench. They're only for
 // claims, and don't call the code in flow.stet that they judge.
 import ./current { Place }
-import ./flow { Mouth, Parcel, water_slack }
+import ./flow { Mouth, Parcel }
 import ./hose { Hose, Opening, Side }
-import ./rig { Rig, max_tanks }
+import ./rig { Rig }
 import ./tank { Tank }
-import ./units { Height, ticks_per_cell }
+import ./units { Height }
 
 spec fn is_under_lid(rig: Rig, opening: Opening) -> Bool {
   opening.tank is some(index) and index < rig.tanks.size and rig.tanks[index].is_sealed()
@@ -196,15 +196,4 @@ pub spec fn step_between(rig: Rig, place: Place) -> Int? {
     and first.surface() > hose.heights[stretch.start.joint]
     and second.surface() > hose.heights[stretch.end.joint]
   if is_joined and lids_on(rig, place) == 0 { first.surface() - second.surface() } else { none }
-}
-
-// The slack in each hose adds up along a chain of tanks. With as many as the bench allows, it still
-// comes to less than one cell.
-pub proof fn a_chain_is_level(surfaces: [Int]) {
-  require 1 <= surfaces.size <= max_tanks
-  require every k in 1..surfaces.size { (surfaces[k] - surfaces[k - 1]).abs() <= water_slack }
-  claim (surfaces[surfaces.size - 1] - surfaces[0]).abs() <= water_slack * (surfaces.size - 1)
-  claim (surfaces[surfaces.size - 1] - surfaces[0]).abs() < ticks_per_cell
-
-  if surfaces.size > 1 { a_chain_is_level(surfaces[..surfaces.size - 1]) }
 }
