@@ -3,7 +3,7 @@
 import ./change { Change }
 import ./current { Arrival }
 import ./drop { Drop }
-import ./laws { loses_only_to_hoses_and_rims, may_siphon, spares_lids }
+import ./laws { loses_only_to_hoses_and_rims, spares_lids }
 import ./physics
 import ./rig { Rig, max_tanks }
 import ./seals { keeps_seals }
@@ -46,10 +46,10 @@ pub fn Bench.step(edit self, edit arrivals: List<Arrival>) {
   // With the taps off, no water is added.
   claim if (old @rig).taps.all(tap => not tap.is_on) { @poured == old @poured }
 
-  // A tank loses only what hoses draw from it, or what goes over its rim. Each unit changes the
-  // levels, so each is judged by the rig as it is at that moment.
+  // A tank loses only what hoses draw from it, or what goes over its rim. `physics.step` claims
+  // that each unit of water which they draw keeps the siphon rule.
   claim loses_only_to_hoses_and_rims(@rig, old @rig)
-  claim before current.siphon_from(now, place, inlet, tank) { may_siphon(now, place, inlet, tank) }
+  claim never uses current.siphon_from except [physics.step]
 
   // Whatever is sealed off from the room keeps its own air and water, to the unit.
   claim keeps_seals(@rig, old @rig)

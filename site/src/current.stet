@@ -3,13 +3,16 @@ import shading { Vec2, sqrt }
 import ./drop { Drop, gravity }
 import ./flow { Mouth, Parcel }
 import ./hose { Hose, Opening, Side, Stretch }
-import ./laws { keeps_to_itself, loses_only_to_hoses, is_shut, may_siphon, step_between, water_at }
+import ./laws {
+  keeps_to_itself, loses_only_to_hoses, can_bubble_out, is_fed, is_shut, may_siphon, step_between,
+  water_at,
+}
 import ./rig { Rig }
 import ./seals { keeps_seals }
 import ./slugs { Slide, slides_in }
 import ./tank { Tank }
 import ./units { Height, to_cells }
-import ./vents { vents_of }
+import ./vents { Vents, vents_of }
 
 // A parcel that has just come to a tank, or to the bench top if `tank` is none. The scenery makes
 // its splashes and bubbles from these.
@@ -28,6 +31,10 @@ pub data Place { hose: Size, stretch: Size }
 pub fn run(edit rig: Rig, place: Place, edit arrivals: List<Arrival>) {
   claim rig.conserves(old rig) and keeps_to_itself(rig, old rig, place)
   claim loses_only_to_hoses(rig, old rig) and keeps_seals(rig, old rig)
+  claim before siphon_from(now, at, inlet, tank) { may_siphon(now, at, inlet, tank) }
+  claim if not is_shut(old rig, place) and drive_in(old rig, place) == 0 {
+    vent(place: place) called
+  }
 
   hose = rig.hoses[place.hose]
   stretch = hose.stretches[place.stretch]
@@ -133,19 +140,72 @@ fn apply_slide(edit rig: Rig, place: Place, slide: Slide, edit arrivals: List<Ar
 
 // Air that can get out comes one parcel nearer to its opening, or leaves if it's there already.
 fn vent(edit rig: Rig, place: Place, edit arrivals: List<Arrival>) {
+  proved require not is_shut(rig, place)
   claim rig.conserves(old rig) and keeps_to_itself(rig, old rig, place)
   claim loses_only_to_hoses(rig, old rig)
 
+  // It moves the air that `vents_in` picks, and no other parcel.
+  spec was = (old rig).hoses[place.hose]
+  spec span = was.stretches[place.stretch]
+  spec picked = vents_in(old rig, place)
+  claim if is_fed(rig, place, :start) {
+    rig.hoses[place.hose].has_lifted(was, span, :start, picked.start)
+  }
+
+  claim if is_fed(rig, place, :end) {
+    rig.hoses[place.hose].has_lifted(was, span, :end, picked.end)
+  }
+
+  claim every slot, parcel in was.parcels {
+    identical(rig.hoses[place.hose].parcels[slot], parcel)
+      or span.start.joint <= slot < span.start.joint + picked.start
+      or span.end.joint - picked.end <= slot < span.end.joint
+  }
+
+  vents = vents_in(rig, place)
+  if vents.start > 0 { vent_by(edit rig, place, :start, vents.start, edit arrivals) }
+  if vents.end > 0 { vent_by(edit rig, place, :end, vents.end, edit arrivals) }
+}
+
+fn vents_in(rig: Rig, place: Place) -> Vents {
+  spec parcels = rig.hoses[place.hose].parcels_in(rig.hoses[place.hose].stretches[place.stretch])
+  claim result.start + result.end <= parcels.size
+  claim every slot, parcel in parcels {
+    (to_start, to_end) =
+      (can_bubble_out(rig, place, :start, slot), can_bubble_out(rig, place, :end, slot))
+    if slot < result.start {
+      to_start
+    } else if slot >= parcels.size - result.end {
+      to_end
+    } else {
+      parcel.is_water() or not (to_start or to_end)
+    }
+  }
+
   hose = rig.hoses[place.hose]
   stretch = hose.stretches[place.stretch]
-  if hose.parcels_in(stretch).all(parcel => parcel.is_water()) { return }
+  if hose.parcels_in(stretch).all(parcel => parcel.is_water()) { return Vents {} }
   (start, end) = (mouth(rig.tanks, hose, stretch.start), mouth(rig.tanks, hose, stretch.end))
-  vents = vents_of(hose.parcels_in(stretch), hose.heights_in(stretch), start, end)
-  for (side, count) in [(Side.start, vents.start), (Side.end, vents.end)] {
-    if count == 0 { continue }
-    let_out(edit rig, place, side, edit arrivals)
-    rig.hoses[place.hose].lift_air(stretch, side, count)
+  vents_of(hose.parcels_in(stretch), hose.heights_in(stretch), start, end)
+}
+
+// Does that for the `count` parcels that are nearest to one side.
+fn vent_by(edit rig: Rig, place: Place, side: Side, count: Size, edit arrivals: List<Arrival>) {
+  proved require count > 0 and not is_shut(rig, place)
+  claim rig.conserves(old rig) and keeps_to_itself(rig, old rig, place)
+  claim loses_only_to_hoses(rig, old rig)
+  claim every index, tank in rig.tanks { tank.water <= (old rig).tanks[index].water }
+
+  spec was = (old rig).hoses[place.hose]
+  spec span = was.stretches[place.stretch]
+  claim rig.hoses[place.hose].keeps_all_but(was, span, side, count)
+  claim if is_fed(old rig, place, side) or is_fed(rig, place, side) {
+    rig.hoses[place.hose].has_lifted(was, span, side, count)
   }
+
+  stretch = rig.hoses[place.hose].stretches[place.stretch]
+  let_out(edit rig, place, side, edit arrivals)
+  rig.hoses[place.hose].lift_air(stretch, side, count)
 }
 
 // Air that's right at an opening bubbles up through the tank there, and its water takes the place.
@@ -156,6 +216,27 @@ fn let_out(edit rig: Rig, place: Place, side: Side, edit arrivals: List<Arrival>
     if rig.tanks[index].water < (old rig).tanks[index].water {
       may_siphon(old rig, place, side, index)
     }
+  }
+
+  claim every index, tank in rig.tanks { tank.water <= (old rig).tanks[index].water }
+
+  spec was = (old rig).hoses[place.hose]
+  spec span = was.stretches[place.stretch]
+  claim rig.hoses[place.hose].keeps_all_but(was, span, side, 1)
+  claim if not was.is_pinched(span) and (is_fed(old rig, place, side) or is_fed(rig, place, side)) {
+    rig.hoses[place.hose].parcels[span.slot(side, 0)].is_water()
+  }
+
+  // The bubble joins the air under that tank's lid, or else the room's.
+  claim if water_at(old rig, place, side) is some(index) {
+    (tank, had) = (rig.tanks[index], (old rig).tanks[index])
+    gained = if had.is_sealed() {
+      tank.sealed_air() - had.sealed_air()
+    } else {
+      rig.room.air - (old rig).room.air
+    }
+
+    gained == had.water - tank.water
   }
 
   stretch = rig.hoses[place.hose].stretches[place.stretch]

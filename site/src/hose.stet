@@ -123,12 +123,49 @@ pub fn Hose.push(edit self, stretch: Stretch, inlet: Side, incoming: Parcel) -> 
 
 // Among the `count` parcels nearest to one side, each bubble comes one parcel nearer to it.
 pub fn Hose.lift_air(edit self, stretch: Stretch, side: Side, count: Size) {
+  require 1 <= count <= stretch.end.joint - stretch.start.joint
+    and stretch.end.joint <= @parcels.size
   claim @water() == old @water() and @air() == old @air()
   claim identical(self, Hose { ..old self, parcels: @parcels })
+  claim @keeps_all_but(old self, stretch, side, count)
+  claim if not (old self).has_air_at(stretch, side, 0) {
+    @has_lifted(old self, stretch, side, count)
+  }
 
   for k in 1..count {
+    invariant @keeps_all_but(old self, stretch, side, k)
+    invariant (old self).has_air_at(stretch, side, 0) or @has_lifted(old self, stretch, side, k)
+
     slot = stretch.slot(side, k)
     if @parcels[slot].is_air() { @parcels.swap(stretch.slot(side, k - 1), slot) }
+  }
+}
+
+spec fn Hose.has_air_at(self, stretch: Stretch, side: Side, count: Int) -> Bool {
+  @parcels[
+    if side == :start { stretch.start.joint + count } else { stretch.end.joint - 1 - count }
+  ].is_air()
+}
+
+// Among the `count` parcels nearest to one side, there's air just where it was one parcel farther
+// in `before`. So any that was at the opening has gone, and water has come in behind.
+pub spec fn Hose.has_lifted(self, before: Hose, stretch: Stretch, side: Side, count: Int) -> Bool {
+  every k in 0..count {
+    @has_air_at(stretch, side, k) == (k + 1 < count and before.has_air_at(stretch, side, k + 1))
+  }
+}
+
+// No parcel has changed but the `count` that are nearest to one side.
+pub spec fn Hose.keeps_all_but(
+  self,
+  before: Hose,
+  stretch: Stretch,
+  side: Side,
+  count: Int,
+) -> Bool {
+  first = if side == :start { stretch.start.joint } else { stretch.end.joint - count }
+  @parcels.size == before.parcels.size and every slot, parcel in @parcels {
+    first <= slot < first + count or identical(parcel, before.parcels[slot])
   }
 }
 

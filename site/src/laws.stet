@@ -84,7 +84,13 @@ pub spec fn water_at(rig: Rig, place: Place, side: Side) -> Size? {
   hose = rig.hoses[place.hose]
   opening = hose.stretches[place.stretch].opening(side)
   index = try opening.tank
-  if rig.tanks[index].surface() > hose.heights[opening.joint] { index } else { none }
+  (tank, height) = (try rig.tanks.get(index), try hose.heights.get(opening.joint))
+  if tank.surface() > height { index } else { none }
+}
+
+// Whether there's water over this side's opening, to take the place of air that leaves by it.
+pub spec fn is_fed(rig: Rig, place: Place, side: Side) -> Bool {
+  water_at(rig, place, side) is some(index) and rig.tanks[index].water > 0
 }
 
 // Whether a stretch may take water from this tank at `inlet`. The unbroken column that starts there
@@ -123,7 +129,7 @@ pub spec fn is_shut(rig: Rig, place: Place) -> Bool {
 }
 
 // Whether a tank still has all the water that it had `before`, but for the units that hoses have
-// drawn since then. `Bench.step` claims that each of those was a working siphon's.
+// drawn since then. `physics.step` claims that each of those was a working siphon's.
 spec fn has_its_water(rig: Rig, before: Rig, index: Size) -> Bool {
   rig.tanks[index].water + current.siphon_from(tank: index).calls.size >= before.tanks[index].water
 }
@@ -183,6 +189,19 @@ pub spec fn can_reach_end(
   end.depth > 0
     and (every k in slot..parcels.size { heights[k] <= heights[k + 1] })
     and (start.depth > 0 or parcels[..slot].any(parcel => parcel.is_water()))
+}
+
+// The same, of a stretch in a rig. All that matters about an opening is whether it's under water.
+pub spec fn can_bubble_out(rig: Rig, place: Place, side: Side, slot: Int) -> Bool {
+  hose = rig.hoses[place.hose]
+  stretch = hose.stretches[place.stretch]
+  (parcels, heights) = (hose.parcels_in(stretch), hose.heights_in(stretch))
+  start = Mouth { depth: if water_at(rig, place, :start) is none { 0 } else { 1 } }
+  end = Mouth { depth: if water_at(rig, place, :end) is none { 0 } else { 1 } }
+  match side {
+    :start => can_reach_start(parcels, heights, start, end, slot)
+    :end => can_reach_end(parcels, heights, start, end, slot)
+  }
 }
 
 // If a full, open stretch has both ends under water in open tanks, this is how much higher the

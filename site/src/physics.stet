@@ -2,13 +2,18 @@
 import shading { vec2 }
 import ./current { Arrival, Place }
 import ./drop { Drop }
-import ./laws { only_overflows, loses_only_to_hoses, loses_only_to_hoses_and_rims, spares_lids }
+import ./laws {
+  may_siphon, only_overflows, loses_only_to_hoses, loses_only_to_hoses_and_rims, spares_lids,
+}
 import ./rig { Rig }
 import ./seals { keeps_seals }
 
 pub fn step(edit rig: Rig, edit arrivals: List<Arrival>) {
   claim rig.conserves(old rig)
   claim loses_only_to_hoses_and_rims(rig, old rig) and keeps_seals(rig, old rig)
+
+  // Each unit changes the levels, so each is judged by the rig as it is at that moment.
+  claim before current.siphon_from(now, at, inlet, tank) { may_siphon(now, at, inlet, tank) }
 
   for hose in 0..rig.hoses.size {
     invariant loses_only_to_hoses(rig, old rig) and keeps_seals(rig, old rig)
