@@ -4,8 +4,8 @@ import ./drop { Drop, gravity }
 import ./flow { Mouth, Parcel }
 import ./hose { Hose, Opening, Side, Stretch }
 import ./laws {
-  keeps_to_itself, loses_only_to_hoses, can_bubble_out, is_fed, is_shut, may_siphon, step_between,
-  water_at,
+  keeps_to_itself, loses_only_to_hoses, can_bubble_out, is_fed, is_shut, may_siphon, passes_a_unit,
+  step_between, water_at,
 }
 import ./rig { Rig }
 import ./seals { keeps_seals }
@@ -92,6 +92,11 @@ fn move_parcel(edit rig: Rig, place: Place, edit arrivals: List<Arrival>) {
     if rig.tanks[index].water < (old rig).tanks[index].water {
       may_siphon(old rig, place, :start, index) or may_siphon(old rig, place, :end, index)
     }
+  }
+
+  // Open tanks that are joined by water and aren't level pass a unit from the higher to the lower.
+  claim if step_between(old rig, place) is some(step) and step.abs() > flow.water_slack {
+    passes_a_unit(rig, old rig, place, if step > 0 { :start } else { :end })
   }
 
   drive = drive_in(rig, place)
@@ -317,6 +322,10 @@ fn deliver(
   claim rig.water() == (old rig).water() + parcel.water_units()
   claim rig.air() == (old rig).air() + parcel.air_units()
   claim keeps_to_itself(rig, old rig, place) and identical(rig.hoses, (old rig).hoses)
+  claim if parcel.is_water() and water_at(old rig, place, side) is some(index) {
+    rig.tanks[index].water == (old rig).tanks[index].water + 1
+  }
+
   claim every index, tank in rig.tanks {
     was = (old rig).tanks[index]
     tank.water >= was.water and tank.sealed_air() >= was.sealed_air()

@@ -26,6 +26,7 @@ pub data Opening { joint: Size, tank: Size? = none }
 // how near it is to moving the next parcel, and `traveled` counts those moves, less the backward
 // ones.
 pub data Stretch { start: Opening, end: Opening, progress: F32 = 0, traveled: Int = 0 }
+  where start.joint < end.joint
 
 pub fn Stretch.opening(self, side: Side) -> Opening {
   if side == :start { @start } else { @end }
@@ -114,6 +115,11 @@ pub fn Hose.push(edit self, stretch: Stretch, inlet: Side, incoming: Parcel) -> 
   claim @water() + result.water_units() == old @water() + incoming.water_units()
   claim @air() + result.air_units() == old @air() + incoming.air_units()
   claim identical(self, Hose { ..old self, parcels: @parcels })
+
+  // Each parcel of the stretch moves on by one, and none overtakes another.
+  spec was = (old self).parcels_in(stretch)
+  claim if inlet == :start { identical(@parcels_in(stretch) + [result], [incoming] + was) }
+  claim if inlet == :end { identical([result] + @parcels_in(stretch), was + [incoming]) }
 
   (first, last) = (stretch.start.joint, stretch.end.joint - 1)
   outgoing = @parcels.remove(if inlet == :start { last } else { first })

@@ -216,3 +216,13 @@ pub spec fn step_between(rig: Rig, place: Place) -> Int? {
     and second.surface() > hose.heights[stretch.end.joint]
   if is_joined and lids_on(rig, place) == 0 { first.surface() - second.surface() } else { none }
 }
+
+// Whether the tank at `inlet` has given one unit of water, if it had any, to the tank at the other
+// end.
+pub spec fn passes_a_unit(rig: Rig, before: Rig, place: Place, inlet: Side) -> Bool {
+  from = water_at(before, place, inlet) else return false
+  to = water_at(before, place, inlet.opposite()) else return false
+  before.tanks[from].water == 0
+    or (rig.tanks[from].water == before.tanks[from].water - 1
+      and rig.tanks[to].water == before.tanks[to].water + 1)
+}

@@ -15,10 +15,18 @@ pub fn step(edit rig: Rig, edit arrivals: List<Arrival>) {
   // Each unit changes the levels, so each is judged by the rig as it is at that moment.
   claim before current.siphon_from(now, at, inlet, tank) { may_siphon(now, at, inlet, tank) }
 
+  // No stretch misses its turn.
+  claim if succeeds {
+    every hose in 0..rig.hoses.size { has_run(hose, rig.hoses[hose].stretches.size) }
+  }
+
   for hose in 0..rig.hoses.size {
+    invariant every done in 0..hose { has_run(done, rig.hoses[done].stretches.size) }
     invariant loses_only_to_hoses(rig, old rig) and keeps_seals(rig, old rig)
 
     for stretch in 0..rig.hoses[hose].stretches.size {
+      invariant every done in 0..hose { has_run(done, rig.hoses[done].stretches.size) }
+      invariant has_run(hose, stretch)
       invariant loses_only_to_hoses(rig, old rig) and keeps_seals(rig, old rig)
 
       current.run(edit rig, Place { hose, stretch }, edit arrivals)
@@ -32,6 +40,11 @@ pub fn step(edit rig: Rig, edit arrivals: List<Arrival>) {
   }
 
   fly_drops(edit rig, edit arrivals)
+}
+
+// Whether the first `count` stretches of a hose have been run.
+spec fn has_run(hose: Size, count: Size) -> Bool {
+  every stretch in 0..count { current.run(place: Place { hose, stretch }) called }
 }
 
 // What an open tank can't hold goes over its rim, on each side in turn.
