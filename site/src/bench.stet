@@ -3,7 +3,7 @@
 import ./change { Change }
 import ./current { Arrival }
 import ./drop { Drop }
-import ./laws { loses_only_to_hoses_and_rims, spares_lids }
+import ./laws { is_connected, loses_only_to_hoses_and_rims, spares_lids }
 import ./physics
 import ./rig { Rig, max_tanks }
 import ./seals { keeps_seals }
@@ -15,6 +15,8 @@ pub type Bench { pub readonly rig: Rig, pub readonly poured: Int }
   claim @rig.air() == 0
   // A longer chain of tanks could rest more than a cell out of level.
   claim @rig.tanks.size <= max_tanks
+  // No hose goes on drawing from a tank that it has been pulled out of.
+  claim is_connected(@rig)
   // What's in the tanks and hoses changes only in a step or by a tool, and those two say how.
   claim every method except [step, apply] {
     identical(@rig.tanks, (old @rig).tanks) and identical(@rig.hoses, (old @rig).hoses)
@@ -24,6 +26,7 @@ pub type Bench { pub readonly rig: Rig, pub readonly poured: Int }
 pub fn Bench.new(take rig: Rig) -> Bench {
   require rig.tanks.size <= max_tanks
 
+  rig.reconnect()
   rig.room.air = -rig.enclosed_air()
   Bench { poured: rig.water_in_play() + rig.room.drained, rig }
 }

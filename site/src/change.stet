@@ -2,6 +2,7 @@
 import shading { Vec2 }
 import ./dye { Dye }
 import ./hose { Hose }
+import ./laws { is_connected }
 import ./rig { Rig, max_tanks }
 import ./tank { Tank }
 import ./tap { Tap }
@@ -78,7 +79,7 @@ spec fn is_pinhole_of(hose: Hose, tank: Size) -> Bool {
 }
 
 pub fn Change.apply(self, edit rig: Rig) {
-  claim rig.gains(old rig, @water_needed(old rig))
+  claim rig.gains(old rig, @water_needed(old rig)) and is_connected(rig)
   claim @spares_tanks(rig, old rig) and @spares_hoses(rig, old rig)
 
   match self {

@@ -53,6 +53,7 @@ pub data Hose {
 // A new hose is full of air.
 pub fn Hose.new(take path: List<Vec2>, bore: Bore = :hose) -> Hose {
   require path.size >= 2
+  claim result.heights == result.path.map(at => to_height(at.y)) and result.water() == 0
 
   last = path.size - 1
   Hose {
@@ -79,6 +80,7 @@ pub fn Hose.pinhole(tank: Tank, near: Vec2) -> Hose {
 pub fn Hose.lay(edit self, path: [Vec2]) {
   require path.size == @path.size
   claim identical(@parcels, old @parcels)
+  claim identical(@path, path) and @heights == @path.map(at => to_height(at.y))
 
   (@path, @heights, @grain) = (path, path.map(at => to_height(at.y)), 25)
   for k in 1..@heights.size { @grain = max(@grain, (@heights[k] - @heights[k - 1]).abs()) }

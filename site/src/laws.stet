@@ -1,5 +1,6 @@
 // The brief's rules, worded in terms of what a person can see on the bench. They're only for
 // claims, and don't call the code in flow.stet that they judge.
+import shading { Vec2 }
 import ./current { Place }
 import ./flow { Mouth, Parcel }
 import ./hose { Hose, Opening, Side }
@@ -21,6 +22,27 @@ pub spec fn lids_on(rig: Rig, place: Place) -> Int {
 spec fn opens_into(rig: Rig, place: Place, tank: Int) -> Bool {
   stretch = rig.hoses[place.hose].stretches[place.stretch]
   stretch.start.tank == some(tank) or stretch.end.tank == some(tank)
+}
+
+// Each opening knows the tank that it's in, or else it's in none. All the other rules go by that.
+pub spec fn is_connected(rig: Rig) -> Bool {
+  every hose in rig.hoses { knows_its_tanks(hose, rig.tanks) }
+}
+
+pub spec fn knows_its_tanks(hose: Hose, tanks: [Tank]) -> Bool {
+  every stretch in hose.stretches {
+    knows_its_tank(stretch.start, hose.path, tanks)
+      and knows_its_tank(stretch.end, hose.path, tanks)
+  }
+}
+
+spec fn knows_its_tank(opening: Opening, path: [Vec2], tanks: [Tank]) -> Bool {
+  at = path.get(opening.joint) else return false
+  if opening.tank is some(index) {
+    index < tanks.size and tanks[index].contains(at)
+  } else {
+    every tank in tanks { not tank.contains(at) }
+  }
 }
 
 // Only what's in the tanks and hoses may differ. Nothing has been moved, opened or shut.

@@ -3,6 +3,7 @@ import shading { Vec2 }
 import ./drop { Drop }
 import ./dye { Tint }
 import ./hose { Hose }
+import ./laws { is_connected, knows_its_tanks }
 import ./tank { Tank }
 import ./tap { Tap }
 
@@ -95,13 +96,18 @@ pub fn Rig.add_hose(edit self, hose: Hose) {
 // Finds which tank each opening is in. This has to follow any change to where things are.
 pub fn Rig.reconnect(edit self) {
   claim @conserves(old self) and identical(self, Rig { ..old self, hoses: @hoses })
-  claim same_parcels(@hoses, old @hoses)
+  claim same_parcels(@hoses, old @hoses) and is_connected(self)
 
-  for edit hose in @hoses {
-    for edit stretch in hose.stretches {
-      stretch.start.tank = tank_at(@tanks, hose.path[stretch.start.joint])
-      stretch.end.tank = tank_at(@tanks, hose.path[stretch.end.joint])
-    }
+  for edit hose in @hoses { connect(edit hose, @tanks) }
+}
+
+fn connect(edit hose: Hose, tanks: [Tank]) {
+  claim knows_its_tanks(hose, tanks)
+    and identical(hose, Hose { ..old hose, stretches: hose.stretches })
+
+  for edit stretch in hose.stretches {
+    stretch.start.tank = tank_at(tanks, hose.path[stretch.start.joint])
+    stretch.end.tank = tank_at(tanks, hose.path[stretch.end.joint])
   }
 }
 
