@@ -54,6 +54,39 @@ test "a bubble above the surface breaks the siphon, and an open leg runs dry" {
   expect rig.hoses[0].parcels[100..500].all(parcel => parcel.is_air())
 }
 
+test "a bubble or a prick anywhere above the surface stops a siphon, wherever it empties" {
+  var rig = running()
+  run_for(edit rig, each(0, 3))
+  joint = 90 + each(0..=25) * 10
+  expect rig.hoses[0].heights[joint] > rig.tanks[0].surface() + 200
+  each(Change.bubble(0, joint), Change.prick(0, joint)).apply(edit rig)
+  least = rig.tanks[0].water
+  for _ in 0..10 {
+    run_for(edit rig, 1)
+    expect rig.tanks[0].water >= least
+  }
+}
+
+test "a pinch holds only its own side of a prick" {
+  var rig = running()
+  Change.prick(0, crest).apply(edit rig)
+  Change.pinch(0, 100).apply(edit rig)
+  (held, leg) = (rig.tanks[0].water, copy rig.hoses[0].parcels[..crest])
+  run_for(edit rig, 10)
+  expect rig.tanks[0].water == held and rig.hoses[0].parcels[..crest] == leg
+  expect rig.hoses[0].parcels[crest..500].all(parcel => parcel.is_air())
+}
+
+test "patching one of several pricks leaves the others" {
+  var rig = siphon()
+  for joint in [300, 100, 200, 200, 0] { Change.prick(0, joint).apply(edit rig) }
+  patched = each(100, 200, 300)
+  Change.patch(0, patched).apply(edit rig)
+  joints = [0, 100, 200, 300, rig.hoses[0].parcels.size].filter(joint => joint != patched)
+  expect rig.hoses[0].stretches.map(it => it.start.joint) == joints[..3]
+  expect rig.hoses[0].stretches.map(it => it.end.joint) == joints[1..]
+}
+
 test "with both ends under water, a bubble rises to the top and locks the siphon" {
   var rig = running()
   run_for(edit rig, 3)

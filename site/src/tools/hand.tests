@@ -1,6 +1,7 @@
 import ../bench { Bench }
 import ../current { Arrival }
 import ../examples { Example }
+import ../hose { Hose }
 
 // A press, two drags and a release, and then a short wait.
 data Stroke { tool: Tool, points: [(i8, u8); 3], steps: u8 }
@@ -28,6 +29,21 @@ fn tinker(edit bench: Bench, stroke: Stroke) {
   for _ in 0..stroke.steps / 8 { bench.step(edit arrivals) }
 }
 
+// Its stretches cover it from end to end, and the heights that the rules go by are where it's
+// drawn.
+fn expect_whole(hose: Hose) {
+  var reached = 0
+  for stretch in hose.stretches {
+    expect stretch.start.joint == reached
+    reached = stretch.end.joint
+  }
+
+  expect reached == hose.parcels.size
+  for joint, at in hose.path {
+    expect at.is_finite() and (F32(hose.heights[joint]) - at.y * 100).abs() < 1
+  }
+}
+
 test "no tinkering breaks the rig" (example: Example, strokes: [Stroke; 10]) {
   set_time_limit(120s)
   var bench = Bench(example.rig())
@@ -37,7 +53,7 @@ test "no tinkering breaks the rig" (example: Example, strokes: [Stroke; 10]) {
     expect rig.water_in_play() + rig.room.drained == bench.poured
     expect rig.enclosed_air() == -rig.room.air
     expect rig.room.drops.all(drop => drop.at.is_finite())
-    expect rig.hoses.all(hose => hose.path.all(at => at.is_finite()))
+    for hose in rig.hoses { expect_whole(hose) }
     for tank in rig.tanks {
       expect rig.tanks.all(other => other.id == tank.id or not other.touches(tank))
     }
