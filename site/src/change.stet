@@ -110,7 +110,6 @@ fn remove_with_pinholes(edit rig: Rig, tank: Size) {
   claim Change.remove_tank(tank).spares_hoses(rig, old rig)
 
   for index in reverse 0..rig.hoses.size {
-    invariant identical(rig.tanks, (old rig).tanks)
     invariant identical(
       rig.hoses,
       (old rig).hoses[..index]

@@ -120,6 +120,7 @@ pub spec fn is_fed(rig: Rig, place: Place, side: Side) -> Bool {
 // is under water, that surface has to be lower too. Trapped air can `lift` it higher, by just as
 // much as the air at the inlet presses harder than the air at the outlet.
 pub spec fn may_siphon(rig: Rig, place: Place, inlet: Side, tank: Int) -> Bool {
+  opaque
   hose = rig.hoses[place.hose]
   stretch = hose.stretches[place.stretch]
   (parcels, heights) = (hose.parcels_in(stretch), hose.heights_in(stretch))

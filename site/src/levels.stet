@@ -44,6 +44,8 @@ proof fn a_walk_is_level(surfaces: [Int], walk: [Size]) {
     a_walk_is_level(surfaces, walk[..first] + walk[again..])
   } else {
     pigeonhole_in_range(walk, index => Int(index), 0, surfaces.size)
+
+    // With no loop, it's a chain of at most 15 tanks.
     a_chain_is_level(walk.map(index => surfaces[index]))
   }
 }

@@ -60,10 +60,6 @@ pub proof fn seals_carry_on(rig: Rig, middle: Rig, before: Rig) {
 
   about keeps_seals(rig, middle), keeps_seals(middle, before)
   claim keeps_seals(rig, before)
-
-  prove every group: Group {
-    if is_sealed_off(before, group) { is_sealed_off(middle, group) }
-  }
 }
 
 pub proof fn a_stretch_keeps_seals(rig: Rig, before: Rig, place: Place) {
@@ -79,7 +75,6 @@ pub proof fn a_stretch_keeps_seals(rig: Rig, before: Rig, place: Place) {
     totals_follow(rig.tanks, before.tanks, group.tanks, tank => tank.water)
     totals_follow(rig.hoses, before.hoses, group.hoses, hose => hose.air())
     totals_follow(rig.hoses, before.hoses, group.hoses, hose => hose.water())
-    cases group.hoses.has(place.hose)
   }
 }
 
