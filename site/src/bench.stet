@@ -53,6 +53,7 @@ pub fn Bench.step(edit self, edit arrivals: List<Arrival>) {
   // that each unit of water which they draw keeps the siphon rule.
   claim loses_only_to_hoses_and_rims(@rig, old @rig)
   claim never uses current.siphon_from except [physics.step]
+  claim physics.step called
 
   // Whatever is sealed off from the room keeps its own air and water, to the unit.
   claim keeps_seals(@rig, old @rig)

@@ -4,7 +4,7 @@ import ./drop { Drop, gravity }
 import ./flow { Mouth, Parcel }
 import ./hose { Hose, Opening, Side, Stretch }
 import ./laws {
-  keeps_to_itself, loses_only_to_hoses, can_bubble_out, is_fed, is_shut, may_siphon, passes_a_unit,
+  can_bubble_out, is_fed, is_shut, keeps_to_itself, loses_only_to_hoses, may_siphon, passes_a_unit,
   step_between, water_at,
 }
 import ./rig { Rig }
@@ -32,6 +32,9 @@ pub fn run(edit rig: Rig, place: Place, edit arrivals: List<Arrival>) {
   claim rig.conserves(old rig) and keeps_to_itself(rig, old rig, place)
   claim loses_only_to_hoses(rig, old rig) and keeps_seals(rig, old rig)
   claim before siphon_from(now, at, inlet, tank) { may_siphon(now, at, inlet, tank) }
+
+  // A pinched stretch waits just as it is, and one that's still gets the chance to let its air out.
+  claim if is_shut(old rig, place) { identical(rig, old rig) }
   claim if not is_shut(old rig, place) and drive_in(old rig, place) == 0 {
     vent(place: place) called
   }

@@ -3,7 +3,7 @@ import shading { vec2 }
 import ./current { Arrival, Place }
 import ./drop { Drop }
 import ./laws {
-  may_siphon, only_overflows, loses_only_to_hoses, loses_only_to_hoses_and_rims, spares_lids,
+  loses_only_to_hoses, loses_only_to_hoses_and_rims, may_siphon, only_overflows, spares_lids,
 }
 import ./rig { Rig }
 import ./seals { keeps_seals }

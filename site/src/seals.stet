@@ -1,7 +1,7 @@
 // What it means for air to be sealed in. Like laws.stet, this is only for claims.
 import ./current { Place }
 import ./hose { Hose, Opening }
-import ./laws { keeps_to_itself, same_apparatus, spares_lids }
+import ./laws { keeps_to_itself, same_apparatus }
 import ./rig { Rig }
 import ./tank { Tank }
 
@@ -52,8 +52,6 @@ pub spec fn keeps_seals(rig: Rig, before: Rig) -> Bool {
 }
 
 // ## Lemmas
-
-pub proof fn stillness_keeps_seals(rig: Rig) { claim keeps_seals(rig, rig) }
 
 pub proof fn seals_carry_on(rig: Rig, middle: Rig, before: Rig) {
   require keeps_seals(rig, middle) and keeps_seals(middle, before)
