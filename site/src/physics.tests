@@ -87,6 +87,15 @@ test "a lid holds the water back, by thinning the air over it" {
   expect (source.surface() + source.air_pressure() - max(bucket.surface(), 200)).abs() < 40
 }
 
+test "a lid loses just the air that a hose carries to the room, a parcel at a time" {
+  var rig = rig_of([Tank { ..box(0, 10), air: 4000 }], [hose_through([(0, 30), (40, 30)])])
+  room_air = rig.room.air
+  run_for(edit rig, 20)
+  traveled = rig.hoses[0].stretches[0].traveled
+  expect 1350 < traveled <= 1360
+  expect rig.tanks[0].air == 4000 - traveled and rig.room.air == room_air + traveled
+}
+
 test "trapped air pushes back on water that's forced in" {
   var rig = rig_of(
     [box(0, 60, depth: 25), box(40, 0, depth: 5)],
