@@ -47,43 +47,84 @@ once, so its jet is only for show, as are splashes, rising bubbles, clouds of dy
 
 ## What's proved
 
-Each of these holds for any call that doesn't panic.
+Each of these holds for any call that doesn't panic. A pricked hose counts as one hose on each side
+of the prick, except in a sealed group, which takes whole hoses.
+
+**Water and air** (rules 1 and 2)
 
 - No step and no tool makes or loses a unit of water or air, counting the drain and the room's air.
   While the taps are off, a step pours nothing in. A drop's flight ends in the drain only at the
-  bench top. (bench.stet, physics.stet, drop.stet)
-- When a parcel moves, no tank changes but those that its stretch of hose opens into. If both have
-  lids, nothing passes to or from the room. Falling drops and overflows never change a lidded tank.
-  (laws.stet, current.stet)
-- With no lid at either end, a hose takes a unit from a tank only if it isn't pinched, and the
-  unbroken column from that tank ends below the tank's surface. If that's at the outlet, any tank
-  there has a lower surface too. (`may_siphon` in laws.stet)
-- A full hose that isn't pinched, with both ends under water in open tanks, has no drive exactly when
-  the two surfaces are within 0.07 of a cell. Along a chain of up to 15 tanks, that comes to less than
-  one cell. (`step_between` and `a_chain_is_level`)
-- The air that's picked to leave by an end is just that which has water behind it, and can get to an
-  end that's under water without going downhill. (vents.stet)
+  bench top. (bench.stet, drop.stet)
+- Take any lidded tanks, with the hoses among them, where any hose that leads elsewhere is pinched.
+  After a step, that group has exactly the air and water that it had. (`keeps_seals` in seals.stet)
+- A step leaves any tank with all the water and air that it had, less the units that hoses drew from
+  it. The one exception is an open tank that overflowed, and is still full to the rim. A pinched hose
+  draws nothing. (`loses_only_to_hoses_and_rims` in laws.stet)
+- A tool changes no tank's water unless it erases that tank, and no tank's air unless it erases it or
+  moves its lid. It changes what's in a hose only by priming it, putting a bubble in it or erasing it,
+  and a tank's pinholes are erased with it. (change.stet)
+- Only a step or a tool changes a bench's tanks and hoses, and a step moves none of them, nor any lid
+  or pin. (bench.stet)
+
+**Siphons** (rule 3)
+
+- Each unit of water that a hose draws in a step is drawn by an end that's under water. At that
+  moment, the unbroken column from there ends below the tank's surface. If that's at the outlet, any
+  tank there has a lower surface too. Trapped air shifts those limits by no more than the difference
+  in its pressure at the two ends. (`may_siphon` in laws.stet, claimed in physics.stet)
 - A full hose passes on the whole difference in pressure, if it moves at all. (flow.stet)
-- A tank's surface is in the row that its water fills up to. (shape.stet)
+
+**Levels** (rule 4)
+
+- A full hose that isn't pinched, with both ends under water in open tanks, has no drive exactly when
+  the two surfaces are within 0.07 of a cell. If they aren't, each move takes one unit from the higher
+  tank, if it has any, to the lower. (current.stet)
+- Any two tanks on a bench that are joined by such hoses with no drive, through however many others,
+  are less than one cell out of level. (levels.stet)
+
+**Air in hoses** (rules 5 and 6)
+
+- In every step, each hose that isn't pinched and has no drive is vented. That picks just the air
+  which has water behind it, and can get to an end that's under water without going downhill.
+  (physics.stet, `vents_in` in current.stet)
+- So long as that end stays under water, the air that's picked comes one parcel nearer to it, or leaves
+  and joins the room or the air under that tank's lid. Venting moves no other air. (`vent`, `let_out`)
+
+**What those rest on**
+
+- A tank's surface is as high as its water fills its rows, to a hundredth of a cell. (shape.stet)
+- Under a lid, pressure times room is the amount of air, as Boyle's law has it. That's to a hundredth
+  of a cell, up to a limit of 12.5 atmospheres above the room's. (tank.stet)
+- On a bench, each end and prick of a hose goes by the tank that it's in now, as `Tank.contains` has it.
+  (`is_connected` in laws.stet)
+
+## What's checked as it runs
+
+- A bench takes no more than 15 tanks, which the proof of levels needs. It checks that whenever a tank
+  is added, and would panic at a sixteenth. It's proved that no press, drag or release asks for one.
+- Each part of a pricked hose has at least one parcel.
 
 ## What's only tested
 
-- That a hose with a drive does flow, so that tanks come to rest, and that the wall takes no more
-  than 15 tanks.
-- That the air which is picked does leave, so that a hose with no high point fills and its tanks come
-  level. That's tried on random tanks, hoses and bubbles. Also that caught air stays. (locks.tests)
-- Which tank a hose's end is in, the sizes of a tank's rows, and Boyle's law for its air.
+- That a hose with a drive does make its moves, so that siphons run and tanks come to rest.
+- That step after step gets all the air out of a hose with no high point, so that its tanks come
+  level. That's tried on random boxes and flasks, at random heights, with random hoses and bubbles.
+  Also that caught air stays, since water sliding in a hose moves air too. (locks.tests)
+- What the claims share with the code: which places are inside a tank, the sizes of its rows, which
+  parcels and pins belong to each part of a hose, and that a hose's heights are where it's drawn.
+- That air which a hose draws from under a lid goes into the hose, when its other end is in the room.
 - Where drops fly and land, how bubbles and loose water slide in a hose, and how dyes mix.
-- The tools, including random tinkering with every example, and that each example does what it says.
+- What each tool does, including random tinkering with every example, and that each example does what it says.
 - The picture. The page's tests look in it for water, hoses, streams, fittings, gauges, trapped air,
   bubbles, dye, shadows and creatures. They run on a software GPU, and it hasn't been tried on a real one.
 
 ## The code
 
 It's all in site/src. Start with flow.stet, which says which way a hose flows, vents.stet, which says
-which air gets out, and laws.stet, which words the rules above for the prover. current.stet and
-physics.stet move a `Rig` on by a step, and `Bench` keeps its books. tools/ turns the pointer into
-changes, scenery/ has what's only for show, and look/ draws it all. session.stet is the page's state.
+which air gets out, and laws.stet, which words the rules above for the prover, along with seals.stet
+and levels.stet. current.stet and physics.stet move a `Rig` on by a step, and `Bench` keeps its books.
+tools/ turns the pointer into changes, scenery/ has what's only for show, and look/ draws it all.
+session.stet is the page's state.
 
 The page uses Stet's look, tabs, tooltips, toasts, shortcuts, icons and undo. It leaves out
 extra/zoomable and extra/gestures, since the whole bench is fitted to the window and every drag
