@@ -36,3 +36,8 @@ test "a funnel gathers drops, and a flask's shoulder sheds them" {
   flask = Tank { ..box(0, 10), shape: Shape.turned([(0, 40), (20, 4)]) }
   expect follow(vec2(6, 60), flask).0 == :drained
 }
+
+test "a drop from any height runs off a bottle's flat shoulder" {
+  bottle = Tank { ..box(0, 10), shape: Shape.turned([(0, 40), (19, 40), (20, 4)]) }
+  expect follow(vec2(6, F32(each(40..90))), bottle).0 == :drained
+}

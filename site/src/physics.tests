@@ -78,6 +78,30 @@ test "a bucket that's too small overflows, and the rest goes down the drain" {
   expect rig.tanks[0].water == 2400 and rig.room.drained == 80
 }
 
+// A full hose runs from a high tank through these points, for ten seconds. There's an empty bucket
+// with its floor at 3, and its walls at 30 and 50.
+fn squirted(points: [(F32, F32)]) -> Rig {
+  hose = hose_through([(F32(0), F32(57))] + points)
+  var rig = rig_of([box(0, 55, depth: 28), box(40, 3)], [hose])
+  rig.prime(0, Dye.blue.tint())
+  run_for(edit rig, 10)
+  rig
+}
+
+test "a jet stays in a bucket, however near it starts to the wall or the floor" {
+  gap: F32 = each(0.5, 1, 1.5, 2)
+  rig = each(
+    squirted([(0, 45), (25, 28), (50 - gap, 28)]),
+    squirted([(0, 45), (40, 45), (40, 3 + gap)]),
+  )
+  expect rig.room.drained == 0 and rig.tanks[1].water > 1300
+}
+
+test "a jet that's aimed at a bucket's wall from outside doesn't fill it" {
+  rig = squirted([(0, 20), (30 - each(F32(0.5), 1, 1.5, 2), 20)])
+  expect rig.tanks[1].water == 0 and rig.room.drained > 1300
+}
+
 test "a lid holds the water back, by thinning the air over it" {
   var rig = siphon()
   rig.set_lid(0, true)
