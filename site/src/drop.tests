@@ -1,6 +1,9 @@
+import random
 import shading { black }
-import ./rig { box }
-import ./shape { Shape }
+import ./current { Arrival }
+import ./physics { rig_of, run_for }
+import ./rig { Rig, box }
+import ./shape { Shape, Span }
 
 // Follows a drop until it lands or drains.
 fn follow(from: Vec2, tank: Tank, velocity: Vec2 = Vec2.zero()) -> (Fate, Vec2) {
@@ -40,4 +43,101 @@ test "a funnel gathers drops, and a flask's shoulder sheds them" {
 test "a drop from any height runs off a bottle's flat shoulder" {
   bottle = Tank { ..box(0, 10), shape: Shape.turned([(0, 40), (19, 40), (20, 4)]) }
   expect follow(vec2(6, F32(each(40..90))), bottle).0 == :drained
+}
+
+// ## Any glass, and any drop
+
+// `widths` are at its floor, a cell above that, a cell below its rim and at its rim, so it may have
+// a flat shoulder or lip. Its rim is `lean` cells to the right of its floor.
+data Jar { widths: [Width; 4], lean: Lean, height: Size, tenths: Size, has_lid: Bool }
+  where 4 <= height <= 30 and tenths <= 10
+
+type Width = Int where 4 <= it <= 100
+type Lean = Int where -30 <= it <= 30
+
+fn Jar.tank(self) -> Tank {
+  rows = [0, 1, @height - 1, @height]
+  upright = Shape.turned(List.filled_by(4, k => (Size(rows[k]), F32(@widths[k]))))
+  shape = Shape(List.filled_by(@height + 1, row => {
+    (span, shift) = (upright.spans[row], F32(row * @lean) / F32(@height))
+    Span { left: span.left + shift, right: span.right + shift }
+  }))
+
+  Tank { ..box(0, 50), shape, water: shape.capacity() * @tenths / 10 }
+}
+
+// The second stands as near to the first as it may, in the direction of `turn`.
+fn neighbors(jars: [Jar; 2], turn: u8) -> Rig {
+  var tanks = jars.map(jar => jar.tank()), shift = Vec2.zero()
+  while tanks[1].touches(tanks[0]) {
+    shift += shading.direction(F32(turn) * 0.7) * 0.1
+    (tanks[1].x, tanks[1].floor) = (shift.x, units.to_height(50 + shift.y))
+  }
+
+  var rig = rig_of(tanks, [])
+  for index, jar in jars { rig.set_lid(index, jar.has_lid) }
+  rig
+}
+
+// A drop that starts near one of a tank's walls, or its floor or rim, at any speed.
+fn shot_near(tank: Tank, edit dice: random.Rng) -> Drop {
+  [up, side, aside, speed, angle] = List.filled_by(5, _ => F32(dice.float())) else panic("five")
+  y = tank.bottom() - 3 + up * (tank.shape.height() + 6)
+  span = tank.span_at(y)
+  x = shading.mix(span.left, span.right, shading.saturate(side * 3 - 1)) + aside * 6 - 3
+  Drop { at: vec2(x, y), velocity: shading.direction(angle * 6.3) * speed * 250, tint: black }
+}
+
+// A drop that was at `from` a step ago is still on the same side of the glass, unless it has just
+// passed through an open mouth.
+fn expect_glass_holds(tank: Tank, from: Vec2, to: Vec2) {
+  (low, high, rim) = (from.min(to), from.max(to), tank.span_at(tank.top()))
+  if low.y < tank.top() <= high.y and not tank.is_sealed() {
+    if low.x <= rim.right + 1.5 and rim.left - 1.5 <= high.x { return }
+  }
+
+  expect tank.contains(to) == tank.contains(from)
+  if tank.bottom() <= low.y and high.y < tank.top() {
+    expect (to.x < tank.span_at(to.y).left) == (from.x < tank.span_at(from.y).left)
+  }
+}
+
+test "water gets into a tank, or out of it, only by an open mouth" (
+  jars: [Jar; 2],
+  turn: u8,
+  seed: u32,
+) {
+  var rig = neighbors(jars, turn), dice = random.new(seed)
+  for shot in 0..40 {
+    for index, jar in jars { rig.tanks[index].water = jar.tank().water }
+    drop = shot_near(rig.tanks[shot % 2], edit dice)
+    if rig.tanks.any(tank => tank.is_sealed() and tank.contains(drop.at)) { continue }
+    rig.room.release(drop)
+    var at = drop.at, arrivals = List<Arrival>(), steps = 0
+    while arrivals.is_empty() {
+      physics.step(edit rig, edit arrivals)
+      next = if arrivals.first() is some(arrival) {
+        if arrival.tank is some(index) {
+          rig.tanks[index].nearest_inside(arrival.at, margin: 0.01)
+        } else {
+          arrival.at
+        }
+      } else {
+        rig.room.drops[0].at
+      }
+
+      for tank in rig.tanks { expect_glass_holds(tank, at, next) }
+      (at, steps) = (next, steps + 1)
+      expect steps < 20 * 60
+    }
+
+    rig.room.drops.clear()
+  }
+}
+
+test "what a tank of any shape can't hold goes over its rim, and doesn't get back in" (jar: Jar) {
+  var rig = rig_of([jar.tank()], [])
+  rig.tanks[0].water = rig.tanks[0].shape.capacity() + 16
+  run_for(edit rig, 10)
+  expect rig.room.released == 16 and rig.room.drained == 16
 }
