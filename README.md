@@ -113,6 +113,8 @@ of the prick, except in a sealed group, which takes whole hoses.
 - What the claims share with the code: which places are inside a tank, the sizes of its rows, which
   parcels and pins belong to each part of a hose, and that a hose's heights are where it's drawn.
 - That air which a hose draws from under a lid goes into the hose, when its other end is in the room.
+- That water in flight gets into a tank, or out of it, only by an open mouth. That's tried on random
+  flasks, with drops at any speed. (drop.tests)
 - Where drops fly and land, how bubbles and loose water slide in a hose, and how dyes mix.
 - What each tool does, including random tinkering with every example, and that each example does what it says.
 - The picture. The page's tests look in it for water, hoses, streams, fittings, gauges, trapped air,

@@ -16,6 +16,7 @@ pub data Span { left: F32, right: F32 }
 
 pub fn Span.width(self) -> F32 { @right - @left }
 pub fn Span.middle(self) -> F32 { (@left + @right) / 2 }
+pub fn Span.has(self, x: F32) -> Bool { @left <= x <= @right }
 
 pub fn Span.mix(self, other: Span, along: F32) -> Span {
   Span { left: mix(@left, other.left, along), right: mix(@right, other.right, along) }
