@@ -49,11 +49,11 @@ test "a drop from any height runs off a bottle's flat shoulder" {
 
 // `widths` are at its floor, a cell above that, a cell below its rim and at its rim, so it may have
 // a flat shoulder or lip. Its rim is `lean` cells to the right of its floor.
-data Jar { widths: [Width; 4], lean: Lean, height: Size, tenths: Size, has_lid: Bool }
+pub data Jar { widths: [Width; 4], lean: Lean, height: Size, tenths: Size, has_lid: Bool }
   where 4 <= height <= 30 and tenths <= 10
 
-type Width = Int where 4 <= it <= 100
-type Lean = Int where -30 <= it <= 30
+pub type Width = Int where 4 <= it <= 100
+pub type Lean = Int where -30 <= it <= 30
 
 fn Jar.tank(self) -> Tank {
   rows = [0, 1, @height - 1, @height]
@@ -67,7 +67,7 @@ fn Jar.tank(self) -> Tank {
 }
 
 // The second stands as near to the first as it may, in the direction of `turn`.
-fn neighbors(jars: [Jar; 2], turn: u8) -> Rig {
+pub fn neighbors(jars: [Jar; 2], turn: u8) -> Rig {
   var tanks = jars.map(jar => jar.tank()), shift = Vec2.zero()
   while tanks[1].touches(tanks[0]) {
     shift += shading.direction(F32(turn) * 0.7) * 0.1

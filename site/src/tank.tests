@@ -1,3 +1,4 @@
+import ./drop { Jar, neighbors }
 import ./dye { Dye }
 
 // It holds 40 units in each row, and 800 in all.
@@ -19,6 +20,13 @@ test "a tank contains what's between its walls" {
   for outside in [vec2(44.5, 20), vec2(55.5, 20), vec2(50, 9.5), vec2(50, 30.5)] {
     expect not beaker(0).contains(outside) and beaker(0).contains(outside, margin: 1)
   }
+}
+
+test "a flask's bulge can't stand against another's lip" {
+  lipped = Jar { widths: [4, 4, 25, 71], lean: 29, height: 17, tenths: 0, has_lid: false }
+  bulging = Jar { widths: [4, 6, 79, 15], lean: 5, height: 10, tenths: 0, has_lid: false }
+  tanks = neighbors([lipped, bulging], 54).tanks
+  expect tanks[1].span_at(67).left - tanks[0].span_at(67).right >= 2
 }
 
 test "air in half the room presses twice as hard" {
