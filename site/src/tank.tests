@@ -29,6 +29,16 @@ test "a flask's bulge can't stand against another's lip" {
   expect tanks[1].span_at(67).left - tanks[0].span_at(67).right >= 2
 }
 
+test "tanks of any shape stand two cells apart at every height" (jars: [Jar; 2], seed: u8) {
+  for turn in 0..16 {
+    [one, other] = neighbors(jars, seed +% u8(turn)).tanks else panic("there are two")
+    for ticks in max(one.floor, other.floor)..=units.to_height(min(one.top(), other.top())) by 5 {
+      (mine, theirs) = (one.span_at(to_cells(ticks)), other.span_at(to_cells(ticks)))
+      expect max(theirs.left - mine.right, mine.left - theirs.right) > 1.999
+    }
+  }
+}
+
 test "air in half the room presses twice as hard" {
   jar = Tank { ..beaker(0), air: 1040 }
   expect jar.air_pressure() == 0
