@@ -46,12 +46,20 @@ pub fn Tank.contains(self, at: Vec2, margin: F32 = 0) -> Bool {
 // Whether there's too little room between two tanks for their glass, a shelf and a lid.
 pub fn Tank.touches(self, other: Tank) -> Bool {
   (low, high) = (max(@bottom(), other.bottom()) - 1.7, min(@top(), other.top()) + 1.7)
-  for row in 0..(high - low).ceil().to_int_clamped(0, 1000) {
-    (mine, theirs) = (@span_at(low + F32(row)), other.span_at(low + F32(row)))
-    if mine.left < theirs.right + 2 and theirs.left < mine.right + 2 { return true }
-  }
+  if low >= high { return false }
 
-  false
+  // Walls are straight from one bend to the next, so they're nearest at a bend.
+  heights = (@bends() + other.bends()).map(y => y.clamp(low, high))
+  not @is_left_of(other, heights) and not other.is_left_of(self, heights)
+}
+
+// The heights at which its walls may bend.
+fn Tank.bends(self) -> List<F32> {
+  List.filled_by(@shape.spans.size, row => @bottom() + F32(row))
+}
+
+fn Tank.is_left_of(self, other: Tank, heights: [F32]) -> Bool {
+  heights.all(y => @span_at(y).right + 2 <= other.span_at(y).left)
 }
 
 // The nearest place that's no closer than `margin` to the floor or the walls.
