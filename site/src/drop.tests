@@ -89,11 +89,11 @@ fn shot_near(tank: Tank, edit dice: random.Rng) -> Drop {
 }
 
 // A drop that was at `from` a step ago is still on the same side of the glass, unless it has just
-// passed through an open mouth.
-fn expect_glass_holds(tank: Tank, from: Vec2, to: Vec2) {
+// passed through an open mouth. On its way, it may have been as far as `detour` to either side.
+fn expect_glass_holds(tank: Tank, from: Vec2, to: Vec2, detour: F32) {
   (low, high, rim) = (from.min(to), from.max(to), tank.span_at(tank.top()))
   if low.y < tank.top() <= high.y and not tank.is_sealed() {
-    if low.x <= rim.right + 1.5 and rim.left - 1.5 <= high.x { return }
+    if low.x - detour <= rim.right and rim.left <= high.x + detour { return }
   }
 
   expect tank.contains(to) == tank.contains(from)
@@ -102,36 +102,48 @@ fn expect_glass_holds(tank: Tank, from: Vec2, to: Vec2) {
   }
 }
 
+// Lets go of a drop, and checks each step until it lands or drains.
+fn expect_no_leak(take rig: Rig, drop: Drop) {
+  rig.room.release(drop)
+  var arrivals = List<Arrival>(), from = drop.at
+  for _ in 0..20 * 60 {
+    velocity = rig.room.drops[0].velocity
+    physics.step(edit rig, edit arrivals)
+    at = if arrivals.first() is some(arrival) {
+      place_of(arrival, rig)
+    } else {
+      rig.room.drops[0].at
+    }
+
+    // Glass may turn it back within a step, and a neighbor's slope may take it any distance.
+    detour = if rig.tanks.size > 1 { 1000 } else { 0.3 + velocity.x.abs() * 2 * step_seconds }
+    for tank in rig.tanks { expect_glass_holds(tank, from, at, detour) }
+    if not arrivals.is_empty() { return }
+    from = at
+  }
+
+  panic("the drop is stuck")
+}
+
+// A drop that lands in an empty tank may have gone past its floor.
+fn place_of(arrival: Arrival, rig: Rig) -> Vec2 {
+  index = arrival.tank else return arrival.at
+  rig.tanks[index].nearest_inside(arrival.at, margin: 0.01)
+}
+
 test "water gets into a tank, or out of it, only by an open mouth" (
   jars: [Jar; 2],
   turn: u8,
   seed: u32,
 ) {
-  var rig = neighbors(jars, turn), dice = random.new(seed)
+  pair = neighbors(jars, turn)
+  var dice = random.new(seed)
   for shot in 0..40 {
-    for index, jar in jars { rig.tanks[index].water = jar.tank().water }
-    drop = shot_near(rig.tanks[shot % 2], edit dice)
-    if rig.tanks.any(tank => tank.is_sealed() and tank.contains(drop.at)) { continue }
-    rig.room.release(drop)
-    var at = drop.at, arrivals = List<Arrival>(), steps = 0
-    while arrivals.is_empty() {
-      physics.step(edit rig, edit arrivals)
-      next = if arrivals.first() is some(arrival) {
-        if arrival.tank is some(index) {
-          rig.tanks[index].nearest_inside(arrival.at, margin: 0.01)
-        } else {
-          arrival.at
-        }
-      } else {
-        rig.room.drops[0].at
-      }
-
-      for tank in rig.tanks { expect_glass_holds(tank, at, next) }
-      (at, steps) = (next, steps + 1)
-      expect steps < 20 * 60
-    }
-
-    rig.room.drops.clear()
+    tank = pair.tanks[shot % 2]
+    drop = shot_near(tank, edit dice)
+    if pair.tanks.any(it => it.is_sealed() and it.contains(drop.at)) { continue }
+    expect_no_leak(rig_of([tank], []), drop)
+    expect_no_leak(pair, drop)
   }
 }
 
