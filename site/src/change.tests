@@ -1,6 +1,8 @@
 import shading { vec2 }
+import ./current { Arrival }
 import ./physics { rig_of, run_for, siphon }
 import ./rig { box }
+import ./shape { Shape }
 
 // In this siphon, the hose leaves the tank's water at joint 72, and is at its highest at joint 215.
 const crest = 215
@@ -126,6 +128,22 @@ test "a sealed bottle holds its water behind one pinhole, but not two" {
   Change.add_hose(Hose.pinhole(rig.tanks[0], vec2(-8, 24))).apply(edit rig)
   run_for(edit rig, 10)
   expect rig.tanks[0].water < held - 100 and rig.tanks[0].sealed_air() > 740
+}
+
+test "a basin that's given a lid in the middle of a flood still leaks from two pinholes" {
+  basin = Tank { ..box(0, 5), shape: Shape.box(50, 20), water: 3900 }
+  cistern = Tank { ..box(0, 55), shape: Shape.box(40, 30), water: 4000 }
+  var rig = rig_of([basin, cistern], []), arrivals = List<Arrival>()
+  Change.remove_tank(1).apply(edit rig)
+  for _ in 0..each(30..55) { physics.step(edit rig, edit arrivals) }
+  Change.set_lid(0, true).apply(edit rig)
+  for y in [7, 22] {
+    Change.add_hose(Hose.pinhole(basin, vec2(25, F32(y)))).apply(edit rig)
+  }
+
+  held = rig.tanks[0].water
+  run_for(edit rig, 10)
+  expect rig.tanks[0].water < held - 100
 }
 
 test "a hose that's taken away spills its water" {
