@@ -184,6 +184,11 @@ pub spec fn only_overflows(rig: Rig, before: Rig) -> Bool {
   }
 }
 
+// Only a lid can hold in more water than there's room for below the rim.
+pub spec fn fits_its_water(tank: Tank) -> Bool {
+  tank.is_sealed() or tank.water <= tank.shape.rows.sum()
+}
+
 spec fn is_brimming(tank: Tank) -> Bool {
   not tank.is_sealed() and tank.water >= tank.shape.rows.sum()
 }

@@ -3,7 +3,8 @@ import shading { vec2 }
 import ./current { Arrival, Place }
 import ./drop { Drop }
 import ./laws {
-  loses_only_to_hoses, loses_only_to_hoses_and_rims, may_siphon, only_overflows, spares_lids,
+  fits_its_water, loses_only_to_hoses, loses_only_to_hoses_and_rims, may_siphon, only_overflows,
+  spares_lids,
 }
 import ./rig { Rig }
 import ./seals { keeps_seals }
@@ -11,6 +12,11 @@ import ./seals { keeps_seals }
 pub fn step(edit rig: Rig, edit arrivals: List<Arrival>) {
   claim rig.conserves(old rig)
   claim loses_only_to_hoses_and_rims(rig, old rig) and keeps_seals(rig, old rig)
+
+  // Between steps, no open tank has more water than fits, so a lid always traps some air.
+  claim if succeeds {
+    every tank in rig.tanks { fits_its_water(tank) }
+  }
 
   // Each unit changes the levels, so each is judged by the rig as it is at that moment.
   claim before current.siphon_from(now, at, inlet, tank) { may_siphon(now, at, inlet, tank) }
