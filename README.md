@@ -60,6 +60,7 @@ of the prick, except in a sealed group, which takes whole hoses.
 - A step leaves any tank with all the water and air that it had, less the units that hoses drew from
   it. The one exception is an open tank that overflowed, and is still full to the rim. A pinched hose
   draws nothing. (`loses_only_to_hoses_and_rims` in laws.stet)
+- After a step, no open tank has more water than fits below its rim. (physics.stet)
 - A tool changes no tank's water unless it erases that tank, and no tank's air unless it erases it or
   moves its lid. It changes what's in a hose only by priming it, putting a bubble in it or erasing it,
   and a tank's pinholes are erased with it. (change.stet)

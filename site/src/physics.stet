@@ -39,13 +39,13 @@ pub fn step(edit rig: Rig, edit arrivals: List<Arrival>) {
     }
   }
 
+  fly_drops(edit rig, edit arrivals)
   for index in 0..rig.tanks.size {
     invariant loses_only_to_hoses_and_rims(rig, old rig) and keeps_seals(rig, old rig)
+    invariant every done in 0..index { fits_its_water(rig.tanks[done]) }
 
     overflow(edit rig, index)
   }
-
-  fly_drops(edit rig, edit arrivals)
 }
 
 // Whether the first `count` stretches of a hose have been run.
@@ -57,6 +57,9 @@ spec fn has_run(hose: Size, count: Size) -> Bool {
 fn overflow(edit rig: Rig, index: Size) {
   claim rig.conserves(old rig) and spares_lids(rig, old rig)
   claim only_overflows(rig, old rig) and keeps_seals(rig, old rig)
+  claim every k, tank in rig.tanks {
+    if k == index { fits_its_water(tank) } else { identical(tank, (old rig).tanks[k]) }
+  }
 
   tank = rig.tanks[index]
   if tank.is_sealed() { return }
