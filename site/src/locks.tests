@@ -137,6 +137,30 @@ test "a lid still holds water up in a hose that hangs open" {
   expect is_still(edit rig)
 }
 
+// Open tanks that are filled to 48 and 28, with a row of full, lidded jars between them.
+fn through_jars(jars: Size) -> Rig {
+  var rig = rig_of([box(0, 20, depth: 28)], [])
+  for k in 1..=jars {
+    rig.add_tank(box(F32(k) * 25, 5, depth: 30))
+    rig.set_lid(k, true)
+  }
+
+  rig.add_tank(box(F32(jars + 1) * 25, 20, depth: 8))
+  for k in 0..=jars {
+    rig.add_hose(hose_through([(F32(k) * 25 + 8, 22), (F32(k) * 25 + 17, 22)]))
+    rig.prime(k, Dye.blue.tint())
+  }
+
+  rig
+}
+
+test "open tanks come level through full jars with lids" {
+  jars = each(1, 4, max_tanks - 2)
+  var rig = through_jars(jars)
+  settle(edit rig)
+  expect (rig.tanks[0].surface() - rig.tanks[jars + 1].surface()).abs() < 100
+}
+
 // ## Any tanks, any hoses and any air
 
 // A tall box with its floor at 20. Its hoses end at 21 + `mouth`.
