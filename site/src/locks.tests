@@ -276,6 +276,43 @@ test "at rest, a hose of any shape holds only air that would have to go downhill
   for slot, parcel in hose.parcels { expect parcel.is_water() or is_caught(hose, slot) }
 }
 
+// A tank that may have a lid, which is `headroom` cells over its water. `joins` picks one of the
+// tanks before it, for a hose.
+data Station { width: Width, depth: Size, has_lid: Bool, headroom: Size, joins: u8 }
+  where 12 <= depth <= 40 and headroom <= 6
+
+// The first and the last are open. They're all joined in a tree, and one more hose makes a loop.
+fn network_of(stations: [Station], shortcut: (u8, u8)) -> Rig {
+  var rig = Rig {}, pairs = List<(Int, Int)>()
+  pairs.push((Int(shortcut.0) % stations.size, Int(shortcut.1) % stations.size))
+  for k, station in stations {
+    has_lid = station.has_lid and 0 < k < stations.size - 1
+    shape =
+      Shape.box(F32(station.width), if has_lid { station.depth + station.headroom } else { 100 })
+    rig.add_tank(Tank { ..box(F32(k) * 30, 20), shape, water: shape.volume_to(station.depth) })
+    rig.set_lid(k, has_lid)
+    if k > 0 { pairs.push((k, k - 1 - Int(station.joins) % k)) }
+  }
+
+  for k, (one, other) in pairs {
+    (from, to) = (F32(one) * 30 - 1, F32(other) * 30 + 1)
+    rig.add_hose(hose_through([(from, 21), (from, 10), (to, 10), (to, 21)]))
+    rig.prime(k, Dye.blue.tint())
+  }
+
+  rig
+}
+
+test "open tanks rest level, whatever lidded tanks the water between them goes through" (
+  stations: [Station; 6],
+  shortcut: (u8, u8),
+) {
+  set_time_limit(120s)
+  var rig = network_of(stations, shortcut)
+  settle(edit rig)
+  expect spread(Rig { tanks: rig.tanks.filter(tank => not tank.is_sealed()) }) < 100
+}
+
 // ## Flasks of any shape, at any heights
 
 // `widths` are at its floor, at its rim and at two heights between, and its rim is `lean` cells to
