@@ -29,7 +29,8 @@ row of one-unit parcels. The wall is about 90 cells high.
    The column is the water from the source up to the first bubble, prick or outlet. So a bubble or
    a prick above the source's surface stops it. Lower down, a bubble is swept out and a prick leaks.
 4. **Water at rest in open, connected tanks stands level within one cell.** Connected means by
-   a hose that isn't pinched or locked, with both ends under water.
+   a hose that isn't pinched or locked, with both ends under water, or by a chain of them. Tanks along
+   the chain may have lids.
 5. **A hose can lock only if it has a high point, with the hose lower on both sides.** Air that would
    have to go downhill to reach either end is caught. However slight the rise, it can hold two levels
    apart until Prime clears it, or enough pressure drives it out.
@@ -73,6 +74,9 @@ of the prick, except in a sealed group, which takes whole hoses.
   moment, the unbroken column from there ends below the tank's surface. If that's at the outlet, any
   tank there has a lower surface too. Trapped air shifts those limits by no more than the difference
   in its pressure at the two ends. (`may_siphon` in laws.stet, claimed in physics.stet)
+- The one exception is a unit that's relayed through lidded tanks, where the chain counts as one hose.
+  Each hose in it is full and isn't pinched, and has both ends under water. It leads from an open tank
+  to another whose surface is lower. (`may_relay`)
 - A full hose passes on the whole difference in pressure, if it moves at all. (flow.stet)
 
 **Levels** (rule 4)
@@ -80,8 +84,8 @@ of the prick, except in a sealed group, which takes whole hoses.
 - A full hose that isn't pinched, with both ends under water in open tanks, has no drive exactly when
   the two surfaces are within 0.07 of a cell. If they aren't, each move takes one unit from the higher
   tank, if it has any, to the lower. (current.stet)
-- Any two tanks on a bench that are joined by such hoses with no drive, through however many others,
-  are less than one cell out of level. (levels.stet)
+- Any two tanks on a bench that are joined by such hoses with no drive, through however many other
+  open tanks, are less than one cell out of level. (levels.stet)
 
 **Air in hoses** (rules 5 and 6)
 
@@ -108,6 +112,7 @@ of the prick, except in a sealed group, which takes whole hoses.
 ## What's only tested
 
 - That a hose with a drive does make its moves, so that siphons run and tanks come to rest.
+- That open tanks come level when there are lidded tanks between them. (locks.tests)
 - That step after step gets all the air out of a hose with no high point, so that its tanks come
   level. That's tried on random boxes and flasks, at random heights, with random hoses and bubbles.
   Also that caught air stays, since water sliding in a hose moves air too. (locks.tests)
@@ -125,7 +130,7 @@ of the prick, except in a sealed group, which takes whole hoses.
 
 It's all in site/src. Start with flow.stet, which says which way a hose flows, vents.stet, which says
 which air gets out, and laws.stet, which words the rules above for the prover, along with seals.stet
-and levels.stet. current.stet and physics.stet move a `Rig` on by a step, and `Bench` keeps its books.
+and levels.stet. current.stet, relays.stet and physics.stet move a `Rig` on by a step, and `Bench` keeps its books.
 tools/ turns the pointer into changes, scenery/ has what's only for show, and look/ draws it all.
 session.stet is the page's state.
 

@@ -7,6 +7,7 @@ import ./laws { is_connected, loses_only_to_hoses_and_rims, spares_lids }
 import ./physics
 import ./rig { Rig, max_tanks }
 import ./seals { keeps_seals }
+import ./relays
 
 pub type Bench { pub readonly rig: Rig, pub readonly poured: Int }
   // Each unit of water that was ever poured is in a tank, in a hose, in flight or down the drain.
@@ -50,9 +51,10 @@ pub fn Bench.step(edit self, edit arrivals: List<Arrival>) {
   claim if (old @rig).taps.all(tap => not tap.is_on) { @poured == old @poured }
 
   // A tank loses only what hoses draw from it, or what goes over its rim. `physics.step` claims
-  // that each unit of water which they draw keeps the siphon rule.
+  // that each unit of water which they draw keeps the siphon rule, or is relayed to a lower tank.
   claim loses_only_to_hoses_and_rims(@rig, old @rig)
   claim never uses current.siphon_from except [physics.step]
+  claim never uses relays.hand_over except [physics.step]
   claim physics.step called
 
   // Whatever is sealed off from the room keeps its own air and water, to the unit.

@@ -63,7 +63,7 @@ pub fn run(edit rig: Rig, place: Place, edit arrivals: List<Arrival>) {
 
 // How many parcels move in a step. As Torricelli found, that goes with the square root of the
 // drive. A long hose is slower, and one with only air in it is quicker.
-fn pace(hose: Hose, stretch: Stretch, drive: Int) -> F32 {
+pub fn pace(hose: Hose, stretch: Stretch, drive: Int) -> F32 {
   parcels = hose.parcels_in(stretch)
   thinness: F32 = if parcels.all(parcel => parcel.is_air()) { 5 } else { 1 }
   hose.bore.ease * thinness * 0.45 * sqrt(to_cells(drive) / (1 + F32(parcels.size) / 400))
@@ -282,8 +282,8 @@ fn draw(edit rig: Rig, place: Place, inlet: Side) -> Parcel? {
   draw_air(edit rig, place, inlet)
 }
 
-// Water gets from a tank into a hose only here. A step's claims count these calls, so any other way
-// would break them.
+// Water gets from a tank into a hose only here, or in a relay. A step's claims count these calls,
+// so any other way would break them.
 fn siphon_from(edit rig: Rig, place: Place, inlet: Side, tank: Size) -> Parcel {
   require rig.hoses[place.hose].stretches[place.stretch].opening(inlet).tank == tank
 

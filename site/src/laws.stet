@@ -4,6 +4,7 @@ import shading { Vec2 }
 import ./current { Place }
 import ./flow { Mouth, Parcel }
 import ./hose { Hose, Opening, Side }
+import ./relays { Leg }
 import ./rig { Rig }
 import ./tank { Tank }
 import ./units { Height }
@@ -144,6 +145,48 @@ pub spec fn may_siphon(rig: Rig, place: Place, inlet: Side, tank: Int) -> Bool {
     })
 }
 
+// Whether water may be relayed along this way: from an open tank, by full hoses and through any
+// lidded tanks, to an open one whose surface is lower.
+pub spec fn may_relay(rig: Rig, way: [Leg]) -> Bool {
+  way.first() is some(first)
+    and rig.tanks.get(first.from) is some(source)
+    and not source.is_sealed()
+    and leads_down(rig, way, first.from, source.surface())
+}
+
+pub spec fn leads_down(rig: Rig, way: [Leg], from: Size, level: Int) -> Bool {
+  last = way.last() else return false
+  way[0].from == from
+    and (every leg in way { is_full_leg(rig, leg) })
+    and (every k in 1..way.size { way[k].from == way[k - 1].to })
+    and rig.tanks.get(last.to) is some(outlet)
+    and not outlet.is_sealed()
+    and outlet.surface() < level
+}
+
+// It's full and isn't pinched, and its ends are under the water of the tanks that it names.
+pub spec fn is_full_leg(rig: Rig, leg: Leg) -> Bool {
+  opaque
+  hose = rig.hoses.get(leg.place.hose) else return false
+  stretch = hose.stretches.get(leg.place.stretch) else return false
+  water_at(rig, leg.place, leg.inlet) == some(leg.from)
+    and water_at(rig, leg.place, leg.inlet.opposite()) == some(leg.to)
+    and not hose.is_pinched(stretch)
+    and hose.parcels_in(stretch).all(parcel => parcel.is_water())
+}
+
+// Colors may have moved, but every tank and hose has as much water and air as it had.
+pub spec fn same_amounts(rig: Rig, before: Rig) -> Bool {
+  same_apparatus(rig, before)
+    and rig.conserves(before)
+    and (every index, tank in rig.tanks {
+      tank.water == before.tanks[index].water and tank.air == before.tanks[index].air
+    })
+    and every index, hose in rig.hoses {
+      hose.water() == before.hoses[index].water() and hose.air() == before.hoses[index].air()
+    }
+}
+
 // Nothing may pass through a stretch that's pinched.
 pub spec fn is_shut(rig: Rig, place: Place) -> Bool {
   rig.hoses.get(place.hose) is some(hose)
@@ -152,9 +195,10 @@ pub spec fn is_shut(rig: Rig, place: Place) -> Bool {
 }
 
 // Whether a tank still has all the water that it had `before`, but for the units that hoses have
-// drawn since then. `physics.step` claims that each of those was a working siphon's.
+// drawn since then. `physics.step` claims that each of those was a working siphon's or relay's.
 spec fn has_its_water(rig: Rig, before: Rig, index: Size) -> Bool {
-  rig.tanks[index].water + current.siphon_from(tank: index).calls.size >= before.tanks[index].water
+  drawn = current.siphon_from(tank: index).calls.size + relays.hand_over(source: index).calls.size
+  rig.tanks[index].water + drawn >= before.tanks[index].water
 }
 
 spec fn has_its_air(rig: Rig, before: Rig, index: Size) -> Bool {

@@ -138,7 +138,7 @@ test "a lid still holds water up in a hose that hangs open" {
 }
 
 // Open tanks that are filled to 48 and 28, with a row of full, lidded jars between them.
-fn through_jars(jars: Size) -> Rig {
+pub fn through_jars(jars: Size) -> Rig {
   var rig = rig_of([box(0, 20, depth: 28)], [])
   for k in 1..=jars {
     rig.add_tank(box(F32(k) * 25, 5, depth: 30))

@@ -3,14 +3,15 @@ import shading { vec2 }
 import ./current { Arrival, Place }
 import ./drop { Drop }
 import ./laws {
-  fits_its_water, loses_only_to_hoses, loses_only_to_hoses_and_rims, may_siphon, only_overflows,
-  spares_lids,
+  fits_its_water, loses_only_to_hoses, loses_only_to_hoses_and_rims, may_relay, may_siphon,
+  only_overflows, same_apparatus, spares_lids,
 }
+import ./relays
 import ./rig { Rig }
 import ./seals { keeps_seals }
 
 pub fn step(edit rig: Rig, edit arrivals: List<Arrival>) {
-  claim rig.conserves(old rig)
+  claim rig.conserves(old rig) and same_apparatus(rig, old rig)
   claim loses_only_to_hoses_and_rims(rig, old rig) and keeps_seals(rig, old rig)
 
   // Between steps, no open tank has more water than fits, so a lid always traps some air.
@@ -20,6 +21,7 @@ pub fn step(edit rig: Rig, edit arrivals: List<Arrival>) {
 
   // Each unit changes the levels, so each is judged by the rig as it is at that moment.
   claim before current.siphon_from(now, at, inlet, tank) { may_siphon(now, at, inlet, tank) }
+  claim before relays.hand_over(now, _, way) { may_relay(now, way) }
 
   // No stretch misses its turn.
   claim if succeeds {
@@ -39,6 +41,7 @@ pub fn step(edit rig: Rig, edit arrivals: List<Arrival>) {
     }
   }
 
+  relays.step(edit rig, edit arrivals)
   fly_drops(edit rig, edit arrivals)
   for index in 0..rig.tanks.size {
     invariant loses_only_to_hoses_and_rims(rig, old rig) and keeps_seals(rig, old rig)

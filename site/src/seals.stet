@@ -76,6 +76,30 @@ pub proof fn a_stretch_keeps_seals(rig: Rig, before: Rig, place: Place) {
   }
 }
 
+// Whatever happens among the open tanks, no seal is broken if all the rest have what they had.
+pub proof fn open_tanks_break_no_seal(rig: Rig, before: Rig) {
+  require same_apparatus(rig, before)
+  require every index, tank in rig.tanks {
+    was = before.tanks[index]
+    tank.air == was.air and (tank.water == was.water or not was.is_sealed())
+  }
+
+  require every index, hose in rig.hoses {
+    hose.water() == before.hoses[index].water() and hose.air() == before.hoses[index].air()
+  }
+
+  claim keeps_seals(rig, before)
+
+  prove every group: Group {
+    if is_sealed_off(before, group) { holds_the_same(rig, before, group) }
+  } by {
+    totals_follow(rig.tanks, before.tanks, group.tanks, tank => tank.sealed_air())
+    totals_follow(rig.tanks, before.tanks, group.tanks, tank => tank.water)
+    totals_follow(rig.hoses, before.hoses, group.hoses, hose => hose.air())
+    totals_follow(rig.hoses, before.hoses, group.hoses, hose => hose.water())
+  }
+}
+
 // If only the chosen items change, their total changes as the whole does. If only the others do, it
 // stays as it was.
 proof fn totals_follow<T: Exact>(now: [T], was: [T], chosen: Set<Int>, amount: fn(T) -> Int) {

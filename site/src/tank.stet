@@ -131,5 +131,8 @@ pub fn Tank.mouth_at(self, height: Height) -> Mouth {
 
 pub fn Tank.add_water(edit self, tint: Tint) {
   @water += 1
-  @tint = @tint.mix(tint, 1 / F32(@water))
+  @stir_in(tint)
 }
+
+// Gives one unit of its water this color.
+pub fn Tank.stir_in(edit self, tint: Tint) { @tint = @tint.mix(tint, 1 / F32(@water)) }

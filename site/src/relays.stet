@@ -1,0 +1,146 @@
+// Passes water from one open tank to another, through lidded tanks that stand between them.
+//
+// A unit of water raises the pressure in a full jar by more than a cell. So a hose into a jar has
+// to rest under a push of half that, and by themselves such hoses would hold two levels apart. But
+// a unit that goes in by one hose as another goes out by the next doesn't squeeze the jar's air at
+// all.
+import shading { fract }
+import ./current { Arrival, Place, drive_in, pace }
+import ./flow { water_slack }
+import ./hose { Side }
+import ./laws { is_full_leg, leads_down, loses_only_to_hoses, may_relay, same_amounts }
+import ./rig { Rig }
+import ./seals { keeps_seals }
+
+// A stretch that water would enter at `inlet`, on its way between these tanks.
+pub data Leg { place: Place, inlet: Side, from: Size, to: Size }
+
+pub fn step(edit rig: Rig, edit arrivals: List<Arrival>) {
+  claim rig.conserves(old rig) and keeps_seals(rig, old rig) and loses_only_to_hoses(rig, old rig)
+  claim before hand_over(now, _, way) { may_relay(now, way) }
+
+  for source in 0..rig.tanks.size {
+    invariant loses_only_to_hoses(rig, old rig) and keeps_seals(rig, old rig)
+
+    relay(edit rig, source, edit arrivals)
+  }
+}
+
+// Moves on by one step whatever water this tank has to send.
+fn relay(edit rig: Rig, source: Size, edit arrivals: List<Arrival>) {
+  claim rig.conserves(old rig) and keeps_seals(rig, old rig) and loses_only_to_hoses(rig, old rig)
+  claim before hand_over(now, _, way) { may_relay(now, way) }
+
+  if rig.tanks[source].is_sealed() or rig.tanks[source].water == 0 { return }
+  var seen = Set.of([source])
+  way = way_down(rig, source, rig.tanks[source].surface(), edit seen) else return
+
+  // The first stretch has no drive of its own, so its `progress` can count for the whole way.
+  first = way[0].place
+  progress = rig.hoses[first.hose].stretches[first.stretch].progress + pace_along(rig, way)
+  if progress >= 1 { pass_a_unit(edit rig, source, way, edit arrivals) }
+  set_progress(edit rig, first, fract(progress))
+}
+
+fn set_progress(edit rig: Rig, place: Place, progress: F32) {
+  claim rig.conserves(old rig) and keeps_seals(rig, old rig)
+  claim identical(rig.tanks, (old rig).tanks)
+
+  rig.hoses[place.hose].stretches[place.stretch].progress = progress
+  proof seals.open_tanks_break_no_seal(rig, old rig)
+}
+
+fn pass_a_unit(edit rig: Rig, source: Size, way: [Leg], edit arrivals: List<Arrival>) {
+  proved require may_relay(rig, way)
+  claim rig.conserves(old rig) and keeps_seals(rig, old rig) and loses_only_to_hoses(rig, old rig)
+  claim before hand_over(now, _, along) { may_relay(now, along) }
+
+  hand_over(edit rig, source, way)
+  spec handed = rig
+  for leg in way {
+    invariant same_amounts(rig, handed)
+
+    carry_dye(edit rig, leg, edit arrivals)
+  }
+
+  proof seals.open_tanks_break_no_seal(rig, old rig)
+}
+
+// A way through lidded tanks to an open one that's lower than `level`.
+fn way_down(rig: Rig, from: Size, level: Int, edit seen: Set<Size>) -> List<Leg>? {
+  claim if result is some(way) { leads_down(rig, way, from, level) }
+
+  for leg in legs_from(rig, from) {
+    if seen.has(leg.to) { continue }
+    seen.add(leg.to)
+    if rig.tanks[leg.to].is_sealed() {
+      if way_down(rig, leg.to, level, edit seen) is some(rest) { return [leg] + rest }
+    } else if rig.tanks[leg.to].surface() < level - water_slack {
+      return [leg]
+    }
+  }
+
+  none
+}
+
+// The full, still stretches that lead from under this tank's water to under another's. One with no
+// lid at either end needs no help.
+fn legs_from(rig: Rig, from: Size) -> List<Leg> {
+  claim result.all(leg => leg.from == from and is_full_leg(rig, leg))
+
+  var legs = List<Leg>()
+  for index, hose in rig.hoses {
+    for k, stretch in hose.stretches {
+      inlet: Side = if stretch.start.tank == from { :start } else { :end }
+      (near, far) = (stretch.opening(inlet), stretch.opening(inlet.opposite()))
+      to = far.tank else continue
+      place = Place { hose: index, stretch: k }
+      is_leg = near.tank == from
+        and (rig.tanks[from].is_sealed() or rig.tanks[to].is_sealed())
+        and rig.tanks[from].surface() > hose.heights[near.joint]
+        and rig.tanks[to].surface() > hose.heights[far.joint]
+        and not hose.is_pinched(stretch)
+        and hose.parcels_in(stretch).all(parcel => parcel.is_water())
+        and drive_in(rig, place) == 0
+      if is_leg { legs.push(Leg { place, inlet, from, to }) }
+    }
+  }
+
+  legs
+}
+
+// The stretches share the fall between them, and go as fast as the slowest.
+fn pace_along(rig: Rig, way: [Leg]) -> F32 {
+  fall = rig.tanks[way[0].from].surface() - rig.tanks[way[way.size - 1].to].surface()
+  var slowest: F32 = 1
+  for leg in way {
+    hose = rig.hoses[leg.place.hose]
+    slowest = min(slowest, pace(hose, hose.stretches[leg.place.stretch], fall.ceil_div(way.size)))
+  }
+
+  slowest
+}
+
+// Each hose and jar on the way gets a unit and gives one, so only the two ends' amounts change.
+fn hand_over(edit rig: Rig, source: Size, way: [Leg]) {
+  require way[0].from == source
+
+  rig.tanks[source].water -= 1
+  rig.tanks[way[way.size - 1].to].water += 1
+}
+
+// The colors move on by one parcel.
+fn carry_dye(edit rig: Rig, leg: Leg, edit arrivals: List<Arrival>) {
+  claim same_amounts(rig, old rig)
+
+  edit hose = rig.hoses[leg.place.hose]
+  stretch = hose.stretches[leg.place.stretch]
+  parcel = hose.push(stretch, leg.inlet, :water(rig.tanks[leg.from].tint))
+  :water(tint) = parcel else panic("a leg is full of water")
+  hose.stretches[leg.place.stretch].traveled += if leg.inlet == :start { 1 } else { -1 }
+  rig.tanks[leg.to].stir_in(tint)
+
+  joint = stretch.opening(leg.inlet.opposite()).joint
+  (at, velocity) = (hose.path[joint], hose.aim(joint) * 10)
+  arrivals.push(Arrival { parcel, at, velocity, tank: leg.to, is_from_hose: true })
+}
