@@ -264,6 +264,19 @@ test "Undo takes back what the jug poured" {
   expect page.poured() == 0 and page.tab.has_text(css(".story"), "Draw a tank")
 }
 
+test "a hose that's being drawn outlasts the touch of a second finger" {
+  set_time_limit(5m)
+  page = visit(:blank)
+  page.tab.click("Hose")
+  page.touch(-30, 50)
+  page.slide_to(-20, 50)
+  page.touch(40, 10, finger: 2)
+  page.tab.finger_up(finger: 2)
+  page.slide_to(-5, 50)
+  page.tab.finger_up()
+  expect page.books()[1] == "Air under lids and in hoses: 100"
+}
+
 test "a key picks up a tool, and the page says how to use it" {
   tab = open_tab("/")
   tab.press("n")

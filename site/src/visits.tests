@@ -46,6 +46,16 @@ pub fn Visit.drag_with(self, tool: Str, points: [(F32, F32)]) {
   @tab.pointer_up()
 }
 
+pub fn Visit.touch(self, x: F32, y: F32, finger: Int = 1) {
+  (left, top) = @pixel_of(x, y)
+  @tab.finger_down(css("canvas"), left, top, finger: finger)
+}
+
+pub fn Visit.slide_to(self, x: F32, y: F32, finger: Int = 1) {
+  (left, top) = @pixel_of(x, y)
+  @tab.finger_move(css("canvas"), left, top, finger: finger)
+}
+
 pub type Hue = pale | dark | blue | green | gold | orange | pink
 
 pub fn Visit.hue_at(self, x: F32, y: F32) -> Hue {
