@@ -277,6 +277,35 @@ test "a hose that's being drawn outlasts the touch of a second finger" {
   expect page.books()[1] == "Air under lids and in hoses: 100"
 }
 
+// The books after a drag with this tool. The click with a lid shows any tank that it left there.
+fn books_after_drag(tool: Str, has_second_finger: Bool) -> List<Text> {
+  page = visit(:blank)
+  page.drag_with("Tank", [(-40, 20), (-20, 40)])
+  page.tab.click(tool)
+  page.touch(if tool == "Move" { -25 } else { 0 }, 35)
+  page.slide_to(5, 50)
+  if has_second_finger {
+    page.touch(45, 10, finger: 2)
+    page.slide_to(50, 30, finger: 2)
+    page.tab.finger_up(finger: 2)
+  }
+
+  page.slide_to(30, 60)
+  wait(1s)
+  page.tab.finger_up()
+  wait(2s)
+  page.click_with("Lid", 25, 55)
+  page.books()
+}
+
+test "a second finger makes no difference to any kind of drag" {
+  set_time_limit(5m)
+  tool = each("Move", "Tank", "Hose", "Pour")
+  alone = books_after_drag(tool, false)
+  expect alone != ["Water: 0 poured = 0 here + 0 drained", "Air under lids and in hoses: 0"]
+  expect books_after_drag(tool, true) == alone
+}
+
 test "a key picks up a tool, and the page says how to use it" {
   tab = open_tab("/")
   tab.press("n")
