@@ -33,9 +33,9 @@ view Page() {
         on.mount={session.show_on(element)}
         on.pointerdown={session.press(event)}
         on.pointermove={session.move(event)}
-        on.pointerup={session.release()}
-        on.pointercancel={session.leave()}
-        on.pointerleave={session.leave()}
+        on.pointerup={session.release(event)}
+        on.pointercancel={session.leave(event)}
+        on.pointerleave={session.leave(event)}
       ></canvas>
       if session.has_gpu == false { <p class="alert warning">"This page needs WebGPU."</p> }
     </tabs.Panel>

@@ -59,16 +59,26 @@ pub fn choose(chosen: Dye) { @hand.dye = chosen }
 
 // ## The pointer
 
+// The id of the pointer that pressed last. Until its gesture ends, other fingers are ignored.
+var holder = 0
+
+fn is_stray(event: PointerEvent) -> Bool { not @hand.is_idle() and event.id != @holder }
+
 pub fn press(event: PointerEvent) {
-  if event.button != 0 { return }
+  if event.button != 0 or is_stray(event) { return }
+  @holder = event.id
   changes = @hand.press(@world.bench.rig, aim_of(event))
   if not changes.is_empty() or @hand.gesture is :pouring | :carrying(_) { @history.record(@world) }
   @world.apply(changes)
 }
 
-pub fn move(event: PointerEvent) { @world.apply(@hand.move(@world.bench.rig, aim_of(event))) }
+pub fn move(event: PointerEvent) {
+  if is_stray(event) { return }
+  @world.apply(@hand.move(@world.bench.rig, aim_of(event)))
+}
 
-pub fn release() {
+pub fn release(event: PointerEvent) {
+  if is_stray(event) { return }
   was_sketching = @hand.gesture is :sketching(_)
   changes = @hand.release(@world.bench.rig) catch refusal {
     toasts.show(refusal.reason)
@@ -79,7 +89,9 @@ pub fn release() {
   @world.apply(changes)
 }
 
-pub fn leave() { @hand.withdraw() }
+pub fn leave(event: PointerEvent) {
+  if not is_stray(event) { @hand.withdraw() }
+}
 
 // A finger is less exact than a mouse, so it reaches farther.
 fn aim_of(event: PointerEvent) -> Aim {
