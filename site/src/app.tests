@@ -251,6 +251,18 @@ test "Undo takes back a change or a new example, and Redo and Start again work t
   expect page.poured() == 100
 }
 
+test "a click on a tank that doesn't move it leaves Redo alone" {
+  set_time_limit(5m)
+  page = visit(:blank)
+  page.drag_with("Tank", [(0, 20), (20, 40)])
+  page.drag_with("Hose", [(-30, 50), (-5, 50)])
+  page.tab.click("Undo")
+  page.click_with("Move", 10, 30)
+  expect not page.tab.is_disabled("Redo")
+  page.tab.click("Redo")
+  expect page.books()[1] == "Air under lids and in hoses: 100"
+}
+
 test "Undo takes back what the jug poured" {
   set_time_limit(5m)
   page = visit(:blank)
