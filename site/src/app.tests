@@ -1,4 +1,5 @@
 import test_tabs { css, open_tab, wait }
+import ./tools/tool { Tool }
 import ./visits { visit }
 
 with test_tabs
@@ -261,6 +262,46 @@ test "a click on a tank that doesn't move it leaves Redo alone" {
   expect not page.tab.is_disabled("Redo")
   page.tab.click("Redo")
   expect page.books()[1] == "Air under lids and in hoses: 100"
+}
+
+test "a gesture is one step of Undo if it changes anything, and otherwise none" {
+  set_time_limit(5m)
+  page = visit(:blank)
+  page.tab.click("Pause")
+  steps: List<(Str, List<(F32, F32)>)> = [
+    ("Tank", [(0, 20), (20, 40)]),
+    ("Move", [(10, 30), (15, 30), (20, 30)]),
+    ("Hose", [(-30, 50), (-5, 50)]),
+    ("Prime", [(-20, 50)]),
+    ("Straw", [(-30, 70), (-5, 70)]),
+    ("Tap", [(40, 70)]),
+    ("Move", [(38, 73.5)]),
+    ("Lid", [(20, 30)]),
+  ]
+
+  for (tool, points) in steps { page.drag_with(tool, points) }
+  page.tab.click("Undo")
+
+  // Each tool on the bare wall, and then on things that it has nothing to do to.
+  for tool in Tool.all {
+    if tool != :tap { page.click_with(tool.label, -40, 15) }
+  }
+
+  page.click_with("Move", 20, 30)
+  page.click_with("Move", -20, 50)
+  page.click_with("Prime", -20, 50)
+  page.click_with("Bubble", -20, 70)
+  page.click_with("Prick", -31, 50)
+  expect not page.tab.is_disabled("Redo")
+
+  // Choosing the bare wall was a step too.
+  var undone = 1
+  while not page.tab.is_disabled("Undo") {
+    page.tab.click("Undo")
+    undone += 1
+  }
+
+  expect undone == steps.size + 1
 }
 
 test "Undo takes back what the jug poured" {
