@@ -5,6 +5,7 @@ import graphics
 import shading { vec2 }
 import extra/undo { History }
 import widgets/toasts
+import ./change { Change }
 import ./dye { Dye }
 import ./examples { Example }
 import ./tools/hand { Hand }
@@ -66,31 +67,43 @@ fn is_stray(event: PointerEvent) -> Bool { not @hand.is_idle() and event.id != @
 
 pub fn press(event: PointerEvent) {
   if event.button != 0 or is_stray(event) { return }
-  @holder = event.id
-  changes = @hand.press(@world.bench.rig, aim_of(event))
-  if not changes.is_empty() or @hand.gesture is :pouring | :carrying(_) { @history.record(@world) }
-  @world.apply(changes)
+  (@holder, @is_recorded) = (event.id, false)
+  make(@hand.press(@world.bench.rig, aim_of(event)))
 }
 
 pub fn move(event: PointerEvent) {
   if is_stray(event) { return }
-  @world.apply(@hand.move(@world.bench.rig, aim_of(event)))
+  make(@hand.move(@world.bench.rig, aim_of(event)))
 }
 
 pub fn release(event: PointerEvent) {
   if is_stray(event) { return }
-  was_sketching = @hand.gesture is :sketching(_)
   changes = @hand.release(@world.bench.rig) catch refusal {
     toasts.show(refusal.reason)
     return
   }
 
-  if was_sketching { @history.record(@world) }
-  @world.apply(changes)
+  make(changes)
 }
 
 pub fn leave(event: PointerEvent) {
   if not is_stray(event) { @hand.withdraw() }
+}
+
+// A gesture becomes a step of Undo when it first changes something, so an idle click spares Redo.
+var is_recorded = false
+
+fn record(take before: World) {
+  @history.record(before)
+  @is_recorded = true
+}
+
+fn make(changes: [Change]) {
+  if changes.is_empty() { return }
+  if @is_recorded { return @world.apply(changes) }
+  before = copy @world
+  @world.apply(changes)
+  if @world.bench.rig != before.bench.rig { record(before) }
 }
 
 // A finger is less exact than a mouse, so it reaches farther.
@@ -128,6 +141,7 @@ task play {
     unspent += min((now - last_frame) / 1000.0, 0.1) * @pace.speed
     last_frame = now
     while unspent >= step_seconds {
+      if @hand.gesture is :pouring and not @is_recorded { record(@world) }
       @world.step(@hand)
       unspent -= step_seconds
     }
