@@ -16,6 +16,20 @@ is scripted. They're made of the same parts that you have.
     stet prove    # proves the claims
     stet test     # runs the tests, some of them in Chromium
 
+## Open questions
+
+The spec doesn't settle these. Each says what the page does today.
+
+- **Should loose water under a lid join that tank?** A tap or the jug can be held inside a lidded
+  tank, a hose can be erased there, and a lid can go on over falling drops. That water is put outside
+  the glass, and runs down it. Letting it in would end the rule that a sealed tank keeps its amounts.
+- **Should a rig be saved?** A reload loses it without warning. Choosing another example replaces it,
+  and only Undo, which has 50 steps, brings it back.
+- **Should the bench work by keyboard?** Keys choose tools and examples, and run the clock and Undo.
+  But drawing, moving, pouring and every click with a tool need a pointer.
+- **Should the view take in all that's been built?** It fits the example, so what's drawn at the edge
+  of a wide window is out of reach in a narrow one.
+
 ## The rules
 
 Water and air come in whole units, four to a cell. A tank holds a count of each, and a hose holds a
@@ -27,7 +41,8 @@ row of one-unit parcels. The wall is about 90 cells high.
    lid or erase the tank.
 3. **A siphon runs only while its column is unbroken and its outlet is below the source's surface.**
    The column is the water from the source up to the first bubble, prick or outlet. So a bubble or
-   a prick above the source's surface stops it. Lower down, a bubble is swept out and a prick leaks.
+   a prick above the source's surface stops it. Lower than that on the way down, a bubble is swept
+   out and a prick leaks.
 4. **Water at rest in open, connected tanks stands level within one cell.** Connected means by
    a hose that isn't pinched or locked, with both ends under water, or by a chain of them. Tanks along
    the chain may have lids.
@@ -45,6 +60,9 @@ Some things are simpler than life. Water in a hose has no momentum, and air is s
 That air is 2.5 times softer than the real thing, so that you can see it give. A hose holds the same
 amount however far it's stretched. Water that leaves a hose under a lid is counted in that tank at
 once, so its jet is only for show, as are splashes, rising bubbles, clouds of dye and the fish.
+Very rarely, water with a bubble in it trembles by one parcel in a stretched hose, and never rests.
+
+A press or a drag is one step of Undo if it changes anything. A second finger is ignored during a drag.
 
 ## What's proved
 
