@@ -19,11 +19,7 @@ pub fn step(edit rig: Rig, edit arrivals: List<Arrival>) {
   claim rig.conserves(old rig) and keeps_seals(rig, old rig) and loses_only_to_hoses(rig, old rig)
   claim before hand_over(now, _, way) { may_relay(now, way) }
 
-  for source in 0..rig.tanks.size {
-    invariant loses_only_to_hoses(rig, old rig) and keeps_seals(rig, old rig)
-
-    relay(edit rig, source, edit arrivals)
-  }
+  for source in 0..rig.tanks.size { relay(edit rig, source, edit arrivals) }
 }
 
 // Moves on by one step whatever water this tank has to send.
@@ -47,7 +43,6 @@ fn set_progress(edit rig: Rig, place: Place, progress: F32) {
   claim identical(rig.tanks, (old rig).tanks)
 
   rig.hoses[place.hose].stretches[place.stretch].progress = progress
-  proof seals.open_tanks_break_no_seal(rig, old rig)
 }
 
 fn pass_a_unit(edit rig: Rig, source: Size, way: [Leg], edit arrivals: List<Arrival>) {
@@ -56,12 +51,7 @@ fn pass_a_unit(edit rig: Rig, source: Size, way: [Leg], edit arrivals: List<Arri
   claim before hand_over(now, _, along) { may_relay(now, along) }
 
   hand_over(edit rig, source, way)
-  spec handed = rig
-  for leg in way {
-    invariant same_amounts(rig, handed)
-
-    carry_dye(edit rig, leg, edit arrivals)
-  }
+  for leg in way { carry_dye(edit rig, leg, edit arrivals) }
 
   proof seals.open_tanks_break_no_seal(rig, old rig)
 }

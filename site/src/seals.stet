@@ -93,7 +93,6 @@ pub proof fn open_tanks_break_no_seal(rig: Rig, before: Rig) {
   prove every group: Group {
     if is_sealed_off(before, group) { holds_the_same(rig, before, group) }
   } by {
-    totals_follow(rig.tanks, before.tanks, group.tanks, tank => tank.sealed_air())
     totals_follow(rig.tanks, before.tanks, group.tanks, tank => tank.water)
     totals_follow(rig.hoses, before.hoses, group.hoses, hose => hose.air())
     totals_follow(rig.hoses, before.hoses, group.hoses, hose => hose.water())
