@@ -1,0 +1,128 @@
+// Water that's let go under a lid.
+import shading { Vec2, vec2 }
+import ./change { Change }
+import ./dye { Dye }
+import ./hose { Hose }
+import ./rig { hose_through }
+import ./route
+import ./shape { Shape }
+import ./tank { Tank }
+import ./tap { Tap }
+import ./tools/hand { Hand }
+import ./tools/tool { Aim }
+import ./world { World }
+
+// It runs from -12 to 12, and from 10 up to 40. Its lid isn't on yet.
+fn with_jar(water: Size = 500) -> World {
+  var world = World(:blank)
+  jar = Tank { shape: Shape.box(24, 30), x: 0, floor: 1000, water, tint: Dye.blue.tint() }
+  world.apply([:add_tank(jar)])
+  world
+}
+
+const put_lid_on = Change.set_lid(0, true)
+
+fn tap_at(x: F32, y: F32) -> Change { :add_tap(Tap { at: vec2(x, y), dye: :pink }) }
+
+fn jug_at(at: Vec2, world: World) -> Hand {
+  var hand = Hand()
+  hand.pick_up(:pour)
+  _ = hand.press(world.bench.rig, Aim { at })
+  hand
+}
+
+pub fn run_for(edit world: World, seconds: Size, hand: Hand = Hand()) {
+  for _ in 0..seconds * 60 { world.step(hand) }
+}
+
+// The jar's water and air, and what has gone down the drain.
+fn amounts(world: World) -> (Int, Int, Int) {
+  rig = world.bench.rig
+  (rig.tanks[0].water, rig.tanks[0].sealed_air(), rig.room.drained)
+}
+
+test "a tap fills a lidded jar until its air presses 100 cells, and waits for the lid to be lifted" {
+  var world = with_jar()
+  world.apply([tap_at(0, 30), put_lid_on])
+  run_for(edit world, 30)
+  expect amounts(world) == (1024, 2620, 0) and world.bench.poured == 1024
+  expect world.bench.rig.tanks[0].air_pressure() == 10_000 and world.bench.rig.room.drops.is_empty()
+  mixed = Dye.blue.tint().mix(Dye.pink.tint(), 524.0 / 1024.0)
+  expect (world.bench.rig.tanks[0].tint.g - mixed.g).abs() < 0.01
+
+  run_for(edit world, 2, hand: jug_at(vec2(5, 25), world))
+  expect amounts(world) == (1024, 2620, 0) and world.bench.poured == 1024
+
+  world.apply([:set_lid(0, false)])
+  run_for(edit world, 2)
+  expect 83 <= world.bench.poured - 1024 <= 85 and world.bench.rig.tanks[0].water > 1080
+}
+
+test "the jug fills a lidded jar, from over its water or under it" {
+  var world = with_jar()
+  world.apply([put_lid_on])
+  run_for(edit world, 1, hand: jug_at(vec2(0, each(F32(12), 35)), world))
+  expect amounts(world) == (740, 2620, 0)
+}
+
+test "a tap under a lid drives a fountain from a straw" {
+  var world = with_jar()
+  straw = Hose(route.through([vec2(6, 11), vec2(6, 60)]), bore: :straw)
+  world.apply([put_lid_on, :add_hose(straw), tap_at(0, 30)])
+  run_for(edit world, 120)
+  expect world.bench.rig.room.drops.any(drop => drop.at.y > 62 and drop.velocity.y > 0)
+  expect world.bench.rig.tanks[0].air == 2620
+}
+
+// A full hose of 236 units, which is all inside the jar and has both ends under its water.
+fn add_coil(edit world: World) {
+  arch = route.through([vec2(-8, 12), vec2(-8, 35), vec2(8, 35), vec2(8, 12)])
+  world.apply([:add_hose(Hose(route.divided(arch, 236))), :prime(0, :pink)])
+}
+
+test "a hose that's erased inside a lidded jar leaves its water there" {
+  var world = with_jar()
+  add_coil(edit world)
+  world.apply([put_lid_on, :remove_hose(0)])
+  run_for(edit world, 3)
+  expect amounts(world) == (736, 2620, 0)
+}
+
+test "the half of an erased hose that's outside a lidded jar spills outside" {
+  var world = with_jar()
+  hose = hose_through([(2.1, 30), (22.1, 30)])
+  world.apply([put_lid_on, :add_hose(hose), :prime(0, :pink), :pinch(0, 40), :remove_hose(0)])
+  run_for(edit world, 3)
+  expect amounts(world) == (540, 2620, 40)
+}
+
+test "what a lidded jar has no room for is drained, and isn't seen outside it" {
+  var world = with_jar(water: 2870)
+  add_coil(edit world)
+  world.apply([put_lid_on, :remove_hose(0)])
+  expect amounts(world) == (2880, 250, 226) and world.bench.rig.room.drops.is_empty()
+}
+
+test "drops that are inside a jar when its lid goes on join it, and those above run off" {
+  var world = with_jar()
+  world.apply([tap_at(0, 60)])
+  run_for(edit world, 1)
+  (held, drops) = (world.bench.rig.tanks[0].water, copy world.bench.rig.room.drops)
+  inside = drops.count(drop => drop.at.y < 40)
+  expect 5 < inside < drops.size - 5
+  world.apply([put_lid_on, :remove_tap(0)])
+  run_for(edit world, 3)
+  expect amounts(world) == (held + inside, 3120 - held, drops.size - inside)
+}
+
+test "a lidded jar that's dragged through a stream takes none of it" {
+  var world = with_jar()
+  world.apply([put_lid_on, tap_at(0, 60)])
+  speed = each(1, 7, 30)
+  for step in 0..600 {
+    world.apply([:move_tank(0, F32((step * speed % 120 - 60).abs() - 30), 1000)])
+    world.step(Hand())
+  }
+
+  expect amounts(world).0 == 500 and amounts(world).1 == 2620 and amounts(world).2 > 350
+}
