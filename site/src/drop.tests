@@ -55,7 +55,7 @@ pub data Jar { widths: [Width; 4], lean: Lean, height: Size, tenths: Size, has_l
 pub type Width = Int where 4 <= it <= 100
 pub type Lean = Int where -30 <= it <= 30
 
-fn Jar.tank(self) -> Tank {
+pub fn Jar.tank(self) -> Tank {
   rows = [0, 1, @height - 1, @height]
   upright = Shape.turned(List.filled_by(4, k => (Size(rows[k]), F32(@widths[k]))))
   shape = Shape(List.filled_by(@height + 1, row => {
@@ -80,7 +80,7 @@ pub fn neighbors(jars: [Jar; 2], turn: u8) -> Rig {
 }
 
 // A drop that starts near one of a tank's walls, or its floor or rim, at any speed.
-fn shot_near(tank: Tank, edit dice: random.Rng) -> Drop {
+pub fn shot_near(tank: Tank, edit dice: random.Rng) -> Drop {
   [up, side, aside, speed, angle] = List.filled_by(5, _ => F32(dice.float())) else panic("five")
   y = tank.bottom() - 3 + up * (tank.shape.height() + 6)
   span = tank.span_at(y)

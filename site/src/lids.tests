@@ -1,6 +1,8 @@
 // Water that's let go under a lid.
+import random
 import shading { Vec2, vec2 }
 import ./change { Change }
+import ./drop { Jar, shot_near }
 import ./dye { Dye }
 import ./hose { Hose }
 import ./rig { hose_through }
@@ -11,6 +13,7 @@ import ./tap { Tap }
 import ./tools/hand { Hand }
 import ./tools/tool { Aim }
 import ./world { World }
+import ./units
 
 // It runs from -12 to 12, and from 10 up to 40. Its lid isn't on yet.
 fn with_jar(water: Size = 500) -> World {
@@ -125,4 +128,79 @@ test "a lidded jar that's dragged through a stream takes none of it" {
   }
 
   expect amounts(world).0 == 500 and amounts(world).1 == 2620 and amounts(world).2 > 350
+}
+
+// ## Any glass, and any way to let water go
+
+type Deed = tap | jug | erase_hose | lift_and_shut | drag
+
+// How many more units a lidded tank takes, from the ticket's words. The room's air is worth 400
+// cells of water, so 100 more is five fourths of that, and the gauge has room for 240 units.
+fn appetite(tank: Tank) -> Int {
+  capacity = tank.shape.capacity()
+  var water = tank.water
+  while water < capacity and 4 * tank.sealed_air() < 5 * (capacity + 240 - water) { water += 1 }
+  water - tank.water
+}
+
+// Does a deed near the first tank, which has a lid before and after. Returns the tank as it should
+// be by then, and how many units it should have sent down the drain.
+fn carry_out(edit world: World, deed: Deed, edit dice: random.Rng) -> (Tank, Int) {
+  var tank = copy world.bench.rig.tanks[0]
+  (at, far) = (shot_near(tank, edit dice).at, shot_near(tank, edit dice).at)
+  poured = world.bench.poured
+  var inside = 0
+  match deed {
+    :tap | :jug => {
+      hand = if deed == :jug { jug_at(at, world) } else { Hand() }
+      if deed == :tap { world.apply([:add_tap(Tap { at, dye: :pink, rate: 4 })]) }
+      for _ in 0..10 { world.step(hand) }
+      if deed == :tap { world.apply([:remove_tap(0)]) }
+      if tank.contains(at) { inside = min(40, appetite(tank)) }
+      expect world.bench.poured - poured == (if tank.contains(at) { inside } else { 40 })
+    }
+    :erase_hose => {
+      hose = Hose(route.through([at, far]))
+      world.apply([:add_hose(hose), :prime(0, :green)])
+      flying = world.bench.rig.room.drops.size
+      world.apply([:remove_hose(0)])
+      inside = hose.path[..hose.parcels.size].count(place => tank.contains(place))
+      expect world.bench.rig.room.drops.size == flying + hose.parcels.size - inside
+    }
+    :lift_and_shut => {
+      world.apply([:set_lid(0, false)])
+      for _ in 0..3 { world.step(jug_at(at, world)) }
+      tank = copy world.bench.rig.tanks[0]
+      tank.air = tank.shape.capacity() + 240 - tank.water
+      drops = copy world.bench.rig.room.drops
+      world.apply([put_lid_on])
+      inside = drops.count(drop => tank.contains(drop.at))
+      expect world.bench.rig.room.drops == drops.filter(drop => not tank.contains(drop.at))
+    }
+    :drag => world.apply([:move_tank(0, at.x, units.to_height(max(at.y - 5, 30)))])
+  }
+
+  joined = min(inside, appetite(tank))
+  (Tank { ..tank, water: tank.water + joined }, inside - joined)
+}
+
+test "a lidded tank gets the water that's let go inside it, while it can, and no other" (
+  jar: Jar,
+  deeds: [Deed; 12],
+  seed: u32,
+) {
+  set_time_limit(120s)
+  var world = World(:blank), dice = random.new(seed)
+  world.apply([:add_tank(jar.tank()), put_lid_on])
+  for deed in deeds {
+    drained = world.bench.rig.room.drained
+    (wanted, spilled) = carry_out(edit world, deed, edit dice)
+    expect amounts(world).0 == wanted.water and amounts(world).1 == wanted.air
+    expect amounts(world).2 >= drained + spilled
+  }
+
+  // Whatever is still in flight is outside, wherever the tank has been dragged to.
+  held = world.bench.rig.tanks[0].water
+  run_for(edit world, 1)
+  expect amounts(world).0 == held
 }
