@@ -20,9 +20,6 @@ is scripted. They're made of the same parts that you have.
 
 The spec doesn't settle these. Each says what the page does today.
 
-- **Should loose water under a lid join that tank?** A tap or the jug can be held inside a lidded
-  tank, a hose can be erased there, and a lid can go on over falling drops. That water is put outside
-  the glass, and runs down it. Letting it in would end the rule that a sealed tank keeps its amounts.
 - **Should a rig be saved?** A reload loses it without warning. Choosing another example replaces it,
   and only Undo, which has 50 steps, brings it back.
 - **Should the bench work by keyboard?** Keys choose tools and examples, and run the clock and Undo.
@@ -55,11 +52,19 @@ row of one-unit parcels. The wall is about 90 cells high.
    difference in level, though water that's running through the hose carries the air along with it.
    If just one end is under water, a bubble leaves by that end in the same way. Air that's open to the
    other end isn't a bubble, so a lid can still hold water up over it. A prick counts as an end.
+7. **While a lid is on, the tank's water gets out, and outside water gets in, only by a hose or a
+   hole.** Water that's let go inside it joins it, colors its water and squeezes its air. That's water
+   from a tap or the jug in there, from the part of an erased hose that's in there, and drops that are
+   in there when the lid goes on. Other drops stay outside, even if the tank is dragged over them.
+8. **A lidded tank takes such water only while it has room below its rim, and its air presses less
+   than 100 cells of water above the room's.** Past that, a tap or the jug in it waits, and starts
+   again by itself. Any other such water is counted as drained.
 
 Some things are simpler than life. Water in a hose has no momentum, and air is squeezed only in tanks.
 That air is 2.5 times softer than the real thing, so that you can see it give. A hose holds the same
-amount however far it's stretched. Water that leaves a hose under a lid is counted in that tank at
-once, so its jet is only for show, as are splashes, rising bubbles, clouds of dye and the fish.
+amount however far it's stretched. Water that leaves a hose or is let go under a lid is counted in that
+tank at once, so its jet is only for show, as are splashes, rising bubbles, clouds of dye and the fish.
+An erased hose's air goes to the room, even from under a lid.
 Very rarely, water with a bubble in it trembles by one parcel in a stretched hose, and never rests.
 
 A press or a drag is one step of Undo if it changes anything. A second finger is ignored during a drag.
@@ -75,16 +80,28 @@ of the prick, except in a sealed group, which takes whole hoses.
   While the taps are off, a step pours nothing in. A drop's flight ends in the drain only at the
   bench top. (bench.stet, drop.stet)
 - Take any lidded tanks, with the hoses among them, where any hose that leads elsewhere is pinched.
-  After a step, that group has exactly the air and water that it had. (`keeps_seals` in seals.stet)
+  After a step, that group has exactly the air that it had, and no less water. It has more only if a
+  tap is running inside one of its tanks. (`gains_only_from_taps` in seals.stet)
 - A step leaves any tank with all the water and air that it had, less the units that hoses drew from
   it. The one exception is an open tank that overflowed, and is still full to the rim. A pinched hose
   draws nothing. (`loses_only_to_hoses_and_rims` in laws.stet)
 - After a step, no open tank has more water than fits below its rim. (physics.stet)
-- A tool changes no tank's water unless it erases that tank, and no tank's air unless it erases it or
-  moves its lid. It changes what's in a hose only by priming it, putting a bubble in it or erasing it,
-  and a tank's pinholes are erased with it. (change.stet)
-- Only a step or a tool changes a bench's tanks and hoses, and a step moves none of them, nor any lid
-  or pin. (bench.stet)
+- A tool takes no tank's water unless it erases that tank, and changes no tank's air unless it erases it
+  or moves its lid. It changes what's in a hose only by priming it, putting a bubble in it or erasing
+  it, and a tank's pinholes are erased with it. (change.stet)
+- Only a step or a tool changes a bench's tanks and hoses, except that pouring adds water under a lid.
+  A step moves none of them, nor any lid or pin. (bench.stet)
+
+**Water under a lid** (rules 7 and 8)
+
+- No drop in flight lands in a lidded tank. (drop.stet)
+- All that a tap or the jug pours under a lid joins a lidded tank that it's in, and none flies or is
+  drained. It pours less than its due only if that tank can take no more. (`Bench.pour`)
+- A tool adds to a tank's water only by erasing a hose under its lid or putting its lid on, and by no
+  more than the units that were inside it. Just the units outside are left to fall. Any are drained
+  only if some lidded tank can take no more. (change.stet, lids.stet)
+- None of those adds a unit to a tank that's full to its rim, or whose air presses 100 cells. A tank
+  that's short of both limits can take more. (`has_taken_in` in laws.stet, tank.stet)
 
 **Siphons** (rule 3)
 
@@ -139,6 +156,7 @@ of the prick, except in a sealed group, which takes whole hoses.
 - That air which a hose draws from under a lid goes into the hose, when its other end is in the room.
 - That water in flight gets into a tank, or out of it, only by an open mouth. That's tried on random
   flasks, with drops at any speed. (drop.tests)
+- That the jug and each running tap do pour, and that a waiting tap starts again. (lids.tests)
 - Where drops fly and land, how bubbles and loose water slide in a hose, and how dyes mix.
 - What each tool does, including random tinkering with every example, and that each example does what it says.
 - The picture. The page's tests look in it for water, hoses, streams, fittings, gauges, trapped air,
@@ -149,6 +167,7 @@ of the prick, except in a sealed group, which takes whole hoses.
 It's all in site/src. Start with flow.stet, which says which way a hose flows, vents.stet, which says
 which air gets out, and laws.stet, which words the rules above for the prover, along with seals.stet
 and levels.stet. current.stet, relays.stet and physics.stet move a `Rig` on by a step, and `Bench` keeps its books.
+lids.stet deals with water that's let go under a lid.
 tools/ turns the pointer into changes, scenery/ has what's only for show, and look/ draws it all.
 session.stet is the page's state.
 

@@ -1,6 +1,6 @@
 import test_tabs { css, open_tab, wait }
 import ./tools/tool { Tool }
-import ./visits { visit }
+import ./visits { Visit, visit }
 
 with test_tabs
 
@@ -315,6 +315,42 @@ test "Undo takes back what the jug poured" {
   expect 200 < page.poured() < 280
   page.tab.click("Undo")
   expect page.poured() == 0 and page.tab.has_text(css(".story"), "Draw a tank")
+}
+
+// An empty jar from -12 to 12 and from 10 up to 40, with its lid on.
+fn visit_jar() -> Visit {
+  page = visit(:blank)
+  page.drag_with("Tank", [(-12, 10), (12, 40)])
+  page.click_with("Lid", 0, 20)
+  page
+}
+
+test "a tap under a lid shows its stream inside the glass, until the gauge has swung right" {
+  set_time_limit(5m)
+  page = visit_jar()
+  page.click_with("Tap", 0, 30)
+  page.point_at(40, 80)
+  wait(4s)
+  page.draw()
+  expect page.hues_along(26, [-13.5, 0, 13.5]) == [:pale, :pink, :pale]
+  wait(13s)
+  page.draw()
+  expect page.hue_at(0, 26) != :pink and page.hues_along(14, [-5, 5]) == [:pink, :pink]
+  expect page.hue_at(9.5, 46.2) != :dark and page.has_speck(:dark, 10.2, 44.4)
+
+  // A fifth of 3,120 units of air gives way.
+  expect page.books()
+    == ["Water: 624 poured = 624 here + 0 drained", "Air under lids and in hoses: 3,120"]
+}
+
+test "a jug that has to wait under a lid is no step of Undo" {
+  set_time_limit(5m)
+  page = visit_jar()
+  page.hold_with("Pour", 0, 30, 3s)
+  page.drag_with("Hose", [(-50, 50), (-25, 50)])
+  page.tab.click("Undo")
+  page.hold_with("Pour", 0, 30, 1s)
+  expect page.poured() == 624 and not page.tab.is_disabled("Redo")
 }
 
 test "a hose that's being drawn outlasts the touch of a second finger" {

@@ -3,10 +3,14 @@
 import ./change { Change }
 import ./current { Arrival }
 import ./drop { Drop }
-import ./laws { is_connected, loses_only_to_hoses_and_rims, spares_lids }
+import ./laws {
+  is_connected, is_filled_by_taps, is_shut_in, is_topped_up, loses_only_to_hoses_and_rims,
+  takes_in_only,
+}
+import ./lids
 import ./physics
 import ./rig { Rig, max_tanks }
-import ./seals { keeps_seals }
+import ./seals { gains_only_from_taps }
 import ./relays
 
 pub type Bench { pub readonly rig: Rig, pub readonly poured: Int }
@@ -18,10 +22,9 @@ pub type Bench { pub readonly rig: Rig, pub readonly poured: Int }
   claim @rig.tanks.size <= max_tanks
   // No hose goes on drawing from a tank that it has been pulled out of.
   claim is_connected(@rig)
-  // What's in the tanks and hoses changes only in a step or by a tool, and those two say how.
-  claim every method except [step, apply] {
-    identical(@rig.tanks, (old @rig).tanks) and identical(@rig.hoses, (old @rig).hoses)
-  }
+  // What's in the tanks and hoses changes only in a step or by a tool, and those two say how. The
+  // exception is water that's poured under a lid.
+  claim every method except [step, apply] { is_topped_up(@rig, old @rig) }
 
 // Opens the books on a rig, counting all that it has now as poured in or taken from the room.
 pub fn Bench.new(take rig: Rig) -> Bench {
@@ -57,33 +60,49 @@ pub fn Bench.step(edit self, edit arrivals: List<Arrival>) {
   claim never uses relays.hand_over except [physics.step]
   claim physics.step called
 
-  // Whatever is sealed off from the room keeps its own air and water, to the unit.
-  claim keeps_seals(@rig, old @rig)
+  // Whatever is sealed off from the room keeps its air to the unit, and loses no water. It gains
+  // water only from a tap inside it.
+  claim gains_only_from_taps(@rig, old @rig)
 
   for index in 0..@rig.taps.size {
+    invariant is_filled_by_taps(@rig, old @rig)
+
     count = @rig.taps[index].run()
-    @pour(@rig.taps[index].drop(), count)
+    @pour(@rig.taps[index].drop(), count, edit arrivals)
   }
 
-  prove keeps_seals(@rig, old @rig)
+  spec filled = @rig
   physics.step(edit @rig, edit arrivals)
+  proof seals.taps_break_no_seal(@rig, filled, old @rig)
 }
 
-pub fn Bench.apply(edit self, change: Change) {
+pub fn Bench.apply(edit self, change: Change) -> ignorable List<Arrival> {
   require change is not :add_tank(_) or @rig.tanks.size < max_tanks
   claim @poured == old @poured or change is :prime(..) | :add_tank(_) | :add_hose(_)
   claim change.spares_tanks(@rig, old @rig) and change.spares_hoses(@rig, old @rig)
+  claim change.spills_only_outside(@rig, old @rig)
 
   @poured += change.water_needed(@rig)
   change.apply(edit @rig)
 }
 
-pub fn Bench.pour(edit self, drop: Drop, count: Size) {
-  claim @poured == old @poured + count and identical(@rig.taps, (old @rig).taps)
-  claim spares_lids(@rig, old @rig) and identical(@rig.tanks, (old @rig).tanks)
+// Pours from a tap or the jug, which waits if it's in a lidded tank that can take no more.
+pub fn Bench.pour(edit self, drop: Drop, count: Size, edit arrivals: List<Arrival>) {
+  claim old @poured <= @poured <= old @poured + count
+  claim @poured == old @poured + count or lids.must_wait(@rig, drop.at)
+  claim identical(@rig.taps, (old @rig).taps) and @rig.room.drained == (old @rig).room.drained
 
-  for _ in 0..count {
-    @rig.room.release(drop)
+  // Under a lid, it all joins that tank. Anywhere else, it all flies.
+  claim @rig.room.drops.size - (old @rig).room.drops.size
+    == (if is_shut_in(old @rig, drop.at) { 0 } else { count })
+  claim takes_in_only(@rig, old @rig, List.filled(count, drop))
+
+  for done in 0..count {
+    invariant @poured == old @poured + done and is_topped_up(@rig, old @rig)
+    invariant takes_in_only(@rig, old @rig, List.filled(done, drop))
+
+    if lids.must_wait(@rig, drop.at) { return }
+    lids.let_go(edit @rig, drop, edit arrivals)
     @poured += 1
   }
 }

@@ -1,8 +1,11 @@
 // Everything that a tinkerer can do to a rig. Tanks, hoses and taps are named by their indexes.
 import shading { Vec2 }
+import ./current { Arrival }
+import ./drop { Drop }
 import ./dye { Dye }
 import ./hose { Hose }
-import ./laws { is_connected }
+import ./laws { drains_only_excess, has_taken_in, is_connected, is_shut_in }
+import ./lids
 import ./rig { Rig, max_tanks }
 import ./tank { Tank }
 import ./tap { Tap }
@@ -43,7 +46,7 @@ pub spec fn have_room(changes: [Change], rig: Rig) -> Bool {
 }
 
 // Each tank keeps its water and its air, unless it's erased. Its air may also change if its own lid
-// is put on or lifted.
+// is put on or lifted, and it may gain water that's let go under that lid.
 pub spec fn Change.spares_tanks(self, rig: Rig, before: Rig) -> Bool {
   if self is :remove_tank(index) and index >= before.tanks.size { return false }
   kept = if self is :remove_tank(index) { before.tanks.without(index) } else { before.tanks }
@@ -51,8 +54,29 @@ pub spec fn Change.spares_tanks(self, rig: Rig, before: Rig) -> Bool {
     and every index, was in kept {
       moves_lid =
         self is :set_lid(tank, is_sealed) and tank == index and is_sealed != was.is_sealed()
-      rig.tanks[index].water == was.water and (moves_lid or rig.tanks[index].air == was.air)
+      loose: [Drop] = match self {
+        :remove_hose(hose) if hose < before.hoses.size => before.hoses[hose].drops()
+        :set_lid(_, true) if moves_lid => before.room.drops
+        else => []
+      }
+
+      has_taken_in(rig.tanks[index], was, loose) and (moves_lid or rig.tanks[index].air == was.air)
     }
+}
+
+// Of the water that a lid shuts in or an erased hose lets go, just what's outside is left to fall.
+// The rest isn't drained either, while the lidded tanks can take it.
+pub spec fn Change.spills_only_outside(self, rig: Rig, before: Rig) -> Bool {
+  drops = before.room.drops
+  falling = match self {
+    :remove_hose(index) if before.hoses.get(index) is some(hose) =>
+      drops.size + hose.drops().count(drop => not is_shut_in(before, drop.at))
+    :set_lid(index, true) if before.tanks.get(index) is some(tank) and not tank.is_sealed() =>
+      drops.count(drop => not tank.contains(drop.at))
+    else => return true
+  }
+
+  rig.room.drops.size == falling and drains_only_excess(rig, before)
 }
 
 // Each hose keeps its parcels, unless it's the one that's primed, given a bubble or erased. A tank
@@ -78,10 +102,13 @@ spec fn is_pinhole_of(hose: Hose, tank: Size) -> Bool {
     and stretch.start.tank == some(tank)
 }
 
-pub fn Change.apply(self, edit rig: Rig) {
+// Returns any water that it has let go under a lid, for the scenery to show.
+pub fn Change.apply(self, edit rig: Rig) -> ignorable List<Arrival> {
   claim rig.gains(old rig, @water_needed(old rig)) and is_connected(rig)
   claim @spares_tanks(rig, old rig) and @spares_hoses(rig, old rig)
+  claim @spills_only_outside(rig, old rig)
 
+  var arrivals = List<Arrival>()
   match self {
     :add_tank(tank) => rig.add_tank(tank)
     :add_hose(hose) => rig.add_hose(hose)
@@ -89,19 +116,21 @@ pub fn Change.apply(self, edit rig: Rig) {
     :move_tank(index, x, floor) => (rig.tanks[index].x, rig.tanks[index].floor) = (x, floor)
     :lay_hose(index, path) => rig.hoses[index].lay(path)
     :set_tap(index, tap) => rig.taps[index] = tap
-    :set_lid(index, is_sealed) => rig.set_lid(index, is_sealed)
+    :set_lid(index, true) => lids.put_on(edit rig, index, edit arrivals)
+    :set_lid(index, false) => rig.set_lid(index, false)
     :prime(index, dye) => rig.prime(index, dye.tint())
     :bubble(index, joint) => rig.blow_bubble(index, joint)
     :prick(index, joint) => rig.hoses[index].prick(joint)
     :patch(index, joint) => rig.hoses[index].patch(joint)
     :pinch(index, joint) => rig.hoses[index].clamps.push(joint)
     :unpinch(index, joint) => rig.hoses[index].clamps.retain(clamp => clamp != joint)
-    :remove_hose(index) => rig.remove_hose(index)
+    :remove_hose(index) => lids.erase_hose(edit rig, index, edit arrivals)
     :remove_tank(index) => remove_with_pinholes(edit rig, index)
     :remove_tap(index) => _ = rig.taps.remove(index)
   }
 
   rig.reconnect()
+  arrivals
 }
 
 fn remove_with_pinholes(edit rig: Rig, tank: Size) {
@@ -117,7 +146,9 @@ fn remove_with_pinholes(edit rig: Rig, tank: Size) {
     )
 
     hose = rig.hoses[index]
-    if hose.bore == :pinhole and hose.stretches[0].start.tank == tank { rig.remove_hose(index) }
+    if hose.bore == :pinhole and hose.stretches[0].start.tank == tank {
+      for drop in rig.remove_hose(index) { rig.room.release(drop) }
+    }
   }
 
   rig.remove_tank(tank)

@@ -15,14 +15,8 @@ import ./units { Height, to_cells }
 import ./vents { Vents, vents_of }
 
 // A parcel that has just come to a tank, or to the bench top if `tank` is none. The scenery makes
-// its splashes and bubbles from these.
-pub data Arrival {
-  parcel: Parcel,
-  at: Vec2,
-  velocity: Vec2,
-  tank: Size?,
-  is_from_hose: Bool = false,
-}
+// its splashes and bubbles from these. A jet is counted where it sets out, and not where it lands.
+pub data Arrival { parcel: Parcel, at: Vec2, velocity: Vec2, tank: Size?, is_jet: Bool = false }
 
 // Which stretch of which hose.
 pub data Place { hose: Size, stretch: Size }
@@ -358,5 +352,5 @@ fn deliver(
     }
   }
 
-  arrivals.push(Arrival { parcel, at, velocity, tank: outlet.tank, is_from_hose: true })
+  arrivals.push(Arrival { parcel, at, velocity, tank: outlet.tank, is_jet: true })
 }

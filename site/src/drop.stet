@@ -86,7 +86,7 @@ fn Drop.meet(edit self, tank: Tank, from: Vec2) -> Bool {
     if @at.y < rim or not tank.span_at(rim).has(from.x) { @keep_inside(tank) }
     return true
   } else if from.y < rim {
-    // Nothing under a lid can take a loose drop, so it's put outside the nearer wall.
+    // The tank has been dragged over it. It's still outside water, so it goes by the nearer wall.
     @keep_beside(tank, from, is_left: from.x < was.middle())
   } else if @at.y < rim + clearance {
     // It runs off a lid toward the nearer edge.

@@ -1,5 +1,6 @@
 // A rubber hose, and the row of parcels inside it. It has a joint at each end of every parcel.
 import shading { Vec2, vec2 }
+import ./drop { Drop }
 import ./dye { Tint }
 import ./flow { Parcel }
 import ./route
@@ -88,6 +89,20 @@ pub fn Hose.lay(edit self, path: [Vec2]) {
 
 pub fn Hose.water(self) -> Size { @parcels.count(parcel => parcel.is_water()) }
 pub fn Hose.air(self) -> Size { @parcels.count(parcel => parcel.is_air()) }
+
+// Its water, as it would be left hanging if the hose were gone.
+pub fn Hose.drops(self) -> List<Drop> {
+  claim result.size == @water()
+
+  var drops = List<Drop>()
+  for slot, parcel in @parcels {
+    if parcel is :water(tint) {
+      drops.push(Drop { at: @path[slot], velocity: Vec2.zero(), tint })
+    }
+  }
+
+  drops
+}
 
 pub fn Hose.middle(self) -> Vec2 { @path[@path.size / 2] }
 

@@ -16,14 +16,14 @@ import ./world { World }
 import ./units
 
 // It runs from -12 to 12, and from 10 up to 40. Its lid isn't on yet.
-fn with_jar(water: Size = 500) -> World {
+pub fn with_jar(water: Size = 500) -> World {
   var world = World(:blank)
   jar = Tank { shape: Shape.box(24, 30), x: 0, floor: 1000, water, tint: Dye.blue.tint() }
   world.apply([:add_tank(jar)])
   world
 }
 
-const put_lid_on = Change.set_lid(0, true)
+pub const put_lid_on = Change.set_lid(0, true)
 
 fn tap_at(x: F32, y: F32) -> Change { :add_tap(Tap { at: vec2(x, y), dye: :pink }) }
 

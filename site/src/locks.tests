@@ -396,7 +396,7 @@ test "a primed hose levels two flasks, however high it climbs between them" (
   var rig = shelves_of(flasks, [Link { sags: [0, 0], is_straw: false, runs: [] }], is_deep: true)
   (path, crest) = (copy rig.hoses[0].path, 152 + F32(climb % 40))
   (from, to) = (path[0], path[path.size - 1])
-  rig.remove_hose(0)
+  _ = rig.remove_hose(0)
   rig.add_hose(hose_through([(from.x, from.y), (from.x, crest), (to.x, crest), (to.x, to.y)]))
   rig.prime(0, Dye.blue.tint())
   settle(edit rig)

@@ -132,5 +132,5 @@ fn carry_dye(edit rig: Rig, leg: Leg, edit arrivals: List<Arrival>) {
 
   joint = stretch.opening(leg.inlet.opposite()).joint
   (at, velocity) = (hose.path[joint], hose.aim(joint) * 10)
-  arrivals.push(Arrival { parcel, at, velocity, tank: leg.to, is_from_hose: true })
+  arrivals.push(Arrival { parcel, at, velocity, tank: leg.to, is_jet: true })
 }

@@ -142,21 +142,15 @@ pub fn Rig.blow_bubble(edit self, index: Size, joint: Size) {
   }
 }
 
-// Its water falls from where it was.
-pub fn Rig.remove_hose(edit self, index: Size) {
-  claim @conserves(old self)
+// Its air joins the room's. Returns its water, for the caller to let go.
+pub fn Rig.remove_hose(edit self, index: Size) -> List<Drop> {
+  claim @gains(old self, -result.size)
   claim index < old @hoses.size
   claim identical(@tanks, old @tanks) and identical(@hoses, (old @hoses).without(index))
 
   hose = @hoses.remove(index)
   @room.air += hose.air()
-  for slot, parcel in hose.parcels {
-    invariant @gains(old self, -hose.parcels[slot..].count(it => it.is_water()))
-
-    if parcel is :water(tint) {
-      @room.release(Drop { at: hose.path[slot], velocity: Vec2.zero(), tint })
-    }
-  }
+  hose.drops()
 }
 
 // Of a large tank's water, only this much is seen to fall. The rest goes straight down the drain.

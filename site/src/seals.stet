@@ -1,7 +1,7 @@
 // What it means for air to be sealed in. Like laws.stet, this is only for claims.
 import ./current { Place }
 import ./hose { Hose, Opening }
-import ./laws { keeps_to_itself, same_apparatus }
+import ./laws { has_running_tap, is_filled_by_taps, keeps_to_itself, same_apparatus }
 import ./rig { Rig }
 import ./tank { Tank }
 
@@ -51,7 +51,36 @@ pub spec fn keeps_seals(rig: Rig, before: Rig) -> Bool {
   }
 }
 
+// The same, except that a group may gain water while a tap is running inside one of its tanks.
+pub spec fn gains_only_from_taps(rig: Rig, before: Rig) -> Bool {
+  opaque
+  same_apparatus(rig, before) and every group: Group {
+    if is_sealed_off(before, group) { keeps_all_it_had(rig, before, group) }
+  }
+}
+
+spec fn keeps_all_it_had(rig: Rig, before: Rig, group: Group) -> Bool {
+  gain = water_in(rig, group) - water_in(before, group)
+  has_tap = any index in 0..before.tanks.size {
+    group.tanks.has(index) and has_running_tap(before, index)
+  }
+
+  air_in(rig, group) == air_in(before, group) and (gain == 0 or (gain > 0 and has_tap))
+}
+
 // ## Lemmas
+
+pub proof fn taps_break_no_seal(rig: Rig, filled: Rig, before: Rig) {
+  require keeps_seals(rig, filled) and is_filled_by_taps(filled, before)
+  claim gains_only_from_taps(rig, before)
+
+  prove every group: Group {
+    if is_sealed_off(before, group) { keeps_all_it_had(rig, before, group) }
+  } by {
+    totals_follow(filled.tanks, before.tanks, group.tanks, tank => tank.sealed_air())
+    totals_follow(filled.tanks, before.tanks, group.tanks, tank => tank.water)
+  }
+}
 
 pub proof fn seals_carry_on(rig: Rig, middle: Rig, before: Rig) {
   require keeps_seals(rig, middle) and keeps_seals(middle, before)
@@ -100,7 +129,7 @@ pub proof fn open_tanks_break_no_seal(rig: Rig, before: Rig) {
 }
 
 // If only the chosen items change, their total changes as the whole does. If only the others do, it
-// stays as it was.
+// stays as it was. If none shrinks, nor does it.
 proof fn totals_follow<T: Exact>(now: [T], was: [T], chosen: Set<Int>, amount: fn(T) -> Int) {
   require now.size == was.size
 
@@ -112,6 +141,8 @@ proof fn totals_follow<T: Exact>(now: [T], was: [T], chosen: Set<Int>, amount: f
   claim if every k in 0..now.size { not chosen.has(k) or amount(now[k]) == amount(was[k]) } {
     gain == 0
   }
+
+  claim if every k in 0..now.size { amount(now[k]) >= amount(was[k]) } { gain >= 0 }
 
   if now.size > 0 {
     totals_follow(now[..now.size - 1], was[..now.size - 1], chosen, amount)

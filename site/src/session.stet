@@ -141,7 +141,7 @@ task play {
     unspent += min((now - last_frame) / 1000.0, 0.1) * @pace.speed
     last_frame = now
     while unspent >= step_seconds {
-      if @hand.gesture is :pouring and not @is_recorded { record(@world) }
+      if not @is_recorded and @world.is_pouring(@hand) { record(@world) }
       @world.step(@hand)
       unspent -= step_seconds
     }

@@ -3,7 +3,7 @@ import shading { Vec2, black, random, vec2 }
 import ./dye { Tint }
 import ./flow { Mouth }
 import ./shape { Shape, Span }
-import ./units { Height, Ticks, atmosphere, to_cells }
+import ./units { Height, Ticks, atmosphere, ticks_per_cell, to_cells }
 
 // A lid's gauge holds this many units, so a jar that's full to the top still has some air to
 // squeeze.
@@ -127,6 +127,17 @@ pub fn Tank.mouth_at(self, height: Height) -> Mouth {
   room_left = max(@air_room() - 1, 1)
   stiffness = if @is_sealed() { (atmosphere + air_pressure + 1).ceil_div(room_left) } else { 0 }
   Mouth { depth: max(@surface() - height, 0), air_pressure, stiffness }
+}
+
+// Under a lid, a tap or the jug can't pour against this much pressure.
+const pouring_limit = 100 * ticks_per_cell
+
+// Whether one more unit that's let go under its lid would join it.
+pub fn Tank.takes_loose_water(self) -> Bool {
+  // That limit is a quarter more than the room's pressure.
+  claim result == (@water < @shape.rows.sum() and 4 * @sealed_air() < 5 * @air_room())
+
+  @water < @shape.capacity() and @air_pressure() < pouring_limit
 }
 
 pub fn Tank.add_water(edit self, tint: Tint) {

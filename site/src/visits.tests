@@ -46,6 +46,14 @@ pub fn Visit.drag_with(self, tool: Str, points: [(F32, F32)]) {
   @tab.pointer_up()
 }
 
+pub fn Visit.hold_with(self, tool: Str, x: F32, y: F32, time: Duration) {
+  @tab.click(tool)
+  @point_at(x, y)
+  @tab.pointer_down()
+  wait(time)
+  @tab.pointer_up()
+}
+
 pub fn Visit.touch(self, x: F32, y: F32, finger: Int = 1) {
   (left, top) = @pixel_of(x, y)
   @tab.finger_down(css("canvas"), left, top, finger: finger)

@@ -4,6 +4,7 @@ import ./bench { Bench }
 import ./change { Change }
 import ./current { Arrival }
 import ./examples { Example }
+import ./lids
 import ./look/paint { View }
 import ./look/picture
 import ./scenery/scenery { Scenery }
@@ -26,12 +27,20 @@ pub fn World.new(example: Example) -> World {
 const jug_rate = 4
 
 pub fn World.apply(edit self, changes: [Change]) {
-  for change in changes { @bench.apply(change) }
+  for change in changes {
+    arrivals = @bench.apply(change)
+    @scenery.greet_all(arrivals, @bench.rig)
+  }
+}
+
+// Whether the jug would pour anything in the next step.
+pub fn World.is_pouring(self, hand: Hand) -> Bool {
+  hand.stream() is some(drop) and not lids.must_wait(@bench.rig, drop.at)
 }
 
 pub fn World.step(edit self, hand: Hand) {
-  if hand.stream() is some(drop) { @bench.pour(drop, jug_rate) }
   var arrivals = List<Arrival>()
+  if hand.stream() is some(drop) { @bench.pour(drop, jug_rate, edit arrivals) }
   @bench.step(edit arrivals)
   @scenery.step(@bench.rig, arrivals, @time)
 

@@ -39,7 +39,7 @@ const most_of_each = 700
 pub fn Scenery.new(creatures: [Creature] = []) -> Scenery { Scenery { creatures } }
 
 pub fn Scenery.step(edit self, rig: Rig, arrivals: [Arrival], time: F32) {
-  for arrival in arrivals { @greet(arrival, rig) }
+  @greet_all(arrivals, rig)
   @ripples.retain((id, _) => rig.tank_with(id) is not none)
   for tank in rig.tanks { @ripples.get_or_insert(tank.id, Ripples()).step() }
   for edit creature in @creatures {
@@ -60,6 +60,10 @@ pub fn Scenery.step(edit self, rig: Rig, arrivals: [Arrival], time: F32) {
 
 // ## Making things
 
+pub fn Scenery.greet_all(edit self, arrivals: [Arrival], rig: Rig) {
+  for arrival in arrivals { @greet(arrival, rig) }
+}
+
 fn Scenery.greet(edit self, arrival: Arrival, rig: Rig) {
   (at, velocity) = (arrival.at, arrival.velocity)
   index = arrival.tank else {
@@ -74,7 +78,7 @@ fn Scenery.greet(edit self, arrival: Arrival, rig: Rig) {
   }
 
   drop = Drop { at, velocity, tint }
-  if not arrival.is_from_hose {
+  if not arrival.is_jet {
     @splash(drop, tank)
   } else if drop.has_reached_water(tank) {
     @cloud(drop, tank)

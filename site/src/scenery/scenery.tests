@@ -8,7 +8,7 @@ fn watch(edit scenery: Scenery, rig: Rig, steps: Size, arrivals: [Arrival] = [])
 }
 
 fn from_hose(parcel: Parcel, y: F32) -> Arrival {
-  Arrival { parcel, at: vec2(0, y), velocity: vec2(0, 60), tank: 0, is_from_hose: true }
+  Arrival { parcel, at: vec2(0, y), velocity: vec2(0, 60), tank: 0, is_jet: true }
 }
 
 test "air from a hose rises through the water as bubbles, which burst" {

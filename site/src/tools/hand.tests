@@ -20,7 +20,7 @@ fn tinker(edit bench: Bench, stroke: Stroke) {
   make(edit bench, hand.press(bench.rig, aim_at(stroke.points[0])))
   for point in stroke.points[1..] {
     make(edit bench, hand.move(bench.rig, aim_at(point)))
-    if hand.stream() is some(drop) { bench.pour(drop, 40) }
+    if hand.stream() is some(drop) { bench.pour(drop, 40, edit arrivals) }
     bench.step(edit arrivals)
   }
 
