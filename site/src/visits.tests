@@ -8,14 +8,19 @@ import ./look/paint { View }
 pub data Visit { tab: BrowserTab, example: Example }
 
 pub fn visit(example: Example) -> Visit {
-  tab = open_blank_tab()
+  tab = open_page()
+  tab.click(example.title)
+  Visit { tab, example }
+}
+
+pub fn open_page(browser: Str = "tab") -> BrowserTab {
+  tab = open_blank_tab(browser: browser)
   tab.add_gpu()
   tab.resize(900, 600)
   tab.set_frame_rate(10)
   tab.set_gpu_drawing(false)
   tab.visit("/")
-  tab.click(example.title)
-  Visit { tab, example }
+  tab
 }
 
 fn Visit.pixel_of(self, x: F32, y: F32) -> (F64, F64) {
@@ -94,6 +99,10 @@ pub fn Visit.warmth_at(self, x: F32, y: F32) -> Int {
   color = @tab.color_at(css("canvas"), left, top)
   Int(color.r) - Int(color.b)
 }
+
+pub fn Visit.chosen(self) -> List<Text> { @tab.texts(css("[role=tab][aria-selected=true]")) }
+
+pub fn Visit.is_paused(self) -> Bool { @tab.attribute("Pause", "aria-pressed") == "true" }
 
 pub fn Visit.books(self) -> List<Text> { @tab.texts(css(".books span")) }
 

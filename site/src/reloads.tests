@@ -1,0 +1,71 @@
+// What the page is like after a reload.
+import test_tabs { css, wait }
+import ./visits { Visit, visit }
+
+with test_tabs
+
+const empty_books: List<Text> = [
+  "Water: 0 poured = 0 here + 0 drained",
+  "Air under lids and in hoses: 0",
+]
+
+// Its two lids, the pin, and the water in the basin and the two jars.
+fn heron_hues(page: Visit) -> List<visits.Hue> {
+  page.draw()
+  spots: List<(F32, F32)> = [(25, 45.2), (-25, 24.2), (-0.5, 49.8), (-10, 56), (25, 30), (-25, 5)]
+  spots.map(((x, y)) => page.hue_at(x, y))
+}
+
+test "Heron's fountain comes back paused and pinched, with the same lids, colors and totals" {
+  set_time_limit(5m)
+  page = visit(:heron)
+  wait(20s)
+  page.click_with("Pinch", 3, 49)
+  page.tab.click("Pause")
+  page.tab.click("Move")
+  (books, hues) = (page.books(), heron_hues(page))
+  expect hues[..2] == [:gold, :gold] and not hues.has(:pale)
+  page.tab.reload()
+  expect page.chosen() == ["Heron's fountain"] and page.is_paused()
+  wait(1s)
+  expect page.books() == books and heron_hues(page) == hues
+}
+
+test "a tank that was drawn just before a reload is there, and Start again is kept too" {
+  set_time_limit(5m)
+  page = visit(:blank)
+  page.click_with("Tap", -30, 50)
+  wait(2500ms)
+  page.drag_with("Tank", [(0, 20), (10, 40)])
+  poured = page.poured()
+  page.tab.reload()
+  expect page.chosen() == ["Bare wall"] and page.poured() == poured
+  wait(1s)
+  page.click_with("Lid", 5, 30)
+  expect page.books()[1] == "Air under lids and in hoses: 1,040"
+  figures = page.books()[0].words().list().filter_map(word => word.to_int())
+  expect figures[0] > poured + 30 and figures[0] == figures[1] + figures[2]
+
+  page.tab.click("Start again")
+  expect page.books() == empty_books
+  page.tab.reload()
+  wait(1s)
+  expect page.chosen() == ["Bare wall"] and page.books() == empty_books
+}
+
+const lost = "Your rig couldn't be brought back, so here's the fish tank."
+
+test "if what was kept is cut in half, the fish tank opens and runs, and the page says so" {
+  set_time_limit(5m)
+  page = visit(:heron)
+  page.tab.click("Pause")
+  keys = page.tab.stored_keys(:local)
+  expect keys.size == 1
+  text = page.tab.stored(:local, keys[0]) else panic("it's listed")
+  page.tab.store(:local, keys[0], text.first_bytes(text.size / 2))
+  page.tab.reload()
+  expect page.chosen() == ["Fish tank"] and page.tab.is_visible(lost)
+  books = page.books()
+  wait(1s)
+  expect page.books() != books
+}
