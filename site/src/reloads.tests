@@ -1,6 +1,6 @@
 // What the page is like after a reload.
 import test_tabs { css, wait }
-import ./visits { Visit, visit }
+import ./visits { Visit, open_page, visit }
 
 with test_tabs
 
@@ -51,6 +51,53 @@ test "a tank that was drawn just before a reload is there, and Start again is ke
   page.tab.reload()
   wait(1s)
   expect page.chosen() == ["Bare wall"] and page.books() == empty_books
+}
+
+// Each of these changes how the rig will run. A button has no points.
+const deeds: List<List<(Str, List<(F32, F32)>)>> = [
+  [("Tank", [(-40, 70), (-20, 50)])],
+  [("Flask", [(5, 40), (8, 10), (22, 10), (25, 40)])],
+  [("Move", [(15, 25), (18, 25), (20, 25)])],
+  [("Hose", [(-25, 52), (-25, 78), (20, 78), (20, 13)])],
+  [("Straw", [(24, 14), (50, 14)])],
+  [("Prime", [(0, 78)])],
+  [("Bubble", [(20, 30)])],
+  [("Tap", [(-35, 65)])],
+  [("Lid", [(-35, 55)])],
+  [("Prick", [(20, 45)])],
+  [("Pinch", [(40, 14)])],
+  [("Tap", [(45, 70)]), ("Undo", [])],
+  [("Tap", [(-55, 30)]), ("Undo", []), ("Redo", [])],
+  [("Erase", [(45, 14)])],
+]
+
+// The books after each deed, and after the rig has then run for a while.
+fn books_along(browser: Str, reloads: Bool) -> List<Text> {
+  page = Visit { tab: open_page(browser: browser), example: :blank }
+  page.tab.click("Bare wall")
+  page.tab.click("Pause")
+  var books = List<Text>()
+  for deed in deeds {
+    for (label, points) in deed {
+      if points.is_empty() { page.tab.click(label) } else { page.drag_with(label, points) }
+    }
+
+    if reloads { page.tab.reload() }
+    expect page.is_paused()
+    books += page.books()
+  }
+
+  wait(1s)
+  page.tab.click("Pause")
+  wait(3s)
+  books += page.books()
+  page.tab.close()
+  books
+}
+
+test "a reload straight after any kind of change makes no difference" {
+  set_time_limit(10m)
+  expect books_along("reloaded", true) == books_along("left open", false)
 }
 
 const lost = "Your rig couldn't be brought back, so here's the fish tank."
