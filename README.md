@@ -20,8 +20,6 @@ is scripted. They're made of the same parts that you have.
 
 The spec doesn't settle these. Each says what the page does today.
 
-- **Should a rig be saved?** A reload loses it without warning. Choosing another example replaces it,
-  and only Undo, which has 50 steps, brings it back.
 - **Should the bench work by keyboard?** Keys choose tools and examples, and run the clock and Undo.
   But drawing, moving, pouring and every click with a tool need a pointer.
 - **Should the view take in all that's been built?** It fits the example, so what's drawn at the edge
@@ -68,6 +66,18 @@ An erased hose's air goes to the room, even from under a lid.
 Very rarely, water with a bubble in it trembles by one parcel in a stretched hose, and never rests.
 
 A press or a drag is one step of Undo if it changes anything. A second finger is ignored during a drag.
+
+### Reloading
+
+The page comes back as you left it in this browser: the example, the whole rig with its water and air,
+the totals, and Pause or Fast forward. It runs on just as it would have, and nothing flows while it's
+closed. It's kept after each finished change, and once a second while anything is moving.
+
+- Undo's 50 steps, the tool and color in hand, and what's only for show aren't kept.
+- There's one rig for each browser. Start again, or another example, replaces it. With two tabs, the
+  last to save wins, and a tab in which nothing happens doesn't save.
+- If what was kept can't be read, or breaks the bench's rules, the fish tank opens with a message.
+- If the browser won't keep it, the page says so once, and goes on trying.
 
 ## What's proved
 
@@ -130,6 +140,13 @@ of the prick, except in a sealed group, which takes whole hoses.
 - So long as that end stays under water, the air that's picked comes one parcel nearer to it, or leaves
   and joins the room or the air under that tank's lid. Venting moves no other air. (`vent`, `let_out`)
 
+**Reloading**
+
+- The text that's kept reads back as just the rig, total, example and pace that were written.
+  (snapshot.stet)
+- A rig that's brought back is the one that was read, and its water and air add up to the unit, so all
+  of the above holds of it too. (`Bench.reopen`)
+
 **What those rest on**
 
 - A tank's surface is as high as its water fills its rows, to a hundredth of a cell. (shape.stet)
@@ -143,6 +160,8 @@ of the prick, except in a sealed group, which takes whole hoses.
 - A bench takes no more than 15 tanks, which the proof of levels needs. It checks that whenever a tank
   is added, and would panic at a sixteenth. It's proved that no press, drag or release asks for one.
 - Each part of a pricked hose has at least one parcel.
+- A rig that's read back keeps the bench's other rules, such as the gap between tanks, and has no
+  number so large that a step would choke on it. (soundness.stet)
 
 ## What's only tested
 
@@ -159,6 +178,8 @@ of the prick, except in a sealed group, which takes whole hoses.
 - That the jug and each running tap do pour, and that a waiting tap starts again. (lids.tests)
 - Where drops fly and land, how bubbles and loose water slide in a hose, and how dyes mix.
 - What each tool does, including random tinkering with every example, and that each example does what it says.
+- That any rig you can make passes those checks and runs on the same, and when the page keeps it.
+  (snapshot.tests, reloads.tests)
 - The picture. The page's tests look in it for water, hoses, streams, fittings, gauges, trapped air,
   bubbles, dye, shadows and creatures. They run on a software GPU, and it hasn't been tried on a real one.
 
@@ -169,8 +190,8 @@ which air gets out, and laws.stet, which words the rules above for the prover, a
 and levels.stet. current.stet, relays.stet and physics.stet move a `Rig` on by a step, and `Bench` keeps its books.
 lids.stet deals with water that's let go under a lid.
 tools/ turns the pointer into changes, scenery/ has what's only for show, and look/ draws it all.
-session.stet is the page's state.
+session.stet is the page's state, and keeps a `Snapshot` of it in the browser.
 
 The page uses Stet's look, tabs, tooltips, toasts, shortcuts, icons and undo. It leaves out
 extra/zoomable and extra/gestures, since the whole bench is fitted to the window and every drag
-belongs to a tool.
+belongs to a tool. It uses `Storage` and not a slot, which would follow another tab's saves.

@@ -368,7 +368,7 @@ test "a hose that's being drawn outlasts the touch of a second finger" {
 
 // The books after a drag with this tool. The click with a lid shows any tank that it left there.
 fn books_after_drag(tool: Str, has_second_finger: Bool) -> List<Text> {
-  page = visit(:blank)
+  page = visit(:blank, browser: if has_second_finger { "two fingers" } else { "one finger" })
   page.drag_with("Tank", [(-40, 20), (-20, 40)])
   page.tab.click(tool)
   page.touch(if tool == "Move" { -25 } else { 0 }, 35)

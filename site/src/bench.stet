@@ -12,6 +12,7 @@ import ./physics
 import ./rig { Rig, max_tanks }
 import ./seals { gains_only_from_taps }
 import ./relays
+import ./soundness { is_sound }
 
 pub type Bench { pub readonly rig: Rig, pub readonly poured: Int }
   // Each unit of water that was ever poured is in a tank, in a hose, in flight or down the drain.
@@ -33,6 +34,16 @@ pub fn Bench.new(take rig: Rig) -> Bench {
   rig.reconnect()
   rig.room.air = -rig.enclosed_air()
   Bench { poured: rig.water_in_play() + rig.room.drained, rig }
+}
+
+// Takes up the books of a rig that was kept. It's none if they don't balance, or if the rig breaks
+// any other rule of the bench.
+pub fn Bench.reopen(rig: Rig, poured: Int) -> Bench? {
+  claim if result is some(bench) { bench.rig == rig and bench.poured == poured }
+
+  if not is_sound(rig) { return none }
+  bench = Bench(rig)
+  if bench.rig == rig and bench.poured == poured { bench } else { none }
 }
 
 // `air` is all that's under lids and in hoses.

@@ -34,14 +34,17 @@ pub fn Example.rig(self) -> Rig {
   }
 }
 
+// They live in one of the example's own tanks, unless that has since been erased.
 pub fn Example.creatures(self, rig: Rig) -> List<Creature> {
-  match self {
-    :fish_tank => life.aquarium(rig.tanks[0])
-    :greedy_cup => [life.duck(rig.tanks[1])]
-    :flask | :bottles => [life.duck(rig.tanks[2])]
-    :levels => [life.duck(rig.tanks[0])]
-    :heron | :mill | :blank => []
+  id = match self {
+    :fish_tank | :levels => 0
+    :greedy_cup => 1
+    :flask | :bottles => 2
+    :heron | :mill | :blank => return []
   }
+
+  home = rig.tank_with(id) else return []
+  if self == :fish_tank { life.aquarium(home) } else { [life.duck(home)] }
 }
 
 fn fish_tank() -> Rig {

@@ -1,5 +1,6 @@
 // What the page is like after a reload.
-import test_tabs { css, wait }
+import test_tabs { css, open_tab, wait }
+import ./snapshot { row_of, text_of }
 import ./visits { Visit, open_page, visit }
 
 with test_tabs
@@ -9,10 +10,10 @@ const empty_books: List<Text> = [
   "Air under lids and in hoses: 0",
 ]
 
-// Its two lids, the pin, and the water in the basin and the two jars.
+// Its two lids, the pin, and the water in the basin and the two jars, away from clouds of dye.
 fn heron_hues(page: Visit) -> List<visits.Hue> {
   page.draw()
-  spots: List<(F32, F32)> = [(25, 45.2), (-25, 24.2), (-0.5, 49.8), (-10, 56), (25, 30), (-25, 5)]
+  spots: List<(F32, F32)> = [(25, 45.2), (-25, 24.2), (-0.5, 49.8), (-21, 55.5), (25, 30), (-25, 5)]
   spots.map(((x, y)) => page.hue_at(x, y))
 }
 
@@ -73,8 +74,7 @@ const deeds: List<List<(Str, List<(F32, F32)>)>> = [
 
 // The books after each deed, and after the rig has then run for a while.
 fn books_along(browser: Str, reloads: Bool) -> List<Text> {
-  page = Visit { tab: open_page(browser: browser), example: :blank }
-  page.tab.click("Bare wall")
+  page = visit(:blank, browser: browser)
   page.tab.click("Pause")
   var books = List<Text>()
   for deed in deeds {
@@ -115,4 +115,62 @@ test "if what was kept is cut in half, the fish tank opens and runs, and the pag
   books = page.books()
   wait(1s)
   expect page.books() != books
+}
+
+test "if what was kept has sixteen tanks, the fish tank opens, and the page says so" {
+  tab = open_tab("/")
+  expect not tab.is_visible(lost)
+  tab.store(:local, "rig", text_of(row_of(15), 0))
+  tab.reload()
+  expect tab.has_text(css(".story"), "Draw a tank") and not tab.is_visible(lost)
+  tab.store(:local, "rig", text_of(row_of(16), 0))
+  tab.reload()
+  expect tab.has_text(css(".story"), "the long leg") and tab.is_visible(lost)
+}
+
+test "running water comes back as it was up to two seconds earlier, and doesn't flow meanwhile" {
+  set_time_limit(5m)
+  page = visit(:blank)
+  page.click_with("Tap", 0, 50)
+  wait(5900ms)
+  poured = page.poured()
+  page.tab.close()
+  wait(1m)
+  later = Visit { tab: open_page(), example: :blank }
+  expect poured - 2 * 42 <= later.poured() <= poured
+}
+
+test "the last tab to save wins, and one in which nothing happens doesn't save" {
+  set_time_limit(5m)
+  first = visit(:blank)
+  second = visit(:heron)
+  second.tab.click("Pause")
+  first.click_with("Move", 0, 50)
+  wait(3s)
+  second.tab.reload()
+  expect second.chosen() == ["Heron's fountain"] and first.chosen() == ["Bare wall"]
+  first.tab.click("Start again")
+  wait(3s)
+  second.tab.reload()
+  expect second.chosen() == ["Bare wall"] and not second.is_paused()
+}
+
+test "a browser that won't keep the rig is told of once, and the page carries on" {
+  set_time_limit(5m)
+  unkept = css(".toasts *", text: "This browser won't keep your rig, so a reload may lose it.")
+  page = visit(:blank)
+  page.tab.set_storage_full(true)
+  page.click_with("Tap", 0, 50)
+  wait(3s)
+  expect page.tab.count(unkept) == 1
+  wait(15s)
+  page.click_with("Tap", 20, 50)
+  wait(2s)
+  expect page.tab.count(unkept) == 0 and page.poured() > 800
+
+  // It goes on trying.
+  page.tab.set_storage_full(false)
+  wait(2s)
+  page.tab.reload()
+  expect page.poured() > 800
 }

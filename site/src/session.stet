@@ -8,16 +8,11 @@ import widgets/toasts
 import ./change { Change }
 import ./dye { Dye }
 import ./examples { Example }
+import ./snapshot { Snapshot }
 import ./tools/hand { Hand }
 import ./tools/tool { Aim, Tool }
-import ./units { step_seconds }
+import ./units { Pace, step_seconds }
 import ./world { World }
-
-pub table Pace | speed: F64 {
-  paused       | 0.0
-  steady       | 1.0
-  fast         | 4.0
-}
 
 var world = World(:fish_tank)
 var hand = Hand()
@@ -38,21 +33,25 @@ pub fn show_on(canvas: HTMLCanvasElement) { @screen = canvas }
 pub fn open(chosen: Example) {
   @hand.withdraw()
   @history.record(replace(edit @world, World(chosen)))
+  keep()
 }
 
 // Undo goes back to the moment before a change, so it puts the water back too.
 pub fn undo() {
   @hand.withdraw()
   @history.undo(edit @world)
+  keep_any_change()
 }
 
 pub fn redo() {
   @hand.withdraw()
   @history.redo(edit @world)
+  keep_any_change()
 }
 
 pub fn toggle(chosen: Pace) {
   @pace = if @pace == chosen { :steady } else { chosen }
+  keep()
 }
 
 pub fn pick_up(chosen: Tool) { @hand.pick_up(chosen) }
@@ -84,10 +83,13 @@ pub fn release(event: PointerEvent) {
   }
 
   make(changes)
+  keep_any_change()
 }
 
 pub fn leave(event: PointerEvent) {
-  if not is_stray(event) { @hand.withdraw() }
+  if is_stray(event) { return }
+  @hand.withdraw()
+  keep_any_change()
 }
 
 // A gesture becomes a step of Undo when it first changes something, so an idle click spares Redo.
@@ -114,7 +116,47 @@ fn aim_of(event: PointerEvent) -> Aim {
   Aim { at: view.place_of(uv), reach: max(view.pixel * (if event.touch { 20 } else { 12 }), 2) }
 }
 
+// ## Keeping
+
+const storage_key = "rig"
+
+// What this tab last kept, or opened with.
+var last_kept: Snapshot? = none
+var has_said_unkept = false
+
+task bring_back {
+  if Storage.get(:local, storage_key) is some(text) {
+    if Snapshot.read(text) is some(snapshot) and World.restore(snapshot) is some(restored) {
+      (@world, @pace) = (restored, snapshot.pace)
+    } else {
+      warn("Your rig couldn't be brought back, so here's the fish tank.")
+    }
+  }
+
+  @last_kept = @world.snapshot(@pace)
+}
+
+fn keep() {
+  snapshot = @world.snapshot(@pace)
+  if Storage.set(:local, storage_key, snapshot.text()) {
+    @last_kept = snapshot
+  } else if not @has_said_unkept {
+    warn("This browser won't keep your rig, so a reload may lose it.")
+    @has_said_unkept = true
+  }
+}
+
+// A tab in which nothing has happened leaves alone what another tab has kept.
+fn keep_any_change() {
+  if @last_kept != @world.snapshot(@pace) { keep() }
+}
+
+fn warn(text: Str) { toasts.show(text, kind: :warning, duration: 15s) }
+
 // ## Running
+
+// The water is kept this often as it runs, in milliseconds.
+const keeping_interval = 1000.0
 
 // A browser may take its GPU away, as after a long sleep. The world keeps nothing there, so it
 // carries on where it was once there's one again.
@@ -134,6 +176,7 @@ task play {
   run while @has_gpu == true and @screen is some(canvas)
 
   var last_frame = await Window.next_frame(), unspent = step_seconds / 4.0
+  var kept_at = last_frame
   loop {
     now = await Window.next_frame()
 
@@ -144,6 +187,11 @@ task play {
       if not @is_recorded and @world.is_pouring(@hand) { record(@world) }
       @world.step(@hand)
       unspent -= step_seconds
+    }
+
+    if now - kept_at >= keeping_interval {
+      keep_any_change()
+      kept_at = now
     }
 
     graphics.resize_to_display(canvas)

@@ -1,5 +1,6 @@
 // The shape of a glass tank, as a stack of rows that are each one cell high. Places here are
 // measured from the middle of the tank's floor.
+import bytes { Bytes }
 import shading { mix }
 import ./units { ticks_per_cell, units_per_cell }
 
@@ -25,6 +26,7 @@ pub fn Span.mix(self, other: Span, along: F32) -> Span {
 // Row r lies between spans[r] and spans[r + 1].
 pub type Shape { pub readonly spans: List<Span>, pub readonly rows: List<RowSize> }
   where spans.size == rows.size + 1 and 1 <= rows.size <= max_height
+pub Shape is Bytes
 
 // `spans` go from the floor to the rim. Any that are too narrow are widened.
 pub fn Shape.new(spans: [Span]) -> Shape {
@@ -42,6 +44,13 @@ pub fn Shape.new(spans: [Span]) -> Shape {
 fn row_size(below: Span, above: Span) -> RowSize {
   units = (below.width() + above.width()) / 2 * units_per_cell
   units.round().to_int_clamped(min_width * units_per_cell, max_width * units_per_cell)
+}
+
+// Whether its rows are the size that its walls make them. Only one that's read back may fail this.
+pub fn Shape.fits_its_walls(self) -> Bool {
+  // Widening rounds a little.
+  @spans.all(span => min_width - 1 < span.width() < max_width + 1)
+    and @rows == List.filled_by(@rows.size, row => row_size(@spans[row], @spans[row + 1]))
 }
 
 pub fn Shape.box(width: F32, height: Size) -> Shape {

@@ -24,3 +24,9 @@ pub fn to_cells(ticks: Int) -> F32 { F32(ticks) / ticks_per_cell }
 
 // The world moves in steps of this length.
 pub const step_seconds = 1.0 / 60.0
+
+pub table Pace | speed: F64 {
+  paused       | 0.0
+  steady       | 1.0
+  fast         | 4.0
+}

@@ -7,8 +7,9 @@ import ./look/paint { View }
 // The page in a tab that has a GPU. Places are given in the bench's cells.
 pub data Visit { tab: BrowserTab, example: Example }
 
-pub fn visit(example: Example) -> Visit {
-  tab = open_page()
+// Tabs in the same browser share the rig that it keeps.
+pub fn visit(example: Example, browser: Str = "tab") -> Visit {
+  tab = open_page(browser: browser)
   tab.click(example.title)
   Visit { tab, example }
 }
@@ -107,5 +108,5 @@ pub fn Visit.is_paused(self) -> Bool { @tab.attribute("Pause", "aria-pressed") =
 pub fn Visit.books(self) -> List<Text> { @tab.texts(css(".books span")) }
 
 pub fn Visit.poured(self) -> Int {
-  @books()[0].words().list()[1].to_int() else panic("it isn't a number")
+  @books()[0].words().list()[1].replace(",", "").to_int() else panic("it isn't a number")
 }

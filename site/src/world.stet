@@ -8,8 +8,9 @@ import ./lids
 import ./look/paint { View }
 import ./look/picture
 import ./scenery/scenery { Scenery }
+import ./snapshot { Snapshot }
 import ./tools/hand { Hand }
-import ./units { step_seconds }
+import ./units { Pace, step_seconds }
 
 pub type World {
   pub readonly example: Example,
@@ -18,9 +19,19 @@ pub type World {
   time: F32 = 0,
 }
 
-pub fn World.new(example: Example) -> World {
-  rig = example.rig()
-  World { example, scenery: Scenery(creatures: example.creatures(rig)), bench: Bench(rig) }
+pub fn World.new(example: Example) -> World { World.around(Bench(example.rig()), example) }
+
+fn World.around(take bench: Bench, example: Example) -> World {
+  World { example, scenery: Scenery(creatures: example.creatures(bench.rig)), bench }
+}
+
+pub fn World.snapshot(self, pace: Pace) -> Snapshot {
+  Snapshot { example: @example, pace, rig: @bench.rig, poured: @bench.poured }
+}
+
+// It's none if the snapshot breaks the bench's rules. The scenery starts afresh.
+pub fn World.restore(snapshot: Snapshot) -> World? {
+  World.around(try Bench.reopen(snapshot.rig, snapshot.poured), snapshot.example)
 }
 
 // The jug pours this many units in each step.

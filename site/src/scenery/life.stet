@@ -35,16 +35,12 @@ pub fn aquarium(tank: Tank) -> List<Creature> {
     creature(:pebble, tank, at, 0.9 + random(k + 300) * 0.6, color, k)
   })
 
+  depth = to_cells(tank.surface() - tank.floor)
   fish = List.filled_by(5, k => {
     color = rgb(1, 0.16, 0.01).mix(rgb(1, 0.55, 0.03), random(k + 7))
-    creature(
-      :fish,
-      tank,
-      vec2(F32(k - 2) * reach / 4, 8 + random(k) * 14),
-      2.3 + F32(k) * 0.3,
-      color,
-      k,
-    )
+    size = 2.3 + F32(k) * 0.3
+    y = max(min(8 + random(k) * 14, depth - size * 0.55), size * 0.4)
+    creature(:fish, tank, vec2(F32(k - 2) * reach / 4, y), size, color, k)
   })
 
   weeds + pebbles + fish

@@ -4,7 +4,7 @@ import ../examples { Example }
 import ../hose { Hose }
 
 // A press, two drags and a release, and then a short wait.
-data Stroke { tool: Tool, points: [(i8, u8); 3], steps: u8 }
+pub data Stroke { tool: Tool, points: [(i8, u8); 3], steps: u8 }
 
 fn aim_at(point: (i8, u8)) -> Aim {
   Aim { at: vec2(F32(point.0) * 0.6, F32(point.1) * 0.4 - 5), reach: 6 }
@@ -14,7 +14,7 @@ fn make(edit bench: Bench, changes: [Change]) {
   for change in changes { bench.apply(change) }
 }
 
-fn tinker(edit bench: Bench, stroke: Stroke) {
+pub fn tinker(edit bench: Bench, stroke: Stroke) {
   var hand = Hand(), arrivals = List<Arrival>()
   hand.pick_up(stroke.tool)
   make(edit bench, hand.press(bench.rig, aim_at(stroke.points[0])))
