@@ -74,6 +74,11 @@ pub type Hue = pale | dark | blue | green | gold | orange | pink
 
 pub fn Visit.hue_at(self, x: F32, y: F32) -> Hue {
   (left, top) = @pixel_of(x, y)
+  @hue_of(left, top)
+}
+
+// The same, of a pixel in the canvas.
+pub fn Visit.hue_of(self, left: F64, top: F64) -> Hue {
   color = @tab.color_at(css("canvas"), left, top)
   (r, g, b) = (Int(color.r), Int(color.g), Int(color.b))
   (most, least) = (max(r, max(g, b)), min(r, min(g, b)))
