@@ -1,6 +1,18 @@
 // What's in view.
+import shading { Vec2, vec2 }
 import test_tabs { css, wait }
+import ./change { Change }
+import ./drop { Jar }
+import ./examples { Example }
+import ./hose { Hose }
+import ./look/paint { View }
+import ./rig { Rig }
+import ./route
+import ./tank { Tank }
+import ./tap { Tap }
+import ./units { to_height }
 import ./visits { Visit, visit }
+import ./world { World }
 
 // Where the picture is pink, along a row that's this far down the canvas. Places run from 0 to 1.
 fn pink_across(page: Visit, down: F64) -> List<F64> {
@@ -45,4 +57,68 @@ test "a tank that's drawn at the edge of a wide window is in reach in a narrow o
   page.drag_with("Tank", [(0, 20), (10, 40)])
   page.click_with("Lid", 5, 30)
   expect page.books()[1] == "Air under lids and in hoses: 1,040"
+}
+
+// ## Any rig, in any window
+
+type Pixels = Int where 50 <= it <= 4000
+type Part = tank(Jar) | hose(i8, u8) | tap
+data Placing { part: Part, x: i8, y: u8, is_far: Bool }
+
+fn Placing.change(self) -> Change {
+  at = vec2(F32(@x), F32(@y) / 2 + 3) * (if @is_far { 7 } else { 1 })
+  match @part {
+    :tank(jar) => :add_tank(Tank { ..jar.tank(), x: at.x, floor: to_height(at.y) })
+    :hose(x, y) => :add_hose(Hose(route.through([at, at + vec2(F32(x) / 4, F32(y) / 4 + 4)])))
+    :tap => :add_tap(Tap { at, dye: :blue })
+  }
+}
+
+// The walls of the tanks, the joints of the hoses, and each tap's spout, handle and plate.
+fn outlines(rig: Rig) -> List<Vec2> {
+  var places = rig.hoses.flat_map(hose => copy hose.path)
+  for tap in rig.taps {
+    places.extend([tap.at, tap.at + vec2(-3.2, 7.4), tap.at + vec2(-8.4, 3.4)])
+  }
+
+  for tank in rig.tanks {
+    for row, span in tank.shape.spans {
+      places.extend([span.left, span.right].map(x => tank.origin() + vec2(x, F32(row))))
+    }
+  }
+
+  places
+}
+
+fn shows(view: View, at: Vec2) -> Bool {
+  uv = view.uv_of(at)
+  0 <= uv.x <= 1 and 0 <= uv.y <= 1
+}
+
+test "the view takes in every tank, hose and tap, and stays as it is if they're in sight" (
+  placings: [Placing; 4],
+  width: Pixels,
+  height: Pixels,
+) {
+  var world = World(:blank)
+  usual = View(F32(width), F32(height), Example.blank.half_width)
+  for placing in placings {
+    world.apply([placing.change()])
+    (view, places) = (world.view(F32(width), F32(height)), outlines(world.bench.rig))
+    expect places.all(at => shows(view, at)) and shows(view, vec2(0, -4.9))
+
+    // Glass and rubber are up to this thick.
+    if places.all(at => shows(usual, at.abs() + 1.4)) { expect view == usual }
+
+    // Nothing is stretched, and it's no farther off than it has to be, but for a margin.
+    expect (view.camera.size / vec2(F32(width), -F32(height)) / view.pixel - 1).length() < 0.001
+    expect view == usual or places.any(at => not shows(view, (at.abs() + 1.4) * 1.15))
+  }
+}
+
+test "an example that's untouched has its usual view" (width: Pixels, height: Pixels) {
+  for example in Example.all {
+    expect World(example).view(F32(width), F32(height))
+      == View(F32(width), F32(height), example.half_width)
+  }
 }
