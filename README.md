@@ -16,19 +16,10 @@ is scripted. They're made of the same parts that you have.
     stet prove    # proves the claims
     stet test     # runs the tests, some of them in Chromium
 
-## Open questions
-
-The spec doesn't settle these. Each says what the page does today.
-
-- **Should the bench work by keyboard?** Keys choose tools and examples, and run the clock and Undo.
-  But drawing, moving, pouring and every click with a tool need a pointer.
-- **Should the view take in all that's been built?** It fits the example, so what's drawn at the edge
-  of a wide window is out of reach in a narrow one.
-
 ## The rules
 
 Water and air come in whole units, four to a cell. A tank holds a count of each, and a hose holds a
-row of one-unit parcels. The wall is about 90 cells high.
+row of one-unit parcels. The usual view is about 90 cells high.
 
 1. **Water is conserved to the unit.** All that was ever poured is in a tank, in a hose, in flight or
    down the drain. The line under the bench shows the sum.
@@ -63,9 +54,11 @@ That air is 2.5 times softer than the real thing, so that you can see it give. A
 amount however far it's stretched. Water that leaves a hose or is let go under a lid is counted in that
 tank at once, so its jet is only for show, as are splashes, rising bubbles, clouds of dye and the fish.
 An erased hose's air goes to the room, even from under a lid.
-Very rarely, water with a bubble in it trembles by one parcel in a stretched hose, and never rests.
 
 A press or a drag is one step of Undo if it changes anything. A second finger is ignored during a drag.
+
+The view steps back to take in every tank, hose and tap, sideways and upward, in any window. If
+they're all in the example's usual view, it stays as that is. It holds still during a press or a drag.
 
 ### Reloading
 
@@ -78,6 +71,14 @@ closed. It's kept after each finished change, and once a second while anything i
   last to save wins, and a tab in which nothing happens doesn't save.
 - If what was kept can't be read, or breaks the bench's rules, the fish tank opens with a message.
 - If the browser won't keep it, the page says so once, and goes on trying.
+
+## Limits
+
+- Drawing and using a tool need a pointer. Keys choose tools and examples, and run the clock and Undo.
+- Any rise in a hose is a high point, however slight, so a hand-drawn wobble can catch air.
+- Very rarely, water with a bubble in it trembles by one parcel in a stretched hose, and never rests.
+- Heights are counted up to 1,000 cells. A tank can't be lifted past that, and a hose above it counts
+  as level.
 
 ## What's proved
 
@@ -180,6 +181,7 @@ of the prick, except in a sealed group, which takes whole hoses.
 - What each tool does, including random tinkering with every example, and that each example does what it says.
 - That any rig you can make passes those checks and runs on the same, and when the page keeps it.
   (snapshot.tests, reloads.tests)
+- That the view takes in any rig in any window, and holds still under the pointer. (sight.tests)
 - The picture. The page's tests look in it for water, hoses, streams, fittings, gauges, trapped air,
   bubbles, dye, shadows and creatures. They run on a software GPU, and it hasn't been tried on a real one.
 

@@ -1,10 +1,10 @@
 // The apparatus: its tanks, hoses and taps, and the room round them.
-import shading { Vec2 }
+import shading { Vec2, vec2 }
 import ./drop { Drop }
 import ./dye { Tint }
 import ./hose { Hose }
 import ./laws { is_connected, knows_its_tanks }
-import ./tank { Tank }
+import ./tank { Tank, thickness }
 import ./tap { Tap }
 
 // With more tanks than this in a chain, its two ends could rest more than a cell apart.
@@ -65,6 +65,27 @@ pub spec fn Rig.gains(self, before: Rig, poured: Int) -> Bool {
 pub spec fn same_parcels(hoses: [Hose], before: [Hose]) -> Bool {
   hoses.size == before.size
     and every index, hose in hoses { identical(hose.parcels, before[index].parcels) }
+}
+
+// ## Size
+
+// How far the tanks, hoses and taps reach from the middle of the bench top: to either side, and up.
+pub fn Rig.extent(self) -> Vec2 {
+  var extent = Vec2.zero()
+  for tank in @tanks {
+    bounds = tank.shape.bounds()
+    extent = extent.max(vec2(max(tank.x + bounds.right, -tank.x - bounds.left), tank.top()) + thickness)
+  }
+
+  for hose in @hoses {
+    for at in hose.path { extent = extent.max(at.abs() + hose.bore.radius) }
+  }
+
+  for tap in @taps {
+    for corner in tap.top_corners() { extent = extent.max(corner.abs()) }
+  }
+
+  extent
 }
 
 // ## Building

@@ -111,7 +111,7 @@ fn make(changes: [Change]) {
 // A finger is less exact than a mouse, so it reaches farther.
 fn aim_of(event: PointerEvent) -> Aim {
   (width, height) = (F32(max(event.width, 1.0)), F32(max(event.height, 1.0)))
-  view = @world.view(width, height)
+  view = @world.view(@hand, width, height)
   uv = vec2(F32(event.x) / width, F32(event.y) / height).map(shading.saturate)
   Aim { at: view.place_of(uv), reach: max(view.pixel * (if event.touch { 20 } else { 12 }), 2) }
 }

@@ -10,6 +10,8 @@ import ./rig { Rig }
 import ./route
 import ./tank { Tank }
 import ./tap { Tap }
+import ./tools/hand { Hand }
+import ./tools/tool { Aim, Tool }
 import ./units { to_height }
 import ./visits { Visit, visit }
 import ./world { World }
@@ -59,6 +61,23 @@ test "a tank that's drawn at the edge of a wide window is in reach in a narrow o
   expect page.books()[1] == "Air under lids and in hoses: 1,040"
 }
 
+test "a tank that's dragged to the edge stays under the pointer, and then comes into sight"
+    with test_tabs {
+  set_time_limit(5m)
+  page = visit(:blank)
+  page.drag_with("Tank", [(-20, 10), (20, 40)])
+  page.hold_with("Pour", 0, 35, 6s)
+  page.tab.click("Move")
+  page.point_at(0, 20)
+  page.tab.pointer_down()
+  for x in [F32(40), 80, 81, 80] { page.point_at(x, 20) }
+  page.draw()
+  expect page.hues_along(14, [57, 63, 82]) == [:pale, :pink, :pink]
+  page.tab.pointer_up()
+  water = pink_across(page, 0.86)
+  expect water.size >= 7 and water.all(across => 0.75 < across < 0.97)
+}
+
 // ## Any rig, in any window
 
 type Pixels = Int where 50 <= it <= 4000
@@ -104,7 +123,7 @@ test "the view takes in every tank, hose and tap, and stays as it is if they're 
   usual = View(F32(width), F32(height), Example.blank.half_width)
   for placing in placings {
     world.apply([placing.change()])
-    (view, places) = (world.view(F32(width), F32(height)), outlines(world.bench.rig))
+    (view, places) = (world.view(Hand(), F32(width), F32(height)), outlines(world.bench.rig))
     expect places.all(at => shows(view, at)) and shows(view, vec2(0, -4.9))
 
     // Glass and rubber are up to this thick.
@@ -118,7 +137,24 @@ test "the view takes in every tank, hose and tap, and stays as it is if they're 
 
 test "an example that's untouched has its usual view" (width: Pixels, height: Pixels) {
   for example in Example.all {
-    expect World(example).view(F32(width), F32(height))
+    expect World(example).view(Hand(), F32(width), F32(height))
       == View(F32(width), F32(height), example.half_width)
   }
+}
+
+test "the view holds still from a press to its release, with any tool" {
+  var world = World(:blank), hand = Hand()
+  world.apply([Placing { part: :hose(0, 80), x: 100, y: 40, is_far: false }.change()])
+  before = world.view(hand, 900, 600)
+  hand.pick_up(each(Tool.all))
+  world.apply(hand.press(world.bench.rig, Aim { at: vec2(100, 46) }))
+  for at in [vec2(100, 46), vec2(104, 80), vec2(110, 140), vec2(112, 60)] {
+    world.apply(hand.move(world.bench.rig, Aim { at }))
+    expect world.view(hand, 900, 600) == before
+  }
+
+  world.apply(hand.release(world.bench.rig))
+  expect world.view(hand, 900, 600) == world.view(Hand(), 900, 600)
+  is_resized = hand.tool.sketches() or hand.tool is :move | :tap | :erase
+  expect (world.view(hand, 900, 600) != before) == is_resized
 }

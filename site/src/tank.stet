@@ -12,6 +12,9 @@ const gauge_room = 240
 // A tank can't stand any lower, since its shelf is then on the bench.
 pub const lowest_floor: F32 = 2.2
 
+// Of its glass, in cells.
+pub const thickness: F32 = 0.75
+
 const most_pressure = 500_000
 
 // `air` is none while the tank is open to the room.

@@ -18,3 +18,6 @@ pub fn Tap.drop(self) -> Drop { Drop { at: @at, velocity: vec2(0, -18), tint: @d
 
 // The middle of its body, which is where to take hold of it.
 pub fn Tap.grip(self) -> Vec2 { @at + vec2(-2, 3.5) }
+
+// Those of a box round its plate, its handle and its spout.
+pub fn Tap.top_corners(self) -> [Vec2; 2] { [@at + vec2(-8.5, 7.45), @at + vec2(1.35, 7.45)] }

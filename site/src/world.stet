@@ -60,11 +60,12 @@ pub fn World.step(edit self, hand: Hand) {
 }
 
 // The view of the bench in a canvas of this size.
-pub fn World.view(self, width: F32, height: F32) -> View {
-  View { ..View(width, height, @example.half_width), time: @time }
+pub fn World.view(self, hand: Hand, width: F32, height: F32) -> View {
+  extent = hand.held_extent else @bench.rig.extent()
+  View { ..View(width, height, @example.half_width).taking_in(extent), time: @time }
 }
 
 pub fn World.draw(self, canvas: HTMLCanvasElement, hand: Hand) {
   rig = hand.preview(@bench.rig) else @bench.rig
-  picture.draw(canvas, rig, @scenery, hand, @view(F32(canvas.width), F32(canvas.height)))
+  picture.draw(canvas, rig, @scenery, hand, @view(hand, F32(canvas.width), F32(canvas.height)))
 }

@@ -9,13 +9,11 @@ import ../dye { Tint, color_of }
 import ../scenery/ripples
 import ../scenery/scenery { Scenery }
 import ../shape { Span }
-import ../tank { Tank }
+import ../tank { Tank, thickness }
 import ../units { to_cells }
 import ./paint { View, band, layer, over, to_segment }
 import ./swirls
 import ./wall
-
-const thickness: F32 = 0.75
 
 // Trapped air is shown warm when it's squeezed, and cool when it's stretched.
 pub const thick_air = rgb(1, 0.3, 0.05)

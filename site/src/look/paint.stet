@@ -17,6 +17,19 @@ pub fn View.new(width: F32, height: F32, half_width: F32) -> View {
   View { camera, pixel }
 }
 
+// Steps back until all is in sight that's within `extent` of the middle of the bench top, which
+// keeps its place in the window.
+pub fn View.taking_in(self, extent: Vec2) -> View {
+  needed = max(extent.x / -@camera.top_left.x, extent.y / @camera.top_left.y)
+  if needed <= 1 { return self }
+
+  // Up to a tenth more leaves room for shelves and gauges. That grows from nothing, since the
+  // pointer and the picture round the window's size differently, and mustn't fall across a jump.
+  scale = needed * min(needed, 1.1)
+  camera = Camera2d { top_left: @camera.top_left * scale, size: @camera.size * scale }
+  View { ..self, camera, pixel: @pixel * scale }
+}
+
 // `uv` runs from (0, 0) at the window's top left to (1, 1).
 pub fn View.place_of(self, uv: Vec2) -> Vec2 { @camera.top_left + uv * @camera.size }
 pub fn View.uv_of(self, at: Vec2) -> Vec2 { (at - @camera.top_left) / @camera.size }

@@ -10,12 +10,14 @@ import ./tool { Aim, Offer, Tool }
 
 pub type Gesture = idle | pouring | sketching(List<Vec2>) | carrying(Carry)
 
-// `aim` is none while the pointer is off the bench.
+// `aim` is none while the pointer is off the bench. While it's down, `held_extent` is the rig's
+// extent as it was at the press, so that the view can hold still.
 pub type Hand {
   pub readonly tool: Tool = :move,
   pub dye: Dye = :pink,
   pub readonly aim: Aim? = none,
   pub readonly gesture: Gesture = :idle,
+  pub readonly held_extent: Vec2? = none,
 }
 
 pub fn Hand.new() -> Hand { Hand {} }
@@ -23,7 +25,7 @@ pub fn Hand.new() -> Hand { Hand {} }
 pub fn Hand.pick_up(edit self, tool: Tool) { (@tool, @gesture) = (tool, :idle) }
 
 // Drops whatever it was doing, as when the pointer leaves or the rig is replaced.
-pub fn Hand.withdraw(edit self) { (@aim, @gesture) = (none, :idle) }
+pub fn Hand.withdraw(edit self) { (@aim, @gesture, @held_extent) = (none, :idle, none) }
 
 pub fn Hand.is_idle(self) -> Bool { @gesture is :idle }
 
@@ -35,6 +37,7 @@ pub fn Hand.press(edit self, rig: Rig, aim: Aim) -> List<Change> {
   claim have_room(result, rig)
 
   (@aim, @gesture) = (aim, :idle)
+  @held_extent = @held_extent else rig.extent()
   if @offer(rig) is some(offer) { return [offer.change] }
   if @tool == :pour { @gesture = :pouring }
   if @tool == :move and Carry.pick_up(rig, aim) is some(carry) { @gesture = :carrying(carry) }
@@ -58,6 +61,7 @@ pub fn Hand.move(edit self, rig: Rig, aim: Aim) -> List<Change> {
 pub fn Hand.release(edit self, rig: Rig) -> List<Change> {
   claim if succeeds { have_room(result, rig) }
 
+  @held_extent = none
   gesture = replace(edit @gesture, :idle)
   if gesture is :carrying(carry) { return carry.put_down(rig) }
   :sketching(stroke) = gesture else return []
