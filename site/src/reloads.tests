@@ -1,6 +1,6 @@
 // What the page is like after a reload.
 import test_tabs { css, open_tab, wait }
-import ./snapshot { row_of, text_of }
+import ./snapshot { largest, row_of, text_of }
 import ./visits { Visit, open_page, visit }
 
 with test_tabs
@@ -126,6 +126,19 @@ test "if what was kept has sixteen tanks, the fish tank opens, and the page says
   tab.store(:local, "rig", text_of(row_of(16), 0))
   tab.reload()
   expect tab.has_text(css(".story"), "the long leg") and tab.is_visible(lost)
+}
+
+test "the largest rig is brought back, and is kept again" {
+  set_time_limit(5m)
+  (page, bench) = (visit(:blank), largest())
+  page.tab.store(:local, "rig", text_of(bench.rig, bench.poured))
+  page.tab.reload()
+  expect page.poured() == 15 * 128_000 + 40 * 2000 and not page.is_paused()
+  wait(1500ms)
+  page.tab.click("Pause")
+  books = page.books()
+  page.tab.reload()
+  expect page.is_paused() and page.books() == books and page.poured() > bench.poured
 }
 
 test "running water comes back as it was up to two seconds earlier, and doesn't flow meanwhile" {
