@@ -124,7 +124,6 @@ pub proof fn open_tanks_break_no_seal(rig: Rig, before: Rig) {
   } by {
     totals_follow(rig.tanks, before.tanks, group.tanks, tank => tank.water)
     totals_follow(rig.hoses, before.hoses, group.hoses, hose => hose.air())
-    totals_follow(rig.hoses, before.hoses, group.hoses, hose => hose.water())
   }
 }
 
