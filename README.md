@@ -70,7 +70,8 @@ closed. It's kept after each finished change, and once a second while anything i
 - There's one rig for each browser. Start again, or another example, replaces it. With two tabs, the
   last to save wins, and a tab in which nothing happens doesn't save.
 - If what was kept can't be read, or breaks the bench's rules, the fish tank opens with a message.
-- If the browser won't keep it, the page says so once, and goes on trying.
+- If the browser won't keep it, the page says so once, and goes on trying. The largest rig fits in
+  Chromium's five megabytes, unless most of its water is in flight.
 
 ## Limits
 
@@ -97,9 +98,9 @@ of the prick, except in a sealed group, which takes whole hoses.
   it. The one exception is an open tank that overflowed, and is still full to the rim. A pinched hose
   draws nothing. (`loses_only_to_hoses_and_rims` in laws.stet)
 - After a step, no open tank has more water than fits below its rim. (physics.stet)
-- A tool takes no tank's water unless it erases that tank, and changes no tank's air unless it erases it
-  or moves its lid. It changes what's in a hose only by priming it, putting a bubble in it or erasing
-  it, and a tank's pinholes are erased with it. (change.stet)
+- A tool takes no tank's water unless it erases that tank, and changes no tank's air unless it erases
+  it or moves its lid. It changes what's in a hose only by priming it, putting a bubble in it or
+  erasing it, and a tank's pinholes are erased with it. (change.stet)
 - Only a step or a tool changes a bench's tanks and hoses, except that pouring adds water under a lid.
   A step moves none of them, nor any lid or pin. (bench.stet)
 
@@ -145,8 +146,6 @@ of the prick, except in a sealed group, which takes whole hoses.
 
 - The text that's kept reads back as just the rig, total, example and pace that were written.
   (snapshot.stet)
-- A rig that's brought back is the one that was read, and its water and air add up to the unit, so all
-  of the above holds of it too. (`Bench.reopen`)
 
 **What those rest on**
 
@@ -161,8 +160,9 @@ of the prick, except in a sealed group, which takes whole hoses.
 - A bench takes no more than 15 tanks, which the proof of levels needs. It checks that whenever a tank
   is added, and would panic at a sixteenth. It's proved that no press, drag or release asks for one.
 - Each part of a pricked hose has at least one parcel.
-- A rig that's read back keeps the bench's other rules, such as the gap between tanks, and has no
-  number so large that a step would choke on it. (soundness.stet)
+- At each reload, the rig's water and air have to add up to the unit, just as they were kept. It also
+  has to keep the bench's other rules, such as the gap between tanks, and have no number so large that
+  a step would choke on it. (`Bench.reopen`, soundness.stet)
 
 ## What's only tested
 
@@ -176,7 +176,8 @@ of the prick, except in a sealed group, which takes whole hoses.
 - That air which a hose draws from under a lid goes into the hose, when its other end is in the room.
 - That water in flight gets into a tank, or out of it, only by an open mouth. That's tried on random
   flasks, with drops at any speed. (drop.tests)
-- That the jug and each running tap do pour, and that a waiting tap starts again. (lids.tests)
+- That the jug and each running tap do pour, that a waiting tap starts again, and where in a hose each
+  unit of its water is. (lids.tests)
 - Where drops fly and land, how bubbles and loose water slide in a hose, and how dyes mix.
 - What each tool does, including random tinkering with every example, and that each example does what it says.
 - That any rig you can make passes those checks and runs on the same, and when the page keeps it.

@@ -74,7 +74,8 @@ pub fn Rig.extent(self) -> Vec2 {
   var extent = Vec2.zero()
   for tank in @tanks {
     bounds = tank.shape.bounds()
-    extent = extent.max(vec2(max(tank.x + bounds.right, -tank.x - bounds.left), tank.top()) + thickness)
+    extent =
+      extent.max(vec2(max(tank.x + bounds.right, -tank.x - bounds.left), tank.top()) + thickness)
   }
 
   for hose in @hoses {

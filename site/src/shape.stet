@@ -26,6 +26,7 @@ pub fn Span.mix(self, other: Span, along: F32) -> Span {
 // Row r lies between spans[r] and spans[r + 1].
 pub type Shape { pub readonly spans: List<Span>, pub readonly rows: List<RowSize> }
   where spans.size == rows.size + 1 and 1 <= rows.size <= max_height
+
 pub Shape is Bytes
 
 // `spans` go from the floor to the rim. Any that are too narrow are widened.

@@ -154,11 +154,7 @@ pub fn largest() -> Bench {
   var bench = Bench(Rig {})
   for k in 0..15 {
     shape = Shape.box(200, 160)
-    bench.apply(:add_tank(Tank {
-      ..box(F32(k - 7) * 205, 10),
-      shape,
-      water: shape.capacity(),
-    }))
+    bench.apply(:add_tank(Tank { ..box(F32(k - 7) * 205, 10), shape, water: shape.capacity() }))
   }
 
   for k in 0..40 {

@@ -78,5 +78,8 @@ fn is_sound_room(room: Room) -> Bool {
 }
 
 fn is_sound_drop(drop: Drop) -> Bool {
-  is_vector(drop.at) and is_vector(drop.velocity) and is_tint(drop.tint) and 0 <= drop.head_start < 1
+  is_vector(drop.at)
+    and is_vector(drop.velocity)
+    and is_tint(drop.tint)
+    and 0 <= drop.head_start < 1
 }
