@@ -5,8 +5,9 @@ page, written in Stet and drawn by WebGPU.
 
 Draw tanks of any shape, run hoses between them, and pour in colored water or fit a tap. Prime a hose
 and it carries water over a rim, until you prick it or put a bubble in it. Pinch it and it waits. Put
-a lid on a tank, and its air squeezes and pushes back. You can drag anything while it runs, and there's
-Pause, Fast forward and Undo. Each tool has a key, which its tooltip gives.
+a lid on a tank, and its air squeezes and pushes back. Fit a pump to send water back up, and a valve to
+keep it there. You can drag anything while it runs, and there's Pause, Fast forward and Undo. Each tool
+has a key, which its tooltip gives.
 
 There are seven examples to start from: a fish tank's siphon, a greedy cup, Heron's fountain, a
 fountain in a flask, tanks that find one level, leaky bottles, and a mill of nine cups. None of them
@@ -15,6 +16,14 @@ is scripted. They're made of the same parts that you have.
     stet run      # serves it at http://127.0.0.1:8080
     stet prove    # proves the claims
     stet test     # runs the tests, some of them in Chromium
+
+## Open questions
+
+- **Should a pump prime a hose whose outlet is deep under water?** The ticket says that it needs no
+  priming up to its strength, and also that it stalls when the push against it equals its strength.
+  Blowing a dry hose's air out under 29 cells of water takes 29 cells of push, so there the two
+  disagree. For now it stalls, just as the hose would if its source were that much higher. Likewise,
+  air on the way down from a high point adds to the push against it. Prime clears both.
 
 ## The rules
 
@@ -28,16 +37,20 @@ row of one-unit parcels. The usual view is about 90 cells high.
 3. **A siphon runs only while its column is unbroken and its outlet is below the source's surface.**
    The column is the water from the source up to the first bubble, prick or outlet. So a bubble or
    a prick above the source's surface stops it. Lower than that on the way down, a bubble is swept
-   out and a prick leaks.
+   out and a prick leaks. With a running pump, read that as if the source's surface were higher by
+   the pump's strength, or lower by it if the pump points at the source. So a pump lifts no more than
+   its strength.
 4. **Water at rest in open, connected tanks stands level within one cell.** Connected means by
    a hose that isn't pinched or locked, with both ends under water, or by a chain of them. Tanks along
-   the chain may have lids.
-5. **A hose can lock only if it has a high point, with the hose lower on both sides.** Air that would
-   have to go downhill to reach either end is caught. However slight the rise, it can hold two levels
-   apart until Prime clears it, or enough pressure drives it out.
+   the chain may have lids. If the hoses are full and have running pumps, the tanks rest as far apart
+   as those add up to, within one cell. A valve may hold the tank that it points to higher than that,
+   but not lower, unless air is trapped.
+5. **A hose can lock only if it has a valve, or a high point with the hose lower on both sides.** Air
+   that would have to go downhill or through a valve to reach either end is caught. However slight the
+   rise, it can hold two levels apart until Prime clears it, or enough pressure drives it out.
 6. **Any other air leaves a hose that isn't pinched and has both ends under water,** even a level hose
-   or a straw. It goes to an end that it can reach without going downhill, and water takes its place.
-   It bubbles up, and joins the room or the air under that tank's lid. That needs no priming and no
+   or a straw. It goes to an end that it can reach without going downhill or through a valve, and water
+   takes its place. It bubbles up, and joins the room or the air under that tank's lid. That needs no priming and no
    difference in level, though water that's running through the hose carries the air along with it.
    If just one end is under water, a bubble leaves by that end in the same way. Air that's open to the
    other end isn't a bubble, so a lid can still hold water up over it. A prick counts as an end.
@@ -48,6 +61,15 @@ row of one-unit parcels. The usual view is about 90 cells high.
 8. **A lidded tank takes such water only while it has room below its rim, and its air presses less
    than 100 cells of water above the room's.** Past that, a tap or the jug in it waits, and starts
    again by itself. Any other such water is counted as drained.
+9. **No water or air ever flows through a valve against its arrow.** Along the arrow, it's plain hose.
+   So water and air can't swap places across it: no bubble rises through it, and no loose water slides
+   through it unless the whole hose moves on.
+10. **A running pump adds its strength to the push along its arrow:** 20, 50 or 100 cells of water. It
+    drives water and air alike, and none slips back while it does. It makes neither, so rules 1 and 2
+    stand. It stalls when the push against it equals its strength, and a greater push drives the hose
+    backward. Switched off, it's plain hose.
+
+A pinch stops a pumped hose too. A pump or a valve acts only on its own side of a prick.
 
 Some things are simpler than life. Water in a hose has no momentum, and air is squeezed only in tanks.
 That air is 2.5 times softer than the real thing, so that you can see it give. A hose holds the same
@@ -60,12 +82,25 @@ A press or a drag is one step of Undo if it changes anything. A second finger is
 The view steps back to take in every tank, hose and tap, sideways and upward, in any window. If
 they're all in the example's usual view, it stays as that is. It holds still during a press or a drag.
 
+### Pumps and valves
+
+Click a hose or a straw with Pump (U) or Valve (V) to fit one, pointing the way the hose was drawn. They
+ride along with the hose, and Erase on one takes off just that. Fitting, changing or erasing one moves no
+water or air. Prime and Bubble take no notice of them.
+
+- A hose takes one of each. Neither can go within five cells of the other or of a prick, or within a
+  cell and a half of an end, and a prick can't go that near to them. Each refusal has a message.
+- A pump starts running at 50. Each click with Pump gives the next strength, and after 100 it turns
+  round and starts again at 20. That leaves it on or off. A click with Move switches it.
+- A click with Valve turns a valve round.
+
 ### Reloading
 
 The page comes back as you left it in this browser: the example, the whole rig with its water and air,
-the totals, and Pause or Fast forward. It runs on just as it would have, and nothing flows while it's
-closed. It's kept after each finished change, and once a second while anything is moving.
+its pumps and valves, the totals, and Pause or Fast forward. It runs on just as it would have, and nothing
+flows while it's closed. It's kept after each finished change, and once a second while anything is moving.
 
+- A rig that was kept before there were pumps and valves still comes back.
 - Undo's 50 steps, the tool and color in hand, and what's only for show aren't kept.
 - There's one rig for each browser. Start again, or another example, replaces it. With two tabs, the
   last to save wins, and a tab in which nothing happens doesn't save.
