@@ -83,3 +83,22 @@ test "the open bottle keeps squirting, and the sealed one soon stops" {
   run_for(edit bench, 100)
   expect bench.rig.tanks[1].water == held and 6000 < bench.rig.tanks[0].surface() < 7600
 }
+
+// The water in each tank, how far each hose has run, and what has drained.
+fn figures_after_a_minute(example: Example) -> (List<Int>, List<Int>, Int) {
+  var bench = Bench(example.rig())
+  run_for(edit bench, 60)
+  rig = bench.rig
+  (rig.tanks.map(it => it.water), rig.hoses.map(it => it.stretches[0].traveled), rig.room.drained)
+}
+
+// These were taken before there were pumps and valves.
+test figures_after_a_minute {
+  :fish_tank  => ([6178, 1914], [5376, 5376], 5250)
+  :greedy_cup => ([1139, 2850], [3279], 976)
+  :heron      => ([875, 767, 2785], [2226, 2090, 1845], 0)
+  :flask      => ([412, 1764, 1560], [2500, 2208], 1137)
+  :levels     => ([2709, 2026, 1266, 1052, 2062], [2859, 1101, 172, -1034], 0)
+  :bottles    => ([2938, 2763, 1508], [2138, 1678, 1030, 55], 3632)
+  :mill       => ([402, 571, 298, 684, 608, 79, 619, 651, 79], [1231, 901, 2083, 893, 880, 2227, 905, 857, 2394], 6452)
+}

@@ -102,6 +102,24 @@ test "a reload straight after any kind of change makes no difference" {
 
 const lost = "Your rig couldn't be brought back, so here's the fish tank."
 
+// The page kept this before there were pumps and valves, 20 seconds into Heron's fountain.
+const old_heron: [u8] = embed "golden/heron-before-pumps.txt"
+
+test "a paused Heron's fountain that an older page kept opens as it was, with no message" {
+  set_time_limit(5m)
+  page = visit(:heron)
+  wait(20s)
+  page.tab.click("Pause")
+  hues = heron_hues(page)
+  page.tab.click("Bare wall")
+  page.tab.store(:local, "rig", old_heron.utf8_lossy())
+  page.tab.reload()
+  expect page.chosen() == ["Heron's fountain"] and page.is_paused()
+  expect not page.tab.is_visible(lost) and heron_hues(page) == hues
+  expect page.books()
+    == ["Water: 4,842 poured = 4,842 here + 0 drained", "Air under lids and in hoses: 4,734"]
+}
+
 test "if what was kept is cut in half, the fish tank opens and runs, and the page says so" {
   set_time_limit(5m)
   page = visit(:heron)
