@@ -6,6 +6,7 @@ import ./dye { Dye }
 import ./hose { Hose }
 import ./laws { drains_only_excess, has_taken_in, is_connected, is_shut_in }
 import ./lids
+import ./pump { Pump }
 import ./rig { Rig, max_tanks }
 import ./tank { Tank }
 import ./tap { Tap }
@@ -25,6 +26,7 @@ pub type Change =
   | patch(hose: Size, joint: Size)
   | pinch(hose: Size, joint: Size)
   | unpinch(hose: Size, joint: Size)
+  | set_pump(hose: Size, pump: Pump?)
   | remove_tank(Size)
   | remove_hose(Size)
   | remove_tap(Size)
@@ -124,6 +126,7 @@ pub fn Change.apply(self, edit rig: Rig) -> ignorable List<Arrival> {
     :patch(index, joint) => rig.hoses[index].patch(joint)
     :pinch(index, joint) => rig.hoses[index].clamps.push(joint)
     :unpinch(index, joint) => rig.hoses[index].clamps.retain(clamp => clamp != joint)
+    :set_pump(index, pump) => rig.hoses[index].pump = pump
     :remove_hose(index) => lids.erase_hose(edit rig, index, edit arrivals)
     :remove_tank(index) => remove_with_pinholes(edit rig, index)
     :remove_tap(index) => _ = rig.taps.remove(index)

@@ -37,6 +37,7 @@ pub fn run(edit rig: Rig, place: Place, edit arrivals: List<Arrival>) {
   stretch = hose.stretches[place.stretch]
   if hose.is_pinched(stretch) { return }
   drive = drive_in(rig, place)
+  is_pumped = drive * hose.boost_in(stretch) > 0
   progress = stretch.progress + pace(hose, stretch, drive.abs())
   moves = progress.to_int_clamped(0, 16)
   rig.hoses[place.hose].stretches[place.stretch].progress = shading.fract(progress)
@@ -46,9 +47,12 @@ pub fn run(edit rig: Rig, place: Place, edit arrivals: List<Arrival>) {
     move_parcel(edit rig, place, edit arrivals)
   }
 
-  // Slugs slide at two parcels a step, whether or not the rest is moving.
-  slip(edit rig, place, drive == 0, edit arrivals)
-  slip(edit rig, place, drive == 0, edit arrivals)
+  // Slugs slide at two parcels a step, whether or not the rest is moving. That would outrun a pump,
+  // so they don't while one has its way.
+  if not is_pumped {
+    slip(edit rig, place, drive == 0, edit arrivals)
+    slip(edit rig, place, drive == 0, edit arrivals)
+  }
 
   // Running water carries its air along, but still water lets it find its own way out.
   if drive == 0 { vent(edit rig, place, edit arrivals) }
@@ -64,7 +68,8 @@ pub fn pace(hose: Hose, stretch: Stretch, drive: Int) -> F32 {
 }
 
 pub fn drive_in(rig: Rig, place: Place) -> Int {
-  // Two open tanks that are joined by water are at rest exactly when they're level.
+  // Two open tanks that are joined by water are at rest exactly when they're level, or as far apart
+  // as a pump holds them.
   claim if step_between(rig, place) is some(step) {
     (result == 0) == (-flow.water_slack <= step <= flow.water_slack)
   }
@@ -73,7 +78,8 @@ pub fn drive_in(rig: Rig, place: Place) -> Int {
   stretch = hose.stretches[place.stretch]
   if hose.is_pinched(stretch) { return 0 }
   (start, end) = (mouth(rig.tanks, hose, stretch.start), mouth(rig.tanks, hose, stretch.end))
-  flow.drive(hose.parcels_in(stretch), hose.heights_in(stretch), start, end, grain: hose.grain)
+  (parcels, heights) = (hose.parcels_in(stretch), hose.heights_in(stretch))
+  flow.drive(parcels, heights, start, end, grain: hose.grain, boost: hose.boost_in(stretch))
 }
 
 fn mouth(tanks: [Tank], hose: Hose, opening: Opening) -> Mouth {
@@ -91,7 +97,8 @@ fn move_parcel(edit rig: Rig, place: Place, edit arrivals: List<Arrival>) {
     }
   }
 
-  // Open tanks that are joined by water and aren't level pass a unit from the higher to the lower.
+  // Open tanks that are joined by water and aren't level pass a unit from the higher to the lower,
+  // counting any pump.
   claim if step_between(old rig, place) is some(step) and step.abs() > flow.water_slack {
     passes_a_unit(rig, old rig, place, if step > 0 { :start } else { :end })
   }

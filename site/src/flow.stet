@@ -31,17 +31,19 @@ pub const water_slack = 7
 
 // How hard a stretch is driven: above 0 from `start` to `end`, below 0 the other way, and 0 at
 // rest. `grain` is the farthest that the end of a column rises or falls when it moves by one
-// parcel.
+// parcel, and `boost` is what a pump adds to the push toward `end`.
 pub fn drive(
   parcels: [Parcel],
   heights: [Height],
   start: Mouth,
   end: Mouth,
   grain: Size = 25,
+  boost: Int = 0,
 ) -> Int {
   require heights.size == parcels.size + 1
 
-  spec start_level = heights[0] + start.depth
+  // A pump counts for just as much as a higher or lower surface would.
+  spec start_level = heights[0] + start.depth + boost
   spec end_level = heights[parcels.size] + end.depth
   spec is_unbroken = parcels.all(parcel => parcel.is_water())
   spec is_even = start.air_pressure == end.air_pressure
@@ -72,7 +74,7 @@ pub fn drive(
 
   claim if result < 0 and end.depth > 0 {
     if parcels.find_last_where(parcel => parcel.is_air()) is some(gap) {
-      heights[gap + 1] < end_level + max(-lift, 0)
+      heights[gap + 1] < end_level - boost + max(-lift, 0)
     }
   }
 
@@ -88,6 +90,8 @@ pub fn drive(
     backward = past_bubble(backward, end, start, climb: heights[gap + 1] - heights[parcels.size])
   }
 
+  // A pump drives water and air alike, so a bubble takes nothing from its share.
+  (forward, backward) = (forward + boost, backward - boost)
   if forward > slack { forward } else if backward > slack { -backward } else { 0 }
 }
 

@@ -41,10 +41,28 @@ test "air can't get out under more water than its pressure holds up" {
   expect drive(pictured("....."), arch, squeezed, Mouth { depth: 900 }) == 0
 }
 
-test "a hose has no favorite direction" (joints: List<(Bool, u16)>, start: Mouth, end: Mouth) {
+test "a pump adds its strength to the push, stalls at as much, and is driven back by more" {
+  (full, source) = (pictured("~~~~~"), Mouth { depth: 500 })
+  drives = [1500, 3500, 3600].map(depth => drive(full, arch, source, Mouth { depth }, boost: 2000))
+  expect drives == [2000, 0, -100]
+}
+
+test "a pump draws water up to a bubble that's within its strength, and no higher" {
+  expect drive(pictured("~~.~~"), arch, Mouth { depth: 500 }, in_air, boost: 2000) == 500
+  expect drive(pictured("~~.~~"), arch, Mouth { depth: 500 }, in_air, boost: 1500) == 0
+}
+
+test "a hose has no favorite direction" (
+  joints: List<(Bool, u16)>,
+  start: Mouth,
+  end: Mouth,
+  boost: Ticks,
+) {
   parcels = pictured(joints.map(joint => if joint.0 { "~" } else { "." }).join(""))
   var heights: List<Height> = [0]
   for joint in joints { heights.push(joint.1) }
   expect drive(parcels, heights, start, end)
     == -drive(parcels.reversed(), heights.reversed(), end, start)
+  expect drive(parcels, heights, start, end, boost: boost)
+    == -drive(parcels.reversed(), heights.reversed(), end, start, boost: -boost)
 }

@@ -3,6 +3,7 @@ import shading { Vec2, vec2 }
 import ./drop { Drop }
 import ./dye { Tint }
 import ./flow { Parcel }
+import ./pump { Pump }
 import ./route
 import ./tank { Tank }
 import ./units { Height, to_height }
@@ -20,6 +21,11 @@ pub fn Side.opposite(self) -> Side {
   if self == :start { :end } else { :start }
 }
 
+// Pushes and moves toward the end count as above 0.
+pub fn Side.sign(self) -> Int {
+  if self == :end { 1 } else { -1 }
+}
+
 // A joint at which the hose is open, and the index of the tank that it's in, if any.
 pub data Opening { joint: Size, tank: Size? = none }
 
@@ -32,6 +38,9 @@ pub data Stretch { start: Opening, end: Opening, progress: F32 = 0, traveled: In
 pub fn Stretch.opening(self, side: Side) -> Opening {
   if side == :start { @start } else { @end }
 }
+
+// Whether this joint lies between its two openings.
+pub fn Stretch.surrounds(self, joint: Size) -> Bool { @start.joint < joint < @end.joint }
 
 // The index of the parcel that has `count` others between it and the opening on this side.
 pub fn Stretch.slot(self, side: Side, count: Size) -> Size {
@@ -49,6 +58,7 @@ pub data Hose {
   stretches: List<Stretch>,
   clamps: List<Size> = [],
   grain: Size = 25,
+  pump: Pump? = none,
 } where path.size == parcels.size + 1 and heights.size == path.size
 
 // A new hose is full of air.
@@ -108,6 +118,11 @@ pub fn Hose.middle(self) -> Vec2 { @path[@path.size / 2] }
 
 pub fn Hose.is_pinched(self, stretch: Stretch) -> Bool {
   @clamps.any(joint => stretch.start.joint <= joint <= stretch.end.joint)
+}
+
+// What a pump in this stretch adds to the push toward its end.
+pub fn Hose.boost_in(self, stretch: Stretch) -> Int {
+  if @pump is some(pump) and stretch.surrounds(pump.joint) { pump.boost() } else { 0 }
 }
 
 pub fn Hose.parcels_in(self, stretch: Stretch) -> [Parcel] {
@@ -207,7 +222,7 @@ pub fn Hose.pricks(self) -> List<Size> { @stretches[1..].map(stretch => stretch.
 
 // Cuts a stretch in two, unless the hose is already open at this joint.
 pub fn Hose.prick(edit self, joint: Size) {
-  index = @stretches.find_where(it => it.start.joint < joint < it.end.joint) else return
+  index = @stretches.find_where(it => it.surrounds(joint)) else return
   whole = @stretches[index]
   @stretches[index].end = Opening { joint }
   @stretches.insert(index + 1, Stretch { ..whole, start: Opening { joint } })

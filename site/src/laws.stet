@@ -64,6 +64,7 @@ spec fn same_rubber(hose: Hose, was: Hose) -> Bool {
   identical(hose.path, was.path)
     and hose.heights == was.heights
     and hose.clamps == was.clamps
+    and hose.pump == was.pump
     and hose.stretches.size == was.stretches.size
     and every index, stretch in hose.stretches {
       stretch.start == was.stretches[index].start and stretch.end == was.stretches[index].end
@@ -163,10 +164,27 @@ pub spec fn is_fed(rig: Rig, place: Place, side: Side) -> Bool {
   water_at(rig, place, side) is some(index) and rig.tanks[index].water > 0
 }
 
+// The strength of a stretch's running pump, in ticks, for water that enters at `inlet`. It's below 0
+// if the pump points at that inlet, and 0 if there's none between the stretch's openings.
+pub spec fn pumping(rig: Rig, place: Place, inlet: Side) -> Int {
+  hose = rig.hoses.get(place.hose) else return 0
+  stretch = hose.stretches.get(place.stretch) else return 0
+  pump = hose.pump else return 0
+  if not pump.is_on or pump.joint <= stretch.start.joint or pump.joint >= stretch.end.joint { return 0 }
+  strength = match pump.strength {
+    :low => 2000
+    :medium => 5000
+    :high => 10_000
+  }
+
+  if pump.toward == inlet { -strength } else { strength }
+}
+
 // Whether a stretch may take water from this tank at `inlet`. The unbroken column that starts there
 // has to end below the tank's surface, whether that's at a bubble or at the outlet. If the outlet
 // is under water, that surface has to be lower too. Trapped air can `lift` it higher, by just as
-// much as the air at the inlet presses harder than the air at the outlet.
+// much as the air at the inlet presses harder than the air at the outlet. A pump lets it draw only
+// as it could if the surface were higher by the pump's strength.
 pub spec fn may_siphon(rig: Rig, place: Place, inlet: Side, tank: Int) -> Bool {
   opaque
   hose = rig.hoses[place.hose]
@@ -176,17 +194,18 @@ pub spec fn may_siphon(rig: Rig, place: Place, inlet: Side, tank: Int) -> Bool {
   if water_at(rig, place, inlet) != some(tank) or hose.is_pinched(stretch) { return false }
   surface = rig.tanks[tank].surface()
   lift = air_pressure_at(rig, source) - air_pressure_at(rig, outlet)
+  pumped = pumping(rig, place, inlet)
   if inlet == :start and parcels.find_where(parcel => parcel.is_air()) is some(gap) {
-    return heights[gap] < surface + max(lift, 0)
+    return heights[gap] < surface + max(lift, 0) + max(pumped, 0)
   }
 
   if inlet == :end and parcels.find_last_where(parcel => parcel.is_air()) is some(gap) {
-    return heights[gap + 1] < surface + max(lift, 0)
+    return heights[gap + 1] < surface + max(lift, 0) + max(pumped, 0)
   }
 
-  hose.heights[outlet.joint] < surface + lift
+  hose.heights[outlet.joint] < surface + lift + pumped
     and (if outlet.tank is some(other) {
-      rig.tanks[other].surface() < surface + lift
+      rig.tanks[other].surface() < surface + lift + pumped
     } else {
       true
     })
@@ -324,7 +343,7 @@ pub spec fn can_bubble_out(rig: Rig, place: Place, side: Side, slot: Int) -> Boo
 }
 
 // If a full, open stretch has both ends under water in open tanks, this is how much higher the
-// surface is at its start than at its end.
+// surface is at its start than at its end, plus the strength of any pump.
 pub spec fn step_between(rig: Rig, place: Place) -> Int? {
   hose = rig.hoses[place.hose]
   stretch = hose.stretches[place.stretch]
@@ -333,7 +352,8 @@ pub spec fn step_between(rig: Rig, place: Place) -> Int? {
   is_joined = hose.parcels_in(stretch).all(parcel => parcel.is_water())
     and first.surface() > hose.heights[stretch.start.joint]
     and second.surface() > hose.heights[stretch.end.joint]
-  if is_joined and lids_on(rig, place) == 0 { first.surface() - second.surface() } else { none }
+  if not is_joined or lids_on(rig, place) != 0 { return none }
+  first.surface() - second.surface() + pumping(rig, place, :start)
 }
 
 // Whether the tank at `inlet` has given one unit of water, if it had any, to the tank at the other

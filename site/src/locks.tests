@@ -31,7 +31,7 @@ fn spread(rig: Rig) -> Int {
 }
 
 // Whether every step of the next two seconds leaves the tanks and the hoses' parcels as they are.
-fn is_still(edit rig: Rig) -> Bool {
+pub fn is_still(edit rig: Rig) -> Bool {
   var arrivals = List<Arrival>()
   (tanks, parcels) = (rig.tanks, rig.hoses.map(hose => hose.parcels))
   for _ in 0..120 {
@@ -207,7 +207,7 @@ fn top_up(edit rig: Rig) {
 }
 
 // Runs until nothing moves, which has to be within ten minutes.
-fn settle(edit rig: Rig) {
+pub fn settle(edit rig: Rig) {
   var rounds = 0
   while not is_still(edit rig) {
     run_for(edit rig, 3)

@@ -3,6 +3,7 @@ import ./bench { Bench }
 import ./change { Change }
 import ./examples { run_for }
 import ./hose { Hose }
+import ./pump { Pump }
 import ./rig { box }
 import ./route
 import ./shape { Shape }
@@ -90,6 +91,7 @@ type Fault =
   | hose_overrun
   | heights_wrong
   | pin_off_hose
+  | pump_at_end
   | too_many_hoses
   | too_many_taps
   | tap_nowhere
@@ -113,6 +115,7 @@ test "a rig that breaks a rule of the bench isn't brought back" {
     :hose_overrun => rig.hoses[0].stretches[0].end.joint += 1
     :heights_wrong => rig.hoses[0].heights[9] += 1
     :pin_off_hose => rig.hoses[0].clamps.push(rig.hoses[0].path.size)
+    :pump_at_end => rig.hoses[0].pump = Pump { joint: rig.hoses[0].parcels.size }
     :too_many_hoses => for _ in 3..41 { rig.add_hose(Hose.pinhole(rig.tanks[0], vec2(0, 55))) }
     :too_many_taps => rig.taps = List.filled(13, Tap { at: vec2(0, 80), dye: :blue })
     :tap_nowhere => rig.taps.push(Tap { at: vec2(F32(0.0) / 0, 80), dye: :blue })

@@ -57,6 +57,12 @@ fn is_sound_hose(hose: Hose) -> Bool {
     and hose.parcels.all(parcel => parcel is not :water(tint) or is_tint(tint))
     and hose.clamps.all(joint => joint < hose.path.size)
     and is_count(hose.grain)
+    and (hose.pump is not some(pump) or is_shut_at(hose, pump.joint))
+}
+
+// Whether this is a joint of the hose, and neither an end nor a prick.
+fn is_shut_at(hose: Hose, joint: Size) -> Bool {
+  hose.stretches.any(stretch => stretch.surrounds(joint))
 }
 
 fn is_covered_by_stretches(hose: Hose) -> Bool {

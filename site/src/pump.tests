@@ -1,0 +1,161 @@
+import ./change { Change }
+import ./current { Arrival }
+import ./dye { Dye }
+import ./locks { is_still, settle }
+import ./physics { rig_of, run_for }
+import ./rig { Rig, box, hose_through }
+import ./shape { Shape }
+import ./tank { Tank }
+
+// An open box that's 24 cells wide and 60 high, with its floor at 20.
+pub fn twin(x: F32, depth: Size) -> Tank {
+  Tank { ..box(x, 20), shape: Shape.box(24, 60), water: depth * 96 }
+}
+
+// A lidded box that's 24 cells wide and 30 high, with its floor at 20.
+pub fn jar(x: F32) -> Tank {
+  Tank { ..box(x, 20), shape: Shape.box(24, 30), water: 500, air: 2620 }
+}
+
+// Adds a primed hose that hangs between two places, each one cell above those floors.
+pub fn join(edit rig: Rig, from: F32, to: F32) {
+  rig.add_hose(hose_through([(from, 21), (from, 10), (to, 10), (to, 21)]))
+  rig.prime(rig.hoses.size - 1, Dye.blue.tint())
+}
+
+pub fn twins() -> Rig {
+  var rig = rig_of([twin(-20, 30), twin(20, 30)], [])
+  join(edit rig, -20, 20)
+  rig
+}
+
+// A dry hose from the room to the air under a jar's lid.
+pub fn air_line() -> Rig { rig_of([jar(0)], [hose_through([(-50, 45), (0, 45)])]) }
+
+pub fn set_pump(edit rig: Rig, pump: Pump?, hose: Size = 0) {
+  Change.set_pump(hose, pump).apply(edit rig)
+}
+
+// Comes to rest, with the first two tanks within half a cell of these depths.
+pub fn expect_rests_at(edit rig: Rig, depths: [Int; 2]) {
+  total = rig.water_in_play()
+  settle(edit rig)
+  for k, depth in depths {
+    expect (rig.tanks[k].surface() - 2000 - depth * 100).abs() <= 50
+  }
+
+  expect rig.water_in_play() == total and rig.room.drained == 0
+}
+
+const running = Pump { joint: 80 }
+const stopped = Pump { joint: 80, is_on: false }
+
+test "a pump holds the twins as far apart as its strength, until it's switched off" {
+  var rig = twins()
+  set_pump(edit rig, running)
+  expect_rests_at(edit rig, [5, 55])
+  set_pump(edit rig, stopped)
+  expect_rests_at(edit rig, [30, 30])
+  set_pump(edit rig, Pump { ..running, toward: :start, strength: :low })
+  expect_rests_at(edit rig, [40, 20])
+}
+
+test "a push that's greater than a pump's strength drives its hose backward" {
+  var rig = twins()
+  (rig.tanks[0].water, rig.tanks[1].water) = (5 * 96, 55 * 96)
+  set_pump(edit rig, Pump { ..running, strength: :low })
+  expect_rests_at(edit rig, [20, 40])
+}
+
+test "a pump that's off is plain hose" {
+  var plain = physics.siphon()
+  plain.blow_bubble(0, each(110, 480))
+  var rig = copy plain
+  set_pump(edit rig, stopped)
+  run_for(edit plain, 10)
+  run_for(edit rig, 10)
+  set_pump(edit rig, none)
+  expect rig == plain
+}
+
+test "a pinch stops a pumped hose" {
+  var rig = twins()
+  set_pump(edit rig, running)
+  Change.pinch(0, each(20, 200)).apply(edit rig)
+  expect is_still(edit rig) and rig.tanks[0].water == 2880
+}
+
+// The height at which the water from a hose's start ends.
+fn top_of_column(rig: Rig) -> Int {
+  hose = rig.hoses[0]
+  hose.heights[hose.parcels.find_where(parcel => parcel.is_air()) else hose.parcels.size]
+}
+
+test "a pump at the top of a dry hose lifts as high as its strength, until it's pricked below" {
+  var rig = rig_of([twin(0, 30)], [hose_through([(0, 21), (50, 90)])])
+  near_top = Pump { joint: rig.hoses[0].parcels.size - 20 }
+  set_pump(edit rig, Pump { ..near_top, strength: :low })
+  settle(edit rig)
+  expect (top_of_column(rig) - rig.tanks[0].surface() - 2000).abs() <= 100
+  expect rig.tanks[0].water + rig.hoses[0].water() == 2880
+
+  set_pump(edit rig, near_top)
+  settle(edit rig)
+  expect (rig.tanks[0].surface() - 4000).abs() <= 100
+
+  held = rig.tanks[0].water
+  joint = rig.hoses[0].heights.partition_point(height => height < rig.tanks[0].surface() + 500)
+  Change.prick(0, joint).apply(edit rig)
+  for _ in 0..30 {
+    run_for(edit rig, 1)
+    expect rig.tanks[0].water >= held
+  }
+
+  expect rig.hoses[0].parcels[joint..].all(parcel => parcel.is_air())
+  expect rig.hoses[0].stretches[1].traveled > rig.hoses[0].stretches[0].traveled + 10_000
+}
+
+test "no bubble stops a pump, wherever each of them is" {
+  var rig = rig_of([twin(0, 55)], [hose_through([(0, 21), (0, 85), (30, 85), (30, 78)])])
+  set_pump(edit rig, Pump { joint: each(20, 300, 380), strength: :low })
+  run_for(edit rig, 6)
+  expect rig.hoses[0].air() == 0
+  Change.bubble(0, each(100, 240, 310, 385)).apply(edit rig)
+  settle(edit rig)
+  expect rig.hoses[0].air() == 0 and (rig.tanks[0].surface() - 5800).abs() <= 100
+}
+
+test "a weak pump lifts loose water out of a hose, and lets none slide back" {
+  var rig = rig_of([], [hose_through([(0, 20), (0, 80)])]), arrivals = List<Arrival>()
+  rig.hoses[0].parcels[4..64].fill(:water(Dye.blue.tint()))
+  set_pump(edit rig, Pump { joint: each(20, 200), strength: :low })
+  for _ in 0..600 {
+    physics.step(edit rig, edit arrivals)
+    expect rig.hoses[0].parcels[..4].all(parcel => parcel.is_air())
+  }
+
+  expect rig.hoses[0].water() == 0
+}
+
+test "a pump squeezes a jar's air, or sucks it out" {
+  var rig = air_line()
+  set_pump(edit rig, running)
+  settle(edit rig)
+  expect 2940 <= rig.tanks[0].sealed_air() <= 2950
+  set_pump(edit rig, stopped)
+  settle(edit rig)
+  expect (rig.tanks[0].sealed_air() - 2620).abs() <= 5
+  set_pump(edit rig, Pump { ..running, toward: :start })
+  settle(edit rig)
+  expect 2290 <= rig.tanks[0].sealed_air() <= 2300 and rig.tanks[0].water == 500
+}
+
+test "a pump between two jars moves their water, and none of their air" {
+  var rig = rig_of([jar(-20), jar(20)], [])
+  join(edit rig, -20, 20)
+  set_pump(edit rig, running)
+  settle(edit rig)
+  (left, right) = (rig.tanks[0], rig.tanks[1])
+  expect (left.water - 347).abs() <= 3 and left.water + right.water == 1000
+  expect left.air == 2620 and right.air == 2620
+}
