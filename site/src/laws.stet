@@ -212,7 +212,8 @@ pub spec fn may_siphon(rig: Rig, place: Place, inlet: Side, tank: Int) -> Bool {
 }
 
 // Whether water may be relayed along this way: from an open tank, by full hoses and through any
-// lidded tanks, to an open one whose surface is lower.
+// lidded tanks, to an open one whose surface is lower. The pumps on the way count, each of them once,
+// as if the first surface were higher by what they add up to.
 pub spec fn may_relay(rig: Rig, way: [Leg]) -> Bool {
   way.first() is some(first)
     and rig.tanks.get(first.from) is some(source)
@@ -225,9 +226,10 @@ pub spec fn leads_down(rig: Rig, way: [Leg], from: Size, level: Int) -> Bool {
   way[0].from == from
     and (every leg in way { is_full_leg(rig, leg) })
     and (every k in 1..way.size { way[k].from == way[k - 1].to })
+    and (every k, leg in way { every earlier in 0..k { way[earlier].to != leg.to } })
     and rig.tanks.get(last.to) is some(outlet)
     and not outlet.is_sealed()
-    and outlet.surface() < level
+    and outlet.surface() < level + way.sum(leg => pumping(rig, leg.place, leg.inlet))
 }
 
 // It's full and isn't pinched, and its ends are under the water of the tanks that it names.

@@ -278,11 +278,11 @@ test "at rest, a hose of any shape holds only air that would have to go downhill
 
 // A tank that may have a lid, which is `headroom` cells over its water. `joins` picks one of the
 // tanks before it, for a hose.
-data Station { width: Width, depth: Size, has_lid: Bool, headroom: Size, joins: u8 }
+pub data Station { width: Width, depth: Size, has_lid: Bool, headroom: Size, joins: u8 }
   where 12 <= depth <= 40 and headroom <= 6
 
 // The first and the last are open. They're all joined in a tree, and one more hose makes a loop.
-fn network_of(stations: [Station], shortcut: (u8, u8)) -> Rig {
+pub fn network_of(stations: [Station], shortcut: (u8, u8)) -> Rig {
   var rig = Rig {}, pairs = List<(Int, Int)>()
   pairs.push((Int(shortcut.0) % stations.size, Int(shortcut.1) % stations.size))
   for k, station in stations {
@@ -321,7 +321,7 @@ test "open tanks rest level, whatever lidded tanks the water between them goes t
 data Flask { widths: [Width; 4], lean: Lean, floor: Size, height: Size, mouth: Size, tenths: Size }
   where 3 <= floor <= 50 and 12 <= height <= 60 and mouth <= 8 and tenths <= 10
 
-type Width = Int where 4 <= it <= 24
+pub type Width = Int where 4 <= it <= 24
 type Lean = Int where -18 <= it <= 18
 
 fn Flask.tank(self, x: F32, rows: Size) -> Tank {

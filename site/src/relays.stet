@@ -15,6 +15,12 @@ import ./seals { keeps_seals }
 // A stretch that water would enter at `inlet`, on its way between these tanks.
 pub data Leg { place: Place, inlet: Side, from: Size, to: Size }
 
+// What its pump adds to the push from the one tank to the other.
+fn Leg.boost(self, rig: Rig) -> Int {
+  hose = rig.hoses[@place.hose]
+  hose.boost_in(hose.stretches[@place.stretch]) * @inlet.opposite().sign()
+}
+
 pub fn step(edit rig: Rig, edit arrivals: List<Arrival>) {
   claim rig.conserves(old rig) and keeps_seals(rig, old rig) and loses_only_to_hoses(rig, old rig)
   claim before hand_over(now, _, way) { may_relay(now, way) }
@@ -28,8 +34,8 @@ fn relay(edit rig: Rig, source: Size, edit arrivals: List<Arrival>) {
   claim before hand_over(now, _, way) { may_relay(now, way) }
 
   if rig.tanks[source].is_sealed() or rig.tanks[source].water == 0 { return }
-  var seen = Set.of([source])
-  way = way_down(rig, source, rig.tanks[source].surface(), edit seen) else return
+  var tried = Map<Size, Int>()
+  way = way_down(rig, source, rig.tanks[source].surface(), [source], edit tried) else return
 
   // The first stretch has no drive of its own, so its `progress` can count for the whole way.
   first = way[0].place
@@ -56,16 +62,28 @@ fn pass_a_unit(edit rig: Rig, source: Size, way: [Leg], edit arrivals: List<Arri
   proof seals.open_tanks_break_no_seal(rig, old rig)
 }
 
-// A way through lidded tanks to an open one that's lower than `level`.
-fn way_down(rig: Rig, from: Size, level: Int, edit seen: Set<Size>) -> List<Leg>? {
+// A way through lidded tanks to an open one that's lower than `level`, plus the pumps along it. It
+// avoids the tanks that it has `passed`, so that no pump counts twice. `tried` has the highest
+// level that has been brought to each tank, since another way there may have more help from pumps.
+fn way_down(
+  rig: Rig,
+  from: Size,
+  level: Int,
+  passed: [Size],
+  edit tried: Map<Size, Int>,
+) -> List<Leg>? {
   claim if result is some(way) { leads_down(rig, way, from, level) }
+  claim if result is some(way) { way.all(leg => not passed.has(leg.to)) }
 
   for leg in legs_from(rig, from) {
-    if seen.has(leg.to) { continue }
-    seen.add(leg.to)
+    lifted = level + leg.boost(rig)
+    if passed.has(leg.to) or (tried.get(leg.to) is some(best) and best >= lifted) { continue }
+    tried[leg.to] = lifted
     if rig.tanks[leg.to].is_sealed() {
-      if way_down(rig, leg.to, level, edit seen) is some(rest) { return [leg] + rest }
-    } else if rig.tanks[leg.to].surface() < level - water_slack {
+      if way_down(rig, leg.to, lifted, passed + [leg.to], edit tried) is some(rest) {
+        return [leg] + rest
+      }
+    } else if rig.tanks[leg.to].surface() < lifted - water_slack {
       return [leg]
     }
   }
@@ -101,7 +119,9 @@ fn legs_from(rig: Rig, from: Size) -> List<Leg> {
 
 // The stretches share the fall between them, and go as fast as the slowest.
 fn pace_along(rig: Rig, way: [Leg]) -> F32 {
-  fall = rig.tanks[way[0].from].surface() - rig.tanks[way[way.size - 1].to].surface()
+  fall = rig.tanks[way[0].from].surface()
+    - rig.tanks[way[way.size - 1].to].surface()
+    + way.sum(leg => leg.boost(rig))
   var slowest: F32 = 1
   for leg in way {
     hose = rig.hoses[leg.place.hose]

@@ -1,7 +1,11 @@
 import ./change { Change }
 import ./dye { Dye }
-import ./locks { through_jars }
-import ./physics { run_for }
+import ./locks { Station, network_of, settle, through_jars }
+import ./physics { rig_of, run_for }
+import ./pump { Pump, join, set_pump, twin }
+import ./rig { box }
+import ./shape { Shape }
+import ./tank { Tank }
 
 // The hoses rest, with the open tanks a cell apart, and the pressure in the jar halfway between.
 fn balanced() -> Rig {
@@ -30,4 +34,52 @@ test "a pinch on either side of the jar stops a relay" {
   Change.pinch(each(0, 1), 18).apply(edit rig)
   run_for(edit rig, 10)
   expect rig.tanks.map(tank => tank.water) == [1240, 2400, 1160]
+}
+
+// Twins that are 40 and 20 deep, joined through a small, full box with a lid.
+pub fn twins_through_box() -> Rig {
+  small = Tank { ..box(0, 20), shape: Shape.box(10, 10), water: 400, air: 240 }
+  var rig = rig_of([twin(-30, 40), twin(30, 20), small], [])
+  join(edit rig, -30, -2)
+  join(edit rig, 2, 30)
+  rig
+}
+
+// How far the second tank's surface is above the first's.
+pub fn rise(rig: Rig) -> Int { rig.tanks[1].surface() - rig.tanks[0].surface() }
+
+test "a pump holds the twins as far apart as its strength, through a full box with a lid" {
+  var rig = twins_through_box()
+  set_pump(edit rig, Pump { joint: 80, strength: :low }, hose: each(0, 1))
+  settle(edit rig)
+  expect (rise(rig) - 2000).abs() <= 10
+}
+
+// Each tank is to stand 20 cells higher or not, and each hose has the pump that this calls for.
+test "open tanks rest as far apart as the pumps between them add up to" (
+  stations: [Station; 5],
+  is_raised: [Bool; 5],
+  shortcut: (u8, u8),
+) {
+  set_time_limit(120s)
+  var rig = network_of(stations, shortcut)
+  lifts = is_raised.map(it => if it { 20 } else { 0 })
+  for edit tank in rig.tanks {
+    if not tank.is_sealed() {
+      tank.shape = Shape.box(tank.shape.spans[0].width(), 160)
+      tank.water += tank.shape.volume_to(45)
+    }
+  }
+
+  for edit hose in rig.hoses {
+    (from, to) = (hose.stretches[0].start.tank else 0, hose.stretches[0].end.tank else 0)
+    toward: Side = if lifts[to] > lifts[from] { :end } else { :start }
+    hose.pump = Pump { joint: 30, toward, strength: :low, is_on: lifts[to] != lifts[from] }
+  }
+
+  settle(edit rig)
+  for k, tank in rig.tanks {
+    apart = tank.surface() - rig.tanks[0].surface()
+    expect tank.is_sealed() or (apart - (lifts[k] - lifts[0]) * 100).abs() < 100
+  }
 }
