@@ -11,6 +11,7 @@ import ./rig { Rig, max_tanks }
 import ./tank { Tank }
 import ./tap { Tap }
 import ./units { Height }
+import ./valve { Valve }
 
 pub type Change =
   | add_tank(Tank)
@@ -27,6 +28,7 @@ pub type Change =
   | pinch(hose: Size, joint: Size)
   | unpinch(hose: Size, joint: Size)
   | set_pump(hose: Size, pump: Pump?)
+  | set_valve(hose: Size, valve: Valve?)
   | remove_tank(Size)
   | remove_hose(Size)
   | remove_tap(Size)
@@ -127,6 +129,7 @@ pub fn Change.apply(self, edit rig: Rig) -> ignorable List<Arrival> {
     :pinch(index, joint) => rig.hoses[index].clamps.push(joint)
     :unpinch(index, joint) => rig.hoses[index].clamps.retain(clamp => clamp != joint)
     :set_pump(index, pump) => rig.hoses[index].pump = pump
+    :set_valve(index, valve) => rig.hoses[index].valve = valve
     :remove_hose(index) => lids.erase_hose(edit rig, index, edit arrivals)
     :remove_tank(index) => remove_with_pinholes(edit rig, index)
     :remove_tap(index) => _ = rig.taps.remove(index)

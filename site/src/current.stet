@@ -4,7 +4,7 @@ import ./drop { Drop, gravity }
 import ./flow { Mouth, Parcel }
 import ./hose { Hose, Opening, Side, Stretch }
 import ./laws {
-  can_bubble_out, is_fed, is_shut, keeps_to_itself, loses_only_to_hoses, may_siphon, passes_a_unit,
+  can_bubble_out, higher_side, is_against_valve, is_fed, is_shut, keeps_to_itself, loses_only_to_hoses, may_siphon, passes_a_unit,
   step_between, water_at,
 }
 import ./rig { Rig }
@@ -69,9 +69,9 @@ pub fn pace(hose: Hose, stretch: Stretch, drive: Int) -> F32 {
 
 pub fn drive_in(rig: Rig, place: Place) -> Int {
   // Two open tanks that are joined by water are at rest exactly when they're level, or as far apart
-  // as a pump holds them.
+  // as a pump holds them, or when a valve points at the higher.
   claim if step_between(rig, place) is some(step) {
-    (result == 0) == (-flow.water_slack <= step <= flow.water_slack)
+    (result == 0) == (step.abs() <= flow.water_slack or is_against_valve(rig, place, higher_side(step)))
   }
 
   hose = rig.hoses[place.hose]
@@ -79,7 +79,8 @@ pub fn drive_in(rig: Rig, place: Place) -> Int {
   if hose.is_pinched(stretch) { return 0 }
   (start, end) = (mouth(rig.tanks, hose, stretch.start), mouth(rig.tanks, hose, stretch.end))
   (parcels, heights) = (hose.parcels_in(stretch), hose.heights_in(stretch))
-  flow.drive(parcels, heights, start, end, grain: hose.grain, boost: hose.boost_in(stretch))
+  drive = flow.drive(parcels, heights, start, end, grain: hose.grain, boost: hose.boost_in(stretch))
+  if hose.is_checked(stretch, if drive > 0 { :start } else { :end }) { 0 } else { drive }
 }
 
 fn mouth(tanks: [Tank], hose: Hose, opening: Opening) -> Mouth {
@@ -98,9 +99,9 @@ fn move_parcel(edit rig: Rig, place: Place, edit arrivals: List<Arrival>) {
   }
 
   // Open tanks that are joined by water and aren't level pass a unit from the higher to the lower,
-  // counting any pump.
+  // counting any pump, unless a valve is against it.
   claim if step_between(old rig, place) is some(step) and step.abs() > flow.water_slack {
-    passes_a_unit(rig, old rig, place, if step > 0 { :start } else { :end })
+    is_against_valve(old rig, place, higher_side(step)) or passes_a_unit(rig, old rig, place, higher_side(step))
   }
 
   drive = drive_in(rig, place)
@@ -195,7 +196,8 @@ fn vents_in(rig: Rig, place: Place) -> Vents {
   stretch = hose.stretches[place.stretch]
   if hose.parcels_in(stretch).all(parcel => parcel.is_water()) { return Vents {} }
   (start, end) = (mouth(rig.tanks, hose, stretch.start), mouth(rig.tanks, hose, stretch.end))
-  vents_of(hose.parcels_in(stretch), hose.heights_in(stretch), start, end)
+  valve: Size? = if hose.valve_in(stretch) is some(it) { it.joint - stretch.start.joint } else { none }
+  vents_of(hose.parcels_in(stretch), hose.heights_in(stretch), start, end, valve: valve)
 }
 
 // Does that for the `count` parcels that are nearest to one side.

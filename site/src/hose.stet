@@ -7,6 +7,7 @@ import ./pump { Pump }
 import ./route
 import ./tank { Tank }
 import ./units { Height, to_height }
+import ./valve { Valve }
 
 // `ease` is how freely it flows. A pinhole is a very short hose through a tank's wall.
 pub table Bore | ease: F32 | radius: F32 {
@@ -59,6 +60,7 @@ pub data Hose {
   clamps: List<Size> = [],
   grain: Size = 25,
   pump: Pump? = none,
+  valve: Valve? = none,
 } where path.size == parcels.size + 1 and heights.size == path.size
 
 // A new hose is full of air.
@@ -123,6 +125,16 @@ pub fn Hose.is_pinched(self, stretch: Stretch) -> Bool {
 // What a pump in this stretch adds to the push toward its end.
 pub fn Hose.boost_in(self, stretch: Stretch) -> Int {
   if @pump is some(pump) and stretch.surrounds(pump.joint) { pump.boost() } else { 0 }
+}
+
+pub fn Hose.valve_in(self, stretch: Stretch) -> Valve? {
+  valve = try @valve
+  if stretch.surrounds(valve.joint) { valve } else { none }
+}
+
+// Whether a valve stops anything from being pushed through a stretch from this side.
+pub fn Hose.is_checked(self, stretch: Stretch, inlet: Side) -> Bool {
+  @valve_in(stretch) is some(valve) and valve.toward == inlet
 }
 
 pub fn Hose.parcels_in(self, stretch: Stretch) -> [Parcel] {

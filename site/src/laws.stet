@@ -9,6 +9,7 @@ import ./relays { Leg }
 import ./rig { Rig }
 import ./tank { Tank }
 import ./units { Height }
+import ./valve { Valve }
 
 spec fn is_under_lid(rig: Rig, opening: Opening) -> Bool {
   opening.tank is some(index) and index < rig.tanks.size and rig.tanks[index].is_sealed()
@@ -65,6 +66,7 @@ spec fn same_rubber(hose: Hose, was: Hose) -> Bool {
     and hose.heights == was.heights
     and hose.clamps == was.clamps
     and hose.pump == was.pump
+    and hose.valve == was.valve
     and hose.stretches.size == was.stretches.size
     and every index, stretch in hose.stretches {
       stretch.start == was.stretches[index].start and stretch.end == was.stretches[index].end
@@ -180,6 +182,18 @@ pub spec fn pumping(rig: Rig, place: Place, inlet: Side) -> Int {
   if pump.toward == inlet { -strength } else { strength }
 }
 
+// The valve that lies between a stretch's two openings, if one does.
+pub spec fn valve_at(rig: Rig, place: Place) -> Valve? {
+  hose = try rig.hoses.get(place.hose)
+  (stretch, valve) = (try hose.stretches.get(place.stretch), try hose.valve)
+  if stretch.start.joint < valve.joint < stretch.end.joint { valve } else { none }
+}
+
+// Whether what enters a stretch at `inlet` would meet a valve that points back at it.
+pub spec fn is_against_valve(rig: Rig, place: Place, inlet: Side) -> Bool {
+  valve_at(rig, place) is some(valve) and valve.toward == inlet
+}
+
 // Whether a stretch may take water from this tank at `inlet`. The unbroken column that starts there
 // has to end below the tank's surface, whether that's at a bubble or at the outlet. If the outlet
 // is under water, that surface has to be lower too. Trapped air can `lift` it higher, by just as
@@ -232,7 +246,7 @@ pub spec fn leads_down(rig: Rig, way: [Leg], from: Size, level: Int) -> Bool {
     and outlet.surface() < level + way.sum(leg => pumping(rig, leg.place, leg.inlet))
 }
 
-// It's full and isn't pinched, and its ends are under the water of the tanks that it names.
+// It's full, no pin or valve stops it, and its ends are under the water of the tanks that it names.
 pub spec fn is_full_leg(rig: Rig, leg: Leg) -> Bool {
   opaque
   hose = rig.hoses.get(leg.place.hose) else return false
@@ -240,6 +254,7 @@ pub spec fn is_full_leg(rig: Rig, leg: Leg) -> Bool {
   water_at(rig, leg.place, leg.inlet) == some(leg.from)
     and water_at(rig, leg.place, leg.inlet.opposite()) == some(leg.to)
     and not hose.is_pinched(stretch)
+    and not is_against_valve(rig, leg.place, leg.inlet)
     and hose.parcels_in(stretch).all(parcel => parcel.is_water())
 }
 
@@ -306,15 +321,18 @@ spec fn is_brimming(tank: Tank) -> Bool {
 }
 
 // Whether air in this parcel of a stretch can bubble out of its start. That has to be under water,
-// the way there can't go downhill, and the air has to be shut in by water on its other side too.
+// the way there can't go downhill or through a valve, and the air has to be shut in by water on its
+// other side too. `valve` is how many parcels there are before one.
 pub spec fn can_reach_start(
   parcels: [Parcel],
   heights: [Height],
   start: Mouth,
   end: Mouth,
+  valve: Int?,
   slot: Int,
 ) -> Bool {
   start.depth > 0
+    and (valve is not some(joint) or slot < joint)
     and (every k in 0..=slot { heights[k] >= heights[k + 1] })
     and (end.depth > 0 or parcels[slot + 1..].any(parcel => parcel.is_water()))
 }
@@ -324,9 +342,11 @@ pub spec fn can_reach_end(
   heights: [Height],
   start: Mouth,
   end: Mouth,
+  valve: Int?,
   slot: Int,
 ) -> Bool {
   end.depth > 0
+    and (valve is not some(joint) or slot >= joint)
     and (every k in slot..parcels.size { heights[k] <= heights[k + 1] })
     and (start.depth > 0 or parcels[..slot].any(parcel => parcel.is_water()))
 }
@@ -338,9 +358,10 @@ pub spec fn can_bubble_out(rig: Rig, place: Place, side: Side, slot: Int) -> Boo
   (parcels, heights) = (hose.parcels_in(stretch), hose.heights_in(stretch))
   start = Mouth { depth: if water_at(rig, place, :start) is none { 0 } else { 1 } }
   end = Mouth { depth: if water_at(rig, place, :end) is none { 0 } else { 1 } }
+  valve: Int? = if valve_at(rig, place) is some(it) { it.joint - stretch.start.joint } else { none }
   match side {
-    :start => can_reach_start(parcels, heights, start, end, slot)
-    :end => can_reach_end(parcels, heights, start, end, slot)
+    :start => can_reach_start(parcels, heights, start, end, valve, slot)
+    :end => can_reach_end(parcels, heights, start, end, valve, slot)
   }
 }
 
@@ -356,6 +377,10 @@ pub spec fn step_between(rig: Rig, place: Place) -> Int? {
     and second.surface() > hose.heights[stretch.end.joint]
   if not is_joined or lids_on(rig, place) != 0 { return none }
   first.surface() - second.surface() + pumping(rig, place, :start)
+}
+
+pub spec fn higher_side(step: Int) -> Side {
+  if step > 0 { :start } else { :end }
 }
 
 // Whether the tank at `inlet` has given one unit of water, if it had any, to the tank at the other

@@ -164,14 +164,14 @@ test "open tanks come level through full jars with lids" {
 // ## Any tanks, any hoses and any air
 
 // A tall box with its floor at 20. Its hoses end at 21 + `mouth`.
-data Vessel { width: Size, mouth: Size, depth: Size }
+pub data Vessel { width: Size, mouth: Size, depth: Size }
   where 4 <= width <= 24 and mouth <= 8 and depth <= 24
 
 // A hose goes straight down from each end by one of its `sags`, or up if that's below 0, and
 // straight between those two bends. From its start, `runs` gives the lengths of air and of water by
 // turns, and the rest is air.
-data Link { sags: [Sag; 2], is_straw: Bool, runs: List<u8> } where runs.size <= 8
-type Sag = Int where -20 <= it <= 20
+pub data Link { sags: [Sag; 2], is_straw: Bool, runs: List<u8> } where runs.size <= 8
+pub type Sag = Int where -20 <= it <= 20
 
 fn Link.without_high_point(self) -> Link { Link { ..self, sags: [@sags[0].abs(), @sags[1].abs()] } }
 
@@ -189,7 +189,7 @@ fn Link.hose(self, from: (F32, F32), to: (F32, F32)) -> Hose {
 }
 
 // Each tank is joined to the next.
-fn row_of(vessels: [Vessel], links: [Link]) -> Rig {
+pub fn row_of(vessels: [Vessel], links: [Link]) -> Rig {
   var rig = Rig {}
   ends = List.filled_by(vessels.size, k => (F32(k) * 30, F32(21 + vessels[k].mouth)))
   for k, vessel in vessels {
@@ -202,7 +202,7 @@ fn row_of(vessels: [Vessel], links: [Link]) -> Rig {
 }
 
 // Gives each tank enough more water to cover the highest mouth, and to fill its hoses by itself.
-fn top_up(edit rig: Rig) {
+pub fn top_up(edit rig: Rig) {
   for edit tank in rig.tanks { tank.water += tank.shape.volume_to(9) + 600 }
 }
 

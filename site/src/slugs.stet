@@ -1,5 +1,5 @@
 // How water and air slip past each other in a hose. A slug is water with air
-// at both ends, and nothing holds one up for long.
+// at both ends, and only a pump or a valve holds one up for long.
 import ./flow { Mouth }
 import ./hose { Hose, Side, Stretch }
 
@@ -34,11 +34,20 @@ pub fn slides_in(
       slide_slug(hose, stretch, from, to)
     }
 
-    if slide is some(found) { slides.push(found) }
+    if slide is some(found) and not found.crosses_valve(hose, stretch) { slides.push(found) }
     from = to + 1
   }
 
   slides
+}
+
+// Water goes one way in a slide and air the other, so a valve stops it whichever way it points.
+fn Slide.crosses_valve(self, hose: Hose, stretch: Stretch) -> Bool {
+  valve = hose.valve_in(stretch) else return false
+  match self {
+    :along(tail, nose) => valve.side_of(tail) != valve.side_of(nose)
+    :out(tail, side) => valve.side_of(tail) != side
+  }
 }
 
 // Air can't slip past a nose that points up, which is why a U-bend traps it.

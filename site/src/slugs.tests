@@ -1,4 +1,5 @@
 import ./hose { hose_of }
+import ./valve { Valve }
 
 const in_air = Mouth {}
 const under_water = Mouth { depth: 300 }
@@ -28,4 +29,13 @@ test "a bubble rises through water that's joined to a tank's" {
     == [:along(0, 2)]
   expect slides(hose_of([5, 6, 7, 8, 9], "~..~"), start: under_water, end: under_water)
     == [:along(3, 1)]
+}
+
+test "water and air don't swap places across a valve, whichever way it points" {
+  var hose = hose_of([9, 8, 7, 6, 5], "~.~~")
+  toward = each(Side.start, :end)
+  hose.valve = Valve { joint: 1, toward }
+  expect slides(hose) == [:out(2, :end)]
+  hose.valve = Valve { joint: 3, toward }
+  expect slides(hose) == [:along(0, 1)]
 }

@@ -11,6 +11,7 @@ import ./tap { Tap }
 import ./tools/hand { Stroke, tinker }
 import ./world { World }
 import ./tank { Tank }
+import ./valve { Valve }
 
 pub fn text_of(rig: Rig, poured: Int) -> Text {
   Snapshot { example: :blank, pace: :steady, rig, poured }.text()
@@ -92,6 +93,8 @@ type Fault =
   | heights_wrong
   | pin_off_hose
   | pump_at_end
+  | valve_on_prick
+  | valve_on_pump
   | too_many_hoses
   | too_many_taps
   | tap_nowhere
@@ -116,6 +119,13 @@ test "a rig that breaks a rule of the bench isn't brought back" {
     :heights_wrong => rig.hoses[0].heights[9] += 1
     :pin_off_hose => rig.hoses[0].clamps.push(rig.hoses[0].path.size)
     :pump_at_end => rig.hoses[0].pump = Pump { joint: rig.hoses[0].parcels.size }
+    :valve_on_prick => {
+      rig.hoses[0].prick(50)
+      rig.hoses[0].valve = Valve { joint: 50 }
+      rig.reconnect()
+    }
+    :valve_on_pump =>
+      (rig.hoses[0].pump, rig.hoses[0].valve) = (Pump { joint: 50 }, Valve { joint: 50 })
     :too_many_hoses => for _ in 3..41 { rig.add_hose(Hose.pinhole(rig.tanks[0], vec2(0, 55))) }
     :too_many_taps => rig.taps = List.filled(13, Tap { at: vec2(0, 80), dye: :blue })
     :tap_nowhere => rig.taps.push(Tap { at: vec2(F32(0.0) / 0, 80), dye: :blue })
@@ -136,6 +146,8 @@ test "a snapshot with a damaged byte is refused, or else it runs" (place: u16, f
     :prick(0, 14),
     :pinch(0, 20),
     :set_lid(1, true),
+    :set_pump(0, Pump { joint: 4 }),
+    :set_valve(0, Valve { joint: 9 }),
   ]
   for change in changes + [Change.add_tap(Tap { at: vec2(0, 20), dye: :blue })] {
     bench.apply(change)

@@ -25,3 +25,9 @@ test "with one end in the air, only what has water behind it leaves by the other
   expect vents_of(pictured("~...."), level, under_water, in_air) == Vents { start: 0, end: 0 }
   expect vents_of(pictured("~..~."), level, in_air, in_air) == Vents { start: 0, end: 0 }
 }
+
+test "air goes only to the end that's on its own side of a valve" {
+  (dry, level, slope) = (pictured("...."), List.filled(5, Height(5)), [Height(9), 8, 7, 6, 5])
+  expect vents_of(dry, level, under_water, under_water, valve: 1) == Vents { start: 1, end: 3 }
+  expect vents_of(dry, slope, under_water, under_water, valve: 1) == Vents { start: 1, end: 0 }
+}
