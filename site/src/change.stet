@@ -7,7 +7,7 @@ import ./hose { Hose }
 import ./laws { drains_only_excess, has_taken_in, is_connected, is_shut_in }
 import ./lids
 import ./pump { Pump }
-import ./rig { Rig, max_tanks }
+import ./rig { Rig, max_tanks, same_parcels }
 import ./tank { Tank }
 import ./tap { Tap }
 import ./units { Height }
@@ -111,6 +111,11 @@ pub fn Change.apply(self, edit rig: Rig) -> ignorable List<Arrival> {
   claim rig.gains(old rig, @water_needed(old rig)) and is_connected(rig)
   claim @spares_tanks(rig, old rig) and @spares_hoses(rig, old rig)
   claim @spills_only_outside(rig, old rig)
+
+  // Fitting, changing or erasing a pump or a valve moves no water or air.
+  claim if self is :set_pump(..) | :set_valve(..) {
+    identical(rig, Rig { ..old rig, hoses: rig.hoses }) and same_parcels(rig.hoses, (old rig).hoses)
+  }
 
   var arrivals = List<Arrival>()
   match self {

@@ -127,6 +127,9 @@ pub fn Hose.boost_in(self, stretch: Stretch) -> Int {
   if @pump is some(pump) and stretch.surrounds(pump.joint) { pump.boost() } else { 0 }
 }
 
+// Where its pump and its valve are, if it has them.
+pub fn Hose.fitted_joints(self) -> List<Size> { [@pump?.joint, @valve?.joint].filter_map(joint => joint) }
+
 pub fn Hose.valve_in(self, stretch: Stretch) -> Valve? {
   valve = try @valve
   if stretch.surrounds(valve.joint) { valve } else { none }

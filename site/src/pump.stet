@@ -2,6 +2,9 @@
 import ./hose { Side }
 import ./units { ticks_per_cell }
 
+// Of its body, in cells.
+pub const radius: F32 = 3.6
+
 // `cells` is how high it can lift water.
 pub table Strength | cells: Int {
   low              | 20
@@ -15,4 +18,13 @@ pub data Pump { joint: Size, toward: Side = :end, strength: Strength = :medium, 
 // What it adds to the push toward the hose's end, in ticks.
 pub fn Pump.boost(self) -> Int {
   if @is_on { @toward.sign() * @strength.cells * ticks_per_cell } else { 0 }
+}
+
+// It has the next strength, and after the highest it turns round.
+pub fn Pump.next(self) -> Pump {
+  match @strength {
+    :low => Pump { ..self, strength: :medium }
+    :medium => Pump { ..self, strength: :high }
+    :high => Pump { ..self, strength: :low, toward: @toward.opposite() }
+  }
 }

@@ -67,6 +67,8 @@ const deeds: List<List<(Str, List<(F32, F32)>)>> = [
   [("Lid", [(-35, 55)])],
   [("Prick", [(20, 45)])],
   [("Pinch", [(40, 14)])],
+  [("Pump", [(-10, 78)])],
+  [("Valve", [(5, 78)])],
   [("Tap", [(45, 70)]), ("Undo", [])],
   [("Tap", [(-55, 30)]), ("Undo", []), ("Redo", [])],
   [("Erase", [(45, 14)])],

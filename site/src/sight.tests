@@ -147,8 +147,8 @@ test "the view holds still from a press to its release, with any tool" {
   world.apply([Placing { part: :hose(0, 80), x: 100, y: 40, is_far: false }.change()])
   before = world.view(hand, 900, 600)
   hand.pick_up(each(Tool.all))
-  world.apply(hand.press(world.bench.rig, Aim { at: vec2(100, 46) }))
-  for at in [vec2(100, 46), vec2(104, 80), vec2(110, 140), vec2(112, 60)] {
+  world.apply(hand.press(world.bench.rig, Aim { at: vec2(100, 45) }))
+  for at in [vec2(100, 45), vec2(104, 80), vec2(110, 140), vec2(112, 60)] {
     world.apply(hand.move(world.bench.rig, Aim { at }))
     expect world.view(hand, 900, 600) == before
   }

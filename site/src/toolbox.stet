@@ -17,6 +17,8 @@ table icon_of(tool: Tool) -> icons.Drawing {
   :prick  => icons.pin
   :pinch  => icons.paperclip
   :lid    => icons.gauge
+  :pump   => icons.fan
+  :valve  => icons.step_forward
   :erase  => icons.eraser
 }
 

@@ -1,6 +1,9 @@
 // A one-way valve on a hose.
 import ./hose { Side }
 
+// Half the length of its body, in cells.
+pub const radius: F32 = 2.8
+
 // Its arrow points `toward` one end of the hose.
 pub data Valve { joint: Size, toward: Side = :end }
 
@@ -8,3 +11,5 @@ pub data Valve { joint: Size, toward: Side = :end }
 pub fn Valve.side_of(self, slot: Size) -> Side {
   if slot < @joint { :start } else { :end }
 }
+
+pub fn Valve.turned(self) -> Valve { Valve { ..self, toward: @toward.opposite() } }

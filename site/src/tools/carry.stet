@@ -3,6 +3,7 @@
 import shading { Vec2, smoothstep, vec2 }
 import ../change { Change }
 import ../hose { Hose }
+import ../pump { Pump }
 import ../rig { Rig }
 import ../route
 import ../tank { Tank, lowest_floor }
@@ -11,7 +12,11 @@ import ../units { to_height }
 import ./tool { Aim }
 
 // What's in the hand, and where that was when it was picked up.
-type Load = tap(index: Size, from: Vec2) | tank(index: Size, from: Vec2) | hose
+type Load =
+  | tap(index: Size, from: Vec2)
+  | tank(index: Size, from: Vec2)
+  | hose
+  | pump(hose: Size, pump: Pump)
 
 // A hose that's pulled along. `path` is where it was at first, and each joint goes its own share of
 // the way.
@@ -24,11 +29,11 @@ pub fn Carry.pick_up(rig: Rig, aim: Aim) -> Carry? {
     return Carry { start: aim.at, load: :tap(index, rig.taps[index].at) }
   }
 
-  if aim.hose(rig) is some((hose, joint)) {
-    path = rig.hoses[hose].path
-    tether = Tether { hose, path, shares: shares_from_grip(path.size, joint) }
-    return Carry { start: aim.at, load: :hose, tethers: [tether] }
+  if aim.part(rig) is some(:pump(hose, it)) {
+    return Carry.gripping(rig, aim, hose, it.joint, :pump(hose, it))
   }
+
+  if aim.hose(rig) is some((hose, joint)) { return Carry.gripping(rig, aim, hose, joint, :hose) }
 
   index = try aim.tank(rig)
   var tethers = List<Tether>()
@@ -39,6 +44,12 @@ pub fn Carry.pick_up(rig: Rig, aim: Aim) -> Carry? {
   }
 
   Carry { start: aim.at, load: :tank(index, rig.tanks[index].origin()), tethers }
+}
+
+fn Carry.gripping(rig: Rig, aim: Aim, hose: Size, joint: Size, load: Load) -> Carry {
+  path = rig.hoses[hose].path
+  tether = Tether { hose, path, shares: shares_from_grip(path.size, joint) }
+  Carry { start: aim.at, load, tethers: [tether] }
 }
 
 pub fn Carry.move_to(edit self, at: Vec2, rig: Rig) -> List<Change> {
@@ -56,15 +67,16 @@ pub fn Carry.move_to(edit self, at: Vec2, rig: Rig) -> List<Change> {
       changes.push(:move_tank(index, place.x, to_height(place.y)))
       shift = place - from
     }
-    :hose => {}
+    :hose | :pump(..) => {}
   }
 
   changes + @tethers.map(tether => Change.lay_hose(tether.hose, tether.pulled(shift)))
 }
 
-// A tap that's let go where it was picked up is turned on or off.
+// A tap or a pump that's let go where it was picked up is turned on or off.
 pub fn Carry.put_down(self, rig: Rig) -> List<Change> {
   if @has_moved { return [] }
+  if @load is :pump(hose, it) { return [:set_pump(hose, Pump { ..it, is_on: not it.is_on })] }
   :tap(index, _) = @load else return []
   [:set_tap(index, Tap { ..rig.taps[index], is_on: not rig.taps[index].is_on })]
 }

@@ -1,5 +1,6 @@
 import ../physics { is_at_rest, rig_of, run_for, siphon }
 import ../rig { box, hose_through }
+import ../valve { Valve }
 
 pub fn drag(edit rig: Rig, from: Vec2, to: Vec2) {
   var carry = Carry.pick_up(rig, Aim { at: from }) else panic("there's nothing there")
@@ -59,4 +60,20 @@ test "a click turns a tap off, and a drag only moves it" {
   expect rig.taps[0].at == vec2(10, 50) and rig.taps[0].is_on
   drag(edit rig, vec2(8, 53), vec2(8.2, 53))
   expect rig.taps[0].at == vec2(10, 50) and not rig.taps[0].is_on
+}
+
+test "a click switches a pump, and a drag takes it and the valve along with their hose" {
+  var rig = rig_of([], [hose_through([(0, 50), (40, 50)])])
+  (rig.hoses[0].pump, rig.hoses[0].valve) = (Pump { joint: 80 }, Valve { joint: 104 })
+  before = copy rig
+  drag(edit rig, vec2(26, 50), vec2(26, 50))
+  expect rig == before
+  drag(edit rig, vec2(20, 53), vec2(20.2, 53))
+  expect rig.hoses[0].pump == Pump { joint: 80, is_on: false }
+  drag(edit rig, vec2(20, 53), vec2(20, 73))
+  hose = rig.hoses[0]
+  expect hose.pump == Pump { joint: 80, is_on: false } and hose.valve == Valve { joint: 104 }
+  expect (hose.path[80] - vec2(20, 70)).length() < 0.5 and hose.path[104].y > 60
+  drag(edit rig, hose.path[80], hose.path[80])
+  expect rig.hoses[0].pump == Pump { joint: 80 }
 }

@@ -6,9 +6,9 @@ import ../dye { Dye }
 import ../rig { Rig }
 import ./carry { Carry }
 import ./sketch
-import ./tool { Aim, Offer, Tool }
+import ./tool { Aim, Offer, Refusal, Tool }
 
-pub type Gesture = idle | pouring | sketching(List<Vec2>) | carrying(Carry)
+pub type Gesture = idle | pouring | sketching(List<Vec2>) | carrying(Carry) | refused(Refusal)
 
 // `aim` is none while the pointer is off the bench. While it's down, `held_extent` is the rig's
 // extent as it was at the press, so that the view can hold still.
@@ -30,7 +30,8 @@ pub fn Hand.withdraw(edit self) { (@aim, @gesture, @held_extent) = (none, :idle,
 pub fn Hand.is_idle(self) -> Bool { @gesture is :idle }
 
 pub fn Hand.offer(self, rig: Rig) -> Offer? {
-  if @is_idle() { @tool.offer(rig, try @aim, @dye) } else { none }
+  if not @is_idle() { return none }
+  @tool.offer(rig, try @aim, @dye) catch _ { none }
 }
 
 pub fn Hand.press(edit self, rig: Rig, aim: Aim) -> List<Change> {
@@ -38,7 +39,12 @@ pub fn Hand.press(edit self, rig: Rig, aim: Aim) -> List<Change> {
 
   (@aim, @gesture) = (aim, :idle)
   @held_extent = @held_extent else rig.extent()
-  if @offer(rig) is some(offer) { return [offer.change] }
+  offered = @tool.offer(rig, aim, @dye) catch refusal {
+    @gesture = :refused(refusal)
+    return []
+  }
+
+  if offered is some(offer) { return [offer.change] }
   if @tool == :pour { @gesture = :pouring }
   if @tool == :move and Carry.pick_up(rig, aim) is some(carry) { @gesture = :carrying(carry) }
   if @tool.sketches() { @gesture = :sketching([aim.at]) }
@@ -57,13 +63,14 @@ pub fn Hand.move(edit self, rig: Rig, aim: Aim) -> List<Change> {
   []
 }
 
-// It fails with a `sketch.Refusal` if what was drawn can't be made.
+// It fails with a Refusal if what was drawn or clicked for can't be made.
 pub fn Hand.release(edit self, rig: Rig) -> List<Change> {
   claim if succeeds { have_room(result, rig) }
 
   @held_extent = none
   gesture = replace(edit @gesture, :idle)
   if gesture is :carrying(carry) { return carry.put_down(rig) }
+  if gesture is :refused(refusal) { fail refusal }
   :sketching(stroke) = gesture else return []
   change = sketch.design(@tool, stroke)
   sketch.check_room(change, rig)

@@ -7,14 +7,7 @@ import ../route
 import ../shape { Shape, Span, max_height, min_height, min_width }
 import ../tank { Tank, lowest_floor }
 import ../units { to_height }
-import ./tool { Tool }
-
-pub table Refusal | reason: Str {
-  too_small       | "Hold and drag, to draw something bigger."
-  too_long        | "There isn't that much hose. Draw a shorter one."
-  overlaps        | "Glass can't go through glass. Leave a gap between tanks."
-  crowded         | "The wall is full. Erase something first."
-}
+import ./tool { Refusal, Tool }
 
 const shortest_hose = 4
 const longest_hose = 500

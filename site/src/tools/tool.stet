@@ -3,12 +3,14 @@ import shading { Vec2, vec2 }
 import ../change { Change }
 import ../dye { Dye }
 import ../hose { Hose }
+import ../pump { Pump }
 import ../rig { Rig, max_hoses, max_taps, tank_at }
 import ../route
 import ../tap { Tap }
+import ../valve { Valve }
 
 pub table Tool | label: Str | key: Str | hint: Str {
-  move         | "Move"     | "m"      | "Drag a tank, a hose or a tap. Click a tap to turn it on or off."
+  move         | "Move"     | "m"      | "Drag a tank, a hose or a tap. Click a tap or a pump to turn it on or off."
   tank         | "Tank"     | "r"      | "Drag from corner to corner to make a glass tank."
   flask        | "Flask"    | "g"      | "Draw a U of any shape, and it turns to glass."
   hose         | "Hose"     | "h"      | "Draw a hose from one place to another. It can go over a rim, or straight through glass."
@@ -20,7 +22,19 @@ pub table Tool | label: Str | key: Str | hint: Str {
   prick        | "Prick"    | "k"      | "Click a hose or a tank to make a hole. Click the hole to patch it."
   pinch        | "Pinch"    | "n"      | "Click a hose to pin it shut. Click the pin to take it off."
   lid          | "Lid"      | "l"      | "Click a tank to trap its air under a lid, or to lift the lid."
-  erase        | "Erase"    | "e"      | "Click a tank, a hose or a tap to take it away."
+  pump         | "Pump"     | "u"      | "Click a hose to fit a pump. Click the pump for the next strength, or to turn it round after 100."
+  valve        | "Valve"    | "v"      | "Click a hose to fit a one-way valve. Click the valve to turn it round."
+  erase        | "Erase"    | "e"      | "Click a tank, a hose, a tap, a pump or a valve to take it away."
+}
+
+pub table Refusal | reason: Str {
+  too_small       | "Hold and drag, to draw something bigger."
+  too_long        | "There isn't that much hose. Draw a shorter one."
+  overlaps        | "Glass can't go through glass. Leave a gap between tanks."
+  crowded         | "The wall is full. Erase something first."
+  has_pump        | "That hose has a pump already. Click the pump to change it."
+  has_valve       | "That hose has a valve already. Click the valve to turn it round."
+  spot_taken      | "That spot is taken. A pump or a valve can't share one with the other, an end or a prick."
 }
 
 pub fn Tool.sketches(self) -> Bool { self is :tank | :flask | :hose | :straw }
@@ -31,8 +45,9 @@ pub data Aim { at: Vec2, reach: F32 = 2.5 }
 // A change that a click would make, and the spot to mark while it's on offer.
 pub data Offer { change: Change, at: Vec2 }
 
+// It fails with a Refusal if the click is on a hose that can't take it.
 pub fn Tool.offer(self, rig: Rig, aim: Aim, dye: Dye) -> Offer? {
-  claim if result is some(offer) { offer.change is not :add_tank(_) }
+  claim if succeeds and result is some(offer) { offer.change is not :add_tank(_) }
 
   match self {
     :move | :tank | :flask | :hose | :straw | :pour => none
@@ -42,6 +57,8 @@ pub fn Tool.offer(self, rig: Rig, aim: Aim, dye: Dye) -> Offer? {
     :prick => offer_patch(rig, aim) else offer_prick(rig, aim)
     :pinch => offer_unpinch(rig, aim) else on_hose(rig, aim, (index, joint) => :pinch(index, joint))
     :lid => offer_lid(rig, aim)
+    :pump => offer_pump(rig, aim)
+    :valve => offer_valve(rig, aim)
     :erase => offer_removal(rig, aim)
   }
 }
@@ -54,7 +71,8 @@ pub fn Aim.tap(self, rig: Rig) -> Size? {
   rig.taps.find_last_where(tap => (tap.grip() - @at).length() <= @reach + 2.5)
 }
 
-// The nearest hose and its nearest joint. Pinholes don't count.
+// The nearest hose and its nearest joint, or else that of a pump or a valve that's under the
+// pointer. Pinholes don't count.
 pub fn Aim.hose(self, rig: Rig) -> (Size, Size)? {
   var found: (Size, Size)? = none, nearest = @reach
   for index, hose in rig.hoses {
@@ -64,7 +82,40 @@ pub fn Aim.hose(self, rig: Rig) -> (Size, Size)? {
     }
   }
 
-  found
+  found else @part(rig).map(part => part.place())
+}
+
+// A pump or a valve, and the index of the hose that it's on.
+pub type Part = pump(Size, Pump) | valve(Size, Valve)
+
+fn Part.place(self) -> (Size, Size) {
+  match self {
+    :pump(hose, it) => (hose, it.joint)
+    :valve(hose, it) => (hose, it.joint)
+  }
+}
+
+// The nearest of them that's under the pointer.
+pub fn Aim.part(self, rig: Rig) -> Part? {
+  var found = List<(Part, F32)>()
+  for index, hose in rig.hoses {
+    if hose.pump is some(it) and @distance_to(hose.path[it.joint], pump.radius) is some(distance) {
+      found.push((:pump(index, it), distance))
+    }
+
+    if hose.valve is some(it)
+        and @distance_to(hose.path[it.joint], valve.radius) is some(distance) {
+      found.push((:valve(index, it), distance))
+    }
+  }
+
+  (try found.min_by(((_, distance)) => distance)).0
+}
+
+// It's none unless the pointer is on a body of this radius, or in reach of its middle.
+fn Aim.distance_to(self, middle: Vec2, radius: F32) -> F32? {
+  distance = (middle - @at).length()
+  if distance <= max(radius, @reach) { distance } else { none }
 }
 
 // A tank that's round the pointer comes before one that's only near it.
@@ -77,7 +128,11 @@ pub fn Aim.tank(self, rig: Rig) -> Size? {
 
 fn on_hose(rig: Rig, aim: Aim, change: fn(Size, Size) -> Change) -> Offer? {
   (index, joint) = try aim.hose(rig)
-  Offer { change: change(index, joint), at: rig.hoses[index].path[joint] }
+  at_joint(rig, index, joint, change(index, joint))
+}
+
+fn at_joint(rig: Rig, index: Size, joint: Size, change: Change) -> Offer {
+  Offer { change, at: rig.hoses[index].path[joint] }
 }
 
 const tap_rates: [F32; 3] = [0.3, 0.7, 1.5]
@@ -109,7 +164,11 @@ fn offer_patch(rig: Rig, aim: Aim) -> Offer? {
 }
 
 fn offer_prick(rig: Rig, aim: Aim) -> Offer? {
-  if on_hose(rig, aim, (index, joint) => :prick(index, joint)) is some(offer) { return offer }
+  if aim.hose(rig) is some((index, joint)) {
+    keep_clear(rig.hoses[index], joint, rig.hoses[index].fitted_joints(), spot)
+    return at_joint(rig, index, joint, :prick(index, joint))
+  }
+
   if rig.hoses.size >= max_hoses { return none }
   hole = Hose.pinhole(rig.tanks[try aim.tank(rig)], aim.at)
   Offer { at: hole.middle(), change: :add_hose(hole) }
@@ -133,9 +192,55 @@ fn offer_lid(rig: Rig, aim: Aim) -> Offer? {
   Offer { change: :set_lid(index, not tank.is_sealed()), at }
 }
 
+fn offer_pump(rig: Rig, aim: Aim) -> Offer? {
+  if aim.part(rig) is some(:pump(index, it)) {
+    return at_joint(rig, index, it.joint, :set_pump(index, it.next()))
+  }
+
+  (index, joint) = try aim.hose(rig)
+  if rig.hoses[index].pump is not none { fail Refusal.has_pump }
+  check_spot(rig.hoses[index], joint)
+  at_joint(rig, index, joint, :set_pump(index, Pump { joint }))
+}
+
+fn offer_valve(rig: Rig, aim: Aim) -> Offer? {
+  if aim.part(rig) is some(:valve(index, it)) {
+    return at_joint(rig, index, it.joint, :set_valve(index, it.turned()))
+  }
+
+  (index, joint) = try aim.hose(rig)
+  if rig.hoses[index].valve is not none { fail Refusal.has_valve }
+  check_spot(rig.hoses[index], joint)
+  at_joint(rig, index, joint, :set_valve(index, Valve { joint }))
+}
+
+// A pump or a valve keeps this many cells from the other and from a prick, so that each can be
+// seen.
+const spot: F32 = 5
+
+// It may be nearer to an end, or the shortest hoses couldn't take one.
+const end_spot: F32 = 1.5
+
+fn check_spot(hose: Hose, joint: Size) {
+  keep_clear(hose, joint, hose.fitted_joints() + hose.pricks(), spot)
+  keep_clear(hose, joint, [0, hose.parcels.size], end_spot)
+}
+
+fn keep_clear(hose: Hose, joint: Size, others: [Size], gap: F32) {
+  if others.any(other => (hose.path[other] - hose.path[joint]).length() < gap) {
+    fail Refusal.spot_taken
+  }
+}
+
 fn offer_removal(rig: Rig, aim: Aim) -> Offer? {
   if aim.tap(rig) is some(index) {
     return Offer { change: :remove_tap(index), at: rig.taps[index].grip() }
+  }
+
+  match aim.part(rig) {
+    some(:pump(index, it)) => return at_joint(rig, index, it.joint, :set_pump(index, none))
+    some(:valve(index, it)) => return at_joint(rig, index, it.joint, :set_valve(index, none))
+    none => {}
   }
 
   if on_hose(rig, aim, (index, _) => :remove_hose(index)) is some(offer) { return offer }
