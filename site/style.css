@@ -56,13 +56,18 @@ canvas.holding-pour { cursor: none; }
   .workshop > footer { flex-direction: column; }
 }
 
+@media (max-height: 740px) {
+  .tools { grid-template-columns: repeat(3, 1fr); gap: 2px 0; }
+  .tools button { width: 2.64rem; font-size: 0.72rem; }
+}
+
 @media (max-width: 700px) {
   .workshop { grid-template: "head" auto "stage" minmax(0, 1fr) "tools" auto "foot" auto / minmax(0, 1fr); }
   .workshop > header { gap: 0; padding: 0.2rem 0.5rem 0; }
   h1 { font-size: 0.95rem; }
   .story { font-size: 0.9rem; }
   .toolbox { gap: 0.4rem; padding: 0.4rem; border: 0; }
-  .tools { grid-template-columns: repeat(7, 1fr); }
+  .tools { grid-template-columns: repeat(8, 1fr); }
   .tools button { width: auto; padding: 0.3rem 0; }
   .dyes { grid-template-columns: repeat(6, auto); }
   .hint { height: 2.8em; line-height: 1.4; white-space: normal; }

@@ -1,4 +1,5 @@
 import test_tabs { css, open_tab, wait }
+import ./dye { Dye }
 import ./tools/tool { Tool }
 import ./visits { Visit, visit }
 
@@ -400,6 +401,29 @@ test "a key picks up a tool, and the page says how to use it" {
   tab.press("n")
   expect tab.attribute("Pinch", "aria-pressed") == "true"
   expect tab.texts(css(".hint")) == ["Click a hose to pin it shut. Click the pin to take it off."]
+}
+
+test "U and V pick up the pump and the valve" {
+  tab = open_tab("/")
+  (key, label) = each(("u", "Pump"), ("v", "Valve"))
+  tab.press(key)
+  expect tab.attribute(label, "aria-pressed") == "true"
+}
+
+test "every tool and dye is in sight, at 900 by 600 and in other windows" {
+  set_time_limit(5m)
+  tab = open_tab("/")
+  for (width, height) in [(900, 600), (900, 741), (1366, 650), (390, 800)] {
+    tab.resize(width, height)
+    (toolbox, buttons) =
+      (tab.bounding_box(css(".toolbox")), tab.bounding_boxes(css(".toolbox button")))
+    expect buttons.size == Tool.all.size + Dye.all.size
+    for box in buttons {
+      expect toolbox.x <= box.x and box.x + box.width <= toolbox.x + toolbox.width
+      expect toolbox.y <= box.y and box.y + box.height + 4 <= toolbox.y + toolbox.height
+      expect box.x + box.width <= F64(width) and box.y + box.height <= F64(height)
+    }
+  }
 }
 
 test "the page fits a phone" {
