@@ -88,11 +88,14 @@ Click a hose or a straw with Pump (U) or Valve (V) to fit one, pointing the way 
 ride along with the hose, and Erase on one takes off just that. Fitting, changing or erasing one moves no
 water or air. Prime and Bubble take no notice of them.
 
-- A hose takes one of each. Neither can go within five cells of the other or of a prick, or within a
+- A hose takes one of each. Neither can go within seven cells of the other or of a prick, or within a
   cell and a half of an end, and a prick can't go that near to them. Each refusal has a message.
 - A pump starts running at 50. Each click with Pump gives the next strength, and after 100 it turns
   round and starts again at 20. That leaves it on or off. A click with Move switches it.
 - A click with Valve turns a valve round.
+- A pump's arrowhead shows which way it points, and its dial gives its strength. It's green and spins
+  while it's running, even if it has stalled, and is gray when it's off. A valve's cone is its arrow.
+  That lifts and turns green while anything is going through, and is red otherwise.
 
 ### Reloading
 

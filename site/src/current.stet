@@ -4,8 +4,8 @@ import ./drop { Drop, gravity }
 import ./flow { Mouth, Parcel }
 import ./hose { Hose, Opening, Side, Stretch }
 import ./laws {
-  can_bubble_out, higher_side, is_against_valve, is_fed, is_shut, keeps_to_itself, loses_only_to_hoses, may_siphon, passes_a_unit,
-  step_between, water_at,
+  can_bubble_out, higher_side, is_against_valve, is_fed, is_shut, keeps_to_itself,
+  loses_only_to_hoses, may_siphon, passes_a_unit, step_between, water_at,
 }
 import ./rig { Rig }
 import ./seals { keeps_seals }
@@ -71,7 +71,8 @@ pub fn drive_in(rig: Rig, place: Place) -> Int {
   // Two open tanks that are joined by water are at rest exactly when they're level, or as far apart
   // as a pump holds them, or when a valve points at the higher.
   claim if step_between(rig, place) is some(step) {
-    (result == 0) == (step.abs() <= flow.water_slack or is_against_valve(rig, place, higher_side(step)))
+    (result == 0)
+      == (step.abs() <= flow.water_slack or is_against_valve(rig, place, higher_side(step)))
   }
 
   hose = rig.hoses[place.hose]
@@ -101,7 +102,8 @@ fn move_parcel(edit rig: Rig, place: Place, edit arrivals: List<Arrival>) {
   // Open tanks that are joined by water and aren't level pass a unit from the higher to the lower,
   // counting any pump, unless a valve is against it.
   claim if step_between(old rig, place) is some(step) and step.abs() > flow.water_slack {
-    is_against_valve(old rig, place, higher_side(step)) or passes_a_unit(rig, old rig, place, higher_side(step))
+    is_against_valve(old rig, place, higher_side(step))
+      or passes_a_unit(rig, old rig, place, higher_side(step))
   }
 
   drive = drive_in(rig, place)
@@ -196,7 +198,12 @@ fn vents_in(rig: Rig, place: Place) -> Vents {
   stretch = hose.stretches[place.stretch]
   if hose.parcels_in(stretch).all(parcel => parcel.is_water()) { return Vents {} }
   (start, end) = (mouth(rig.tanks, hose, stretch.start), mouth(rig.tanks, hose, stretch.end))
-  valve: Size? = if hose.valve_in(stretch) is some(it) { it.joint - stretch.start.joint } else { none }
+  valve: Size? = if hose.valve_in(stretch) is some(it) {
+    it.joint - stretch.start.joint
+  } else {
+    none
+  }
+
   vents_of(hose.parcels_in(stretch), hose.heights_in(stretch), start, end, valve: valve)
 }
 

@@ -128,7 +128,9 @@ pub fn Hose.boost_in(self, stretch: Stretch) -> Int {
 }
 
 // Where its pump and its valve are, if it has them.
-pub fn Hose.fitted_joints(self) -> List<Size> { [@pump?.joint, @valve?.joint].filter_map(joint => joint) }
+pub fn Hose.fitted_joints(self) -> List<Size> {
+  [@pump?.joint, @valve?.joint].filter_map(joint => joint)
+}
 
 pub fn Hose.valve_in(self, stretch: Stretch) -> Valve? {
   valve = try @valve
@@ -146,6 +148,11 @@ pub fn Hose.parcels_in(self, stretch: Stretch) -> [Parcel] {
 
 pub fn Hose.heights_in(self, stretch: Stretch) -> [Height] {
   @heights[stretch.start.joint..stretch.end.joint + 1]
+}
+
+// The direction in which it runs from this joint toward one end.
+pub fn Hose.heading(self, joint: Size, toward: Side) -> Vec2 {
+  route.heading(@path, joint) * F32(toward.sign())
 }
 
 // The way that water squirts from an opening: straight on at an end, and sideways at a prick.

@@ -166,13 +166,16 @@ pub spec fn is_fed(rig: Rig, place: Place, side: Side) -> Bool {
   water_at(rig, place, side) is some(index) and rig.tanks[index].water > 0
 }
 
-// The strength of a stretch's running pump, in ticks, for water that enters at `inlet`. It's below 0
-// if the pump points at that inlet, and 0 if there's none between the stretch's openings.
+// The strength of a stretch's running pump, in ticks, for water that enters at `inlet`. It's below
+// 0 if the pump points at that inlet, and 0 if there's none between the stretch's openings.
 pub spec fn pumping(rig: Rig, place: Place, inlet: Side) -> Int {
   hose = rig.hoses.get(place.hose) else return 0
   stretch = hose.stretches.get(place.stretch) else return 0
   pump = hose.pump else return 0
-  if not pump.is_on or pump.joint <= stretch.start.joint or pump.joint >= stretch.end.joint { return 0 }
+  if not pump.is_on or pump.joint <= stretch.start.joint or pump.joint >= stretch.end.joint {
+    return 0
+  }
+
   strength = match pump.strength {
     :low => 2000
     :medium => 5000
@@ -226,8 +229,8 @@ pub spec fn may_siphon(rig: Rig, place: Place, inlet: Side, tank: Int) -> Bool {
 }
 
 // Whether water may be relayed along this way: from an open tank, by full hoses and through any
-// lidded tanks, to an open one whose surface is lower. The pumps on the way count, each of them once,
-// as if the first surface were higher by what they add up to.
+// lidded tanks, to an open one whose surface is lower. The pumps on the way count, each of them
+// once, as if the first surface were higher by what they add up to.
 pub spec fn may_relay(rig: Rig, way: [Leg]) -> Bool {
   way.first() is some(first)
     and rig.tanks.get(first.from) is some(source)
@@ -240,7 +243,9 @@ pub spec fn leads_down(rig: Rig, way: [Leg], from: Size, level: Int) -> Bool {
   way[0].from == from
     and (every leg in way { is_full_leg(rig, leg) })
     and (every k in 1..way.size { way[k].from == way[k - 1].to })
-    and (every k, leg in way { every earlier in 0..k { way[earlier].to != leg.to } })
+    and (every k, leg in way {
+      every earlier in 0..k { way[earlier].to != leg.to }
+    })
     and rig.tanks.get(last.to) is some(outlet)
     and not outlet.is_sealed()
     and outlet.surface() < level + way.sum(leg => pumping(rig, leg.place, leg.inlet))

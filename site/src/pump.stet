@@ -2,8 +2,8 @@
 import ./hose { Side }
 import ./units { ticks_per_cell }
 
-// Of its body, in cells.
-pub const radius: F32 = 3.6
+// That of a circle round its casing, in cells. Its arrowhead sticks out farther.
+pub const radius: F32 = 4.6
 
 // `cells` is how high it can lift water.
 pub table Strength | cells: Int {

@@ -4,6 +4,7 @@ import ./drop { Drop }
 import ./dye { Tint }
 import ./hose { Hose }
 import ./laws { is_connected, knows_its_tanks }
+import ./pump
 import ./tank { Tank, thickness }
 import ./tap { Tap }
 
@@ -80,6 +81,7 @@ pub fn Rig.extent(self) -> Vec2 {
 
   for hose in @hoses {
     for at in hose.path { extent = extent.max(at.abs() + hose.bore.radius) }
+    for joint in hose.fitted_joints() { extent = extent.max(hose.path[joint].abs() + pump.radius) }
   }
 
   for tap in @taps {

@@ -155,6 +155,6 @@ test "the view holds still from a press to its release, with any tool" {
 
   world.apply(hand.release(world.bench.rig))
   expect world.view(hand, 900, 600) == world.view(Hand(), 900, 600)
-  is_resized = hand.tool.sketches() or hand.tool is :move | :tap | :erase
+  is_resized = hand.tool.sketches() or hand.tool is :move | :tap | :pump | :valve | :erase
   expect (world.view(hand, 900, 600) != before) == is_resized
 }

@@ -58,7 +58,8 @@ fn is_sound_hose(hose: Hose) -> Bool {
     and hose.clamps.all(joint => joint < hose.path.size)
     and is_count(hose.grain)
     and (hose.pump is not some(pump) or is_shut_at(hose, pump.joint))
-    and (hose.valve is not some(valve) or (is_shut_at(hose, valve.joint) and hose.pump?.joint != valve.joint))
+    and (hose.valve is not some(valve)
+      or (is_shut_at(hose, valve.joint) and hose.pump?.joint != valve.joint))
 }
 
 // Whether this is a joint of the hose, and neither an end nor a prick.

@@ -2,7 +2,7 @@
 import ./hose { Side }
 
 // Half the length of its body, in cells.
-pub const radius: F32 = 2.8
+pub const radius: F32 = 3.5
 
 // Its arrow points `toward` one end of the hose.
 pub data Valve { joint: Size, toward: Side = :end }

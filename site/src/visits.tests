@@ -1,8 +1,11 @@
 // Helpers for the page's tests, which work it with the pointer and look at its picture.
 import shading { vec2 }
 import test_tabs { BrowserTab, css, open_blank_tab, wait }
+import ./bench { Bench }
 import ./examples { Example }
 import ./look/paint { View }
+import ./rig { Rig }
+import ./snapshot { text_of }
 
 // The page in a tab that has a GPU. Places are given in the bench's cells.
 pub data Visit { tab: BrowserTab, example: Example }
@@ -12,6 +15,14 @@ pub fn visit(example: Example, browser: Str = "tab") -> Visit {
   tab = open_page(browser: browser)
   tab.click(example.title)
   Visit { tab, example }
+}
+
+// The bare wall, with this rig on it.
+pub fn visit_rig(rig: Rig, browser: Str = "tab") -> Visit {
+  (page, bench) = (visit(:blank, browser: browser), Bench(rig))
+  page.tab.store(:local, "rig", text_of(bench.rig, bench.poured))
+  page.tab.reload()
+  page
 }
 
 pub fn open_page(browser: Str = "tab") -> BrowserTab {

@@ -7,6 +7,7 @@ import ./examples { Example }
 import ./lids
 import ./look/paint { View }
 import ./look/picture
+import ./scenery/flaps { Flaps }
 import ./scenery/scenery { Scenery }
 import ./snapshot { Snapshot }
 import ./tools/hand { Hand }
@@ -22,7 +23,9 @@ pub type World {
 pub fn World.new(example: Example) -> World { World.around(Bench(example.rig()), example) }
 
 fn World.around(take bench: Bench, example: Example) -> World {
-  World { example, scenery: Scenery(creatures: example.creatures(bench.rig)), bench }
+  var scenery = Scenery(creatures: example.creatures(bench.rig))
+  scenery.flaps = Flaps(bench.rig)
+  World { example, scenery, bench }
 }
 
 pub fn World.snapshot(self, pace: Pace) -> Snapshot {
@@ -42,6 +45,8 @@ pub fn World.apply(edit self, changes: [Change]) {
     arrivals = @bench.apply(change)
     @scenery.greet_all(arrivals, @bench.rig)
   }
+
+  @scenery.flaps = Flaps(@bench.rig)
 }
 
 // Whether the jug would pour anything in the next step.

@@ -3,10 +3,14 @@ import math { pi }
 import shading { Rgb, Rgba, Vec2, direction, mix, rgb, smoothstep, vec2, white }
 import ./fittings { Fitting }
 import ./glass { thick_air, thin_air }
-import ./paint { View, band, over, to_box, to_segment }
+import ./numerals
+import ./paint { View, band, layer, over, to_arrowhead, to_box, to_segment }
 import ./wall
 
 const iron = rgb(0.035, 0.045, 0.05)
+const cream = rgb(0.93, 0.9, 0.82)
+const go_green = rgb(0.02, 0.62, 0.14)
+const stop_red = rgb(0.75, 0.03, 0.02)
 
 pub fn color_at(at: Vec2, fitting: Fitting, view: View) -> Rgba {
   match fitting.kind {
@@ -18,6 +22,8 @@ pub fn color_at(at: Vec2, fitting: Fitting, view: View) -> Rgba {
       brass_part(to_box(at, vec2(0.55, fitting.size + 0.22), 0.2), at.y / fitting.size, view)
     :clamp => clothespin(at, view)
     :prick => prick(at, view)
+    :pump => pump(at, fitting, view)
+    :valve => valve(at, fitting, view)
     :jug => jug(at, fitting.color, view)
     :ring => ring(at, fitting.size, view)
     :dot => view.fill(at.length() - fitting.size, iron)
@@ -61,7 +67,7 @@ fn gauge(at: Vec2, radius: F32, squeeze: F32, view: View) -> Rgba {
 
   var color = brass_part(to_box(at + vec2(0, radius), vec2(0.55, 1.2), 0), -at.x * 2, view)
   color = over(brass_part(at.length() - radius, (at.y - at.x) / radius * 0.7, view), color)
-  color = over(view.fill(at.length() - radius + 0.5, rgb(0.93, 0.9, 0.82)), color)
+  color = over(view.fill(at.length() - radius + 0.5, cream), color)
   color = over(view.fill(scale, zone), color)
   over(view.fill(min(needle - 0.22, at.length() - 0.38), iron), color)
 }
@@ -89,6 +95,50 @@ fn handle(at: Vec2, fitting: Fitting, view: View) -> Rgba {
   view.fill(edge, enamel * mix(0.3, 1, view.cover(edge + 0.14)))
 }
 
+// A round casing, with an arrowhead for its outlet and its strength on a dial that stays upright.
+// While it runs, its enamel is green, and its vanes spin faster the stronger it is.
+fn pump(at: Vec2, fitting: Fitting, view: View) -> Rgba {
+  upright = at.rotate(fitting.facing)
+  (across, radius) = (at.y * lit_side(fitting), at.length())
+  paint = rgb(0.2, 0.21, 0.22).mix(go_green, fitting.setting)
+  arrow = to_arrowhead(at - vec2(2.6, 0), 3.7, 3.6)
+  turn = view.time * fitting.setting * (6 + fitting.number * 0.14)
+  vanes = smoothstep(0.1, 0.7, (at.x.atan2(at.y) * 6 + radius * 3 - turn).sin())
+  figures = numerals.to_strength(upright * 0.98, fitting.number) - 0.21
+
+  var color = brass_part(to_box(at + vec2(3.9, 0), vec2(0.7, 1.7), 0.25), across / 1.7, view)
+  color = over(brass_part(arrow - 0.3, across / 3.6, view), color)
+  color = over(enameled(arrow + 0.1, paint, across / 3.6, view), color)
+  color = over(brass_part(radius - 3.8, (upright.y - upright.x) * 0.18, view), color)
+  color = over(view.fill(radius - 3.3, (paint * 0.5).mix(paint * 1.3 + 0.1, vanes)), color)
+  color = over(view.fill(radius - 2.6, cream * mix(0.62, 1, fitting.setting)), color)
+  over(view.fill(figures, iron), color)
+}
+
+// A window shows its cone, which is red against its seat, and lifts off and turns green to let
+// anything through.
+fn valve(at: Vec2, fitting: Fitting, view: View) -> Rgba {
+  (across, lift) = (at.y * lit_side(fitting) / 2.4, smoothstep(0, 0.5, fitting.setting))
+  window = to_box(at - vec2(0.2, 0), vec2(2.2, 1.8), 0.5)
+  casing = min(to_box(at, vec2(2.9, 2.4), 0.9), to_box(at, vec2(3.5, 1.55), 0.25))
+  cone = to_arrowhead(at - vec2(mix(-2, -0.9, lift), 0), 3.3, 1.8)
+
+  var color =
+    layer(cream, view.cover(window - 0.2) * mix(0.92, 0.55, view.cover(at.y.abs() - 0.9) * lift))
+  color = over(enameled(cone, stop_red.mix(go_green, lift), across, view), color)
+  over(brass_part(max(casing, -window), across, view), color)
+}
+
+// This is 1 if the sun falls on the side of a fitting that its y axis points to, and otherwise -1.
+fn lit_side(fitting: Fitting) -> F32 {
+  if fitting.facing.x + fitting.facing.y > 0 { 1 } else { -1 }
+}
+
+fn enameled(distance: F32, paint: Rgb, across: F32, view: View) -> Rgba {
+  glossy = (paint * (0.85 + across * 0.35)).mix(white, band(across, 0.3, 0.2) * 0.3)
+  view.fill(distance, glossy * mix(0.3, 1, view.cover(distance + 0.14)))
+}
+
 // The hose runs along x, through the pin's jaws.
 fn clothespin(at: Vec2, view: View) -> Rgba {
   half = vec2(at.x.abs(), at.y)
@@ -103,7 +153,7 @@ fn clothespin(at: Vec2, view: View) -> Rgba {
 
 // A hole is too small to notice, so it has a red ring round it.
 fn prick(at: Vec2, view: View) -> Rgba {
-  mark = view.fill((at.length() - 1.5).abs() - 0.2, rgb(0.75, 0.03, 0.02))
+  mark = view.fill((at.length() - 1.5).abs() - 0.2, stop_red)
   over(view.fill(at.length() - 0.5, iron), mark)
 }
 

@@ -8,7 +8,12 @@ import ../tools/tool { Tool }
 import ./fittings { Fitting }
 
 pub fn fittings_for(hand: Hand, rig: Rig) -> List<Fitting> {
-  if hand.offer(rig) is some(offer) { return [Fitting { kind: :ring, at: offer.at, size: 2.8 }] }
+  if hand.offer(rig) is some(offer) {
+    // It goes round a pump or a valve, so as not to hide how that's set.
+    size: F32 = if offer.change is :set_pump(..) | :set_valve(..) { 4.6 } else { 2.8 }
+    return [Fitting { kind: :ring, at: offer.at, size }]
+  }
+
   if hand.gesture is :sketching(stroke) { return pencil_marks(hand.tool, stroke) }
   aim = hand.aim else return []
   if hand.tool != :pour { return [] }

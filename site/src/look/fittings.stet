@@ -5,18 +5,34 @@ import graphics as g
 import shading { Quad, Rgb, Vec2, black, vec2 }
 import ../dye { color_of }
 import ../hose { Hose }
+import ../pump { Pump }
 import ../rig { Rig, tank_at }
 import ../route
+import ../scenery/flaps { Flaps }
 import ../tank { Tank }
 import ../tap { Tap }
+import ../valve { Valve }
 import ./brass
 import ./glass { squeeze_of }
 import ./paint { View }
 
-pub type Kind = shelf | lid | gauge | tap | collar | grommet | clamp | prick | jug | ring | dot
+pub type Kind =
+  | shelf
+  | lid
+  | gauge
+  | tap
+  | collar
+  | grommet
+  | clamp
+  | prick
+  | pump
+  | valve
+  | jug
+  | ring
+  | dot
 
 // A fitting is drawn about its own origin, which is put `at` a place with its x axis along
-// `facing`. Its kind says what `size` and `setting` mean.
+// `facing`. Its kind says what `size` and `setting` mean. `number` is written on a pump.
 pub data Fitting {
   kind: Kind,
   at: Vec2,
@@ -24,6 +40,7 @@ pub data Fitting {
   size: F32 = 1,
   setting: F32 = 0,
   color: Rgb = black,
+  number: F32 = 0,
 }
 
 pub fn draw(edit pass: g.RenderPass, fittings: [Fitting], view: View) {
@@ -50,9 +67,9 @@ pub fn behind(rig: Rig) -> List<Fitting> {
   rig.tanks.map(shelf_under) + rig.tanks.filter(tank => tank.is_sealed()).map(gauge_on)
 }
 
-pub fn in_front(rig: Rig) -> List<Fitting> {
+pub fn in_front(rig: Rig, flaps: Flaps) -> List<Fitting> {
   var fittings = rig.tanks.filter(tank => tank.is_sealed()).map(lid_on) + rig.taps.map(faucet)
-  for hose in rig.hoses {
+  for index, hose in rig.hoses {
     if hose.bore == :pinhole {
       fittings.push(Fitting { ..on_hose(:prick, hose, hose.parcels.size / 2), size: 1 })
       continue
@@ -60,6 +77,8 @@ pub fn in_front(rig: Rig) -> List<Fitting> {
 
     add_collars(edit fittings, hose)
     add_grommets(edit fittings, hose, rig.tanks)
+    if hose.valve is some(it) { fittings.push(valve_on(hose, it, flaps.lift(index))) }
+    if hose.pump is some(it) { fittings.push(pump_on(hose, it)) }
     for joint in hose.clamps {
       fittings.push(Fitting { ..on_hose(:clamp, hose, joint), size: 4 })
     }
@@ -107,6 +126,22 @@ fn on_hose(kind: Kind, hose: Hose, joint: Size) -> Fitting {
     facing: route.heading(hose.path, joint),
     size: hose.bore.radius,
   }
+}
+
+fn pump_on(hose: Hose, it: Pump) -> Fitting {
+  Fitting {
+    kind: :pump,
+    at: hose.path[it.joint],
+    facing: hose.heading(it.joint, it.toward),
+    size: pump.radius + 0.5,
+    setting: if it.is_on { 1 } else { 0 },
+    number: F32(it.strength.cells),
+  }
+}
+
+fn valve_on(hose: Hose, it: Valve, lift: F32) -> Fitting {
+  facing = hose.heading(it.joint, it.toward)
+  Fitting { kind: :valve, at: hose.path[it.joint], facing, size: valve.radius, setting: lift }
 }
 
 fn add_collars(edit fittings: List<Fitting>, hose: Hose) {

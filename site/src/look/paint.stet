@@ -57,6 +57,12 @@ pub fn to_box(at: Vec2, half_size: Vec2, radius: F32) -> F32 {
   outside.max(Vec2.zero()).length() + min(max(outside.x, outside.y), 0) - radius
 }
 
+// The distance to an arrowhead whose base is centered on (0, 0), and whose tip is at (length, 0).
+pub fn to_arrowhead(at: Vec2, length: F32, half_width: F32) -> F32 {
+  slant = vec2(at.x - length, at.y.abs()).dot(vec2(half_width, length).normalize_or_zero())
+  max(slant, -at.x)
+}
+
 test "the view shows the whole bench, in a window of any shape" {
   for (width, height) in [(1600, 700), (400, 800)] {
     view = View(F32(width), F32(height), 60)

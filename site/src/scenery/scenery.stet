@@ -8,6 +8,7 @@ import ../dye { Tint }
 import ../rig { Rig }
 import ../tank { Tank }
 import ../units { step_seconds, to_cells }
+import ./flaps { Flaps }
 import ./life { Creature }
 import ./ripples { Ripples }
 
@@ -30,6 +31,7 @@ pub type Scenery {
   pub readonly bubbles: List<Bubble> = [],
   pub readonly flecks: List<Fleck> = [],
   pub readonly sprays: List<Spray> = [],
+  pub flaps: Flaps = Flaps(Rig {}),
   dice: random.Rng = random.new(1),
 }
 
@@ -56,6 +58,7 @@ pub fn Scenery.step(edit self, rig: Rig, arrivals: [Arrival], time: F32) {
   @flecks.retain(fleck => fleck.drop.at.y > fleck.floor)
   @lift_bubbles(rig)
   @fly_sprays(rig)
+  @flaps.step(rig)
 }
 
 // ## Making things

@@ -64,16 +64,16 @@ test "a click turns a tap off, and a drag only moves it" {
 
 test "a click switches a pump, and a drag takes it and the valve along with their hose" {
   var rig = rig_of([], [hose_through([(0, 50), (40, 50)])])
-  (rig.hoses[0].pump, rig.hoses[0].valve) = (Pump { joint: 80 }, Valve { joint: 104 })
+  (rig.hoses[0].pump, rig.hoses[0].valve) = (Pump { joint: 80 }, Valve { joint: 112 })
   before = copy rig
-  drag(edit rig, vec2(26, 50), vec2(26, 50))
+  drag(edit rig, vec2(28, 50), vec2(28, 50))
   expect rig == before
   drag(edit rig, vec2(20, 53), vec2(20.2, 53))
   expect rig.hoses[0].pump == Pump { joint: 80, is_on: false }
   drag(edit rig, vec2(20, 53), vec2(20, 73))
   hose = rig.hoses[0]
-  expect hose.pump == Pump { joint: 80, is_on: false } and hose.valve == Valve { joint: 104 }
-  expect (hose.path[80] - vec2(20, 70)).length() < 0.5 and hose.path[104].y > 60
+  expect hose.pump == Pump { joint: 80, is_on: false } and hose.valve == Valve { joint: 112 }
+  expect (hose.path[80] - vec2(20, 70)).length() < 0.5 and hose.path[112].y > 60
   drag(edit rig, hose.path[80], hose.path[80])
   expect rig.hoses[0].pump == Pump { joint: 80 }
 }

@@ -97,25 +97,26 @@ fn Part.place(self) -> (Size, Size) {
 
 // The nearest of them that's under the pointer.
 pub fn Aim.part(self, rig: Rig) -> Part? {
-  var found = List<(Part, F32)>()
+  var found = List<(Part, Vec2)>()
   for index, hose in rig.hoses {
-    if hose.pump is some(it) and @distance_to(hose.path[it.joint], pump.radius) is some(distance) {
-      found.push((:pump(index, it), distance))
+    if hose.pump is some(it) {
+      middle = hose.path[it.joint]
+      arrowhead = middle + hose.heading(it.joint, it.toward) * pump.radius
+      if @is_within(middle, pump.radius) or @is_within(arrowhead, 2.2) {
+        found.push((:pump(index, it), middle))
+      }
     }
 
-    if hose.valve is some(it)
-        and @distance_to(hose.path[it.joint], valve.radius) is some(distance) {
-      found.push((:valve(index, it), distance))
+    if hose.valve is some(it) and @is_within(hose.path[it.joint], valve.radius) {
+      found.push((:valve(index, it), hose.path[it.joint]))
     }
   }
 
-  (try found.min_by(((_, distance)) => distance)).0
+  (try found.min_by(((_, middle)) => (middle - @at).length())).0
 }
 
-// It's none unless the pointer is on a body of this radius, or in reach of its middle.
-fn Aim.distance_to(self, middle: Vec2, radius: F32) -> F32? {
-  distance = (middle - @at).length()
-  if distance <= max(radius, @reach) { distance } else { none }
+fn Aim.is_within(self, middle: Vec2, radius: F32) -> Bool {
+  (middle - @at).length() <= max(radius, @reach)
 }
 
 // A tank that's round the pointer comes before one that's only near it.
@@ -216,7 +217,7 @@ fn offer_valve(rig: Rig, aim: Aim) -> Offer? {
 
 // A pump or a valve keeps this many cells from the other and from a prick, so that each can be
 // seen.
-const spot: F32 = 5
+const spot: F32 = 7
 
 // It may be nearer to an end, or the shortest hoses couldn't take one.
 const end_spot: F32 = 1.5

@@ -81,7 +81,7 @@ test "a pump or a valve shares no spot with the other, an end or a prick, whiche
   (first, second) = (each(tools), each(tools))
   if first == second { return }
   click(edit rig, first, 20, 50)
-  expect click(edit rig, second, each(15.5, 20, 24.5), 50) fails Refusal.spot_taken
+  expect click(edit rig, second, each(13.5, 20, 26.5), 50) fails Refusal.spot_taken
   if first != :prick {
     expect click(edit rig, second, 20, 52.7) fails Refusal.spot_taken
   }
@@ -90,7 +90,7 @@ test "a pump or a valve shares no spot with the other, an end or a prick, whiche
     expect click(edit rig, second, each(-1, 1, 40), 50) fails Refusal.spot_taken
   }
 
-  expect click(edit rig, second, 25.5, 50)
+  expect click(edit rig, second, 27.5, 50)
 }
 
 test "the shortest hose takes a pump or a valve" {
@@ -103,10 +103,12 @@ test "Erase on a pump or a valve takes off just that" {
   click(edit rig, :prime, 10, 50)
   plain = copy rig
   click(edit rig, :pump, 10, 50)
-  click(edit rig, :valve, 15.5, 50)
-  (first, second) = each((F32(12.5), F32(15)), (13, 10))
+  click(edit rig, :valve, 22, 50)
+
+  // The pump's arrowhead reaches to 16.7, and the valve's collar to 18.5.
+  (first, second) = each((F32(16.5), F32(22)), (18.6, 5.5))
   click(edit rig, :erase, first, 50)
-  expect rig.hoses[0].fitted_joints() == [if second == 15 { 62 } else { 40 }]
+  expect rig.hoses[0].fitted_joints() == [if second == 22 { 88 } else { 40 }]
   click(edit rig, :erase, second, 50)
   expect rig == plain
 }
