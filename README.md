@@ -9,9 +9,9 @@ a lid on a tank, and its air squeezes and pushes back. Fit a pump to send water 
 keep it there. You can drag anything while it runs, and there's Pause, Fast forward and Undo. Each tool
 has a key, which its tooltip gives.
 
-There are seven examples to start from: a fish tank's siphon, a greedy cup, Heron's fountain, a
-fountain in a flask, tanks that find one level, leaky bottles, and a mill of nine cups. None of them
-is scripted. They're made of the same parts that you have.
+There are eight examples to start from: a fish tank's siphon, a greedy cup, Heron's fountain, a
+fountain in a flask, tanks that find one level, leaky bottles, a mill of nine cups, and a water garden
+whose pump keeps it going for ever. None of them is scripted. They're made of the same parts that you have.
 
     stet run      # serves it at http://127.0.0.1:8080
     stet prove    # proves the claims

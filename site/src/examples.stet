@@ -2,6 +2,7 @@
 import shading { vec2 }
 import ./dye { Dye }
 import ./hose { Bore, Hose }
+import ./pump { Pump }
 import ./rig { Rig }
 import ./route
 import ./scenery/life { Creature }
@@ -9,6 +10,7 @@ import ./shape { Shape }
 import ./tank { Tank }
 import ./tap { Tap }
 import ./units { to_height }
+import ./valve { Valve }
 
 pub table Example | title: Str         | half_width: F32 | story: Str {
   fish_tank       | "Fish tank"        | 68              | "The water going down the long leg pulls more up over the rim. Prick the top of the hose, or drag its end higher than the tank."
@@ -18,6 +20,7 @@ pub table Example | title: Str         | half_width: F32 | story: Str {
   levels          | "One level"        | 72              | "Whatever their shapes, joined tanks settle to one level. Lift one, pour into one, or put a lid on one."
   bottles         | "Leaky bottles"    | 70              | "Deeper holes squirt harder. The sealed bottle has a hole too, but can't leak until you lift its lid or prick it again."
   mill            | "Color mill"       | 80              | "Six greedy cups tip their colors into three greedy bowls, each in its own time."
+  garden          | "Water garden"     | 56              | "A pump lifts the pond's water to a greedy cup, which tips it all back. Click the pump to stop it, and the valve holds the water up."
   blank           | "Bare wall"        | 60              | "Draw a tank or two, run a hose between them, pour in some water and prime the hose."
 }
 
@@ -30,6 +33,7 @@ pub fn Example.rig(self) -> Rig {
     :levels => one_level()
     :bottles => leaky_bottles()
     :mill => color_mill()
+    :garden => water_garden()
     :blank => Rig {}
   }
 }
@@ -37,14 +41,18 @@ pub fn Example.rig(self) -> Rig {
 // They live in one of the example's own tanks, unless that has since been erased.
 pub fn Example.creatures(self, rig: Rig) -> List<Creature> {
   id = match self {
-    :fish_tank | :levels => 0
+    :fish_tank | :levels | :garden => 0
     :greedy_cup => 1
     :flask | :bottles => 2
     :heron | :mill | :blank => return []
   }
 
   home = rig.tank_with(id) else return []
-  if self == :fish_tank { life.aquarium(home) } else { [life.duck(home)] }
+  match self {
+    :fish_tank => life.aquarium(home)
+    :garden => life.aquarium(home) + [life.duck(home)]
+    else => [life.duck(home)]
+  }
 }
 
 fn fish_tank() -> Rig {
@@ -153,6 +161,19 @@ fn color_mill() -> Rig {
     rig.add_hose(hose([(x - 2.5, 24.5), (x - 2.5, 38), (x + 2.5, 38), (x + 2.5, 7)], rounding: 6))
   }
 
+  rig
+}
+
+// The straw fills the cup more slowly than the hose empties it, so the siphon breaks each time.
+fn water_garden() -> Rig {
+  var rig = Rig {}
+  rig.add_tank(tank(Shape.turned([(0, 66), (8, 76), (25, 80)]), 10, 4, depth: 21, dye: :blue))
+  cup = Shape.turned([(0, 10), (3, 16), (8, 21), (16, 23), (20, 25)])
+  rig.add_tank(tank(cup, 10, 55, depth: 11, dye: :green))
+  rig.add_hose(hose([(-20, 8), (-44, 8), (-44, 83), (0, 83), (1, 78)], rounding: 40, bore: :straw))
+  rig.add_hose(hose([(10, 56.5), (10, 70), (14, 70), (14, 33)], rounding: 6))
+  (rig.hoses[0].pump, rig.hoses[0].valve) =
+    (Pump { joint: 160, strength: :high }, Valve { joint: 250 })
   rig
 }
 

@@ -102,3 +102,28 @@ test figures_after_a_minute {
   :bottles    => ([2938, 2763, 1508], [2138, 1678, 1030, 55], 3632)
   :mill       => ([402, 571, 298, 684, 608, 79, 619, 651, 79], [1231, 901, 2083, 893, 880, 2227, 905, 857, 2394], 6452)
 }
+
+test "the water garden goes round for ten minutes with no tap, and spills nothing" {
+  set_time_limit(120s)
+  var bench = Bench(Example.garden.rig()), amounts = List<Int>()
+  poured = bench.poured
+  for _ in 0..600 {
+    run_for(edit bench, 1)
+    amounts.push(bench.rig.tanks[1].water)
+  }
+
+  expect flushes(amounts, high: 900, low: 150) >= 10
+  expect bench.rig.taps.is_empty() and bench.poured == poured and bench.rig.room.drained == 0
+}
+
+test "whenever its pump is switched off, the water garden rests with water above the valve" {
+  set_time_limit(120s)
+  var bench = Bench(Example.garden.rig())
+  run_for(edit bench, 12 + each(0..15) * 3)
+  running = bench.rig.hoses[0].pump else panic("it has a pump")
+  bench.apply(:set_pump(0, Pump { ..running, is_on: false }))
+  run_for(edit bench, 60)
+  rested = copy bench
+  run_for(edit bench, 10)
+  expect bench == rested and bench.rig.hoses[0].air() == 0 and bench.rig.room.drained == 0
+}

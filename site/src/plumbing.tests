@@ -6,7 +6,7 @@ import ./physics
 import ./pump { air_line, twins }
 import ./rig { Rig }
 import ./snapshot { Snapshot }
-import ./visits { Hue, Visit, visit_rig }
+import ./visits { Hue, Visit, visit, visit_rig }
 
 with test_tabs
 
@@ -159,4 +159,17 @@ test "a pump swings a jar's gauge to the right" {
   wait(3s)
   page.draw()
   expect page.hue_at(9.5, 56.4) != :dark and page.has_speck(:dark, 10.7, 54.8)
+}
+
+test "Water garden shows its pump and valve at work, and water standing above the valve once it's off" {
+  set_time_limit(5m)
+  page = visit(:garden)
+  wait(12s)
+  page.draw()
+  expect [page.hue_at(-45.3, 31), page.hue_at(-44, 49), page.hue_at(-44, 65)]
+    == [:green, :green, :blue]
+  page.click_with("Move", -44, 27)
+  wait(3s)
+  page.draw()
+  expect [page.hue_at(-44, 49), page.hue_at(-44, 65)] == [:orange, :blue]
 }
