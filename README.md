@@ -67,7 +67,9 @@ row of one-unit parcels. The usual view is about 90 cells high.
 10. **A running pump adds its strength to the push along its arrow:** 20, 50 or 100 cells of water. It
     drives water and air alike, and none slips back while it does. It makes neither, so rules 1 and 2
     stand. It stalls when the push against it equals its strength, and a greater push drives the hose
-    backward. Switched off, it's plain hose.
+    backward. Switched off, it's plain hose. It gives no help while the front of any water is about to
+    climb more than its strength above the source's surface, or above the inlet if that's in the air. So
+    a pump that sucks air can't blow loose water any higher, and only gurgles.
 
 A pinch stops a pumped hose too. A pump or a valve acts only on its own side of a prick.
 

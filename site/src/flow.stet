@@ -91,7 +91,11 @@ pub fn drive(
   }
 
   // A pump drives water and air alike, so a bubble takes nothing from its share.
-  (forward, backward) = (forward + boost, backward - boost)
+  if boost <= 0 or not would_overlift(parcels, heights, start, end, boost) { forward += boost }
+  if boost >= 0 or not would_overlift(parcels.reversed(), heights.reversed(), end, start, -boost) {
+    backward -= boost
+  }
+
   if forward > slack { forward } else if backward > slack { -backward } else { 0 }
 }
 
@@ -100,6 +104,26 @@ pub fn drive(
 fn past_bubble(push: Int, source: Mouth, outlet: Mouth, climb: Int = 0) -> Int {
   if not source.is_under_water() { return push }
   min(push, source.pressure() - climb - min(source.air_pressure, outlet.air_pressure))
+}
+
+// Loose water is light, so a pump that sucks air could blow it to any height. So it gives no help
+// while the front of any water is about to climb more than its `strength` above the source.
+fn would_overlift(
+  parcels: [Parcel],
+  heights: [Height],
+  source: Mouth,
+  outlet: Mouth,
+  strength: Int,
+) -> Bool {
+  require heights.size == parcels.size + 1
+
+  ceiling = heights[0] + source.depth + max(source.air_pressure - outlet.air_pressure, 0) + strength
+  for slot in 1..parcels.size {
+    is_front = parcels[slot - 1].is_water() and parcels[slot].is_air()
+    if is_front and heights[slot + 1] > max(heights[slot], ceiling) { return true }
+  }
+
+  false
 }
 
 // How hard the water's own weight pushes it toward the end.

@@ -6,6 +6,7 @@ import ./physics { rig_of, run_for }
 import ./rig { Rig, box, hose_through }
 import ./shape { Shape }
 import ./tank { Tank }
+import ./valve { Valve }
 
 // An open box that's 24 cells wide and 60 high, with its floor at 20.
 pub fn twin(x: F32, depth: Size) -> Tank {
@@ -126,7 +127,7 @@ test "no bubble stops a pump, wherever each of them is" {
 }
 
 test "a weak pump lifts loose water out of a hose, and lets none slide back" {
-  var rig = rig_of([], [hose_through([(0, 20), (0, 80)])]), arrivals = List<Arrival>()
+  var rig = rig_of([], [hose_through([(0, 20), (60, 39)])]), arrivals = List<Arrival>()
   rig.hoses[0].parcels[4..64].fill(:water(Dye.blue.tint()))
   set_pump(edit rig, Pump { joint: each(20, 200), strength: :low })
   for _ in 0..600 {
@@ -135,6 +136,48 @@ test "a weak pump lifts loose water out of a hose, and lets none slide back" {
   }
 
   expect rig.hoses[0].water() == 0
+}
+
+// How far above the tank's surface, or the hose's mouth, a pump ever gets water in this many
+// seconds. The tank starts shallow, and gets a unit every few steps, so the pump draws water and
+// air by turns.
+fn highest_lift(take rig: Rig, seconds: Size, interval: Size) -> Int {
+  var arrivals = List<Arrival>(), level = 0, highest = 0
+  for count in 0..seconds * 60 {
+    if count % interval == 0 { rig.tanks[0].water += 1 }
+    hose = rig.hoses[0]
+    level = max(level, max(rig.tanks[0].surface(), hose.heights[0]))
+    for slot, parcel in hose.parcels {
+      if parcel.is_water() { highest = max(highest, hose.heights[slot + 1] - level) }
+    }
+
+    physics.step(edit rig, edit arrivals)
+  }
+
+  highest
+}
+
+test "a pump that sucks air doesn't blow water higher than its strength" {
+  var rig = rig_of([twin(0, 1)], [hose_through([(0, 21), (30, 140)])])
+  strength = each(Strength.all)
+  set_pump(edit rig, Pump { joint: each(10, 400), strength })
+  rig.hoses[0].valve = each(none, some(Valve { joint: 60 }))
+  expect strength.cells * 100 - 200 < highest_lift(rig, 20, 4) <= strength.cells * 100
+}
+
+test "no pump gets water higher than its strength in a hose that began dry" (
+  bends: [u8; 3],
+  strength: Strength,
+  joints: (u8, u8?),
+  depth: u8,
+  interval: u8,
+) {
+  set_time_limit(120s)
+  points = List.filled_by(3, k => (F32(k + 1) * 30, F32(bends[k]) / 2))
+  var rig = rig_of([twin(0, depth % 4)], [hose_through([(F32(0), F32(21))] + points)])
+  set_pump(edit rig, Pump { joint: 1 + Int(joints.0), strength })
+  rig.hoses[0].valve = joints.1.map(joint => Valve { joint: 1 + Int(joint) })
+  expect highest_lift(rig, 15, 1 + Int(interval % 8)) <= strength.cells * 100
 }
 
 test "a pump squeezes a jar's air, or sucks it out" {
