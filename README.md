@@ -95,6 +95,7 @@ water or air. Prime and Bubble take no notice of them.
 - A pump starts running at 50. Each click with Pump gives the next strength, and after 100 it turns
   round and starts again at 20. That leaves it on or off. A click with Move switches it.
 - A click with Valve turns a valve round.
+- Pumps in a row can suck all the air from a jar. Hoses then fill it and its gauge, and no more.
 - A pump's arrowhead shows which way it points, and its dial gives its strength. It's green and spins
   while it's running, even if it has stalled, and is gray when it's off. A valve's cone is its arrow.
   That lifts and turns green while anything is going through, and is red otherwise.

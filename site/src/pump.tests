@@ -202,3 +202,23 @@ test "a pump between two jars moves their water, and none of their air" {
   expect (left.water - 347).abs() <= 3 and left.water + right.water == 1000
   expect left.air == 2620 and right.air == 2620
 }
+
+test "a jar that pumps have sucked all the air from takes no more water than it has room for" {
+  var rig = Rig {}
+  for k in 0..5 {
+    x = F32(k) * 30
+    rig.add_tank(jar(x))
+    rig.add_hose(hose_through([(x + 3, 49), (x + 27, 49)]))
+    set_pump(edit rig, Pump { joint: 40, strength: :high }, hose: k)
+  }
+
+  run_for(edit rig, 60)
+  expect rig.tanks[0].air == 0
+  Change.pinch(0, 3).apply(edit rig)
+  rig.add_tank(twin(-40, 59))
+  join(edit rig, -40, 0)
+  run_for(edit rig, 60)
+
+  // That's all but one unit of the jar and its gauge.
+  expect rig.tanks[0].water == 2880 + 239
+}
