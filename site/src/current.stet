@@ -81,16 +81,23 @@ pub fn drive_in(rig: Rig, place: Place) -> Int {
   (start, end) = (mouth(rig.tanks, hose, stretch.start), mouth(rig.tanks, hose, stretch.end))
   (parcels, heights) = (hose.parcels_in(stretch), hose.heights_in(stretch))
   drive = flow.drive(parcels, heights, start, end, grain: hose.grain, boost: hose.boost_in(stretch))
-  if drive == 0 or is_stopped(rig.tanks, hose, stretch, if drive > 0 { :start } else { :end }) { 0 } else { drive }
+  if drive == 0 or is_stopped(rig.tanks, hose, stretch, if drive > 0 { :start } else { :end }) {
+    0
+  } else {
+    drive
+  }
 }
 
-// Whether nothing can be pushed in from this side, however hard. That's so against a valve, and if it
-// would force water into a jar with no room, which has no air to push back if pumps have emptied it.
+// Whether nothing can be pushed in from this side, however hard. That's so against a valve, and if
+// it would force water into a jar with no room, which has no air to push back if pumps have emptied
+// it.
 fn is_stopped(tanks: [Tank], hose: Hose, stretch: Stretch, inlet: Side) -> Bool {
   if hose.is_checked(stretch, inlet) { return true }
   outlet = inlet.opposite()
   index = stretch.opening(outlet).tank else return false
-  tanks[index].is_sealed() and hose.parcels[stretch.slot(outlet, 0)].is_water() and tanks[index].air_room() == 1
+  tanks[index].is_sealed()
+    and hose.parcels[stretch.slot(outlet, 0)].is_water()
+    and tanks[index].air_room() == 1
 }
 
 fn mouth(tanks: [Tank], hose: Hose, opening: Opening) -> Mouth {

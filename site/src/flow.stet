@@ -99,6 +99,36 @@ pub fn drive(
   if forward > slack { forward } else if backward > slack { -backward } else { 0 }
 }
 
+// While the front of any water is about to climb more than a pump's strength above the source, a
+// stretch is driven that way only as hard as it would be with no pump.
+pub proof fn no_pump_lifts_past_its_strength(
+  parcels: [Parcel],
+  heights: [Height],
+  start: Mouth,
+  end: Mouth,
+  grain: Size,
+  strength: Size,
+  joint: Size,
+) {
+  require heights.size == parcels.size + 1 and 0 < joint < parcels.size
+
+  spec plain = drive(parcels, heights, start, end, grain: grain)
+  spec lift = start.air_pressure - end.air_pressure
+  claim if parcels[joint - 1].is_water()
+      and parcels[joint].is_air()
+      and heights[joint + 1]
+        > max(heights[joint], heights[0] + start.depth + max(lift, 0) + strength) {
+    drive(parcels, heights, start, end, grain: grain, boost: strength) <= max(plain, 0)
+  }
+
+  claim if parcels[joint].is_water()
+      and parcels[joint - 1].is_air()
+      and heights[joint - 1]
+        > max(heights[joint], heights[parcels.size] + end.depth + max(-lift, 0) + strength) {
+    drive(parcels, heights, start, end, grain: grain, boost: -strength) >= min(plain, 0)
+  }
+}
+
 // A bubble can push, but it can't pull. So the water behind it has to make its `climb` with no help
 // from whatever hangs beyond it.
 fn past_bubble(push: Int, source: Mouth, outlet: Mouth, climb: Int = 0) -> Int {

@@ -389,11 +389,12 @@ pub spec fn higher_side(step: Int) -> Side {
 }
 
 // Whether the tank at `inlet` has given one unit of water, if it had any, to the tank at the other
-// end.
+// end. A pump can also send water round and back into the same tank.
 pub spec fn passes_a_unit(rig: Rig, before: Rig, place: Place, inlet: Side) -> Bool {
   from = water_at(before, place, inlet) else return false
   to = water_at(before, place, inlet.opposite()) else return false
   before.tanks[from].water == 0
+    or from == to
     or (rig.tanks[from].water == before.tanks[from].water - 1
       and rig.tanks[to].water == before.tanks[to].water + 1)
 }

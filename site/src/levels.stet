@@ -1,62 +1,103 @@
-// Why water stands level across a whole bench. Like laws.stet, this is only for claims.
+// Why water stands level across a whole bench, but for pumps and valves. Like laws.stet, this is
+// only for claims.
 import ./bench { Bench }
 import ./current { Place, drive_in }
 import ./flow { water_slack }
-import ./laws { step_between }
+import ./hose { Side }
+import ./laws { is_against_valve, pumping, step_between }
 import ./rig { Rig, max_tanks }
 import ./units { ticks_per_cell }
 
-// Whether this stretch is full and has no drive, with its two ends under water in these open tanks.
-spec fn rests_between(rig: Rig, place: Place, one: Size, other: Size) -> Bool {
-  hose = rig.hoses.get(place.hose) else return false
-  stretch = hose.stretches.get(place.stretch) else return false
-  ends = (stretch.start.tank, stretch.end.tank)
-  if ends != (some(one), some(other)) and ends != (some(other), some(one)) { return false }
-  drive_in(rig, place) returns _
-    and drive_in(rig, place) == 0
-    and step_between(rig, place) is not none
+// One stretch of a chain, and the side by which the chain enters it.
+pub data Link { place: Place, inlet: Side }
+
+// Whether this link is full and has no drive, and leads from under the water of one open tank to
+// under that of the other. If it has a valve, that points the same way.
+spec fn rests_between(rig: Rig, link: Link, one: Size, other: Size) -> Bool {
+  hose = rig.hoses.get(link.place.hose) else return false
+  stretch = hose.stretches.get(link.place.stretch) else return false
+  stretch.opening(link.inlet).tank == some(one)
+    and stretch.opening(link.inlet.opposite()).tank == some(other)
+    and not is_against_valve(rig, link.place, link.inlet)
+    and drive_in(rig, link.place) returns _
+    and drive_in(rig, link.place) == 0
+    and step_between(rig, link.place) is not none
 }
 
 // `links` lead from each tank of the `chain` to the next. They may run either way, and the chain
 // may be any length, and double back or go round in loops.
-pub proof fn joined_tanks_rest_level(bench: Bench, chain: [Size], links: [Place]) {
-  spec tanks = bench.rig.tanks
+pub proof fn joined_tanks_rest_as_pumped(bench: Bench, chain: [Size], links: [Link]) {
+  spec rig = bench.rig
+  spec tanks = rig.tanks
 
   require chain.size == links.size + 1 and chain.all(index => index < tanks.size)
-  require every k, link in links { rests_between(bench.rig, link, chain[k], chain[k + 1]) }
+  require every k, link in links { rests_between(rig, link, chain[k], chain[k + 1]) }
 
-  claim (tanks[chain[links.size]].surface() - tanks[chain[0]].surface()).abs() < ticks_per_cell
+  spec lifts = links.map(link => pumping(rig, link.place, link.inlet))
+  spec rise = tanks[chain[links.size]].surface() - tanks[chain[0]].surface()
 
-  a_walk_is_level(tanks.map(tank => Int(tank.surface())), chain)
+  // The last tank is no lower than the pumps would hold it. Only a valve can hold it higher.
+  claim rise > lifts.sum() - ticks_per_cell
+  spec has_valve = links.any(link => is_against_valve(rig, link.place, link.inlet.opposite()))
+  claim has_valve or rise < lifts.sum() + ticks_per_cell
+
+  a_walk_keeps_up(tanks.map(tank => Int(tank.surface())), chain, lifts, 1)
+  if not has_valve {
+    a_walk_keeps_up(tanks.map(tank => Int(tank.surface())), chain, lifts, -1)
+  }
+}
+
+// Each pump's strength is a multiple of this, which is more than all the slack round any loop.
+const ten_cells = 10 * ticks_per_cell
+
+// Whether a walk rises by each of its `lifts`, but for the slack. With a `sign` of -1, whether it
+// rises by no more.
+spec fn keeps_up(surfaces: [Int], walk: [Size], lifts: [Int], sign: Int) -> Bool {
+  (sign == 1 or sign == -1)
+    and walk.size == lifts.size + 1
+    and walk.all(index => index < surfaces.size)
+    and every k, lift in lifts {
+      lift % ten_cells == 0
+        and signed(surfaces[walk[k + 1]] - surfaces[walk[k]] - lift, sign) >= -water_slack
+    }
+}
+
+spec fn signed(amount: Int, sign: Int) -> Int {
+  if sign == 1 { amount } else { -amount }
+}
+
+// How far the end of a walk is above where its lifts would bring it.
+spec fn surplus(surfaces: [Int], walk: [Size], lifts: [Int]) -> Int {
+  surfaces[walk[lifts.size]] - surfaces[walk[0]] - lifts.sum()
 }
 
 // A walk that's longer than there are tanks has a loop, which can be cut out.
-proof fn a_walk_is_level(surfaces: [Int], walk: [Size]) {
-  require surfaces.size <= max_tanks and walk.size >= 1 and walk.all(index => index < surfaces.size)
-  require every k in 1..walk.size {
-    (surfaces[walk[k]] - surfaces[walk[k - 1]]).abs() <= water_slack
-  }
-
-  claim (surfaces[walk[walk.size - 1]] - surfaces[walk[0]]).abs() < ticks_per_cell
+proof fn a_walk_keeps_up(surfaces: [Int], walk: [Size], lifts: [Int], sign: Int) {
+  require surfaces.size <= max_tanks and keeps_up(surfaces, walk, lifts, sign)
+  claim signed(surplus(surfaces, walk, lifts), sign) > -ticks_per_cell
 
   if range_list(0, walk.size).first_where(k => walk[..k].has(walk[k])) is some(again) {
     first = walk[..again].find(walk[again]) else 0
-    a_walk_is_level(surfaces, walk[..first] + walk[again..])
-  } else {
-    pigeonhole_in_range(walk, index => Int(index), 0, surfaces.size)
 
-    // With no loop, it's a chain of at most 15 tanks.
-    a_chain_is_level(walk.map(index => surfaces[index]))
+    // The first loop has at most 15 links, so its pumps can't add up to anything but a loss.
+    pigeonhole_in_range(walk[..again], index => Int(index), 0, surfaces.size)
+    slack_adds_up(surfaces, walk[first..again + 1], lifts[first..again], sign)
+    prove signed(lifts[first..again].sum(), sign) <= 0
+    prove lifts.sum() == lifts[..first].sum() + lifts[first..again].sum() + lifts[again..].sum()
+    a_walk_keeps_up(surfaces, walk[..first] + walk[again..], lifts[..first] + lifts[again..], sign)
+  } else {
+    // With no loop, it's a chain of at most 15 tanks, whose slack comes to less than one cell.
+    pigeonhole_in_range(walk, index => Int(index), 0, surfaces.size)
+    slack_adds_up(surfaces, walk, lifts, sign)
   }
 }
 
-// The slack in each hose adds up along a chain of tanks. With as many as the bench allows, it still
-// comes to less than one cell.
-proof fn a_chain_is_level(surfaces: [Int]) {
-  require 1 <= surfaces.size <= max_tanks
-  require every k in 1..surfaces.size { (surfaces[k] - surfaces[k - 1]).abs() <= water_slack }
-  claim (surfaces[surfaces.size - 1] - surfaces[0]).abs() <= water_slack * (surfaces.size - 1)
-  claim (surfaces[surfaces.size - 1] - surfaces[0]).abs() < ticks_per_cell
+proof fn slack_adds_up(surfaces: [Int], walk: [Size], lifts: [Int], sign: Int) {
+  require keeps_up(surfaces, walk, lifts, sign)
+  claim signed(surplus(surfaces, walk, lifts), sign) >= -water_slack * lifts.size
+  claim lifts.sum() % ten_cells == 0
 
-  if surfaces.size > 1 { a_chain_is_level(surfaces[..surfaces.size - 1]) }
+  if lifts.size > 0 {
+    slack_adds_up(surfaces, walk[..lifts.size], lifts[..lifts.size - 1], sign)
+  }
 }
