@@ -1,5 +1,6 @@
 // Moves water and air through the hoses, one parcel at a time.
 import shading { Vec2, sqrt }
+import ./backflow { may_slide, may_vent, nothing_gets_back, trades_by }
 import ./drop { Drop, gravity }
 import ./flow { Mouth, Parcel }
 import ./hose { Hose, Opening, Side, Stretch }
@@ -24,6 +25,7 @@ pub data Place { hose: Size, stretch: Size }
 // Moves one stretch on by one step.
 pub fn run(edit rig: Rig, place: Place, edit arrivals: List<Arrival>) {
   claim rig.conserves(old rig) and keeps_to_itself(rig, old rig, place)
+  claim nothing_gets_back(rig, old rig, place)
   claim loses_only_to_hoses(rig, old rig) and keeps_seals(rig, old rig)
   claim before siphon_from(now, at, inlet, tank) { may_siphon(now, at, inlet, tank) }
 
@@ -43,6 +45,7 @@ pub fn run(edit rig: Rig, place: Place, edit arrivals: List<Arrival>) {
   rig.hoses[place.hose].stretches[place.stretch].progress = shading.fract(progress)
   for _ in 0..moves {
     invariant loses_only_to_hoses(rig, old rig) and keeps_to_itself(rig, old rig, place)
+    invariant nothing_gets_back(rig, old rig, place)
 
     move_parcel(edit rig, place, edit arrivals)
   }
@@ -108,6 +111,7 @@ fn mouth(tanks: [Tank], hose: Hose, opening: Opening) -> Mouth {
 // Each parcel changes the levels and pressures, so the drive is worked out afresh for the next.
 fn move_parcel(edit rig: Rig, place: Place, edit arrivals: List<Arrival>) {
   claim rig.conserves(old rig) and keeps_to_itself(rig, old rig, place)
+  claim nothing_gets_back(rig, old rig, place)
   claim loses_only_to_hoses(rig, old rig)
   claim every index in 0..rig.tanks.size {
     if rig.tanks[index].water < (old rig).tanks[index].water {
@@ -140,6 +144,7 @@ fn move_parcel(edit rig: Rig, place: Place, edit arrivals: List<Arrival>) {
 fn slip(edit rig: Rig, place: Place, is_still: Bool, edit arrivals: List<Arrival>) {
   proved require not is_shut(rig, place)
   claim rig.conserves(old rig) and keeps_to_itself(rig, old rig, place)
+  claim nothing_gets_back(rig, old rig, place)
   claim loses_only_to_hoses(rig, old rig)
 
   hose = rig.hoses[place.hose]
@@ -152,7 +157,13 @@ fn slip(edit rig: Rig, place: Place, is_still: Bool, edit arrivals: List<Arrival
 fn apply_slide(edit rig: Rig, place: Place, slide: Slide, edit arrivals: List<Arrival>) {
   proved require not is_shut(rig, place)
   require place.stretch < rig.hoses[place.hose].stretches.size
+  proved require may_slide(
+    rig.hoses[place.hose],
+    rig.hoses[place.hose].stretches[place.stretch],
+    slide,
+  )
   claim rig.conserves(old rig) and keeps_to_itself(rig, old rig, place)
+  claim nothing_gets_back(rig, old rig, place)
   claim loses_only_to_hoses(rig, old rig)
   claim every index in 0..rig.tanks.size { rig.tanks[index].water >= (old rig).tanks[index].water }
 
@@ -170,6 +181,7 @@ fn apply_slide(edit rig: Rig, place: Place, slide: Slide, edit arrivals: List<Ar
 fn vent(edit rig: Rig, place: Place, edit arrivals: List<Arrival>) {
   proved require not is_shut(rig, place)
   claim rig.conserves(old rig) and keeps_to_itself(rig, old rig, place)
+  claim nothing_gets_back(rig, old rig, place)
   claim loses_only_to_hoses(rig, old rig)
 
   // It moves the air that `vents_in` picks, and no other parcel.
@@ -226,7 +238,14 @@ fn vents_in(rig: Rig, place: Place) -> Vents {
 // Does that for the `count` parcels that are nearest to one side.
 fn vent_by(edit rig: Rig, place: Place, side: Side, count: Size, edit arrivals: List<Arrival>) {
   proved require count > 0 and not is_shut(rig, place)
+  proved require may_vent(
+    rig.hoses[place.hose],
+    rig.hoses[place.hose].stretches[place.stretch],
+    side,
+    count,
+  )
   claim rig.conserves(old rig) and keeps_to_itself(rig, old rig, place)
+  claim nothing_gets_back(rig, old rig, place)
   claim loses_only_to_hoses(rig, old rig)
   claim every index, tank in rig.tanks { tank.water <= (old rig).tanks[index].water }
 
@@ -245,6 +264,7 @@ fn vent_by(edit rig: Rig, place: Place, side: Side, count: Size, edit arrivals: 
 // Air that's right at an opening bubbles up through the tank there, and its water takes the place.
 fn let_out(edit rig: Rig, place: Place, side: Side, edit arrivals: List<Arrival>) {
   claim rig.conserves(old rig) and keeps_to_itself(rig, old rig, place)
+  claim nothing_gets_back(rig, old rig, place)
   claim loses_only_to_hoses(rig, old rig)
   claim every index in 0..rig.tanks.size {
     if rig.tanks[index].water < (old rig).tanks[index].water {
@@ -297,6 +317,8 @@ fn draw(edit rig: Rig, place: Place, inlet: Side) -> Parcel? {
   claim every index, tank in rig.tanks {
     tank.water == (old rig).tanks[index].water or water_at(old rig, place, inlet) == some(index)
   }
+
+  claim if result is some(parcel) { trades_by(rig, old rig, place, inlet, parcel, -1) }
 
   hose = rig.hoses[place.hose]
   source = hose.stretches[place.stretch].opening(inlet)
@@ -359,6 +381,8 @@ fn deliver(
     was = (old rig).tanks[index]
     tank.water >= was.water and tank.sealed_air() >= was.sealed_air()
   }
+
+  claim trades_by(rig, old rig, place, side, parcel, 1)
 
   hose = rig.hoses[place.hose]
   outlet = hose.stretches[place.stretch].opening(side)

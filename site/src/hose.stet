@@ -1,5 +1,6 @@
 // A rubber hose, and the row of parcels inside it. It has a joint at each end of every parcel.
 import shading { Vec2, vec2 }
+import ./backflow { may_push, may_vent }
 import ./drop { Drop }
 import ./dye { Tint }
 import ./flow { Parcel }
@@ -102,6 +103,10 @@ pub fn Hose.lay(edit self, path: [Vec2]) {
 pub fn Hose.water(self) -> Size { @parcels.count(parcel => parcel.is_water()) }
 pub fn Hose.air(self) -> Size { @parcels.count(parcel => parcel.is_air()) }
 
+pub spec fn Hose.water_before(self, joint: Int) -> Int {
+  @parcels[..joint.clamp(0, @parcels.size)].count(parcel => parcel.is_water())
+}
+
 // Its water, as it would be left hanging if the hose were gone.
 pub fn Hose.drops(self) -> List<Drop> {
   claim result.size == @water()
@@ -166,6 +171,7 @@ pub fn Hose.aim(self, joint: Size) -> Vec2 {
 
 // Pushes a parcel in at one side of a stretch, and returns the one that comes out of the other.
 pub fn Hose.push(edit self, stretch: Stretch, inlet: Side, incoming: Parcel) -> Parcel {
+  proved require may_push(self, stretch, inlet)
   claim @water() + result.water_units() == old @water() + incoming.water_units()
   claim @air() + result.air_units() == old @air() + incoming.air_units()
   claim identical(self, Hose { ..old self, parcels: @parcels })
@@ -174,6 +180,16 @@ pub fn Hose.push(edit self, stretch: Stretch, inlet: Side, incoming: Parcel) -> 
   spec was = (old self).parcels_in(stretch)
   claim if inlet == :start { identical(@parcels_in(stretch) + [result], [incoming] + was) }
   claim if inlet == :end { identical([result] + @parcels_in(stretch), was + [incoming]) }
+
+  // So one parcel goes through its valve.
+  claim if (old self).valve_in(stretch) is some(valve) {
+    gained = @water_before(valve.joint) - (old self).water_before(valve.joint)
+    if inlet == :start {
+      gained == incoming.water_units() - (old @parcels[valve.joint - 1]).water_units()
+    } else {
+      gained == (old @parcels[valve.joint]).water_units() - result.water_units()
+    }
+  }
 
   (first, last) = (stretch.start.joint, stretch.end.joint - 1)
   outgoing = @parcels.remove(if inlet == :start { last } else { first })
@@ -185,6 +201,7 @@ pub fn Hose.push(edit self, stretch: Stretch, inlet: Side, incoming: Parcel) -> 
 pub fn Hose.lift_air(edit self, stretch: Stretch, side: Side, count: Size) {
   require 1 <= count <= stretch.end.joint - stretch.start.joint
     and stretch.end.joint <= @parcels.size
+  proved require may_vent(self, stretch, side, count)
   claim @water() == old @water() and @air() == old @air()
   claim identical(self, Hose { ..old self, parcels: @parcels })
   claim @keeps_all_but(old self, stretch, side, count)

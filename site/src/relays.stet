@@ -8,7 +8,9 @@ import shading { fract }
 import ./current { Arrival, Place, drive_in, pace }
 import ./flow { water_slack }
 import ./hose { Side }
-import ./laws { is_full_leg, leads_down, loses_only_to_hoses, may_relay, same_amounts }
+import ./laws {
+  is_against_valve, is_full_leg, leads_down, loses_only_to_hoses, may_relay, same_amounts,
+}
 import ./rig { Rig }
 import ./seals { keeps_seals }
 
@@ -142,6 +144,7 @@ fn hand_over(edit rig: Rig, source: Size, way: [Leg]) {
 
 // The colors move on by one parcel.
 fn carry_dye(edit rig: Rig, leg: Leg, edit arrivals: List<Arrival>) {
+  proved require not is_against_valve(rig, leg.place, leg.inlet)
   claim same_amounts(rig, old rig)
 
   edit hose = rig.hoses[leg.place.hose]

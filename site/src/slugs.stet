@@ -1,5 +1,6 @@
 // How water and air slip past each other in a hose. A slug is water with air
 // at both ends, and only a pump or a valve holds one up for long.
+import ./backflow { may_slide }
 import ./flow { Mouth }
 import ./hose { Hose, Side, Stretch }
 
@@ -19,6 +20,8 @@ pub fn slides_in(
   end: Mouth,
   is_still: Bool,
 ) -> List<Slide> {
+  claim result.all(slide => may_slide(hose, stretch, slide))
+
   var slides = List<Slide>(), from = stretch.start.joint
   while from < stretch.end.joint {
     length = hose.parcels[from..stretch.end.joint].find_where(parcel => parcel.is_air())
