@@ -1,7 +1,7 @@
 import ./change { Change }
 import ./current { Arrival }
 import ./dye { Dye }
-import ./locks { is_still, settle }
+import ./locks { Link, Vessel, is_still, row_of, settle }
 import ./physics { rig_of, run_for }
 import ./rig { Rig, box, hose_through }
 import ./shape { Shape }
@@ -221,4 +221,22 @@ test "a jar that pumps have sucked all the air from takes no more water than it 
 
   // That's all but one unit of the jar and its gauge.
   expect rig.tanks[0].water == 2880 + 239
+}
+
+test "a pumped hose with no high point loses all its air, and holds its tanks its strength apart" (
+  vessels: [Vessel; 2],
+  link: Link,
+  toward: Side,
+  strength: Strength,
+) {
+  set_time_limit(120s)
+  var rig = row_of(vessels, [link.without_high_point()])
+  for edit tank in rig.tanks {
+    (tank.shape, tank.water) = (Shape.box(12, 160), tank.water / 4 + 72 * 48)
+  }
+
+  set_pump(edit rig, Pump { joint: 60, toward, strength })
+  settle(edit rig)
+  apart = (rig.tanks[1].surface() - rig.tanks[0].surface()) * (if toward == :end { 1 } else { -1 })
+  expect rig.hoses[0].air() == 0 and (apart - strength.cells * 100).abs() < 100
 }

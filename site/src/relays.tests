@@ -6,6 +6,7 @@ import ./pump { Pump, join, set_pump, twin }
 import ./rig { box }
 import ./shape { Shape }
 import ./tank { Tank }
+import ./valve { Valve }
 
 // The hoses rest, with the open tanks a cell apart, and the pressure in the jar halfway between.
 fn balanced() -> Rig {
@@ -55,6 +56,16 @@ test "a pump holds the twins as far apart as its strength, through a full box wi
   expect (rise(rig) - 2000).abs() <= 10
 }
 
+// Gives each open tank enough water, and enough glass, for pumps to move its level a long way.
+fn deepen(edit rig: Rig) {
+  for edit tank in rig.tanks {
+    if not tank.is_sealed() {
+      tank.shape = Shape.box(tank.shape.spans[0].width(), 160)
+      tank.water += tank.shape.volume_to(55)
+    }
+  }
+}
+
 // Each tank is to stand 20 cells higher or not, and each hose has the pump that this calls for.
 test "open tanks rest as far apart as the pumps between them add up to" (
   stations: [Station; 5],
@@ -64,13 +75,7 @@ test "open tanks rest as far apart as the pumps between them add up to" (
   set_time_limit(120s)
   var rig = network_of(stations, shortcut)
   lifts = is_raised.map(it => if it { 20 } else { 0 })
-  for edit tank in rig.tanks {
-    if not tank.is_sealed() {
-      tank.shape = Shape.box(tank.shape.spans[0].width(), 160)
-      tank.water += tank.shape.volume_to(45)
-    }
-  }
-
+  deepen(edit rig)
   for edit hose in rig.hoses {
     (from, to) = (hose.stretches[0].start.tank else 0, hose.stretches[0].end.tank else 0)
     toward: Side = if lifts[to] > lifts[from] { :end } else { :start }
@@ -82,4 +87,24 @@ test "open tanks rest as far apart as the pumps between them add up to" (
     apart = tank.surface() - rig.tanks[0].surface()
     expect tank.is_sealed() or (apart - (lifts[k] - lifts[0]) * 100).abs() < 100
   }
+}
+
+// The tanks are in a row, and each hose is drawn from one of them to the one before it.
+test "valves hold the tank that they point to no lower than the pumps would, through any lids" (
+  stations: [Station; 4],
+  outfits: [(Bool, Side?); 3],
+) {
+  set_time_limit(120s)
+  var rig = network_of(stations.map(it => Station { ..it, joins: 0 }), (0, 0)), lift = 0
+  _ = rig.remove_hose(0)
+  deepen(edit rig)
+  for k, (has_valve, pumps_toward) in outfits {
+    if has_valve { rig.hoses[k].valve = Valve { joint: 90 } }
+    toward = pumps_toward else continue
+    rig.hoses[k].pump = Pump { joint: 30, toward, strength: :low }
+    lift += if toward == :end { 2000 } else { -2000 }
+  }
+
+  settle(edit rig)
+  expect rig.tanks[0].surface() - rig.tanks[3].surface() > lift - 100
 }

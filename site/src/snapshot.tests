@@ -164,7 +164,8 @@ test "a snapshot with a damaged byte is refused, or else it runs" (place: u16, f
   }
 }
 
-// As many tanks, hoses and taps as the wall takes. Each is as large as it can be, and is full.
+// As many tanks, hoses and taps as the wall takes. Each is as large as it can be, and is full,
+// and each hose has a pump and a valve.
 pub fn largest() -> Bench {
   var bench = Bench(Rig {})
   for k in 0..15 {
@@ -176,6 +177,8 @@ pub fn largest() -> Bench {
     x = F32(k) * 60 - 1400
     bench.apply(:add_hose(Hose(route.through([vec2(x, 20), vec2(x + 500, 20)]))))
     bench.apply(:prime(k, :pink))
+    bench.apply(:set_pump(k, Pump { joint: 500, strength: :high }))
+    bench.apply(:set_valve(k, Valve { joint: 1500 }))
   }
 
   for k in 0..12 {
