@@ -91,11 +91,9 @@ pub fn drive(
   }
 
   // A pump drives water and air alike, so a bubble takes nothing from its share.
-  if boost <= 0 or not would_overlift(parcels, heights, start, end, boost) { forward += boost }
-  if boost >= 0 or not would_overlift(parcels.reversed(), heights.reversed(), end, start, -boost) {
-    backward -= boost
-  }
-
+  is_helping = boost != 0 and not would_overlift(parcels, heights, start, end, boost)
+  if is_helping or boost < 0 { forward += boost }
+  if is_helping or boost > 0 { backward -= boost }
   if forward > slack { forward } else if backward > slack { -backward } else { 0 }
 }
 
@@ -137,20 +135,28 @@ fn past_bubble(push: Int, source: Mouth, outlet: Mouth, climb: Int = 0) -> Int {
 }
 
 // Loose water is light, so a pump that sucks air could blow it to any height. So it gives no help
-// while the front of any water is about to climb more than its `strength` above the source.
+// while the front of any water is about to climb more than its strength above the source.
 fn would_overlift(
   parcels: [Parcel],
   heights: [Height],
-  source: Mouth,
-  outlet: Mouth,
-  strength: Int,
+  start: Mouth,
+  end: Mouth,
+  boost: Int,
 ) -> Bool {
   require heights.size == parcels.size + 1
 
-  ceiling = heights[0] + source.depth + max(source.air_pressure - outlet.air_pressure, 0) + strength
-  for slot in 1..parcels.size {
-    is_front = parcels[slot - 1].is_water() and parcels[slot].is_air()
-    if is_front and heights[slot + 1] > max(heights[slot], ceiling) { return true }
+  (source, outlet, inlet, onward) = if boost > 0 {
+    (start, end, 0, 1)
+  } else {
+    (end, start, parcels.size, -1)
+  }
+
+  lift = max(source.air_pressure - outlet.air_pressure, 0)
+  ceiling = heights[inlet] + source.depth + lift + boost.abs()
+  for joint in 1..parcels.size {
+    if heights[joint + onward] <= max(heights[joint], ceiling) { continue }
+    (behind, ahead) = if boost > 0 { (joint - 1, joint) } else { (joint, joint - 1) }
+    if parcels[behind].is_water() and parcels[ahead].is_air() { return true }
   }
 
   false

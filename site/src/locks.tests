@@ -173,7 +173,9 @@ pub data Vessel { width: Size, mouth: Size, depth: Size }
 pub data Link { sags: [Sag; 2], is_straw: Bool, runs: List<u8> } where runs.size <= 8
 pub type Sag = Int where -20 <= it <= 20
 
-pub fn Link.without_high_point(self) -> Link { Link { ..self, sags: [@sags[0].abs(), @sags[1].abs()] } }
+pub fn Link.without_high_point(self) -> Link {
+  Link { ..self, sags: [@sags[0].abs(), @sags[1].abs()] }
+}
 
 fn Link.hose(self, from: (F32, F32), to: (F32, F32)) -> Hose {
   bends = [(from.0, from.1 - F32(@sags[0])), (to.0, to.1 - F32(@sags[1]))]
