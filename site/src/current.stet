@@ -84,16 +84,12 @@ pub fn drive_in(rig: Rig, place: Place) -> Int {
   (start, end) = (mouth(rig.tanks, hose, stretch.start), mouth(rig.tanks, hose, stretch.end))
   (parcels, heights) = (hose.parcels_in(stretch), hose.heights_in(stretch))
   drive = flow.drive(parcels, heights, start, end, grain: hose.grain, boost: hose.boost_in(stretch))
-  if drive == 0 or is_stopped(rig.tanks, hose, stretch, if drive > 0 { :start } else { :end }) {
-    0
-  } else {
-    drive
-  }
+  inlet: Side = if drive > 0 { :start } else { :end }
+  if drive == 0 or is_stopped(rig.tanks, hose, stretch, inlet) { 0 } else { drive }
 }
 
-// Whether nothing can be pushed in from this side, however hard. That's so against a valve, and if
-// it would force water into a jar with no room, which has no air to push back if pumps have emptied
-// it.
+// Whether nothing can be pushed in from this side, however hard: against a valve, or to force water
+// into a jar with no room. If pumps have sucked out all its air, there's none to push back.
 fn is_stopped(tanks: [Tank], hose: Hose, stretch: Stretch, inlet: Side) -> Bool {
   if hose.is_checked(stretch, inlet) { return true }
   outlet = inlet.opposite()

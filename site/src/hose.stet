@@ -103,6 +103,7 @@ pub fn Hose.lay(edit self, path: [Vec2]) {
 pub fn Hose.water(self) -> Size { @parcels.count(parcel => parcel.is_water()) }
 pub fn Hose.air(self) -> Size { @parcels.count(parcel => parcel.is_air()) }
 
+// How much of its water is between its start and this joint.
 pub spec fn Hose.water_before(self, joint: Int) -> Int {
   @parcels[..joint.clamp(0, @parcels.size)].count(parcel => parcel.is_water())
 }
@@ -211,6 +212,8 @@ pub fn Hose.lift_air(edit self, stretch: Stretch, side: Side, count: Size) {
 
   for k in 1..count {
     invariant @keeps_all_but(old self, stretch, side, k)
+
+    // The bubbles among the first `k` parcels have each moved by one.
     invariant (old self).has_air_at(stretch, side, 0) or @has_lifted(old self, stretch, side, k)
 
     slot = stretch.slot(side, k)

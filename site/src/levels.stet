@@ -83,7 +83,6 @@ proof fn a_walk_keeps_up(surfaces: [Int], walk: [Size], lifts: [Int], sign: Int)
     pigeonhole_in_range(walk[..again], index => Int(index), 0, surfaces.size)
     slack_adds_up(surfaces, walk[first..again + 1], lifts[first..again], sign)
     prove signed(lifts[first..again].sum(), sign) <= 0
-    prove lifts.sum() == lifts[..first].sum() + lifts[first..again].sum() + lifts[again..].sum()
     a_walk_keeps_up(surfaces, walk[..first] + walk[again..], lifts[..first] + lifts[again..], sign)
   } else {
     // With no loop, it's a chain of at most 15 tanks, whose slack comes to less than one cell.
