@@ -11,7 +11,8 @@ has a key, which its tooltip gives.
 
 There are eight examples to start from: a fish tank's siphon, a greedy cup, Heron's fountain, a
 fountain in a flask, tanks that find one level, leaky bottles, a mill of nine cups, and a water garden
-whose pump keeps it going for ever. None of them is scripted. They're made of the same parts that you have.
+whose pump keeps it going for ever. None of them is scripted. They're made of the same parts that you
+have.
 
     stet run      # serves it at http://127.0.0.1:8080
     stet prove    # proves the claims
@@ -24,6 +25,9 @@ whose pump keeps it going for ever. None of them is scripted. They're made of th
   Blowing a dry hose's air out under 29 cells of water takes 29 cells of push, so there the two
   disagree. For now it stalls, just as the hose would if its source were that much higher. Likewise,
   air on the way down from a high point adds to the push against it. Prime clears both.
+- **Should a pump that sucks air blow loose water higher than its strength?** A real one would, since a
+  short slug is light. The ticket says that a pump lifts no more than its strength, so for now it
+  doesn't (rule 10). So water that's lying in a dip higher up than that stops it, until it's drained.
 
 ## The rules
 
@@ -50,8 +54,9 @@ row of one-unit parcels. The usual view is about 90 cells high.
    rise, it can hold two levels apart until Prime clears it, or enough pressure drives it out.
 6. **Any other air leaves a hose that isn't pinched and has both ends under water,** even a level hose
    or a straw. It goes to an end that it can reach without going downhill or through a valve, and water
-   takes its place. It bubbles up, and joins the room or the air under that tank's lid. That needs no priming and no
-   difference in level, though water that's running through the hose carries the air along with it.
+   takes its place. It bubbles up, and joins the room or the air under that tank's lid. That needs no
+   priming and no difference in level, though water that's running through the hose carries the air
+   along with it.
    If just one end is under water, a bubble leaves by that end in the same way. Air that's open to the
    other end isn't a bubble, so a lid can still hold water up over it. A prick counts as an end.
 7. **While a lid is on, the tank's water gets out, and outside water gets in, only by a hose or a
@@ -81,8 +86,9 @@ An erased hose's air goes to the room, even from under a lid.
 
 A press or a drag is one step of Undo if it changes anything. A second finger is ignored during a drag.
 
-The view steps back to take in every tank, hose and tap, sideways and upward, in any window. If
-they're all in the example's usual view, it stays as that is. It holds still during a press or a drag.
+The view steps back to take in every tank, hose, tap, pump and valve, sideways and upward, in any
+window. If they're all in the example's usual view, it stays as that is. It holds still during a press or
+a drag.
 
 ### Pumps and valves
 
@@ -118,6 +124,7 @@ flows while it's closed. It's kept after each finished change, and once a second
 
 - Drawing and using a tool need a pointer. Keys choose tools and examples, and run the clock and Undo.
 - Any rise in a hose is a high point, however slight, so a hand-drawn wobble can catch air.
+- A few drops can stand on a valve that points down, until they're a third of a cell deep.
 - Very rarely, water with a bubble in it trembles by one parcel in a stretched hose, and never rests.
 - Heights are counted up to 1,000 cells. A tank can't be lifted past that, and a hose above it counts
   as level.
@@ -127,7 +134,7 @@ flows while it's closed. It's kept after each finished change, and once a second
 Each of these holds for any call that doesn't panic. A pricked hose counts as one hose on each side
 of the prick, except in a sealed group, which takes whole hoses.
 
-**Water and air** (rules 1 and 2)
+**Water and air** (rules 1 and 2), with any pumps and valves
 
 - No step and no tool makes or loses a unit of water or air, counting the drain and the room's air.
   While the taps are off, a step pours nothing in. A drop's flight ends in the drain only at the
@@ -141,9 +148,10 @@ of the prick, except in a sealed group, which takes whole hoses.
 - After a step, no open tank has more water than fits below its rim. (physics.stet)
 - A tool takes no tank's water unless it erases that tank, and changes no tank's air unless it erases
   it or moves its lid. It changes what's in a hose only by priming it, putting a bubble in it or
-  erasing it, and a tank's pinholes are erased with it. (change.stet)
+  erasing it, and a tank's pinholes are erased with it. Fitting, changing or erasing a pump or a valve
+  moves no water or air at all. (change.stet)
 - Only a step or a tool changes a bench's tanks and hoses, except that pouring adds water under a lid.
-  A step moves none of them, nor any lid or pin. (bench.stet)
+  A step moves none of them, nor any lid or pin, and changes no pump or valve. (bench.stet)
 
 **Water under a lid** (rules 7 and 8)
 
@@ -156,30 +164,46 @@ of the prick, except in a sealed group, which takes whole hoses.
 - None of those adds a unit to a tank that's full to its rim, or whose air presses 100 cells. A tank
   that's short of both limits can take more. (`has_taken_in` in laws.stet, tank.stet)
 
-**Siphons** (rule 3)
+**Siphons and pumps** (rules 3 and 10)
 
 - Each unit of water that a hose draws in a step is drawn by an end that's under water. At that
   moment, the unbroken column from there ends below the tank's surface. If that's at the outlet, any
   tank there has a lower surface too. Trapped air shifts those limits by no more than the difference
-  in its pressure at the two ends. (`may_siphon` in laws.stet, claimed in physics.stet)
+  in its pressure at the two ends. A running pump raises them by no more than its strength, and only
+  along its arrow and on its own side of a prick. (`may_siphon` in laws.stet, claimed in physics.stet)
 - The one exception is a unit that's relayed through lidded tanks, where the chain counts as one hose.
   Each hose in it is full and isn't pinched, and has both ends under water. It leads from an open tank
-  to another whose surface is lower. (`may_relay`)
-- A full hose passes on the whole difference in pressure, if it moves at all. (flow.stet)
+  to another whose surface is lower, after adding what its pumps come to, each counted once. No valve
+  in it points the other way. (`may_relay`)
+- A full hose passes on the whole difference in pressure, plus its pump's strength, if it moves at all.
+  (flow.stet)
+- While the front of any water is about to climb more than a pump's strength above the source, the pump
+  adds nothing to the drive along its arrow. Trapped air shifts that limit as above. (flow.stet)
+
+**Valves** (rule 9)
+
+- A hose's parcels are never pushed along against its valve's arrow, by its own drive or in a relay.
+  No slide of water and no venting of air reaches across a valve. (backflow.stet, required in hose.stet
+  and current.stet)
+- Count each side of a valve along with the tank there, unless both ends are in the same one. When that
+  hose has its turn in a step, the side behind the valve gains no water, nor any air if its tank has a
+  lid. The side that it points to loses neither, if its tank has a lid. (`nothing_gets_back`)
 
 **Levels** (rule 4)
 
 - A full hose that isn't pinched, with both ends under water in open tanks, has no drive exactly when
-  the two surfaces are within 0.07 of a cell. If they aren't, each move takes one unit from the higher
-  tank, if it has any, to the lower. (current.stet)
-- Any two tanks on a bench that are joined by such hoses with no drive, through however many other
-  open tanks, are less than one cell out of level. (levels.stet)
+  the two surfaces are within 0.07 of a cell of where its pump would hold them, or when its valve is
+  against the flow. With no pump running, that's level. Otherwise each move takes one unit from the tank
+  that's too high, if it has any, to the other. (current.stet)
+- Any two tanks on a bench that are joined by such hoses with no drive and no valves, through however
+  many other open tanks, are as far apart as the pumps between them add up to, within one cell. If
+  there are valves and they all point at one of the two, that one is no lower than that. (levels.stet)
 
 **Air in hoses** (rules 5 and 6)
 
 - In every step, each hose that isn't pinched and has no drive is vented. That picks just the air
-  which has water behind it, and can get to an end that's under water without going downhill.
-  (physics.stet, `vents_in` in current.stet)
+  which has water behind it, and can get to an end that's under water without going downhill or
+  through a valve. (physics.stet, `vents_in` in current.stet)
 - So long as that end stays under water, the air that's picked comes one parcel nearer to it, or leaves
   and joins the room or the air under that tank's lid. Venting moves no other air. (`vent`, `let_out`)
 
@@ -208,7 +232,12 @@ of the prick, except in a sealed group, which takes whole hoses.
 ## What's only tested
 
 - That a hose with a drive does make its moves, so that siphons run and tanks come to rest.
-- That open tanks come level when there are lidded tanks between them. (locks.tests)
+- That open tanks come level when there are lidded tanks between them, or as far apart as their pumps
+  and valves should hold them. (locks.tests, relays.tests)
+- That a pump drives air and a broken column, and that step after step gets no water higher than its
+  strength. That's tried on random hoses that begin dry. (pump.tests)
+- That a valve is as free as plain hose along its arrow, but for full hoses between open tanks, where
+  it's proved. (valve.tests)
 - That step after step gets all the air out of a hose with no high point, so that its tanks come
   level. That's tried on random boxes and flasks, at random heights, with random hoses and bubbles.
   Also that caught air stays, since water sliding in a hose moves air too. (locks.tests)
@@ -221,17 +250,21 @@ of the prick, except in a sealed group, which takes whole hoses.
   unit of its water is. (lids.tests)
 - Where drops fly and land, how bubbles and loose water slide in a hose, and how dyes mix.
 - What each tool does, including random tinkering with every example, and that each example does what it says.
+  The seven older examples have just the amounts after a minute that they had before there were pumps.
+- That no tool puts a pump or a valve on the other, an end or a prick. A reload checks that too.
 - That any rig you can make passes those checks and runs on the same, and when the page keeps it.
-  (snapshot.tests, reloads.tests)
+  Also that a rig from before there were pumps comes back. (snapshot.tests, reloads.tests, plumbing.tests)
 - That the view takes in any rig in any window, and holds still under the pointer. (sight.tests)
-- The picture. The page's tests look in it for water, hoses, streams, fittings, gauges, trapped air,
-  bubbles, dye, shadows and creatures. They run on a software GPU, and it hasn't been tried on a real one.
+- The picture. The page's tests look in it for water, hoses, streams, fittings, pumps, valves, gauges,
+  trapped air, bubbles, dye, shadows and creatures. They run on a software GPU, and it hasn't been tried
+  on a real one.
 
 ## The code
 
 It's all in site/src. Start with flow.stet, which says which way a hose flows, vents.stet, which says
-which air gets out, and laws.stet, which words the rules above for the prover, along with seals.stet
-and levels.stet. current.stet, relays.stet and physics.stet move a `Rig` on by a step, and `Bench` keeps its books.
+which air gets out, and laws.stet, which words the rules above for the prover, along with seals.stet,
+levels.stet and backflow.stet. current.stet, relays.stet and physics.stet move a `Rig` on by a step, and
+`Bench` keeps its books.
 lids.stet deals with water that's let go under a lid.
 tools/ turns the pointer into changes, scenery/ has what's only for show, and look/ draws it all.
 session.stet is the page's state, and keeps a `Snapshot` of it in the browser.
