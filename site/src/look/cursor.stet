@@ -10,7 +10,12 @@ import ./fittings { Fitting }
 pub fn fittings_for(hand: Hand, rig: Rig) -> List<Fitting> {
   if hand.offer(rig) is some(offer) {
     // It goes round a pump or a valve, so as not to hide how that's set.
-    size: F32 = if offer.change is :set_pump(..) | :set_valve(..) { 4.6 } else { 2.8 }
+    size: F32 = match offer.change {
+      :set_pump(..) => 7.2
+      :set_valve(..) => 4.6
+      else => 2.8
+    }
+
     return [Fitting { kind: :ring, at: offer.at, size }]
   }
 
