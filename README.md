@@ -6,8 +6,8 @@ page, written in Stet and drawn by WebGPU.
 Draw tanks of any shape, run hoses between them, and pour in colored water or fit a tap. Prime a hose
 and it carries water over a rim, until you prick it or put a bubble in it. Pinch it and it waits. Put
 a lid on a tank, and its air squeezes and pushes back. Fit a pump to send water back up, and a valve to
-keep it there. You can drag anything while it runs, and there's Pause, Fast forward and Undo. Each tool
-has a key, which its tooltip gives.
+keep it there. You can drag anything while it runs, even a tank's rim to make it taller or shorter, and
+there's Pause, Fast forward and Undo. Each tool has a key, which its tooltip gives.
 
 There are eight examples to start from: a fish tank's siphon, a greedy cup, Heron's fountain, a
 fountain in a flask, tanks that find one level, leaky bottles, a mill of nine cups, and a water garden
@@ -20,14 +20,9 @@ have.
 
 ## Open questions
 
-- **Should a pump prime a hose whose outlet is deep under water?** The ticket says that it needs no
-  priming up to its strength, and also that it stalls when the push against it equals its strength.
-  Blowing a dry hose's air out under 29 cells of water takes 29 cells of push, so there the two
-  disagree. For now it stalls, just as the hose would if its source were that much higher. Likewise,
-  air on the way down from a high point adds to the push against it. Prime clears both.
-- **Should a pump that sucks air blow loose water higher than its strength?** A real one would, since a
-  short slug is light. The ticket says that a pump lifts no more than its strength, so for now it
-  doesn't (rule 10). So water that's lying in a dip higher up than that stops it, until it's drained.
+- **Should a lidded tank spill when its rim is dragged below its water?** The ticket says that water
+  which no longer fits spills, but rule 7 says that none gets out past a lid. For now rule 7 stands, and
+  the lid stops at the water. Lift the lid to cut the tank lower.
 
 ## The rules
 
@@ -62,7 +57,8 @@ row of one-unit parcels. The usual view is about 90 cells high.
 7. **While a lid is on, the tank's water gets out, and outside water gets in, only by a hose or a
    hole.** Water that's let go inside it joins it, colors its water and squeezes its air. That's water
    from a tap or the jug in there, from the part of an erased hose that's in there, and drops that are
-   in there when the lid goes on. Other drops stay outside, even if the tank is dragged over them.
+   in there when the lid goes on. Other drops stay outside, even if the tank or its lid is dragged over
+   them.
 8. **A lidded tank takes such water only while it has room below its rim, and its air presses less
    than 100 cells of water above the room's.** Past that, a tap or the jug in it waits, and starts
    again by itself. Any other such water is counted as drained.
@@ -90,6 +86,27 @@ The view steps back to take in every tank, hose, tap, pump and valve, sideways a
 window. If they're all in the example's usual view, it stays as that is. It holds still during a press or
 a drag.
 
+### Making a tank taller or shorter
+
+With Move, press on either top corner of a tank, and drag up or down. The rim follows the pointer as far
+as it can, in whole cells. The tank's floor, the glass below its rim, and every hose, tap and other tank
+stay just where they were, and glass never goes through glass.
+
+- A ring marks the corner while the pointer is over it, and while you hold it. A tap, a hose, a pump or a
+  valve there is picked up first. A corner takes up no more than a third of the tank's height and of its
+  mouth, and none of another tank, so a press elsewhere moves even the smallest.
+- Raising the rim adds upright walls, as far apart as the mouth. Lowering it cuts glass off the top.
+  Until you let go, dragging back brings back the glass that was cut.
+- What an open tank can no longer hold goes over its rim at once, even during Pause. Dragging back doesn't
+  bring that water back, but Undo does.
+- A lid rides on the rim, and squeezes or stretches the air under it. It goes no lower than the water. If
+  you hold it there, it follows the water down as that's driven out.
+- A hose's end or a tap that the rim passes is then in the room, or in the tank.
+- A tank stays from 4 to 160 cells high, and its rim stays a cell above its highest pinhole. Moving a tank
+  can shift a hole by a hair, so a rim can always go back to where you picked it up.
+- The rim stops short of another tank, by the usual gap. A flask's mouth can widen as it's cut, and so
+  come too near to a tank that leans over it. Then the rim skips those heights.
+
 ### Pumps and valves
 
 Click a hose or a straw with Pump (U) or Valve (V) to fit one, pointing the way the hose was drawn. They
@@ -102,9 +119,10 @@ water or air. Prime and Bubble take no notice of them.
   round and starts again at 20. That leaves it on or off. A click with Move switches it.
 - A click with Valve turns a valve round.
 - Pumps in a row can suck all the air from a jar. Hoses then fill it and its gauge, and no more.
-- A pump's arrowhead shows which way it points, and its dial gives its strength. It's green and spins
-  while it's running, even if it has stalled, and is gray when it's off. A valve's cone is its arrow.
-  That lifts and turns green while anything is going through, and is red otherwise.
+- A pump's arrowhead shows which way it points, and its dial gives its strength. It's green while it's
+  running, and spins only while something is going through it too, so a stalled pump is green and still.
+  It's gray and still when it's off. A valve's cone is its arrow. That lifts and turns green while
+  anything is going through, and is red otherwise.
 
 ### Reloading
 
@@ -124,6 +142,11 @@ flows while it's closed. It's kept after each finished change, and once a second
 
 - Drawing and using a tool need a pointer. Keys choose tools and examples, and run the clock and Undo.
 - Any rise in a hose is a high point, however slight, so a hand-drawn wobble can catch air.
+- A pump can stall on a dry hose whose outlet is deep under water, since blowing the air out under 29
+  cells of water takes 29 cells of push. Air on the way down from a high point adds to the push against
+  it too. Prime clears both.
+- A pump that sucks air can't blow loose water higher than its strength (rule 10), though a real one
+  would. So water that's lying in a dip higher up than that stops it, until it's drained.
 - A few drops can stand on a valve that points down, until they're a third of a cell deep.
 - Very rarely, water with a bubble in it trembles by one parcel in a stretched hose, and never rests.
 - Heights are counted up to 1,000 cells. A tank can't be lifted past that, and a hose above it counts
