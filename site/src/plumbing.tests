@@ -1,4 +1,5 @@
 // Pumps and valves on the page. The twins' hose runs along y = 10, from x = -20 to 20.
+import shading { direction, vec2 }
 import test_tabs { wait }
 import ./current { Arrival }
 import ./hose { Hose }
@@ -70,6 +71,31 @@ test "a pump shows its strength, which way it points and whether it's running" {
 
   expect dials.map(dial => dial.find(true)) == [some(1), some(2), some(0), some(0)]
   expect arrows.map(hues => hues.find(:green)) == [some(1), some(1), some(0), none]
+}
+
+// Whether the vanes of a pump at x = -8 look any different from one picture to the next.
+fn is_spinning(page: Visit) -> Bool {
+  var looks = List<List<Int>>()
+  for _ in 0..2 {
+    page.draw()
+    looks.push(List.filled_by(5, k => {
+      at = vec2(-8, 10) + direction(1.1 + F32(k) * 0.25) * 2.95
+      page.warmth_at(at.x, at.y)
+    }))
+  }
+
+  looks[0] != looks[1]
+}
+
+test "a pump that has stalled stays green, and stops spinning" {
+  set_time_limit(5m)
+  page = visit_rig(twins())
+  page.click_with("Pump", -8, 10)
+  page.point_at(50, 50)
+  expect is_spinning(page) and arrowheads(page)[1] == :green
+  expect depths_after(page, 12s) == [5, 55]
+  page.tab.click("Pause")
+  expect not is_spinning(page) and arrowheads(page)[1] == :green
 }
 
 test "a valve shows which way it points, and whether it's letting anything through" {

@@ -96,13 +96,13 @@ fn handle(at: Vec2, fitting: Fitting, view: View) -> Rgba {
 }
 
 // A round casing, with an arrowhead for its outlet and its strength on a dial that stays upright.
-// While it runs, its enamel is green, and its vanes spin faster the stronger it is.
+// While it runs, its enamel is green.
 fn pump(at: Vec2, fitting: Fitting, view: View) -> Rgba {
   upright = at.rotate(fitting.facing)
   (across, radius) = (at.y * lit_side(fitting), at.length())
   paint = rgb(0.2, 0.21, 0.22).mix(go_green, fitting.setting)
   arrow = to_arrowhead(at - vec2(2.6, 0), 3.7, 3.6)
-  turn = view.time * fitting.setting * (6 + fitting.number * 0.14)
+  turn = view.time * fitting.spin
   vanes = smoothstep(0.1, 0.7, (at.x.atan2(at.y) * 6 + radius * 3 - turn).sin())
   figures = numerals.to_strength(upright * 0.98, fitting.number) - 0.21
 

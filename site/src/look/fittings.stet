@@ -32,7 +32,8 @@ pub type Kind =
   | dot
 
 // A fitting is drawn about its own origin, which is put `at` a place with its x axis along
-// `facing`. Its kind says what `size` and `setting` mean. `number` is written on a pump.
+// `facing`. Its kind says what `size` and `setting` mean. `number` is written on a pump, and
+// `spin` is how fast its vanes turn.
 pub data Fitting {
   kind: Kind,
   at: Vec2,
@@ -41,6 +42,7 @@ pub data Fitting {
   setting: F32 = 0,
   color: Rgb = black,
   number: F32 = 0,
+  spin: F32 = 0,
 }
 
 pub fn draw(edit pass: g.RenderPass, fittings: [Fitting], view: View) {
@@ -78,7 +80,7 @@ pub fn in_front(rig: Rig, flaps: Flaps) -> List<Fitting> {
     add_collars(edit fittings, hose)
     add_grommets(edit fittings, hose, rig.tanks)
     if hose.valve is some(it) { fittings.push(valve_on(hose, it, flaps.lift(index))) }
-    if hose.pump is some(it) { fittings.push(pump_on(hose, it)) }
+    if hose.pump is some(it) { fittings.push(pump_on(hose, it, flaps.is_pumping(index))) }
     for joint in hose.clamps {
       fittings.push(Fitting { ..on_hose(:clamp, hose, joint), size: 4 })
     }
@@ -128,7 +130,7 @@ fn on_hose(kind: Kind, hose: Hose, joint: Size) -> Fitting {
   }
 }
 
-fn pump_on(hose: Hose, it: Pump) -> Fitting {
+fn pump_on(hose: Hose, it: Pump, is_pumping: Bool) -> Fitting {
   Fitting {
     kind: :pump,
     at: hose.path[it.joint],
@@ -136,6 +138,7 @@ fn pump_on(hose: Hose, it: Pump) -> Fitting {
     size: pump.radius + 0.5,
     setting: if it.is_on { 1 } else { 0 },
     number: F32(it.strength.cells),
+    spin: if is_pumping { 6 + F32(it.strength.cells) * 0.14 } else { 0 },
   }
 }
 

@@ -1,6 +1,8 @@
+import ../change { Change }
 import ../physics
 import ../current { Arrival }
-import ../pump { Pump, twins }
+import ../pump { Pump, air_line, twins }
+import ../relays
 import ../valve { Valve }
 
 // The least and the most that the first hose's flap is lifted in this many seconds.
@@ -31,4 +33,58 @@ test "a flap that's pushed against its arrow never lifts" {
     (Pump { joint: 80 }, Valve { joint: 120, toward: :start })
   var flaps = Flaps(rig)
   expect flaps.lift(0) == 0 and watch(edit flaps, edit rig, 2).1 == 0
+}
+
+// In how many steps of this many seconds the first hose's pump spins.
+fn spins(edit flaps: Flaps, edit rig: Rig, seconds: Size) -> Size {
+  var count = 0, arrivals = List<Arrival>()
+  for _ in 0..seconds * 60 {
+    physics.step(edit rig, edit arrivals)
+    flaps.step(rig)
+    if flaps.is_pumping(0) { count += 1 }
+  }
+
+  count
+}
+
+test "a pump spins while water goes through it, and is still once it has stalled" {
+  var rig = each(twins(), relays.twins_through_box())
+  rig.hoses[0].pump = Pump { joint: 40, strength: :low }
+  var flaps = Flaps(rig)
+  expect spins(edit flaps, edit rig, 3) == 180
+  _ = spins(edit flaps, edit rig, 120)
+  expect spins(edit flaps, edit rig, 2) == 0 and not Flaps(rig).is_pumping(0)
+  rig.tanks[0].water += 300
+  expect spins(edit flaps, edit rig, 2) > 100
+}
+
+test "a pump spins while it moves air" {
+  var rig = air_line()
+  rig.hoses[0].pump = Pump { joint: 80 }
+  var flaps = Flaps(rig)
+  expect spins(edit flaps, edit rig, 1) == 60
+}
+
+test "a pump is still if it's off, pinched or against a valve" {
+  var rig = twins()
+  (rig.tanks[0].water, rig.hoses[0].pump) = (5000, Pump { joint: 80 })
+  each(
+    Change.set_pump(0, Pump { joint: 80, is_on: false }),
+    Change.pinch(0, 20),
+    Change.set_valve(0, Valve { joint: 120, toward: :start }),
+  ).apply(edit rig)
+  var flaps = Flaps(rig)
+  expect not flaps.is_pumping(0) and spins(edit flaps, edit rig, 2) == 0
+}
+
+test "a pump and a valve each go by their own side of a prick" {
+  var rig = twins()
+  (rig.hoses[0].pump, rig.hoses[0].valve) =
+    (Pump { joint: 80 }, Valve { joint: 160, toward: :start })
+  is_pump_pinched = each(true, false)
+  Change.pinch(0, if is_pump_pinched { 20 } else { 200 }).apply(edit rig)
+  Change.prick(0, 120).apply(edit rig)
+  var flaps = Flaps(rig)
+  expect spins(edit flaps, edit rig, 2) == (if is_pump_pinched { 0 } else { 120 })
+  expect (flaps.lift(0) > 0) == is_pump_pinched
 }
