@@ -8,6 +8,8 @@ import ./laws { drains_only_excess, has_taken_in, is_connected, is_shut_in }
 import ./lids
 import ./pump { Pump }
 import ./rig { Rig, max_tanks, same_parcels }
+import ./rims
+import ./shape { Shape }
 import ./tank { Tank }
 import ./tap { Tap }
 import ./units { Height }
@@ -18,6 +20,7 @@ pub type Change =
   | add_hose(Hose)
   | add_tap(Tap)
   | move_tank(index: Size, x: F32, floor: Height)
+  | move_rim(tank: Size, height: Size, former: Shape)
   | lay_hose(index: Size, path: List<Vec2>)
   | set_tap(index: Size, tap: Tap)
   | set_lid(tank: Size, is_sealed: Bool)
@@ -123,6 +126,7 @@ pub fn Change.apply(self, edit rig: Rig) -> ignorable List<Arrival> {
     :add_hose(hose) => rig.add_hose(hose)
     :add_tap(tap) => rig.taps.push(tap)
     :move_tank(index, x, floor) => (rig.tanks[index].x, rig.tanks[index].floor) = (x, floor)
+    :move_rim(index, height, former) => rims.move(edit rig, index, height, former)
     :lay_hose(index, path) => rig.hoses[index].lay(path)
     :set_tap(index, tap) => rig.taps[index] = tap
     :set_lid(index, true) => lids.put_on(edit rig, index, edit arrivals)

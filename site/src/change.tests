@@ -2,7 +2,6 @@ import shading { vec2 }
 import ./current { Arrival }
 import ./physics { rig_of, run_for, siphon }
 import ./rig { box }
-import ./shape { Shape }
 
 // In this siphon, the hose leaves the tank's water at joint 72, and is at its highest at joint 215.
 const crest = 215

@@ -57,7 +57,7 @@ spec fn has_run(hose: Size, count: Size) -> Bool {
 }
 
 // What an open tank can't hold goes over its rim, on each side in turn.
-fn overflow(edit rig: Rig, index: Size) {
+pub fn overflow(edit rig: Rig, index: Size) {
   claim rig.conserves(old rig) and spares_lids(rig, old rig)
   claim only_overflows(rig, old rig) and keeps_seals(rig, old rig)
   claim every k, tank in rig.tanks {

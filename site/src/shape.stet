@@ -86,6 +86,16 @@ pub fn Shape.rounded(take spans: List<Span>) -> Shape {
   Shape(spans)
 }
 
+// The same glass, cut off at this height or carried on up to it. Any new walls are those of its
+// `former` shape, and are upright above the rim of that.
+pub fn Shape.with_height(self, height: Size, former: Shape) -> Shape {
+  require 1 <= height <= max_height
+
+  spans = List.filled_by(height + 1, k => @spans.get(k) else former.spans[min(k, former.rows.size)])
+  rows = List.filled_by(height, k => @rows.get(k) else row_size(spans[k], spans[k + 1]))
+  Shape { spans, rows }
+}
+
 pub fn Shape.height(self) -> F32 { F32(@rows.size) }
 pub fn Shape.capacity(self) -> Int { @rows.sum() }
 
