@@ -160,8 +160,7 @@ fn remove_with_pinholes(edit rig: Rig, tank: Size) {
         + (old rig).hoses[index..].filter(hose => not is_pinhole_of(hose, tank)),
     )
 
-    hose = rig.hoses[index]
-    if hose.bore == :pinhole and hose.stretches[0].start.tank == tank {
+    if rig.hoses[index].is_pinhole_in(tank) {
       for drop in rig.remove_hose(index) { rig.room.release(drop) }
     }
   }

@@ -90,6 +90,10 @@ pub fn Hose.pinhole(tank: Tank, near: Vec2) -> Hose {
   )
 }
 
+pub fn Hose.is_pinhole_in(self, tank: Size) -> Bool {
+  @bore == :pinhole and @stretches[0].start.tank == tank
+}
+
 // Moves each joint to a new place. The parcels go with them.
 pub fn Hose.lay(edit self, path: [Vec2]) {
   require path.size == @path.size

@@ -1,13 +1,13 @@
 import shading { vec2 }
 import ./change { Change }
-import ./current { Arrival }
-import ./drop { Jar }
+import ./drop { Jar, neighbors }
+import ./hose { Hose }
 import ./physics { rig_of, run_for }
-import ./pump { air_line, jar }
-import ./rig { box, hose_through }
+import ./pump { air_line, jar, twin }
+import ./rig { box }
+import ./shape { Span }
 import ./soundness { is_sound }
-import ./tank { Tank }
-import ./units { atmosphere }
+import ./units { atmosphere, to_cells, to_height }
 
 // An open box from -12 to 12, and from 20 up to 50. Each cell of its height holds 96 units.
 pub fn with_box(water: Size = 0) -> Rig {
@@ -69,4 +69,82 @@ test "a hose's end that the rim passes is in the room, and then in the tank agai
   expect rig.hoses[0].path == hose.path and rig.hoses[0].stretches[0].end.tank is none
   set_height(edit rig, 30)
   expect rig.hoses[0] == hose
+}
+
+// ## How far it goes
+
+fn reach_of(rig: Rig, wanted: Int) -> Size { reach(rig, 0, wanted, rig.tanks[0].shape) }
+
+test "a tank stays from 4 to 160 cells high" {
+  expect [-50, 3, 4, 29, 30, 31, 160, 161, 900].map(
+    wanted => reach_of(with_box(water: 2000), wanted)
+  ) == [4, 4, 4, 29, 30, 31, 160, 160, 160]
+}
+
+test "a rim stops short of a tank above it, whether that's wider, narrower or off to one side" {
+  var rig = with_box()
+  (width, x) = each((F32(24), F32(0)), (4, 0), (100, 0), (24, 25.9))
+  rig.add_tank(Tank { ..box(x, 70), shape: Shape.box(width, 10) })
+  expect [45, 46, 47, 70, 160].map(wanted => reach_of(rig, wanted)) == [45, 46, 46, 46, 46]
+}
+
+test "a rim goes past a tank that's two cells to the side" {
+  var rig = with_box()
+  rig.add_tank(twin(26, 0))
+  expect reach_of(rig, 160) == 160
+}
+
+test "a rim stays a cell above its own highest hole, and takes no notice of another tank's" {
+  var rig = with_box()
+  rig.add_tank(twin(40, 0))
+  (y, lowest) = each((F32(19.5), 21), (20, 21), (20.02, 22), (1, 4), (29, 30))
+  for (tank, up) in [(0, F32(1)), (0, y), (1, 50)] {
+    rig.add_hose(Hose.pinhole(rig.tanks[tank], vec2(0, 20 + up)))
+  }
+
+  expect reach_of(rig, 0) == lowest and reach_of(rig, 31) == 31
+}
+
+test "a hole that has crept up by a hair doesn't keep the rim from going back" {
+  var rig = with_box()
+  rig.add_hose(Hose.pinhole(Tank { ..rig.tanks[0], floor: 2001 }, vec2(0, 50)))
+  former = copy rig.tanks[0].shape
+  expect reach_of(rig, 0) == 30
+  set_height(edit rig, 40)
+  expect reach(rig, 0, 0, former) == 30
+}
+
+test "a lid stops at the water, and one with water in its gauge can still be raised" {
+  (water, lowest) = each((0, 4), (960, 10), (961, 11), (2880, 30), (3100, 30))
+  rig = rig_of([Tank { ..jar(0), water }], [])
+  expect reach_of(rig, 0) == lowest and reach_of(rig, 31) == 31
+}
+
+test "a bottle's rim skips the heights at which its shoulder would be too near a tank over it" {
+  var rig = with_box()
+  rig.tanks[0].shape = Shape(List.filled_by(41, row => {
+    if row <= 20 { Span { left: -20, right: 20 } } else { Span { left: -3, right: 3 } }
+  }))
+
+  rig.add_tank(Tank { ..box(14, 43), shape: Shape.box(10, 10) })
+  expect is_sound(rig)
+  expect [22, 21, 20, 19].map(wanted => reach_of(rig, wanted)) == [22, 21, 21, 19]
+}
+
+test "no rim comes within two cells of a neighbor of any shape, or keeps a rig from being reloaded" (
+  jars: [Jar; 2],
+  turn: u8,
+  heights: [u8; 6],
+) {
+  var rig = neighbors(jars, turn)
+  (former, other) = (copy rig.tanks[0].shape, copy rig.tanks[1])
+  for wanted in heights {
+    Change.move_rim(0, reach(rig, 0, wanted % 70, former), former).apply(edit rig)
+    expect is_sound(rig) and rig.tanks[1] == other
+    tank = rig.tanks[0]
+    for ticks in max(tank.floor, other.floor)..=to_height(min(tank.top(), other.top())) by 10 {
+      (mine, theirs) = (tank.span_at(to_cells(ticks)), other.span_at(to_cells(ticks)))
+      expect max(theirs.left - mine.right, mine.left - theirs.right) > 1.999
+    }
+  }
 }
