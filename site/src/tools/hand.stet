@@ -5,10 +5,17 @@ import ../drop { Drop }
 import ../dye { Dye }
 import ../rig { Rig }
 import ./carry { Carry }
+import ./rim { Rim }
 import ./sketch
 import ./tool { Aim, Offer, Refusal, Tool }
 
-pub type Gesture = idle | pouring | sketching(List<Vec2>) | carrying(Carry) | refused(Refusal)
+pub type Gesture =
+  | idle
+  | pouring
+  | sketching(List<Vec2>)
+  | carrying(Carry)
+  | resizing(Rim)
+  | refused(Refusal)
 
 // `aim` is none while the pointer is off the bench. While it's down, `held_extent` is the rig's
 // extent as it was at the press, so that the view can hold still.
@@ -34,6 +41,12 @@ pub fn Hand.offer(self, rig: Rig) -> Offer? {
   @tool.offer(rig, try @aim, @dye) catch _ { none }
 }
 
+// The rim that it holds, or that a press would pick up.
+pub fn Hand.rim(self, rig: Rig) -> Rim? {
+  if @gesture is :resizing(rim) { return rim }
+  if @is_idle() and @tool == :move { Rim.pick_up(rig, try @aim) } else { none }
+}
+
 pub fn Hand.press(edit self, rig: Rig, aim: Aim) -> List<Change> {
   claim have_room(result, rig)
 
@@ -46,7 +59,12 @@ pub fn Hand.press(edit self, rig: Rig, aim: Aim) -> List<Change> {
 
   if offered is some(offer) { return [offer.change] }
   if @tool == :pour { @gesture = :pouring }
-  if @tool == :move and Carry.pick_up(rig, aim) is some(carry) { @gesture = :carrying(carry) }
+  if @rim(rig) is some(rim) {
+    @gesture = :resizing(rim)
+  } else if @tool == :move and Carry.pick_up(rig, aim) is some(carry) {
+    @gesture = :carrying(carry)
+  }
+
   if @tool.sketches() { @gesture = :sketching([aim.at]) }
   []
 }
@@ -56,6 +74,7 @@ pub fn Hand.move(edit self, rig: Rig, aim: Aim) -> List<Change> {
 
   @aim = aim
   if edit @gesture is :carrying(carry) { return carry.move_to(aim.at, rig) }
+  if @gesture is :resizing(rim) { return rim.move_to(aim.at, rig) }
   if edit @gesture is :sketching(stroke) and (aim.at - stroke[stroke.size - 1]).length() > 0.5 {
     stroke.push(aim.at)
   }

@@ -10,7 +10,7 @@ import ../tap { Tap }
 import ../valve { Valve }
 
 pub table Tool | label: Str | key: Str | hint: Str {
-  move         | "Move"     | "m"      | "Drag a tank, a hose or a tap. Click a tap or a pump to turn it on or off."
+  move         | "Move"     | "m"      | "Drag a tank, hose or tap. Drag a tank's top corner up or down. Click a tap or pump to switch it."
   tank         | "Tank"     | "r"      | "Drag from corner to corner to make a glass tank."
   flask        | "Flask"    | "g"      | "Draw a U of any shape, and it turns to glass."
   hose         | "Hose"     | "h"      | "Draw a hose from one place to another. It can go over a rim, or straight through glass."
