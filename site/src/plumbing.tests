@@ -12,7 +12,7 @@ import ./visits { Hue, Visit, visit, visit_rig }
 with test_tabs
 
 // The hues of an arrowhead on each side of a pump at x = -8, beside the hose.
-fn arrowheads(page: Visit) -> List<Hue> { page.hues_along(8.7, [-12.3, -3.8]) }
+pub fn arrowheads(page: Visit) -> List<Hue> { page.hues_along(8.7, [-12.3, -3.8]) }
 
 // Which of the places on that pump's dial are inked: the 2's slant, the 5's stem, and the 1.
 fn inked(page: Visit) -> List<Bool> {
@@ -29,12 +29,12 @@ fn cone(page: Visit) -> List<Hue> {
 }
 
 // Pausing keeps the rig, to the step.
-fn kept(page: Visit) -> Snapshot {
+pub fn kept(page: Visit) -> Snapshot {
   Snapshot.read(page.tab.stored(:local, "rig") else "") else panic("it should read back")
 }
 
 // Runs for this long on Fast forward, and gives the twins' depths to the nearest cell.
-fn depths_after(page: Visit, time: Duration) -> List<Int> {
+pub fn depths_after(page: Visit, time: Duration) -> List<Int> {
   page.tab.click("Fast forward")
   wait(time)
   page.tab.click("Pause")
@@ -74,7 +74,7 @@ test "a pump shows its strength, which way it points and whether it's running" {
 }
 
 // Whether the vanes of a pump at x = -8 look any different from one picture to the next.
-fn is_spinning(page: Visit) -> Bool {
+pub fn is_spinning(page: Visit) -> Bool {
   var looks = List<List<Int>>()
   for _ in 0..2 {
     page.draw()

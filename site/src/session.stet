@@ -189,6 +189,7 @@ task play {
       unspent -= step_seconds
     }
 
+    make(@hand.hold(@world.bench.rig))
     if now - kept_at >= keeping_interval {
       keep_any_change()
       kept_at = now

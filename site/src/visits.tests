@@ -117,6 +117,12 @@ pub fn Visit.warmth_at(self, x: F32, y: F32) -> Int {
   Int(color.r) - Int(color.b)
 }
 
+pub fn Visit.is_white_at(self, x: F32, y: F32) -> Bool {
+  (left, top) = @pixel_of(x, y)
+  color = @tab.color_at(css("canvas"), left, top)
+  min(color.r, min(color.g, color.b)) > 240
+}
+
 pub fn Visit.chosen(self) -> List<Text> { @tab.texts(css("[role=tab][aria-selected=true]")) }
 
 pub fn Visit.is_paused(self) -> Bool { @tab.attribute("Pause", "aria-pressed") == "true" }

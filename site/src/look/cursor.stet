@@ -1,4 +1,5 @@
-// What the hand shows: the jug, a pencil line, or a ring on whatever a click would change.
+// What the hand shows: the jug, a pencil line, or a ring on whatever a click would change or on
+// the corner of a rim.
 import shading { Vec2, direction, vec2 }
 import ../dye { color_of }
 import ../rig { Rig }
@@ -7,18 +8,21 @@ import ../tools/hand { Hand }
 import ../tools/tool { Tool }
 import ./fittings { Fitting }
 
+const ring_size: F32 = 2.8
+
 pub fn fittings_for(hand: Hand, rig: Rig) -> List<Fitting> {
   if hand.offer(rig) is some(offer) {
     // It goes round a pump or a valve, so as not to hide how that's set.
     size: F32 = match offer.change {
       :set_pump(..) => 7.2
       :set_valve(..) => 4.6
-      else => 2.8
+      else => ring_size
     }
 
     return [Fitting { kind: :ring, at: offer.at, size }]
   }
 
+  if hand.rim(rig) is some(rim) { return [Fitting { kind: :ring, at: rim.handle(rig), size: ring_size }] }
   if hand.gesture is :sketching(stroke) { return pencil_marks(hand.tool, stroke) }
   aim = hand.aim else return []
   if hand.tool != :pour { return [] }

@@ -74,12 +74,18 @@ pub fn Hand.move(edit self, rig: Rig, aim: Aim) -> List<Change> {
 
   @aim = aim
   if edit @gesture is :carrying(carry) { return carry.move_to(aim.at, rig) }
-  if @gesture is :resizing(rim) { return rim.move_to(aim.at, rig) }
   if edit @gesture is :sketching(stroke) and (aim.at - stroke[stroke.size - 1]).length() > 0.5 {
     stroke.push(aim.at)
   }
 
-  []
+  @hold(rig)
+}
+
+// A rim goes on following a pointer that's still, since the water that stopped its lid may run out.
+pub fn Hand.hold(self, rig: Rig) -> List<Change> {
+  claim have_room(result, rig)
+
+  if @gesture is :resizing(rim) and @aim is some(aim) { rim.move_to(aim.at, rig) } else { [] }
 }
 
 // It fails with a Refusal if what was drawn or clicked for can't be made.
