@@ -3,7 +3,7 @@ import ./change { Change }
 import ./drop { Jar, neighbors }
 import ./hose { Hose }
 import ./physics { rig_of, run_for }
-import ./pump { air_line, jar, twin }
+import ./pump { air_line, jar, join, twin }
 import ./rig { box }
 import ./shape { Span }
 import ./soundness { is_sound }
@@ -147,4 +147,28 @@ test "no rim comes within two cells of a neighbor of any shape, or keeps a rig f
       expect max(theirs.left - mine.right, mine.left - theirs.right) > 1.999
     }
   }
+}
+
+test "the largest tank can be cut to the shortest, and all that it spills comes down" {
+  set_time_limit(120s)
+  var rig = with_box()
+  (rig.tanks[0].shape, rig.tanks[0].water) = (Shape.box(200, 160), 128_000)
+  set_height(edit rig, reach_of(rig, 0))
+  expect rig.room.drops.size == 124_800 and is_sound(rig)
+  run_for(edit rig, 1)
+  expect (rig.tanks[0].water, rig.room.drained) == (3200, 124_800)
+}
+
+test "the most air that a lid can squeeze or stretch is all kept, and drives a hose" {
+  (from, to) = each((160, 4), (4, 160))
+  var rig = rig_of([Tank { ..jar(0), shape: Shape.box(200, from), air: none }, twin(130, 50)], [])
+  rig.set_lid(0, true)
+  join(edit rig, 0, 130)
+  rig.hoses[0].lay(rig.hoses[0].path.map(at => at - vec2(0, 0.9)))
+  (water, air) = (rig.water_in_play(), rig.enclosed_air())
+  set_height(edit rig, reach_of(rig, to))
+  expect rig.tanks[0].shape.rows.size == to and rig.enclosed_air() == air
+  run_for(edit rig, 5)
+  expect is_sound(rig) and rig.water_in_play() + rig.room.drained == water
+  expect if to == 4 { rig.tanks[0].water < 100 } else { rig.tanks[0].water > 1000 }
 }
