@@ -53,8 +53,10 @@ pub spec fn have_room(changes: [Change], rig: Rig) -> Bool {
 }
 
 // Each tank keeps its water and its air, unless it's erased. Its air may also change if its own lid
-// is put on or lifted, and it may gain water that's let go under that lid.
+// is put on or lifted, and it may gain water that's let go under that lid. It may spill if its rim
+// is moved.
 pub spec fn Change.spares_tanks(self, rig: Rig, before: Rig) -> Bool {
+  if self is :move_rim(index, height, _) { return rims.moves_only_rim(rig, before, index, height) }
   if self is :remove_tank(index) and index >= before.tanks.size { return false }
   kept = if self is :remove_tank(index) { before.tanks.without(index) } else { before.tanks }
   rig.tanks.size == kept.size + (if self is :add_tank(_) { 1 } else { 0 })
@@ -103,7 +105,7 @@ pub spec fn Change.spares_hoses(self, rig: Rig, before: Rig) -> Bool {
     }
 }
 
-spec fn is_pinhole_of(hose: Hose, tank: Size) -> Bool {
+pub spec fn is_pinhole_of(hose: Hose, tank: Size) -> Bool {
   hose.bore == :pinhole
     and hose.stretches.first() is some(stretch)
     and stretch.start.tank == some(tank)

@@ -1,5 +1,7 @@
 // Making a tank taller or shorter. `former` is always the shape that it had when its rim was picked
 // up, so that glass which has been cut since then can come back.
+import ./change { is_pinhole_of }
+import ./hose { Hose }
 import ./physics
 import ./rig { Rig }
 import ./shape { Shape, max_height, min_height }
@@ -9,17 +11,68 @@ import ./units { ticks_per_cell }
 // The water spills now and not in the next step, or a lid that's put on during Pause would shut in
 // more than the tank can hold.
 pub fn move(edit rig: Rig, index: Size, height: Size, former: Shape) {
+  claim rig.conserves(old rig) and moves_only_rim(rig, old rig, index, height)
+
+  // At a height that it may have, its glass goes through no other's, and its lid through no water.
+  claim if may_reach(old rig, index, height, former) {
+    tank = rig.tanks[index]
+    (every other in rig.tanks { other.id == tank.id or not other.touches(tank) })
+      and (tank.water <= tank.shape.rows.sum() or height >= (old rig).tanks[index].shape.rows.size)
+  }
+
   rig.tanks[index].shape = rig.tanks[index].shape.with_height(height, former)
   physics.overflow(edit rig, index)
+}
+
+// One tank is now this high, and all else is where it was. That tank has all its air, and all its
+// water too unless it's open and that doesn't fit. The rest is in flight.
+pub spec fn moves_only_rim(rig: Rig, before: Rig, index: Size, height: Size) -> Bool {
+  tank = rig.tanks.get(index) else return false
+  was = before.tanks.get(index) else return false
+  identical(rig.tanks, before.tanks.with_item_at(index, Tank {
+    ..was,
+    shape: tank.shape,
+    water: tank.water,
+  }))
+    and tank.shape.rows.size == height
+    and tank.shape.keeps_glass_of(was.shape)
+    and tank.water
+      == (if was.is_sealed() { was.water } else { min(was.water, tank.shape.rows.sum()) })
+    and rig.room.drops.size == before.room.drops.size + was.water - tank.water
+    and identical(rig.taps, before.taps)
+    and rig.hoses.size == before.hoses.size
+    and every k, hose in rig.hoses {
+      identical(hose, Hose { ..before.hoses[k], stretches: hose.stretches })
+    }
 }
 
 // How high a tank gets when its rim is dragged toward `wanted`. The search runs back from there,
 // since a flask's mouth may be too near another tank at one height, and clear of it lower down.
 pub fn reach(rig: Rig, index: Size, wanted: Int, former: Shape) -> Size {
+  require rig.tanks[index].shape.rows.size >= min_height
+  spec was = rig.tanks[index].shape.rows.size
+  claim result == was or may_reach(rig, index, result, former)
+
+  // It goes no farther than it's asked to, and as far as it may.
+  claim min(was, wanted) <= result <= max(was, wanted)
+  claim every height: Size {
+    if (was <= result < height <= wanted) or (wanted <= height < result <= was) {
+      not may_reach(rig, index, height, former)
+    }
+  }
+
   tank = rig.tanks[index]
   now = tank.shape.rows.size
   var height = wanted.clamp(min_height, max_height), obstacle: Size? = none
+  spec first = height
   while height != now {
+    invariant min(now, first) <= height <= max(now, first)
+    invariant every passed: Size {
+      if height < passed <= first or first <= passed < height {
+        not may_reach(rig, index, passed, former)
+      }
+    }
+
     moved = Tank { ..tank, shape: tank.shape.with_height(height, former) }
 
     // Water can't be squeezed, and can't spill past a lid.
@@ -32,18 +85,37 @@ pub fn reach(rig: Rig, index: Size, wanted: Int, former: Shape) -> Size {
       if obstacle is none { break }
     }
 
+    prove not may_reach(rig, index, height, former)
     height += if height < now { 1 } else { -1 }
   }
 
   height
 }
 
+// Whether a tank may be given this height.
+pub spec fn may_reach(rig: Rig, index: Size, height: Size, former: Shape) -> Bool {
+  tank = rig.tanks.get(index) else return false
+  if not (4 <= height <= 160) { return false }
+  moved = Tank { ..tank, shape: tank.shape.with_height(height, former) }
+  is_over_holes = every hose in rig.hoses {
+    if is_pinhole_of(hose, index) { hose.heights[0] + 100 <= tank.floor + height * 100 }
+  }
+
+  (every other in rig.tanks { other.id == tank.id or not other.touches(moved) })
+    and (is_over_holes or height >= former.rows.size)
+    and (not tank.is_sealed()
+      or tank.water <= moved.shape.rows.sum()
+      or height >= tank.shape.rows.size)
+}
+
 // Another tank that this one is too near. Trying them all at every height would take longer than a
 // frame, so the `likely` one is tried first.
 fn obstacle_to(tank: Tank, tanks: [Tank], likely: Size?) -> Size? {
-  if likely is some(index) and tanks[index].touches(tank) { return index }
-  tanks.find_where(other => other.id != tank.id and other.touches(tank))
+  if likely is some(index) and is_in_way(tanks[index], tank) { return index }
+  tanks.find_where(other => is_in_way(other, tank))
 }
+
+fn is_in_way(other: Tank, tank: Tank) -> Bool { other.id != tank.id and other.touches(tank) }
 
 fn clears_holes(rig: Rig, index: Size, height: Size) -> Bool {
   highest = rig.tanks[index].floor + (height - 1) * ticks_per_cell

@@ -90,10 +90,21 @@ pub fn Shape.rounded(take spans: List<Span>) -> Shape {
 // `former` shape, and are upright above the rim of that.
 pub fn Shape.with_height(self, height: Size, former: Shape) -> Shape {
   require 1 <= height <= max_height
+  claim result.rows.size == height and result.keeps_glass_of(self)
+  claim every k in @spans.size..=height {
+    identical(result.spans[k], former.spans[min(k, former.rows.size)])
+  }
 
   spans = List.filled_by(height + 1, k => @spans.get(k) else former.spans[min(k, former.rows.size)])
   rows = List.filled_by(height, k => @rows.get(k) else row_size(spans[k], spans[k + 1]))
   Shape { spans, rows }
+}
+
+// Up to the lower of their rims, the two have the same walls and hold the same.
+pub spec fn Shape.keeps_glass_of(self, was: Shape) -> Bool {
+  lower = min(@rows.size, was.rows.size)
+  (every k in 0..=lower { identical(@spans[k], was.spans[k]) })
+    and every row in 0..lower { @rows[row] == was.rows[row] }
 }
 
 pub fn Shape.height(self) -> F32 { F32(@rows.size) }

@@ -86,6 +86,7 @@ type Fault =
   | hose_unplugged
   | tanks_overlap
   | tank_sunk
+  | tank_too_short
   | ids_clash
   | id_not_yet_given
   | hose_uncovered
@@ -112,6 +113,7 @@ test "a rig that breaks a rule of the bench isn't brought back" {
     :hose_unplugged => rig.hoses[0].stretches[0].start.tank = 7
     :tanks_overlap => rig.add_tank(box(45, 20))
     :tank_sunk => rig.add_tank(box(100, 0))
+    :tank_too_short => rig.add_tank(Tank { ..box(100, 10), shape: Shape.box(20, 3) })
     :ids_clash => rig.tanks[1].id = 0
     :id_not_yet_given => rig.next_id = 2
     :hose_uncovered => rig.hoses[0].stretches.clear()

@@ -5,6 +5,7 @@ import ./drop { Drop }
 import ./dye { Tint }
 import ./hose { Hose }
 import ./rig { Rig, Room, max_hoses, max_tanks, max_taps }
+import ./shape { min_height }
 import ./tank { Tank, lowest_floor }
 import ./tap { Tap }
 import ./units { to_height }
@@ -34,6 +35,7 @@ fn is_tint(tint: Tint) -> Bool { [tint.r, tint.g, tint.b].all(is_measure) }
 fn is_sound_tank(tank: Tank) -> Bool {
   tank.shape.spans.all(span => is_measure(span.left) and is_measure(span.right))
     and tank.shape.fits_its_walls()
+    and tank.shape.rows.size >= min_height
     and is_measure(tank.x)
     and tank.floor >= to_height(lowest_floor)
     and tank.water <= most_water

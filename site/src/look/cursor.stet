@@ -22,7 +22,10 @@ pub fn fittings_for(hand: Hand, rig: Rig) -> List<Fitting> {
     return [Fitting { kind: :ring, at: offer.at, size }]
   }
 
-  if hand.rim(rig) is some(rim) { return [Fitting { kind: :ring, at: rim.handle(rig), size: ring_size }] }
+  if hand.rim(rig) is some(rim) {
+    return [Fitting { kind: :ring, at: rim.handle(rig), size: ring_size }]
+  }
+
   if hand.gesture is :sketching(stroke) { return pencil_marks(hand.tool, stroke) }
   aim = hand.aim else return []
   if hand.tool != :pour { return [] }

@@ -5,7 +5,7 @@ import ../drop { Drop }
 import ../dye { Dye }
 import ../rig { Rig }
 import ./carry { Carry }
-import ./rim { Rim }
+import ./rim { Rim, is_allowed }
 import ./sketch
 import ./tool { Aim, Offer, Refusal, Tool }
 
@@ -71,6 +71,9 @@ pub fn Hand.press(edit self, rig: Rig, aim: Aim) -> List<Change> {
 
 pub fn Hand.move(edit self, rig: Rig, aim: Aim) -> List<Change> {
   claim have_room(result, rig)
+  claim if old @gesture is :resizing(_) {
+    result.size <= 1 and result.all(change => is_allowed(change, rig))
+  }
 
   @aim = aim
   if edit @gesture is :carrying(carry) { return carry.move_to(aim.at, rig) }
@@ -83,7 +86,7 @@ pub fn Hand.move(edit self, rig: Rig, aim: Aim) -> List<Change> {
 
 // A rim goes on following a pointer that's still, since the water that stopped its lid may run out.
 pub fn Hand.hold(self, rig: Rig) -> List<Change> {
-  claim have_room(result, rig)
+  claim result.size <= 1 and result.all(change => is_allowed(change, rig))
 
   if @gesture is :resizing(rim) and @aim is some(aim) { rim.move_to(aim.at, rig) } else { [] }
 }

@@ -48,8 +48,15 @@ fn Corner.place_on(self, tank: Tank) -> Vec2 {
 pub fn Rim.handle(self, rig: Rig) -> Vec2 { @corner.place_on(rig.tanks[@tank]) }
 
 pub fn Rim.move_to(self, at: Vec2, rig: Rig) -> List<Change> {
+  claim result.size <= 1 and result.all(change => is_allowed(change, rig))
+
   wanted = (@former.height() + at.y - @start).round().to_int_clamped(0, max_height)
   height = rims.reach(rig, @tank, wanted, @former)
   if height == rig.tanks[@tank].shape.rows.size { return [] }
   [:move_rim(@tank, height, @former)]
+}
+
+// Whether this change moves a rim, and to a height that its tank may have.
+pub spec fn is_allowed(change: Change, rig: Rig) -> Bool {
+  change is :move_rim(index, height, former) and rims.may_reach(rig, index, height, former)
 }
