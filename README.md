@@ -136,7 +136,8 @@ flows while it's closed. It's kept after each finished change, and once a second
   last to save wins, and a tab in which nothing happens doesn't save.
 - If what was kept can't be read, or breaks the bench's rules, the fish tank opens with a message.
 - If the browser won't keep it, the page says so once, and goes on trying. The largest rig fits in
-  Chromium's five megabytes, unless most of its water is in flight.
+  Chromium's five megabytes with up to about 15,000 units in flight, and a small one with about 65,000.
+  Cutting a huge, full tank can spill more than that, and then the rig isn't kept until it has fallen.
 
 ## Limits
 
@@ -149,6 +150,8 @@ flows while it's closed. It's kept after each finished change, and once a second
   would. So water that's lying in a dip higher up than that stops it, until it's drained.
 - A few drops can stand on a valve that points down, until they're a third of a cell deep.
 - Very rarely, water with a bubble in it trembles by one parcel in a stretched hose, and never rests.
+- A lid can squeeze air to a fraction of its room, but it presses no harder than 12.5 atmospheres.
+- Cutting the largest full tank to the floor slows the page for a few seconds, while its water falls.
 - Heights are counted up to 1,000 cells. A tank can't be lifted past that, and a hose above it counts
   as level.
 
@@ -169,12 +172,24 @@ of the prick, except in a sealed group, which takes whole hoses.
   it. The one exception is an open tank that overflowed, and is still full to the rim. A pinched hose
   draws nothing. (`loses_only_to_hoses_and_rims` in laws.stet)
 - After a step, no open tank has more water than fits below its rim. (physics.stet)
-- A tool takes no tank's water unless it erases that tank, and changes no tank's air unless it erases
-  it or moves its lid. It changes what's in a hose only by priming it, putting a bubble in it or
-  erasing it, and a tank's pinholes are erased with it. Fitting, changing or erasing a pump or a valve
-  moves no water or air at all. (change.stet)
+- A tool takes no tank's water unless it erases that tank, or moves the rim of an open one that's then
+  overfull. It changes no tank's air unless it erases it, or puts on or lifts its lid. It changes what's
+  in a hose only by priming it, putting a bubble in it or erasing it, and a tank's pinholes are erased
+  with it. Fitting, changing or erasing a pump or a valve moves no water or air at all. (change.stet)
 - Only a step or a tool changes a bench's tanks and hoses, except that pouring adds water under a lid.
   A step moves none of them, nor any lid or pin, and changes no pump or valve. (bench.stet)
+
+**Rims**
+
+- Moving a rim leaves the tank's floor, its air, the glass below the rim, and every hose, tap and other
+  tank as they were. A lidded tank keeps all its water. An open one keeps all that fits, and the rest is
+  in flight. (`moves_only_rim` in rims.stet, claimed in bench.stet)
+- New walls are those that the tank had when its rim was picked up, and above that they're upright and
+  as far apart as its mouth was. (shape.stet)
+- A rim that's held goes only to a height from 4 to 160, at which `Tank.touches` finds no other tank too
+  near. A lid isn't lowered past the water. Below the height that it was picked up at, the rim is at least
+  a cell above each of the tank's pinholes. (`may_reach` in rims.stet, claimed in tools/hand.stet)
+- Of those heights, it gets to the nearest to the one that's asked for, without passing it. (`reach`)
 
 **Water under a lid** (rules 7 and 8)
 
@@ -248,6 +263,7 @@ of the prick, except in a sealed group, which takes whole hoses.
 - A bench takes no more than 15 tanks, which the proof of levels needs. It checks that whenever a tank
   is added, and would panic at a sixteenth. It's proved that no press, drag or release asks for one.
 - Each part of a pricked hose has at least one parcel.
+- A tank whose rim is dragged is at least 4 cells high to begin with.
 - At each reload, the rig's water and air have to add up to the unit, just as they were kept. It also
   has to keep the bench's other rules, such as the gap between tanks, and have no number so large that
   a step would choke on it. (`Bench.reopen`, soundness.stet)
@@ -274,6 +290,10 @@ of the prick, except in a sealed group, which takes whole hoses.
 - Where drops fly and land, how bubbles and loose water slide in a hose, and how dyes mix.
 - What each tool does, including random tinkering with every example, and that each example does what it says.
   The seven older examples have just the amounts after a minute that they had before there were pumps.
+- Which corner a press picks up, and the height that the pointer asks for. Also that tanks which
+  `Tank.touches` lets stand are two cells apart, which is tried on random flasks as their rims are moved.
+  (tools/rim.tests, rims.tests, resizing.tests)
+- That a pump spins only while something is going through it. (scenery/flaps.tests, plumbing.tests)
 - That no tool puts a pump or a valve on the other, an end or a prick. A reload checks that too.
 - That any rig you can make passes those checks and runs on the same, and when the page keeps it.
   Also that a rig from before there were pumps comes back. (snapshot.tests, reloads.tests, plumbing.tests)
@@ -288,7 +308,7 @@ It's all in site/src. Start with flow.stet, which says which way a hose flows, v
 which air gets out, and laws.stet, which words the rules above for the prover, along with seals.stet,
 levels.stet and backflow.stet. current.stet, relays.stet and physics.stet move a `Rig` on by a step, and
 `Bench` keeps its books.
-lids.stet deals with water that's let go under a lid.
+lids.stet deals with water that's let go under a lid, and rims.stet with making a tank taller or shorter.
 tools/ turns the pointer into changes, scenery/ has what's only for show, and look/ draws it all.
 session.stet is the page's state, and keeps a `Snapshot` of it in the browser.
 
