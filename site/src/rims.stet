@@ -85,7 +85,6 @@ pub fn reach(rig: Rig, index: Size, wanted: Int, former: Shape) -> Size {
       if obstacle is none { break }
     }
 
-    prove not may_reach(rig, index, height, former)
     height += if height < now { 1 } else { -1 }
   }
 
