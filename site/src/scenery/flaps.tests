@@ -1,8 +1,9 @@
 import ../change { Change }
-import ../physics
+import ../physics { rig_of }
 import ../current { Arrival }
-import ../pump { Pump, air_line, twins }
+import ../pump { Pump, air_line, twin, twins }
 import ../relays
+import ../rig { hose_through }
 import ../valve { Valve }
 
 // The least and the most that the first hose's flap is lifted in this many seconds.
@@ -58,11 +59,14 @@ test "a pump spins while water goes through it, and is still once it has stalled
   expect spins(edit flaps, edit rig, 2) > 100
 }
 
-test "a pump spins while it moves air" {
-  var rig = air_line()
-  rig.hoses[0].pump = Pump { joint: 80 }
+test "a pump spins while it moves air, until a jar's pressure or a column of water stalls it" {
+  (rising, diving) = (hose_through([(0, 21), (50, 90)]), hose_through([(-50, 90), (0, 21)]))
+  var rig = each(air_line(), rig_of([twin(0, 30)], [rising]), rig_of([twin(0, 30)], [diving]))
+  rig.hoses[0].pump = Pump { joint: 80, strength: :low }
   var flaps = Flaps(rig)
-  expect spins(edit flaps, edit rig, 1) == 60
+  expect spins(edit flaps, edit rig, 1) > 30
+  _ = spins(edit flaps, edit rig, 60)
+  expect spins(edit flaps, edit rig, 2) == 0
 }
 
 test "a pump is still if it's off, pinched or against a valve" {
