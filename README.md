@@ -157,14 +157,19 @@ flows while it's closed. It's kept after each finished change, and once a second
 
 ## What's proved
 
-Each of these holds for any call that doesn't panic. A pricked hose counts as one hose on each side
-of the prick, except in a sealed group, which takes whole hoses.
+Each of these holds for any call that doesn't panic. A *step* is a sixtieth of a second. A hose's *drive*
+is the push that moves all that's in it along, and is nothing when the hose is in balance. A pricked hose
+counts as one hose on each side of the prick, except in a sealed group, which takes whole hoses.
+
+Most of the rules are proved only in part. REVIEWS.md has cases that break rules 3, 5 and 10 in the parts
+that aren't.
 
 **Water and air** (rules 1 and 2), with any pumps and valves
 
 - No step and no tool makes or loses a unit of water or air, counting the drain and the room's air.
   While the taps are off, a step pours nothing in. A drop's flight ends in the drain only at the
-  bench top. (bench.stet, drop.stet)
+  bench top. Not all water gets there by flight, though: when a tank is erased, all but 4,000 of its
+  units go straight to the drain, even if there's a tank below. (bench.stet, drop.stet)
 - Take any lidded tanks, with the hoses among them, where any hose that leads elsewhere is pinched.
   After a step, that group has exactly the air that it had, and no less water. It has more only if a
   tap is running inside one of its tanks. (`gains_only_from_taps` in seals.stet)
@@ -184,12 +189,13 @@ of the prick, except in a sealed group, which takes whole hoses.
 - Moving a rim leaves the tank's floor, its air, the glass below the rim, and every hose, tap and other
   tank as they were. A lidded tank keeps all its water. An open one keeps all that fits, and the rest is
   in flight. (`moves_only_rim` in rims.stet, claimed in bench.stet)
-- New walls are those that the tank had when its rim was picked up, and above that they're upright and
-  as far apart as its mouth was. (shape.stet)
-- A rim that's held goes only to a height from 4 to 160, at which `Tank.touches` finds no other tank too
-  near. A lid isn't lowered past the water. Below the height that it was picked up at, the rim is at least
-  a cell above each of the tank's pinholes. (`may_reach` in rims.stet, claimed in tools/hand.stet)
-- Of those heights, it gets to the nearest to the one that's asked for, without passing it. (`reach`)
+- New walls follow the tank's earlier shape, and above that they're upright and as far apart as its mouth
+  was. (shape.stet)
+- A rim that's held goes only to a height from 4 to 160, at which the gap check finds no other tank too
+  near. A lid isn't lowered past the water. A rim that's lower than it began is at least a cell above each
+  of the tank's pinholes. (`may_reach` in rims.stet, claimed in tools/hand.stet)
+- The height that's worked out for it is as near to the one asked for as those limits allow, without
+  passing it. (`reach`)
 
 **Water under a lid** (rules 7 and 8)
 
@@ -197,22 +203,25 @@ of the prick, except in a sealed group, which takes whole hoses.
 - All that a tap or the jug pours under a lid joins a lidded tank that it's in, and none flies or is
   drained. It pours less than its due only if that tank can take no more. (`Bench.pour`)
 - A tool adds to a tank's water only by erasing a hose under its lid or putting its lid on, and by no
-  more than the units that were inside it. Just the units outside are left to fall. Any are drained
-  only if some lidded tank can take no more. (change.stet, lids.stet)
-- None of those adds a unit to a tank that's full to its rim, or whose air presses 100 cells. A tank
-  that's short of both limits can take more. (`has_taken_in` in laws.stet, tank.stet)
+  more than the units that were inside it. The units outside are left to fall. None is drained unless
+  some lidded tank can take no more. (change.stet, lids.stet)
+- No tap, jug or tool adds a unit to a lidded tank that's full to its rim, or whose air presses 100
+  cells. A tank that's short of both limits can take more. (`has_taken_in` in laws.stet, tank.stet)
 
 **Siphons and pumps** (rules 3 and 10)
 
-- Each unit of water that a hose draws in a step is drawn by an end that's under water. At that
-  moment, the unbroken column from there ends below the tank's surface. If that's at the outlet, any
-  tank there has a lower surface too. Trapped air shifts those limits by no more than the difference
-  in its pressure at the two ends. A running pump raises them by no more than its strength, and only
-  along its arrow and on its own side of a prick. (`may_siphon` in laws.stet, claimed in physics.stet)
-- The one exception is a unit that's relayed through lidded tanks, where the chain counts as one hose.
-  Each hose in it is full and isn't pinched, and has both ends under water. It leads from an open tank
-  to another whose surface is lower, after adding what its pumps come to, each counted once. No valve
-  in it points the other way. (`may_relay`)
+These say when a hose may take water in, and how hard it's driven. They don't say where that water goes
+next, by sliding inside the hose or as a jet from its end. So it isn't proved that no water gets past a
+break in the column, or that none ends up higher than a pump's strength.
+
+- A hose takes water from a tank only by an end that's under water, and only while the unbroken column
+  from there ends below that tank's surface. If the column reaches into another tank, that one's surface
+  is lower too. (`may_siphon` in laws.stet, claimed in physics.stet)
+- Trapped air shifts those limits by no more than the difference in its pressure at the two ends. A
+  running pump raises them by no more than its strength, and only along its arrow. (`may_siphon`)
+- The one exception is a chain of hoses through lidded tanks, which can relay water as if it were one
+  hose. Each hose in it is full, isn't pinched, has both ends under water and has no valve against the
+  flow. The water goes from an open tank to a lower one, counting each pump on the way once. (`may_relay`)
 - A full hose passes on the whole difference in pressure, plus its pump's strength, if it moves at all.
   (flow.stet)
 - While the front of any water is about to climb more than a pump's strength above the source, the pump
@@ -239,11 +248,14 @@ of the prick, except in a sealed group, which takes whole hoses.
 
 **Air in hoses** (rules 5 and 6)
 
-- In every step, each hose that isn't pinched and has no drive is vented. That picks just the air
-  which has water behind it, and can get to an end that's under water without going downhill or
-  through a valve. (physics.stet, `vents_in` in current.stet)
-- So long as that end stays under water, the air that's picked comes one parcel nearer to it, or leaves
-  and joins the room or the air under that tank's lid. Venting moves no other air. (`vent`, `let_out`)
+These cover air that's shut in by water. It isn't proved that a dry hose with one end in the air starts
+to run.
+
+- In every step, each hose that isn't pinched and has no drive is vented. That moves just the air which
+  can get to an end that's under water, without going downhill or through a valve. (physics.stet,
+  `vents_in` in current.stet)
+- So long as that end stays under water, this air comes one parcel nearer to it, or leaves and joins the
+  room or the air under that tank's lid. (`vent`, `let_out`)
 
 **Reloading**
 
@@ -255,7 +267,7 @@ of the prick, except in a sealed group, which takes whole hoses.
 - A tank's surface is as high as its water fills its rows, to a hundredth of a cell. (shape.stet)
 - Under a lid, pressure times room is the amount of air, as Boyle's law has it. That's to a hundredth
   of a cell, up to a limit of 12.5 atmospheres above the room's. (tank.stet)
-- On a bench, each end and prick of a hose goes by the tank that it's in now, as `Tank.contains` has it.
+- Each end and prick of a hose opens into the tank that it's in now, whatever has been moved.
   (`is_connected` in laws.stet)
 
 ## What's checked as it runs
@@ -274,7 +286,7 @@ of the prick, except in a sealed group, which takes whole hoses.
 - That open tanks come level when there are lidded tanks between them, or as far apart as their pumps
   and valves should hold them. (locks.tests, relays.tests)
 - That a pump drives air and a broken column, and that step after step gets no water higher than its
-  strength. That's tried on random hoses that begin dry. (pump.tests)
+  strength inside the hose. That's tried on random hoses that begin dry. (pump.tests)
 - That a valve is as free as plain hose along its arrow, but for full hoses between open tanks, where
   it's proved. (valve.tests)
 - That step after step gets all the air out of a hose with no high point, so that its tanks come
@@ -290,9 +302,9 @@ of the prick, except in a sealed group, which takes whole hoses.
 - Where drops fly and land, how bubbles and loose water slide in a hose, and how dyes mix.
 - What each tool does, including random tinkering with every example, and that each example does what it says.
   The seven older examples have just the amounts after a minute that they had before there were pumps.
-- Which corner a press picks up, and the height that the pointer asks for. Also that tanks which
-  `Tank.touches` lets stand are two cells apart, which is tried on random flasks as their rims are moved.
-  (tools/rim.tests, rims.tests, resizing.tests)
+- Which corner a press picks up, that the rim then follows the pointer, and that the earlier shape is the
+  one that the tank had at the press. Also that tanks which pass the gap check are two cells apart, which
+  is tried on random flasks as their rims are moved. (tools/rim.tests, rims.tests, resizing.tests)
 - That a pump spins only while something is going through it. (scenery/flaps.tests, plumbing.tests)
 - That no tool puts a pump or a valve on the other, an end or a prick. A reload checks that too.
 - That any rig you can make passes those checks and runs on the same, and when the page keeps it.
