@@ -68,3 +68,63 @@ Each of these was seen, and looks deliberate.
   give the limit.
 - **Should a tank's pinholes stop with it at 1,000 cells?** Dragged higher, the tank stops and its hole
   goes on up into the air. This one was tried only in a test, and would take many drags on the page.
+
+## 2027-01-09, a second look, at 232f935
+
+This one looked where the first didn't: at held keys, small windows, pricks, and rims with lids on. The
+code is the same, so the bugs and questions above still stand.
+
+Tried, with no fault found:
+
+- 8,000 random rigs with pumps, pricks and dragged hoses, and 4,000 of them again with lids dragged up or
+  down. A reload took them all. In those that came to rest, no hose between open tanks held back more than
+  a cell of water, unless it had a valve or a high point.
+- A prick or a bubble at each joint of a strong siphon, with its outlet in a bucket and in the air.
+- Two hours of each example. Those with a tap or a pump were still running, and a reload took them all.
+- On the page: strokes that leave the bench, flasks drawn with folds in them, and dark mode.
+
+Each bug below was seen on the page, in Chromium with a software GPU. Places are as above.
+
+### Bugs
+
+**1. Holding a key down loses the rig for good, since it uses up all of Undo.**
+
+- Input: on Bare wall, draw a tank from (-20, 10) to (20, 40). Hold A until it has repeated 50 times,
+  which takes about two seconds on a usual keyboard. Then click Undo until it's disabled.
+- Right: Undo brings the tank back. The key was pressed once, and README.md says that a press is one step
+  of Undo. Start again asks nothing, so Undo is all that guards a rig from it.
+- Seen: Undo goes back through 50 bare walls, and stops. The tank is in none of them, and the rig that the
+  browser kept has been replaced too. Holding the right arrow on the row of examples does the same.
+
+**2. The bench vanishes in a small, low window, such as a small phone held sideways.**
+
+- Input: open the page in a window of 640 by 360, or 667 by 375. A laptop's 1366 by 660 at 200% zoom comes
+  to 683 by 330, so that was tried too.
+- Right: the bench is in sight, or can be scrolled to. README.md says that the view takes in every tank
+  "in any window". At 720 by 400, the bench is 215 pixels high.
+- Seen: the bench is 5 pixels high at 667 by 375, and 0 in the other two. The examples, tools and totals
+  fill the window. The page doesn't scroll, and has no message.
+
+**3. A tab in which nothing is moving saves over another tab's work, if it has a tap that's waiting.**
+
+- Input: on Bare wall, draw a tank from (-50, 10) to (-40, 20), and put its lid on. Fit a tap inside it at
+  (-45, 17), and wait 15 seconds. The tap has stopped by then, at 128 units, as rule 8 says. Open the page
+  in a second window, draw a tank there from (0, 10) to (30, 40), and close that window. Wait three
+  seconds, and reload the first.
+- Right: there are two tanks. README.md says that "a tab in which nothing happens doesn't save". There are
+  two if the tap is turned off before the second window is opened.
+- Seen: the new tank is gone, with no warning, though the first window's totals never changed. The first
+  review's question was about running water, and here none runs.
+
+### For the owner to decide
+
+- **Should a weak siphon sweep out a low bubble?** Rule 3 says that one which is below the source's surface,
+  on the way down, is swept out. Draw tanks from (-55, 10) to (-25, 50) and from (5, 10) to (35, 50), and
+  pour into them for 15 and 13.5 seconds. Draw a hose through (-40, 13), (-40, 65), (20, 65) and (20, 13).
+  Pause, prime it, put a bubble at (20, 20), and go on. The bubble is 20 cells below the source's surface,
+  but it rises to the top and locks the hose. The higher tank gains 16 units from the lower, and they rest
+  3.2 cells apart. A real bubble could do that too, so it may be the rule that should change.
+- **Is it all right that a hose between jars of very thin air may never rest?** In 3 of the 4,000 rigs with
+  dragged lids, one was still moving after 15 minutes, with no pump or tap running. Each joined jars at a
+  third of the room's pressure or less. README.md tells of trembling only in a stretched hose. This one was
+  tried only in a test.
