@@ -91,8 +91,8 @@ Each bug below was seen on the page, in Chromium with a software GPU. Places are
 
 - Input: on Bare wall, draw a tank from (-20, 10) to (20, 40). Hold A until it has repeated 50 times,
   which takes about two seconds on a usual keyboard. Then click Undo until it's disabled.
-- Right: Undo brings the tank back. The key was pressed once, and README.md says that a press is one step
-  of Undo. Start again asks nothing, so Undo is all that guards a rig from it.
+- Right: Undo brings the tank back, as it does after a short press of A. Start again asks nothing, so Undo
+  is all that guards a rig from it, and the key was pressed only once.
 - Seen: Undo goes back through 50 bare walls, and stops. The tank is in none of them, and the rig that the
   browser kept has been replaced too. Holding the right arrow on the row of examples does the same.
 
