@@ -3,6 +3,8 @@ import shading { vec2 }
 import ./bench { Bench }
 import ./current { Arrival }
 import ./examples { run_for }
+import ./dye { Dye }
+import ./physics
 import ./rig { Rig }
 import ./tap { Tap }
 import ./tools/sketch { draw }
@@ -58,4 +60,78 @@ test "a bend that's below the upper tank's surface needs no priming" {
   rig.tanks[0].water = rig.tanks[0].shape.capacity()
   var bench = Bench(rig)
   expect_drains_to_mouth(edit bench)
+}
+
+// ## Any hose, with any water in it
+
+// One of nine heights, which are few enough that a hose often runs level between two of them.
+type Rung = Int where 0 <= it <= 8
+
+// A tank's hose ends at `mouth`, and it's filled to `level`.
+data Well { mouth: Rung, level: Rung }
+
+fn height_of(rung: Rung) -> F32 { F32(6 + rung * 8) }
+
+// Two tanks that are too tall to spill, on each side of x = 0, and a hose between them. From its
+// start, `runs` gives the lengths of air and of water by turns, and the rest is air.
+fn between_wells(wells: [Well; 2], bends: [Rung; 4], runs: [u8]) -> Rig {
+  var rig = Rig {}, slot = 0
+  for k, x in [F32(-60), 60] {
+    draw(edit rig, :tank, [(x - 15, 3), (x + 15, 160)])
+    rig.tanks[k].water = rig.tanks[k].shape.volume_to(6 + wells[k].level * 8)
+  }
+
+  rungs = [wells[0].mouth] + bends[..] + [wells[1].mouth]
+  draw(edit rig, :hose, List.filled_by(6, k => (F32(k * 24 - 60), height_of(rungs[k]))))
+  for turn, length in runs {
+    next = min(slot + length, rig.hoses[0].parcels.size)
+    if turn % 2 == 1 {
+      rig.hoses[0].parcels[slot..next].fill(:water(Dye.pink.tint()))
+    }
+
+    slot = next
+  }
+
+  rig
+}
+
+// The joints at which a hose turns down, having last gone up.
+fn high_points(heights: [Int]) -> List<Size> {
+  var joints = List<Size>(), has_climbed = false
+  for k in 1..heights.size {
+    if has_climbed and heights[k] < heights[k - 1] { joints.push(k - 1) }
+    if heights[k] != heights[k - 1] { has_climbed = heights[k] > heights[k - 1] }
+  }
+
+  joints
+}
+
+// All the water between the first tank and this joint.
+fn held_before(rig: Rig, joint: Size) -> Int {
+  rig.tanks[0].water
+    + rig.room.drops.count(drop => drop.at.x < 0)
+    + rig.hoses[0].parcels[..joint].count(parcel => parcel.is_water())
+}
+
+// In one step, water is pushed along by up to 16 parcels, slides by 2, and makes way for air by 1.
+const farthest_move = 19
+
+test "in no step does water get past a high point that none had come near" (
+  wells: [Well; 2],
+  bends: [Rung; 4],
+  runs: [u8; 4],
+) {
+  set_time_limit(120s)
+  var rig = between_wells(wells, bends, runs[..each(0, 4)]), arrivals = List<Arrival>()
+  crests = high_points(rig.hoses[0].heights.map(height => Int(height)))
+  for _ in 0..600 {
+    dry = crests.filter(joint => {
+      parcels = rig.hoses[0].parcels
+      parcels[joint - farthest_move..joint + farthest_move].all(parcel => parcel.is_air())
+    })
+
+    before = dry.map(joint => held_before(rig, joint))
+    physics.step(edit rig, edit arrivals)
+    expect dry.map(joint => held_before(rig, joint)) == before
+  }
 }

@@ -4,9 +4,10 @@ import shading { Vec2 }
 import ./current { Place }
 import ./drop { Drop }
 import ./flow { Mouth, Parcel }
-import ./hose { Hose, Opening, Side }
+import ./hose { Hose, Opening, Side, Stretch }
 import ./relays { Leg }
 import ./rig { Rig }
+import ./slugs { Slide }
 import ./tank { Tank }
 import ./units { Height }
 import ./valve { Valve }
@@ -323,6 +324,21 @@ pub spec fn fits_its_water(tank: Tank) -> Bool {
 
 spec fn is_brimming(tank: Tank) -> Bool {
   not tank.is_sealed() and tank.water >= tank.shape.rows.sum()
+}
+
+// Whether all the empty hose that a slide takes water through is level or downhill. Then it gets
+// past no high point that the water hasn't already climbed to.
+pub spec fn skips_no_climb(hose: Hose, stretch: Stretch, slide: Slide) -> Bool {
+  (from, to): (Int, Int) = match slide {
+    :along(tail, nose) => (tail, nose)
+    :out(tail, :start) => (tail, stretch.start.joint - 1)
+    :out(tail, :end) => (tail, stretch.end.joint)
+  }
+
+  (every k in from + 1..to { hose.parcels[k].is_water() or hose.heights[k + 1] <= hose.heights[k] })
+    and every k in to + 1..from {
+      hose.parcels[k].is_water() or hose.heights[k] <= hose.heights[k + 1]
+    }
 }
 
 // Whether air in this parcel of a stretch can bubble out of its start. That has to be under water,

@@ -3,6 +3,7 @@
 import ./backflow { may_slide }
 import ./flow { Mouth }
 import ./hose { Hose, Side, Stretch }
+import ./laws { skips_no_climb }
 
 // Water moves on by taking the parcel at its `tail` and putting it at its `nose`. If that would be
 // outside the stretch, the parcel drips from the opening on that side.
@@ -21,6 +22,7 @@ pub fn slides_in(
   is_still: Bool,
 ) -> List<Slide> {
   claim result.all(slide => may_slide(hose, stretch, slide))
+  claim result.all(slide => skips_no_climb(hose, stretch, slide))
 
   var slides = List<Slide>(), from = stretch.start.joint
   while from < stretch.end.joint {
