@@ -38,7 +38,7 @@ row of one-unit parcels. The usual view is about 90 cells high.
    a prick above the source's surface stops it. Lower than that on the way down, a bubble is swept
    out and a prick leaks. With a running pump, read that as if the source's surface were higher by
    the pump's strength, or lower by it if the pump points at the source. So a pump lifts no more than
-   its strength.
+   its strength. **No water gets past a hose's high point without first climbing to it.**
 4. **Water at rest in open, connected tanks stands level within one cell.** Connected means by
    a hose that isn't pinched or locked, with both ends under water, or by a chain of them. Tanks along
    the chain may have lids. If the hoses are full and have running pumps, the tanks rest as far apart
@@ -210,9 +210,8 @@ that aren't.
 
 **Siphons and pumps** (rules 3 and 10)
 
-These say when a hose may take water in, and how hard it's driven. They don't say where that water goes
-next, by sliding inside the hose or as a jet from its end. So it isn't proved that no water gets past a
-break in the column, or that none ends up higher than a pump's strength.
+These say when a hose may take water in, how hard it's driven, and how water moves inside it. They don't
+say where a jet from its end goes. So it isn't proved that no water ends up higher than a pump's strength.
 
 - A hose takes water from a tank only by an end that's under water, and only while the unbroken column
   from there ends below that tank's surface. If the column reaches into another tank, that one's surface
@@ -222,6 +221,9 @@ break in the column, or that none ends up higher than a pump's strength.
 - The one exception is a chain of hoses through lidded tanks, which can relay water as if it were one
   hose. Each hose in it is full, isn't pinched, has both ends under water and has no valve against the
   flow. The water goes from an open tank to a lower one, counting each pump on the way once. (`may_relay`)
+- A push moves each parcel on by one, and none overtakes another. No slide that's picked takes water
+  uphill through empty hose, so none skips the climb to a high point. (`Hose.push`, and `skips_no_climb`
+  in laws.stet, claimed in slugs.stet)
 - A full hose passes on the whole difference in pressure, plus its pump's strength, if it moves at all.
   (flow.stet)
 - While the front of any water is about to climb more than a pump's strength above the source, the pump
@@ -283,6 +285,8 @@ to run.
 ## What's only tested
 
 - That a hose with a drive does make its moves, so that siphons run and tanks come to rest.
+- That a whole step, with its pushes, slides and venting together, gets no water past a dry high point.
+  That's tried on random hoses with any water in them. (crests.tests)
 - That open tanks come level when there are lidded tanks between them, or as far apart as their pumps
   and valves should hold them. (locks.tests, relays.tests)
 - That a pump drives air and a broken column, and that step after step gets no water higher than its

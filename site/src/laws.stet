@@ -335,10 +335,10 @@ pub spec fn skips_no_climb(hose: Hose, stretch: Stretch, slide: Slide) -> Bool {
     :out(tail, :end) => (tail, stretch.end.joint)
   }
 
-  (every k in from + 1..to { hose.parcels[k].is_water() or hose.heights[k + 1] <= hose.heights[k] })
-    and every k in to + 1..from {
-      hose.parcels[k].is_water() or hose.heights[k] <= hose.heights[k + 1]
-    }
+  every k, parcel in hose.parcels {
+    rise = hose.heights[k + 1] - hose.heights[k]
+    parcel.is_water() or not ((from < k < to and rise > 0) or (to < k < from and rise < 0))
+  }
 }
 
 // Whether air in this parcel of a stretch can bubble out of its start. That has to be under water,

@@ -70,19 +70,24 @@ fn slide_slug(hose: Hose, stretch: Stretch, from: Size, to: Size) -> Slide? {
 }
 
 // Water that's joined to a tank's can't slide. But if it ends at the top of a bubble, its last
-// parcel falls to the bottom, and so the bubble rises.
+// parcel falls toward the bottom, and so the bubble rises. It lands where the hose turns uphill, if
+// that comes first.
 fn fall_forward(hose: Hose, stretch: Stretch, top: Size) -> Slide? {
   bottom = top + try hose.parcels[top..stretch.end.joint].find_where(parcel => parcel.is_water())
-  if can_fall(hose, top, top - 1, bottom) { :along(top - 1, bottom - 1) } else { none }
+  var landing = top
+  while landing < bottom and hose.heights[landing + 1] <= hose.heights[landing] { landing += 1 }
+  if can_fall(hose, top, top - 1, landing, bottom) { :along(top - 1, landing - 1) } else { none }
 }
 
 fn fall_backward(hose: Hose, stretch: Stretch, top: Size) -> Slide? {
   first = stretch.start.joint
   bottom = first + 1 + try hose.parcels[first..top].find_last_where(parcel => parcel.is_water())
-  if can_fall(hose, top, top + 1, bottom) { :along(top, bottom) } else { none }
+  var landing = top
+  while landing > bottom and hose.heights[landing - 1] <= hose.heights[landing] { landing -= 1 }
+  if can_fall(hose, top, top + 1, landing, bottom) { :along(top, landing) } else { none }
 }
 
-fn can_fall(hose: Hose, top: Size, behind: Size, bottom: Size) -> Bool {
+fn can_fall(hose: Hose, top: Size, behind: Size, landing: Size, bottom: Size) -> Bool {
   hose.heights[behind] >= hose.heights[top]
-    and hose.heights[top] - hose.heights[bottom] > stickiness
+    and hose.heights[top] - max(hose.heights[landing], hose.heights[bottom]) > stickiness
 }

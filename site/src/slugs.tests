@@ -31,6 +31,14 @@ test "a bubble rises through water that's joined to a tank's" {
     == [:along(3, 1)]
 }
 
+test "water that falls through a bubble gets no farther than the first dip" {
+  dipping: List<F32> = [9, 8, 7, 6, 7, 5, 4]
+  expect slides(hose_of(dipping, "~....~"), start: under_water, end: under_water) == [:along(0, 2)]
+  expect slides(hose_of(dipping.reversed(), "~....~"), start: under_water, end: under_water)
+    == [:along(5, 3)]
+  expect slides(hose_of([8, 8, 8, 9, 5, 4], "~...~"), start: under_water, end: under_water) == []
+}
+
 test "water and air don't swap places across a valve, whichever way it points" {
   var hose = hose_of([9, 8, 7, 6, 5], "~.~~")
   toward = each(Side.start, :end)
