@@ -6,7 +6,7 @@ import ./flow { Mouth, Parcel }
 import ./hose { Hose, Opening, Side, Stretch }
 import ./laws {
   can_bubble_out, higher_side, is_against_valve, is_fed, is_shut, keeps_to_itself,
-  loses_only_to_hoses, may_siphon, passes_a_unit, step_between, water_at,
+  loses_only_to_hoses, may_deliver, may_siphon, passes_a_unit, step_between, water_at,
 }
 import ./rig { Rig }
 import ./seals { keeps_seals }
@@ -114,6 +114,9 @@ fn move_parcel(edit rig: Rig, place: Place, edit arrivals: List<Arrival>) {
       may_siphon(old rig, place, :start, index) or may_siphon(old rig, place, :end, index)
     }
   }
+
+  // No pump puts water out higher than its strength, however little else the hose has in it.
+  claim before deliver(_, _, side, parcel) { parcel.is_air() or may_deliver(old rig, place, side) }
 
   // Open tanks that are joined by water and aren't level pass a unit from the higher to the lower,
   // counting any pump, unless a valve is against it.

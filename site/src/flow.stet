@@ -98,7 +98,7 @@ pub fn drive(
 }
 
 // While the front of any water is about to climb more than a pump's strength above the source, a
-// stretch is driven that way only as hard as it would be with no pump.
+// stretch isn't driven that way at all, even by the weight of other water in it.
 pub proof fn no_pump_lifts_past_its_strength(
   parcels: [Parcel],
   heights: [Height],
@@ -108,22 +108,21 @@ pub proof fn no_pump_lifts_past_its_strength(
   strength: Size,
   joint: Size,
 ) {
-  require heights.size == parcels.size + 1 and 0 < joint < parcels.size
+  require heights.size == parcels.size + 1 and 0 < joint < parcels.size and strength > 0
 
-  spec plain = drive(parcels, heights, start, end, grain: grain)
   spec lift = start.air_pressure - end.air_pressure
   claim if parcels[joint - 1].is_water()
       and parcels[joint].is_air()
       and heights[joint + 1]
         > max(heights[joint], heights[0] + start.depth + max(lift, 0) + strength) {
-    drive(parcels, heights, start, end, grain: grain, boost: strength) <= max(plain, 0)
+    drive(parcels, heights, start, end, grain: grain, boost: strength) <= 0
   }
 
   claim if parcels[joint].is_water()
       and parcels[joint - 1].is_air()
       and heights[joint - 1]
         > max(heights[joint], heights[parcels.size] + end.depth + max(-lift, 0) + strength) {
-    drive(parcels, heights, start, end, grain: grain, boost: -strength) >= min(plain, 0)
+    drive(parcels, heights, start, end, grain: grain, boost: -strength) >= 0
   }
 }
 

@@ -229,6 +229,28 @@ pub spec fn may_siphon(rig: Rig, place: Place, inlet: Side, tank: Int) -> Bool {
     })
 }
 
+// Whether water may be pushed out of a stretch on this side. If a running pump points there, the
+// opening can be no more than its strength above the source's surface, or above the inlet if that's
+// higher. Nor can the surface of a tank there, if the inlet is in a tank too. Trapped air adds to
+// that as it does for a siphon.
+pub spec fn may_deliver(rig: Rig, place: Place, side: Side) -> Bool {
+  pumped = pumping(rig, place, side.opposite())
+  if pumped <= 0 { return true }
+  hose = rig.hoses[place.hose]
+  stretch = hose.stretches[place.stretch]
+  (source, outlet) = (stretch.opening(side.opposite()), stretch.opening(side))
+  lift = air_pressure_at(rig, source) - air_pressure_at(rig, outlet)
+  reach = level_at(rig, hose, source) + max(lift, 0) + pumped
+  hose.heights[outlet.joint] <= reach
+    and (source.tank is none or level_at(rig, hose, outlet) <= reach)
+}
+
+// The height of an opening, or of the surface if there's one over it.
+spec fn level_at(rig: Rig, hose: Hose, opening: Opening) -> Int {
+  height = hose.heights[opening.joint]
+  if opening.tank is some(index) { max(height, rig.tanks[index].surface()) } else { height }
+}
+
 // Whether water may be relayed along this way: from an open tank, by full hoses and through any
 // lidded tanks, to an open one whose surface is lower. The pumps on the way count, each of them
 // once, as if the first surface were higher by what they add up to.

@@ -2,13 +2,16 @@
 import shading { vec2 }
 import ./bench { Bench }
 import ./current { Arrival }
-import ./pump { Pump }
-import ./rig { Rig }
+import ./hose { Side }
+import ./pump { Pump, Strength, twin }
+import ./rig { Rig, hose_through }
 import ./route
 import ./tap { Tap }
 import ./tools/sketch { draw }
 import ./units { to_cells }
-import ./physics
+import ./valve { Valve }
+import ./dye { Dye }
+import ./physics { rig_of }
 
 // Fits a pump to the first hose, at its nearest joint.
 fn fit_pump(edit rig: Rig, x: F32, y: F32) {
@@ -79,4 +82,135 @@ test "a pumped fountain starts high, and stays within its strength down to the l
   }
 
   expect rig.tanks[0].surface() == 500 and rig.hoses[0].water() == 0
+}
+
+test "a pump doesn't push water out of a primed hose's high end, however many bubbles lighten it" {
+  var rig = rig_of([twin(0, 5)], [hose_through([(0, 21), (0, 100)])])
+  rig.prime(0, Dye.blue.tint())
+  for joint in 100..300 by 14 { rig.blow_bubble(0, joint) }
+  fit_pump(edit rig, 0, 30)
+  drained = rig.room.drained
+  physics.run_for(edit rig, 10)
+  expect rig.room.released == 0 and rig.room.drained == drained
+}
+
+test "a pump still blows the room's air into a tank that's far above its inlet" {
+  hose = hose_through([(-40, 5), (-40, 90), (0, 90), (0, 60)])
+  var rig = rig_of([twin(0, 55)], [hose])
+  physics.run_for(edit rig, 5)
+  expect rig.hoses[0].water() > 50
+  fit_pump(edit rig, -40, 30)
+  physics.run_for(edit rig, 5)
+  expect rig.hoses[0].water() == 0 and rig.hoses[0].stretches[0].traveled > 1000
+}
+
+// ## Any dry hose, with any pump
+
+// A height, from the bench top to a tenth more than a pump's strength above a mouth at 21.
+type Percent = Int where 0 <= it <= 110
+
+fn height_at(percent: Percent, strength: Strength) -> F32 {
+  4 + F32(percent * (17 + strength.cells)) / 100
+}
+
+// A hose runs from a shallow source through its `bends`. It ends in the air, or in a narrow tank
+// that's filled to `catch_level`, though never past the pump's reach. The other places are so many
+// joints from the source.
+data Works {
+  bends: [Percent; 5],
+  strength: Strength,
+  is_drawn_backward: Bool,
+  valve: u8?,
+  prick: u16?,
+  catch_level: Percent?,
+}
+
+fn Works.rig(self) -> Rig {
+  var rig = Rig { tanks: [twin(0, 1)] }
+  if @catch_level is some(percent) {
+    draw(edit rig, :tank, [(148, 3), (152, 160)])
+    rig.tanks[1].water = (height_at(min(percent, 100), @strength) - 3).to_int_clamped(0, 160) * 16
+  }
+
+  points =
+    [(F32(0), F32(21))] + List.filled_by(5, k => (F32(k + 1) * 30, height_at(@bends[k], @strength)))
+  rig.add_hose(hose_through(if @is_drawn_backward { points.reversed() } else { points }))
+  edit hose = rig.hoses[0]
+  (toward, last) = (if @is_drawn_backward { Side.start } else { Side.end }, hose.parcels.size)
+  joints = [10, 20 + Int(@valve else 0), 300 + Int(@prick else 0) % (last - 300)].map(along => {
+    if @is_drawn_backward { last - along } else { along }
+  })
+
+  hose.pump = Pump { joint: joints[0], toward, strength: @strength }
+  if @valve is not none { hose.valve = Valve { joint: joints[1], toward } }
+  if @prick is not none { hose.prick(joints[2]) }
+  rig.reconnect()
+  rig
+}
+
+// That of any water, whether it's in a tank, in the hose or in flight.
+fn highest_water(rig: Rig) -> F32 {
+  var highest: F32 = 0
+  for tank in rig.tanks { highest = max(highest, to_cells(tank.surface())) }
+  for drop in rig.room.drops { highest = max(highest, drop.at.y) }
+  hose = rig.hoses[0]
+  for slot, parcel in hose.parcels {
+    if parcel.is_water() { highest = max(highest, hose.path[slot].y) }
+  }
+
+  highest
+}
+
+// The source gets `burst` units at a time, so the pump draws water and air by turns.
+fn expect_within_reach(works: Works, burst: u8) {
+  var rig = works.rig(), arrivals = List<Arrival>(), level: F32 = 21
+  for count in 0..20 * 60 {
+    if count % (2 * Int(burst) + 2) == 0 { rig.tanks[0].water += 1 + Int(burst) }
+    level = max(level, to_cells(rig.tanks[0].surface()))
+    physics.step(edit rig, edit arrivals)
+    expect highest_water(rig) <= level + F32(works.strength.cells) + 1
+  }
+}
+
+test "no water gets more than a pump's strength above its source, by any way at all" (
+  works: Works,
+  burst: u8,
+) {
+  set_time_limit(120s)
+  expect_within_reach(works, burst)
+}
+
+const plain = Works {
+  bends: [20; 5],
+  strength: :medium,
+  is_drawn_backward: false,
+  valve: none,
+  prick: none,
+  catch_level: none,
+}
+
+test "a pump that sucks air doesn't fill a tank past its strength from below" {
+  expect_within_reach(Works { ..plain, bends: [30, 40, 50, 60, 70], catch_level: 100 }, 0)
+}
+
+test "water that a pump has lifted doesn't fall, and drive the water ahead of it higher" {
+  works = Works { ..plain, bends: [4, 41, 5, 6, 105], is_drawn_backward: true, valve: 111 }
+  expect_within_reach(works, 119)
+}
+
+test "no drip from a prick leaps past a stalled pump's strength" {
+  var rig = rig_of([], [hose_through([(0, 20), (0, 45), (20, 40), (60, 39.8)])])
+  edit hose = rig.hoses[0]
+  hose.pump = Pump { joint: 10, strength: :low }
+  prick = route.nearest(hose.path, vec2(22, 40)).0
+  hose.prick(prick)
+  hose.parcels[prick - 30..prick].fill(:water(Dye.blue.tint()))
+  hose.parcels[82..86].fill(:water(Dye.blue.tint()))
+  var arrivals = List<Arrival>()
+  for _ in 0..120 {
+    physics.step(edit rig, edit arrivals)
+    expect rig.room.drops.all(drop => drop.at.y <= 41)
+  }
+
+  expect rig.room.released > 0
 }
