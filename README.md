@@ -68,9 +68,13 @@ row of one-unit parcels. The usual view is about 90 cells high.
 10. **A running pump adds its strength to the push along its arrow:** 20, 50 or 100 cells of water. It
     drives water and air alike, and none slips back while it does. It makes neither, so rules 1 and 2
     stand. It stalls when the push against it equals its strength, and a greater push drives the hose
-    backward. Switched off, it's plain hose. It gives no help while the front of any water is about to
-    climb more than its strength above the source's surface, or above the inlet if that's in the air. So
-    a pump that sucks air can't blow loose water any higher, and only gurgles.
+    backward. Switched off, it's plain hose.
+11. **Unless trapped air helps, a pump delivers no water more than its strength above its source's
+    surface, within one cell, even as a jet.** If the inlet is in the air, that's counted from the inlet.
+    The pump stalls while the front of any water is about to climb higher, or water is about to leave by
+    a higher opening or into a tank whose surface is higher. Its jet is slowed to stay below that height.
+    So a pump that sucks air can't blow loose water any higher, and only gurgles. One whose inlet is in
+    no tank has no source, and can still clear an end that's under water to blow bubbles there.
 
 A pinch stops a pumped hose too. A pump or a valve acts only on its own side of a prick.
 
@@ -146,8 +150,9 @@ flows while it's closed. It's kept after each finished change, and once a second
 - A pump can stall on a dry hose whose outlet is deep under water, since blowing the air out under 29
   cells of water takes 29 cells of push. Air on the way down from a high point adds to the push against
   it too. Prime clears both.
-- A pump that sucks air can't blow loose water higher than its strength (rule 10), though a real one
-  would. So water that's lying in a dip higher up than that stops it, until it's drained.
+- A pump that sucks air can't blow loose water higher than its strength (rule 11), though a real one
+  would. So water that's lying in a dip higher up than that stops it, until it's drained. If its inlet is
+  in a tank, so does water in an end that's under a surface higher than that.
 - A few drops can stand on a valve that points down, until they're a third of a cell deep.
 - Very rarely, water with a bubble in it trembles by one parcel in a stretched hose, and never rests.
 - A lid can squeeze air to a fraction of its room, but it presses no harder than 12.5 atmospheres.
@@ -208,10 +213,10 @@ that aren't.
 - No tap, jug or tool adds a unit to a lidded tank that's full to its rim, or whose air presses 100
   cells. A tank that's short of both limits can take more. (`has_taken_in` in laws.stet, tank.stet)
 
-**Siphons and pumps** (rules 3 and 10)
+**Siphons and pumps** (rules 3, 10 and 11)
 
-These say when a hose may take water in, how hard it's driven, and how water moves inside it. They don't
-say where a jet from its end goes. So it isn't proved that no water ends up higher than a pump's strength.
+These say when a hose may take water in or drive it out, how hard it's driven, and how water moves inside
+it. How high a jet flies is only tested.
 
 - A hose takes water from a tank only by an end that's under water, and only while the unbroken column
   from there ends below that tank's surface. If the column reaches into another tank, that one's surface
@@ -226,8 +231,11 @@ say where a jet from its end goes. So it isn't proved that no water ends up high
   in laws.stet, claimed in slugs.stet)
 - A full hose passes on the whole difference in pressure, plus its pump's strength, if it moves at all.
   (flow.stet)
-- While the front of any water is about to climb more than a pump's strength above the source, the pump
-  adds nothing to the drive along its arrow. Trapped air shifts that limit as above. (flow.stet)
+- While the front of any water is about to climb more than a pump's strength above the source, the hose
+  has no drive along the pump's arrow. Trapped air shifts that limit as above. (flow.stet)
+- Nor has it any while the next parcel out is water, and the opening or the surface over it is higher than
+  that. The exception is an end under water, if the inlet is in no tank. (`may_deliver` in laws.stet,
+  claimed in current.stet)
 
 **Valves** (rule 9)
 
@@ -291,6 +299,8 @@ to run.
   and valves should hold them. (locks.tests, relays.tests)
 - That a pump drives air and a broken column, and that step after step gets no water higher than its
   strength inside the hose. That's tried on random hoses that begin dry. (pump.tests)
+- That no water gets more than a cell higher than that as a jet, as a drip or in a tank. That's tried on
+  random dry hoses too, with valves, pricks and tanks to fill. (lifts.tests)
 - That a valve is as free as plain hose along its arrow, but for full hoses between open tanks, where
   it's proved. (valve.tests)
 - That step after step gets all the air out of a hose with no high point, so that its tanks come

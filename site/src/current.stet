@@ -78,6 +78,12 @@ pub fn drive_in(rig: Rig, place: Place) -> Int {
       == (step.abs() <= flow.water_slack or is_against_valve(rig, place, higher_side(step)))
   }
 
+  // No pump drives water out higher than its strength, however little else the hose has in it.
+  spec span = rig.hoses[place.hose].stretches[place.stretch]
+  spec parcels = rig.hoses[place.hose].parcels
+  claim if result > 0 and parcels[span.end.joint - 1].is_water() { may_deliver(rig, place, :end) }
+  claim if result < 0 and parcels[span.start.joint].is_water() { may_deliver(rig, place, :start) }
+
   hose = rig.hoses[place.hose]
   stretch = hose.stretches[place.stretch]
   if hose.is_pinched(stretch) { return 0 }
@@ -88,15 +94,40 @@ pub fn drive_in(rig: Rig, place: Place) -> Int {
   if drive == 0 or is_stopped(rig.tanks, hose, stretch, inlet) { 0 } else { drive }
 }
 
-// Whether nothing can be pushed in from this side, however hard: against a valve, or to force water
-// into a jar with no room. If pumps have sucked out all its air, there's none to push back.
+// Whether nothing can be pushed in from this side, however hard: against a valve, to put water out
+// higher than a pump may send it, or to force water into a jar with no room. If pumps have sucked
+// out all its air, there's none to push back.
 fn is_stopped(tanks: [Tank], hose: Hose, stretch: Stretch, inlet: Side) -> Bool {
   if hose.is_checked(stretch, inlet) { return true }
   outlet = inlet.opposite()
+  if hose.parcels[stretch.slot(outlet, 0)].is_air() { return false }
+  if headroom(tanks, hose, stretch, outlet) is some(room) and room < 0 { return true }
   index = stretch.opening(outlet).tank else return false
-  tanks[index].is_sealed()
-    and hose.parcels[stretch.slot(outlet, 0)].is_water()
-    and tanks[index].air_room() == 1
+  tanks[index].is_sealed() and tanks[index].air_room() == 1
+}
+
+// If a running pump points at this side, how much higher it may send the water that leaves there.
+// That's counted from any surface over the opening, since the water would raise it.
+fn headroom(tanks: [Tank], hose: Hose, stretch: Stretch, side: Side) -> Int? {
+  strength = hose.boost_in(stretch) * side.sign()
+  if strength <= 0 { return none }
+  (inlet, outlet) = (stretch.opening(side.opposite()), stretch.opening(side))
+  (source, far) = (mouth(tanks, hose, inlet), mouth(tanks, hose, outlet))
+
+  // To blow the room's air into a tank, it first has to push that tank's own water out of the hose.
+  if inlet.tank is none and far.is_under_water() { return none }
+  flow.ceiling_of(hose.heights[inlet.joint], source, far, strength)
+    - (hose.heights[outlet.joint] + far.depth)
+}
+
+// A jet is fast enough to rise four fifths as high as the water that drives it.
+fn jet_speed(head: Int) -> F32 { sqrt(1.6 * gravity * to_cells(head)) }
+
+// Slows what leaves by this side, if it would fly higher than a pump may send it.
+fn held_down(rig: Rig, place: Place, side: Side, speed: F32) -> F32 {
+  hose = rig.hoses[place.hose]
+  room = headroom(rig.tanks, hose, hose.stretches[place.stretch], side) else return speed
+  min(speed, jet_speed(max(room, 0)))
 }
 
 fn mouth(tanks: [Tank], hose: Hose, opening: Opening) -> Mouth {
@@ -115,9 +146,6 @@ fn move_parcel(edit rig: Rig, place: Place, edit arrivals: List<Arrival>) {
     }
   }
 
-  // No pump puts water out higher than its strength, however little else the hose has in it.
-  claim before deliver(_, _, side, parcel) { parcel.is_air() or may_deliver(old rig, place, side) }
-
   // Open tanks that are joined by water and aren't level pass a unit from the higher to the lower,
   // counting any pump, unless a valve is against it.
   claim if step_between(old rig, place) is some(step) and step.abs() > flow.water_slack {
@@ -128,14 +156,12 @@ fn move_parcel(edit rig: Rig, place: Place, edit arrivals: List<Arrival>) {
   drive = drive_in(rig, place)
   if drive == 0 { return }
   inlet: Side = if drive > 0 { :start } else { :end }
+  speed = held_down(rig, place, inlet.opposite(), jet_speed(drive.abs()))
   incoming = draw(edit rig, place, inlet) else return
   edit hose = rig.hoses[place.hose]
   stretch = hose.stretches[place.stretch]
   outgoing = hose.push(stretch, inlet, incoming)
   hose.stretches[place.stretch].traveled += if drive > 0 { 1 } else { -1 }
-
-  // A jet is fast enough to rise four fifths as high as the water that drives it.
-  speed = sqrt(1.6 * gravity * to_cells(drive.abs()))
   deliver(edit rig, place, inlet.opposite(), outgoing, speed, edit arrivals)
 }
 
@@ -169,9 +195,10 @@ fn apply_slide(edit rig: Rig, place: Place, slide: Slide, edit arrivals: List<Ar
   match slide {
     :along(tail, nose) => rig.hoses[place.hose].parcels.swap(tail, nose)
     :out(tail, side) => {
+      speed = held_down(rig, place, side, 20)
       bubble = draw_air(edit rig, place, side) else return
       drip = replace(edit rig.hoses[place.hose].parcels[tail], bubble)
-      deliver(edit rig, place, side, drip, 20, edit arrivals)
+      deliver(edit rig, place, side, drip, speed, edit arrivals)
     }
   }
 }

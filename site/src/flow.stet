@@ -91,9 +91,11 @@ pub fn drive(
   }
 
   // A pump drives water and air alike, so a bubble takes nothing from its share.
-  is_helping = boost != 0 and not would_overlift(parcels, heights, start, end, boost)
-  if is_helping or boost < 0 { forward += boost }
-  if is_helping or boost > 0 { backward -= boost }
+  (forward, backward) = (forward + boost, backward - boost)
+  if boost != 0 and would_overlift(parcels, heights, start, end, boost) {
+    if boost > 0 { forward = 0 } else { backward = 0 }
+  }
+
   if forward > slack { forward } else if backward > slack { -backward } else { 0 }
 }
 
@@ -133,8 +135,13 @@ fn past_bubble(push: Int, source: Mouth, outlet: Mouth, climb: Int = 0) -> Int {
   min(push, source.pressure() - climb - min(source.air_pressure, outlet.air_pressure))
 }
 
-// Loose water is light, so a pump that sucks air could blow it to any height. So it gives no help
-// while the front of any water is about to climb more than its strength above the source.
+// The highest that a pump of this strength may get water, from an inlet at this height.
+pub fn ceiling_of(inlet: Height, source: Mouth, outlet: Mouth, strength: Int) -> Int {
+  inlet + source.depth + max(source.air_pressure - outlet.air_pressure, 0) + strength
+}
+
+// Loose water is light, so a pump that sucks air could blow it to any height. So its stretch
+// stalls while the front of any water is about to climb more than its strength above the source.
 fn would_overlift(
   parcels: [Parcel],
   heights: [Height],
@@ -150,8 +157,7 @@ fn would_overlift(
     (end, start, parcels.size, -1)
   }
 
-  lift = max(source.air_pressure - outlet.air_pressure, 0)
-  ceiling = heights[inlet] + source.depth + lift + boost.abs()
+  ceiling = ceiling_of(heights[inlet], source, outlet, boost.abs())
   for joint in 1..parcels.size {
     if heights[joint + onward] <= max(heights[joint], ceiling) { continue }
     (behind, ahead) = if boost > 0 { (joint - 1, joint) } else { (joint, joint - 1) }

@@ -230,9 +230,9 @@ pub spec fn may_siphon(rig: Rig, place: Place, inlet: Side, tank: Int) -> Bool {
 }
 
 // Whether water may be pushed out of a stretch on this side. If a running pump points there, the
-// opening can be no more than its strength above the source's surface, or above the inlet if that's
-// higher. Nor can the surface of a tank there, if the inlet is in a tank too. Trapped air adds to
-// that as it does for a siphon.
+// level at that opening can be no more than its strength above the level at the inlet. Trapped air
+// adds to that as it does for a siphon. An inlet that's in no tank has no source, so its pump may
+// clear an end that's under water.
 pub spec fn may_deliver(rig: Rig, place: Place, side: Side) -> Bool {
   pumped = pumping(rig, place, side.opposite())
   if pumped <= 0 { return true }
@@ -240,9 +240,8 @@ pub spec fn may_deliver(rig: Rig, place: Place, side: Side) -> Bool {
   stretch = hose.stretches[place.stretch]
   (source, outlet) = (stretch.opening(side.opposite()), stretch.opening(side))
   lift = air_pressure_at(rig, source) - air_pressure_at(rig, outlet)
-  reach = level_at(rig, hose, source) + max(lift, 0) + pumped
-  hose.heights[outlet.joint] <= reach
-    and (source.tank is none or level_at(rig, hose, outlet) <= reach)
+  level_at(rig, hose, outlet) <= level_at(rig, hose, source) + max(lift, 0) + pumped
+    or (source.tank is none and water_at(rig, place, side) is not none)
 }
 
 // The height of an opening, or of the surface if there's one over it.
