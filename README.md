@@ -85,6 +85,7 @@ tank at once, so its jet is only for show, as are splashes, rising bubbles, clou
 An erased hose's air goes to the room, even from under a lid.
 
 A press or a drag is one step of Undo if it changes anything. A second finger is ignored during a drag.
+However long a key is held, it adds one step at most, though an arrow goes on through the examples.
 
 The view steps back to take in every tank, hose, tap, pump and valve, sideways and upward, in any
 window. If they're all in the example's usual view, it stays as that is. It holds still during a press or
@@ -323,6 +324,7 @@ to run.
 - That no tool puts a pump or a valve on the other, an end or a prick. A reload checks that too.
 - That any rig you can make passes those checks and runs on the same, and when the page keeps it.
   Also that a rig from before there were pumps comes back. (snapshot.tests, reloads.tests, plumbing.tests)
+- That a held key is as many steps of Undo as one press. (keys.tests)
 - That the view takes in any rig in any window, and holds still under the pointer. (sight.tests)
 - The picture. The page's tests look in it for water, hoses, streams, fittings, pumps, valves, gauges,
   trapped air, bubbles, dye, shadows and creatures. They run on a software GPU, and it hasn't been tried

@@ -30,9 +30,28 @@ pub live dye = @hand.dye
 
 pub fn show_on(canvas: HTMLCanvasElement) { @screen = canvas }
 
+// Whether a key that's held is repeating, and whether an example has been opened since a key or the
+// pointer last went down.
+var is_repeating = false
+var has_opened = false
+
+// It listens ahead of the page's own handlers, since the row of examples acts on its keys itself.
+pub fn watch_presses() {
+  document.on_keydown(event => begin_press(event.repeat), capture: true)
+  document.on_pointerdown(_ => begin_press(false), capture: true)
+  document.on_keyup(_ => @is_repeating = false, capture: true)
+}
+
+fn begin_press(is_repeat: Bool) {
+  (@is_repeating, @has_opened) = (is_repeat, is_repeat and @has_opened)
+}
+
+// However many examples a held key goes through, that's one step of Undo.
 pub fn open(chosen: Example) {
   @hand.withdraw()
-  @history.record(replace(edit @world, World(chosen)))
+  before = replace(edit @world, World(chosen))
+  if not (@is_repeating and @has_opened) { @history.record(before) }
+  @has_opened = true
   keep()
 }
 
