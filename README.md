@@ -137,8 +137,10 @@ flows while it's closed. It's kept after each finished change, and once a second
 
 - A rig that was kept before there were pumps and valves still comes back.
 - Undo's 50 steps, the tool and color in hand, and what's only for show aren't kept.
-- There's one rig for each browser. Start again, or another example, replaces it. With two tabs, the
-  last to save wins, and a tab in which nothing happens doesn't save.
+- There's one rig for each browser. Start again, or another example, replaces it.
+- What you change in one window stays kept until you change something in another, whatever the water
+  there is doing. A change is a step of Undo, Undo or Redo itself, Pause or Fast forward. The other window
+  runs on with its own rig, which isn't kept until you change something in it.
 - If what was kept can't be read, or breaks the bench's rules, the fish tank opens with a message.
 - If the browser won't keep it, the page says so once, and goes on trying. The largest rig fits in
   Chromium's five megabytes with up to about 15,000 units in flight, and a small one with about 65,000.
@@ -157,6 +159,8 @@ flows while it's closed. It's kept after each finished change, and once a second
 - A few drops can stand on a valve that points down, until they're a third of a cell deep.
 - Very rarely, water with a bubble in it trembles by one parcel in a stretched hose, and never rests.
 - A lid can squeeze air to a fraction of its room, but it presses no harder than 12.5 atmospheres.
+- A browser has no lock on what it keeps. If another window saves its water within a few milliseconds of
+  your change, that change is kept again a second later, so long as its window is still showing.
 - Cutting the largest full tank to the floor slows the page for a few seconds, while its water falls.
 - Heights are counted up to 1,000 cells. A tank can't be lifted past that, and a hose above it counts
   as level.
@@ -324,6 +328,7 @@ to run.
 - That no tool puts a pump or a valve on the other, an end or a prick. A reload checks that too.
 - That any rig you can make passes those checks and runs on the same, and when the page keeps it.
   Also that a rig from before there were pumps comes back. (snapshot.tests, reloads.tests, plumbing.tests)
+- That what's kept is from the window that was changed last. (windows.tests)
 - That a held key is as many steps of Undo as one press. (keys.tests)
 - That the view takes in any rig in any window, and holds still under the pointer. (sight.tests)
 - The picture. The page's tests look in it for water, hoses, streams, fittings, pumps, valves, gauges,

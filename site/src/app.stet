@@ -9,7 +9,11 @@ import ./session
 import ./toolbox { Toolbox }
 
 view Page() {
-  <div class="workshop light" on.mount={session.watch_presses()} on.keydown={controls.press_key(event)}>
+  <div
+    class="workshop light"
+    on.mount={session.watch_presses()}
+    on.keydown={controls.press_key(event)}
+  >
     <header>
       <h1>"Water That Climbs Hoses"</h1>
       <tabs.Tabs

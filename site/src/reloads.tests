@@ -173,7 +173,7 @@ test "running water comes back as it was up to two seconds earlier, and doesn't 
   expect poured - 2 * 42 <= later.poured() <= poured
 }
 
-test "the last tab to save wins, and one in which nothing happens doesn't save" {
+test "the last tab to be changed wins, and one in which nothing happens doesn't save" {
   set_time_limit(5m)
   first = visit(:blank)
   second = visit(:heron)

@@ -52,25 +52,23 @@ pub fn open(chosen: Example) {
   before = replace(edit @world, World(chosen))
   if not (@is_repeating and @has_opened) { @history.record(before) }
   @has_opened = true
-  keep()
+  keep_change()
 }
 
 // Undo goes back to the moment before a change, so it puts the water back too.
 pub fn undo() {
   @hand.withdraw()
-  @history.undo(edit @world)
-  keep_any_change()
+  if @history.undo(edit @world) { keep_change() }
 }
 
 pub fn redo() {
   @hand.withdraw()
-  @history.redo(edit @world)
-  keep_any_change()
+  if @history.redo(edit @world) { keep_change() }
 }
 
 pub fn toggle(chosen: Pace) {
   @pace = if @pace == chosen { :steady } else { chosen }
-  keep()
+  keep_change()
 }
 
 pub fn pick_up(chosen: Tool) { @hand.pick_up(chosen) }
@@ -102,13 +100,17 @@ pub fn release(event: PointerEvent) {
   }
 
   make(changes)
-  keep_any_change()
+  end_gesture()
 }
 
 pub fn leave(event: PointerEvent) {
   if is_stray(event) { return }
   @hand.withdraw()
-  keep_any_change()
+  end_gesture()
+}
+
+fn end_gesture() {
+  if replace(edit @is_recorded, false) { keep_change() } else { keep_flow() }
 }
 
 // A gesture becomes a step of Undo when it first changes something, so an idle click spares Redo.
@@ -143,31 +145,64 @@ const storage_key = "rig"
 var last_kept: Snapshot? = none
 var has_said_unkept = false
 
+// The mark of the last change to this tab's rig. If that was made here, `outdated_mark` is the one
+// that was kept until then.
+var mark = 0
+var outdated_mark: Int? = none
+
+// The text that this tab last found or put in the browser, and its mark if it can be read. A large
+// rig is too slow to read again each second.
+var last_seen: (Text, Int?) = ("", none)
+
 task bring_back {
   if Storage.get(:local, storage_key) is some(text) {
-    if Snapshot.read(text) is some(snapshot) and World.restore(snapshot) is some(restored) {
-      (@world, @pace) = (restored, snapshot.pace)
+    kept = Snapshot.read(text)
+    (@mark, @last_seen) = (kept?.mark else 0, (text, kept?.mark))
+    if kept is some(it) and World.restore(it) is some(restored) {
+      (@world, @pace) = (restored, it.pace)
     } else {
       warn("Your rig couldn't be brought back, so here's the fish tank.")
     }
   }
 
-  @last_kept = @world.snapshot(@pace)
+  @last_kept = marked_snapshot()
+}
+
+fn marked_snapshot() -> Snapshot { Snapshot { ..@world.snapshot(@pace), mark: @mark } }
+
+fn kept_mark() -> Int? {
+  text = try Storage.get(:local, storage_key)
+  if text != @last_seen.0 { @last_seen = (text, Snapshot.read(text)?.mark) }
+  @last_seen.1
+}
+
+// What a person has changed replaces whatever any tab has kept.
+fn keep_change() {
+  (@outdated_mark, @mark) = (kept_mark(), 1 + Random.below(1 << 50))
+  keep()
+}
+
+// What the water does by itself never replaces a change that was made in another tab. If the
+// outdated rig is still there, this tab's change was refused, or another tab's save crossed with
+// it.
+fn keep_flow() {
+  is_due = match kept_mark() {
+    some(kept) if kept != @mark => kept == @outdated_mark
+    else => @last_kept != marked_snapshot()
+  }
+
+  if is_due { keep() }
 }
 
 fn keep() {
-  snapshot = @world.snapshot(@pace)
-  if Storage.set(:local, storage_key, snapshot.text()) {
-    @last_kept = snapshot
+  snapshot = marked_snapshot()
+  text = snapshot.text()
+  if Storage.set(:local, storage_key, text) {
+    (@last_kept, @last_seen) = (snapshot, (text, @mark))
   } else if not @has_said_unkept {
     warn("This browser won't keep your rig, so a reload may lose it.")
     @has_said_unkept = true
   }
-}
-
-// A tab in which nothing has happened leaves alone what another tab has kept.
-fn keep_any_change() {
-  if @last_kept != @world.snapshot(@pace) { keep() }
 }
 
 fn warn(text: Str) { toasts.show(text, kind: :warning, duration: 15s) }
@@ -210,7 +245,7 @@ task play {
 
     make(@hand.hold(@world.bench.rig))
     if now - kept_at >= keeping_interval {
-      keep_any_change()
+      keep_flow()
       kept_at = now
     }
 

@@ -6,7 +6,8 @@ import ./rig { Rig }
 import ./units { Pace }
 
 // It has the whole rig, down to each drop in flight, so that it runs on just as it would have.
-pub data Snapshot { example: Example, pace: Pace, rig: Rig, poured: Int }
+// `mark` is a random number that stands for the last change that a person made to it.
+pub data Snapshot { example: Example, pace: Pace, rig: Rig, poured: Int, mark: Int = 0 }
 Snapshot is Bytes
 
 // As JSON, the largest rig would be more than a browser keeps.

@@ -157,7 +157,7 @@ test "a change that couldn't be kept is tried again, but not over a later one in
 // A browser has no lock on what it keeps, so another window may not yet have seen the change.
 test "a change is kept again if another window's water is saved over it in the same instant" {
   set_time_limit(5m)
-  page = visit(:fish_tank)
+  page = visit(:greedy_cup)
   earlier = page.tab.stored(:local, "rig")
   page.tab.click("Bare wall")
   page.tab.store(:local, "rig", earlier)
