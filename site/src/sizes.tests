@@ -1,6 +1,8 @@
 // The page in small windows.
-import test_tabs { BoundingBox, BrowserTab, css, wait }
+import test_tabs { BoundingBox, BrowserTab, css, open_tab, wait }
+import ./bench { Bench }
 import ./examples { Example }
+import ./snapshot { Snapshot }
 import ./visits { Visit, visit }
 
 with test_tabs
@@ -40,4 +42,49 @@ test "on a small phone, every example's bench is in sight, and a tank can be dra
   page.tab.click("Undo")
   expect page.poured() == 0
   expect_bench_in_sight(page.tab, window_of(width, height))
+}
+
+// Turning the wheel over this pane brings each of these things wholly into sight.
+fn expect_within_reach(tab: BrowserTab, window: BoundingBox, pane: Str, things: Str) {
+  frame = tab.bounding_box(pane)
+  expect lies_in(frame, window)
+  var seen = tab.bounding_boxes(things).map(box => lies_in(box, frame))
+  expect seen.size == tab.count(things) > 0
+  if seen.has(false) { tab.scroll_by(pane, -2000.0, -2000.0) }
+  for _ in 0..40 {
+    if not seen.has(false) { break }
+    for k, box in tab.bounding_boxes(things) { seen[k] = seen[k] or lies_in(box, frame) }
+    tab.scroll_by(pane, frame.width / 4.0, frame.height / 4.0)
+  }
+
+  expect not seen.has(false)
+}
+
+// These are the least size, and each side of every size at which style.css changes the layout.
+const widths = [320, 700, 701, 1250, 1251]
+const heights = [320, 360, 361, 599, 600, 740, 741]
+
+test "in any window from 320 by 320, the bench is in sight and all else is within reach" {
+  set_time_limit(10m)
+
+  // It has the longest story, and very long totals.
+  var rig = Example.heron.rig()
+  rig.room.drained = 999_000_000
+  bench = Bench(rig)
+  kept = Snapshot { example: :heron, pace: :paused, rig: bench.rig, poured: bench.poured }
+  tab = open_tab("/")
+  tab.store(:local, "rig", kept.text())
+  tab.reload()
+  for width in widths {
+    for height in heights {
+      tab.resize(width, height)
+      window = window_of(width, height)
+      expect_within_reach(tab, window, css("[role=tablist]"), css("[role=tab]"))
+      expect_within_reach(tab, window, css(".controls"), css(".controls button"))
+      expect_within_reach(tab, window, css(".toolbox"), css(".toolbox button"))
+      expect_within_reach(tab, window, css("footer"), css(".books span"))
+      expect not tab.overflows_horizontally(css(".books"))
+      expect_bench_in_sight(tab, window)
+    }
+  }
 }
