@@ -91,6 +91,10 @@ The view steps back to take in every tank, hose, tap, pump and valve, sideways a
 window. If they're all in the example's usual view, it stays as that is. It holds still during a press or
 a drag.
 
+In any window of at least 320 by 320, the bench is at least 150 pixels high, and all of it is in sight. In
+a low window the title is left out, and the examples, the tools and dyes, the story and the hint each
+scroll by themselves. At 900 by 600, every tool and dye is in sight with no scrolling.
+
 ### Making a tank taller or shorter
 
 With Move, press on either top corner of a tank, and drag up or down. The rim follows the pointer as far
@@ -331,6 +335,8 @@ to run.
 - That what's kept is from the window that was changed last. (windows.tests)
 - That a held key is as many steps of Undo as one press. (keys.tests)
 - That the view takes in any rig in any window, and holds still under the pointer. (sight.tests)
+- That the bench is in sight, and every control and total within reach, in windows from 320 by 320. That's
+  tried on both sides of each size at which the layout changes, but not on a real phone. (sizes.tests)
 - The picture. The page's tests look in it for water, hoses, streams, fittings, pumps, valves, gauges,
   trapped air, bubbles, dye, shadows and creatures. They run on a software GPU, and it hasn't been tried
   on a real one.

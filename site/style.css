@@ -71,5 +71,25 @@ canvas.holding-pour { cursor: none; }
   .tools button { width: auto; padding: 0.3rem 0; }
   .dyes { grid-template-columns: repeat(6, auto); }
   .hint { height: 2.8em; line-height: 1.4; white-space: normal; }
-  .books { flex-direction: column; gap: 0; font-size: 0.75rem; }
+  .books { flex-direction: column; gap: 0; font-size: 0.75rem; white-space: normal; }
+}
+
+/* In a low window the bench comes first. All that's round it is thin, and scrolls by itself. */
+@media (max-height: 360px), (max-width: 700px) and (max-height: 599px) {
+  .workshop { grid-template: "head head" auto "tools stage" minmax(0, 1fr) "foot foot" auto / auto minmax(0, 1fr); }
+  .workshop > header { flex-wrap: nowrap; gap: 0.3rem; padding: 0 0.4rem; }
+  h1 { position: absolute; clip-path: inset(50%); }
+  [role=tablist] { order: 0; }
+  .stage { grid-template-rows: minmax(0, auto) minmax(150px, 1fr); }
+  .story { max-height: 14dvh; padding: 0.2rem 0.5rem; font-size: 0.9rem; overflow: auto; }
+  .toolbox { gap: 0.6rem; padding: 0.3rem 0.3rem 0.6rem; border-right: 1px solid var(--border); }
+  .tools, .dyes { grid-template-columns: repeat(3, auto); }
+  .tools button { width: 2.64rem; padding: 0.15rem 0; }
+  .workshop > footer { gap: 0; padding: 0.2rem 0.5rem; }
+  .hint { height: auto; font-size: 0.85rem; white-space: nowrap; overflow: auto; text-overflow: clip; scrollbar-width: none; }
+  .books { flex-flow: row wrap; gap: 0 1.2rem; font-size: 0.75rem; }
+}
+
+@media (max-width: 480px) and (max-height: 599px) {
+  .tools, .dyes { grid-template-columns: repeat(2, auto); }
 }

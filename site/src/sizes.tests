@@ -61,7 +61,7 @@ fn expect_within_reach(tab: BrowserTab, window: BoundingBox, pane: Str, things: 
 }
 
 // These are the least size, and each side of every size at which style.css changes the layout.
-const widths = [320, 700, 701, 1250, 1251]
+const widths = [320, 480, 481, 700, 701, 1250, 1251]
 const heights = [320, 360, 361, 599, 600, 740, 741]
 
 test "in any window from 320 by 320, the bench is in sight and all else is within reach" {
