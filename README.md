@@ -18,12 +18,6 @@ have.
     stet prove    # proves the claims
     stet test     # runs the tests, some of them in Chromium
 
-## Open questions
-
-- **Should a lidded tank spill when its rim is dragged below its water?** The ticket says that water
-  which no longer fits spills, but rule 7 says that none gets out past a lid. For now rule 7 stands, and
-  the lid stops at the water. Lift the lid to cut the tank lower.
-
 ## The rules
 
 Water and air come in whole units, four to a cell. A tank holds a count of each, and a hose holds a
@@ -35,10 +29,10 @@ row of one-unit parcels. The usual view is about 90 cells high.
    lid or erase the tank.
 3. **A siphon runs only while its column is unbroken and its outlet is below the source's surface.**
    The column is the water from the source up to the first bubble, prick or outlet. So a bubble or
-   a prick above the source's surface stops it. Lower than that on the way down, a bubble is swept
-   out and a prick leaks. With a running pump, read that as if the source's surface were higher by
-   the pump's strength, or lower by it if the pump points at the source. So a pump lifts no more than
-   its strength. **No water gets past a hose's high point without first climbing to it.**
+   a prick above the source's surface stops it. Lower than that on the way down, a prick leaks, and a
+   bubble is swept out unless the siphon is weak. With a running pump, read that as if the source's
+   surface were higher by the pump's strength, or lower by it if the pump points at the source. So a pump
+   lifts no more than its strength. **No water gets past a hose's high point without first climbing to it.**
 4. **Water at rest in open, connected tanks stands level within one cell.** Connected means by
    a hose that isn't pinched or locked, with both ends under water, or by a chain of them. Tanks along
    the chain may have lids. If the hoses are full and have running pumps, the tanks rest as far apart
@@ -108,8 +102,9 @@ stay just where they were, and glass never goes through glass.
   Until you let go, dragging back brings back the glass that was cut.
 - What an open tank can no longer hold goes over its rim at once, even during Pause. Dragging back doesn't
   bring that water back, but Undo does.
-- A lid rides on the rim, and squeezes or stretches the air under it. It goes no lower than the water. If
-  you hold it there, it follows the water down as that's driven out.
+- A lid rides on the rim, and squeezes or stretches the air under it. A lidded tank doesn't spill, since
+  its lid stops at the water. If you hold it there, it follows the water down as that's driven out. Lift
+  the lid to cut the tank lower.
 - A hose's end or a tap that the rim passes is then in the room, or in the tank.
 - A tank stays from 4 to 160 cells high, and its rim stays a cell above its highest pinhole. Moving a tank
   can shift a hole by a hair, so a rim can always go back to where you picked it up.
@@ -160,14 +155,22 @@ flows while it's closed. It's kept after each finished change, and once a second
 - A pump that sucks air can't blow loose water higher than its strength (rule 11), though a real one
   would. So water that's lying in a dip higher up than that stops it, until it's drained. If its inlet is
   in a tank, so does water in an end that's under a surface higher than that.
+- A weak siphon may not sweep out a low bubble, which can then rise and lock it.
+- A dry hose that's been stretched far needs deeper water over its mouth to start.
+- Water can hang in an open-ended leg that has a valve, as it does under a pinch.
 - A few drops can stand on a valve that points down, until they're a third of a cell deep.
-- Very rarely, water with a bubble in it trembles by one parcel in a stretched hose, and never rests.
+- Very rarely, water with a bubble in it trembles by one parcel in a stretched hose, and never rests. A
+  hose between jars of very thin air may tremble for ever too.
 - A lid can squeeze air to a fraction of its room, but it presses no harder than 12.5 atmospheres.
 - A browser has no lock on what it keeps. If another window saves its water within a few milliseconds of
   your change, that change is kept again a second later, so long as its window is still showing.
 - Cutting the largest full tank to the floor slows the page for a few seconds, while its water falls.
+- At most 4,000 units of an erased tank fall. The rest is counted as drained at once.
+- Start again asks nothing. Undo brings the rig back, but not after a reload.
+- A cut that's too big to keep gets only its warning, and nothing is kept until its water has fallen.
+- The wall takes twelve taps. A click for a thirteenth does nothing.
 - Heights are counted up to 1,000 cells. A tank can't be lifted past that, and a hose above it counts
-  as level.
+  as level. Pinholes don't stop with their tank there, and go on up.
 
 ## What's proved
 
@@ -175,8 +178,7 @@ Each of these holds for any call that doesn't panic. A *step* is a sixtieth of a
 is the push that moves all that's in it along, and is nothing when the hose is in balance. A pricked hose
 counts as one hose on each side of the prick, except in a sealed group, which takes whole hoses.
 
-Most of the rules are proved only in part. REVIEWS.md has cases that break rules 3, 5 and 10 in the parts
-that aren't.
+Most of the rules are proved only in part, and "What's only tested" has the rest.
 
 **Water and air** (rules 1 and 2), with any pumps and valves
 
