@@ -78,6 +78,15 @@ pub fn drive_in(rig: Rig, place: Place) -> Int {
       == (step.abs() <= flow.water_slack or is_against_valve(rig, place, higher_side(step)))
   }
 
+  // It's driven to draw water only as a working siphon may.
+  claim if result > 0 and water_at(rig, place, :start) is some(tank) {
+    may_siphon(rig, place, :start, tank)
+  }
+
+  claim if result < 0 and water_at(rig, place, :end) is some(tank) {
+    may_siphon(rig, place, :end, tank)
+  }
+
   // No pump drives water out higher than its strength, however little else the hose has in it.
   spec span = rig.hoses[place.hose].stretches[place.stretch]
   spec parcels = rig.hoses[place.hose].parcels
