@@ -280,8 +280,8 @@ to run.
 
 **Reloading**
 
-- The text that's kept reads back as just the rig, total, example and pace that were written.
-  (snapshot.stet)
+- The text that's kept reads back as just the rig, total, example and pace that were written, and the
+  mark of the change that they came from. (snapshot.stet)
 
 **What those rest on**
 

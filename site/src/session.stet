@@ -8,7 +8,7 @@ import widgets/toasts
 import ./change { Change }
 import ./dye { Dye }
 import ./examples { Example }
-import ./snapshot { Snapshot }
+import ./snapshot { Snapshot, mark_of }
 import ./tools/hand { Hand }
 import ./tools/tool { Aim, Tool }
 import ./units { Pace, step_seconds }
@@ -145,36 +145,25 @@ const storage_key = "rig"
 var last_kept: Snapshot? = none
 var has_said_unkept = false
 
-// The mark of the last change to this tab's rig. If that was made here, `outdated_mark` is the one
-// that was kept until then.
+// Each change that a person makes has a random mark, and this is the last one's in this rig. If
+// that was made here, `outdated_mark` is the one that was kept until then.
 var mark = 0
 var outdated_mark: Int? = none
 
-// The text that this tab last found or put in the browser, and its mark if it can be read. A large
-// rig is too slow to read again each second.
-var last_seen: (Text, Int?) = ("", none)
-
 task bring_back {
   if Storage.get(:local, storage_key) is some(text) {
-    kept = Snapshot.read(text)
-    (@mark, @last_seen) = (kept?.mark else 0, (text, kept?.mark))
-    if kept is some(it) and World.restore(it) is some(restored) {
-      (@world, @pace) = (restored, it.pace)
+    @mark = mark_of(text)
+    if Snapshot.read(text) is some(snapshot) and World.restore(snapshot) is some(restored) {
+      (@world, @pace) = (restored, snapshot.pace)
     } else {
       warn("Your rig couldn't be brought back, so here's the fish tank.")
     }
   }
 
-  @last_kept = marked_snapshot()
+  @last_kept = @world.snapshot(@pace)
 }
 
-fn marked_snapshot() -> Snapshot { Snapshot { ..@world.snapshot(@pace), mark: @mark } }
-
-fn kept_mark() -> Int? {
-  text = try Storage.get(:local, storage_key)
-  if text != @last_seen.0 { @last_seen = (text, Snapshot.read(text)?.mark) }
-  @last_seen.1
-}
+fn kept_mark() -> Int? { mark_of(try Storage.get(:local, storage_key)) }
 
 // What a person has changed replaces whatever any tab has kept.
 fn keep_change() {
@@ -188,17 +177,16 @@ fn keep_change() {
 fn keep_flow() {
   is_due = match kept_mark() {
     some(kept) if kept != @mark => kept == @outdated_mark
-    else => @last_kept != marked_snapshot()
+    else => @last_kept != @world.snapshot(@pace)
   }
 
   if is_due { keep() }
 }
 
 fn keep() {
-  snapshot = marked_snapshot()
-  text = snapshot.text()
-  if Storage.set(:local, storage_key, text) {
-    (@last_kept, @last_seen) = (snapshot, (text, @mark))
+  snapshot = @world.snapshot(@pace)
+  if Storage.set(:local, storage_key, snapshot.text(mark: @mark)) {
+    @last_kept = snapshot
   } else if not @has_said_unkept {
     warn("This browser won't keep your rig, so a reload may lose it.")
     @has_said_unkept = true

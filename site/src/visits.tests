@@ -5,7 +5,7 @@ import ./bench { Bench }
 import ./examples { Example }
 import ./look/paint { View }
 import ./rig { Rig }
-import ./snapshot { Snapshot, text_of }
+import ./snapshot { text_of }
 
 // The page in a tab that has a GPU. Places are given in the bench's cells.
 pub data Visit { tab: BrowserTab, example: Example }
@@ -135,9 +135,4 @@ pub fn Visit.poured(self) -> Int {
 
 pub fn Visit.air(self) -> Int {
   @books()[1].cut(':').1?.trim().replace(",", "").to_int() else panic("it isn't a number")
-}
-
-// What its browser has kept, from whichever tab.
-pub fn Visit.kept(self) -> Snapshot {
-  Snapshot.read(@tab.stored(:local, "rig") else "") else panic("nothing is kept")
 }

@@ -1,6 +1,7 @@
 // What's changed in one window stays kept until something is changed in another.
 import test_tabs { css, wait }
 import ./examples { Example }
+import ./plumbing { kept }
 import ./visits { Visit, open_page, visit }
 
 with test_tabs
@@ -44,14 +45,14 @@ test "a window whose water is running saves over another's work only once it's c
 
   first.click_with("Pinch", 27, 50)
   first.tab.reload()
-  expect first.chosen() == ["Fish tank"] and first.kept().rig.hoses[0].clamps.size == 1
+  expect first.chosen() == ["Fish tank"] and kept(first).rig.hoses[0].clamps.size == 1
   first.click_with("Pinch", 27, 50)
   wait(10s)
   poured = first.poured()
   first.tab.reload()
 
   // Its taps pour 99 units in a second.
-  expect poured - 99 <= first.poured() <= poured and first.kept().rig.hoses[0].clamps.is_empty()
+  expect poured - 99 <= first.poured() <= poured and kept(first).rig.hoses[0].clamps.is_empty()
 }
 
 // ## Anything that's done in the other window
@@ -118,7 +119,7 @@ test "what's kept is from the window that was changed last, while water runs in 
     deed.do_in(first)
     expected: Example = if deed.is_change { :fish_tank } else { :greedy_cup }
     for _ in 0..4 {
-      expect (deed, first.kept().example) == (deed, expected)
+      expect (deed, kept(first).example) == (deed, expected)
       wait(300ms)
     }
   }
@@ -133,7 +134,7 @@ test "a window goes on being kept after another has been opened and closed with 
   second.tab.close()
   first.tab.show()
   wait(5s)
-  expect first.poured() - 99 <= first.kept().poured <= first.poured()
+  expect first.poured() - 99 <= kept(first).poured <= first.poured()
 }
 
 test "a change that couldn't be kept is tried again, but not over a later one in another window" {
@@ -143,12 +144,12 @@ test "a change that couldn't be kept is tried again, but not over a later one in
     second.tab.click("Start again")
     first.tab.set_storage_full(true)
     first.tab.click("Start again")
-    expect first.kept().example == :greedy_cup
+    expect kept(first).example == :greedy_cup
     first.tab.set_storage_full(false)
     if is_overtaken { second.tab.click("Start again") }
     wait(1500ms)
     for _ in 0..4 {
-      expect first.kept().example == (if is_overtaken { :greedy_cup } else { :fish_tank })
+      expect kept(first).example == (if is_overtaken { :greedy_cup } else { :fish_tank })
       wait(300ms)
     }
   }
@@ -162,5 +163,5 @@ test "a change is kept again if another window's water is saved over it in the s
   page.tab.click("Bare wall")
   page.tab.store(:local, "rig", earlier)
   wait(1500ms)
-  expect page.kept().example == :blank
+  expect kept(page).example == :blank
 }
