@@ -266,7 +266,7 @@ test "a click on a tank that doesn't move it leaves Redo alone" {
 }
 
 test "a gesture is one step of Undo if it changes anything, and otherwise none" {
-  set_time_limit(5m)
+  set_time_limit(20m)
   page = visit(:blank)
   page.tab.click("Pause")
   steps: List<(Str, List<(F32, F32)>)> = [

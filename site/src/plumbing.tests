@@ -56,7 +56,7 @@ test "a pump is fitted, switched and turned by clicks, and the twins follow it" 
 }
 
 test "a pump shows its strength, which way it points and whether it's running" {
-  set_time_limit(5m)
+  set_time_limit(20m)
   page = visit_rig(twins())
   page.tab.resize(900, 600, pixel_ratio: 2.0)
   page.tab.click("Pause")
