@@ -161,6 +161,7 @@ flows while it's closed. It's kept after each finished change, and once a second
 - A few drops can stand on a valve that points down, until they're a third of a cell deep.
 - Very rarely, water with a bubble in it trembles by one parcel in a stretched hose, and never rests. A
   hose between jars of very thin air may tremble for ever too.
+- Each row of a tank holds a whole number of units, up to half a unit off the room between its walls.
 - A lid can squeeze air to a fraction of its room, but it presses no harder than 12.5 atmospheres.
 - A browser has no lock on what it keeps. If another window saves its water within a few milliseconds of
   your change, that change is kept again a second later, so long as its window is still showing.

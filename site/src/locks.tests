@@ -367,17 +367,31 @@ fn room_below(tanks: [Tank], ticks: Int) -> F32 {
   area * 4
 }
 
-test "flasks at any heights come to the level that their walls and their water call for" (
-  flasks: [Flask; 3],
-  links: [Link; 2],
-) {
-  set_time_limit(120s)
+fn expect_level_of_walls(flasks: [Flask], links: [Link]) {
   var rig = shelves_of(flasks, links.map(link => link.without_high_point()), is_deep: true)
   left_for_tanks = F32(rig.water_in_play() - rig.hoses.sum(hose => hose.parcels.size))
   settle(edit rig)
   expect spread(rig) < 100 and rig.enclosed_air() == 0 and rig.room.drained == 0
   level = rig.tanks[0].surface()
-  expect room_below(rig.tanks, level - 100) < left_for_tanks < room_below(rig.tanks, level + 100)
+
+  // A row holds a whole number of units, so each may be half a unit off the room between its walls.
+  rounding = F32(rig.tanks.sum(tank => (level - tank.floor) / 100)) / 2
+  expect room_below(rig.tanks, level - 100) - rounding < left_for_tanks
+  expect left_for_tanks < room_below(rig.tanks, level + 100) + rounding
+}
+
+test "flasks at any heights come to the level that their walls and their water call for" (
+  flasks: [Flask; 3],
+  links: [Link; 2],
+) {
+  set_time_limit(120s)
+  expect_level_of_walls(flasks, links)
+}
+
+test "so do narrow flasks whose rows are all rounded up by half a unit" {
+  flask = Flask { widths: [16, 5, 4, 4], lean: 0, floor: 16, height: 12, mouth: 0, tenths: 0 }
+  link = Link { sags: [0, 0], is_straw: false, runs: [] }
+  expect_level_of_walls([flask, flask, flask], [link, link])
 }
 
 test "flasks at any heights come as level as they can, even if some overflow or run dry" (
