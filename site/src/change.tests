@@ -1,7 +1,8 @@
 import shading { vec2 }
 import ./current { Arrival }
-import ./physics { rig_of, run_for, siphon }
+import ./physics { rig_of, siphon }
 import ./rig { box }
+import ./testing/stepping { run_for }
 
 // In this siphon, the hose leaves the tank's water at joint 72, and is at its highest at joint 215.
 const crest = 215

@@ -2,11 +2,11 @@
 import shading { vec2 }
 import ./bench { Bench }
 import ./current { Arrival }
-import ./examples { run_for }
 import ./dye { Dye }
 import ./physics
 import ./rig { Rig }
 import ./tap { Tap }
+import ./testing/stepping { run_for }
 import ./tools/sketch { draw }
 
 // An empty upper tank, a lower one with 1,200 units, and a dry hose whose top is this high.

@@ -1,9 +1,10 @@
 import random
 import shading { black }
 import ./current { Arrival }
-import ./physics { rig_of, run_for }
+import ./physics { rig_of }
 import ./rig { Rig, box }
 import ./shape { Shape, Span }
+import ./testing/stepping { run_for }
 
 // Follows a drop until it lands or drains.
 fn follow(from: Vec2, tank: Tank, velocity: Vec2 = Vec2.zero()) -> (Fate, Vec2) {

@@ -1,12 +1,5 @@
 import ./bench { Bench }
-import ./current { Arrival }
-
-pub fn run_for(edit bench: Bench, seconds: Size) {
-  for _ in 0..seconds * 60 {
-    var arrivals = List<Arrival>()
-    bench.step(edit arrivals)
-  }
-}
+import ./testing/stepping { run_for }
 
 // The water in one tank, after each second.
 fn history(example: Example, tank: Size, seconds: Size) -> List<Int> {

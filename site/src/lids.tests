@@ -10,10 +10,11 @@ import ./route
 import ./shape { Shape }
 import ./tank { Tank }
 import ./tap { Tap }
+import ./testing/stepping { run_for }
 import ./tools/hand { Hand }
 import ./tools/tool { Aim }
-import ./world { World }
 import ./units
+import ./world { World }
 
 // It runs from -12 to 12, and from 10 up to 40. Its lid isn't on yet.
 pub fn with_jar(water: Size = 500) -> World {
@@ -34,7 +35,8 @@ fn jug_at(at: Vec2, world: World) -> Hand {
   hand
 }
 
-pub fn run_for(edit world: World, seconds: Size, hand: Hand = Hand()) {
+fn hold_jug(edit world: World, at: Vec2, seconds: Size) {
+  hand = jug_at(at, world)
   for _ in 0..seconds * 60 { world.step(hand) }
 }
 
@@ -53,7 +55,7 @@ test "a tap fills a lidded jar until its air presses 100 cells, and waits for th
   mixed = Dye.blue.tint().mix(Dye.pink.tint(), 524.0 / 1024.0)
   expect (world.bench.rig.tanks[0].tint.g - mixed.g).abs() < 0.01
 
-  run_for(edit world, 2, hand: jug_at(vec2(5, 25), world))
+  hold_jug(edit world, vec2(5, 25), 2)
   expect amounts(world) == (1024, 2620, 0) and world.bench.poured == 1024
 
   world.apply([:set_lid(0, false)])
@@ -64,7 +66,7 @@ test "a tap fills a lidded jar until its air presses 100 cells, and waits for th
 test "the jug fills a lidded jar, from over its water or under it" {
   var world = with_jar()
   world.apply([put_lid_on])
-  run_for(edit world, 1, hand: jug_at(vec2(0, each(F32(12), 35)), world))
+  hold_jug(edit world, vec2(0, each(F32(12), 35)), 1)
   expect amounts(world) == (740, 2620, 0)
 }
 

@@ -2,16 +2,17 @@
 import shading { vec2 }
 import ./bench { Bench }
 import ./current { Arrival }
+import ./dye { Dye }
 import ./hose { Side }
+import ./physics { rig_of }
 import ./pump { Pump, Strength, twin }
 import ./rig { Rig, hose_through }
 import ./route
 import ./tap { Tap }
+import ./testing/stepping { run_for }
 import ./tools/sketch { draw }
 import ./units { to_cells }
 import ./valve { Valve }
-import ./dye { Dye }
-import ./physics { rig_of }
 
 // Fits a pump to the first hose, at its nearest joint.
 fn fit_pump(edit rig: Rig, x: F32, y: F32) {
@@ -90,17 +91,17 @@ test "a pump doesn't push water out of a primed hose's high end, however many bu
   for joint in 100..300 by 14 { rig.blow_bubble(0, joint) }
   fit_pump(edit rig, 0, 30)
   drained = rig.room.drained
-  physics.run_for(edit rig, 10)
+  run_for(edit rig, 10)
   expect rig.room.released == 0 and rig.room.drained == drained
 }
 
 test "a pump still blows the room's air into a tank that's far above its inlet" {
   hose = hose_through([(-40, 5), (-40, 90), (0, 90), (0, 60)])
   var rig = rig_of([twin(0, 55)], [hose])
-  physics.run_for(edit rig, 5)
+  run_for(edit rig, 5)
   expect rig.hoses[0].water() > 50
   fit_pump(edit rig, -40, 30)
-  physics.run_for(edit rig, 5)
+  run_for(edit rig, 5)
   expect rig.hoses[0].water() == 0 and rig.hoses[0].stretches[0].traveled > 1000
 }
 

@@ -5,10 +5,11 @@ import ./current { Arrival }
 import ./dye { Dye }
 import ./examples { Example }
 import ./hose { Hose }
-import ./physics { rig_of, run_for }
+import ./physics { rig_of }
 import ./rig { Rig, box, hose_through, max_tanks }
 import ./shape { Shape, Span }
 import ./tank { Tank }
+import ./testing/stepping { is_still, run_for, settle, spread }
 import ./tools/carry { drag }
 
 // An open box that's 30 cells high.
@@ -23,24 +24,6 @@ fn pair(second_surface: Size, points: [(F32, F32)]) -> Rig {
 }
 
 const shallow_u: List<(F32, F32)> = [(0, 22), (0, 10), (40, 10), (40, 22)]
-
-// How many ticks the highest surface is above the lowest.
-fn spread(rig: Rig) -> Int {
-  surfaces = rig.tanks.map(tank => tank.surface())
-  (surfaces.max() else 0) - (surfaces.min() else 0)
-}
-
-// Whether every step of the next two seconds leaves the tanks and the hoses' parcels as they are.
-pub fn is_still(edit rig: Rig) -> Bool {
-  var arrivals = List<Arrival>()
-  (tanks, parcels) = (rig.tanks, rig.hoses.map(hose => hose.parcels))
-  for _ in 0..120 {
-    physics.step(edit rig, edit arrivals)
-    if rig.tanks != tanks or rig.hoses.map(hose => hose.parcels) != parcels { return false }
-  }
-
-  true
-}
 
 // After two minutes the hose is full of water, and the surfaces rest within 0.1 cell of `level`.
 fn expect_fills(take rig: Rig, holds: Size, level: Int) {
@@ -206,16 +189,6 @@ pub fn row_of(vessels: [Vessel], links: [Link]) -> Rig {
 // Gives each tank enough more water to cover the highest mouth, and to fill its hoses by itself.
 pub fn top_up(edit rig: Rig) {
   for edit tank in rig.tanks { tank.water += tank.shape.volume_to(9) + 600 }
-}
-
-// Runs until nothing moves, which has to be within ten minutes.
-pub fn settle(edit rig: Rig) {
-  var rounds = 0
-  while not is_still(edit rig) {
-    run_for(edit rig, 3)
-    rounds += 1
-    expect rounds < 200
-  }
 }
 
 test "open tanks joined by hoses with no high point come to rest level" (

@@ -1,26 +1,10 @@
 import ./dye { Dye }
+import ./flow
 import ./hose { Hose }
 import ./rig { box, hose_through }
 import ./shape { Shape }
 import ./tank { Tank }
-import ./flow
-
-pub fn run_for(edit rig: Rig, seconds: Size) {
-  var arrivals = List<Arrival>()
-  for _ in 0..seconds * 60 { step(edit rig, edit arrivals) }
-}
-
-// Whether nothing moves in any step of the next two seconds.
-pub fn is_at_rest(edit rig: Rig) -> Bool {
-  var arrivals = List<Arrival>()
-  before = rig.tanks.map(tank => tank.water)
-  for _ in 0..120 {
-    step(edit rig, edit arrivals)
-    if rig.tanks.map(tank => tank.water) != before { return false }
-  }
-
-  true
-}
+import ./testing/stepping { is_still, run_for }
 
 pub fn rig_of(tanks: [Tank], hoses: [Hose]) -> Rig {
   var rig = Rig {}
@@ -141,7 +125,7 @@ test "a jar with very little air comes to rest, and doesn't chatter" {
   rig.prime(0, Dye.blue.tint())
   rig.set_lid(1, true)
   run_for(edit rig, 10)
-  expect is_at_rest(edit rig)
+  expect is_still(edit rig)
 }
 
 test "two narrow jars with lids come to rest, and don't chatter" {
@@ -152,7 +136,7 @@ test "two narrow jars with lids come to rest, and don't chatter" {
   )
   rig.prime(0, Dye.blue.tint())
   run_for(edit rig, 10)
-  expect is_at_rest(edit rig)
+  expect is_still(edit rig)
 }
 
 test "a row of open tanks comes to rest, level within one cell" (depths: [u8; 4], floors: [u8; 4]) {

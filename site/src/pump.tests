@@ -1,11 +1,12 @@
 import ./change { Change }
 import ./current { Arrival }
 import ./dye { Dye }
-import ./locks { Link, Vessel, is_still, row_of, settle }
-import ./physics { rig_of, run_for }
+import ./locks { Link, Vessel, row_of }
+import ./physics { rig_of }
 import ./rig { Rig, box, hose_through }
 import ./shape { Shape }
 import ./tank { Tank }
+import ./testing/stepping { expect_rests_at, is_still, run_for, settle }
 import ./valve { Valve }
 
 // An open box that's 24 cells wide and 60 high, with its floor at 20.
@@ -35,17 +36,6 @@ pub fn air_line() -> Rig { rig_of([jar(0)], [hose_through([(-50, 45), (0, 45)])]
 
 pub fn set_pump(edit rig: Rig, pump: Pump?, hose: Size = 0) {
   Change.set_pump(hose, pump).apply(edit rig)
-}
-
-// Comes to rest, with the first two tanks within half a cell of these depths.
-pub fn expect_rests_at(edit rig: Rig, depths: [Int; 2]) {
-  total = rig.water_in_play()
-  settle(edit rig)
-  for k, depth in depths {
-    expect (rig.tanks[k].surface() - 2000 - depth * 100).abs() <= 50
-  }
-
-  expect rig.water_in_play() == total and rig.room.drained == 0
 }
 
 const running = Pump { joint: 80 }

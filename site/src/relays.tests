@@ -1,11 +1,12 @@
 import ./change { Change }
 import ./dye { Dye }
-import ./locks { Station, network_of, settle, through_jars }
-import ./physics { rig_of, run_for }
+import ./locks { Station, network_of, through_jars }
+import ./physics { rig_of }
 import ./pump { Pump, join, set_pump, twin }
 import ./rig { box }
 import ./shape { Shape }
 import ./tank { Tank }
+import ./testing/stepping { rise, run_for, settle }
 import ./valve { Valve }
 
 // The hoses rest, with the open tanks a cell apart, and the pressure in the jar halfway between.
@@ -45,9 +46,6 @@ pub fn twins_through_box() -> Rig {
   join(edit rig, 2, 30)
   rig
 }
-
-// How far the second tank's surface is above the first's.
-pub fn rise(rig: Rig) -> Int { rig.tanks[1].surface() - rig.tanks[0].surface() }
 
 test "a pump holds the twins as far apart as its strength, through a full box with a lid" {
   var rig = twins_through_box()

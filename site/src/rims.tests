@@ -2,11 +2,12 @@ import shading { vec2 }
 import ./change { Change }
 import ./drop { Jar, neighbors }
 import ./hose { Hose }
-import ./physics { rig_of, run_for }
+import ./physics { rig_of }
 import ./pump { air_line, jar, join, twin }
 import ./rig { box }
 import ./shape { Span }
 import ./soundness { is_sound }
+import ./testing/stepping { run_for }
 import ./units { atmosphere, to_cells, to_height }
 
 // An open box from -12 to 12, and from 20 up to 50. Each cell of its height holds 96 units.

@@ -1,17 +1,17 @@
 import shading { vec2 }
 import ./bench { Bench }
 import ./change { Change }
-import ./examples { run_for }
 import ./hose { Hose }
 import ./pump { Pump }
 import ./rig { box }
 import ./route
 import ./shape { Shape }
-import ./tap { Tap }
-import ./tools/hand { Stroke, tinker }
-import ./world { World }
 import ./tank { Tank }
+import ./tap { Tap }
+import ./testing/stepping { run_for }
+import ./tools/hand { Stroke, tinker }
 import ./valve { Valve }
+import ./world { World }
 
 pub fn text_of(rig: Rig, poured: Int) -> Text {
   Snapshot { example: :blank, pace: :steady, rig, poured }.text()

@@ -2,12 +2,13 @@ import ./change { Change }
 import ./current { Arrival }
 import ./dye { Dye }
 import ./hose { Hose }
-import ./locks { Link, Vessel, row_of, settle, top_up }
-import ./physics { rig_of, run_for }
-import ./pump { Pump, Strength, air_line, expect_rests_at, join, set_pump, twin, twins }
-import ./relays { rise, twins_through_box }
+import ./locks { Link, Vessel, row_of, top_up }
+import ./physics { rig_of }
+import ./pump { Pump, Strength, air_line, join, set_pump, twin, twins }
+import ./relays { twins_through_box }
 import ./rig { Rig, hose_through }
 import ./shape { Shape }
+import ./testing/stepping { expect_rests_at, rise, run_for, settle }
 
 fn set_valve(edit rig: Rig, valve: Valve?, hose: Size = 0) {
   Change.set_valve(hose, valve).apply(edit rig)

@@ -1,5 +1,6 @@
-import ./lids { put_lid_on, run_for, with_jar }
+import ./lids { put_lid_on, with_jar }
 import ./rig { hose_through }
+import ./testing/stepping { run_for }
 
 test "the water of a hose that's erased under a lid is seen to fall, inside the glass" {
   var world = with_jar()

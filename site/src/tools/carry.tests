@@ -1,5 +1,6 @@
-import ../physics { is_at_rest, rig_of, run_for, siphon }
+import ../physics { rig_of, siphon }
 import ../rig { box, hose_through }
+import ../testing/stepping { is_still, run_for }
 import ../valve { Valve }
 
 pub fn drag(edit rig: Rig, from: Vec2, to: Vec2) {
@@ -39,7 +40,7 @@ test "a hose that's stretched upright still comes to rest" {
   var rig = rig_of([box(0, 10, depth: each(17, 18, 19))], [hose_through([(0, 12), (0, 35)])])
   drag(edit rig, vec2(0, 35), vec2(0, 150))
   run_for(edit rig, 10)
-  expect is_at_rest(edit rig)
+  expect is_still(edit rig)
 }
 
 test "a stretched hose still comes to rest" {

@@ -1,11 +1,12 @@
 import ../bench { Bench }
-import ../examples { Example, run_for }
+import ../examples { Example }
 import ../hose { Hose }
 import ../physics { rig_of }
 import ../pump { Pump }
 import ../rig { box, hose_through }
 import ../rims { with_box }
 import ../tap { Tap }
+import ../testing/stepping { run_for }
 import ../valve { Valve }
 import ./hand { Hand }
 
