@@ -1,7 +1,6 @@
 import shading { vec2 }
-import ./current { Arrival }
-import ./physics { rig_of, siphon }
-import ./rig { box }
+import ./physics
+import ./testing/fixtures { box, rig_of, siphon }
 import ./testing/stepping { run_for }
 
 // In this siphon, the hose leaves the tank's water at joint 72, and is at its highest at joint 215.

@@ -6,8 +6,8 @@ import ./dye { Dye }
 import ./physics
 import ./rig { Rig }
 import ./tap { Tap }
+import ./testing/fixtures { draw }
 import ./testing/stepping { run_for }
-import ./tools/sketch { draw }
 
 // An empty upper tank, a lower one with 1,200 units, and a dry hose whose top is this high.
 fn bend(top: F32, is_drawn_backward: Bool) -> Rig {

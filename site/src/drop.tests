@@ -1,9 +1,10 @@
 import random
 import shading { black }
 import ./current { Arrival }
-import ./physics { rig_of }
-import ./rig { Rig, box }
+import ./physics
+import ./rig { Rig }
 import ./shape { Shape, Span }
+import ./testing/fixtures { box, rig_of }
 import ./testing/stepping { run_for }
 
 // Follows a drop until it lands or drains.

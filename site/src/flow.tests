@@ -1,13 +1,7 @@
-import ./dye { Dye }
+import ./testing/fixtures { in_air, pictured }
 
 // A hose that climbs from 10 cells up, over a rim at 30, and down to the bench.
 const arch: List<Height> = [1000, 2000, 3000, 2000, 1000, 0]
-const in_air = Mouth {}
-
-// In a picture of a hose, `~` is water and `.` is air.
-pub fn pictured(picture: Str) -> List<Parcel> {
-  picture.bytes.map(mark => if mark == '~' { Parcel.water(Dye.blue.tint()) } else { Parcel.air })
-}
 
 test "a full hose carries water over the rim" {
   expect drive(pictured("~~~~~"), arch, Mouth { depth: 500 }, in_air) == 1500

@@ -1,10 +1,4 @@
-import ./flow { pictured }
-
-// A hose with a joint at each of these heights.
-pub fn hose_of(heights: [F32], picture: Str) -> Hose {
-  path = List.filled_by(heights.size, k => vec2(F32(k), heights[k]))
-  Hose { ..Hose(path), parcels: pictured(picture) }
-}
+import ./testing/fixtures { hose_of, pictured }
 
 test "what's pushed in at one side moves everything along" {
   var hose = hose_of([1, 1, 1, 1, 1], "~~.~")

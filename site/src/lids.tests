@@ -1,15 +1,14 @@
 // Water that's let go under a lid.
 import random
-import shading { Vec2, vec2 }
+import shading { vec2 }
 import ./change { Change }
 import ./drop { Jar, shot_near }
 import ./dye { Dye }
 import ./hose { Hose }
-import ./rig { hose_through }
 import ./route
-import ./shape { Shape }
 import ./tank { Tank }
 import ./tap { Tap }
+import ./testing/fixtures { hose_through, jar, world_with }
 import ./testing/stepping { run_for }
 import ./tools/hand { Hand }
 import ./tools/tool { Aim }
@@ -17,14 +16,9 @@ import ./units
 import ./world { World }
 
 // It runs from -12 to 12, and from 10 up to 40. Its lid isn't on yet.
-pub fn with_jar(water: Size = 500) -> World {
-  var world = World(:blank)
-  jar = Tank { shape: Shape.box(24, 30), x: 0, floor: 1000, water, tint: Dye.blue.tint() }
-  world.apply([:add_tank(jar)])
-  world
-}
+fn low_jar(water: Size = 500) -> Tank { jar(0, floor: 10, water: water) }
 
-pub const put_lid_on = Change.set_lid(0, true)
+const put_lid_on = Change.set_lid(0, true)
 
 fn tap_at(x: F32, y: F32) -> Change { :add_tap(Tap { at: vec2(x, y), dye: :pink }) }
 
@@ -47,7 +41,7 @@ fn amounts(world: World) -> (Int, Int, Int) {
 }
 
 test "a tap fills a lidded jar until its air presses 100 cells, and waits for the lid to be lifted" {
-  var world = with_jar()
+  var world = world_with(low_jar())
   world.apply([tap_at(0, 30), put_lid_on])
   run_for(edit world, 30)
   expect amounts(world) == (1024, 2620, 0) and world.bench.poured == 1024
@@ -64,14 +58,14 @@ test "a tap fills a lidded jar until its air presses 100 cells, and waits for th
 }
 
 test "the jug fills a lidded jar, from over its water or under it" {
-  var world = with_jar()
+  var world = world_with(low_jar())
   world.apply([put_lid_on])
   hold_jug(edit world, vec2(0, each(F32(12), 35)), 1)
   expect amounts(world) == (740, 2620, 0)
 }
 
 test "a tap under a lid drives a fountain from a straw" {
-  var world = with_jar()
+  var world = world_with(low_jar())
   straw = Hose(route.through([vec2(6, 11), vec2(6, 60)]), bore: :straw)
   world.apply([put_lid_on, :add_hose(straw), tap_at(0, 30)])
   run_for(edit world, 120)
@@ -86,7 +80,7 @@ fn add_coil(edit world: World) {
 }
 
 test "a hose that's erased inside a lidded jar leaves its water there" {
-  var world = with_jar()
+  var world = world_with(low_jar())
   add_coil(edit world)
   world.apply([put_lid_on, :remove_hose(0)])
   run_for(edit world, 3)
@@ -94,7 +88,7 @@ test "a hose that's erased inside a lidded jar leaves its water there" {
 }
 
 test "the half of an erased hose that's outside a lidded jar spills outside" {
-  var world = with_jar()
+  var world = world_with(low_jar())
   hose = hose_through([(2.1, 30), (22.1, 30)])
   world.apply([put_lid_on, :add_hose(hose), :prime(0, :pink), :pinch(0, 40), :remove_hose(0)])
   run_for(edit world, 3)
@@ -102,14 +96,14 @@ test "the half of an erased hose that's outside a lidded jar spills outside" {
 }
 
 test "what a lidded jar has no room for is drained, and isn't seen outside it" {
-  var world = with_jar(water: 2870)
+  var world = world_with(low_jar(water: 2870))
   add_coil(edit world)
   world.apply([put_lid_on, :remove_hose(0)])
   expect amounts(world) == (2880, 250, 226) and world.bench.rig.room.drops.is_empty()
 }
 
 test "drops that are inside a jar when its lid goes on join it, and those above run off" {
-  var world = with_jar()
+  var world = world_with(low_jar())
   world.apply([tap_at(0, 60)])
   run_for(edit world, 1)
   (held, drops) = (world.bench.rig.tanks[0].water, copy world.bench.rig.room.drops)
@@ -121,7 +115,7 @@ test "drops that are inside a jar when its lid goes on join it, and those above 
 }
 
 test "a lidded jar that's dragged through a stream takes none of it" {
-  var world = with_jar()
+  var world = world_with(low_jar())
   world.apply([put_lid_on, tap_at(0, 60)])
   speed = each(1, 7, 30)
   for step in 0..600 {

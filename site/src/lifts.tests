@@ -4,13 +4,13 @@ import ./bench { Bench }
 import ./current { Arrival }
 import ./dye { Dye }
 import ./hose { Side }
-import ./physics { rig_of }
-import ./pump { Pump, Strength, twin }
-import ./rig { Rig, hose_through }
+import ./physics
+import ./pump { Pump, Strength }
+import ./rig { Rig }
 import ./route
 import ./tap { Tap }
+import ./testing/fixtures { draw, hose_through, rig_of, twin }
 import ./testing/stepping { run_for }
-import ./tools/sketch { draw }
 import ./units { to_cells }
 import ./valve { Valve }
 

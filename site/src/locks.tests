@@ -5,12 +5,12 @@ import ./current { Arrival }
 import ./dye { Dye }
 import ./examples { Example }
 import ./hose { Hose }
-import ./physics { rig_of }
-import ./rig { Rig, box, hose_through, max_tanks }
+import ./physics
+import ./rig { Rig, max_tanks }
 import ./shape { Shape, Span }
 import ./tank { Tank }
+import ./testing/fixtures { box, carry_to, hose_through, rig_of }
 import ./testing/stepping { is_still, run_for, settle, spread }
-import ./tools/carry { drag }
 
 // An open box that's 30 cells high.
 fn open_box(x: F32, width: Size, floor: Size, surface: Size) -> Tank {
@@ -411,7 +411,7 @@ test "One level comes level again after any of its tanks is lifted or lowered" {
   settle(edit rig)
   (index, lift) = (each(0..5), each(-9, 12))
   grip = rig.tanks[index].origin() + vec2(0, 12)
-  drag(edit rig, grip, grip + vec2(0, F32(lift)))
+  carry_to(edit rig, grip, grip + vec2(0, F32(lift)))
   expect rig.tanks[index].floor == 1800 + lift * 100
   settle(edit rig)
   expect spread(rig) < 100

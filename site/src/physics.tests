@@ -1,25 +1,9 @@
 import ./dye { Dye }
 import ./flow
-import ./hose { Hose }
-import ./rig { box, hose_through }
 import ./shape { Shape }
 import ./tank { Tank }
+import ./testing/fixtures { box, hose_through, rig_of, siphon }
 import ./testing/stepping { is_still, run_for }
-
-pub fn rig_of(tanks: [Tank], hoses: [Hose]) -> Rig {
-  var rig = Rig {}
-  for tank in tanks { rig.add_tank(tank) }
-  for hose in hoses { rig.add_hose(hose) }
-  rig
-}
-
-// A full hose from 2 cells above the floor of a tank at 40, over its rim, and into a bucket.
-pub fn siphon(bucket_floor: Int = 0) -> Rig {
-  hose = hose_through([(0, 42), (0, 76), (40, 76), (40, F32(bucket_floor + 2))])
-  var rig = rig_of([box(0, 40, depth: 20), box(40, bucket_floor)], [hose])
-  rig.prime(0, Dye.blue.tint())
-  rig
-}
 
 test "a siphon drains its tank down to its mouth, and then empties itself" {
   var rig = siphon()
@@ -129,9 +113,9 @@ test "a jar with very little air comes to rest, and doesn't chatter" {
 }
 
 test "two narrow jars with lids come to rest, and don't chatter" {
-  jar = Tank { ..box(0, 20), shape: Shape.box(4, 100) }
+  narrow = Tank { ..box(0, 20), shape: Shape.box(4, 100) }
   var rig = rig_of(
-    [Tank { ..jar, water: 713, air: 1125 }, Tank { ..jar, x: 30, water: 684, air: 1158 }],
+    [Tank { ..narrow, water: 713, air: 1125 }, Tank { ..narrow, x: 30, water: 684, air: 1158 }],
     [hose_through([(0, 22), (30, 22)])],
   )
   rig.prime(0, Dye.blue.tint())

@@ -4,9 +4,9 @@ import test_tabs { wait }
 import ./current { Arrival }
 import ./hose { Hose }
 import ./physics
-import ./pump { air_line, twins }
 import ./rig { Rig }
 import ./snapshot { Snapshot }
+import ./testing/fixtures { air_line, twins }
 import ./visits { Hue, Visit, visit, visit_rig }
 
 with test_tabs

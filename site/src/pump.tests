@@ -2,67 +2,38 @@ import ./change { Change }
 import ./current { Arrival }
 import ./dye { Dye }
 import ./locks { Link, Vessel, row_of }
-import ./physics { rig_of }
-import ./rig { Rig, box, hose_through }
+import ./physics
+import ./rig { Rig }
 import ./shape { Shape }
-import ./tank { Tank }
+import ./testing/fixtures {
+  air_line, hose_through, join, lidded_jar, rig_of, running_pump, set_pump, siphon, stopped_pump,
+  twin, twins,
+}
 import ./testing/stepping { expect_rests_at, is_still, run_for, settle }
 import ./valve { Valve }
 
-// An open box that's 24 cells wide and 60 high, with its floor at 20.
-pub fn twin(x: F32, depth: Size) -> Tank {
-  Tank { ..box(x, 20), shape: Shape.box(24, 60), water: depth * 96 }
-}
-
-// A lidded box that's 24 cells wide and 30 high, with its floor at 20.
-pub fn jar(x: F32) -> Tank {
-  Tank { ..box(x, 20), shape: Shape.box(24, 30), water: 500, air: 2620 }
-}
-
-// Adds a primed hose that hangs between two places, each one cell above those floors.
-pub fn join(edit rig: Rig, from: F32, to: F32) {
-  rig.add_hose(hose_through([(from, 21), (from, 10), (to, 10), (to, 21)]))
-  rig.prime(rig.hoses.size - 1, Dye.blue.tint())
-}
-
-pub fn twins() -> Rig {
-  var rig = rig_of([twin(-20, 30), twin(20, 30)], [])
-  join(edit rig, -20, 20)
-  rig
-}
-
-// A dry hose from the room to the air under a jar's lid.
-pub fn air_line() -> Rig { rig_of([jar(0)], [hose_through([(-50, 45), (0, 45)])]) }
-
-pub fn set_pump(edit rig: Rig, pump: Pump?, hose: Size = 0) {
-  Change.set_pump(hose, pump).apply(edit rig)
-}
-
-const running = Pump { joint: 80 }
-const stopped = Pump { joint: 80, is_on: false }
-
 test "a pump holds the twins as far apart as its strength, until it's switched off" {
   var rig = twins()
-  set_pump(edit rig, running)
+  set_pump(edit rig, running_pump)
   expect_rests_at(edit rig, [5, 55])
-  set_pump(edit rig, stopped)
+  set_pump(edit rig, stopped_pump)
   expect_rests_at(edit rig, [30, 30])
-  set_pump(edit rig, Pump { ..running, toward: :start, strength: :low })
+  set_pump(edit rig, Pump { ..running_pump, toward: :start, strength: :low })
   expect_rests_at(edit rig, [40, 20])
 }
 
 test "a push that's greater than a pump's strength drives its hose backward" {
   var rig = twins()
   (rig.tanks[0].water, rig.tanks[1].water) = (5 * 96, 55 * 96)
-  set_pump(edit rig, Pump { ..running, strength: :low })
+  set_pump(edit rig, Pump { ..running_pump, strength: :low })
   expect_rests_at(edit rig, [20, 40])
 }
 
 test "a pump that's off is plain hose" {
-  var plain = physics.siphon()
+  var plain = siphon()
   plain.blow_bubble(0, each(110, 480))
   var rig = copy plain
-  set_pump(edit rig, stopped)
+  set_pump(edit rig, stopped_pump)
   run_for(edit plain, 10)
   run_for(edit rig, 10)
   set_pump(edit rig, none)
@@ -71,7 +42,7 @@ test "a pump that's off is plain hose" {
 
 test "a pinch stops a pumped hose" {
   var rig = twins()
-  set_pump(edit rig, running)
+  set_pump(edit rig, running_pump)
   Change.pinch(0, each(20, 200)).apply(edit rig)
   expect is_still(edit rig) and rig.tanks[0].water == 2880
 }
@@ -172,21 +143,21 @@ test "no pump gets water higher than its strength in a hose that began dry" (
 
 test "a pump squeezes a jar's air, or sucks it out" {
   var rig = air_line()
-  set_pump(edit rig, running)
+  set_pump(edit rig, running_pump)
   settle(edit rig)
   expect 2940 <= rig.tanks[0].sealed_air() <= 2950
-  set_pump(edit rig, stopped)
+  set_pump(edit rig, stopped_pump)
   settle(edit rig)
   expect (rig.tanks[0].sealed_air() - 2620).abs() <= 5
-  set_pump(edit rig, Pump { ..running, toward: :start })
+  set_pump(edit rig, Pump { ..running_pump, toward: :start })
   settle(edit rig)
   expect 2290 <= rig.tanks[0].sealed_air() <= 2300 and rig.tanks[0].water == 500
 }
 
 test "a pump between two jars moves their water, and none of their air" {
-  var rig = rig_of([jar(-20), jar(20)], [])
+  var rig = rig_of([lidded_jar(-20), lidded_jar(20)], [])
   join(edit rig, -20, 20)
-  set_pump(edit rig, running)
+  set_pump(edit rig, running_pump)
   settle(edit rig)
   (left, right) = (rig.tanks[0], rig.tanks[1])
   expect (left.water - 347).abs() <= 3 and left.water + right.water == 1000
@@ -197,7 +168,7 @@ test "a jar that pumps have sucked all the air from takes no more water than it 
   var rig = Rig {}
   for k in 0..5 {
     x = F32(k) * 30
-    rig.add_tank(jar(x))
+    rig.add_tank(lidded_jar(x))
     rig.add_hose(hose_through([(x + 3, 49), (x + 27, 49)]))
     set_pump(edit rig, Pump { joint: 40, strength: :high }, hose: k)
   }

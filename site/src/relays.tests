@@ -1,11 +1,9 @@
 import ./change { Change }
 import ./dye { Dye }
 import ./locks { Station, network_of, through_jars }
-import ./physics { rig_of }
-import ./pump { Pump, join, set_pump, twin }
-import ./rig { box }
+import ./pump { Pump }
 import ./shape { Shape }
-import ./tank { Tank }
+import ./testing/fixtures { set_pump, twins_through_box }
 import ./testing/stepping { rise, run_for, settle }
 import ./valve { Valve }
 
@@ -36,15 +34,6 @@ test "a pinch on either side of the jar stops a relay" {
   Change.pinch(each(0, 1), 18).apply(edit rig)
   run_for(edit rig, 10)
   expect rig.tanks.map(tank => tank.water) == [1240, 2400, 1160]
-}
-
-// Twins that are 40 and 20 deep, joined through a small, full box with a lid.
-pub fn twins_through_box() -> Rig {
-  small = Tank { ..box(0, 20), shape: Shape.box(10, 10), water: 400, air: 240 }
-  var rig = rig_of([twin(-30, 40), twin(30, 20), small], [])
-  join(edit rig, -30, -2)
-  join(edit rig, 2, 30)
-  rig
 }
 
 test "a pump holds the twins as far apart as its strength, through a full box with a lid" {

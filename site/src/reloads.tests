@@ -1,6 +1,6 @@
 // What the page is like after a reload.
 import test_tabs { css, open_tab, wait }
-import ./snapshot { largest, row_of, text_of }
+import ./testing/fixtures { largest, row_of_boxes, text_of }
 import ./visits { Visit, open_page, visit }
 
 with test_tabs
@@ -140,10 +140,10 @@ test "if what was kept is cut in half, the fish tank opens and runs, and the pag
 test "if what was kept has sixteen tanks, the fish tank opens, and the page says so" {
   tab = open_tab("/")
   expect not tab.is_visible(lost)
-  tab.store(:local, "rig", text_of(row_of(15), 0))
+  tab.store(:local, "rig", text_of(row_of_boxes(15), 0))
   tab.reload()
   expect tab.has_text(css(".story"), "Draw a tank") and not tab.is_visible(lost)
-  tab.store(:local, "rig", text_of(row_of(16), 0))
+  tab.store(:local, "rig", text_of(row_of_boxes(16), 0))
   tab.reload()
   expect tab.has_text(css(".story"), "the long leg") and tab.is_visible(lost)
 }

@@ -3,10 +3,9 @@ import shading { vec2 }
 import test_tabs { css, wait }
 import ./hose { Hose }
 import ./plumbing { arrowheads, depths_after, is_spinning, kept }
-import ./pump { twins }
-import ./rims { with_box }
 import ./shape { Shape }
 import ./tank { Tank }
+import ./testing/fixtures { lone_jar, twins }
 import ./tools/hand { Hand }
 import ./visits { Visit, visit_rig }
 import ./world { World }
@@ -22,10 +21,10 @@ fn height_and_water(page: Visit) -> (Int, Int) {
 
 test "a box that's made taller shows its new glass, holds more, and is as tall after a reload" {
   set_time_limit(5m)
-  page = visit_rig(with_box(water: 1920))
+  page = visit_rig(lone_jar(water: 1920))
   page.drag_with("Move", [(12, 50), (20, 54), (27, 60)])
   page.tab.reload()
-  expect kept_box(page) == Tank { ..with_box(water: 1920).tanks[0], shape: Shape.box(24, 40) }
+  expect kept_box(page) == Tank { ..lone_jar(water: 1920).tanks[0], shape: Shape.box(24, 40) }
   page.hold_with("Pour", 0, 70, 10s)
   wait(2s)
   page.point_at(50, 50)
@@ -36,7 +35,7 @@ test "a box that's made taller shows its new glass, holds more, and is as tall a
 
 test "a box that's cut below its water spills, and each drag is one step of Undo" {
   set_time_limit(5m)
-  page = visit_rig(with_box(water: 1920))
+  page = visit_rig(lone_jar(water: 1920))
   page.drag_with("Move", [(-12, 50), (-12, 47), (-12, 45)])
   wait(2s)
   expect page.books()[0] == "Water: 1,920 poured = 1,920 here + 0 drained"
@@ -62,7 +61,7 @@ fn is_marked(page: Visit, x: F32, y: F32) -> Bool {
 
 test "a corner is marked while the pointer is over it or holds it, and the hint tells of it" {
   set_time_limit(5m)
-  page = visit_rig(with_box())
+  page = visit_rig(lone_jar())
   page.tab.resize(900, 600, pixel_ratio: 2.0)
   expect page.tab.has_text(css(".hint"), "Drag a tank's top corner up or down.")
   expect not page.tab.overflows_horizontally(css(".hint"))
@@ -77,7 +76,7 @@ test "a corner is marked while the pointer is over it or holds it, and the hint 
 
 test "a rim that's dragged to the top again and again stops at 160, and is in view each time" {
   set_time_limit(5m)
-  page = visit_rig(with_box())
+  page = visit_rig(lone_jar())
   box = page.tab.bounding_box(css("canvas"))
   for _ in 0..14 {
     snapshot = kept(page)
@@ -91,12 +90,12 @@ test "a rim that's dragged to the top again and again stops at 160, and is in vi
     page.tab.pointer_up()
   }
 
-  expect kept_box(page) == Tank { ..with_box().tanks[0], shape: Shape.box(24, 160) }
+  expect kept_box(page) == Tank { ..lone_jar().tanks[0], shape: Shape.box(24, 160) }
 }
 
 test "a lid that's held down follows the water as it's driven out of a hole, and is drawn there" {
   set_time_limit(5m)
-  var rig = with_box(water: 1920)
+  var rig = lone_jar(water: 1920)
   rig.set_lid(0, true)
   rig.add_hose(Hose.pinhole(rig.tanks[0], vec2(12, 22)))
   page = visit_rig(rig)

@@ -1,16 +1,5 @@
-import shading { vec2 }
 import ./dye { Dye }
-import ./route
-import ./shape { Shape }
-
-// A box that's 20 cells wide and 30 high, so it holds 80 units in each row.
-pub fn box(x: F32, floor: Int, depth: Size = 0) -> Tank {
-  Tank { shape: Shape.box(20, 30), x, floor: floor * 100, water: depth * 80, tint: Dye.blue.tint() }
-}
-
-pub fn hose_through(points: [(F32, F32)]) -> Hose {
-  Hose(route.through(points.map(((x, y)) => vec2(x, y))))
-}
+import ./testing/fixtures { box, hose_through }
 
 test "a hose's ends are in the tanks round them, whichever was there first" {
   var rig = Rig {}

@@ -1,19 +1,11 @@
 import shading { vec2 }
 import ./change { Change }
 import ./drop { Jar, neighbors }
-import ./hose { Hose }
-import ./physics { rig_of }
-import ./pump { air_line, jar, join, twin }
-import ./rig { box }
 import ./shape { Span }
 import ./soundness { is_sound }
+import ./testing/fixtures { air_line, box, jar, join, lidded_jar, lone_jar, rig_of, twin }
 import ./testing/stepping { run_for }
 import ./units { atmosphere, to_cells, to_height }
-
-// An open box from -12 to 12, and from 20 up to 50. Each cell of its height holds 96 units.
-pub fn with_box(water: Size = 0) -> Rig {
-  rig_of([Tank { ..box(0, 20), shape: Shape.box(24, 30), water }], [])
-}
 
 fn set_height(edit rig: Rig, height: Size) {
   Change.move_rim(0, height, rig.tanks[0].shape).apply(edit rig)
@@ -37,7 +29,7 @@ test "new walls are upright and as far apart as the mouth, and cut glass comes b
 }
 
 test "water that no longer fits goes over both sides of the rim, and into any tank below" {
-  var rig = with_box(water: 1920)
+  var rig = lone_jar(water: 1920)
   rig.add_tank(Tank { ..box(20, 3), shape: Shape.box(30, 10) })
   set_height(edit rig, 15)
   expect rig.tanks[0].water == 1440 and rig.room.drops.size == 480
@@ -47,7 +39,7 @@ test "water that no longer fits goes over both sides of the rim, and into any ta
 }
 
 test "a lid that's put on straight after a cut shuts in only what fits" {
-  var rig = with_box(water: 2880)
+  var rig = lone_jar(water: 2880)
   set_height(edit rig, 10)
   Change.set_lid(0, true).apply(edit rig)
   run_for(edit rig, 2)
@@ -55,7 +47,7 @@ test "a lid that's put on straight after a cut shuts in only what fits" {
 }
 
 test "a lid rides on the rim, and squeezes or stretches the same air" {
-  var rig = rig_of([Tank { ..jar(0), water: 240, air: 2880 }], [])
+  var rig = rig_of([Tank { ..lidded_jar(0), water: 240, air: 2880 }], [])
   (height, pressure) = each((15, atmosphere), (60, -atmosphere / 2))
   set_height(edit rig, height)
   run_for(edit rig, 1)
@@ -78,25 +70,25 @@ fn reach_of(rig: Rig, wanted: Int) -> Size { reach(rig, 0, wanted, rig.tanks[0].
 
 test "a tank stays from 4 to 160 cells high" {
   expect [-50, 3, 4, 29, 30, 31, 160, 161, 900].map(
-    wanted => reach_of(with_box(water: 2000), wanted)
+    wanted => reach_of(lone_jar(water: 2000), wanted)
   ) == [4, 4, 4, 29, 30, 31, 160, 160, 160]
 }
 
 test "a rim stops short of a tank above it, whether that's wider, narrower or off to one side" {
-  var rig = with_box()
+  var rig = lone_jar()
   (width, x) = each((F32(24), F32(0)), (4, 0), (100, 0), (24, 25.9))
   rig.add_tank(Tank { ..box(x, 70), shape: Shape.box(width, 10) })
   expect [45, 46, 47, 70, 160].map(wanted => reach_of(rig, wanted)) == [45, 46, 46, 46, 46]
 }
 
 test "a rim goes past a tank that's two cells to the side" {
-  var rig = with_box()
+  var rig = lone_jar()
   rig.add_tank(twin(26, 0))
   expect reach_of(rig, 160) == 160
 }
 
 test "a rim stays a cell above its own highest hole, and takes no notice of another tank's" {
-  var rig = with_box()
+  var rig = lone_jar()
   rig.add_tank(twin(40, 0))
   (y, lowest) = each((F32(19.5), 21), (20, 21), (20.02, 22), (1, 4), (29, 30))
   for (tank, up) in [(0, F32(1)), (0, y), (1, 50)] {
@@ -107,7 +99,7 @@ test "a rim stays a cell above its own highest hole, and takes no notice of anot
 }
 
 test "a hole that has crept up by a hair doesn't keep the rim from going back" {
-  var rig = with_box()
+  var rig = lone_jar()
   rig.add_hose(Hose.pinhole(Tank { ..rig.tanks[0], floor: 2001 }, vec2(0, 50)))
   former = copy rig.tanks[0].shape
   expect reach_of(rig, 0) == 30
@@ -117,12 +109,12 @@ test "a hole that has crept up by a hair doesn't keep the rim from going back" {
 
 test "a lid stops at the water, and one with water in its gauge can still be raised" {
   (water, lowest) = each((0, 4), (960, 10), (961, 11), (2880, 30), (3100, 30))
-  rig = rig_of([Tank { ..jar(0), water }], [])
+  rig = rig_of([Tank { ..lidded_jar(0), water }], [])
   expect reach_of(rig, 0) == lowest and reach_of(rig, 31) == 31
 }
 
 test "a bottle's rim skips the heights at which its shoulder would be too near a tank over it" {
-  var rig = with_box()
+  var rig = lone_jar()
   rig.tanks[0].shape = Shape(List.filled_by(41, row => {
     if row <= 20 { Span { left: -20, right: 20 } } else { Span { left: -3, right: 3 } }
   }))
@@ -152,7 +144,7 @@ test "no rim comes within two cells of a neighbor of any shape, or keeps a rig f
 
 test "the largest tank can be cut to the shortest, and all that it spills comes down" {
   set_time_limit(120s)
-  var rig = with_box()
+  var rig = lone_jar()
   (rig.tanks[0].shape, rig.tanks[0].water) = (Shape.box(200, 160), 128_000)
   set_height(edit rig, reach_of(rig, 0))
   expect rig.room.drops.size == 124_800 and is_sound(rig)
@@ -162,7 +154,7 @@ test "the largest tank can be cut to the shortest, and all that it spills comes 
 
 test "the most air that a lid can squeeze or stretch is all kept, and drives a hose" {
   (from, to) = each((160, 4), (4, 160))
-  var rig = rig_of([Tank { ..jar(0), shape: Shape.box(200, from), air: none }, twin(130, 50)], [])
+  var rig = rig_of([Tank { ..jar(0, water: 500), shape: Shape.box(200, from) }, twin(130, 50)], [])
   rig.set_lid(0, true)
   join(edit rig, 0, 130)
   rig.hoses[0].lay(rig.hoses[0].path.map(at => at - vec2(0, 0.9)))

@@ -3,7 +3,7 @@ import test_tabs { BoundingBox, BrowserTab, css, open_tab, wait }
 import ./bench { Bench }
 import ./examples { Example }
 import ./snapshot { Snapshot }
-import ./visits { Visit, visit }
+import ./visits { visit }
 
 with test_tabs
 

@@ -1,8 +1,5 @@
-import ./hose { hose_of }
+import ./testing/fixtures { hose_of, in_air, under_water }
 import ./valve { Valve }
-
-const in_air = Mouth {}
-const under_water = Mouth { depth: 300 }
 
 fn slides(hose: Hose, start: Mouth = in_air, end: Mouth = in_air) -> List<Slide> {
   slides_in(hose, hose.stretches[0], start, end, true)

@@ -3,19 +3,15 @@ import ./bench { Bench }
 import ./change { Change }
 import ./hose { Hose }
 import ./pump { Pump }
-import ./rig { box }
 import ./route
 import ./shape { Shape }
 import ./tank { Tank }
 import ./tap { Tap }
+import ./testing/fixtures { box, largest, row_of_boxes, text_of }
 import ./testing/stepping { run_for }
 import ./tools/hand { Stroke, tinker }
 import ./valve { Valve }
 import ./world { World }
-
-pub fn text_of(rig: Rig, poured: Int) -> Text {
-  Snapshot { example: :blank, pace: :steady, rig, poured }.text()
-}
 
 fn reopened(text: Str) -> Bench? {
   snapshot = try Snapshot.read(text)
@@ -69,15 +65,9 @@ test "fish come back under whatever water is left" {
   expect fish.size == 5 and fish.all(it => 0 < it.at.y < 6)
 }
 
-// A row of tanks, with nothing wrong but perhaps their number.
-pub fn row_of(count: Size) -> Rig {
-  var rig = Rig {}
-  for k in 0..count { rig.add_tank(box(F32(k) * 25, 10)) }
-  rig
-}
-
 test "fifteen tanks are brought back, but not sixteen" {
-  expect reopened(text_of(row_of(15), 0)) is not none and reopened(text_of(row_of(16), 0)) is none
+  expect reopened(text_of(row_of_boxes(15), 0)) is not none
+    and reopened(text_of(row_of_boxes(16), 0)) is none
 }
 
 type Fault =
@@ -140,7 +130,7 @@ test "a rig that breaks a rule of the bench isn't brought back" {
 
 test "a snapshot with a damaged byte is refused, or else it runs" (place: u16, flipped: u8) {
   set_time_limit(120s)
-  var bench = Bench(row_of(2))
+  var bench = Bench(row_of_boxes(2))
   hose = Hose(route.through([vec2(9, 12), vec2(16, 12)]))
   changes: List<Change> = [
     :add_hose(hose),
@@ -164,30 +154,6 @@ test "a snapshot with a damaged byte is refused, or else it runs" (place: u16, f
     var survivor = reopened(codec.base64(damaged)) else continue
     run_for(edit survivor, 1)
   }
-}
-
-// As many tanks, hoses and taps as the wall takes. Each is as large as it can be, and is full,
-// and each hose has a pump and a valve.
-pub fn largest() -> Bench {
-  var bench = Bench(Rig {})
-  for k in 0..15 {
-    shape = Shape.box(200, 160)
-    bench.apply(:add_tank(Tank { ..box(F32(k - 7) * 205, 10), shape, water: shape.capacity() }))
-  }
-
-  for k in 0..40 {
-    x = F32(k) * 60 - 1400
-    bench.apply(:add_hose(Hose(route.through([vec2(x, 20), vec2(x + 500, 20)]))))
-    bench.apply(:prime(k, :pink))
-    bench.apply(:set_pump(k, Pump { joint: 500, strength: :high }))
-    bench.apply(:set_valve(k, Valve { joint: 1500 }))
-  }
-
-  for k in 0..12 {
-    bench.apply(:add_tap(Tap { at: vec2(F32(k) * 20, 180), dye: :blue }))
-  }
-
-  bench
 }
 
 test "the largest rig fits in the five million letters that a browser keeps" {

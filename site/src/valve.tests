@@ -3,35 +3,32 @@ import ./current { Arrival }
 import ./dye { Dye }
 import ./hose { Hose }
 import ./locks { Link, Vessel, row_of, top_up }
-import ./physics { rig_of }
-import ./pump { Pump, Strength, air_line, join, set_pump, twin, twins }
-import ./relays { twins_through_box }
-import ./rig { Rig, hose_through }
+import ./physics
+import ./pump { Pump, Strength }
+import ./rig { Rig }
 import ./shape { Shape }
-import ./testing/stepping { expect_rests_at, rise, run_for, settle }
-
-fn set_valve(edit rig: Rig, valve: Valve?, hose: Size = 0) {
-  Change.set_valve(hose, valve).apply(edit rig)
+import ./testing/fixtures {
+  air_line, hose_through, join, rig_of, running_pump, set_pump, set_valve, stopped_pump, twin,
+  twins, twins_through_box,
 }
+import ./testing/stepping { expect_rests_at, rise, run_for, settle }
 
 const forward = Valve { joint: 120 }
 const backward = Valve { joint: 120, toward: :start }
-const running = Pump { joint: 80 }
-const stopped = Pump { joint: 80, is_on: false }
 
 test "a valve holds what a pump has lifted, until it's turned round, and then stops the pump" {
   var rig = twins()
-  set_pump(edit rig, running)
+  set_pump(edit rig, running_pump)
   expect_rests_at(edit rig, [5, 55])
   set_valve(edit rig, forward)
-  set_pump(edit rig, stopped)
+  set_pump(edit rig, stopped_pump)
   held = copy rig
   run_for(edit rig, 600)
   expect rig == held
 
   set_valve(edit rig, backward)
   expect_rests_at(edit rig, [30, 30])
-  set_pump(edit rig, running)
+  set_pump(edit rig, running_pump)
   level = copy rig
   run_for(edit rig, 10)
   expect rig == level
@@ -39,7 +36,7 @@ test "a valve holds what a pump has lifted, until it's turned round, and then st
 
 test "along its arrow, a valve is as free as plain hose" {
   var plain = each(twins(), air_line())
-  set_pump(edit plain, running)
+  set_pump(edit plain, running_pump)
   var rig = copy plain
   set_valve(edit rig, forward)
   run_for(edit plain, 10)
@@ -62,7 +59,7 @@ test "a valve holds water back through a full box with a lid, until it's turned 
   expect rise(rig).abs() <= 10
 
   set_valve(edit rig, none, hose: 1)
-  set_pump(edit rig, Pump { ..running, strength: :low }, hose: 1)
+  set_pump(edit rig, Pump { ..running_pump, strength: :low }, hose: 1)
   settle(edit rig)
   expect (rise(rig) - 2000).abs() <= 10
 }
@@ -71,18 +68,18 @@ test "a way into a lidded box that a valve has shut doesn't hide a pumped one be
   var rig = twins_through_box()
   join(edit rig, -32, -3)
   set_valve(edit rig, forward)
-  set_pump(edit rig, Pump { ..running, strength: :low }, hose: 2)
+  set_pump(edit rig, Pump { ..running_pump, strength: :low }, hose: 2)
   settle(edit rig)
   expect (rise(rig) - 2000).abs() <= 10
 }
 
 test "with a valve pointing in, a jar keeps every unit of air that was pumped into it" {
   var rig = air_line()
-  set_pump(edit rig, running)
+  set_pump(edit rig, running_pump)
   set_valve(edit rig, forward)
   settle(edit rig)
   pumped = rig.tanks[0].sealed_air()
-  set_pump(edit rig, stopped)
+  set_pump(edit rig, stopped_pump)
   run_for(edit rig, 60)
   expect 2940 <= pumped <= 2950 and rig.tanks[0].air == pumped
 }

@@ -1,7 +1,4 @@
-import ./flow { pictured }
-
-const in_air = Mouth {}
-const under_water = Mouth { depth: 300 }
+import ./testing/fixtures { in_air, pictured, under_water }
 
 fn submerged(heights: [Height]) -> (Size, Size) {
   vents = vents_of(pictured(".".repeat(heights.size - 1)), heights, under_water, under_water)

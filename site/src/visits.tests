@@ -5,7 +5,7 @@ import ./bench { Bench }
 import ./examples { Example }
 import ./look/paint { View }
 import ./rig { Rig }
-import ./snapshot { text_of }
+import ./testing/fixtures { text_of }
 
 // The page in a tab that has a GPU. Places are given in the bench's cells.
 pub data Visit { tab: BrowserTab, example: Example }

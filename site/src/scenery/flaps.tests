@@ -1,9 +1,8 @@
 import ../change { Change }
-import ../physics { rig_of }
 import ../current { Arrival }
-import ../pump { Pump, air_line, twin, twins }
-import ../relays
-import ../rig { hose_through }
+import ../physics
+import ../pump { Pump }
+import ../testing/fixtures { air_line, hose_through, rig_of, twin, twins, twins_through_box }
 import ../valve { Valve }
 
 // The least and the most that the first hose's flap is lifted in this many seconds.
@@ -49,7 +48,7 @@ fn spins(edit flaps: Flaps, edit rig: Rig, seconds: Size) -> Size {
 }
 
 test "a pump spins while water goes through it, and is still once it has stalled" {
-  var rig = each(twins(), relays.twins_through_box())
+  var rig = each(twins(), twins_through_box())
   rig.hoses[0].pump = Pump { joint: 40, strength: :low }
   var flaps = Flaps(rig)
   expect spins(edit flaps, edit rig, 3) == 180

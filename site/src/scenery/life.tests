@@ -1,4 +1,4 @@
-import ../rig { box }
+import ../testing/fixtures { box }
 
 fn after_a_while(take creature: Creature, tank: Tank, seconds: Size) -> Creature {
   for step in 0..seconds * 60 { creature.step(tank, Ripples(), F32(step) / 60) }

@@ -1,7 +1,6 @@
 import ../dye { Dye }
 import ../flow { Parcel }
-import ../physics { rig_of }
-import ../rig { box }
+import ../testing/fixtures { box, rig_of }
 
 fn watch(edit scenery: Scenery, rig: Rig, steps: Size, arrivals: [Arrival] = []) {
   for _ in 0..steps { scenery.step(rig, arrivals, 0) }

@@ -1,18 +1,11 @@
-import ../physics { rig_of, siphon }
-import ../rig { box, hose_through }
+import ../testing/fixtures { box, carry_to, hose_through, rig_of, siphon }
 import ../testing/stepping { is_still, run_for }
 import ../valve { Valve }
-
-pub fn drag(edit rig: Rig, from: Vec2, to: Vec2) {
-  var carry = Carry.pick_up(rig, Aim { at: from }) else panic("there's nothing there")
-  for change in carry.move_to(to, rig) { change.apply(edit rig) }
-  for change in carry.put_down(rig) { change.apply(edit rig) }
-}
 
 test "lifting the bucket above the tank turns the siphon round" {
   var rig = siphon()
   run_for(edit rig, 6)
-  drag(edit rig, vec2(34, 10), vec2(34, 72))
+  carry_to(edit rig, vec2(34, 10), vec2(34, 72))
   expect rig.tanks[1].floor == 6200 and rig.hoses[0].stretches[0].end.tank == 1
   expect rig.hoses[0].path[0] == vec2(0, 42)
   before = rig.tanks[0].water
@@ -22,15 +15,15 @@ test "lifting the bucket above the tank turns the siphon round" {
 
 test "a tank can't be pushed into another, or under the bench" {
   var rig = siphon()
-  drag(edit rig, vec2(34, 10), vec2(-6, 50))
+  carry_to(edit rig, vec2(34, 10), vec2(-6, 50))
   expect not rig.tanks[1].touches(rig.tanks[0])
-  drag(edit rig, vec2(-6, 50), vec2(-46, -30))
+  carry_to(edit rig, vec2(-6, 50), vec2(-46, -30))
   expect rig.tanks[0].origin() == vec2(-40, 2.2)
 }
 
 test "a hose's end can be lifted out of its tank, and the other end stays" {
   var rig = siphon()
-  drag(edit rig, vec2(40, 2), vec2(70, 30))
+  carry_to(edit rig, vec2(40, 2), vec2(70, 30))
   stretch = rig.hoses[0].stretches[0]
   expect (stretch.start.tank, stretch.end.tank) == (0, none)
   expect rig.hoses[0].path.last() == vec2(70, 30) and rig.hoses[0].air() == 0
@@ -38,7 +31,7 @@ test "a hose's end can be lifted out of its tank, and the other end stays" {
 
 test "a hose that's stretched upright still comes to rest" {
   var rig = rig_of([box(0, 10, depth: each(17, 18, 19))], [hose_through([(0, 12), (0, 35)])])
-  drag(edit rig, vec2(0, 35), vec2(0, 150))
+  carry_to(edit rig, vec2(0, 35), vec2(0, 150))
   run_for(edit rig, 10)
   expect is_still(edit rig)
 }
@@ -46,7 +39,7 @@ test "a hose that's stretched upright still comes to rest" {
 test "a stretched hose still comes to rest" {
   var rig = siphon()
   rig.blow_bubble(0, 215)
-  drag(edit rig, vec2(40, 2), vec2(400, 30))
+  carry_to(edit rig, vec2(40, 2), vec2(400, 30))
   run_for(edit rig, 40)
   for _ in 0..7 {
     traveled = rig.hoses[0].stretches[0].traveled
@@ -57,9 +50,9 @@ test "a stretched hose still comes to rest" {
 
 test "a click turns a tap off, and a drag only moves it" {
   var rig = Rig { taps: [Tap { at: vec2(0, 50), dye: :blue }] }
-  drag(edit rig, vec2(-2, 53), vec2(8, 53))
+  carry_to(edit rig, vec2(-2, 53), vec2(8, 53))
   expect rig.taps[0].at == vec2(10, 50) and rig.taps[0].is_on
-  drag(edit rig, vec2(8, 53), vec2(8.2, 53))
+  carry_to(edit rig, vec2(8, 53), vec2(8.2, 53))
   expect rig.taps[0].at == vec2(10, 50) and not rig.taps[0].is_on
 }
 
@@ -67,14 +60,14 @@ test "a click switches a pump, and a drag takes it and the valve along with thei
   var rig = rig_of([], [hose_through([(0, 50), (40, 50)])])
   (rig.hoses[0].pump, rig.hoses[0].valve) = (Pump { joint: 80 }, Valve { joint: 112 })
   before = copy rig
-  drag(edit rig, vec2(28, 50), vec2(28, 50))
+  carry_to(edit rig, vec2(28, 50), vec2(28, 50))
   expect rig == before
-  drag(edit rig, vec2(20, 53), vec2(20.2, 53))
+  carry_to(edit rig, vec2(20, 53), vec2(20.2, 53))
   expect rig.hoses[0].pump == Pump { joint: 80, is_on: false }
-  drag(edit rig, vec2(20, 53), vec2(20, 73))
+  carry_to(edit rig, vec2(20, 53), vec2(20, 73))
   hose = rig.hoses[0]
   expect hose.pump == Pump { joint: 80, is_on: false } and hose.valve == Valve { joint: 112 }
   expect (hose.path[80] - vec2(20, 70)).length() < 0.5 and hose.path[112].y > 60
-  drag(edit rig, hose.path[80], hose.path[80])
+  carry_to(edit rig, hose.path[80], hose.path[80])
   expect rig.hoses[0].pump == Pump { joint: 80 }
 }

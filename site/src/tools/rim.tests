@@ -1,11 +1,9 @@
 import ../bench { Bench }
 import ../examples { Example }
 import ../hose { Hose }
-import ../physics { rig_of }
 import ../pump { Pump }
-import ../rig { box, hose_through }
-import ../rims { with_box }
 import ../tap { Tap }
+import ../testing/fixtures { box, hose_through, lone_jar, rig_of }
 import ../testing/stepping { run_for }
 import ../valve { Valve }
 import ./hand { Hand }
@@ -25,7 +23,7 @@ fn drag(edit bench: Bench, points: [(F32, F32)], reach: F32 = 2.5) {
 fn heights(bench: Bench) -> List<Int> { bench.rig.tanks.map(tank => tank.shape.rows.size) }
 
 test "a corner that's dragged up and to the side makes a box taller, and no wider" {
-  var bench = Bench(with_box(water: 1920))
+  var bench = Bench(lone_jar(water: 1920))
   was = copy bench.rig.tanks[0]
   drag(edit bench, [(12, 50), (27, 60)])
   expect bench.rig.tanks[0] == Tank { ..was, shape: Shape.box(24, 40) }
@@ -35,7 +33,7 @@ test "a corner that's dragged up and to the side makes a box taller, and no wide
 }
 
 test "the rim goes by the nearest whole cell to how far the pointer has gone" {
-  var bench = Bench(with_box())
+  var bench = Bench(lone_jar())
   (rise, height) = each((F32(0), 30), (0.4, 30), (0.6, 31), (-0.4, 30), (-1, 29), (7.3, 37))
   (x, y) = each((F32(-13), F32(51.7)), (11, 48.2))
   drag(edit bench, [(x, y), (x, y + rise)])
@@ -43,7 +41,7 @@ test "the rim goes by the nearest whole cell to how far the pointer has gone" {
 }
 
 test "a rim stops at 4 and at 160" {
-  var bench = Bench(with_box())
+  var bench = Bench(lone_jar())
   drag(edit bench, [(-12, 50), (-12, 5)])
   expect heights(bench) == [4]
   drag(edit bench, [(-12, 24), (-12, 500)])
@@ -77,7 +75,7 @@ test "the nearer of two corners is picked up, but none from inside another tank"
 type Cover = tap | hose | pump | valve
 
 test "a tap, a hose, a pump or a valve at a corner is picked up first" {
-  var rig = with_box()
+  var rig = lone_jar()
   match each(Cover.all) {
     :tap => rig.taps.push(Tap { at: vec2(14, 47), dye: :pink })
     :hose => rig.add_hose(hose_through([(-8, 52), (32, 52)]))
@@ -95,13 +93,13 @@ test "a tap, a hose, a pump or a valve at a corner is picked up first" {
 test "only Move picks up a rim" {
   var hand = Hand()
   hand.pick_up(each(tool.Tool.all))
-  _ = hand.move(with_box(), Aim { at: vec2(12, 50) })
-  expect hand.rim(with_box())?.handle(with_box())
+  _ = hand.move(lone_jar(), Aim { at: vec2(12, 50) })
+  expect hand.rim(lone_jar())?.handle(lone_jar())
     == (if hand.tool == :move { some(vec2(12, 50)) } else { none })
 }
 
 test "one quick stroke doesn't take a rim through the tank above" {
-  var rig = with_box()
+  var rig = lone_jar()
   rig.add_tank(Tank { ..rig.tanks[0], floor: 7000 })
   var bench = Bench(rig)
   drag(edit bench, [(12, 50), (12, 120)])
@@ -137,7 +135,7 @@ test "One level's funnel gets its glass back until it's let go, and no level cha
 }
 
 test "a rim stops above a hole, and leaves a hose where it was, with its end in the room" {
-  var rig = with_box()
+  var rig = lone_jar()
   rig.add_hose(Hose.pinhole(rig.tanks[0], vec2(12, 39.5)))
   rig.add_hose(hose_through([(30, 45), (5, 45)]))
   var bench = Bench(rig)

@@ -1,14 +1,5 @@
 import shading { vec2 }
-import ../physics { rig_of }
-import ../rig { box }
-
-fn stroke_of(points: [(F32, F32)]) -> List<Vec2> { points.map(((x, y)) => vec2(x, y)) }
-
-// Adds what a stroke through these points makes with this tool.
-pub fn draw(edit rig: Rig, tool: Tool, points: [(F32, F32)]) {
-  change = design(tool, stroke_of(points)) catch _ { panic("the stroke was refused") }
-  change.apply(edit rig)
-}
+import ../testing/fixtures { box, rig_of, stroke_of }
 
 test "a box is drawn from any corner to the opposite one" {
   stroke = each(stroke_of([(10, 20), (0, 0), (30, 50)]), stroke_of([(10, 50), (30, 20)]))

@@ -1,6 +1,5 @@
-import ../physics { rig_of, siphon }
-import ../rig { hose_through }
 import ../soundness
+import ../testing/fixtures { hose_through, rig_of, siphon }
 
 // Clicks in the rig, and says whether the tool had anything to offer there.
 fn click(edit rig: Rig, tool: Tool, x: F32, y: F32, dye: Dye = :pink) -> ignorable Bool {
