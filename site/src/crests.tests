@@ -2,11 +2,11 @@
 import shading { vec2 }
 import ./bench { Bench }
 import ./current { Arrival }
-import ./dye { Dye }
 import ./physics
 import ./rig { Rig }
 import ./tap { Tap }
 import ./testing/fixtures { draw }
+import ./testing/samples { fill_by_turns }
 import ./testing/stepping { run_for }
 
 // An empty upper tank, a lower one with 1,200 units, and a dry hose whose top is this high.
@@ -72,10 +72,10 @@ data Well { mouth: Rung, level: Rung }
 
 fn height_of(rung: Rung) -> F32 { F32(6 + rung * 8) }
 
-// Two tanks that are too tall to spill, on each side of x = 0, and a hose between them. From its
-// start, `runs` gives the lengths of air and of water by turns, and the rest is air.
+// Two tanks that are too tall to spill, on each side of x = 0, and a hose between them. That's
+// filled by turns, as `runs` says.
 fn between_wells(wells: [Well; 2], bends: [Rung; 4], runs: [u8]) -> Rig {
-  var rig = Rig {}, slot = 0
+  var rig = Rig {}
   for k, x in [F32(-60), 60] {
     draw(edit rig, :tank, [(x - 15, 3), (x + 15, 160)])
     rig.tanks[k].water = rig.tanks[k].shape.volume_to(6 + wells[k].level * 8)
@@ -83,15 +83,7 @@ fn between_wells(wells: [Well; 2], bends: [Rung; 4], runs: [u8]) -> Rig {
 
   rungs = [wells[0].mouth] + bends[..] + [wells[1].mouth]
   draw(edit rig, :hose, List.filled_by(6, k => (F32(k * 24 - 60), height_of(rungs[k]))))
-  for turn, length in runs {
-    next = min(slot + length, rig.hoses[0].parcels.size)
-    if turn % 2 == 1 {
-      rig.hoses[0].parcels[slot..next].fill(:water(Dye.pink.tint()))
-    }
-
-    slot = next
-  }
-
+  fill_by_turns(edit rig.hoses[0], runs)
   rig
 }
 

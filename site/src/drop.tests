@@ -3,8 +3,9 @@ import shading { black }
 import ./current { Arrival }
 import ./physics
 import ./rig { Rig }
-import ./shape { Shape, Span }
+import ./shape { Shape }
 import ./testing/fixtures { box, rig_of }
+import ./testing/samples { Bottle, neighbors, shot_near }
 import ./testing/stepping { run_for }
 
 // Follows a drop until it lands or drains.
@@ -48,47 +49,6 @@ test "a drop from any height runs off a bottle's flat shoulder" {
 }
 
 // ## Any glass, and any drop
-
-// `widths` are at its floor, a cell above that, a cell below its rim and at its rim, so it may have
-// a flat shoulder or lip. Its rim is `lean` cells to the right of its floor.
-pub data Jar { widths: [Width; 4], lean: Lean, height: Size, tenths: Size, has_lid: Bool }
-  where 4 <= height <= 30 and tenths <= 10
-
-pub type Width = Int where 4 <= it <= 100
-pub type Lean = Int where -30 <= it <= 30
-
-pub fn Jar.tank(self) -> Tank {
-  rows = [0, 1, @height - 1, @height]
-  upright = Shape.turned(List.filled_by(4, k => (Size(rows[k]), F32(@widths[k]))))
-  shape = Shape(List.filled_by(@height + 1, row => {
-    (span, shift) = (upright.spans[row], F32(row * @lean) / F32(@height))
-    Span { left: span.left + shift, right: span.right + shift }
-  }))
-
-  Tank { ..box(0, 50), shape, water: shape.capacity() * @tenths / 10 }
-}
-
-// The second stands as near to the first as it may, in the direction of `turn`.
-pub fn neighbors(jars: [Jar; 2], turn: u8) -> Rig {
-  var tanks = jars.map(jar => jar.tank()), shift = Vec2.zero()
-  while tanks[1].touches(tanks[0]) {
-    shift += shading.direction(F32(turn) * 0.7) * 0.1
-    (tanks[1].x, tanks[1].floor) = (shift.x, units.to_height(50 + shift.y))
-  }
-
-  var rig = rig_of(tanks, [])
-  for index, jar in jars { rig.set_lid(index, jar.has_lid) }
-  rig
-}
-
-// A drop that starts near one of a tank's walls, or its floor or rim, at any speed.
-pub fn shot_near(tank: Tank, edit dice: random.Rng) -> Drop {
-  [up, side, aside, speed, angle] = List.filled_by(5, _ => F32(dice.float())) else panic("five")
-  y = tank.bottom() - 3 + up * (tank.shape.height() + 6)
-  span = tank.span_at(y)
-  x = shading.mix(span.left, span.right, shading.saturate(side * 3 - 1)) + aside * 6 - 3
-  Drop { at: vec2(x, y), velocity: shading.direction(angle * 6.3) * speed * 250, tint: black }
-}
 
 // A drop that was at `from` a step ago is still on the same side of the glass, unless it has just
 // passed through an open mouth. On its way, it may have been as far as `detour` to either side.
@@ -134,11 +94,11 @@ fn place_of(arrival: Arrival, rig: Rig) -> Vec2 {
 }
 
 test "water gets into a tank, or out of it, only by an open mouth" (
-  jars: [Jar; 2],
+  bottles: [Bottle; 2],
   turn: u8,
   seed: u32,
 ) {
-  pair = neighbors(jars, turn)
+  pair = neighbors(bottles, turn)
   var dice = random.new(seed)
   for shot in 0..40 {
     tank = pair.tanks[shot % 2]
@@ -149,8 +109,10 @@ test "water gets into a tank, or out of it, only by an open mouth" (
   }
 }
 
-test "what a tank of any shape can't hold goes over its rim, and doesn't get back in" (jar: Jar) {
-  var rig = rig_of([jar.tank()], [])
+test "what a tank of any shape can't hold goes over its rim, and doesn't get back in" (
+  bottle: Bottle,
+) {
+  var rig = rig_of([bottle.tank()], [])
   rig.tanks[0].water = rig.tanks[0].shape.capacity() + 16
   run_for(edit rig, 10)
   expect rig.room.released == 16 and rig.room.drained == 16

@@ -2,13 +2,13 @@
 import random
 import shading { vec2 }
 import ./change { Change }
-import ./drop { Jar, shot_near }
 import ./dye { Dye }
 import ./hose { Hose }
 import ./route
 import ./tank { Tank }
 import ./tap { Tap }
 import ./testing/fixtures { hose_through, jar, world_with }
+import ./testing/samples { Bottle, shot_near }
 import ./testing/stepping { run_for }
 import ./tools/hand { Hand }
 import ./tools/tool { Aim }
@@ -130,8 +130,9 @@ test "a lidded jar that's dragged through a stream takes none of it" {
 
 type Deed = tap | jug | erase_hose | lift_and_shut | drag
 
-// How many more units a lidded tank takes, from the ticket's words. The room's air is worth 400
-// cells of water, so 100 more is five fourths of that, and the gauge has room for 240 units.
+// How many more units a lidded tank takes, worked out from rule 8 in README.md. The room's air is
+// worth 400 cells of water, so 100 more is five fourths of that, and the gauge has room for 240
+// units.
 fn appetite(tank: Tank) -> Int {
   capacity = tank.shape.capacity()
   var water = tank.water
@@ -181,13 +182,13 @@ fn carry_out(edit world: World, deed: Deed, edit dice: random.Rng) -> (Tank, Int
 }
 
 test "a lidded tank gets the water that's let go inside it, while it can, and no other" (
-  jar: Jar,
+  bottle: Bottle,
   deeds: [Deed; 12],
   seed: u32,
 ) {
   set_time_limit(120s)
   var world = World(:blank), dice = random.new(seed)
-  world.apply([:add_tank(jar.tank()), put_lid_on])
+  world.apply([:add_tank(bottle.tank()), put_lid_on])
   for deed in deeds {
     drained = world.bench.rig.room.drained
     (wanted, spilled) = carry_out(edit world, deed, edit dice)

@@ -7,9 +7,10 @@ import ./examples { Example }
 import ./hose { Hose }
 import ./physics
 import ./rig { Rig, max_tanks }
-import ./shape { Shape, Span }
+import ./shape { Shape }
 import ./tank { Tank }
 import ./testing/fixtures { box, carry_to, hose_through, rig_of }
+import ./testing/samples { Flask, FlaskWidth, Link, Vessel, row_of_vessels, shelves_of, top_up }
 import ./testing/stepping { is_still, run_for, settle, spread }
 
 // An open box that's 30 cells high.
@@ -146,57 +147,12 @@ test "open tanks come level through full jars with lids" {
 
 // ## Any tanks, any hoses and any air
 
-// A tall box with its floor at 20. Its hoses end at 21 + `mouth`.
-pub data Vessel { width: Size, mouth: Size, depth: Size }
-  where 4 <= width <= 24 and mouth <= 8 and depth <= 24
-
-// A hose goes straight down from each end by one of its `sags`, or up if that's below 0, and
-// straight between those two bends. From its start, `runs` gives the lengths of air and of water by
-// turns, and the rest is air.
-pub data Link { sags: [Sag; 2], is_straw: Bool, runs: List<u8> } where runs.size <= 8
-pub type Sag = Int where -20 <= it <= 20
-
-pub fn Link.without_high_point(self) -> Link {
-  Link { ..self, sags: [@sags[0].abs(), @sags[1].abs()] }
-}
-
-fn Link.hose(self, from: (F32, F32), to: (F32, F32)) -> Hose {
-  bends = [(from.0, from.1 - F32(@sags[0])), (to.0, to.1 - F32(@sags[1]))]
-  var hose = hose_through([from, bends[0], bends[1], to]), slot = 0
-  if @is_straw { hose.bore = :straw }
-  for turn, length in @runs {
-    next = min(slot + length, hose.parcels.size)
-    if turn % 2 == 1 { hose.parcels[slot..next].fill(:water(Dye.pink.tint())) }
-    slot = next
-  }
-
-  hose
-}
-
-// Each tank is joined to the next.
-pub fn row_of(vessels: [Vessel], links: [Link]) -> Rig {
-  var rig = Rig {}
-  ends = List.filled_by(vessels.size, k => (F32(k) * 30, F32(21 + vessels[k].mouth)))
-  for k, vessel in vessels {
-    shape = Shape.box(F32(vessel.width), 100)
-    rig.add_tank(Tank { ..box(ends[k].0, 20), shape, water: shape.volume_to(vessel.depth) })
-  }
-
-  for k, link in links { rig.add_hose(link.hose(ends[k], ends[k + 1])) }
-  rig
-}
-
-// Gives each tank enough more water to cover the highest mouth, and to fill its hoses by itself.
-pub fn top_up(edit rig: Rig) {
-  for edit tank in rig.tanks { tank.water += tank.shape.volume_to(9) + 600 }
-}
-
 test "open tanks joined by hoses with no high point come to rest level" (
   vessels: [Vessel; 3],
   links: [Link; 2],
 ) {
   set_time_limit(120s)
-  var rig = row_of(vessels, links.map(link => link.without_high_point()))
+  var rig = row_of_vessels(vessels, links.map(link => link.without_high_point()))
   top_up(edit rig)
   settle(edit rig)
   expect spread(rig) < 100 and rig.enclosed_air() == 0
@@ -206,7 +162,7 @@ test "as many tanks as the wall takes come level through dry hoses" {
   set_time_limit(120s)
   vessels = List.filled_by(max_tanks, k => Vessel { width: 4 + k % 3, mouth: k % 5, depth: 24 - k })
   link = Link { sags: [12, 12], is_straw: false, runs: [] }
-  var rig = row_of(vessels, List.filled(max_tanks - 1, link))
+  var rig = row_of_vessels(vessels, List.filled(max_tanks - 1, link))
   top_up(edit rig)
   settle(edit rig)
   expect spread(rig) < 100 and rig.enclosed_air() == 0
@@ -227,7 +183,7 @@ test "however little water there is, a hose with no high point holds none back" 
   links: [Link; 2],
 ) {
   set_time_limit(120s)
-  var rig = row_of(vessels, links.map(link => link.without_high_point()))
+  var rig = row_of_vessels(vessels, links.map(link => link.without_high_point()))
   settle(edit rig)
   expect_level_above_sills(rig)
 }
@@ -243,7 +199,7 @@ test "at rest, a hose of any shape holds only air that would have to go downhill
   lids: [Bool; 2],
 ) {
   set_time_limit(120s)
-  var rig = row_of(vessels, [link])
+  var rig = row_of_vessels(vessels, [link])
   top_up(edit rig)
   for index, is_sealed in lids { rig.set_lid(index, is_sealed) }
   settle(edit rig)
@@ -253,7 +209,7 @@ test "at rest, a hose of any shape holds only air that would have to go downhill
 
 // A tank that may have a lid, which is `headroom` cells over its water. `joins` picks one of the
 // tanks before it, for a hose.
-pub data Station { width: Width, depth: Size, has_lid: Bool, headroom: Size, joins: u8 }
+pub data Station { width: FlaskWidth, depth: Size, has_lid: Bool, headroom: Size, joins: u8 }
   where 12 <= depth <= 40 and headroom <= 6
 
 // The first and the last are open. They're all joined in a tree, and one more hose makes a loop.
@@ -289,45 +245,6 @@ test "open tanks rest level, whatever lidded tanks the water between them goes t
 }
 
 // ## Flasks of any shape, at any heights
-
-// `widths` are at its floor, at its rim and at two heights between, and its rim is `lean` cells to
-// the right of its floor. Its hoses end 1 + `mouth` above its floor, and it's filled to `tenths` of
-// its height.
-data Flask { widths: [Width; 4], lean: Lean, floor: Size, height: Size, mouth: Size, tenths: Size }
-  where 3 <= floor <= 50 and 12 <= height <= 60 and mouth <= 8 and tenths <= 10
-
-pub type Width = Int where 4 <= it <= 24
-type Lean = Int where -18 <= it <= 18
-
-fn Flask.tank(self, x: F32, rows: Size) -> Tank {
-  upright = Shape.turned(List.filled_by(4, k => (rows * k / 3, F32(@widths[k]))))
-  spans = List.filled_by(rows + 1, row => {
-    (span, shift) = (upright.spans[row], F32(row * @lean) / F32(rows))
-    Span { left: span.left + shift, right: span.right + shift }
-  })
-
-  shape = Shape(spans)
-  Tank { ..box(x, @floor), shape, water: shape.volume_to(@height * @tenths / 10) }
-}
-
-// Each flask is joined to the next. With `is_deep`, they all reach up to 150, and each has enough
-// more water to cover the highest mouth, and to fill its hoses by itself.
-fn shelves_of(flasks: [Flask], links: [Link], is_deep: Bool = false) -> Rig {
-  var rig = Rig {}, ends = List<(F32, F32)>()
-  for k, flask in flasks {
-    var tank = flask.tank(F32(k) * 64, if is_deep { 150 - flask.floor } else { flask.height })
-    if is_deep {
-      tank.water = tank.shape.volume_to(60 - flask.floor + flask.tenths * 4) + 700
-    }
-
-    y = F32(flask.floor + 1 + flask.mouth)
-    ends.push((tank.span_at(y).middle(), y))
-    rig.add_tank(tank)
-  }
-
-  for k, link in links { rig.add_hose(link.hose(ends[k], ends[k + 1])) }
-  rig
-}
 
 // How many units there's room for below this height, measured between the walls as they're drawn,
 // in slices a tenth of a cell thick. It doesn't use the sizes of the rows, as the tanks do.

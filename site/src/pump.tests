@@ -1,7 +1,6 @@
 import ./change { Change }
 import ./current { Arrival }
 import ./dye { Dye }
-import ./locks { Link, Vessel, row_of }
 import ./physics
 import ./rig { Rig }
 import ./shape { Shape }
@@ -9,6 +8,7 @@ import ./testing/fixtures {
   air_line, hose_through, join, lidded_jar, rig_of, running_pump, set_pump, siphon, stopped_pump,
   twin, twins,
 }
+import ./testing/samples { Link, Vessel, row_of_vessels }
 import ./testing/stepping { expect_rests_at, is_still, run_for, settle }
 import ./valve { Valve }
 
@@ -191,7 +191,7 @@ test "a pumped hose with no high point loses all its air, and holds its tanks it
   strength: Strength,
 ) {
   set_time_limit(120s)
-  var rig = row_of(vessels, [link.without_high_point()])
+  var rig = row_of_vessels(vessels, [link.without_high_point()])
   for edit tank in rig.tanks {
     (tank.shape, tank.water) = (Shape.box(12, 160), tank.water / 4 + 72 * 48)
   }

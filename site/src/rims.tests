@@ -1,9 +1,9 @@
 import shading { vec2 }
 import ./change { Change }
-import ./drop { Jar, neighbors }
 import ./shape { Span }
 import ./soundness { is_sound }
 import ./testing/fixtures { air_line, box, jar, join, lidded_jar, lone_jar, rig_of, twin }
+import ./testing/samples { Bottle, neighbors }
 import ./testing/stepping { run_for }
 import ./units { atmosphere, to_cells, to_height }
 
@@ -12,19 +12,19 @@ fn set_height(edit rig: Rig, height: Size) {
 }
 
 test "new walls are upright and as far apart as the mouth, and cut glass comes back" (
-  flask: Jar,
+  bottle: Bottle,
   heights: List<u8>,
 ) {
-  var rig = rig_of([Tank { ..flask.tank(), water: 0 }], [])
+  var rig = rig_of([Tank { ..bottle.tank(), water: 0 }], [])
   former = copy rig.tanks[0].shape
   for height in heights.map(it => 4 + Int(it) % 60) {
     Change.move_rim(0, height, former).apply(edit rig)
     var walls = copy former.spans
-    while walls.size <= height { walls.push(former.spans[flask.height]) }
+    while walls.size <= height { walls.push(former.spans[bottle.height]) }
     expect rig.tanks[0].shape.spans == walls[..height + 1] and is_sound(rig)
   }
 
-  Change.move_rim(0, flask.height, former).apply(edit rig)
+  Change.move_rim(0, bottle.height, former).apply(edit rig)
   expect rig.tanks[0].shape == former
 }
 
@@ -125,11 +125,11 @@ test "a bottle's rim skips the heights at which its shoulder would be too near a
 }
 
 test "no rim comes within two cells of a neighbor of any shape, or keeps a rig from being reloaded" (
-  jars: [Jar; 2],
+  bottles: [Bottle; 2],
   turn: u8,
   heights: [u8; 6],
 ) {
-  var rig = neighbors(jars, turn)
+  var rig = neighbors(bottles, turn)
   (former, other) = (copy rig.tanks[0].shape, copy rig.tanks[1])
   for wanted in heights {
     Change.move_rim(0, reach(rig, 0, wanted % 70, former), former).apply(edit rig)

@@ -2,7 +2,6 @@
 import shading { Vec2, vec2 }
 import test_tabs { css, wait }
 import ./change { Change }
-import ./drop { Jar }
 import ./examples { Example }
 import ./hose { Hose }
 import ./look/paint { View }
@@ -10,6 +9,7 @@ import ./rig { Rig }
 import ./route
 import ./tank { Tank }
 import ./tap { Tap }
+import ./testing/samples { Bottle }
 import ./tools/hand { Hand }
 import ./tools/tool { Aim, Tool }
 import ./units { to_height }
@@ -81,13 +81,13 @@ test "a tank that's dragged to the edge stays under the pointer, and then comes 
 // ## Any rig, in any window
 
 type Pixels = Int where 50 <= it <= 4000
-type Part = tank(Jar) | hose(i8, u8) | tap
+type Part = tank(Bottle) | hose(i8, u8) | tap
 data Placing { part: Part, x: i8, y: u8, is_far: Bool }
 
 fn Placing.change(self) -> Change {
   at = vec2(F32(@x), F32(@y) / 2 + 3) * (if @is_far { 7 } else { 1 })
   match @part {
-    :tank(jar) => :add_tank(Tank { ..jar.tank(), x: at.x, floor: to_height(at.y) })
+    :tank(bottle) => :add_tank(Tank { ..bottle.tank(), x: at.x, floor: to_height(at.y) })
     :hose(x, y) => :add_hose(Hose(route.through([at, at + vec2(F32(x) / 4, F32(y) / 4 + 4)])))
     :tap => :add_tap(Tap { at, dye: :blue })
   }

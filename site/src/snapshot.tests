@@ -8,8 +8,8 @@ import ./shape { Shape }
 import ./tank { Tank }
 import ./tap { Tap }
 import ./testing/fixtures { box, largest, row_of_boxes, text_of }
+import ./testing/samples { Stroke, tinker }
 import ./testing/stepping { run_for }
-import ./tools/hand { Stroke, tinker }
 import ./valve { Valve }
 import ./world { World }
 

@@ -1,5 +1,5 @@
-import ./drop { Jar, neighbors }
 import ./dye { Dye }
+import ./testing/samples { Bottle, neighbors }
 
 // It holds 40 units in each row, and 800 in all.
 fn beaker(water: Size) -> Tank { Tank { shape: Shape.box(10, 20), x: 50, floor: 1000, water } }
@@ -23,15 +23,15 @@ test "a tank contains what's between its walls" {
 }
 
 test "a flask's bulge can't stand against another's lip" {
-  lipped = Jar { widths: [4, 4, 25, 71], lean: 29, height: 17, tenths: 0, has_lid: false }
-  bulging = Jar { widths: [4, 6, 79, 15], lean: 5, height: 10, tenths: 0, has_lid: false }
+  lipped = Bottle { widths: [4, 4, 25, 71], lean: 29, height: 17, tenths: 0, has_lid: false }
+  bulging = Bottle { widths: [4, 6, 79, 15], lean: 5, height: 10, tenths: 0, has_lid: false }
   tanks = neighbors([lipped, bulging], 54).tanks
   expect tanks[1].span_at(67).left - tanks[0].span_at(67).right >= 2
 }
 
-test "tanks of any shape stand two cells apart at every height" (jars: [Jar; 2], seed: u8) {
+test "tanks of any shape stand two cells apart at every height" (bottles: [Bottle; 2], seed: u8) {
   for turn in 0..16 {
-    [one, other] = neighbors(jars, seed +% u8(turn)).tanks else panic("there are two")
+    [one, other] = neighbors(bottles, seed +% u8(turn)).tanks else panic("there are two")
     for ticks in max(one.floor, other.floor)..=units.to_height(min(one.top(), other.top())) by 5 {
       (mine, theirs) = (one.span_at(to_cells(ticks)), other.span_at(to_cells(ticks)))
       expect max(theirs.left - mine.right, mine.left - theirs.right) > 1.999

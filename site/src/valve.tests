@@ -2,7 +2,6 @@ import ./change { Change }
 import ./current { Arrival }
 import ./dye { Dye }
 import ./hose { Hose }
-import ./locks { Link, Vessel, row_of, top_up }
 import ./physics
 import ./pump { Pump, Strength }
 import ./rig { Rig }
@@ -11,6 +10,7 @@ import ./testing/fixtures {
   air_line, hose_through, join, rig_of, running_pump, set_pump, set_valve, stopped_pump, twin,
   twins, twins_through_box,
 }
+import ./testing/samples { Link, Vessel, row_of_vessels, top_up }
 import ./testing/stepping { expect_rests_at, rise, run_for, settle }
 
 const forward = Valve { joint: 120 }
@@ -147,7 +147,7 @@ test "in no step does any water or air get back through a valve" (
   squeeze: [u8; 2],
 ) {
   set_time_limit(120s)
-  var rig = row_of(vessels, [link]), arrivals = List<Arrival>()
+  var rig = row_of_vessels(vessels, [link]), arrivals = List<Arrival>()
   if is_deep { top_up(edit rig) }
   for index, extra in squeeze {
     rig.set_lid(index, true)
@@ -172,7 +172,7 @@ test "a valve holds the tank that it points to no lower than the pump would, unl
   outfit: Outfit,
 ) {
   set_time_limit(120s)
-  var rig = row_of(vessels, [link])
+  var rig = row_of_vessels(vessels, [link])
   for edit tank in rig.tanks {
     tank.shape = Shape.box(24, 160)
     tank.water += 65 * 96

@@ -1,33 +1,7 @@
 import ../bench { Bench }
-import ../current { Arrival }
 import ../examples { Example }
 import ../hose { Hose }
-
-// A press, two drags and a release, and then a short wait.
-pub data Stroke { tool: Tool, points: [(i8, u8); 3], steps: u8 }
-
-fn aim_at(point: (i8, u8)) -> Aim {
-  Aim { at: vec2(F32(point.0) * 0.6, F32(point.1) * 0.4 - 5), reach: 6 }
-}
-
-fn make(edit bench: Bench, changes: [Change]) {
-  for change in changes { bench.apply(change) }
-}
-
-pub fn tinker(edit bench: Bench, stroke: Stroke) {
-  var hand = Hand(), arrivals = List<Arrival>()
-  hand.pick_up(stroke.tool)
-  make(edit bench, hand.press(bench.rig, aim_at(stroke.points[0])))
-  for point in stroke.points[1..] {
-    make(edit bench, hand.move(bench.rig, aim_at(point)))
-    if hand.stream() is some(drop) { bench.pour(drop, 40, edit arrivals) }
-    bench.step(edit arrivals)
-  }
-
-  changes = hand.release(bench.rig) catch _ { [] }
-  make(edit bench, changes)
-  for _ in 0..stroke.steps / 8 { bench.step(edit arrivals) }
-}
+import ../testing/samples { Stroke, tinker }
 
 // Its stretches cover it from end to end, and the heights that the rules go by are where it's
 // drawn.
