@@ -1,6 +1,7 @@
-// A pump delivers no water more than its strength above its source's surface, even as a jet.
+// A pump gets no water more than its strength above its source's surface, even as a jet.
 import shading { vec2 }
 import ./bench { Bench }
+import ./change { Change }
 import ./current { Arrival }
 import ./dye { Dye }
 import ./hose { Side }
@@ -9,10 +10,98 @@ import ./pump { Pump, Strength }
 import ./rig { Rig }
 import ./route
 import ./tap { Tap }
-import ./testing/fixtures { draw, hose_through, rig_of, twin }
-import ./testing/stepping { run_for }
+import ./testing/fixtures { draw, hose_through, rig_of, set_pump, twin }
+import ./testing/stepping { run_for, settle }
 import ./units { to_cells }
 import ./valve { Valve }
+
+// ## Inside the hose
+
+// The height at which the water from a hose's start ends.
+fn top_of_column(rig: Rig) -> Int {
+  hose = rig.hoses[0]
+  hose.heights[hose.parcels.find_where(parcel => parcel.is_air()) else hose.parcels.size]
+}
+
+test "a pump at the top of a dry hose lifts as high as its strength, until it's pricked below" {
+  var rig = rig_of([twin(0, 30)], [hose_through([(0, 21), (50, 90)])])
+  near_top = Pump { joint: rig.hoses[0].parcels.size - 20 }
+  set_pump(edit rig, Pump { ..near_top, strength: :low })
+  settle(edit rig)
+  expect (top_of_column(rig) - rig.tanks[0].surface() - 2000).abs() <= 100
+  expect rig.tanks[0].water + rig.hoses[0].water() == 2880
+
+  set_pump(edit rig, near_top)
+  settle(edit rig)
+  expect (rig.tanks[0].surface() - 4000).abs() <= 100
+
+  held = rig.tanks[0].water
+  joint = rig.hoses[0].heights.partition_point(height => height < rig.tanks[0].surface() + 500)
+  Change.prick(0, joint).apply(edit rig)
+  for _ in 0..30 {
+    run_for(edit rig, 1)
+    expect rig.tanks[0].water >= held
+  }
+
+  expect rig.hoses[0].parcels[joint..].all(parcel => parcel.is_air())
+  expect rig.hoses[0].stretches[1].traveled > rig.hoses[0].stretches[0].traveled + 10_000
+}
+
+test "a weak pump lifts loose water out of a hose, and lets none slide back" {
+  var rig = rig_of([], [hose_through([(0, 20), (60, 39)])]), arrivals = List<Arrival>()
+  rig.hoses[0].parcels[4..64].fill(:water(Dye.blue.tint()))
+  set_pump(edit rig, Pump { joint: each(20, 200), strength: :low })
+  for _ in 0..600 {
+    physics.step(edit rig, edit arrivals)
+    expect rig.hoses[0].parcels[..4].all(parcel => parcel.is_air())
+  }
+
+  expect rig.hoses[0].water() == 0
+}
+
+// How far above the tank's surface, or the hose's mouth, a pump ever gets water in this many
+// seconds. The tank starts shallow, and gets a unit every few steps, so the pump draws water and
+// air by turns.
+fn highest_lift(take rig: Rig, seconds: Size, interval: Size) -> Int {
+  var arrivals = List<Arrival>(), level = 0, highest = 0
+  for count in 0..seconds * 60 {
+    if count % interval == 0 { rig.tanks[0].water += 1 }
+    hose = rig.hoses[0]
+    level = max(level, max(rig.tanks[0].surface(), hose.heights[0]))
+    for slot, parcel in hose.parcels {
+      if parcel.is_water() { highest = max(highest, hose.heights[slot + 1] - level) }
+    }
+
+    physics.step(edit rig, edit arrivals)
+  }
+
+  highest
+}
+
+test "a pump that sucks air doesn't blow water higher than its strength" {
+  var rig = rig_of([twin(0, 1)], [hose_through([(0, 21), (30, 140)])])
+  strength = each(Strength.all)
+  set_pump(edit rig, Pump { joint: each(10, 400), strength })
+  rig.hoses[0].valve = each(none, some(Valve { joint: 60 }))
+  expect strength.cells * 100 - 200 < highest_lift(rig, 20, 4) <= strength.cells * 100
+}
+
+test "no pump gets water higher than its strength in a hose that began dry" (
+  bends: [u8; 3],
+  strength: Strength,
+  joints: (u8, u8?),
+  depth: u8,
+  interval: u8,
+) {
+  set_time_limit(120s)
+  points = List.filled_by(3, k => (F32(k + 1) * 30, F32(bends[k]) / 2))
+  var rig = rig_of([twin(0, depth % 4)], [hose_through([(F32(0), F32(21))] + points)])
+  set_pump(edit rig, Pump { joint: 1 + Int(joints.0), strength })
+  rig.hoses[0].valve = joints.1.map(joint => Valve { joint: 1 + Int(joint) })
+  expect highest_lift(rig, 15, 1 + Int(interval % 8)) <= strength.cells * 100
+}
+
+// ## Where it comes out
 
 // Fits a pump to the first hose, at its nearest joint.
 fn fit_pump(edit rig: Rig, x: F32, y: F32) {

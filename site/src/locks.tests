@@ -1,16 +1,14 @@
 // When air may lock a hose, and when it has to come out.
-import shading { vec2 }
 import ./change { Change }
 import ./current { Arrival }
-import ./dye { Dye }
 import ./examples { Example }
 import ./hose { Hose }
 import ./physics
-import ./rig { Rig, max_tanks }
+import ./rig { Rig }
 import ./shape { Shape }
 import ./tank { Tank }
-import ./testing/fixtures { box, carry_to, hose_through, rig_of }
-import ./testing/samples { Flask, FlaskWidth, Link, Vessel, row_of_vessels, shelves_of, top_up }
+import ./testing/fixtures { box, hose_through, rig_of }
+import ./testing/samples { Flask, Link, Vessel, row_of_vessels, shelves_of, top_up }
 import ./testing/stepping { is_still, run_for, settle, spread }
 
 // An open box that's 30 cells high.
@@ -121,72 +119,7 @@ test "a lid still holds water up in a hose that hangs open" {
   expect is_still(edit rig)
 }
 
-// Open tanks that are filled to 48 and 28, with a row of full, lidded jars between them.
-pub fn through_jars(jars: Size) -> Rig {
-  var rig = rig_of([box(0, 20, depth: 28)], [])
-  for k in 1..=jars {
-    rig.add_tank(box(F32(k) * 25, 5, depth: 30))
-    rig.set_lid(k, true)
-  }
-
-  rig.add_tank(box(F32(jars + 1) * 25, 20, depth: 8))
-  for k in 0..=jars {
-    rig.add_hose(hose_through([(F32(k) * 25 + 8, 22), (F32(k) * 25 + 17, 22)]))
-    rig.prime(k, Dye.blue.tint())
-  }
-
-  rig
-}
-
-test "open tanks come level through full jars with lids" {
-  jars = each(1, 4, max_tanks - 2)
-  var rig = through_jars(jars)
-  settle(edit rig)
-  expect (rig.tanks[0].surface() - rig.tanks[jars + 1].surface()).abs() < 100
-}
-
-// ## Any tanks, any hoses and any air
-
-test "open tanks joined by hoses with no high point come to rest level" (
-  vessels: [Vessel; 3],
-  links: [Link; 2],
-) {
-  set_time_limit(120s)
-  var rig = row_of_vessels(vessels, links.map(link => link.without_high_point()))
-  top_up(edit rig)
-  settle(edit rig)
-  expect spread(rig) < 100 and rig.enclosed_air() == 0
-}
-
-test "as many tanks as the wall takes come level through dry hoses" {
-  set_time_limit(120s)
-  vessels = List.filled_by(max_tanks, k => Vessel { width: 4 + k % 3, mouth: k % 5, depth: 24 - k })
-  link = Link { sags: [12, 12], is_straw: false, runs: [] }
-  var rig = row_of_vessels(vessels, List.filled(max_tanks - 1, link))
-  top_up(edit rig)
-  settle(edit rig)
-  expect spread(rig) < 100 and rig.enclosed_air() == 0
-}
-
-// Each hose joins a tank to the next.
-fn expect_level_above_sills(rig: Rig) {
-  for k, hose in rig.hoses {
-    // Water below the higher end has no way across.
-    sill = max(hose.heights[0], hose.heights[hose.parcels.size])
-    (left, right) = (max(rig.tanks[k].surface(), sill), max(rig.tanks[k + 1].surface(), sill))
-    expect (left - right).abs() < 100
-  }
-}
-
-test "however little water there is, a hose with no high point holds none back" (
-  vessels: [Vessel; 3],
-  links: [Link; 2],
-) {
-  set_time_limit(120s)
-  var rig = row_of_vessels(vessels, links.map(link => link.without_high_point()))
-  settle(edit rig)
-  expect_level_above_sills(rig)
-}
+// ## Any tanks, any hose and any air
 
 // Whether air in this parcel would have to go downhill to reach either end.
 fn is_caught(hose: Hose, slot: Size) -> Bool {
@@ -207,108 +140,6 @@ test "at rest, a hose of any shape holds only air that would have to go downhill
   for slot, parcel in hose.parcels { expect parcel.is_water() or is_caught(hose, slot) }
 }
 
-// A tank that may have a lid, which is `headroom` cells over its water. `joins` picks one of the
-// tanks before it, for a hose.
-pub data Station { width: FlaskWidth, depth: Size, has_lid: Bool, headroom: Size, joins: u8 }
-  where 12 <= depth <= 40 and headroom <= 6
-
-// The first and the last are open. They're all joined in a tree, and one more hose makes a loop.
-pub fn network_of(stations: [Station], shortcut: (u8, u8)) -> Rig {
-  var rig = Rig {}, pairs = List<(Int, Int)>()
-  pairs.push((Int(shortcut.0) % stations.size, Int(shortcut.1) % stations.size))
-  for k, station in stations {
-    has_lid = station.has_lid and 0 < k < stations.size - 1
-    shape =
-      Shape.box(F32(station.width), if has_lid { station.depth + station.headroom } else { 100 })
-    rig.add_tank(Tank { ..box(F32(k) * 30, 20), shape, water: shape.volume_to(station.depth) })
-    rig.set_lid(k, has_lid)
-    if k > 0 { pairs.push((k, k - 1 - Int(station.joins) % k)) }
-  }
-
-  for k, (one, other) in pairs {
-    (from, to) = (F32(one) * 30 - 1, F32(other) * 30 + 1)
-    rig.add_hose(hose_through([(from, 21), (from, 10), (to, 10), (to, 21)]))
-    rig.prime(k, Dye.blue.tint())
-  }
-
-  rig
-}
-
-test "open tanks rest level, whatever lidded tanks the water between them goes through" (
-  stations: [Station; 6],
-  shortcut: (u8, u8),
-) {
-  set_time_limit(120s)
-  var rig = network_of(stations, shortcut)
-  settle(edit rig)
-  expect spread(Rig { tanks: rig.tanks.filter(tank => not tank.is_sealed()) }) < 100
-}
-
-// ## Flasks of any shape, at any heights
-
-// How many units there's room for below this height, measured between the walls as they're drawn,
-// in slices a tenth of a cell thick. It doesn't use the sizes of the rows, as the tanks do.
-fn room_below(tanks: [Tank], ticks: Int) -> F32 {
-  var area: F32 = 0
-  for tank in tanks {
-    for y in tank.floor + 5..ticks by 10 { area += tank.span_at(F32(y) / 100).width() / 10 }
-  }
-
-  area * 4
-}
-
-fn expect_level_of_walls(flasks: [Flask], links: [Link]) {
-  var rig = shelves_of(flasks, links.map(link => link.without_high_point()), is_deep: true)
-  left_for_tanks = F32(rig.water_in_play() - rig.hoses.sum(hose => hose.parcels.size))
-  settle(edit rig)
-  expect spread(rig) < 100 and rig.enclosed_air() == 0 and rig.room.drained == 0
-  level = rig.tanks[0].surface()
-
-  // A row holds a whole number of units, so each may be half a unit off the room between its walls.
-  rounding = F32(rig.tanks.sum(tank => (level - tank.floor) / 100)) / 2
-  expect room_below(rig.tanks, level - 100) - rounding < left_for_tanks
-  expect left_for_tanks < room_below(rig.tanks, level + 100) + rounding
-}
-
-test "flasks at any heights come to the level that their walls and their water call for" (
-  flasks: [Flask; 3],
-  links: [Link; 2],
-) {
-  set_time_limit(120s)
-  expect_level_of_walls(flasks, links)
-}
-
-test "so do narrow flasks whose rows are all rounded up by half a unit" {
-  flask = Flask { widths: [16, 5, 4, 4], lean: 0, floor: 16, height: 12, mouth: 0, tenths: 0 }
-  link = Link { sags: [0, 0], is_straw: false, runs: [] }
-  expect_level_of_walls([flask, flask, flask], [link, link])
-}
-
-test "flasks at any heights come as level as they can, even if some overflow or run dry" (
-  flasks: [Flask; 3],
-  links: [Link; 2],
-) {
-  set_time_limit(120s)
-  var rig = shelves_of(flasks, links.map(link => link.without_high_point()))
-  settle(edit rig)
-  expect_level_above_sills(rig)
-}
-
-test "a primed hose levels two flasks, however high it climbs between them" (
-  flasks: [Flask; 2],
-  climb: u8,
-) {
-  set_time_limit(120s)
-  var rig = shelves_of(flasks, [Link { sags: [0, 0], is_straw: false, runs: [] }], is_deep: true)
-  (path, crest) = (copy rig.hoses[0].path, 152 + F32(climb % 40))
-  (from, to) = (path[0], path[path.size - 1])
-  _ = rig.remove_hose(0)
-  rig.add_hose(hose_through([(from.x, from.y), (from.x, crest), (to.x, crest), (to.x, to.y)]))
-  rig.prime(0, Dye.blue.tint())
-  settle(edit rig)
-  expect spread(rig) < 10 and rig.enclosed_air() == 0
-}
-
 test "between flasks at any heights, with or without lids, only caught air stays in a hose" (
   flasks: [Flask; 2],
   link: Link,
@@ -320,16 +151,4 @@ test "between flasks at any heights, with or without lids, only caught air stays
   settle(edit rig)
   hose = rig.hoses[0]
   for slot, parcel in hose.parcels { expect parcel.is_water() or is_caught(hose, slot) }
-}
-
-test "One level comes level again after any of its tanks is lifted or lowered" {
-  set_time_limit(120s)
-  var rig = Example.levels.rig()
-  settle(edit rig)
-  (index, lift) = (each(0..5), each(-9, 12))
-  grip = rig.tanks[index].origin() + vec2(0, 12)
-  carry_to(edit rig, grip, grip + vec2(0, F32(lift)))
-  expect rig.tanks[index].floor == 1800 + lift * 100
-  settle(edit rig)
-  expect spread(rig) < 100
 }

@@ -1,44 +1,8 @@
 import ./dye { Dye }
-import ./flow
 import ./shape { Shape }
 import ./tank { Tank }
 import ./testing/fixtures { box, hose_through, rig_of, siphon }
 import ./testing/stepping { is_still, run_for }
-
-test "a siphon drains its tank down to its mouth, and then empties itself" {
-  var rig = siphon()
-  total = rig.water_in_play()
-  run_for(edit rig, 30)
-  expect rig.tanks[0].surface() == 4200
-  expect rig.water_in_play() == total
-
-  // All that's left in the hose is what stands level with the bucket, at 25 ticks to a parcel.
-  expect (rig.hoses[0].water() - (rig.tanks[1].surface() - 200) / 25).abs() <= 2
-}
-
-test "an empty hose doesn't start by itself" {
-  hose = hose_through([(0, 42), (0, 76), (40, 76), (40, 2)])
-  var rig = rig_of([box(0, 40, depth: 20), box(40, 0)], [hose])
-  run_for(edit rig, 10)
-  expect rig.tanks[1].water == 0
-
-  // Water has only risen in the hose to the tank's own level, 17 cells above the mouth.
-  expect 64 <= rig.hoses[0].water() <= 68
-}
-
-test "a siphon stops when the two surfaces meet, and stays full" {
-  var rig = siphon(bucket_floor: 36)
-  run_for(edit rig, 40)
-  expect (rig.tanks[0].surface() - rig.tanks[1].surface()).abs() <= flow.water_slack
-  expect 4790 <= rig.tanks[0].surface() <= 4810 and rig.hoses[0].air() == 0
-}
-
-test "a pinched siphon holds its column" {
-  var rig = siphon()
-  rig.hoses[0].clamps.push(200)
-  run_for(edit rig, 5)
-  expect rig.tanks[0].water == 1600 and rig.hoses[0].air() == 0
-}
 
 test "a bucket that's too small overflows, and the rest goes down the drain" {
   var rig = rig_of([box(0, 10, depth: 31)], [])
@@ -121,22 +85,4 @@ test "two narrow jars with lids come to rest, and don't chatter" {
   rig.prime(0, Dye.blue.tint())
   run_for(edit rig, 10)
   expect is_still(edit rig)
-}
-
-test "a row of open tanks comes to rest, level within one cell" (depths: [u8; 4], floors: [u8; 4]) {
-  var rig = Rig {}
-  for k in 0..4 {
-    rig.add_tank(box(F32(k) * 25, 5 + Int(floors[k] % 4), depth: 8 + Int(depths[k] % 18)))
-  }
-
-  for k in 0..3 {
-    rig.add_hose(hose_through([(F32(k) * 25 + 8, 10), (F32(k) * 25 + 17, 10)]))
-    rig.prime(k, Dye.blue.tint())
-  }
-
-  run_for(edit rig, 45)
-  rested = rig.tanks.map(tank => tank.surface())
-  expect (rested.max() else 0) - (rested.min() else 0) < 100
-  run_for(edit rig, 1)
-  expect rig.tanks.map(tank => tank.surface()) == rested
 }

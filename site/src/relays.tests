@@ -1,11 +1,37 @@
 import ./change { Change }
 import ./dye { Dye }
-import ./locks { Station, network_of, through_jars }
 import ./pump { Pump }
+import ./rig { max_tanks }
 import ./shape { Shape }
-import ./testing/fixtures { set_pump, twins_through_box }
-import ./testing/stepping { rise, run_for, settle }
+import ./tank { Tank }
+import ./testing/fixtures { box, hose_through, rig_of, set_pump, twins_through_box }
+import ./testing/samples { FlaskWidth }
+import ./testing/stepping { rise, run_for, settle, spread }
 import ./valve { Valve }
+
+// Open tanks that are filled to 48 and 28, with a row of full, lidded jars between them.
+fn through_jars(jars: Size) -> Rig {
+  var rig = rig_of([box(0, 20, depth: 28)], [])
+  for k in 1..=jars {
+    rig.add_tank(box(F32(k) * 25, 5, depth: 30))
+    rig.set_lid(k, true)
+  }
+
+  rig.add_tank(box(F32(jars + 1) * 25, 20, depth: 8))
+  for k in 0..=jars {
+    rig.add_hose(hose_through([(F32(k) * 25 + 8, 22), (F32(k) * 25 + 17, 22)]))
+    rig.prime(k, Dye.blue.tint())
+  }
+
+  rig
+}
+
+test "open tanks come level through full jars with lids" {
+  jars = each(1, 4, max_tanks - 2)
+  var rig = through_jars(jars)
+  settle(edit rig)
+  expect (rig.tanks[0].surface() - rig.tanks[jars + 1].surface()).abs() < 100
+}
 
 // The hoses rest, with the open tanks a cell apart, and the pressure in the jar halfway between.
 fn balanced() -> Rig {
@@ -41,6 +67,45 @@ test "a pump holds the twins as far apart as its strength, through a full box wi
   set_pump(edit rig, Pump { joint: 80, strength: :low }, hose: each(0, 1))
   settle(edit rig)
   expect (rise(rig) - 2000).abs() <= 10
+}
+
+// ## Any network of tanks
+
+// A tank that may have a lid, which is `headroom` cells over its water. `joins` picks one of the
+// tanks before it, for a hose.
+data Station { width: FlaskWidth, depth: Size, has_lid: Bool, headroom: Size, joins: u8 }
+  where 12 <= depth <= 40 and headroom <= 6
+
+// The first and the last are open. They're all joined in a tree, and one more hose makes a loop.
+fn network_of(stations: [Station], shortcut: (u8, u8)) -> Rig {
+  var rig = Rig {}, pairs = List<(Int, Int)>()
+  pairs.push((Int(shortcut.0) % stations.size, Int(shortcut.1) % stations.size))
+  for k, station in stations {
+    has_lid = station.has_lid and 0 < k < stations.size - 1
+    shape =
+      Shape.box(F32(station.width), if has_lid { station.depth + station.headroom } else { 100 })
+    rig.add_tank(Tank { ..box(F32(k) * 30, 20), shape, water: shape.volume_to(station.depth) })
+    rig.set_lid(k, has_lid)
+    if k > 0 { pairs.push((k, k - 1 - Int(station.joins) % k)) }
+  }
+
+  for k, (one, other) in pairs {
+    (from, to) = (F32(one) * 30 - 1, F32(other) * 30 + 1)
+    rig.add_hose(hose_through([(from, 21), (from, 10), (to, 10), (to, 21)]))
+    rig.prime(k, Dye.blue.tint())
+  }
+
+  rig
+}
+
+test "open tanks rest level, whatever lidded tanks the water between them goes through" (
+  stations: [Station; 6],
+  shortcut: (u8, u8),
+) {
+  set_time_limit(120s)
+  var rig = network_of(stations, shortcut)
+  settle(edit rig)
+  expect spread(Rig { tanks: rig.tanks.filter(tank => not tank.is_sealed()) }) < 100
 }
 
 // Gives each open tank enough water, and enough glass, for pumps to move its level a long way.

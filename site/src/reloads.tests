@@ -1,7 +1,6 @@
 // What the page is like after a reload.
 import test_tabs { css, open_tab, wait }
 import ./testing/fixtures { largest, row_of_boxes, text_of }
-import ./testing/samples { Flask }
 import ./visits { Visit, open_page, visit }
 
 with test_tabs
