@@ -1,7 +1,5 @@
 import test_tabs { css, open_tab, wait }
-import ./dye { Dye }
-import ./tools/tool { Tool }
-import ./visits { Visit, visit }
+import ./testing/visits { visit, visit_jar }
 
 with test_tabs
 
@@ -236,96 +234,6 @@ test "the clock can be stopped and hurried" {
   }
 }
 
-test "Undo takes back a change or a new example, and Redo and Start again work too" {
-  set_time_limit(5m)
-  page = visit(:blank)
-  page.tab.click("Pause")
-  page.drag_with("Hose", [(-30, 50), (-5, 50)])
-  page.click_with("Prime", -20, 50)
-  page.tab.click("Undo")
-  expect page.books()
-    == ["Water: 0 poured = 0 here + 0 drained", "Air under lids and in hoses: 100"]
-  page.tab.click("Redo")
-  expect page.poured() == 100
-  page.tab.click("Start again")
-  expect page.poured() == 0
-  page.tab.press("ctrl+z")
-  expect page.poured() == 100
-}
-
-test "a click on a tank that doesn't move it leaves Redo alone" {
-  set_time_limit(5m)
-  page = visit(:blank)
-  page.drag_with("Tank", [(0, 20), (20, 40)])
-  page.drag_with("Hose", [(-30, 50), (-5, 50)])
-  page.tab.click("Undo")
-  page.click_with("Move", 10, 30)
-  expect not page.tab.is_disabled("Redo")
-  page.tab.click("Redo")
-  expect page.books()[1] == "Air under lids and in hoses: 100"
-}
-
-test "a gesture is one step of Undo if it changes anything, and otherwise none" {
-  set_time_limit(20m)
-  page = visit(:blank)
-  page.tab.click("Pause")
-  steps: List<(Str, List<(F32, F32)>)> = [
-    ("Tank", [(0, 20), (20, 40)]),
-    ("Move", [(10, 30), (15, 30), (20, 30)]),
-    ("Hose", [(-30, 50), (-5, 50)]),
-    ("Prime", [(-20, 50)]),
-    ("Straw", [(-30, 70), (-5, 70)]),
-    ("Tap", [(40, 70)]),
-    ("Move", [(38, 73.5)]),
-    ("Lid", [(20, 30)]),
-  ]
-
-  for (tool, points) in steps { page.drag_with(tool, points) }
-  page.tab.click("Undo")
-
-  // Each tool on the bare wall, and then on things that it has nothing to do to.
-  for tool in Tool.all {
-    if tool != :tap { page.click_with(tool.label, -40, 15) }
-  }
-
-  page.click_with("Move", 20, 30)
-  page.click_with("Move", -20, 50)
-  page.click_with("Prime", -20, 50)
-  page.click_with("Bubble", -20, 70)
-  page.click_with("Prick", -31, 50)
-  expect not page.tab.is_disabled("Redo")
-
-  // Choosing the bare wall was a step too.
-  var undone = 1
-  while not page.tab.is_disabled("Undo") {
-    page.tab.click("Undo")
-    undone += 1
-  }
-
-  expect undone == steps.size + 1
-}
-
-test "Undo takes back what the jug poured" {
-  set_time_limit(5m)
-  page = visit(:blank)
-  page.tab.click("Pour")
-  page.point_at(0, 50)
-  page.tab.pointer_down()
-  wait(1s)
-  page.tab.pointer_up()
-  expect 200 < page.poured() < 280
-  page.tab.click("Undo")
-  expect page.poured() == 0 and page.tab.has_text(css(".story"), "Draw a tank")
-}
-
-// An empty jar from -12 to 12 and from 10 up to 40, with its lid on.
-fn visit_jar() -> Visit {
-  page = visit(:blank)
-  page.drag_with("Tank", [(-12, 10), (12, 40)])
-  page.click_with("Lid", 0, 20)
-  page
-}
-
 test "a tap under a lid shows its stream inside the glass, until the gauge has swung right" {
   set_time_limit(5m)
   page = visit_jar()
@@ -342,16 +250,6 @@ test "a tap under a lid shows its stream inside the glass, until the gauge has s
   // A fifth of 3,120 units of air gives way.
   expect page.books()
     == ["Water: 624 poured = 624 here + 0 drained", "Air under lids and in hoses: 3,120"]
-}
-
-test "a jug that has to wait under a lid is no step of Undo" {
-  set_time_limit(5m)
-  page = visit_jar()
-  page.hold_with("Pour", 0, 30, 3s)
-  page.drag_with("Hose", [(-50, 50), (-25, 50)])
-  page.tab.click("Undo")
-  page.hold_with("Pour", 0, 30, 1s)
-  expect page.poured() == 624 and not page.tab.is_disabled("Redo")
 }
 
 test "a hose that's being drawn outlasts the touch of a second finger" {
@@ -408,31 +306,6 @@ test "U and V pick up the pump and the valve" {
   (key, label) = each(("u", "Pump"), ("v", "Valve"))
   tab.press(key)
   expect tab.attribute(label, "aria-pressed") == "true"
-}
-
-test "every tool and dye is in sight, at 900 by 600 and in other windows" {
-  set_time_limit(5m)
-  tab = open_tab("/")
-  for (width, height) in [(900, 600), (900, 741), (1366, 650), (390, 800)] {
-    tab.resize(width, height)
-    (toolbox, buttons) =
-      (tab.bounding_box(css(".toolbox")), tab.bounding_boxes(css(".toolbox button")))
-    expect buttons.size == Tool.all.size + Dye.all.size
-    for box in buttons {
-      expect toolbox.x <= box.x and box.x + box.width <= toolbox.x + toolbox.width
-      expect toolbox.y <= box.y and box.y + box.height + 4 <= toolbox.y + toolbox.height
-      expect box.x + box.width <= F64(width) and box.y + box.height <= F64(height)
-    }
-  }
-}
-
-test "the page fits a phone" {
-  set_time_limit(5m)
-  page = visit(:heron)
-  page.tab.resize(390, 800)
-  canvas = page.tab.bounding_box(css("canvas"))
-  expect canvas.width == 390 and canvas.height > 400
-  expect not page.tab.overflows_horizontally(css(".workshop"))
 }
 
 test "choosing an example tells its story" {

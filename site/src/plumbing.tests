@@ -1,18 +1,12 @@
 // Pumps and valves on the page. The twins' hose runs along y = 10, from x = -20 to 20.
-import shading { direction, vec2 }
 import test_tabs { wait }
-import ./current { Arrival }
-import ./hose { Hose }
-import ./physics
 import ./rig { Rig }
-import ./snapshot { Snapshot }
 import ./testing/fixtures { air_line, twins }
-import ./visits { Hue, Visit, visit, visit_rig }
+import ./testing/visits {
+  Hue, Visit, arrowheads, depths_after, is_spinning, kept, visit, visit_rig,
+}
 
 with test_tabs
-
-// The hues of an arrowhead on each side of a pump at x = -8, beside the hose.
-pub fn arrowheads(page: Visit) -> List<Hue> { page.hues_along(8.7, [-12.3, -3.8]) }
 
 // Which of the places on that pump's dial are inked: the 2's slant, the 5's stem, and the 1.
 fn inked(page: Visit) -> List<Bool> {
@@ -26,19 +20,6 @@ fn cone(page: Visit) -> List<Hue> {
   page.point_at(50, 50)
   page.draw()
   page.hues_along(9.3, [7.2, 8.8])
-}
-
-// Pausing keeps the rig, to the step.
-pub fn kept(page: Visit) -> Snapshot {
-  Snapshot.read(page.tab.stored(:local, "rig") else "") else panic("it should read back")
-}
-
-// Runs for this long on Fast forward, and gives the twins' depths to the nearest cell.
-pub fn depths_after(page: Visit, time: Duration) -> List<Int> {
-  page.tab.click("Fast forward")
-  wait(time)
-  page.tab.click("Pause")
-  kept(page).rig.tanks.map(tank => (tank.water + 48) / 96)
 }
 
 test "a pump is fitted, switched and turned by clicks, and the twins follow it" {
@@ -71,20 +52,6 @@ test "a pump shows its strength, which way it points and whether it's running" {
 
   expect dials.map(dial => dial.find(true)) == [some(1), some(2), some(0), some(0)]
   expect arrows.map(hues => hues.find(:green)) == [some(1), some(1), some(0), none]
-}
-
-// Whether the vanes of a pump at x = -8 look any different from one picture to the next.
-pub fn is_spinning(page: Visit) -> Bool {
-  var looks = List<List<Int>>()
-  for _ in 0..2 {
-    page.draw()
-    looks.push(List.filled_by(5, k => {
-      at = vec2(-8, 10) + direction(1.1 + F32(k) * 0.25) * 2.95
-      page.warmth_at(at.x, at.y)
-    }))
-  }
-
-  looks[0] != looks[1]
 }
 
 test "a pump that has stalled stays green, and stops spinning" {
@@ -146,34 +113,6 @@ test "fitting, changing and erasing are each a step of Undo, and move no water" 
     page.tab.click("Undo")
     expect kept(page).rig == rig
   }
-}
-
-test "a reload keeps a pump and a valve as they were set, and the twins run on the same" {
-  set_time_limit(5m)
-  page = visit_rig(twins())
-  page.click_with("Pump", -8, 10)
-  page.click_with("Valve", 8, 10)
-  wait(3s)
-  page.tab.click("Pause")
-  paused = kept(page)
-  page.tab.reload()
-  page.click_with("Erase", -8, 10)
-  hose = kept(page).rig.hoses[0]
-  expect hose == Hose { ..paused.rig.hoses[0], pump: none } and hose.valve is not none
-  page.tab.click("Undo")
-  expect kept(page) == paused and paused.rig.hoses[0].pump is not none
-
-  page.tab.click("Pause")
-  wait(2s)
-  page.tab.click("Pause")
-  later = kept(page).rig
-  var rig = copy paused.rig, arrivals = List<Arrival>()
-  while rig.hoses[0].stretches[0].traveled < later.hoses[0].stretches[0].traveled {
-    physics.step(edit rig, edit arrivals)
-  }
-
-  expect rig.tanks.map(tank => tank.water) == later.tanks.map(tank => tank.water)
-  expect later.tanks[1].water > paused.rig.tanks[1].water + 200
 }
 
 test "a pump swings a jar's gauge to the right" {

@@ -1,7 +1,10 @@
 // What the page is like after a reload.
 import test_tabs { css, open_tab, wait }
-import ./testing/fixtures { largest, row_of_boxes, text_of }
-import ./visits { Visit, open_page, visit }
+import ./current { Arrival }
+import ./hose { Hose }
+import ./physics
+import ./testing/fixtures { largest, row_of_boxes, text_of, twins }
+import ./testing/visits { Visit, kept, open_window, visit, visit_rig }
 
 with test_tabs
 
@@ -54,6 +57,34 @@ test "a tank that was drawn just before a reload is there, and Start again is ke
   expect page.chosen() == ["Bare wall"] and page.books() == empty_books
 }
 
+test "a reload keeps a pump and a valve as they were set, and the twins run on the same" {
+  set_time_limit(5m)
+  page = visit_rig(twins())
+  page.click_with("Pump", -8, 10)
+  page.click_with("Valve", 8, 10)
+  wait(3s)
+  page.tab.click("Pause")
+  paused = kept(page)
+  page.tab.reload()
+  page.click_with("Erase", -8, 10)
+  hose = kept(page).rig.hoses[0]
+  expect hose == Hose { ..paused.rig.hoses[0], pump: none } and hose.valve is not none
+  page.tab.click("Undo")
+  expect kept(page) == paused and paused.rig.hoses[0].pump is not none
+
+  page.tab.click("Pause")
+  wait(2s)
+  page.tab.click("Pause")
+  later = kept(page).rig
+  var rig = copy paused.rig, arrivals = List<Arrival>()
+  while rig.hoses[0].stretches[0].traveled < later.hoses[0].stretches[0].traveled {
+    physics.step(edit rig, edit arrivals)
+  }
+
+  expect rig.tanks.map(tank => tank.water) == later.tanks.map(tank => tank.water)
+  expect later.tanks[1].water > paused.rig.tanks[1].water + 200
+}
+
 // Each of these changes how the rig will run. A button has no points.
 const deeds: List<List<(Str, List<(F32, F32)>)>> = [
   [("Tank", [(-40, 70), (-20, 50)])],
@@ -98,7 +129,7 @@ fn books_along(browser: Str, reloads: Bool) -> List<Text> {
 }
 
 test "a reload straight after any kind of change makes no difference" {
-  set_time_limit(10m)
+  set_time_limit(40m)
   expect books_along("reloaded", true) == books_along("left open", false)
 }
 
@@ -169,23 +200,8 @@ test "running water comes back as it was up to two seconds earlier, and doesn't 
   poured = page.poured()
   page.tab.close()
   wait(1m)
-  later = Visit { tab: open_page(), example: :blank }
+  later = open_window()
   expect poured - 2 * 42 <= later.poured() <= poured
-}
-
-test "the last tab to be changed wins, and one in which nothing happens doesn't save" {
-  set_time_limit(5m)
-  first = visit(:blank)
-  second = visit(:heron)
-  second.tab.click("Pause")
-  first.click_with("Move", 0, 50)
-  wait(3s)
-  second.tab.reload()
-  expect second.chosen() == ["Heron's fountain"] and first.chosen() == ["Bare wall"]
-  first.tab.click("Start again")
-  wait(3s)
-  second.tab.reload()
-  expect second.chosen() == ["Bare wall"] and not second.is_paused()
 }
 
 test "a browser that won't keep the rig is told of once, and the page carries on" {

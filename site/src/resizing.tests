@@ -2,12 +2,11 @@
 import shading { vec2 }
 import test_tabs { css, wait }
 import ./hose { Hose }
-import ./plumbing { arrowheads, depths_after, is_spinning, kept }
 import ./shape { Shape }
 import ./tank { Tank }
 import ./testing/fixtures { lone_jar, twins }
+import ./testing/visits { Visit, arrowheads, depths_after, is_spinning, kept, visit_rig }
 import ./tools/hand { Hand }
-import ./visits { Visit, visit_rig }
 import ./world { World }
 
 with test_tabs

@@ -13,7 +13,7 @@ import ./testing/samples { Bottle }
 import ./tools/hand { Hand }
 import ./tools/tool { Aim, Tool }
 import ./units { to_height }
-import ./visits { Visit, visit }
+import ./testing/visits { Visit, visit }
 import ./world { World }
 
 // Where the picture is pink, along a row that's this far down the canvas. Places run from 0 to 1.

@@ -1,11 +1,38 @@
-// The page in small windows.
+// The page in windows of each size.
 import test_tabs { BoundingBox, BrowserTab, css, open_tab, wait }
 import ./bench { Bench }
+import ./dye { Dye }
 import ./examples { Example }
 import ./snapshot { Snapshot }
-import ./visits { visit }
+import ./testing/visits { visit }
+import ./tools/tool { Tool }
 
 with test_tabs
+
+test "every tool and dye is in sight, at 900 by 600 and in other windows" {
+  set_time_limit(5m)
+  tab = open_tab("/")
+  for (width, height) in [(900, 600), (900, 741), (1366, 650), (390, 800)] {
+    tab.resize(width, height)
+    (toolbox, buttons) =
+      (tab.bounding_box(css(".toolbox")), tab.bounding_boxes(css(".toolbox button")))
+    expect buttons.size == Tool.all.size + Dye.all.size
+    for box in buttons {
+      expect toolbox.x <= box.x and box.x + box.width <= toolbox.x + toolbox.width
+      expect toolbox.y <= box.y and box.y + box.height + 4 <= toolbox.y + toolbox.height
+      expect box.x + box.width <= F64(width) and box.y + box.height <= F64(height)
+    }
+  }
+}
+
+test "the page fits a phone" {
+  set_time_limit(5m)
+  page = visit(:heron)
+  page.tab.resize(390, 800)
+  canvas = page.tab.bounding_box(css("canvas"))
+  expect canvas.width == 390 and canvas.height > 400
+  expect not page.tab.overflows_horizontally(css(".workshop"))
+}
 
 fn lies_in(box: BoundingBox, frame: BoundingBox) -> Bool {
   frame.x <= box.x + 1

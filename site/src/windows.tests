@@ -1,12 +1,9 @@
 // What's changed in one window stays kept until something is changed in another.
 import test_tabs { css, wait }
 import ./examples { Example }
-import ./plumbing { kept }
-import ./visits { Visit, open_page, visit }
+import ./testing/visits { Visit, kept, open_window, visit }
 
 with test_tabs
-
-fn open_window() -> Visit { Visit { tab: open_page(), example: :blank } }
 
 // Under its lid, this tank has 3,840 units of air.
 fn draw_big_tank(page: Visit) { page.drag_with("Tank", [(0, 10), (30, 40)]) }
@@ -15,6 +12,21 @@ fn has_big_tank(page: Visit) -> Bool {
   before = page.air()
   page.click_with("Lid", 15, 25)
   page.air() - before == 3840
+}
+
+test "the last window to be changed wins, and one in which nothing happens doesn't save" {
+  set_time_limit(5m)
+  first = visit(:blank)
+  second = visit(:heron)
+  second.tab.click("Pause")
+  first.click_with("Move", 0, 50)
+  wait(3s)
+  second.tab.reload()
+  expect second.chosen() == ["Heron's fountain"] and first.chosen() == ["Bare wall"]
+  first.tab.click("Start again")
+  wait(3s)
+  second.tab.reload()
+  expect second.chosen() == ["Bare wall"] and not second.is_paused()
 }
 
 test "a window whose tap is waiting doesn't save over a tank that was drawn in another" {

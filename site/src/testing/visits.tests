@@ -1,16 +1,18 @@
 // Helpers for the page's tests, which work it with the pointer and look at its picture.
-import shading { vec2 }
+import shading { direction, vec2 }
 import test_tabs { BrowserTab, css, open_blank_tab, wait }
-import ./bench { Bench }
-import ./examples { Example }
-import ./look/paint { View }
-import ./rig { Rig }
-import ./testing/fixtures { text_of }
+import ../bench { Bench }
+import ../examples { Example }
+import ../look/paint { View }
+import ../rig { Rig }
+import ../snapshot { Snapshot }
+import ./fixtures { text_of }
 
-// The page in a tab that has a GPU. Places are given in the bench's cells.
+// The page in a window that has a GPU, which test_tabs calls a `tab`. Places are given in the
+// bench's cells.
 pub data Visit { tab: BrowserTab, example: Example }
 
-// Tabs in the same browser share the rig that it keeps.
+// Windows of the same browser share the rig that it keeps.
 pub fn visit(example: Example, browser: Str = "tab") -> Visit {
   tab = open_page(browser: browser)
   tab.click(example.title)
@@ -25,6 +27,14 @@ pub fn visit_rig(rig: Rig, browser: Str = "tab") -> Visit {
   page
 }
 
+// An empty jar from -12 to 12 and from 10 up to 40, with its lid on.
+pub fn visit_jar() -> Visit {
+  page = visit(:blank)
+  page.drag_with("Tank", [(-12, 10), (12, 40)])
+  page.click_with("Lid", 0, 20)
+  page
+}
+
 pub fn open_page(browser: Str = "tab") -> BrowserTab {
   tab = open_blank_tab(browser: browser)
   tab.add_gpu()
@@ -34,6 +44,11 @@ pub fn open_page(browser: Str = "tab") -> BrowserTab {
   tab.visit("/")
   tab
 }
+
+// Another window of the same browser, with whatever rig that has kept.
+pub fn open_window() -> Visit { Visit { tab: open_page(), example: :blank } }
+
+// ## Working it
 
 fn Visit.pixel_of(self, x: F32, y: F32) -> (F64, F64) {
   box = @tab.bounding_box(css("canvas"))
@@ -81,6 +96,8 @@ pub fn Visit.slide_to(self, x: F32, y: F32, finger: Int = 1) {
   @tab.finger_move(css("canvas"), left, top, finger: finger)
 }
 
+// ## Looking at the picture
+
 pub type Hue = pale | dark | blue | green | gold | orange | pink
 
 pub fn Visit.hue_at(self, x: F32, y: F32) -> Hue {
@@ -123,6 +140,25 @@ pub fn Visit.is_white_at(self, x: F32, y: F32) -> Bool {
   min(color.r, min(color.g, color.b)) > 240
 }
 
+// The hues of an arrowhead on each side of a pump at x = -8, beside the hose.
+pub fn arrowheads(page: Visit) -> List<Hue> { page.hues_along(8.7, [-12.3, -3.8]) }
+
+// Whether the vanes of a pump at x = -8 look any different from one picture to the next.
+pub fn is_spinning(page: Visit) -> Bool {
+  var looks = List<List<Int>>()
+  for _ in 0..2 {
+    page.draw()
+    looks.push(List.filled_by(5, k => {
+      at = vec2(-8, 10) + direction(1.1 + F32(k) * 0.25) * 2.95
+      page.warmth_at(at.x, at.y)
+    }))
+  }
+
+  looks[0] != looks[1]
+}
+
+// ## Reading the page
+
 pub fn Visit.chosen(self) -> List<Text> { @tab.texts(css("[role=tab][aria-selected=true]")) }
 
 pub fn Visit.is_paused(self) -> Bool { @tab.attribute("Pause", "aria-pressed") == "true" }
@@ -135,4 +171,17 @@ pub fn Visit.poured(self) -> Int {
 
 pub fn Visit.air(self) -> Int {
   @books()[1].cut(':').1?.trim().replace(",", "").to_int() else panic("it isn't a number")
+}
+
+// What the browser has kept. Pausing keeps the rig, to the step.
+pub fn kept(page: Visit) -> Snapshot {
+  Snapshot.read(page.tab.stored(:local, "rig") else "") else panic("it should read back")
+}
+
+// Runs for this long on Fast forward, and gives the twins' depths to the nearest cell.
+pub fn depths_after(page: Visit, time: Duration) -> List<Int> {
+  page.tab.click("Fast forward")
+  wait(time)
+  page.tab.click("Pause")
+  kept(page).rig.tanks.map(tank => (tank.water + 48) / 96)
 }
