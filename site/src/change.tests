@@ -1,6 +1,6 @@
 import shading { vec2 }
 import ./physics
-import ./testing/fixtures { box, rig_of, siphon }
+import ./testing/fixtures { box, click, draw, rig_of, siphon }
 import ./testing/stepping { run_for }
 
 test "patching one of several pricks leaves the others" {
@@ -56,4 +56,15 @@ test "a tank that's taken away drops its water, and takes its pinholes along" {
   expect rig.room.drops.size == 1600 and rig.room.drops.all(drop => 39.9 < drop.at.y < 60)
   expect rig.hoses.size == 1
   expect (rig.hoses[0].stretches[0].start.tank, rig.hoses[0].stretches[0].end.tank) == (none, 0)
+}
+
+test "only 4,000 units of an erased tank fall, though the tank below has room for more" {
+  var rig = Rig {}
+  draw(edit rig, :tank, [(-30, 50), (30, 80)])
+  draw(edit rig, :tank, [(-40, 3), (40, 43)])
+  rig.tanks[0].water = 7200
+  click(edit rig, :erase, 0, 65)
+  expect rig.room.drops.size == 4000 and rig.room.drained == 3200
+  run_for(edit rig, 10)
+  expect rig.tanks.map(tank => tank.water) == [4000]
 }

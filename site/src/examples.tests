@@ -85,7 +85,6 @@ fn figures_after_a_minute(example: Example) -> (List<Int>, List<Int>, Int) {
   (rig.tanks.map(it => it.water), rig.hoses.map(it => it.stretches[0].traveled), rig.room.drained)
 }
 
-// These were taken before there were pumps and valves.
 test figures_after_a_minute {
   :fish_tank  => ([6178, 1914], [5376, 5376], 5250)
   :greedy_cup => ([1139, 2850], [3279], 976)
@@ -94,6 +93,7 @@ test figures_after_a_minute {
   :levels     => ([2709, 2026, 1266, 1052, 2062], [2859, 1101, 172, -1034], 0)
   :bottles    => ([2938, 2763, 1508], [2138, 1678, 1030, 55], 3632)
   :mill       => ([402, 571, 298, 684, 608, 79, 619, 651, 79], [1231, 901, 2083, 893, 880, 2227, 905, 857, 2394], 6452)
+  :garden     => ([5448, 1016], [2622, 1820], 0)
 }
 
 test "the water garden goes round for ten minutes with no tap, and spills nothing" {

@@ -10,8 +10,8 @@ import ./pump { Pump, Strength }
 import ./rig { Rig }
 import ./route
 import ./tap { Tap }
-import ./testing/fixtures { draw, hose_through, rig_of, set_pump, twin }
-import ./testing/stepping { run_for, settle }
+import ./testing/fixtures { click, draw, hose_through, rig_of, set_pump, twin }
+import ./testing/stepping { is_still, run_for, settle }
 import ./units { to_cells }
 import ./valve { Valve }
 
@@ -103,18 +103,13 @@ test "no pump gets water higher than its strength in a hose that began dry" (
 
 // ## Where it comes out
 
-// Fits a pump to the first hose, at its nearest joint.
-fn fit_pump(edit rig: Rig, x: F32, y: F32) {
-  rig.hoses[0].pump = Pump { joint: route.nearest(rig.hoses[0].path, vec2(x, y)).0 }
-}
-
 // A pump of 50 on a hose from 5 up to 50, which points at a tank whose rim is at 72.
 fn sucking_air(tap_rate: F32) -> Bench {
   var rig = Rig { taps: [Tap { at: vec2(-44, 25), dye: :pink, rate: tap_rate }] }
   draw(edit rig, :tank, [(-50, 3), (-30, 13)])
   draw(edit rig, :tank, [(-4, 60), (36, 72)])
   draw(edit rig, :hose, [(-40, 5), (-20, 5), (-20, 30), (-15, 50)])
-  fit_pump(edit rig, -20, 15)
+  click(edit rig, :pump, -20, 15)
   Bench(rig)
 }
 
@@ -159,7 +154,7 @@ test "a pumped fountain starts high, and stays within its strength down to the l
   draw(edit rig, :tank, [(-70, 3), (-10, 13)])
   rig.tanks[0].water = rig.tanks[0].shape.capacity()
   draw(edit rig, :hose, [(-40, 5), (0, 5), (0, 20)])
-  fit_pump(edit rig, -20, 5)
+  click(edit rig, :pump, -20, 5)
   for count in 0..60 * 60 {
     surface = to_cells(rig.tanks[0].surface())
 
@@ -178,7 +173,7 @@ test "a pump doesn't push water out of a primed hose's high end, however many bu
   var rig = rig_of([twin(0, 5)], [hose_through([(0, 21), (0, 100)])])
   rig.prime(0, Dye.blue.tint())
   for joint in 100..300 by 14 { rig.blow_bubble(0, joint) }
-  fit_pump(edit rig, 0, 30)
+  click(edit rig, :pump, 0, 30)
   drained = rig.room.drained
   run_for(edit rig, 10)
   expect rig.room.released == 0 and rig.room.drained == drained
@@ -189,9 +184,27 @@ test "a pump still blows the room's air into a tank that's far above its inlet" 
   var rig = rig_of([twin(0, 55)], [hose])
   run_for(edit rig, 5)
   expect rig.hoses[0].water() > 50
-  fit_pump(edit rig, -40, 30)
+  click(edit rig, :pump, -40, 30)
   run_for(edit rig, 5)
   expect rig.hoses[0].water() == 0 and rig.hoses[0].stretches[0].traveled > 1000
+}
+
+test "a pump doesn't clear an end in a high tank while its inlet is in a tank, even an empty one" {
+  var rig = Rig {}
+  draw(edit rig, :tank, [(-12, 55), (12, 85)])
+  draw(edit rig, :tank, [(-50, 3), (-30, 13)])
+  rig.tanks[0].water = 960
+  draw(edit rig, :hose, [(-40, 5), (-40, 90), (0, 90), (0, 60)])
+  run_for(edit rig, 5)
+  click(edit rig, :pump, -40, 30)
+  expect is_still(edit rig) and rig.tanks[0].water == 942 and rig.hoses[0].water() == 18
+
+  click(edit rig, :erase, -33, 8)
+  run_for(edit rig, 5)
+  expect rig.tanks.map(tank => tank.water) == [960] and rig.hoses[0].water() == 0
+  var arrivals = List<Arrival>()
+  physics.step(edit rig, edit arrivals)
+  expect arrivals.any(it => it.parcel.is_air() and it.tank == 0)
 }
 
 // ## Any dry hose, with any pump

@@ -1,8 +1,10 @@
 // What the page is like after a reload.
+import shading { vec2 }
 import test_tabs { css, open_tab, wait }
 import ./current { Arrival }
 import ./hose { Hose }
 import ./physics
+import ./tap { Tap }
 import ./testing/fixtures { largest, row_of_boxes, text_of, twins }
 import ./testing/visits { Visit, kept, open_window, visit, visit_rig }
 
@@ -151,6 +153,22 @@ test "a paused Heron's fountain that an older page kept opens as it was, with no
   expect not page.tab.is_visible(lost) and heron_hues(page) == hues
   expect page.books()
     == ["Water: 4,842 poured = 4,842 here + 0 drained", "Air under lids and in hoses: 4,734"]
+}
+
+// A paused bare wall with one tap, after the mark of the change that it came from.
+const marked_tap = "507366498957235 hLkiU7W73iTzwNKdwK5zhYcFCSpJMws8ubSE90QlefOG+rIAAGAAYKEF5DL6Qa1CToVnreEzMzM/wDMhgout+LLhAAAAAOEAAEhC4QAAAAAAAGAA"
+
+test "a text that the page kept with a mark opens as it was, with no message" {
+  set_time_limit(5m)
+  page = visit(:heron)
+  page.tab.store(:local, "rig", marked_tap)
+  page.tab.reload()
+  expect page.chosen() == ["Bare wall"] and page.is_paused() and page.messages().is_empty()
+
+  // This has the page write out the rig that it has.
+  page.tab.click("Fast forward")
+  expect kept(page).pace == :fast
+  expect kept(page).rig.taps == [Tap { at: vec2(0, 50), dye: :pink, is_on: false }]
 }
 
 test "if what was kept is cut in half, the fish tank opens and runs, and the page says so" {

@@ -2,8 +2,8 @@
 import ./change { Change }
 import ./flow
 import ./rig { Rig }
-import ./testing/fixtures { box, hose_through, rig_of, siphon }
-import ./testing/stepping { run_for }
+import ./testing/fixtures { box, click, draw, hose_through, rig_of, siphon }
+import ./testing/stepping { run_for, spread }
 
 test "a siphon drains its tank down to its mouth, and then empties itself" {
   var rig = siphon()
@@ -132,6 +132,21 @@ test "a bubble that's already below the surface on the way down is swept out" {
   Change.bubble(0, 480).apply(edit rig)
   run_for(edit rig, 4)
   expect rig.hoses[0].air() == 0 and rig.tanks[0].water < 1300
+}
+
+test "a weak siphon doesn't sweep out a low bubble, which locks it until it's primed again" {
+  var rig = Rig {}
+  draw(edit rig, :tank, [(-55, 10), (-25, 50)])
+  draw(edit rig, :tank, [(5, 10), (35, 50)])
+  (rig.tanks[0].water, rig.tanks[1].water) = (3600, 3240)
+  draw(edit rig, :hose, [(-40, 13), (-40, 65), (20, 65), (20, 13)])
+  click(edit rig, :prime, -10, 65)
+  click(edit rig, :bubble, 20, 20)
+  run_for(edit rig, 60)
+  expect rig.tanks.map(tank => tank.water) == [3611, 3229] and rig.hoses[0].air() == 14
+  click(edit rig, :prime, -10, 65)
+  run_for(edit rig, 120)
+  expect spread(rig) <= 10
 }
 
 test "a siphon waits while it's pinched, and goes on when it's let go" {

@@ -48,6 +48,16 @@ test "whatever tinkering makes is brought back, and runs on the same" (
   }
 }
 
+// A rig as it's kept in people's browsers. No change to a saved type may keep it from being read.
+const pinched_hose: [u8] = embed "golden/pinched-hose.txt"
+
+test "a kept hose comes back with its pinch, its prick, its pump and its valve" {
+  bench = reopened(pinched_hose.utf8_lossy()) else panic("it wasn't brought back")
+  hose = bench.rig.hoses[0]
+  expect hose.clamps == [20] and hose.pricks() == [14] and hose.water() == 32
+  expect hose.pump == Pump { joint: 4 } and hose.valve == Valve { joint: 9 }
+}
+
 test "an example comes back without the creatures whose tank was erased" {
   var world = World(each(Example.all))
   while not world.bench.rig.tanks.is_empty() {

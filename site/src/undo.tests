@@ -1,6 +1,7 @@
 // A press is one step of Undo at most, whether it's of the pointer or of a key.
 import test_tabs { BrowserTab, css, open_tab, wait }
-import ./testing/visits { Visit, visit, visit_jar }
+import ./testing/fixtures { lone_jar }
+import ./testing/visits { Visit, kept, visit, visit_jar, visit_paused_wall, visit_rig }
 import ./tools/tool { Tool }
 
 with test_tabs
@@ -31,6 +32,15 @@ test "Undo takes back a change or a new example, and Redo and Start again work t
   expect page.poured() == 0
   page.tab.press("ctrl+z")
   expect page.poured() == 100
+}
+
+test "Undo goes back 50 steps, and no more" {
+  set_time_limit(20m)
+  page = visit_paused_wall()
+  page.drag_with("Tank", [(0, 10), (20, 30)])
+  for _ in 0..55 { page.click_with("Lid", 10, 20) }
+  expect undo_all(page.tab) == 50
+  expect kept(page).rig.tanks.map(tank => tank.air) == [some(1840)]
 }
 
 // ## The pointer
@@ -79,6 +89,18 @@ test "a gesture is one step of Undo if it changes anything, and otherwise none" 
 
   // One step has been undone, but choosing the bare wall was a step too.
   expect undo_all(page.tab) == steps.size
+}
+
+test "a drag is still one step of Undo if a key is pressed on the way" {
+  set_time_limit(5m)
+  page = visit_rig(lone_jar())
+  page.point_at(0, 30)
+  page.tab.pointer_down()
+  page.point_at(10, 30)
+  page.tab.press(".")
+  page.point_at(20, 30)
+  page.tab.pointer_up()
+  expect page.is_paused() and kept(page).rig.tanks[0].x > 19 and undo_all(page.tab) == 1
 }
 
 test "Undo takes back what the jug poured" {
@@ -171,6 +193,17 @@ test "a held key still makes its step if it only begins to act as it repeats" {
   for _ in 0..3 { tab.key_repeat("a") }
   tab.key_up("a")
   expect undo_all(tab) == 2
+}
+
+test "a held key is still one step if another key is let go meanwhile" {
+  tab = open_tab("/")
+  tab.key_down("x")
+  tab.key_down("a")
+  tab.key_repeat("a")
+  tab.key_up("x")
+  for _ in 0..3 { tab.key_repeat("a") }
+  tab.key_up("a")
+  expect undo_all(tab) == 1
 }
 
 test "what's clicked during or after a held key isn't taken for one of its repeats" {

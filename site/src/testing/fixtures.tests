@@ -80,6 +80,13 @@ pub fn draw(edit rig: Rig, tool: Tool, points: [(F32, F32)]) {
   change.apply(edit rig)
 }
 
+// Clicks in the rig, and says whether the tool had anything to offer there.
+pub fn click(edit rig: Rig, tool: Tool, x: F32, y: F32, dye: Dye = :pink) -> ignorable Bool {
+  offer = tool.offer(rig, Aim { at: vec2(x, y) }, dye) else return false
+  offer.change.apply(edit rig)
+  true
+}
+
 // Picks up what's at one place with Move, and puts it down at another.
 pub fn carry_to(edit rig: Rig, from: Vec2, to: Vec2) {
   var carry = Carry.pick_up(rig, Aim { at: from }) else panic("there's nothing there")

@@ -19,6 +19,12 @@ pub fn visit(example: Example, browser: Str = "tab") -> Visit {
   Visit { tab, example }
 }
 
+pub fn visit_paused_wall() -> Visit {
+  page = visit(:blank)
+  page.tab.click("Pause")
+  page
+}
+
 // The bare wall, with this rig on it.
 pub fn visit_rig(rig: Rig, browser: Str = "tab") -> Visit {
   (page, bench) = (visit(:blank, browser: browser), Bench(rig))
@@ -162,6 +168,9 @@ pub fn is_spinning(page: Visit) -> Bool {
 pub fn Visit.chosen(self) -> List<Text> { @tab.texts(css("[role=tab][aria-selected=true]")) }
 
 pub fn Visit.is_paused(self) -> Bool { @tab.attribute("Pause", "aria-pressed") == "true" }
+
+// The text of each toast, without its button.
+pub fn Visit.messages(self) -> List<Text> { @tab.texts(css(".toasts [data-kind]")).map(text => text.replace(" ×", "")) }
 
 pub fn Visit.books(self) -> List<Text> { @tab.texts(css(".books span")) }
 

@@ -1,12 +1,5 @@
 import ../soundness
-import ../testing/fixtures { hose_through, rig_of, siphon }
-
-// Clicks in the rig, and says whether the tool had anything to offer there.
-fn click(edit rig: Rig, tool: Tool, x: F32, y: F32, dye: Dye = :pink) -> ignorable Bool {
-  offer = tool.offer(rig, Aim { at: vec2(x, y) }, dye) else return false
-  offer.change.apply(edit rig)
-  true
-}
+import ../testing/fixtures { click, hose_through, rig_of, siphon }
 
 test "a second click undoes a prick, a pinch or a lid" {
   var rig = siphon()
