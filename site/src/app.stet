@@ -5,13 +5,14 @@ import widgets/toasts { ToastList }
 import widgets/tooltips { Tooltips }
 import ./controls { Books, Controls }
 import ./examples { Example }
+import ./history
 import ./session
 import ./toolbox { Toolbox }
 
 view Page() {
   <div
     class="workshop light"
-    on.mount={session.watch_presses()}
+    on.mount={history.watch_commands()}
     on.keydown={controls.press_key(event)}
   >
     <header>

@@ -1,6 +1,7 @@
 // The buttons that run the clock and undo, the keyboard, and the line of figures under the bench.
 import icons { Icon }
 import widgets/shortcuts { Command, Listener }
+import ./history
 import ./session
 import ./tools/tool { Tool }
 
@@ -36,8 +37,8 @@ pub view Controls() {
     <Button control={:pause} icon={icons.pause} aria-pressed={session.pace == :paused}/>
     <Button control={:hurry} icon={icons.fast_forward} aria-pressed={session.pace == :fast}/>
     <Button control={:restart} icon={icons.rotate_ccw}/>
-    <Button control={:undo} icon={icons.undo_2} disabled={not session.can_undo}/>
-    <Button control={:redo} icon={icons.redo_2} disabled={not session.can_redo}/>
+    <Button control={:undo} icon={icons.undo_2} disabled={not history.can_undo}/>
+    <Button control={:redo} icon={icons.redo_2} disabled={not history.can_redo}/>
   </div>
 }
 

@@ -3,11 +3,10 @@ import browser
 import gpu
 import graphics
 import shading { vec2 }
-import extra/undo { History }
 import widgets/toasts
-import ./change { Change }
 import ./dye { Dye }
 import ./examples { Example }
+import ./history
 import ./snapshot { Snapshot, mark_of }
 import ./tools/hand { Hand }
 import ./tools/tool { Aim, Tool }
@@ -16,54 +15,31 @@ import ./world { World }
 
 var world = World(:fish_tank)
 var hand = Hand()
-var history = History<World>.new(max_steps: 50)
 pub var pace = Pace.steady
 var screen: HTMLCanvasElement? = none
 pub var has_gpu: Bool? = none
 
 pub live example = @world.example
 pub live books = @world.bench.books()
-pub live can_undo = @history.can_undo()
-pub live can_redo = @history.can_redo()
 pub live tool = @hand.tool
 pub live dye = @hand.dye
 
 pub fn show_on(canvas: HTMLCanvasElement) { @screen = canvas }
 
-// Whether a key that's held is repeating, and whether an example has been opened since a key or the
-// pointer last went down.
-var is_repeating = false
-var has_opened = false
-
-// It listens ahead of the page's own handlers, since the row of examples acts on its keys itself.
-pub fn watch_presses() {
-  document.on_keydown(event => begin_press(event.repeat), capture: true)
-  document.on_pointerdown(_ => begin_press(false), capture: true)
-  document.on_keyup(_ => @is_repeating = false, capture: true)
-}
-
-fn begin_press(is_repeat: Bool) {
-  (@is_repeating, @has_opened) = (is_repeat, is_repeat and @has_opened)
-}
-
-// However many examples a held key goes through, that's one step of Undo.
 pub fn open(chosen: Example) {
   @hand.withdraw()
-  before = replace(edit @world, World(chosen))
-  if not (@is_repeating and @has_opened) { @history.record(before) }
-  @has_opened = true
+  history.open(edit @world, chosen)
   keep_change()
 }
 
-// Undo goes back to the moment before a change, so it puts the water back too.
 pub fn undo() {
   @hand.withdraw()
-  if @history.undo(edit @world) { keep_change() }
+  if history.undo(edit @world) { keep_change() }
 }
 
 pub fn redo() {
   @hand.withdraw()
-  if @history.redo(edit @world) { keep_change() }
+  if history.redo(edit @world) { keep_change() }
 }
 
 pub fn toggle(chosen: Pace) {
@@ -83,13 +59,16 @@ fn is_stray(event: PointerEvent) -> Bool { not @hand.is_idle() and event.id != @
 
 pub fn press(event: PointerEvent) {
   if event.button != 0 or is_stray(event) { return }
-  (@holder, @is_recorded) = (event.id, false)
-  make(@hand.press(@world.bench.rig, aim_of(event)))
+  @holder = event.id
+  history.begin_gesture()
+  changes = @hand.press(@world.bench.rig, aim_of(event))
+  history.apply(edit @world, changes)
 }
 
 pub fn move(event: PointerEvent) {
   if is_stray(event) { return }
-  make(@hand.move(@world.bench.rig, aim_of(event)))
+  changes = @hand.move(@world.bench.rig, aim_of(event))
+  history.apply(edit @world, changes)
 }
 
 pub fn release(event: PointerEvent) {
@@ -99,7 +78,7 @@ pub fn release(event: PointerEvent) {
     return
   }
 
-  make(changes)
+  history.apply(edit @world, changes)
   end_gesture()
 }
 
@@ -110,23 +89,7 @@ pub fn leave(event: PointerEvent) {
 }
 
 fn end_gesture() {
-  if replace(edit @is_recorded, false) { keep_change() } else { keep_flow() }
-}
-
-// A gesture becomes a step of Undo when it first changes something, so an idle click spares Redo.
-var is_recorded = false
-
-fn record(take before: World) {
-  @history.record(before)
-  @is_recorded = true
-}
-
-fn make(changes: [Change]) {
-  if changes.is_empty() { return }
-  if @is_recorded { return @world.apply(changes) }
-  before = copy @world
-  @world.apply(changes)
-  if @world.bench.rig != before.bench.rig { record(before) }
+  if history.end_gesture() { keep_change() } else { keep_flow() }
 }
 
 // A finger is less exact than a mouse, so it reaches farther.
@@ -226,12 +189,12 @@ task play {
     unspent += min((now - last_frame) / 1000.0, 0.1) * @pace.speed
     last_frame = now
     while unspent >= step_seconds {
-      if not @is_recorded and @world.is_pouring(@hand) { record(@world) }
-      @world.step(@hand)
+      history.advance(edit @world, @hand)
       unspent -= step_seconds
     }
 
-    make(@hand.hold(@world.bench.rig))
+    changes = @hand.hold(@world.bench.rig)
+    history.apply(edit @world, changes)
     if now - kept_at >= keeping_interval {
       keep_flow()
       kept_at = now

@@ -170,7 +170,9 @@ pub fn Visit.chosen(self) -> List<Text> { @tab.texts(css("[role=tab][aria-select
 pub fn Visit.is_paused(self) -> Bool { @tab.attribute("Pause", "aria-pressed") == "true" }
 
 // The text of each toast, without its button.
-pub fn Visit.messages(self) -> List<Text> { @tab.texts(css(".toasts [data-kind]")).map(text => text.replace(" ×", "")) }
+pub fn Visit.messages(self) -> List<Text> {
+  @tab.texts(css(".toasts [data-kind]")).map(text => text.replace(" ×", ""))
+}
 
 pub fn Visit.books(self) -> List<Text> { @tab.texts(css(".books span")) }
 
