@@ -7,7 +7,7 @@ import widgets/toasts
 import ./dye { Dye }
 import ./examples { Example }
 import ./history
-import ./snapshot { Snapshot, mark_of }
+import ./keeping
 import ./tools/hand { Hand }
 import ./tools/tool { Aim, Tool }
 import ./units { Pace, step_seconds }
@@ -102,61 +102,10 @@ fn aim_of(event: PointerEvent) -> Aim {
 
 // ## Keeping
 
-const storage_key = "rig"
+task bring_back { keeping.bring_back(edit @world, edit @pace) }
 
-// What this tab last kept, or opened with.
-var last_kept: Snapshot? = none
-var has_said_unkept = false
-
-// Each change that a person makes has a random mark, and this is the last one's in this rig. If
-// that was made here, `outdated_mark` is the one that was kept until then.
-var mark = 0
-var outdated_mark: Int? = none
-
-task bring_back {
-  if Storage.get(:local, storage_key) is some(text) {
-    @mark = mark_of(text)
-    if Snapshot.read(text) is some(snapshot) and World.restore(snapshot) is some(restored) {
-      (@world, @pace) = (restored, snapshot.pace)
-    } else {
-      warn("Your rig couldn't be brought back, so here's the fish tank.")
-    }
-  }
-
-  @last_kept = @world.snapshot(@pace)
-}
-
-fn kept_mark() -> Int? { mark_of(try Storage.get(:local, storage_key)) }
-
-// What a person has changed replaces whatever any tab has kept.
-fn keep_change() {
-  (@outdated_mark, @mark) = (kept_mark(), 1 + Random.below(1 << 50))
-  keep()
-}
-
-// What the water does by itself never replaces a change that was made in another tab. If the
-// outdated rig is still there, this tab's change was refused, or another tab's save crossed with
-// it.
-fn keep_flow() {
-  is_due = match kept_mark() {
-    some(kept) if kept != @mark => kept == @outdated_mark
-    else => @last_kept != @world.snapshot(@pace)
-  }
-
-  if is_due { keep() }
-}
-
-fn keep() {
-  snapshot = @world.snapshot(@pace)
-  if Storage.set(:local, storage_key, snapshot.text(mark: @mark)) {
-    @last_kept = snapshot
-  } else if not @has_said_unkept {
-    warn("This browser won't keep your rig, so a reload may lose it.")
-    @has_said_unkept = true
-  }
-}
-
-fn warn(text: Str) { toasts.show(text, kind: :warning, duration: 15s) }
+fn keep_change() { keeping.keep_change(@world, @pace) }
+fn keep_flow() { keeping.keep_flow(@world, @pace) }
 
 // ## Running
 
