@@ -5,7 +5,9 @@ import widgets/toasts { ToastList }
 import widgets/tooltips { Tooltips }
 import ./controls { Books, Controls }
 import ./examples { Example }
+import ./frames
 import ./history
+import ./pointer
 import ./session
 import ./toolbox { Toolbox }
 
@@ -35,14 +37,14 @@ view Page() {
         class="holding-{session.tool.name}"
         role="img"
         aria-label="Glass tanks and hoses of colored water, on a tiled wall"
-        on.mount={session.show_on(element)}
-        on.pointerdown={session.press(event)}
-        on.pointermove={session.move(event)}
-        on.pointerup={session.release(event)}
-        on.pointercancel={session.leave(event)}
-        on.pointerleave={session.leave(event)}
+        on.mount={frames.show_on(element)}
+        on.pointerdown={pointer.press(event)}
+        on.pointermove={pointer.move(event)}
+        on.pointerup={pointer.release(event)}
+        on.pointercancel={pointer.leave(event)}
+        on.pointerleave={pointer.leave(event)}
       ></canvas>
-      if session.has_gpu == false { <p class="alert warning">"This page needs WebGPU."</p> }
+      if frames.has_gpu == false { <p class="alert warning">"This page needs WebGPU."</p> }
     </tabs.Panel>
     <footer>
       <p class="hint">{session.tool.hint}</p>
