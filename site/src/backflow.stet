@@ -1,9 +1,8 @@
 // What it means for nothing to get back through a valve. Like laws.stet, this is only for claims.
-import ./current { Place }
 import ./flow { Parcel }
 import ./hose { Hose, Side, Stretch }
 import ./laws { valve_at }
-import ./rig { Rig }
+import ./rig { Place, Rig }
 import ./slugs { Slide }
 import ./tank { Tank }
 

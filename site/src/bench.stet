@@ -1,7 +1,8 @@
 // The rig, and the books that account for it. The page can only change a rig through a Bench, so
 // these claims hold whatever anyone does.
+import ./arrival { Arrival }
 import ./change { Change }
-import ./current { Arrival }
+import ./current
 import ./drop { Drop }
 import ./laws {
   is_connected, is_filled_by_taps, is_shut_in, is_topped_up, loses_only_to_hoses_and_rims,
@@ -9,9 +10,9 @@ import ./laws {
 }
 import ./lids
 import ./physics
+import ./relays
 import ./rig { Rig, max_tanks }
 import ./seals { gains_only_from_taps }
-import ./relays
 import ./soundness { is_sound }
 
 pub type Bench { pub readonly rig: Rig, pub readonly poured: Int }

@@ -1,6 +1,6 @@
 // Everything that a tinkerer can do to a rig. Tanks, hoses and taps are named by their indexes.
 import shading { Vec2 }
-import ./current { Arrival }
+import ./arrival { Arrival }
 import ./drop { Drop }
 import ./dye { Dye }
 import ./hose { Hose }

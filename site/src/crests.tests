@@ -1,7 +1,7 @@
 // No water gets past a hose's high point without first climbing to it.
 import shading { vec2 }
+import ./arrival { Arrival }
 import ./bench { Bench }
-import ./current { Arrival }
 import ./physics
 import ./rig { Rig }
 import ./tap { Tap }

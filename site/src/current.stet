@@ -1,5 +1,6 @@
 // Moves water and air through the hoses, one parcel at a time.
 import shading { Vec2, sqrt }
+import ./arrival { Arrival }
 import ./backflow { may_slide, may_vent, nothing_gets_back, trades_by }
 import ./drop { Drop, gravity }
 import ./flow { Mouth, Parcel }
@@ -8,19 +9,12 @@ import ./laws {
   can_bubble_out, higher_side, is_against_valve, is_fed, is_shut, keeps_to_itself,
   loses_only_to_hoses, may_deliver, may_siphon, passes_a_unit, step_between, water_at,
 }
-import ./rig { Rig }
+import ./rig { Place, Rig }
 import ./seals { keeps_seals }
 import ./slugs { Slide, slides_in }
 import ./tank { Tank }
 import ./units { Height, to_cells }
 import ./vents { Vents, vents_of }
-
-// A parcel that has just come to a tank, or to the bench top if `tank` is none. The scenery makes
-// its splashes and bubbles from these. A jet is counted where it sets out, and not where it lands.
-pub data Arrival { parcel: Parcel, at: Vec2, velocity: Vec2, tank: Size?, is_jet: Bool = false }
-
-// Which stretch of which hose.
-pub data Place { hose: Size, stretch: Size }
 
 // Moves one stretch on by one step.
 pub fn run(edit rig: Rig, place: Place, edit arrivals: List<Arrival>) {

@@ -1,6 +1,6 @@
 import random
 import shading { black }
-import ./current { Arrival }
+import ./arrival { Arrival }
 import ./physics
 import ./rig { Rig }
 import ./shape { Shape }

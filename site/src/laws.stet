@@ -1,12 +1,12 @@
 // The brief's rules, worded in terms of what a person can see on the bench. They're only for
 // claims, and don't call the code in flow.stet that they judge.
 import shading { Vec2 }
-import ./current { Place }
+import ./current
 import ./drop { Drop }
 import ./flow { Mouth, Parcel }
 import ./hose { Hose, Opening, Side, Stretch }
 import ./relays { Leg }
-import ./rig { Rig }
+import ./rig { Place, Rig }
 import ./slugs { Slide }
 import ./tank { Tank }
 import ./units { Height }

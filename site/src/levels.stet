@@ -1,11 +1,11 @@
 // Why water stands level across a whole bench, but for pumps and valves. Like laws.stet, this is
 // only for claims.
 import ./bench { Bench }
-import ./current { Place, drive_in }
+import ./current { drive_in }
 import ./flow { water_slack }
 import ./hose { Side }
 import ./laws { is_against_valve, pumping, step_between }
-import ./rig { Rig, max_tanks }
+import ./rig { Place, Rig, max_tanks }
 import ./units { ticks_per_cell }
 
 // One stretch of a chain, and the side by which the chain enters it.

@@ -1,7 +1,7 @@
 // Water that's let go under a lid. It joins that tank at once, as a hose's does. So all water in
 // flight is outside the lidded tanks, even when one of them has been dragged over it.
 import shading { Vec2 }
-import ./current { Arrival }
+import ./arrival { Arrival }
 import ./drop { Drop }
 import ./laws { drains_only_excess, has_taken_in, is_shut_in, is_topped_up, takes_in_only }
 import ./rig { Rig }

@@ -1,8 +1,8 @@
 // A pump gets no water more than its strength above its source's surface, even as a jet.
 import shading { vec2 }
+import ./arrival { Arrival }
 import ./bench { Bench }
 import ./change { Change }
-import ./current { Arrival }
 import ./dye { Dye }
 import ./hose { Side }
 import ./physics

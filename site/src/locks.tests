@@ -1,6 +1,6 @@
 // When air may lock a hose, and when it has to come out.
+import ./arrival { Arrival }
 import ./change { Change }
-import ./current { Arrival }
 import ./examples { Example }
 import ./hose { Hose }
 import ./physics

@@ -1,13 +1,14 @@
 // One step of the whole rig.
 import shading { vec2 }
-import ./current { Arrival, Place }
+import ./arrival { Arrival }
+import ./current
 import ./drop { Drop }
 import ./laws {
   fits_its_water, loses_only_to_hoses, loses_only_to_hoses_and_rims, may_relay, may_siphon,
   only_overflows, same_apparatus, spares_lids,
 }
 import ./relays
-import ./rig { Rig }
+import ./rig { Place, Rig }
 import ./seals { keeps_seals }
 
 pub fn step(edit rig: Rig, edit arrivals: List<Arrival>) {

@@ -5,13 +5,14 @@
 // a unit that goes in by one hose as another goes out by the next doesn't squeeze the jar's air at
 // all.
 import shading { fract }
-import ./current { Arrival, Place, drive_in, pace }
+import ./arrival { Arrival }
+import ./current { drive_in, pace }
 import ./flow { water_slack }
 import ./hose { Side }
 import ./laws {
   is_against_valve, is_full_leg, leads_down, loses_only_to_hoses, may_relay, same_amounts,
 }
-import ./rig { Rig }
+import ./rig { Place, Rig }
 import ./seals { keeps_seals }
 
 // A stretch that water would enter at `inlet`, on its way between these tanks.

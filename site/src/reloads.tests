@@ -1,7 +1,7 @@
 // What the page is like after a reload.
 import shading { vec2 }
 import test_tabs { css, open_tab, wait }
-import ./current { Arrival }
+import ./arrival { Arrival }
 import ./hose { Hose }
 import ./physics
 import ./tap { Tap }

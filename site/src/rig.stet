@@ -31,6 +31,9 @@ pub data Rig {
   next_id: Int = 0,
 }
 
+// Which stretch of which hose.
+pub data Place { hose: Size, stretch: Size }
+
 // ## Totals
 
 // The water that's in tanks, in hoses and in flight.

@@ -1,8 +1,7 @@
 // What it means for air to be sealed in. Like laws.stet, this is only for claims.
-import ./current { Place }
 import ./hose { Hose, Opening }
 import ./laws { has_running_tap, is_filled_by_taps, keeps_to_itself, same_apparatus }
-import ./rig { Rig }
+import ./rig { Place, Rig }
 import ./tank { Tank }
 
 // Any choice of tanks and hoses, by their indexes.

@@ -1,5 +1,5 @@
+import ./arrival { Arrival }
 import ./change { Change }
-import ./current { Arrival }
 import ./dye { Dye }
 import ./hose { Hose }
 import ./physics

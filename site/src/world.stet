@@ -1,8 +1,8 @@
 // The bench, and all that's needed to show it.
 import browser
+import ./arrival { Arrival }
 import ./bench { Bench }
 import ./change { Change }
-import ./current { Arrival }
 import ./examples { Example }
 import ./lids
 import ./look/paint { View }

@@ -1,7 +1,7 @@
 // Whether anything is seen to go through each valve and pump. Water moves a unit at a time, so
 // that's smoothed, as if each had a flap that's slow to fall shut.
-import ../current { Place, drive_in }
-import ../rig { Rig }
+import ../current { drive_in }
+import ../rig { Place, Rig }
 import ../units { step_seconds }
 
 // `traveled` is its stretch's count when it was last looked at, and `lift` runs from 0 for shut

@@ -1,5 +1,5 @@
+import ../arrival { Arrival }
 import ../change { Change }
-import ../current { Arrival }
 import ../physics
 import ../pump { Pump }
 import ../testing/fixtures { air_line, hose_through, rig_of, twin, twins, twins_through_box }

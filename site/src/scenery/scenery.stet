@@ -2,7 +2,7 @@
 // show: they hold no water or air, and can't change the rig.
 import random
 import shading { Vec2, noise, sign, vec2 }
-import ../current { Arrival }
+import ../arrival { Arrival }
 import ../drop { Drop }
 import ../dye { Tint }
 import ../rig { Rig }

@@ -1,9 +1,9 @@
 // What the random tests draw, and how each is made into a tank, a hose or a deed.
 import random
 import shading { Vec2, black, vec2 }
+import ../arrival { Arrival }
 import ../bench { Bench }
 import ../change { Change }
-import ../current { Arrival }
 import ../drop { Drop }
 import ../dye { Dye }
 import ../hose { Hose }

@@ -1,6 +1,6 @@
 // Helpers that let time pass on a rig, a bench or a world.
+import ../arrival { Arrival }
 import ../bench { Bench }
-import ../current { Arrival }
 import ../physics
 import ../rig { Rig }
 import ../tools/hand { Hand }
