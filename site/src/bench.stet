@@ -2,13 +2,13 @@
 // these claims hold whatever anyone does.
 import ./arrival { Arrival }
 import ./change { Change }
-import ./current
 import ./drop { Drop }
 import ./laws {
   is_connected, is_filled_by_taps, is_shut_in, is_topped_up, loses_only_to_hoses_and_rims,
   takes_in_only,
 }
 import ./lids
+import ./openings
 import ./physics
 import ./relays
 import ./rig { Rig, max_tanks }
@@ -68,7 +68,7 @@ pub fn Bench.step(edit self, edit arrivals: List<Arrival>) {
   // A tank loses only what hoses draw from it, or what goes over its rim. `physics.step` claims
   // that each unit of water which they draw keeps the siphon rule, or is relayed to a lower tank.
   claim loses_only_to_hoses_and_rims(@rig, old @rig)
-  claim never uses current.siphon_from except [physics.step]
+  claim never uses openings.siphon_from except [physics.step]
   claim never uses relays.hand_over except [physics.step]
   claim physics.step called
 

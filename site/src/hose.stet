@@ -3,7 +3,7 @@ import shading { Vec2, vec2 }
 import ./backflow { may_push, may_vent }
 import ./drop { Drop }
 import ./dye { Tint }
-import ./flow { Parcel }
+import ./flow { Mouth, Parcel }
 import ./pump { Pump }
 import ./route
 import ./tank { Tank }
@@ -158,6 +158,12 @@ pub fn Hose.parcels_in(self, stretch: Stretch) -> [Parcel] {
 
 pub fn Hose.heights_in(self, stretch: Stretch) -> [Height] {
   @heights[stretch.start.joint..stretch.end.joint + 1]
+}
+
+// What it finds at one of its openings.
+pub fn Hose.mouth(self, opening: Opening, tanks: [Tank]) -> Mouth {
+  index = opening.tank else return Mouth {}
+  tanks[index].mouth_at(@heights[opening.joint])
 }
 
 // The direction in which it runs from this joint toward one end.

@@ -1,10 +1,10 @@
 // The brief's rules, worded in terms of what a person can see on the bench. They're only for
 // claims, and don't call the code in flow.stet that they judge.
 import shading { Vec2 }
-import ./current
 import ./drop { Drop }
 import ./flow { Mouth, Parcel }
 import ./hose { Hose, Opening, Side, Stretch }
+import ./openings
 import ./relays { Leg }
 import ./rig { Place, Rig }
 import ./slugs { Slide }
@@ -307,12 +307,12 @@ pub spec fn is_shut(rig: Rig, place: Place) -> Bool {
 // Whether a tank still has all the water that it had `before`, but for the units that hoses have
 // drawn since then. `physics.step` claims that each of those was a working siphon's or relay's.
 spec fn has_its_water(rig: Rig, before: Rig, index: Size) -> Bool {
-  drawn = current.siphon_from(tank: index).calls.size + relays.hand_over(source: index).calls.size
+  drawn = openings.siphon_from(tank: index).calls.size + relays.hand_over(source: index).calls.size
   rig.tanks[index].water + drawn >= before.tanks[index].water
 }
 
 spec fn has_its_air(rig: Rig, before: Rig, index: Size) -> Bool {
-  drawn = current.draw_from_lid(tank: index).calls.size
+  drawn = openings.draw_from_lid(tank: index).calls.size
   rig.tanks[index].sealed_air() + drawn >= before.tanks[index].sealed_air()
 }
 

@@ -7,6 +7,7 @@ import ./laws {
   fits_its_water, loses_only_to_hoses, loses_only_to_hoses_and_rims, may_relay, may_siphon,
   only_overflows, same_apparatus, spares_lids,
 }
+import ./openings
 import ./relays
 import ./rig { Place, Rig }
 import ./seals { keeps_seals }
@@ -21,7 +22,7 @@ pub fn step(edit rig: Rig, edit arrivals: List<Arrival>) {
   }
 
   // Each unit changes the levels, so each is judged by the rig as it is at that moment.
-  claim before current.siphon_from(now, at, inlet, tank) { may_siphon(now, at, inlet, tank) }
+  claim before openings.siphon_from(now, at, inlet, tank) { may_siphon(now, at, inlet, tank) }
   claim before relays.hand_over(now, _, way) { may_relay(now, way) }
 
   // No stretch misses its turn.

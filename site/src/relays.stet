@@ -143,6 +143,10 @@ fn hand_over(edit rig: Rig, source: Size, way: [Leg]) {
   rig.tanks[way[way.size - 1].to].water += 1
 }
 
+// In cells a second. A relayed unit has no drive to give it a speed, and comes out under water, so
+// this only sets its cloud of dye drifting gently.
+const outflow_speed: F32 = 10
+
 // The colors move on by one parcel.
 fn carry_dye(edit rig: Rig, leg: Leg, edit arrivals: List<Arrival>) {
   proved require not is_against_valve(rig, leg.place, leg.inlet)
@@ -156,6 +160,6 @@ fn carry_dye(edit rig: Rig, leg: Leg, edit arrivals: List<Arrival>) {
   rig.tanks[leg.to].stir_in(tint)
 
   joint = stretch.opening(leg.inlet.opposite()).joint
-  (at, velocity) = (hose.path[joint], hose.aim(joint) * 10)
+  (at, velocity) = (hose.path[joint], hose.aim(joint) * outflow_speed)
   arrivals.push(Arrival { parcel, at, velocity, tank: leg.to, is_jet: true })
 }

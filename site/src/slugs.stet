@@ -1,9 +1,15 @@
 // How water and air slip past each other in a hose. A slug is water with air
 // at both ends, and only a pump or a valve holds one up for long.
-import ./backflow { may_slide }
+import ./arrival { Arrival }
+import ./backflow { may_slide, nothing_gets_back }
+import ./current { held_down }
 import ./flow { Mouth }
 import ./hose { Hose, Side, Stretch }
-import ./laws { skips_no_climb }
+import ./laws { is_shut, keeps_to_itself, loses_only_to_hoses, skips_no_climb }
+import ./openings { deliver, draw_air }
+import ./rig { Place, Rig }
+
+// ## Which water slides
 
 // Water moves on by taking the parcel at its `tail` and putting it at its `nose`. If that would be
 // outside the stretch, the parcel drips from the opening on that side.
@@ -14,7 +20,7 @@ pub type Slide = along(tail: Size, nose: Size) | out(tail: Size, side: Side)
 const stickiness = 4
 
 // Slugs always slide, but bubbles rise only while the stretch `is_still`.
-pub fn slides_in(
+fn slides_in(
   hose: Hose,
   stretch: Stretch,
   start: Mouth,
@@ -90,4 +96,48 @@ fn fall_backward(hose: Hose, stretch: Stretch, top: Size) -> Slide? {
 fn can_fall(hose: Hose, top: Size, behind: Size, landing: Size, bottom: Size) -> Bool {
   hose.heights[behind] >= hose.heights[top]
     and hose.heights[top] - max(hose.heights[landing], hose.heights[bottom]) > stickiness
+}
+
+// ## Sliding it
+
+// Slugs slide downhill by one parcel, and air takes their place.
+pub fn slip(edit rig: Rig, place: Place, is_still: Bool, edit arrivals: List<Arrival>) {
+  proved require not is_shut(rig, place)
+  claim rig.conserves(old rig) and keeps_to_itself(rig, old rig, place)
+  claim nothing_gets_back(rig, old rig, place)
+  claim loses_only_to_hoses(rig, old rig)
+
+  hose = rig.hoses[place.hose]
+  stretch = hose.stretches[place.stretch]
+  (start, end) = (hose.mouth(stretch.start, rig.tanks), hose.mouth(stretch.end, rig.tanks))
+  slides = slides_in(hose, stretch, start, end, is_still)
+  for slide in slides { apply_slide(edit rig, place, slide, edit arrivals) }
+}
+
+// In cells a second. A drip has no drive to give it a speed, so it gets enough to clear the hose.
+// Even from a prick that points straight up, that takes it little more than a cell.
+const drip_speed: F32 = 20
+
+fn apply_slide(edit rig: Rig, place: Place, slide: Slide, edit arrivals: List<Arrival>) {
+  proved require not is_shut(rig, place)
+  require place.stretch < rig.hoses[place.hose].stretches.size
+  proved require may_slide(
+    rig.hoses[place.hose],
+    rig.hoses[place.hose].stretches[place.stretch],
+    slide,
+  )
+  claim rig.conserves(old rig) and keeps_to_itself(rig, old rig, place)
+  claim nothing_gets_back(rig, old rig, place)
+  claim loses_only_to_hoses(rig, old rig)
+  claim every index in 0..rig.tanks.size { rig.tanks[index].water >= (old rig).tanks[index].water }
+
+  match slide {
+    :along(tail, nose) => rig.hoses[place.hose].parcels.swap(tail, nose)
+    :out(tail, side) => {
+      speed = held_down(rig, place, side, drip_speed)
+      bubble = draw_air(edit rig, place, side) else return
+      drip = replace(edit rig.hoses[place.hose].parcels[tail], bubble)
+      deliver(edit rig, place, side, drip, speed, edit arrivals)
+    }
+  }
 }

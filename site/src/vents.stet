@@ -1,14 +1,24 @@
-// Which air can find its own way out of a stretch. Parcel i lies between heights[i] and
-// heights[i + 1].
+// Air that finds its own way out of a still stretch: which air can, and how it goes.
+import ./arrival { Arrival }
+import ./backflow { may_vent, nothing_gets_back }
 import ./flow { Mouth, Parcel }
-import ./laws { can_reach_end, can_reach_start }
+import ./hose { Side }
+import ./laws {
+  can_bubble_out, can_reach_end, can_reach_start, is_fed, is_shut, keeps_to_itself,
+  loses_only_to_hoses, may_siphon, water_at,
+}
+import ./openings { deliver, draw }
+import ./rig { Place, Rig }
 import ./units { Height }
 
-// Any air in the first `start` parcels leaves by the start, and any in the last `end` by the end.
-pub data Vents { start: Size = 0, end: Size = 0 }
+// ## Which air can get out
 
-// `valve` is how many parcels there are before one, if the stretch has one.
-pub fn vents_of(
+// Any air in the first `start` parcels leaves by the start, and any in the last `end` by the end.
+data Vents { start: Size = 0, end: Size = 0 }
+
+// Parcel i lies between heights[i] and heights[i + 1]. `valve` is how many parcels there are before
+// one, if the stretch has one.
+fn vents_of(
   parcels: [Parcel],
   heights: [Height],
   start: Mouth,
@@ -55,4 +65,134 @@ pub fn vents_of(
   // Air that could go either way takes the shorter.
   parting = (size / 2).clamp(size - last, first)
   Vents { start: parting, end: size - parting }
+}
+
+fn vents_in(rig: Rig, place: Place) -> Vents {
+  spec parcels = rig.hoses[place.hose].parcels_in(rig.hoses[place.hose].stretches[place.stretch])
+  claim result.start + result.end <= parcels.size
+  claim every slot, parcel in parcels {
+    (to_start, to_end) =
+      (can_bubble_out(rig, place, :start, slot), can_bubble_out(rig, place, :end, slot))
+    if slot < result.start {
+      to_start
+    } else if slot >= parcels.size - result.end {
+      to_end
+    } else {
+      parcel.is_water() or not (to_start or to_end)
+    }
+  }
+
+  hose = rig.hoses[place.hose]
+  stretch = hose.stretches[place.stretch]
+  if hose.parcels_in(stretch).all(parcel => parcel.is_water()) { return Vents {} }
+  (start, end) = (hose.mouth(stretch.start, rig.tanks), hose.mouth(stretch.end, rig.tanks))
+  valve: Size? = if hose.valve_in(stretch) is some(it) {
+    it.joint - stretch.start.joint
+  } else {
+    none
+  }
+
+  vents_of(hose.parcels_in(stretch), hose.heights_in(stretch), start, end, valve: valve)
+}
+
+// ## Letting it out
+
+// Air that can get out comes one parcel nearer to its opening, or leaves if it's there already.
+pub fn vent(edit rig: Rig, place: Place, edit arrivals: List<Arrival>) {
+  proved require not is_shut(rig, place)
+  claim rig.conserves(old rig) and keeps_to_itself(rig, old rig, place)
+  claim nothing_gets_back(rig, old rig, place)
+  claim loses_only_to_hoses(rig, old rig)
+
+  // It moves the air that `vents_in` picks, and no other parcel.
+  spec was = (old rig).hoses[place.hose]
+  spec span = was.stretches[place.stretch]
+  spec picked = vents_in(old rig, place)
+  claim if is_fed(rig, place, :start) {
+    rig.hoses[place.hose].has_lifted(was, span, :start, picked.start)
+  }
+
+  claim if is_fed(rig, place, :end) {
+    rig.hoses[place.hose].has_lifted(was, span, :end, picked.end)
+  }
+
+  claim every slot, parcel in was.parcels {
+    identical(rig.hoses[place.hose].parcels[slot], parcel)
+      or span.start.joint <= slot < span.start.joint + picked.start
+      or span.end.joint - picked.end <= slot < span.end.joint
+  }
+
+  vents = vents_in(rig, place)
+  if vents.start > 0 { vent_by(edit rig, place, :start, vents.start, edit arrivals) }
+  if vents.end > 0 { vent_by(edit rig, place, :end, vents.end, edit arrivals) }
+}
+
+// Does that for the `count` parcels that are nearest to one side.
+fn vent_by(edit rig: Rig, place: Place, side: Side, count: Size, edit arrivals: List<Arrival>) {
+  proved require count > 0 and not is_shut(rig, place)
+  proved require may_vent(
+    rig.hoses[place.hose],
+    rig.hoses[place.hose].stretches[place.stretch],
+    side,
+    count,
+  )
+  claim rig.conserves(old rig) and keeps_to_itself(rig, old rig, place)
+  claim nothing_gets_back(rig, old rig, place)
+  claim loses_only_to_hoses(rig, old rig)
+  claim every index, tank in rig.tanks { tank.water <= (old rig).tanks[index].water }
+
+  spec was = (old rig).hoses[place.hose]
+  spec span = was.stretches[place.stretch]
+  claim rig.hoses[place.hose].keeps_all_but(was, span, side, count)
+  claim if is_fed(old rig, place, side) or is_fed(rig, place, side) {
+    rig.hoses[place.hose].has_lifted(was, span, side, count)
+  }
+
+  stretch = rig.hoses[place.hose].stretches[place.stretch]
+  let_out(edit rig, place, side, edit arrivals)
+  rig.hoses[place.hose].lift_air(stretch, side, count)
+}
+
+// In cells a second. It's only for show, and sends the bubble clear of the hose before it rises.
+const bubble_speed: F32 = 20
+
+// Air that's right at an opening bubbles up through the tank there, and its water takes the place.
+fn let_out(edit rig: Rig, place: Place, side: Side, edit arrivals: List<Arrival>) {
+  claim rig.conserves(old rig) and keeps_to_itself(rig, old rig, place)
+  claim nothing_gets_back(rig, old rig, place)
+  claim loses_only_to_hoses(rig, old rig)
+  claim every index in 0..rig.tanks.size {
+    if rig.tanks[index].water < (old rig).tanks[index].water {
+      may_siphon(old rig, place, side, index)
+    }
+  }
+
+  claim every index, tank in rig.tanks { tank.water <= (old rig).tanks[index].water }
+
+  spec was = (old rig).hoses[place.hose]
+  spec span = was.stretches[place.stretch]
+  claim rig.hoses[place.hose].keeps_all_but(was, span, side, 1)
+  claim if not was.is_pinched(span) and (is_fed(old rig, place, side) or is_fed(rig, place, side)) {
+    rig.hoses[place.hose].parcels[span.slot(side, 0)].is_water()
+  }
+
+  // The bubble joins the air under that tank's lid, or else the room's.
+  claim if water_at(old rig, place, side) is some(index) {
+    (tank, had) = (rig.tanks[index], (old rig).tanks[index])
+    gained = if had.is_sealed() {
+      tank.sealed_air() - had.sealed_air()
+    } else {
+      rig.room.air - (old rig).room.air
+    }
+
+    gained == had.water - tank.water
+  }
+
+  stretch = rig.hoses[place.hose].stretches[place.stretch]
+  slot = stretch.slot(side, 0)
+  if rig.hoses[place.hose].is_pinched(stretch) { return }
+  if rig.hoses[place.hose].parcels[slot].is_water() { return }
+  incoming = draw(edit rig, place, side) else return
+  bubble = replace(edit rig.hoses[place.hose].parcels[slot], incoming)
+  deliver(edit rig, place, side, bubble, bubble_speed, edit arrivals)
 }
