@@ -1,11 +1,14 @@
 // Water in flight. Each drop is one unit.
-import shading { Vec2, random, vec2 }
+import shading { Vec2, random, sqrt, vec2 }
 import ./dye { Tint }
 import ./tank { Tank }
 import ./units { step_seconds }
 
 // In cells per second, each second. It's gentler than the real thing, so that a jet can be watched.
 pub const gravity: F32 = 170
+
+// A jet is fast enough to rise four fifths as high as the water that drives it.
+pub fn jet_speed(head: Int) -> F32 { sqrt(1.6 * gravity * units.to_cells(head)) }
 
 // `head_start` is how many seconds longer than a step its next move takes.
 pub data Drop { at: Vec2, velocity: Vec2, tint: Tint, head_start: F32 = 0 }

@@ -1,6 +1,13 @@
 // The rule that says which way a stretch of hose flows. A stretch is a row of parcels, each of them
 // one unit of water or air. Parcel i lies between heights[i] and heights[i + 1].
 import ./dye { Tint }
+import ./hose { Hose, Side, Stretch }
+import ./laws {
+  higher_side, is_against_valve, may_deliver, may_lift, may_siphon, step_between, water_at,
+}
+import ./lifts
+import ./rig { Place, Rig }
+import ./tank { Tank }
 import ./units { Height, Ticks }
 
 pub type Parcel = air | water(Tint)
@@ -29,10 +36,59 @@ fn Mouth.pressure(self) -> Int { @depth + @air_pressure }
 // the balance, and go back and forth for ever.
 pub const water_slack = 7
 
-// How hard a stretch is driven: above 0 from `start` to `end`, below 0 the other way, and 0 at
-// rest. `grain` is the farthest that the end of a column rises or falls when it moves by one
-// parcel, and `boost` is what a pump adds to the push toward `end`.
-pub fn drive(
+// How hard a stretch is driven: above 0 toward its end, below 0 toward its start, and 0 at rest.
+// That's the push of its pressures, unless a pinch, a valve, a full jar or a pump's limit stops it.
+pub fn drive_in(rig: Rig, place: Place) -> Int {
+  // Two open tanks that are joined by water are at rest exactly when they're level, or as far apart
+  // as a pump holds them, or when a valve points at the higher.
+  claim if step_between(rig, place) is some(step) {
+    (result == 0) == (step.abs() <= water_slack or is_against_valve(rig, place, higher_side(step)))
+  }
+
+  // It's driven to draw water only as a working siphon may.
+  claim if result > 0 and water_at(rig, place, :start) is some(tank) {
+    may_siphon(rig, place, :start, tank)
+  }
+
+  claim if result < 0 and water_at(rig, place, :end) is some(tank) {
+    may_siphon(rig, place, :end, tank)
+  }
+
+  // No pump drives water higher than its strength, in the hose or out of it, however little else
+  // the hose has in it.
+  claim if result > 0 { may_lift(rig, place, :end) }
+  claim if result < 0 { may_lift(rig, place, :start) }
+  spec span = rig.hoses[place.hose].stretches[place.stretch]
+  spec parcels = rig.hoses[place.hose].parcels
+  claim if result > 0 and parcels[span.end.joint - 1].is_water() { may_deliver(rig, place, :end) }
+  claim if result < 0 and parcels[span.start.joint].is_water() { may_deliver(rig, place, :start) }
+
+  hose = rig.hoses[place.hose]
+  stretch = hose.stretches[place.stretch]
+  if hose.is_pinched(stretch) { return 0 }
+  (start, end) = (hose.mouth(stretch.start, rig.tanks), hose.mouth(stretch.end, rig.tanks))
+  (parcels, heights) = (hose.parcels_in(stretch), hose.heights_in(stretch))
+  push = push_on(parcels, heights, start, end, grain: hose.grain, boost: hose.boost_in(stretch))
+  if push == 0 { return 0 }
+  (side, source, outlet) = if push > 0 { (Side.end, start, end) } else { (Side.start, end, start) }
+  is_stopped = hose.is_checked(stretch, side.opposite())
+    or would_overfill(rig.tanks, hose, stretch, side)
+    or lifts.stalls(hose, stretch, side, source, outlet)
+  if is_stopped { 0 } else { push }
+}
+
+// Whether the next parcel out of this side is water, for a jar that has no room. If pumps have
+// sucked out all its air, there's none to push back.
+fn would_overfill(tanks: [Tank], hose: Hose, stretch: Stretch, side: Side) -> Bool {
+  if hose.parcels[stretch.slot(side, 0)].is_air() { return false }
+  index = stretch.opening(side).tank else return false
+  tanks[index].is_sealed() and tanks[index].air_room() == 1
+}
+
+// The push that the pressures leave on a row of parcels, which is above 0 from `start` to `end`.
+// `grain` is the farthest that the end of a column rises or falls when it moves by one parcel, and
+// `boost` is what a pump adds to the push toward `end`.
+fn push_on(
   parcels: [Parcel],
   heights: [Height],
   start: Mouth,
@@ -92,40 +148,7 @@ pub fn drive(
 
   // A pump drives water and air alike, so a bubble takes nothing from its share.
   (forward, backward) = (forward + boost, backward - boost)
-  if boost != 0 and would_overlift(parcels, heights, start, end, boost) {
-    if boost > 0 { forward = 0 } else { backward = 0 }
-  }
-
   if forward > slack { forward } else if backward > slack { -backward } else { 0 }
-}
-
-// While the front of any water is about to climb more than a pump's strength above the source, a
-// stretch isn't driven that way at all, even by the weight of other water in it.
-pub proof fn no_pump_lifts_past_its_strength(
-  parcels: [Parcel],
-  heights: [Height],
-  start: Mouth,
-  end: Mouth,
-  grain: Size,
-  strength: Size,
-  joint: Size,
-) {
-  require heights.size == parcels.size + 1 and 0 < joint < parcels.size and strength > 0
-
-  spec lift = start.air_pressure - end.air_pressure
-  claim if parcels[joint - 1].is_water()
-      and parcels[joint].is_air()
-      and heights[joint + 1]
-        > max(heights[joint], heights[0] + start.depth + max(lift, 0) + strength) {
-    drive(parcels, heights, start, end, grain: grain, boost: strength) <= 0
-  }
-
-  claim if parcels[joint].is_water()
-      and parcels[joint - 1].is_air()
-      and heights[joint - 1]
-        > max(heights[joint], heights[parcels.size] + end.depth + max(-lift, 0) + strength) {
-    drive(parcels, heights, start, end, grain: grain, boost: -strength) >= 0
-  }
 }
 
 // A bubble can push, but it can't pull. So the water behind it has to make its `climb` with no help
@@ -133,38 +156,6 @@ pub proof fn no_pump_lifts_past_its_strength(
 fn past_bubble(push: Int, source: Mouth, outlet: Mouth, climb: Int = 0) -> Int {
   if not source.is_under_water() { return push }
   min(push, source.pressure() - climb - min(source.air_pressure, outlet.air_pressure))
-}
-
-// The highest that a pump of this strength may get water, from an inlet at this height.
-pub fn ceiling_of(inlet: Height, source: Mouth, outlet: Mouth, strength: Int) -> Int {
-  inlet + source.depth + max(source.air_pressure - outlet.air_pressure, 0) + strength
-}
-
-// Loose water is light, so a pump that sucks air could blow it to any height. So its stretch
-// stalls while the front of any water is about to climb more than its strength above the source.
-fn would_overlift(
-  parcels: [Parcel],
-  heights: [Height],
-  start: Mouth,
-  end: Mouth,
-  boost: Int,
-) -> Bool {
-  require heights.size == parcels.size + 1
-
-  (source, outlet, inlet, onward) = if boost > 0 {
-    (start, end, 0, 1)
-  } else {
-    (end, start, parcels.size, -1)
-  }
-
-  ceiling = ceiling_of(heights[inlet], source, outlet, boost.abs())
-  for joint in 1..parcels.size {
-    if heights[joint + onward] <= max(heights[joint], ceiling) { continue }
-    (behind, ahead) = if boost > 0 { (joint - 1, joint) } else { (joint, joint - 1) }
-    if parcels[behind].is_water() and parcels[ahead].is_air() { return true }
-  }
-
-  false
 }
 
 // How hard the water's own weight pushes it toward the end.

@@ -1,8 +1,7 @@
 // Why water stands level across a whole bench, but for pumps and valves. Like laws.stet, this is
 // only for claims.
 import ./bench { Bench }
-import ./current { drive_in }
-import ./flow { water_slack }
+import ./flow { drive_in, water_slack }
 import ./hose { Side }
 import ./laws { is_against_valve, pumping, step_between }
 import ./rig { Place, Rig, max_tanks }

@@ -4,15 +4,13 @@ import ./arrival { Arrival }
 import ./bench { Bench }
 import ./change { Change }
 import ./dye { Dye }
-import ./hose { Side }
 import ./physics
 import ./pump { Pump, Strength }
-import ./rig { Rig }
 import ./route
 import ./tap { Tap }
-import ./testing/fixtures { click, draw, hose_through, rig_of, set_pump, twin }
+import ./testing/fixtures { click, draw, hose_through, pictured, rig_of, set_pump, twin }
 import ./testing/stepping { is_still, run_for, settle }
-import ./units { to_cells }
+import ./units { Ticks, to_cells }
 import ./valve { Valve }
 
 // ## Inside the hose
@@ -76,6 +74,14 @@ fn highest_lift(take rig: Rig, seconds: Size, interval: Size) -> Int {
   }
 
   highest
+}
+
+test "a pump's ceiling has no favorite direction" (joints: List<(Bool, u16)>, ceiling: Ticks) {
+  parcels = pictured(joints.map(joint => if joint.0 { "~" } else { "." }).join(""))
+  var heights: List<Height> = [0]
+  for joint in joints { heights.push(joint.1) }
+  expect would_climb_past(parcels, heights, :end, ceiling)
+    == would_climb_past(parcels.reversed(), heights.reversed(), :start, ceiling)
 }
 
 test "a pump that sucks air doesn't blow water higher than its strength" {

@@ -6,8 +6,8 @@
 // all.
 import shading { fract }
 import ./arrival { Arrival }
-import ./current { drive_in, pace }
-import ./flow { water_slack }
+import ./current { pace }
+import ./flow { drive_in, water_slack }
 import ./hose { Side }
 import ./laws {
   is_against_valve, is_full_leg, leads_down, loses_only_to_hoses, may_relay, same_amounts,

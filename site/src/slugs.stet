@@ -2,10 +2,10 @@
 // at both ends, and only a pump or a valve holds one up for long.
 import ./arrival { Arrival }
 import ./backflow { may_slide, nothing_gets_back }
-import ./current { held_down }
 import ./flow { Mouth }
 import ./hose { Hose, Side, Stretch }
 import ./laws { is_shut, keeps_to_itself, loses_only_to_hoses, skips_no_climb }
+import ./lifts { held_down }
 import ./openings { deliver, draw_air }
 import ./rig { Place, Rig }
 

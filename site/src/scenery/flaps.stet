@@ -1,6 +1,6 @@
 // Whether anything is seen to go through each valve and pump. Water moves a unit at a time, so
 // that's smoothed, as if each had a flap that's slow to fall shut.
-import ../current { drive_in }
+import ../flow { drive_in }
 import ../rig { Place, Rig }
 import ../units { step_seconds }
 
