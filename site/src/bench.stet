@@ -3,16 +3,15 @@
 import ./arrival { Arrival }
 import ./change { Change }
 import ./drop { Drop }
-import ./laws {
-  is_connected, is_filled_by_taps, is_shut_in, is_topped_up, loses_only_to_hoses_and_rims,
-  takes_in_only,
-}
+import ./laws/apparatus { is_connected }
+import ./laws/losses { loses_only_to_hoses_and_rims }
+import ./laws/pouring { is_filled_by_taps, is_shut_in, is_topped_up, takes_in_only }
+import ./laws/seals { gains_only_from_taps }
 import ./lids
 import ./openings
 import ./physics
 import ./relays
 import ./rig { Rig, max_tanks }
-import ./seals { gains_only_from_taps }
 import ./soundness { is_sound }
 
 pub type Bench { pub readonly rig: Rig, pub readonly poured: Int }

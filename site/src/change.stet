@@ -4,7 +4,9 @@ import ./arrival { Arrival }
 import ./drop { Drop }
 import ./dye { Dye }
 import ./hose { Hose }
-import ./laws { drains_only_excess, has_taken_in, is_connected, is_shut_in }
+import ./laws/apparatus { is_connected }
+import ./laws/pouring { drains_only_excess, has_taken_in, is_shut_in }
+import ./laws/resizing { moves_only_rim }
 import ./lids
 import ./pump { Pump }
 import ./rig { Rig, max_tanks, same_parcels }
@@ -56,7 +58,7 @@ pub spec fn have_room(changes: [Change], rig: Rig) -> Bool {
 // is put on or lifted, and it may gain water that's let go under that lid. It may spill if its rim
 // is moved.
 pub spec fn Change.spares_tanks(self, rig: Rig, before: Rig) -> Bool {
-  if self is :move_rim(index, height, _) { return rims.moves_only_rim(rig, before, index, height) }
+  if self is :move_rim(index, height, _) { return moves_only_rim(rig, before, index, height) }
   if self is :remove_tank(index) and index >= before.tanks.size { return false }
   kept = if self is :remove_tank(index) { before.tanks.without(index) } else { before.tanks }
   rig.tanks.size == kept.size + (if self is :add_tank(_) { 1 } else { 0 })

@@ -1,18 +1,18 @@
 // Moves water and air through the hoses, one parcel at a time.
 import shading { sqrt }
 import ./arrival { Arrival }
-import ./backflow { nothing_gets_back }
 import ./drop { jet_speed }
 import ./flow { drive_in }
 import ./hose { Hose, Side, Stretch }
-import ./laws {
-  higher_side, is_against_valve, is_shut, keeps_to_itself, loses_only_to_hoses, may_siphon,
-  passes_a_unit, step_between,
-}
+import ./laws/backflow { nothing_gets_back }
+import ./laws/levels { higher_side, passes_a_unit, step_between }
+import ./laws/losses { keeps_to_itself, loses_only_to_hoses }
+import ./laws/seals { keeps_seals }
+import ./laws/siphons { may_siphon }
+import ./laws/terms { is_against_valve, is_shut }
 import ./lifts { held_down }
 import ./openings { deliver, draw }
 import ./rig { Place, Rig }
-import ./seals { keeps_seals }
 import ./slugs { slip }
 import ./units { to_cells }
 import ./vents { vent }

@@ -2,9 +2,10 @@
 // one unit of water or air. Parcel i lies between heights[i] and heights[i + 1].
 import ./dye { Tint }
 import ./hose { Hose, Side, Stretch }
-import ./laws {
-  higher_side, is_against_valve, may_deliver, may_lift, may_siphon, step_between, water_at,
-}
+import ./laws/levels { higher_side, step_between }
+import ./laws/pumps { may_deliver, may_lift }
+import ./laws/siphons { may_siphon }
+import ./laws/terms { is_against_valve, water_at }
 import ./lifts
 import ./rig { Place, Rig }
 import ./tank { Tank }

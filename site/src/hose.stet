@@ -1,9 +1,9 @@
 // A rubber hose, and the row of parcels inside it. It has a joint at each end of every parcel.
 import shading { Vec2, vec2 }
-import ./backflow { may_push, may_vent }
 import ./drop { Drop }
 import ./dye { Tint }
 import ./flow { Mouth, Parcel }
+import ./laws/backflow { may_push, may_vent }
 import ./pump { Pump }
 import ./route
 import ./tank { Tank }

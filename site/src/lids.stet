@@ -3,7 +3,7 @@
 import shading { Vec2 }
 import ./arrival { Arrival }
 import ./drop { Drop }
-import ./laws { drains_only_excess, has_taken_in, is_shut_in, is_topped_up, takes_in_only }
+import ./laws/pouring { drains_only_excess, has_taken_in, is_shut_in, is_topped_up, takes_in_only }
 import ./rig { Rig }
 
 // The index of the lidded tank that a place is in.

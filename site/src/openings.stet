@@ -1,10 +1,11 @@
 // What goes into a stretch at one of its openings, and what becomes of a parcel that comes out.
 import ./arrival { Arrival }
-import ./backflow { trades_by }
 import ./drop { Drop }
 import ./flow { Parcel }
 import ./hose { Side }
-import ./laws { is_shut, keeps_to_itself, loses_only_to_hoses, water_at }
+import ./laws/backflow { trades_by }
+import ./laws/losses { keeps_to_itself, loses_only_to_hoses }
+import ./laws/terms { is_shut, water_at }
 import ./rig { Place, Rig }
 
 // Takes a unit of whatever is at this side's opening: a tank's water or air, or the room's air.

@@ -3,14 +3,15 @@ import shading { vec2 }
 import ./arrival { Arrival }
 import ./current
 import ./drop { Drop }
-import ./laws {
-  fits_its_water, loses_only_to_hoses, loses_only_to_hoses_and_rims, may_relay, may_siphon,
-  only_overflows, same_apparatus, spares_lids,
+import ./laws/apparatus { same_apparatus }
+import ./laws/losses {
+  fits_its_water, loses_only_to_hoses, loses_only_to_hoses_and_rims, only_overflows, spares_lids,
 }
+import ./laws/seals { keeps_seals }
+import ./laws/siphons { may_relay, may_siphon }
 import ./openings
 import ./relays
 import ./rig { Place, Rig }
-import ./seals { keeps_seals }
 
 pub fn step(edit rig: Rig, edit arrivals: List<Arrival>) {
   claim rig.conserves(old rig) and same_apparatus(rig, old rig)

@@ -9,11 +9,11 @@ import ./arrival { Arrival }
 import ./current { pace }
 import ./flow { drive_in, water_slack }
 import ./hose { Side }
-import ./laws {
-  is_against_valve, is_full_leg, leads_down, loses_only_to_hoses, may_relay, same_amounts,
-}
+import ./laws/losses { loses_only_to_hoses, same_amounts }
+import ./laws/seals { keeps_seals }
+import ./laws/siphons { is_full_leg, leads_down, may_relay }
+import ./laws/terms { is_against_valve }
 import ./rig { Place, Rig }
-import ./seals { keeps_seals }
 
 // A stretch that water would enter at `inlet`, on its way between these tanks.
 pub data Leg { place: Place, inlet: Side, from: Size, to: Size }

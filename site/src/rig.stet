@@ -3,7 +3,7 @@ import shading { Vec2, vec2 }
 import ./drop { Drop }
 import ./dye { Tint }
 import ./hose { Hose }
-import ./laws { is_connected, knows_its_tanks }
+import ./laws/apparatus { is_connected, knows_its_tanks }
 import ./pump
 import ./tank { Tank, thickness }
 import ./tap { Tap }

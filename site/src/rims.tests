@@ -1,5 +1,6 @@
 import shading { vec2 }
 import ./change { Change }
+import ./hose { Hose }
 import ./shape { Span }
 import ./soundness { is_sound }
 import ./testing/fixtures { air_line, box, jar, join, lidded_jar, lone_jar, rig_of, twin }

@@ -1,10 +1,12 @@
 // How water and air slip past each other in a hose. A slug is water with air
 // at both ends, and only a pump or a valve holds one up for long.
 import ./arrival { Arrival }
-import ./backflow { may_slide, nothing_gets_back }
 import ./flow { Mouth }
 import ./hose { Hose, Side, Stretch }
-import ./laws { is_shut, keeps_to_itself, loses_only_to_hoses, skips_no_climb }
+import ./laws/backflow { may_slide, nothing_gets_back }
+import ./laws/losses { keeps_to_itself, loses_only_to_hoses }
+import ./laws/siphons { skips_no_climb }
+import ./laws/terms { is_shut }
 import ./lifts { held_down }
 import ./openings { deliver, draw_air }
 import ./rig { Place, Rig }

@@ -1,12 +1,12 @@
 // Air that finds its own way out of a still stretch: which air can, and how it goes.
 import ./arrival { Arrival }
-import ./backflow { may_vent, nothing_gets_back }
 import ./flow { Mouth, Parcel }
 import ./hose { Side }
-import ./laws {
-  can_bubble_out, can_reach_end, can_reach_start, is_fed, is_shut, keeps_to_itself,
-  loses_only_to_hoses, may_siphon, water_at,
-}
+import ./laws/backflow { may_vent, nothing_gets_back }
+import ./laws/locks { can_bubble_out, can_reach_end, can_reach_start, is_fed }
+import ./laws/losses { keeps_to_itself, loses_only_to_hoses }
+import ./laws/siphons { may_siphon }
+import ./laws/terms { is_shut, water_at }
 import ./openings { deliver, draw }
 import ./rig { Place, Rig }
 import ./units { Height }

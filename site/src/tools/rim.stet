@@ -1,6 +1,7 @@
 // Dragging a tank's rim up or down, by one of its two corners.
 import shading { Vec2, vec2 }
 import ../change { Change }
+import ../laws/resizing { may_reach }
 import ../rig { Rig, tank_at }
 import ../rims
 import ../shape { Shape, max_height }
@@ -58,5 +59,5 @@ pub fn Rim.move_to(self, at: Vec2, rig: Rig) -> List<Change> {
 
 // Whether this change moves a rim, and to a height that its tank may have.
 pub spec fn is_allowed(change: Change, rig: Rig) -> Bool {
-  change is :move_rim(index, height, former) and rims.may_reach(rig, index, height, former)
+  change is :move_rim(index, height, former) and may_reach(rig, index, height, former)
 }

@@ -1,10 +1,10 @@
-// What it means for nothing to get back through a valve. Like laws.stet, this is only for claims.
-import ./flow { Parcel }
-import ./hose { Hose, Side, Stretch }
-import ./laws { valve_at }
-import ./rig { Place, Rig }
-import ./slugs { Slide }
-import ./tank { Tank }
+// Rule 9: nothing gets back through a valve.
+import ../flow { Parcel }
+import ../hose { Hose, Side, Stretch }
+import ../rig { Place, Rig }
+import ../slugs { Slide }
+import ../tank { Tank }
+import ./terms { valve_at }
 
 // The parcels from `first` to `last` of a stretch are all on one side of its valve, if it has one.
 pub spec fn is_one_sided(hose: Hose, stretch: Stretch, first: Int, last: Int) -> Bool {

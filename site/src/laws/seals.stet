@@ -1,8 +1,10 @@
-// What it means for air to be sealed in. Like laws.stet, this is only for claims.
-import ./hose { Hose, Opening }
-import ./laws { has_running_tap, is_filled_by_taps, keeps_to_itself, same_apparatus }
-import ./rig { Place, Rig }
-import ./tank { Tank }
+// Rules 2 and 7: what's sealed off from the room keeps its own air and water.
+import ../hose { Hose, Opening }
+import ../rig { Place, Rig }
+import ../tank { Tank }
+import ./apparatus { same_apparatus }
+import ./losses { keeps_to_itself }
+import ./pouring { has_running_tap, is_filled_by_taps }
 
 // Any choice of tanks and hoses, by their indexes.
 pub data Group { tanks: Set<Int>, hoses: Set<Int> }

@@ -1,11 +1,43 @@
-// Why water stands level across a whole bench, but for pumps and valves. Like laws.stet, this is
-// only for claims.
-import ./bench { Bench }
-import ./flow { drive_in, water_slack }
-import ./hose { Side }
-import ./laws { is_against_valve, pumping, step_between }
-import ./rig { Place, Rig, max_tanks }
-import ./units { ticks_per_cell }
+// Rule 4: water stands level across a whole bench, but for pumps and valves.
+import ../bench { Bench }
+import ../flow { drive_in, water_slack }
+import ../hose { Side }
+import ../rig { Place, Rig, max_tanks }
+import ../units { ticks_per_cell }
+import ./terms { is_against_valve, lids_on, pumping, water_at }
+
+// ## Two tanks
+
+// If a full, open stretch has both ends under water in open tanks, this is how much higher the
+// surface is at its start than at its end, plus the strength of any pump.
+pub spec fn step_between(rig: Rig, place: Place) -> Int? {
+  hose = rig.hoses[place.hose]
+  stretch = hose.stretches[place.stretch]
+  if hose.is_pinched(stretch) { return none }
+  (first, second) = (rig.tanks[try stretch.start.tank], rig.tanks[try stretch.end.tank])
+  is_joined = hose.parcels_in(stretch).all(parcel => parcel.is_water())
+    and first.surface() > hose.heights[stretch.start.joint]
+    and second.surface() > hose.heights[stretch.end.joint]
+  if not is_joined or lids_on(rig, place) != 0 { return none }
+  first.surface() - second.surface() + pumping(rig, place, :start)
+}
+
+pub spec fn higher_side(step: Int) -> Side {
+  if step > 0 { :start } else { :end }
+}
+
+// Whether the tank at `inlet` has given one unit of water, if it had any, to the tank at the other
+// end. A pump can also send water round and back into the same tank.
+pub spec fn passes_a_unit(rig: Rig, before: Rig, place: Place, inlet: Side) -> Bool {
+  from = water_at(before, place, inlet) else return false
+  to = water_at(before, place, inlet.opposite()) else return false
+  before.tanks[from].water == 0
+    or from == to
+    or (rig.tanks[from].water == before.tanks[from].water - 1
+      and rig.tanks[to].water == before.tanks[to].water + 1)
+}
+
+// ## A chain of tanks
 
 // One stretch of a chain, and the side by which the chain enters it.
 pub data Link { place: Place, inlet: Side }
@@ -45,6 +77,8 @@ pub proof fn joined_tanks_rest_as_pumped(bench: Bench, chain: [Size], links: [Li
     a_walk_keeps_up(tanks.map(tank => Int(tank.surface())), chain, lifts, -1)
   }
 }
+
+// ## Lemmas
 
 // Each pump's strength is a multiple of this, which is more than all the slack round any loop.
 const ten_cells = 10 * ticks_per_cell
