@@ -72,7 +72,7 @@ pub fn drive_in(rig: Rig, place: Place) -> Int {
   push = push_on(parcels, heights, start, end, grain: hose.grain, boost: hose.boost_in(stretch))
   if push == 0 { return 0 }
   (side, source, outlet) = if push > 0 { (Side.end, start, end) } else { (Side.start, end, start) }
-  is_stopped = hose.is_checked(stretch, side.opposite())
+  is_stopped = hose.has_valve_against(stretch, side.opposite())
     or would_overfill(rig.tanks, hose, stretch, side)
     or lifts.stalls(hose, stretch, side, source, outlet)
   if is_stopped { 0 } else { push }

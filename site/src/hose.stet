@@ -148,7 +148,7 @@ pub fn Hose.valve_in(self, stretch: Stretch) -> Valve? {
 }
 
 // Whether a valve stops anything from being pushed through a stretch from this side.
-pub fn Hose.is_checked(self, stretch: Stretch, inlet: Side) -> Bool {
+pub fn Hose.has_valve_against(self, stretch: Stretch, inlet: Side) -> Bool {
   @valve_in(stretch) is some(valve) and valve.toward == inlet
 }
 

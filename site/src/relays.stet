@@ -111,7 +111,7 @@ fn legs_from(rig: Rig, from: Size) -> List<Leg> {
         and rig.tanks[from].surface() > hose.heights[near.joint]
         and rig.tanks[to].surface() > hose.heights[far.joint]
         and not hose.is_pinched(stretch)
-        and not hose.is_checked(stretch, inlet)
+        and not hose.has_valve_against(stretch, inlet)
         and hose.parcels_in(stretch).all(parcel => parcel.is_water())
         and drive_in(rig, place) == 0
       if is_leg { legs.push(Leg { place, inlet, from, to }) }

@@ -7,7 +7,6 @@ import ./examples { Example }
 import ./lids
 import ./look/paint { View }
 import ./look/picture
-import ./scenery/flaps { Flaps }
 import ./scenery/scenery { Scenery }
 import ./snapshot { Snapshot }
 import ./tools/hand { Hand }
@@ -23,8 +22,7 @@ pub type World {
 pub fn World.new(example: Example) -> World { World.around(Bench(example.rig()), example) }
 
 fn World.around(take bench: Bench, example: Example) -> World {
-  var scenery = Scenery(creatures: example.creatures(bench.rig))
-  scenery.flaps = Flaps(bench.rig)
+  scenery = Scenery(bench.rig, creatures: example.creatures(bench.rig))
   World { example, scenery, bench }
 }
 
@@ -46,7 +44,7 @@ pub fn World.apply(edit self, changes: [Change]) {
     @scenery.greet_all(arrivals, @bench.rig)
   }
 
-  @scenery.flaps = Flaps(@bench.rig)
+  @scenery.refit(@bench.rig)
 }
 
 // Whether the jug would pour anything in the next step.

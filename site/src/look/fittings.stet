@@ -8,7 +8,7 @@ import ../hose { Hose }
 import ../pump { Pump }
 import ../rig { Rig, tank_at }
 import ../route
-import ../scenery/flaps { Flaps }
+import ../scenery/traffic { Traffic }
 import ../tank { Tank }
 import ../tap { Tap }
 import ../valve { Valve }
@@ -69,7 +69,7 @@ pub fn behind(rig: Rig) -> List<Fitting> {
   rig.tanks.map(shelf_under) + rig.tanks.filter(tank => tank.is_sealed()).map(gauge_on)
 }
 
-pub fn in_front(rig: Rig, flaps: Flaps) -> List<Fitting> {
+pub fn in_front(rig: Rig, traffic: Traffic) -> List<Fitting> {
   var fittings = rig.tanks.filter(tank => tank.is_sealed()).map(lid_on) + rig.taps.map(faucet)
   for index, hose in rig.hoses {
     if hose.bore == :pinhole {
@@ -79,8 +79,8 @@ pub fn in_front(rig: Rig, flaps: Flaps) -> List<Fitting> {
 
     add_collars(edit fittings, hose)
     add_grommets(edit fittings, hose, rig.tanks)
-    if hose.valve is some(it) { fittings.push(valve_on(hose, it, flaps.lift(index))) }
-    if hose.pump is some(it) { fittings.push(pump_on(hose, it, flaps.is_pumping(index))) }
+    if hose.valve is some(it) { fittings.push(valve_on(hose, it, traffic.valve_lift(index))) }
+    if hose.pump is some(it) { fittings.push(pump_on(hose, it, traffic.is_pumping(index))) }
     for joint in hose.clamps {
       fittings.push(Fitting { ..on_hose(:clamp, hose, joint), size: 4 })
     }

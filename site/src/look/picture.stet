@@ -61,7 +61,7 @@ fn draw_apparatus(
   pass.fill_with_alpha(:premultiplied, pixel => streams.color_at(pixel.position_2d(), blobs, view))
   tubing.draw(edit pass, rig.hoses, view)
   glassware.draw_fronts(edit pass, view)
-  fittings.draw(edit pass, fittings.in_front(rig, scenery.flaps), view)
+  fittings.draw(edit pass, fittings.in_front(rig, scenery.traffic), view)
 }
 
 fn flying_water(rig: Rig, scenery: Scenery) -> List<Blob> {

@@ -8,9 +8,9 @@ import ../dye { Tint }
 import ../rig { Rig }
 import ../tank { Tank }
 import ../units { step_seconds, to_cells }
-import ./flaps { Flaps }
 import ./life { Creature }
 import ./ripples { Ripples }
+import ./traffic { Traffic }
 
 // A cloud of dye that hasn't yet mixed in. Its `life` runs down from 1. `tank` is an id, here and
 // below.
@@ -31,14 +31,19 @@ pub type Scenery {
   pub readonly bubbles: List<Bubble> = [],
   pub readonly flecks: List<Fleck> = [],
   pub readonly sprays: List<Spray> = [],
-  pub flaps: Flaps = Flaps(Rig {}),
+  pub readonly traffic: Traffic,
   dice: random.Rng = random.new(1),
 }
 
 // A flood makes no more puffs, bubbles or flecks than this.
 const most_of_each = 700
 
-pub fn Scenery.new(creatures: [Creature] = []) -> Scenery { Scenery { creatures } }
+pub fn Scenery.new(rig: Rig, creatures: [Creature] = []) -> Scenery {
+  Scenery { creatures, traffic: Traffic(rig) }
+}
+
+// This has to follow any change that a tool makes to the rig.
+pub fn Scenery.refit(edit self, rig: Rig) { @traffic = Traffic(rig) }
 
 pub fn Scenery.step(edit self, rig: Rig, arrivals: [Arrival], time: F32) {
   @greet_all(arrivals, rig)
@@ -58,7 +63,7 @@ pub fn Scenery.step(edit self, rig: Rig, arrivals: [Arrival], time: F32) {
   @flecks.retain(fleck => fleck.drop.at.y > fleck.floor)
   @lift_bubbles(rig)
   @fly_sprays(rig)
-  @flaps.step(rig)
+  @traffic.step(rig)
 }
 
 // ## Making things
