@@ -44,7 +44,7 @@ test "Heron's fountain shows its jet, its lids and gauges, and its squeezed air"
   expect page.hue_at(-10.85, 30.2) == :pale and page.has_speck(:dark, -10, 28.9)
 }
 
-test "a pricked siphon shows its hole and runs dry, and a pinched one shows its pin" {
+test "a pricked siphon shows its hole and runs dry, and a pinched one shows its pinch" {
   set_time_limit(5m)
   page = visit(:fish_tank)
   page.click_with("Pinch", 27, 50)

@@ -139,8 +139,8 @@ pub fn Change.apply(self, edit rig: Rig) -> ignorable List<Arrival> {
     :bubble(index, joint) => rig.blow_bubble(index, joint)
     :prick(index, joint) => rig.hoses[index].prick(joint)
     :patch(index, joint) => rig.hoses[index].patch(joint)
-    :pinch(index, joint) => rig.hoses[index].clamps.push(joint)
-    :unpinch(index, joint) => rig.hoses[index].clamps.retain(clamp => clamp != joint)
+    :pinch(index, joint) => rig.hoses[index].pinches.push(joint)
+    :unpinch(index, joint) => rig.hoses[index].pinches.retain(pinch => pinch != joint)
     :set_pump(index, pump) => rig.hoses[index].pump = pump
     :set_valve(index, valve) => rig.hoses[index].valve = valve
     :remove_hose(index) => lids.erase_hose(edit rig, index, edit arrivals)

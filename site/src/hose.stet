@@ -1,4 +1,5 @@
 // A rubber hose, and the row of parcels inside it. It has a joint at each end of every parcel.
+import bytes { Bytes }
 import shading { Vec2, vec2 }
 import ./drop { Drop }
 import ./dye { Tint }
@@ -51,18 +52,21 @@ pub fn Stretch.slot(self, side: Side, count: Size) -> Size {
   if side == :start { @start.joint + count } else { @end.joint - 1 - count }
 }
 
-// `clamps` are the joints at which it's pinched, and `grain` is the height of its tallest parcel.
+// `pinches` are the joints at which it's pinched, and `grain` is the height of its tallest parcel.
 pub data Hose {
   bore: Bore,
   path: List<Vec2>,
   heights: List<Height>,
   parcels: List<Parcel>,
   stretches: List<Stretch>,
-  clamps: List<Size> = [],
+  pinches: List<Size> = [],
   grain: Size = 25,
   pump: Pump? = none,
   valve: Valve? = none,
 } where path.size == parcels.size + 1 and heights.size == path.size
+
+// The rigs that browsers have kept use this word for pinches, so it has to stay.
+Hose is Bytes { pinches as "clamps" }
 
 // A new hose is full of air.
 pub fn Hose.new(take path: List<Vec2>, bore: Bore = :hose) -> Hose {
@@ -129,7 +133,7 @@ pub fn Hose.drops(self) -> List<Drop> {
 pub fn Hose.middle(self) -> Vec2 { @path[@path.size / 2] }
 
 pub fn Hose.is_pinched(self, stretch: Stretch) -> Bool {
-  @clamps.any(joint => stretch.start.joint <= joint <= stretch.end.joint)
+  @pinches.any(joint => stretch.start.joint <= joint <= stretch.end.joint)
 }
 
 // What a pump in this stretch adds to the push toward its end.

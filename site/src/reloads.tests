@@ -15,7 +15,7 @@ const empty_books: List<Text> = [
   "Air under lids and in hoses: 0",
 ]
 
-// Its two lids, the pin, and the water in the basin and the two jars, away from clouds of dye.
+// Its two lids, the pinch, and the water in the basin and the two jars, away from clouds of dye.
 fn heron_hues(page: Visit) -> List<visits.Hue> {
   page.draw()
   spots: List<(F32, F32)> = [(25, 45.2), (-25, 24.2), (-0.5, 49.8), (-21, 55.5), (25, 30), (-25, 5)]

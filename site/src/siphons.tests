@@ -35,7 +35,7 @@ test "a siphon stops when the two surfaces meet, and stays full" {
 
 test "a pinched siphon holds its column" {
   var rig = siphon()
-  rig.hoses[0].clamps.push(200)
+  rig.hoses[0].pinches.push(200)
   run_for(edit rig, 5)
   expect rig.tanks[0].water == 1600 and rig.hoses[0].air() == 0
 }

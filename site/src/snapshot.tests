@@ -54,7 +54,7 @@ const pinched_hose: [u8] = embed "golden/pinched-hose.txt"
 test "a kept hose comes back with its pinch, its prick, its pump and its valve" {
   bench = reopened(pinched_hose.utf8_lossy()) else panic("it wasn't brought back")
   hose = bench.rig.hoses[0]
-  expect hose.clamps == [20] and hose.pricks() == [14] and hose.water() == 32
+  expect hose.pinches == [20] and hose.pricks() == [14] and hose.water() == 32
   expect hose.pump == Pump { joint: 4 } and hose.valve == Valve { joint: 9 }
 }
 
@@ -92,7 +92,7 @@ type Fault =
   | hose_uncovered
   | hose_overrun
   | heights_wrong
-  | pin_off_hose
+  | pinch_off_hose
   | pump_at_end
   | valve_on_prick
   | valve_on_pump
@@ -119,7 +119,7 @@ test "a rig that breaks a rule of the bench isn't brought back" {
     :hose_uncovered => rig.hoses[0].stretches.clear()
     :hose_overrun => rig.hoses[0].stretches[0].end.joint += 1
     :heights_wrong => rig.hoses[0].heights[9] += 1
-    :pin_off_hose => rig.hoses[0].clamps.push(rig.hoses[0].path.size)
+    :pinch_off_hose => rig.hoses[0].pinches.push(rig.hoses[0].path.size)
     :pump_at_end => rig.hoses[0].pump = Pump { joint: rig.hoses[0].parcels.size }
     :valve_on_prick => {
       rig.hoses[0].prick(50)

@@ -57,7 +57,7 @@ fn is_sound_hose(hose: Hose) -> Bool {
     and hose.path.all(is_on_wall)
     and hose.heights == hose.path.map(at => to_height(at.y))
     and hose.parcels.all(parcel => parcel is not :water(tint) or is_tint(tint))
-    and hose.clamps.all(joint => joint < hose.path.size)
+    and hose.pinches.all(joint => joint < hose.path.size)
     and is_count(hose.grain)
     and (hose.pump is not some(pump) or is_shut_at(hose, pump.joint))
     and (hose.valve is not some(valve)

@@ -57,14 +57,14 @@ test "a window whose water is running saves over another's work only once it's c
 
   first.click_with("Pinch", 27, 50)
   first.tab.reload()
-  expect first.chosen() == ["Fish tank"] and kept(first).rig.hoses[0].clamps.size == 1
+  expect first.chosen() == ["Fish tank"] and kept(first).rig.hoses[0].pinches.size == 1
   first.click_with("Pinch", 27, 50)
   wait(10s)
   poured = first.poured()
   first.tab.reload()
 
   // Its taps pour 99 units in a second.
-  expect poured - 99 <= first.poured() <= poured and kept(first).rig.hoses[0].clamps.is_empty()
+  expect poured - 99 <= first.poured() <= poured and kept(first).rig.hoses[0].pinches.is_empty()
 }
 
 // ## Anything that's done in the other window

@@ -41,7 +41,7 @@ spec fn same_glass(tank: Tank, was: Tank) -> Bool {
 spec fn same_rubber(hose: Hose, was: Hose) -> Bool {
   identical(hose.path, was.path)
     and hose.heights == was.heights
-    and hose.clamps == was.clamps
+    and hose.pinches == was.pinches
     and hose.pump == was.pump
     and hose.valve == was.valve
     and hose.stretches.size == was.stretches.size

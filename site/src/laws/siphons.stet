@@ -76,7 +76,8 @@ pub spec fn leads_down(rig: Rig, way: [Leg], from: Size, level: Int) -> Bool {
     and outlet.surface() < level + way.sum(leg => pumping(rig, leg.place, leg.inlet))
 }
 
-// It's full, no pin or valve stops it, and its ends are under the water of the tanks that it names.
+// It's full, no pinch or valve stops it, and its ends are under the water of the tanks that it
+// names.
 pub spec fn is_full_leg(rig: Rig, leg: Leg) -> Bool {
   opaque
   hose = rig.hoses.get(leg.place.hose) else return false

@@ -20,7 +20,7 @@ pub fn color_at(at: Vec2, fitting: Fitting, view: View) -> Rgba {
     :tap => tap(at, fitting, view)
     :collar =>
       brass_part(to_box(at, vec2(0.55, fitting.size + 0.22), 0.2), at.y / fitting.size, view)
-    :clamp => clothespin(at, view)
+    :pinch => clothespin(at, view)
     :prick => prick(at, view)
     :pump => pump(at, fitting, view)
     :valve => valve(at, fitting, view)
@@ -139,7 +139,7 @@ fn enameled(distance: F32, paint: Rgb, across: F32, view: View) -> Rgba {
   view.fill(distance, glossy * mix(0.3, 1, view.cover(distance + 0.14)))
 }
 
-// The hose runs along x, through the pin's jaws.
+// A pinch is drawn as one of these. The hose runs along x, through its jaws.
 fn clothespin(at: Vec2, view: View) -> Rgba {
   half = vec2(at.x.abs(), at.y)
   leg = min(

@@ -23,7 +23,7 @@ pub type Kind =
   | tap
   | collar
   | grommet
-  | clamp
+  | pinch
   | prick
   | pump
   | valve
@@ -81,8 +81,8 @@ pub fn in_front(rig: Rig, traffic: Traffic) -> List<Fitting> {
     add_grommets(edit fittings, hose, rig.tanks)
     if hose.valve is some(it) { fittings.push(valve_on(hose, it, traffic.valve_lift(index))) }
     if hose.pump is some(it) { fittings.push(pump_on(hose, it, traffic.is_pumping(index))) }
-    for joint in hose.clamps {
-      fittings.push(Fitting { ..on_hose(:clamp, hose, joint), size: 4 })
+    for joint in hose.pinches {
+      fittings.push(Fitting { ..on_hose(:pinch, hose, joint), size: 4 })
     }
 
     for joint in hose.pricks() { fittings.push(on_hose(:prick, hose, joint)) }

@@ -64,10 +64,10 @@ fn contents_near(hose: Hose, joint: Size) -> (Tint, F32) {
   (sum / max(count, 1), count / F32(nearby.size))
 }
 
-// A clamp squeezes the hose nearly flat.
+// A pinch squeezes the hose nearly flat.
 fn radius_at(hose: Hose, joint: Size) -> F32 {
   var radius = hose.bore.radius
-  for clamp in hose.clamps { radius *= 1 - 0.7 * band(F32(joint), F32(clamp), 12) }
+  for pinch in hose.pinches { radius *= 1 - 0.7 * band(F32(joint), F32(pinch), 12) }
   radius
 }
 

@@ -176,9 +176,9 @@ fn offer_prick(rig: Rig, aim: Aim) -> Offer? {
 }
 
 fn offer_unpinch(rig: Rig, aim: Aim) -> Offer? {
-  pin = Aim { ..aim, reach: aim.reach + 2 }
+  wider = Aim { ..aim, reach: aim.reach + 2 }
   for index, hose in rig.hoses {
-    if hose.clamps.first_where(joint => pin.is_on(hose.path[joint])) is some(joint) {
+    if hose.pinches.first_where(joint => wider.is_on(hose.path[joint])) is some(joint) {
       return Offer { change: :unpinch(index, joint), at: hose.path[joint] }
     }
   }

@@ -8,7 +8,7 @@ test "a second click undoes a prick, a pinch or a lid" {
     click(edit rig, :prick, -10, 50)
     click(edit rig, :pinch, 41, 50)
     click(edit rig, :lid, 35, 10)
-    expect rig.hoses[0].pricks().size == count and rig.hoses[0].clamps.size == count
+    expect rig.hoses[0].pricks().size == count and rig.hoses[0].pinches.size == count
     expect rig.hoses.size == 1 + count and rig.tanks[1].is_sealed() == (count == 1)
   }
 }
