@@ -294,6 +294,11 @@ test "a second finger makes no difference to any kind of drag" {
   expect books_after_drag(tool, true) == alone
 }
 
+test "a dye's button has that dye's color" {
+  (label, color) = each(("Blue", "rgb(26, 167, 236)"), ("Violet", "rgb(145, 97, 255)"))
+  expect open_tab("/").attribute(label, "style")?.contains(color) == true
+}
+
 test "a key picks up a tool, and the page says how to use it" {
   tab = open_tab("/")
   tab.press("n")

@@ -41,7 +41,8 @@ pub view Toolbox() {
     <div class="dyes" role="group" aria-label="Colors">
       for dye in Dye.all {
         <button
-          class="plain dye dye-{dye.name}"
+          class="plain dye"
+          style.background="rgb({dye.hex >> 16}, {(dye.hex >> 8) & 0xff}, {dye.hex & 0xff})"
           aria-label={dye.label}
           aria-pressed={dye == session.dye}
           on.click={session.choose(dye)}
