@@ -56,7 +56,8 @@ fn would_climb_past(parcels: [Parcel], heights: [Height], toward: Side, ceiling:
 
   onward = toward.sign()
   for joint in 1..parcels.size {
-    if heights[joint + onward] <= max(heights[joint], ceiling) { continue }
+    next = heights[joint + onward]
+    if next <= ceiling or next <= heights[joint] { continue }
     (behind, ahead) = if onward > 0 { (joint - 1, joint) } else { (joint, joint - 1) }
     if parcels[behind].is_water() and parcels[ahead].is_air() { return true }
   }
