@@ -1,5 +1,5 @@
 import test_tabs { css, open_tab, wait }
-import ./testing/visits { visit, visit_jar }
+import ./testing/visits { kept, visit, visit_jar }
 
 with test_tabs
 
@@ -86,6 +86,30 @@ test "a siphon can be built from nothing" {
   wait(2s)
   page.draw()
   expect [page.hue_at(0, 77.8), page.hue_at(12, 12)] == [:pink, :pink]
+}
+
+test "the siphon in README.md runs just as that says" {
+  set_time_limit(10m)
+  page = visit(:blank)
+  page.drag_with("Tank", [(-50, 75), (-20, 50)])
+  page.drag_with("Tank", [(10, 35), (45, 5)])
+  page.hold_with("Pour", -40, 80, 10s)
+  page.drag_with("Hose", [(-30, 53), (-30, 82), (25, 82), (25, 25)])
+  wait(5s)
+  dry = kept(page).rig
+  expect dry.tanks[1].water == 0
+    and (dry.hoses[0].water() * 25 + 5300 - dry.tanks[0].surface()).abs() < 100
+
+  page.click_with("Prime", 0, 82)
+  wait(40s)
+  drained = kept(page).rig
+  expect drained.tanks[0].surface() == 5300 and drained.tanks[1].water > 2000
+
+  page.hold_with("Pour", -40, 80, 8s)
+  page.click_with("Prime", 0, 82)
+  page.click_with("Prick", 0, 82)
+  wait(10s)
+  expect kept(page).rig.tanks[0].surface() > 6500 and kept(page).rig.hoses[0].pricks().size == 1
 }
 
 test "fish, weeds, pebbles and the duck are drawn where the scenery has them" {

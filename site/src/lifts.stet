@@ -1,7 +1,7 @@
-// A pump's limit: it gets no water more than its strength above its source. Its push alone doesn't
-// see to that, since loose water is light and a pump that sucks air could blow it to any height. So
-// the pump stalls before any water passes its ceiling, and what leaves the hose is slowed to stay
-// below that.
+// A pump's limit: it delivers no water more than its strength above its source. Its push alone
+// doesn't see to that, since loose water is light and a pump that sucks air could blow it to any
+// height. So the pump stalls before any water passes its ceiling, and what leaves the hose is
+// slowed to stay below that.
 import ./drop { jet_speed }
 import ./flow { Mouth, Parcel }
 import ./hose { Hose, Side, Stretch }

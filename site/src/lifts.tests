@@ -1,4 +1,4 @@
-// A pump gets no water more than its strength above its source's surface, even as a jet.
+// A pump delivers no water more than its strength above its source's surface, even as a jet.
 import shading { vec2 }
 import ./arrival { Arrival }
 import ./bench { Bench }
