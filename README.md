@@ -176,6 +176,8 @@ closed. It's kept after each finished change, and once a second while anything i
   which isn't kept until you change something in it.
 - A browser has no lock on what it keeps. If another window saves its water within a few milliseconds of
   your change, that's kept again a second later, so long as its window is still showing.
+- If a second finger lands during a click and changes nothing, that click doesn't take over from another
+  window's rig until your next change.
 - If what was kept can't be read, or breaks the bench's rules, the fish tank opens with a message.
 - If the browser won't keep it, the page says so once, and goes on trying. The largest rig fits in
   Chromium's five megabytes with up to about 15,000 units in flight, and a small one with about 65,000.
